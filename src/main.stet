@@ -1,0 +1,49 @@
+// relay --listen HOST:PORT
+//
+// Carries a caller's confirmed answers from desk to desk. DESKS lists each desk as `name:token`,
+// and DATA names the folder for what's saved. README.md describes the protocol.
+import cli
+import net
+import system
+import tasks
+import server/config
+import server/listener
+import server/saved_state
+import ./facts { Name }
+import ./state { database }
+import ./talk
+
+data Options is cli.Cli {
+  listen: net.Address,  // where callers and desks connect
+}
+
+fn desk_names(tokens: config.Tokens) -> List<Name> {
+  tokens.names().map(
+    name => Name.of(name)
+      else fail config.exit_error(2, "DESKS: {name} isn't 1 to 32 of a-z, 0-9, - and _")
+  )
+}
+
+fn serve(address: net.Address, tokens: config.Tokens) {
+  has_listened = listener.serve(
+    address.host,
+    address.port,
+    talk.options,
+    port => Console.line("listening on {address.line_with_port(port)}"),
+    connection => talk.handle_connection(edit connection, tokens),
+    talk.send_goodbye,
+  )
+  if not has_listened { tasks.quit(1) }
+}
+
+// The exit code is 2 for a bad setting, 3 if the data is in use, 4 if it's damaged, and 1 for any
+// other failure.
+fn main() {
+  system.private_file_modes()  // so that this machine's other users can't read what it saves
+  options = cli.read<Options>("relay")
+  tokens = config.tokens_from_env("DESKS")
+  _ = desk_names(tokens)
+  with saved_state.Store = database.open() {
+    database.upkeep().run(() => serve(options.listen, tokens))
+  }
+}

@@ -1,0 +1,9 @@
+// Why a request was refused. The client gets "ERR" and the case's name, and nothing has changed.
+pub type Refusal =
+  | unknown          // There's no such command.
+  | malformed        // An argument is missing, misspelled or too long.
+  | token            // No desk has that token.
+  | no_such_finding  // The desk needs a finding that no desk has declared.
+  | finding_needed   // Another desk needs a finding that this one would no longer produce.
+  | circular         // The desk would be waiting for its own finding.
+  | try_later        // The relay has no room just now, or this address has made too many tries.
