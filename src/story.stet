@@ -1,0 +1,158 @@
+// One caller's story: the answers that they've confirmed, and what each desk decided.
+//
+// A decision keeps the facts that it was made on, which are its basis. It counts exactly while all
+// of those are still true. So there's no list of dependencies to keep up to date, and an old
+// decision is judged correctly even after its desk has changed what it needs.
+must only panic explicitly
+
+import server/store
+import ./facts { Fact, Name, Value }
+
+pub type Facts = Map<Fact, Value>
+pub type Findings = Map<Name, Value>
+pub data Decision { basis: Facts, findings: Findings }
+
+type Answers = Map<Name, Value>
+type Decisions = Map<Name, Decision>  // Each desk's latest.
+
+pub type Story {
+  pub readonly answers: Answers = Map(),
+  pub readonly decisions: Decisions = Map(),
+  pub readonly counted: Set<Name> = Set(),  // The desks whose decisions count.
+}
+  // A decision never counts if one of its facts has changed, and always counts if none has.
+  claim every desk, decision in @decisions {
+    @counted.has(desk) == all_hold(@answers, @decisions, @counted, decision.basis)
+  }
+  claim every desk in @counted { @decisions.has(desk) }
+
+pub Story is store.Row
+
+pub fn Story.new() -> Story { Story {} }
+
+// Returns a confirmed answer, or a finding that counts.
+pub fn Story.value_of(self, fact: Fact) -> Value? {
+  claim if fact is :answer(name) { result == @answers.get(name) }
+  claim if fact is :finding(desk, name) {
+    if @counted.has(desk) { result == @decisions[desk].findings.get(name) } else { result is none }
+  }
+
+  look_up(@answers, @decisions, @counted, fact)
+}
+
+pub fn Story.holds(self, basis: Facts) -> Bool {
+  claim result == every fact, value in basis { @value_of(fact) == value }
+
+  all_hold(@answers, @decisions, @counted, basis)
+}
+
+// Records an answer that the caller has confirmed, which may correct an earlier one.
+pub fn Story.confirm(edit self, name: Name, value: Value) {
+  claim @answers.get(name) == value
+  claim every other: Name {
+    other == name or @answers.get(other) == (old @answers).get(other)
+  }
+
+  claim identical(@decisions, old @decisions)
+
+  @answers[name] = value
+  @counted = with_supported(@answers, @decisions, Set())
+}
+
+// Records a desk's decision, which may make other desks' decisions count again.
+pub fn Story.decide(edit self, desk: Name, decision: Decision) {
+  require not @counted.has(desk)
+  require @holds(decision.basis)
+
+  claim @counted.has(desk) and identical(@decisions[desk], decision)
+  claim every other in old @counted { @counted.has(other) }
+  claim every other: Name {
+    other == desk or identical(@decisions.get(other), (old @decisions).get(other))
+  }
+
+  claim identical(@answers, old @answers)
+
+  @decisions[desk] = decision
+  @counted = with_supported(@answers, @decisions, @counted)
+}
+
+// Adds each desk whose basis holds, until there are no more.
+fn with_supported(answers: Answers, decisions: Decisions, take start: Set<Name>) -> Set<Name> {
+  proved require is_supported(answers, decisions, start)
+
+  claim is_supported(answers, decisions, result)
+  claim every desk in old start { result.has(desk) }
+  claim every desk, decision in decisions {
+    result.has(desk) or not all_hold(answers, decisions, result, decision.basis)
+  }
+
+  var counted = start
+  loop {
+    invariant is_supported(answers, decisions, counted)
+    invariant every desk in old start { counted.has(desk) }
+
+    counted.add(next_supported(answers, decisions, counted) else return counted)
+  }
+}
+
+fn next_supported(answers: Answers, decisions: Decisions, counted: Set<Name>) -> Name? {
+  for desk, decision in decisions {
+    if not counted.has(desk) and all_hold(answers, decisions, counted, decision.basis) {
+      return desk
+    }
+  }
+
+  none
+}
+
+spec fn is_supported(answers: Answers, decisions: Decisions, counted: Set<Name>) -> Bool {
+  every desk in counted {
+    decisions.get(desk) is some(decision) and all_hold(answers, decisions, counted, decision.basis)
+  }
+}
+
+fn all_hold(answers: Answers, decisions: Decisions, counted: Set<Name>, basis: Facts) -> Bool {
+  every fact, value in basis { look_up(answers, decisions, counted, fact) == value }
+}
+
+fn look_up(answers: Answers, decisions: Decisions, counted: Set<Name>, fact: Fact) -> Value? {
+  match fact {
+    :answer(name) => answers.get(name)
+    :finding(desk, name) => if counted.has(desk) {
+      (try decisions.get(desk)).findings.get(name)
+    } else {
+      none
+    }
+  }
+}
+
+// Whether `desk` decided on an answer that the caller has since corrected.
+pub spec fn rests_on_old_answer(story: Story, desk: Name) -> Bool {
+  story.decisions.get(desk) is some(decision) and any fact, value in decision.basis {
+    fact is :answer(name) and story.answers.get(name) != value
+  }
+}
+
+// Whether `desk` decided on one of the findings of `source`.
+pub spec fn rests_on_desk(story: Story, desk: Name, source: Name) -> Bool {
+  story.decisions.get(desk) is some(decision)
+    and any fact, _ in decision.basis { fact is :finding(from, _) and from == source }
+}
+
+// A corrected answer reaches every decision that's built on it, through any number of desks.
+pub proof fn corrections_reach_every_dependent(story: Story, chain: [Name], at: Size) {
+  require at < chain.size and rests_on_old_answer(story, chain[0])
+  require every i in 1..chain.size { rests_on_desk(story, chain[i], chain[i - 1]) }
+
+  claim not story.counted.has(chain[at])
+
+  if at > 0 {
+    corrections_reach_every_dependent(story, chain, at - 1)
+    suspension_spreads(story, chain[at], chain[at - 1])
+  }
+}
+
+proof fn suspension_spreads(story: Story, desk: Name, source: Name) {
+  require rests_on_desk(story, desk, source) and not story.counted.has(source)
+  claim not story.counted.has(desk)
+}
