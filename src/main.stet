@@ -10,6 +10,7 @@ import server/config
 import server/listener
 import server/saved_state
 import ./facts { Name }
+import ./lines { Lines }
 import ./state { database }
 import ./talk
 
@@ -32,6 +33,7 @@ fn serve(address: net.Address, tokens: config.Tokens) {
     port => Console.line("listening on {address.line_with_port(port)}"),
     connection => talk.handle_connection(edit connection, tokens),
     talk.send_goodbye,
+    background: talk.release_ended_lines,
   )
   if not has_listened { tasks.quit(1) }
 }
@@ -43,7 +45,7 @@ fn main() {
   options = cli.read<Options>("relay")
   tokens = config.tokens_from_env("DESKS")
   _ = desk_names(tokens)
-  with saved_state.Store = database.open() {
+  with saved_state.Store = database.open(), Lines = lines.Register.new() {
     database.upkeep().run(() => serve(options.listen, tokens))
   }
 }

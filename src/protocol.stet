@@ -1,22 +1,46 @@
 // Reads the lines that clients send. README.md describes each request.
 import ./desks { Declaration }
-import ./facts { Name }
+import ./facts { Name, Value }
 import ./refusal { Refusal }
 
 pub const max_line_size = 8_192
 
 // The first line of a connection, which says who is on it.
-pub type Greeting = desk(token: Text, declaration: Declaration)
+pub type Greeting = call | resume(ticket: Text) | desk(token: Text, declaration: Declaration)
+
+pub type CallerRequest = answer(Name, Value) | yes(number: Size) | no(number: Size) | story
 
 pub fn parse_greeting(line: [u8]) -> Greeting {
   (command, rest) = first_word(line.utf8() else fail Refusal.unknown)
   greeting: Greeting? = match command {
+    "CALL" => if rest.is_empty() { :call } else { none }
+    "RESUME" => if rest.is_empty() { none } else { :resume(rest) }
     "DESK" => parse_desk(rest)
     else => fail Refusal.unknown
   }
 
   greeting else fail Refusal.malformed
 }
+
+pub fn parse_caller_request(line: [u8]) -> CallerRequest {
+  (command, rest) = first_word(line.utf8() else fail Refusal.malformed)
+  request: CallerRequest? = match command {
+    "ANSWER" => parse_answer(rest).map(((name, value)) => CallerRequest.answer(name, value))
+    "YES" => parse_number(rest).map(number => CallerRequest.yes(number))
+    "NO" => parse_number(rest).map(number => CallerRequest.no(number))
+    "STORY" => if rest.is_empty() { :story } else { none }
+    else => fail Refusal.unknown
+  }
+
+  request else fail Refusal.malformed
+}
+
+fn parse_answer(text: Str) -> (Name, Value)? {
+  (name, value) = first_word(text)
+  (try Name.of(name), try Value.of(value))
+}
+
+fn parse_number(text: Str) -> Size? { Size.of(try text.parse_digits(10)) }
 
 // Reads `token NEEDS fact… FINDS name…`.
 fn parse_desk(text: Str) -> Greeting? {

@@ -1,5 +1,6 @@
 test "a declaration lists needs and findings" {
-  :desk(token, declaration) = parse_greeting("DESK t NEEDS income intake.band FINDS amount")
+  :desk(token, declaration) =
+    parse_greeting("DESK t NEEDS income intake.band FINDS amount") else panic("not a desk")
   expect token == "t"
   expect declaration.needs.keys() == [:answer("income"), :finding("intake", "band")]
   expect declaration.finds.keys() == ["amount"]
@@ -23,3 +24,22 @@ test "a declaration has at most 64 needs and 16 findings" {
 }
 
 fn names(count: Size) -> Text { List.filled_by(count, i => "n{i}").join(" ") }
+
+test "an answer keeps its inner spaces and loses its outer ones" {
+  expect parse_caller_request(" ANSWER  address  4 Møll  Lane ")
+    == :answer("address", "4 Møll  Lane")
+  _ = parse_caller_request("ANSWER address {"x".repeat(400)}")
+}
+
+test "a value can't be blank, too long or unsafe to print" {
+  value = each("", " ", "x".repeat(401), "a;b", "a\rOK", "a\u{1b}[2J", "a\u{2028}b")
+  expect parse_caller_request("ANSWER address {value}") fails :malformed
+}
+
+test "a caller can't supply a finding" {
+  expect parse_caller_request("ANSWER intake.band low") fails :malformed
+}
+
+test "a check's number is digits" {
+  expect parse_caller_request("YES {each("", "-1", "1 2", "9".repeat(30))}") fails :malformed
+}

@@ -3,6 +3,9 @@ pub type Refusal =
   | unknown          // There's no such command.
   | malformed        // An argument is missing, misspelled or too long.
   | token            // No desk has that token.
+  | ticket           // No story has that ticket.
+  | not_needed       // No desk needs that answer.
+  | stale            // The request is about something that has since been replaced, or has ended.
   | no_such_finding  // The desk needs a finding that no desk has declared.
   | finding_needed   // Another desk needs a finding that this one would no longer produce.
   | circular         // The desk would be waiting for its own finding.

@@ -1,10 +1,31 @@
-// The relay's tables.
+// The relay's tables. Those for who is on the line aren't saved, but they're in the store too, so
+// that one change can record an answer and tell everyone it affects, or else do neither.
 import server/saved_state
 import server/store
-import ./desks { Declaration }
+import ./caller { Caller }
+import ./desks { Declaration, Directory }
 import ./facts { Name }
+import ./lines { LineId }
+import ./notices { ToCaller }
+import ./story { Story }
+import ./tickets { Reference }
 
-pub type State { declarations: store.Table<Name, Declaration> = store.Table() }
+data File { story: Story }
+
+data CallerIndexes { reference: store.Index<Reference> }
+
+CallerIndexes is store.Indexes<LineId, Caller> {
+  fn add_keys(edit self, _line: LineId, caller: Caller) {
+    // A story has one line at most, so it's never at two desks at once.
+    if caller.place is not :cut_off { @reference.add_unique(caller.reference) }
+  }
+}
+
+pub type State {
+  declarations: store.Table<Name, Declaration> = store.Table(),
+  files: store.Table<Reference, File> = store.Table(),
+  callers: store.Table<LineId, Caller, store.Unsaved, CallerIndexes> = store.Table(),
+}
 
 pub State is store.Tables
 
@@ -14,7 +35,60 @@ pub State is saved_state.Stored {
 
 pub const database = saved_state.Database<State>.new()
 
+// ## Desks
+
+pub fn State.directory(self) -> Directory { @declarations.all().to_map() }
+
 pub fn State.declare(edit self, desk: Name, declaration: Declaration) {
-  desks.check_declaration(@declarations.all().to_map(), desk, declaration)
+  desks.check_declaration(@directory(), desk, declaration)
   @declarations.put(desk, declaration)
+}
+
+// ## Stories
+
+pub fn State.find_story(self, reference: Reference) -> Story? { @files.get(reference)?.story }
+
+pub fn State.story(self, reference: Reference) -> Story {
+  @find_story(reference) else panic("a story is kept while its caller is on the line")
+}
+
+pub fn State.save_story(edit self, reference: Reference, take story: Story) {
+  @files.put(reference, File { story })
+}
+
+// ## Callers
+
+pub fn State.add_caller(edit self, line: LineId, take caller: Caller) {
+  @callers.insert(line, caller)
+}
+
+pub fn State.remove_caller(edit self, line: LineId) { @callers.remove(line) }
+
+pub fn State.caller(self, line: LineId) -> Caller {
+  @callers.get(line) else panic("that line has a caller")
+}
+
+pub fn State.edit_caller<R: Owned, E>(
+  edit self,
+  line: LineId,
+  make_edit: fn(edit Caller) -> R fails E,
+) -> R {
+  var caller = @caller(line)
+  value = make_edit(edit caller)
+  @callers.put(line, caller)
+  value
+}
+
+pub fn State.tell_caller(edit self, line: LineId, notice: ToCaller) {
+  if not @callers.update(line, caller => caller.tell(notice)) { panic("that line has a caller") }
+}
+
+pub fn State.line_with_story(self, reference: Reference) -> LineId? {
+  @callers.find(it => it.reference, reference).map(((line, _)) => line)
+}
+
+pub fn State.has_output(self, line: LineId) -> Bool { not @caller(line).outbox.is_empty() }
+
+pub fn State.take_output(edit self, line: LineId) -> notices.Output {
+  @edit_caller(line, caller => caller.take_output())
 }

@@ -5,10 +5,13 @@ import server/auth_throttle
 import server/config
 import server/listener
 import server/rules
+import ./calls
 import ./facts { Name }
+import ./lines { LineId }
 import ./protocol
 import ./refusal { Refusal }
-import ./state { database }
+import ./state { database, State }
+import ./tickets
 
 pub const options: listener.Options = listener.Options {
   read_timeout: 60s,
@@ -16,26 +19,83 @@ pub const options: listener.Options = listener.Options {
   shutdown_timeout: 4s,
 }
 
+// The store failed, and the last change may or may not have been saved.
+type StoreDown {}
+
 pub fn handle_connection(edit connection: listener.Connection, tokens: config.Tokens) {
   connection.mark_idle()
-  first_line = connection.read_line(protocol.max_line_size)
-  greet(connection.socket, first_line, tokens) catch e {
-    match e {
-      Refusal(reason) => return connection.send("ERR {reason.name}\n")
-      error.Error(failure) => {
-        Log.line("can't save a change: {failure}")
-        return connection.send("BYE down\n")
-      }
+  greeting = connection.read_line(protocol.max_line_size)
+  line = lines.open()
+
+  converse(edit connection, line.id, greeting, tokens) catch StoreDown(_) {
+    connection.send("BYE down\n")
+  }
+}
+
+fn converse(
+  edit connection: listener.Connection,
+  line: LineId,
+  greeting: [u8],
+  tokens: config.Tokens,
+) {
+  // A client whose first line is refused may be guessing, or speaking some other protocol.
+  is_caller = greet(connection.socket, line, greeting, tokens) catch Refusal(reason) {
+    return connection.send("ERR {reason.name}\n")
+  }
+
+  if not is_caller { return connection.send("OK\n") }
+
+  // People on hold say nothing for a long time. TCP keepalive drops a line that has gone dead.
+  connection.idle_timeout = forever
+
+  // A reply follows the notices that its request caused, so it marks the end of them.
+  var reply: Text = "OK\n"
+  loop {
+    if database.state().has_output(line) {
+      output = change(state => state.take_output(line)) catch Refusal(_) { fail StoreDown {} }
+      connection.send("{output.lines.join("\n")}\n")
+      if output.is_last { return }
+    }
+
+    connection.send(replace(edit reply, ""))
+    connection.mark_idle()
+    request = next_request(edit connection, line) else continue
+    reply = answer(line, request)
+  }
+}
+
+// Returns none if there's something to send first.
+fn next_request(edit connection: listener.Connection, line: LineId) -> List<u8>? {
+  news = database.watch(state => state.has_output(line)) catch _ { fail StoreDown {} }
+  connection.read_line_or(protocol.max_line_size, news.key, () => news.is_due())
+}
+
+fn greet(socket: net.Conn, line: LineId, greeting: [u8], tokens: config.Tokens) -> Bool {
+  match protocol.parse_greeting(greeting) {
+    :call => {
+      ticket = tickets.new_ticket()
+      change(state => calls.begin(edit state, line, ticket))
+    }
+    :resume(ticket) => change(state => calls.resume(edit state, line, ticket))
+    :desk(token, declaration) => {
+      desk = desk_with_token(socket, token, tokens)
+      change(state => state.declare(desk, declaration))
+      return false
     }
   }
 
-  connection.send("OK\n")
+  true
 }
 
-fn greet(socket: net.Conn, line: [u8], tokens: config.Tokens) {
-  :desk(token, declaration) = protocol.parse_greeting(line)
-  desk = desk_with_token(socket, token, tokens)
-  database.change(rules.no_caller(), (state, _) => state.declare(desk, declaration))
+fn answer(line: LineId, text: [u8]) -> Text {
+  {
+    request = protocol.parse_caller_request(text)
+    change(state => calls.run(edit state, line, request))
+  } catch Refusal(reason) {
+    return "ERR {reason.name}\n"
+  }
+
+  "OK\n"
 }
 
 fn desk_with_token(socket: net.Conn, token: Str, tokens: config.Tokens) -> Name {
@@ -44,6 +104,28 @@ fn desk_with_token(socket: net.Conn, token: Str, tokens: config.Tokens) -> Name 
     :invalid => fail Refusal.token
     :try_later => fail Refusal.try_later
   }
+}
+
+// Runs `apply` on a draft of the State, and waits until its edits are on disk.
+fn change<T: Copy + Owned>(apply: pure fn(edit State) -> T fails Refusal uses nothing) -> T {
+  database.change(rules.no_caller(), (state, _) => apply(edit state)) catch error.Error(failure) {
+    Log.line("can't save a change: {failure}")
+    if failure.had_no_effect() { fail Refusal.try_later }
+    fail StoreDown {}
+  }
+}
+
+// Takes the people whose connections have ended out of the State. Runs until it's canceled.
+pub fn release_ended_lines() {
+  lines.release_ended(ended => {
+    change(state => {
+      for line in ended { state.remove_caller(line) }
+    }) catch _ {
+      return false
+    }
+
+    true
+  })
 }
 
 pub fn send_goodbye(socket: net.Conn, reason: listener.EndReason) {

@@ -1,0 +1,49 @@
+// A caller who is on the line. None of this is saved.
+import ./facts { Name, Value }
+import ./notices { Output, ToCaller }
+import ./refusal { Refusal }
+import ./tickets { Reference }
+
+// An answer that has been read back to the caller, and isn't confirmed yet.
+pub data Check { number: Size, name: Name, value: Value }
+
+pub type Place =
+  | waiting
+  | cut_off  // The connection has only to send its outbox, and no longer has a claim on the story.
+
+pub type Caller {
+  pub readonly reference: Reference,
+  pub place: Place = :waiting,
+  pub readonly open_check: Check? = none,
+  checks_made: Size = 0,
+  pub readonly outbox: List<ToCaller> = [],
+}
+
+pub fn Caller.new(reference: Reference) -> Caller { Caller { reference } }
+
+pub fn Caller.tell(edit self, notice: ToCaller) { @outbox.push(notice) }
+
+pub fn Caller.cut_off(edit self, goodbye: ToCaller) {
+  @place = :cut_off
+  @tell(goodbye)
+}
+
+pub fn Caller.take_output(edit self) -> Output {
+  Output { lines: replace(edit @outbox, []).map(it => it.line()), is_last: @place is :cut_off }
+}
+
+// Asks the caller to confirm an answer, in place of any that they haven't confirmed.
+pub fn Caller.read_back(edit self, name: Name, value: Value) {
+  @checks_made += 1
+  @open_check = Check { number: @checks_made, name, value }
+  @tell(:check(@checks_made, name, value))
+}
+
+// A YES or a NO gives the check's number, so it can't land on one that the caller hasn't seen.
+pub fn Caller.close_check(edit self, number: Size) -> Check {
+  claim succeeds == (old @open_check is some(open) and open.number == number)
+  claim if succeeds { old @open_check == result and @open_check is none }
+
+  if @open_check?.number != number { fail Refusal.stale }
+  @open_check.take() else panic("its number was just read")
+}

@@ -1,0 +1,64 @@
+// What callers can do. Each function edits a draft of the State, which is discarded if it fails.
+import ./caller { Caller }
+import ./facts { Name, Value }
+import ./lines { LineId }
+import ./protocol { CallerRequest }
+import ./refusal { Refusal }
+import ./state { State }
+import ./story { Story }
+import ./tickets
+
+pub fn begin(edit state: State, line: LineId, ticket: Str) {
+  reference = tickets.reference_for(ticket)
+  if state.find_story(reference) is not none { panic("a new ticket is random") }
+  state.save_story(reference, Story.new())
+  state.add_caller(line, Caller(reference))
+  state.tell_caller(line, :ticket(ticket))
+}
+
+// An earlier line is cut off, since the relay may not have noticed yet that it has gone dead.
+pub fn resume(edit state: State, line: LineId, ticket: Str) {
+  reference = tickets.reference_for(ticket)
+  story = state.find_story(reference) else fail Refusal.ticket
+  if state.line_with_story(reference) is some(earlier) {
+    state.edit_caller(earlier, caller => caller.cut_off(:replaced))
+  }
+
+  state.add_caller(line, Caller(reference))
+  retell(edit state, line, story)
+}
+
+pub fn run(edit state: State, line: LineId, request: CallerRequest) {
+  caller = state.caller(line)
+  if caller.place is :cut_off { fail Refusal.stale }
+
+  match request {
+    :answer(name, value) => {
+      if not is_wanted(state, state.story(caller.reference), name) { fail Refusal.not_needed }
+      state.edit_caller(line, it => it.read_back(name, value))
+    }
+    :yes(number) => {
+      confirmed = state.edit_caller(line, it => it.close_check(number))
+      record_answer(edit state, line, confirmed.name, confirmed.value)
+    }
+    :no(number) => _ = state.edit_caller(line, it => it.close_check(number))
+    :story => retell(edit state, line, state.story(caller.reference))
+  }
+}
+
+// The relay collects only what some desk needs, but whatever it holds can be corrected.
+fn is_wanted(state: State, story: Story, name: Name) -> Bool {
+  story.answers.has(name) or state.directory().any((_, desk) => desk.needs.has(:answer(name)))
+}
+
+fn record_answer(edit state: State, line: LineId, name: Name, value: Value) {
+  reference = state.caller(line).reference
+  var story = state.story(reference)
+  story.confirm(name, value)
+  state.save_story(reference, story)
+  state.tell_caller(line, :answered(name, value))
+}
+
+fn retell(edit state: State, line: LineId, story: Story) {
+  for name, value in story.answers { state.tell_caller(line, :answered(name, value)) }
+}
