@@ -2,18 +2,20 @@
 import ./facts { Name, Value }
 import ./notices { Output, ToCaller }
 import ./refusal { Refusal }
+import ./routes { Route }
 import ./tickets { Reference }
 
 // An answer that has been read back to the caller, and isn't confirmed yet.
 pub data Check { number: Size, name: Name, value: Value }
 
 pub type Place =
-  | waiting
+  | arriving  // This lasts only within a change, until the caller has a route.
+  | waiting(Route)
   | cut_off  // The connection has only to send its outbox, and no longer has a claim on the story.
 
 pub type Caller {
   pub readonly reference: Reference,
-  pub place: Place = :waiting,
+  pub place: Place = :arriving,
   pub readonly open_check: Check? = none,
   checks_made: Size = 0,
   pub readonly outbox: List<ToCaller> = [],
@@ -30,6 +32,21 @@ pub fn Caller.cut_off(edit self, goodbye: ToCaller) {
 
 pub fn Caller.take_output(edit self) -> Output {
   Output { lines: replace(edit @outbox, []).map(it => it.line()), is_last: @place is :cut_off }
+}
+
+// Puts the caller on hold, and tells them why unless they already know.
+pub fn Caller.wait(edit self, route: Route) {
+  if @place is :waiting(known) and known == route { return }
+  @place = :waiting(route)
+  @announce_place()
+}
+
+pub fn Caller.announce_place(edit self) {
+  :waiting(route) = copy @place else return
+  if route.remaining.is_empty() { return @tell(:finished) }
+  if route.ready.is_empty() and route.question is none { return @tell(:stalled(route.remaining)) }
+  if not route.ready.is_empty() { @tell(:wait(route.ready)) }
+  if route.question is some(name) { @tell(:ask(name)) }
 }
 
 // Asks the caller to confirm an answer, in place of any that they haven't confirmed.

@@ -7,6 +7,7 @@ import ./refusal { Refusal }
 import ./state { State }
 import ./story { Story }
 import ./tickets
+import ./transfers
 
 pub fn begin(edit state: State, line: LineId, ticket: Str) {
   reference = tickets.reference_for(ticket)
@@ -14,6 +15,7 @@ pub fn begin(edit state: State, line: LineId, ticket: Str) {
   state.save_story(reference, Story.new())
   state.add_caller(line, Caller(reference))
   state.tell_caller(line, :ticket(ticket))
+  transfers.route(edit state, line)
 }
 
 // An earlier line is cut off, since the relay may not have noticed yet that it has gone dead.
@@ -26,6 +28,7 @@ pub fn resume(edit state: State, line: LineId, ticket: Str) {
 
   state.add_caller(line, Caller(reference))
   retell(edit state, line, story)
+  transfers.route(edit state, line)
 }
 
 pub fn run(edit state: State, line: LineId, request: CallerRequest) {
@@ -41,14 +44,22 @@ pub fn run(edit state: State, line: LineId, request: CallerRequest) {
       confirmed = state.edit_caller(line, it => it.close_check(number))
       record_answer(edit state, line, confirmed.name, confirmed.value)
     }
-    :no(number) => _ = state.edit_caller(line, it => it.close_check(number))
-    :story => retell(edit state, line, state.story(caller.reference))
+    :no(number) => state.edit_caller(line, it => {
+      _ = it.close_check(number)
+      it.announce_place()
+    })
+    :story => {
+      retell(edit state, line, state.story(caller.reference))
+      state.edit_caller(line, it => it.announce_place())
+    }
   }
 }
 
 // The relay collects only what some desk needs, but whatever it holds can be corrected.
 fn is_wanted(state: State, story: Story, name: Name) -> Bool {
-  story.answers.has(name) or state.directory().any((_, desk) => desk.needs.has(:answer(name)))
+  roster = state.roster()
+  story.answers.has(name) or state.directory()
+    .any((desk, declaration) => { roster.has(desk) and declaration.needs.has(:answer(name)) })
 }
 
 fn record_answer(edit state: State, line: LineId, name: Name, value: Value) {
@@ -57,6 +68,7 @@ fn record_answer(edit state: State, line: LineId, name: Name, value: Value) {
   story.confirm(name, value)
   state.save_story(reference, story)
   state.tell_caller(line, :answered(name, value))
+  transfers.route(edit state, line)
 }
 
 fn retell(edit state: State, line: LineId, story: Story) {

@@ -8,6 +8,7 @@ import system
 import tasks
 import server/config
 import server/listener
+import server/rules
 import server/saved_state
 import ./facts { Name }
 import ./lines { Lines }
@@ -44,8 +45,11 @@ fn main() {
   system.private_file_modes()  // so that this machine's other users can't read what it saves
   options = cli.read<Options>("relay")
   tokens = config.tokens_from_env("DESKS")
-  _ = desk_names(tokens)
+  roster = desk_names(tokens)
+  if roster.is_empty() { fail config.exit_error(2, "DESKS has no desks") }
+
   with saved_state.Store = database.open(), Lines = lines.Register.new() {
+    database.change(rules.no_caller(), (state, _) => state.set_roster(roster))
     database.upkeep().run(() => serve(options.listen, tokens))
   }
 }

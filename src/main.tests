@@ -12,6 +12,8 @@ fn with_relay(scenario: fn()) {
 // Sends a request on the named connection, which stays open, and returns the lines that arrive.
 fn send(connection: Str, request: Str) -> List<Text> { exchange(connection, "{request}\n") }
 
+fn receive(connection: Str) -> List<Text> { exchange(connection, "") }
+
 fn exchange(connection: Str, text: Str) -> List<Text> {
   write_bytes(connection, text, 2s).bytes().utf8_lossy().lines().map(line => "{line}")
 }
@@ -62,17 +64,17 @@ test "an answer is kept only once it's confirmed" {
     ticket = call("ann")
     expect send("ann", "ANSWER religion none") == ["ERR not_needed"]
     expect send("ann", "ANSWER income 90") == ["CHECK 1 income 90", "OK"]
-    expect send("ann", "NO 1") == ["OK"]
+    expect send("ann", "NO 1") == ["ASK income", "OK"]
     expect send("ann", "YES 1") == ["ERR stale"]
     expect send("ann", "ANSWER income 99") == ["CHECK 2 income 99", "OK"]
     expect send("ann", "ANSWER income 900") == ["CHECK 3 income 900", "OK"]
     expect send("ann", "YES 2") == ["ERR stale"]
-    expect send("ann", "YES 3") == ["ANSWERED income 900", "OK"]
+    expect send("ann", "YES 3") == ["ANSWERED income 900", "ASK rent", "OK"]
     expect send("ann", "ANSWER rent 400") == ["CHECK 4 rent 400", "OK"]
 
     power_loss()
     start([])
-    expect send("ann-again", "RESUME {ticket}") == ["ANSWERED income 900", "OK"]
+    expect send("ann-again", "RESUME {ticket}") == ["ANSWERED income 900", "ASK rent", "OK"]
   })
 }
 
@@ -84,10 +86,25 @@ test "a ticket opens its own story, and cuts off the line that had it" {
     _ = tell("ann", "income 900")
     _ = tell("bo", "income 70")
     expect send("stranger", "RESUME {"0".repeat(32)}") == ["ERR ticket"]
-    expect send("ann-again", "RESUME {ticket}") == ["ANSWERED income 900", "OK"]
+    expect send("ann-again", "RESUME {ticket}") == ["ANSWERED income 900", "ASK rent", "OK"]
 
     goodbye = write_bytes("ann", "", 1s)
     expect goodbye.bytes() == "BYE replaced\n"
     expect goodbye.is_closed()
+  })
+}
+
+test "a caller who is early waits for the desks to dial in" {
+  with_relay(() => {
+    expect send("ann", "CALL")[1..] == ["STALLED grant intake supply", "OK"]
+    _ = dial_in("intake", "intake", "NEEDS income FINDS band")
+    expect receive("ann") == ["ASK income"]
+    expect tell("ann", "income 900") == ["WAIT intake", "OK"]
+
+    _ = dial_in("grant", "grant", "NEEDS intake.band bill FINDS amount")
+    expect receive("ann").is_empty()
+    _ = dial_in("supply", "supply", "NEEDS income meter FINDS credit")
+    expect receive("ann") == ["WAIT intake", "ASK meter"]
+    expect send("ann", "STORY") == ["ANSWERED income 900", "WAIT intake", "ASK meter", "OK"]
   })
 }

@@ -5,6 +5,10 @@ pub type ToCaller =
   | ticket(Text)
   | check(number: Size, name: Name, value: Value)
   | answered(Name, Value)
+  | ask(Name)
+  | wait(desks: List<Name>)
+  | stalled(desks: List<Name>)
+  | finished
   | replaced
 
 pub fn ToCaller.line(self) -> Text {
@@ -12,6 +16,10 @@ pub fn ToCaller.line(self) -> Text {
     :ticket(ticket) => "TICKET {ticket}"
     :check(number, name, value) => "CHECK {number} {name} {value}"
     :answered(name, value) => "ANSWERED {name} {value}"
+    :ask(name) => "ASK {name}"
+    :wait(desks) => "WAIT {desks.join(" ")}"
+    :stalled(desks) => "STALLED {desks.join(" ")}"
+    :finished => "FINISHED"
     :replaced => "BYE replaced"
   }
 }

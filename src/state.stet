@@ -21,9 +21,12 @@ CallerIndexes is store.Indexes<LineId, Caller> {
   }
 }
 
+data Listed {}
+
 pub type State {
   declarations: store.Table<Name, Declaration> = store.Table(),
   files: store.Table<Reference, File> = store.Table(),
+  listed_desks: store.Table<Name, Listed, store.Unsaved> = store.Table(),
   callers: store.Table<LineId, Caller, store.Unsaved, CallerIndexes> = store.Table(),
 }
 
@@ -36,6 +39,15 @@ pub State is saved_state.Stored {
 pub const database = saved_state.Database<State>.new()
 
 // ## Desks
+
+// The desks that have a token. A desk whose token is taken away keeps its declaration and its
+// decisions, but no caller is sent there.
+pub fn State.roster(self) -> List<Name> { @listed_desks.all().keys() }
+
+pub fn State.set_roster(edit self, names: [Name]) {
+  @listed_desks.clear()
+  for name in names { @listed_desks.put(name, Listed {}) }
+}
 
 pub fn State.directory(self) -> Directory { @declarations.all().to_map() }
 
@@ -81,6 +93,11 @@ pub fn State.edit_caller<R: Owned, E>(
 
 pub fn State.tell_caller(edit self, line: LineId, notice: ToCaller) {
   if not @callers.update(line, caller => caller.tell(notice)) { panic("that line has a caller") }
+}
+
+// In the order that they called.
+pub fn State.waiting_callers(self) -> List<LineId> {
+  @callers.all().keys().filter(line => @caller(line).place is :waiting(_))
 }
 
 pub fn State.line_with_story(self, reference: Reference) -> LineId? {

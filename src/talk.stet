@@ -12,6 +12,7 @@ import ./protocol
 import ./refusal { Refusal }
 import ./state { database, State }
 import ./tickets
+import ./transfers
 
 pub const options: listener.Options = listener.Options {
   read_timeout: 60s,
@@ -79,7 +80,11 @@ fn greet(socket: net.Conn, line: LineId, greeting: [u8], tokens: config.Tokens) 
     :resume(ticket) => change(state => calls.resume(edit state, line, ticket))
     :desk(token, declaration) => {
       desk = desk_with_token(socket, token, tokens)
-      change(state => state.declare(desk, declaration))
+      change(state => {
+        state.declare(desk, declaration)
+        transfers.route_everyone(edit state)
+      })
+
       return false
     }
   }

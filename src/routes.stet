@@ -1,0 +1,86 @@
+// Decides where a caller goes next, from their story and what the desks have declared.
+must only panic explicitly
+
+import ./desks { Directory }
+import ./facts { Fact, Name }
+import ./story { Facts, Story }
+
+pub data Route {
+  remaining: List<Name> = [],  // The desks that have no decision that counts.
+  ready: List<Name> = [],      // Those of them that have enough to proceed.
+  question: Name? = none,      // The answer to ask for next.
+}
+
+// `roster` has every desk that a caller has to see, including any that has never dialed in.
+pub fn plan(story: Story, roster: [Name], directory: Directory) -> Route {
+  claim every desk: Name {
+    result.remaining.has(desk) == (roster.has(desk) and not story.counted.has(desk))
+  }
+
+  claim every desk: Name {
+    result.ready.has(desk) == (roster.has(desk) and is_ready(story, desk, directory))
+  }
+
+  // Nobody is asked for an answer that they've already confirmed.
+  claim if result.question is some(name) { not story.answers.has(name) }
+
+  remaining = roster.filter(desk => not story.counted.has(desk))
+  Route {
+    remaining,
+    ready: roster.filter(desk => is_ready(story, desk, directory)),
+    question: next_question(story, remaining, directory),
+  }
+}
+
+fn is_ready(story: Story, desk: Name, directory: Directory) -> Bool {
+  directory.get(desk) is some(declaration) and can_proceed(story, desk, declaration.needs)
+}
+
+fn can_proceed(story: Story, desk: Name, needs: Set<Fact>) -> Bool {
+  not story.counted.has(desk) and needs.all(fact => story.value_of(fact) is not none)
+}
+
+// Asks only for a desk that already has the findings it needs, so that nobody answers questions for
+// a desk that they may never reach.
+fn next_question(story: Story, remaining: [Name], directory: Directory) -> Name? {
+  for desk in remaining {
+    declaration = directory.get(desk) else continue
+    if declaration.needs.any(fact => fact is :finding(_, _) and story.value_of(fact) is none) {
+      continue
+    }
+
+    for fact in declaration.needs {
+      if fact is :answer(name) and not story.answers.has(name) { return name }
+    }
+  }
+
+  none
+}
+
+// Returns the facts to show a clerk, or none if the caller mustn't go to that desk now.
+pub fn briefing(story: Story, desk: Name, needs: Set<Fact>) -> Facts? {
+  claim (result is not none)
+    == (not story.counted.has(desk) and every fact in needs { story.value_of(fact) is not none })
+
+  // The clerk gets all of the facts that the desk needs, as they are now, and no others.
+  claim if result is some(shown) {
+    every fact in needs { shown.has(fact) }
+  }
+
+  claim if result is some(shown) {
+    every fact, value in shown { needs.has(fact) and story.value_of(fact) == value }
+  }
+
+  // A caller goes back only if something that the desk saw last time is no longer so.
+  claim if result is some(shown) and story.decisions.get(desk) is some(earlier) {
+    any fact, value in earlier.basis { story.value_of(fact) != value and shown.get(fact) != value }
+  }
+
+  if not can_proceed(story, desk, needs) { return none }
+  var shown = Facts()
+  for fact in needs {
+    shown[fact] = story.value_of(fact) else panic("the desk can proceed")
+  }
+
+  shown
+}
