@@ -1,6 +1,7 @@
 // A caller who is on the line. None of this is saved.
 import ./facts { Name, Value }
-import ./notices { Output, ToCaller }
+import ./lines { LineId }
+import ./notices { Ending, Output, ToCaller }
 import ./refusal { Refusal }
 import ./routes { Route }
 import ./tickets { Reference }
@@ -11,6 +12,7 @@ pub data Check { number: Size, name: Name, value: Value }
 pub type Place =
   | arriving  // This lasts only within a change, until the caller has a route.
   | waiting(Route)
+  | at_desk(desk: Name, clerk: LineId)
   | cut_off  // The connection has only to send its outbox, and no longer has a claim on the story.
 
 pub type Caller {
@@ -47,6 +49,20 @@ pub fn Caller.announce_place(edit self) {
   if route.ready.is_empty() and route.question is none { return @tell(:stalled(route.remaining)) }
   if not route.ready.is_empty() { @tell(:wait(route.ready)) }
   if route.question is some(name) { @tell(:ask(name)) }
+}
+
+pub fn Caller.clerk(self) -> LineId? {
+  if @place is :at_desk(_, clerk) { clerk } else { none }
+}
+
+pub fn Caller.begin_visit(edit self, desk: Name, clerk: LineId) {
+  @place = :at_desk(desk, clerk)
+  @tell(:transfer(desk))
+}
+
+pub fn Caller.end_visit(edit self, ending: Ending) {
+  :at_desk(desk, _) = replace(edit @place, :arriving) else panic("the caller is at a desk")
+  @tell(:left(desk, ending))
 }
 
 // Asks the caller to confirm an answer, in place of any that they haven't confirmed.

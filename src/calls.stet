@@ -23,6 +23,7 @@ pub fn resume(edit state: State, line: LineId, ticket: Str) {
   reference = tickets.reference_for(ticket)
   story = state.find_story(reference) else fail Refusal.ticket
   if state.line_with_story(reference) is some(earlier) {
+    transfers.end_visit(edit state, earlier, :hung_up)
     state.edit_caller(earlier, caller => caller.cut_off(:replaced))
   }
 
@@ -68,7 +69,7 @@ fn record_answer(edit state: State, line: LineId, name: Name, value: Value) {
   story.confirm(name, value)
   state.save_story(reference, story)
   state.tell_caller(line, :answered(name, value))
-  transfers.route(edit state, line)
+  transfers.reconsider(edit state, line)
 }
 
 fn retell(edit state: State, line: LineId, story: Story) {

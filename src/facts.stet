@@ -15,6 +15,13 @@ pub type Value = Text
 // so neither a caller nor another desk can supply it.
 pub type Fact = answer(Name) | finding(desk: Name, name: Name)
 
+pub fn Fact.word(self) -> Text {
+  match self {
+    :answer(name) => name
+    :finding(desk, name) => "{desk}.{name}"
+  }
+}
+
 fn is_name(text: Str) -> Bool {
   1 <= text.size <= max_name_size and text.bytes.all(c => c is 'a'..='z' | '0'..='9' | '-' | '_')
 }

@@ -1,5 +1,7 @@
 // These tests run the real main on a simulated network, disk and clock.
-import server/scenarios { power_loss, start, write_bytes }
+import tasks
+import server/scenarios { close, power_loss, start, write_bytes }
+import ./tickets
 
 with scenarios
 
@@ -39,6 +41,25 @@ fn tell(connection: Str, answer: Str) -> List<Text> {
   expect lines[0] == "ANSWERED {answer}"
   copy lines[1..]
 }
+
+// Has a clerk dial in at each desk, on a connection with the desk's name.
+fn open_desks() {
+  expect dial_in("intake", "intake", "NEEDS income household FINDS band") == ["OK"]
+  expect dial_in("grant", "grant", "NEEDS intake.band bill FINDS amount") == ["OK"]
+  expect dial_in("supply", "supply", "NEEDS grant.amount meter FINDS credit date") == ["OK"]
+}
+
+// Begins a story that has every answer, and returns its ticket.
+fn call_and_answer(connection: Str) -> Text {
+  ticket = call(connection)
+  for answer in ["income 900", "household 3", "bill 640", "meter M7"] {
+    _ = tell(connection, answer)
+  }
+
+  ticket
+}
+
+fn visit_line(ticket: Str) -> Text { "VISIT {Text(tickets.reference_for(ticket))}" }
 
 test "a desk needs its token" {
   with_relay(() => {
@@ -106,5 +127,75 @@ test "a caller who is early waits for the desks to dial in" {
     _ = dial_in("supply", "supply", "NEEDS income meter FINDS credit")
     expect receive("ann") == ["WAIT intake", "ASK meter"]
     expect send("ann", "STORY") == ["ANSWERED income 900", "WAIT intake", "ASK meter", "OK"]
+  })
+}
+
+test "a caller answers each question once, and each clerk sees only their desk's facts" {
+  with_relay(() => {
+    open_desks()
+    for desk in ["intake", "grant", "supply"] { expect send(desk, "NEXT") == ["OK"] }
+    ticket = call("ann")
+    visit = visit_line(ticket)
+    expect tell("ann", "income 900") == ["ASK household", "OK"]
+    expect tell("ann", "household 3") == ["TRANSFER intake", "OK"]
+    expect receive("intake") == [visit, "FACT income 900", "FACT household 3", "PROCEED 1"]
+    expect send("intake", "DECIDE 1 band low") == ["END decided", "OK"]
+    expect receive("ann") == ["LEFT intake decided", "FINDING intake.band low", "ASK bill"]
+
+    expect tell("ann", "bill 640") == ["TRANSFER grant", "OK"]
+    expect receive("grant") == [visit, "FACT intake.band low", "FACT bill 640", "PROCEED 1"]
+    expect send("grant", "DECIDE 1 amount 300") == ["END decided", "OK"]
+    expect receive("ann") == ["LEFT grant decided", "FINDING grant.amount 300", "ASK meter"]
+
+    expect tell("ann", "meter M7") == ["TRANSFER supply", "OK"]
+    expect receive("supply") == [visit, "FACT grant.amount 300", "FACT meter M7", "PROCEED 1"]
+    expect send("supply", "DECIDE 1 credit 300") == ["ERR wrong_findings"]
+    expect send("supply", "DECIDE 1 credit 300; date 1 March") == ["END decided", "OK"]
+    expect receive("ann").last() == "FINISHED"
+  })
+}
+
+test "callers are served in the order that they called, and keep their place if a clerk hangs up" {
+  with_relay(() => {
+    open_desks()
+    ann = call("ann")
+    bo = call_and_answer("bo")
+    for answer in ["income 5", "household 1"] { _ = tell("ann", answer) }
+    expect send("intake", "NEXT")[0] == visit_line(ann)
+    expect send("intake", "NEXT") == ["ERR in_visit"]
+
+    close("intake")
+    expect receive("ann") == ["TRANSFER intake", "LEFT intake hung_up", "WAIT intake"]
+    _ = dial_in("relief", "intake", "NEEDS household income FINDS band")
+    expect send("relief", "NEXT")[0] == visit_line(ann)
+
+    close("ann")
+    expect receive("relief") == ["END hung_up"]
+    expect send("relief", "DECIDE 1 band low") == ["ERR no_visit"]
+    expect send("relief", "NEXT")[0] == visit_line(bo)
+  })
+}
+
+test "when two clerks ask for the only caller at once, one gets them" {
+  with_relay(() => {
+    open_desks()
+    _ = dial_in("relief", "intake", "NEEDS income household FINDS band")
+    ticket = call_and_answer("ann")
+    replies =
+      simulate(only: [], () => tasks.map(["intake", "relief"], clerk => send(clerk, "NEXT")))
+    expect replies.map(lines => lines[0]).sorted() == ["OK", visit_line(ticket)]
+    expect receive("ann") == ["TRANSFER intake"]
+  })
+}
+
+test "a desk's needs can change only when no clerk is there" {
+  with_relay(() => {
+    open_desks()
+    expect dial_in("second", "intake", "NEEDS income FINDS band") == ["ERR in_use"]
+    close("intake")
+    _ = call("ann")
+    expect tell("ann", "income 900") == ["ASK household", "OK"]
+    expect dial_in("third", "intake", "NEEDS income FINDS band") == ["OK"]
+    expect receive("ann") == ["WAIT intake"]
   })
 }

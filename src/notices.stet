@@ -1,5 +1,12 @@
 // The lines that the relay sends, apart from OK and ERR. README.md describes each one.
-import ./facts { Name, Value }
+import ./facts { Fact, Name, Value }
+import ./tickets { Reference }
+
+// How a visit ended.
+pub type Ending =
+  | decided
+  | withdrawn  // After a correction, the desk either can't proceed or no longer has to.
+  | hung_up    // The other side has gone.
 
 pub type ToCaller =
   | ticket(Text)
@@ -8,6 +15,9 @@ pub type ToCaller =
   | ask(Name)
   | wait(desks: List<Name>)
   | stalled(desks: List<Name>)
+  | transfer(desk: Name)
+  | left(desk: Name, ending: Ending)
+  | finding(desk: Name, name: Name, value: Value)
   | finished
   | replaced
 
@@ -19,8 +29,22 @@ pub fn ToCaller.line(self) -> Text {
     :ask(name) => "ASK {name}"
     :wait(desks) => "WAIT {desks.join(" ")}"
     :stalled(desks) => "STALLED {desks.join(" ")}"
+    :transfer(desk) => "TRANSFER {desk}"
+    :left(desk, ending) => "LEFT {desk} {ending.name}"
+    :finding(desk, name, value) => "FINDING {desk}.{name} {value}"
     :finished => "FINISHED"
     :replaced => "BYE replaced"
+  }
+}
+
+pub type ToClerk = visit(Reference) | fact(Fact, Value) | proceed(briefing: Size) | end(Ending)
+
+pub fn ToClerk.line(self) -> Text {
+  match self {
+    :visit(reference) => "VISIT {Text(reference)}"
+    :fact(fact, value) => "FACT {fact.word()} {value}"
+    :proceed(briefing) => "PROCEED {briefing}"
+    :end(ending) => "END {ending.name}"
   }
 }
 

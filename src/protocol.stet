@@ -2,6 +2,7 @@
 import ./desks { Declaration }
 import ./facts { Name, Value }
 import ./refusal { Refusal }
+import ./story { Findings }
 
 pub const max_line_size = 8_192
 
@@ -9,6 +10,8 @@ pub const max_line_size = 8_192
 pub type Greeting = call | resume(ticket: Text) | desk(token: Text, declaration: Declaration)
 
 pub type CallerRequest = answer(Name, Value) | yes(number: Size) | no(number: Size) | story
+
+pub type ClerkRequest = next | decide(briefing: Size, findings: Findings)
 
 pub fn parse_greeting(line: [u8]) -> Greeting {
   (command, rest) = first_word(line.utf8() else fail Refusal.unknown)
@@ -25,7 +28,7 @@ pub fn parse_greeting(line: [u8]) -> Greeting {
 pub fn parse_caller_request(line: [u8]) -> CallerRequest {
   (command, rest) = first_word(line.utf8() else fail Refusal.malformed)
   request: CallerRequest? = match command {
-    "ANSWER" => parse_answer(rest).map(((name, value)) => CallerRequest.answer(name, value))
+    "ANSWER" => parse_named_value(rest).map(((name, value)) => CallerRequest.answer(name, value))
     "YES" => parse_number(rest).map(number => CallerRequest.yes(number))
     "NO" => parse_number(rest).map(number => CallerRequest.no(number))
     "STORY" => if rest.is_empty() { :story } else { none }
@@ -35,7 +38,30 @@ pub fn parse_caller_request(line: [u8]) -> CallerRequest {
   request else fail Refusal.malformed
 }
 
-fn parse_answer(text: Str) -> (Name, Value)? {
+pub fn parse_clerk_request(line: [u8]) -> ClerkRequest {
+  (command, rest) = first_word(line.utf8() else fail Refusal.malformed)
+  request: ClerkRequest? = match command {
+    "NEXT" => if rest.is_empty() { :next } else { none }
+    "DECIDE" => parse_decision(rest)
+    else => fail Refusal.unknown
+  }
+
+  request else fail Refusal.malformed
+}
+
+// Reads `number name value; name value…`.
+fn parse_decision(text: Str) -> ClerkRequest? {
+  (number, list) = first_word(text)
+  var findings = Findings()
+  for part in list.split(';') {
+    (name, value) = try parse_named_value(part)
+    if findings.put(name, value) is not none { return none }
+  }
+
+  :decide(try parse_number(number), findings)
+}
+
+fn parse_named_value(text: Str) -> (Name, Value)? {
   (name, value) = first_word(text)
   (try Name.of(name), try Value.of(value))
 }

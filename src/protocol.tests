@@ -43,3 +43,10 @@ test "a caller can't supply a finding" {
 test "a check's number is digits" {
   expect parse_caller_request("YES {each("", "-1", "1 2", "9".repeat(30))}") fails :malformed
 }
+
+test "a decision gives each finding once" {
+  expect parse_clerk_request("DECIDE 2 band low;note two words ")
+    == :decide(2, Map.of_pairs([("band", "low"), ("note", "two words")]))
+  findings = each("", "band", "band low;", "band low; band high")
+  expect parse_clerk_request("DECIDE 2 {findings}") fails :malformed
+}

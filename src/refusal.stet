@@ -6,6 +6,10 @@ pub type Refusal =
   | ticket           // No story has that ticket.
   | not_needed       // No desk needs that answer.
   | stale            // The request is about something that has since been replaced, or has ended.
+  | no_visit         // The request only makes sense during a visit.
+  | in_visit         // The clerk already has a caller.
+  | wrong_findings   // A decision has to give exactly the findings that its desk declared.
+  | in_use           // A clerk is at that desk under a different declaration.
   | no_such_finding  // The desk needs a finding that no desk has declared.
   | finding_needed   // Another desk needs a finding that this one would no longer produce.
   | circular         // The desk would be waiting for its own finding.

@@ -3,21 +3,34 @@
 import server/saved_state
 import server/store
 import ./caller { Caller }
+import ./clerk { Clerk }
 import ./desks { Declaration, Directory }
 import ./facts { Name }
 import ./lines { LineId }
-import ./notices { ToCaller }
+import ./notices { Output, ToCaller }
 import ./story { Story }
 import ./tickets { Reference }
 
 data File { story: Story }
 
-data CallerIndexes { reference: store.Index<Reference> }
+data CallerIndexes { reference: store.Index<Reference>, queue: store.Index<Name> }
 
 CallerIndexes is store.Indexes<LineId, Caller> {
   fn add_keys(edit self, _line: LineId, caller: Caller) {
     // A story has one line at most, so it's never at two desks at once.
     if caller.place is not :cut_off { @reference.add_unique(caller.reference) }
+    if caller.place is :waiting(route) {
+      for desk in route.ready { @queue.add(desk) }
+    }
+  }
+}
+
+data ClerkIndexes { desk: store.Index<Name>, free_at: store.Index<Name> }
+
+ClerkIndexes is store.Indexes<LineId, Clerk> {
+  fn add_keys(edit self, _line: LineId, clerk: Clerk) {
+    @desk.add(clerk.desk)
+    if clerk.duty is :free { @free_at.add(clerk.desk) }
   }
 }
 
@@ -28,6 +41,7 @@ pub type State {
   files: store.Table<Reference, File> = store.Table(),
   listed_desks: store.Table<Name, Listed, store.Unsaved> = store.Table(),
   callers: store.Table<LineId, Caller, store.Unsaved, CallerIndexes> = store.Table(),
+  clerks: store.Table<LineId, Clerk, store.Unsaved, ClerkIndexes> = store.Table(),
 }
 
 pub State is store.Tables
@@ -74,7 +88,7 @@ pub fn State.add_caller(edit self, line: LineId, take caller: Caller) {
   @callers.insert(line, caller)
 }
 
-pub fn State.remove_caller(edit self, line: LineId) { @callers.remove(line) }
+pub fn State.has_caller(self, line: LineId) -> Bool { @callers.has(line) }
 
 pub fn State.caller(self, line: LineId) -> Caller {
   @callers.get(line) else panic("that line has a caller")
@@ -100,12 +114,54 @@ pub fn State.waiting_callers(self) -> List<LineId> {
   @callers.all().keys().filter(line => @caller(line).place is :waiting(_))
 }
 
+pub fn State.first_in_queue(self, desk: Name) -> LineId? {
+  @callers.all_with_key(it => it.queue, desk).limit(1).keys().first()
+}
+
 pub fn State.line_with_story(self, reference: Reference) -> LineId? {
   @callers.find(it => it.reference, reference).map(((line, _)) => line)
 }
 
-pub fn State.has_output(self, line: LineId) -> Bool { not @caller(line).outbox.is_empty() }
+// ## Clerks
 
-pub fn State.take_output(edit self, line: LineId) -> notices.Output {
+pub fn State.add_clerk(edit self, line: LineId, take clerk: Clerk) { @clerks.insert(line, clerk) }
+
+pub fn State.has_clerk(self, line: LineId) -> Bool { @clerks.has(line) }
+
+pub fn State.clerk(self, line: LineId) -> Clerk {
+  @clerks.get(line) else panic("that line has a clerk")
+}
+
+pub fn State.edit_clerk<R: Owned, E>(
+  edit self,
+  line: LineId,
+  make_edit: fn(edit Clerk) -> R fails E,
+) -> R {
+  var clerk = @clerk(line)
+  value = make_edit(edit clerk)
+  @clerks.put(line, clerk)
+  value
+}
+
+pub fn State.has_clerk_at(self, desk: Name) -> Bool { @clerks.count_by(it => it.desk, desk) > 0 }
+
+pub fn State.free_clerk_at(self, desk: Name) -> LineId? {
+  @clerks.all_with_key(it => it.free_at, desk).limit(1).keys().first()
+}
+
+// ## Lines of either kind
+
+pub fn State.has_output(self, line: LineId) -> Bool {
+  if @has_clerk(line) { return not @clerk(line).outbox.is_empty() }
+  not @caller(line).outbox.is_empty()
+}
+
+pub fn State.take_output(edit self, line: LineId) -> Output {
+  if @has_clerk(line) { return @edit_clerk(line, clerk => clerk.take_output()) }
   @edit_caller(line, caller => caller.take_output())
+}
+
+pub fn State.remove_line(edit self, line: LineId) {
+  @callers.remove(line)
+  @clerks.remove(line)
 }

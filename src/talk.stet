@@ -10,6 +10,7 @@ import ./facts { Name }
 import ./lines { LineId }
 import ./protocol
 import ./refusal { Refusal }
+import ./shifts
 import ./state { database, State }
 import ./tickets
 import ./transfers
@@ -19,6 +20,8 @@ pub const options: listener.Options = listener.Options {
   request_read_timeout: 60s,
   shutdown_timeout: 4s,
 }
+
+type Role = caller | clerk
 
 // The store failed, and the last change may or may not have been saved.
 type StoreDown {}
@@ -40,11 +43,9 @@ fn converse(
   tokens: config.Tokens,
 ) {
   // A client whose first line is refused may be guessing, or speaking some other protocol.
-  is_caller = greet(connection.socket, line, greeting, tokens) catch Refusal(reason) {
+  role = greet(connection.socket, line, greeting, tokens) catch Refusal(reason) {
     return connection.send("ERR {reason.name}\n")
   }
-
-  if not is_caller { return connection.send("OK\n") }
 
   // People on hold say nothing for a long time. TCP keepalive drops a line that has gone dead.
   connection.idle_timeout = forever
@@ -61,7 +62,7 @@ fn converse(
     connection.send(replace(edit reply, ""))
     connection.mark_idle()
     request = next_request(edit connection, line) else continue
-    reply = answer(line, request)
+    reply = answer(role, line, request)
   }
 }
 
@@ -71,7 +72,7 @@ fn next_request(edit connection: listener.Connection, line: LineId) -> List<u8>?
   connection.read_line_or(protocol.max_line_size, news.key, () => news.is_due())
 }
 
-fn greet(socket: net.Conn, line: LineId, greeting: [u8], tokens: config.Tokens) -> Bool {
+fn greet(socket: net.Conn, line: LineId, greeting: [u8], tokens: config.Tokens) -> Role {
   match protocol.parse_greeting(greeting) {
     :call => {
       ticket = tickets.new_ticket()
@@ -80,27 +81,31 @@ fn greet(socket: net.Conn, line: LineId, greeting: [u8], tokens: config.Tokens) 
     :resume(ticket) => change(state => calls.resume(edit state, line, ticket))
     :desk(token, declaration) => {
       desk = desk_with_token(socket, token, tokens)
-      change(state => {
-        state.declare(desk, declaration)
-        transfers.route_everyone(edit state)
-      })
+      change(state => shifts.begin(edit state, line, desk, declaration))
 
-      return false
+      return :clerk
     }
   }
 
-  true
+  :caller
 }
 
-fn answer(line: LineId, text: [u8]) -> Text {
-  {
-    request = protocol.parse_caller_request(text)
-    change(state => calls.run(edit state, line, request))
-  } catch Refusal(reason) {
-    return "ERR {reason.name}\n"
-  }
-
+fn answer(role: Role, line: LineId, text: [u8]) -> Text {
+  run_request(role, line, text) catch Refusal(reason) { return "ERR {reason.name}\n" }
   "OK\n"
+}
+
+fn run_request(role: Role, line: LineId, text: [u8]) {
+  match role {
+    :caller => {
+      request = protocol.parse_caller_request(text)
+      change(state => calls.run(edit state, line, request))
+    }
+    :clerk => {
+      request = protocol.parse_clerk_request(text)
+      change(state => shifts.run(edit state, line, request))
+    }
+  }
 }
 
 fn desk_with_token(socket: net.Conn, token: Str, tokens: config.Tokens) -> Name {
@@ -124,7 +129,7 @@ fn change<T: Copy + Owned>(apply: pure fn(edit State) -> T fails Refusal uses no
 pub fn release_ended_lines() {
   lines.release_ended(ended => {
     change(state => {
-      for line in ended { state.remove_caller(line) }
+      for line in ended { transfers.hang_up(edit state, line) }
     }) catch _ {
       return false
     }

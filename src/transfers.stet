@@ -1,15 +1,63 @@
-// Moves callers from desk to desk.
+// Moves callers from desk to desk. After each change, nobody is waiting for a desk at which a clerk
+// is free.
 import ./lines { LineId }
+import ./notices { Ending }
 import ./routes
 import ./state { State }
 
-// Works out a waiting caller's next step. Call it whenever their story or a declaration changes.
+// Works out the next step for a caller who isn't at a desk. Call it whenever their story or a
+// declaration changes.
 pub fn route(edit state: State, line: LineId) {
   story = state.story(state.caller(line).reference)
   next = routes.plan(story, state.roster(), state.directory())
+  for desk in next.ready {
+    if state.free_clerk_at(desk) is some(clerk) { return begin_visit(edit state, line, clerk) }
+  }
+
   state.edit_caller(line, caller => caller.wait(next))
 }
 
 pub fn route_everyone(edit state: State) {
   for line in state.waiting_callers() { route(edit state, line) }
+}
+
+pub fn begin_visit(edit state: State, caller: LineId, clerk: LineId) {
+  reference = state.caller(caller).reference
+  story = state.story(reference)
+  if not state.edit_clerk(clerk, it => it.begin_visit(caller, reference, story)) {
+    panic("a caller only waits for a desk that can proceed")
+  }
+
+  desk = state.clerk(clerk).desk
+  state.edit_caller(caller, it => it.begin_visit(desk, clerk))
+}
+
+// Does nothing if the caller isn't at a desk. Otherwise, route them or remove them next.
+pub fn end_visit(edit state: State, caller: LineId, ending: Ending) {
+  clerk = state.caller(caller).clerk() else return
+  state.edit_clerk(clerk, it => it.end_visit(ending))
+  state.edit_caller(caller, it => it.end_visit(ending))
+}
+
+// Responds to a new or corrected answer.
+pub fn reconsider(edit state: State, line: LineId) {
+  caller = state.caller(line)
+  if caller.clerk() is some(clerk) {
+    :busy(visit) = state.clerk(clerk).duty else panic("a visit has two sides")
+    if state.story(caller.reference).holds(visit.shown) { return }
+    end_visit(edit state, line, :withdrawn)
+  }
+
+  route(edit state, line)
+}
+
+// Lets go of a connection that has ended. It may never have got past its first line.
+pub fn hang_up(edit state: State, line: LineId) {
+  if state.has_caller(line) { end_visit(edit state, line, :hung_up) }
+  if state.has_clerk(line) and state.clerk(line).duty is :busy(visit) {
+    end_visit(edit state, visit.caller, :hung_up)
+    route(edit state, visit.caller)
+  }
+
+  state.remove_line(line)
 }

@@ -1,0 +1,91 @@
+// A clerk who is on the line. None of this is saved. Everything that the clerk is told passes
+// through the outbox here, which other modules can't write.
+import ./desks { Declaration }
+import ./facts { Fact, Name }
+import ./lines { LineId }
+import ./notices { Ending, Output, ToClerk }
+import ./refusal { Refusal }
+import ./routes
+import ./story { Decision, Facts, Findings, Story }
+import ./tickets { Reference }
+
+pub data Visit { caller: LineId, shown: Facts }
+
+// A clerk is away until they ask for a caller, so nothing that they meant for one reaches the next.
+pub type Duty = away | free | busy(Visit)
+
+pub type Clerk {
+  pub readonly desk: Name,
+  pub readonly declaration: Declaration,
+  pub readonly duty: Duty = :away,
+  briefings: Size = 0,  // A decision quotes this count, to show which facts the clerk had read.
+  pub readonly outbox: List<ToClerk> = [],
+}
+  // A clerk is never told a fact that their desk hasn't declared a need for.
+  claim every notice in @outbox { is_allowed(notice, @declaration.needs) }
+
+spec fn is_allowed(notice: ToClerk, needs: Set<Fact>) -> Bool {
+  match notice {
+    :fact(fact, _) => needs.has(fact)
+    :visit(_) | :proceed(_) | :end(_) => true
+  }
+}
+
+pub fn Clerk.new(desk: Name, declaration: Declaration) -> Clerk { Clerk { desk, declaration } }
+
+pub fn Clerk.take_output(edit self) -> Output {
+  Output { lines: replace(edit @outbox, []).map(it => it.line()) }
+}
+
+pub fn Clerk.become_free(edit self) {
+  if @duty is :busy(_) { fail Refusal.in_visit }
+  @duty = :free
+}
+
+pub fn Clerk.visit(self) -> Visit {
+  :busy(visit) = @duty else fail Refusal.no_visit
+  visit
+}
+
+// Returns false if the caller mustn't come to this desk now.
+pub fn Clerk.begin_visit(edit self, caller: LineId, reference: Reference, story: Story) -> Bool {
+  claim result
+    == (not story.counted.has(@desk)
+      and every fact in @declaration.needs { story.value_of(fact) is not none })
+  claim if result { @duty is :busy(visit) and story.holds(visit.shown) }
+
+  // A caller who has been here before comes back only if the facts aren't those of last time.
+  claim if result and story.decisions.get(@desk) is some(earlier) {
+    @duty is :busy(visit) and visit.shown != earlier.basis
+  }
+
+  // Every value that the clerk is given is a confirmed answer, or a finding that counts.
+  claim every notice in @outbox {
+    if notice is :fact(fact, value) { (old @outbox).has(notice) or story.value_of(fact) == value }
+  }
+
+  shown = routes.briefing(story, @desk, @declaration.needs) else return false
+  @outbox.push(:visit(reference))
+  for fact, value in shown { @outbox.push(:fact(fact, value)) }
+  @briefings += 1
+  @outbox.push(:proceed(@briefings))
+  @duty = :busy(Visit { caller, shown })
+  true
+}
+
+pub fn Clerk.end_visit(edit self, ending: Ending) {
+  @duty = :away
+  @outbox.push(:end(ending))
+}
+
+pub fn Clerk.decision(self, briefing: Size, findings: Findings) -> Decision {
+  // A decision is based on just what the clerk was last shown, and only if they've read it.
+  claim if succeeds {
+    briefing == @briefings and @duty is :busy(visit) and result.basis == visit.shown
+  }
+
+  visit = @visit()
+  if briefing != @briefings { fail Refusal.stale }
+  if Set.of(findings.keys()) != @declaration.finds { fail Refusal.wrong_findings }
+  Decision { basis: visit.shown, findings }
+}

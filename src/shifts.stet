@@ -1,0 +1,49 @@
+// What clerks can do. Each function edits a draft of the State, which is discarded if it fails.
+import ./clerk { Clerk }
+import ./desks { Declaration }
+import ./facts { Name }
+import ./lines { LineId }
+import ./protocol { ClerkRequest }
+import ./refusal { Refusal }
+import ./state { State }
+import ./story { Decision }
+import ./transfers
+
+pub fn begin(edit state: State, line: LineId, desk: Name, declaration: Declaration) {
+  if state.directory().get(desk) != declaration {
+    // A desk's clerks share one queue, so they have to agree on what it needs.
+    if state.has_clerk_at(desk) { fail Refusal.in_use }
+    state.declare(desk, declaration)
+    transfers.route_everyone(edit state)
+  }
+
+  state.add_clerk(line, Clerk(desk, declaration))
+}
+
+pub fn run(edit state: State, line: LineId, request: ClerkRequest) {
+  clerk = state.clerk(line)
+  match request {
+    :next => {
+      state.edit_clerk(line, it => it.become_free())
+      if state.first_in_queue(clerk.desk) is some(caller) {
+        transfers.begin_visit(edit state, caller, line)
+      }
+    }
+    :decide(briefing, findings) => decide(edit state, clerk, clerk.decision(briefing, findings))
+  }
+}
+
+fn decide(edit state: State, clerk: Clerk, decision: Decision) {
+  caller = clerk.visit().caller
+  reference = state.caller(caller).reference
+  var story = state.story(reference)
+  story.decide(clerk.desk, decision)
+  state.save_story(reference, story)
+
+  transfers.end_visit(edit state, caller, :decided)
+  for name, value in decision.findings {
+    state.tell_caller(caller, :finding(clerk.desk, name, value))
+  }
+
+  transfers.route(edit state, caller)
+}
