@@ -8,6 +8,7 @@ import ./state { State }
 import ./story { Story }
 import ./tickets
 import ./transfers
+import ./updates
 
 pub fn begin(edit state: State, line: LineId, ticket: Str) {
   reference = tickets.reference_for(ticket)
@@ -21,14 +22,14 @@ pub fn begin(edit state: State, line: LineId, ticket: Str) {
 // An earlier line is cut off, since the relay may not have noticed yet that it has gone dead.
 pub fn resume(edit state: State, line: LineId, ticket: Str) {
   reference = tickets.reference_for(ticket)
-  story = state.find_story(reference) else fail Refusal.ticket
+  if state.find_story(reference) is none { fail Refusal.ticket }
   if state.line_with_story(reference) is some(earlier) {
     transfers.end_visit(edit state, earlier, :hung_up)
     state.edit_caller(earlier, caller => caller.cut_off(:replaced))
   }
 
   state.add_caller(line, Caller(reference))
-  retell(edit state, line, story)
+  updates.retell(edit state, line)
   transfers.route(edit state, line)
 }
 
@@ -50,7 +51,7 @@ pub fn run(edit state: State, line: LineId, request: CallerRequest) {
       it.announce_place()
     })
     :story => {
-      retell(edit state, line, state.story(caller.reference))
+      updates.retell(edit state, line)
       state.edit_caller(line, it => it.announce_place())
     }
   }
@@ -64,14 +65,7 @@ fn is_wanted(state: State, story: Story, name: Name) -> Bool {
 }
 
 fn record_answer(edit state: State, line: LineId, name: Name, value: Value) {
-  reference = state.caller(line).reference
-  var story = state.story(reference)
-  story.confirm(name, value)
-  state.save_story(reference, story)
   state.tell_caller(line, :answered(name, value))
+  updates.edit_story(edit state, line, story => story.confirm(name, value))
   transfers.reconsider(edit state, line)
-}
-
-fn retell(edit state: State, line: LineId, story: Story) {
-  for name, value in story.answers { state.tell_caller(line, :answered(name, value)) }
 }

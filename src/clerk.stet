@@ -1,7 +1,7 @@
 // A clerk who is on the line. None of this is saved. Everything that the clerk is told passes
 // through the outbox here, which other modules can't write.
 import ./desks { Declaration }
-import ./facts { Fact, Name }
+import ./facts { Fact, Name, Value }
 import ./lines { LineId }
 import ./notices { Ending, Output, ToClerk }
 import ./refusal { Refusal }
@@ -26,8 +26,8 @@ pub type Clerk {
 
 spec fn is_allowed(notice: ToClerk, needs: Set<Fact>) -> Bool {
   match notice {
-    :fact(fact, _) => needs.has(fact)
-    :visit(_) | :proceed(_) | :end(_) => true
+    :fact(fact, _) | :was(fact, _) => needs.has(fact)
+    :visit(_) | :earlier(_, _) | :proceed(_) | :end(_) | :standing(_) => true
   }
 }
 
@@ -66,11 +66,60 @@ pub fn Clerk.begin_visit(edit self, caller: LineId, reference: Reference, story:
 
   shown = routes.briefing(story, @desk, @declaration.needs) else return false
   @outbox.push(:visit(reference))
-  for fact, value in shown { @outbox.push(:fact(fact, value)) }
+  last_time = story.decisions.get(@desk) else Decision { basis: Map(), findings: Map() }
+  for name, value in last_time.findings { @outbox.push(:earlier(name, value)) }
+  for fact, value in shown { @show(fact, value, last_time.basis.get(fact)) }
+
+  @proceed(Visit { caller, shown })
+  true
+}
+
+// Shows the clerk any of their facts that the caller has just corrected. Returns false if the visit
+// has to end, because the desk can't proceed now, or no longer has to.
+pub fn Clerk.update_visit(edit self, story: Story) -> Bool {
+  claim if result { @duty is :busy(visit) and story.holds(visit.shown) }
+  claim if result and story.decisions.get(@desk) is some(earlier) {
+    @duty is :busy(visit) and visit.shown != earlier.basis
+  }
+
+  claim every notice in @outbox {
+    if notice is :fact(fact, value) { (old @outbox).has(notice) or story.value_of(fact) == value }
+  }
+
+  // The clerk hears nothing of a correction to a fact that they weren't shown.
+  claim if old @duty is :busy(visit)
+      and routes.briefing(story, @desk, @declaration.needs) == visit.shown {
+    result and @outbox == old @outbox
+  }
+
+  :busy(visit) = copy @duty else panic("the clerk has a caller")
+  shown = routes.briefing(story, @desk, @declaration.needs) else return false
+  if shown == visit.shown { return true }
+
+  for fact, value in shown {
+    if visit.shown.get(fact) != value { @show(fact, value, visit.shown.get(fact)) }
+  }
+
+  @proceed(Visit { caller: visit.caller, shown })
+  true
+}
+
+fn Clerk.show(edit self, fact: Fact, value: Value, before: Value?) {
+  proved require @declaration.needs.has(fact)
+
+  if before is some(old_value) and old_value != value { @outbox.push(:was(fact, old_value)) }
+  @outbox.push(:fact(fact, value))
+}
+
+fn Clerk.proceed(edit self, take visit: Visit) {
   @briefings += 1
   @outbox.push(:proceed(@briefings))
-  @duty = :busy(Visit { caller, shown })
-  true
+  @duty = :busy(visit)
+}
+
+// Says whether this desk's own decision counts, as a clerk should ask before acting on it.
+pub fn Clerk.report_standing(edit self, story: Story) {
+  @outbox.push(:standing(story.standing(@desk)))
 }
 
 pub fn Clerk.end_visit(edit self, ending: Ending) {

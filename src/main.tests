@@ -61,6 +61,24 @@ fn call_and_answer(connection: Str) -> Text {
 
 fn visit_line(ticket: Str) -> Text { "VISIT {Text(tickets.reference_for(ticket))}" }
 
+// Has a desk take the next caller, and decide at once.
+fn serve_next(desk: Str, findings: Str) {
+  lines = send(desk, "NEXT")
+  briefing = lines[lines.size - 2].strip_prefix("PROCEED ") else panic("nobody was waiting")
+  expect send(desk, "DECIDE {briefing} {findings}") == ["END decided", "OK"]
+}
+
+// Takes Ann through every desk, and returns her ticket.
+fn finish_ann() -> Text {
+  open_desks()
+  ticket = call_and_answer("ann")
+  serve_next("intake", "band low")
+  serve_next("grant", "amount 300")
+  serve_next("supply", "credit 300; date March")
+  expect receive("ann").last() == "FINISHED"
+  ticket
+}
+
 test "a desk needs its token" {
   with_relay(() => {
     reply = write_bytes("stranger", "DESK guess NEEDS income FINDS band\n", 1s)
@@ -197,5 +215,113 @@ test "a desk's needs can change only when no clerk is there" {
     expect tell("ann", "income 900") == ["ASK household", "OK"]
     expect dial_in("third", "intake", "NEEDS income FINDS band") == ["OK"]
     expect receive("ann") == ["WAIT intake"]
+  })
+}
+
+test "a correction that leaves the first finding as it was takes one visit" {
+  with_relay(() => {
+    ticket = finish_ann()
+    look_up = "LOOKUP {Text(tickets.reference_for(ticket))}"
+    expect send("supply", look_up) == ["STANDING counts", "OK"]
+    expect tell("ann", "income 950") == [
+      "RECHECK intake band",
+      "SUSPENDED grant amount",
+      "SUSPENDED supply credit date",
+      "WAIT intake",
+      "OK",
+    ]
+    expect send("supply", look_up) == ["STANDING suspended", "OK"]
+    for desk in ["grant", "supply"] { expect send(desk, "NEXT") == ["OK"] }
+
+    expect send("intake", "NEXT") == [
+      visit_line(ticket),
+      "EARLIER band low",
+      "WAS income 900",
+      "FACT income 950",
+      "FACT household 3",
+      "PROCEED 2",
+      "OK",
+    ]
+    _ = send("intake", "DECIDE 2 band low")
+    expect receive("ann") == [
+      "TRANSFER intake",
+      "LEFT intake decided",
+      "FINDING intake.band low",
+      "FINDING grant.amount 300",
+      "FINDING supply.credit 300",
+      "FINDING supply.date March",
+      "FINISHED",
+    ]
+    for desk in ["grant", "supply"] { expect receive(desk).is_empty() }
+  })
+}
+
+test "a correction that changes a finding sends the caller on to the desk that used it" {
+  with_relay(() => {
+    ticket = finish_ann()
+    _ = tell("ann", "income 2000")
+    serve_next("intake", "band middle")
+    expect receive("ann")[2..]
+      == ["FINDING intake.band middle", "RECHECK grant amount", "WAIT grant"]
+
+    power_loss()
+    start([])
+    expect send("ann-again", "RESUME {ticket}")[4..] == [
+      "FINDING intake.band middle",
+      "RECHECK grant amount",
+      "SUSPENDED supply credit date",
+      "WAIT grant",
+      "OK",
+    ]
+  })
+}
+
+test "a clerk can't decide on facts that were corrected during the visit" {
+  with_relay(() => {
+    open_desks()
+    _ = call_and_answer("ann")
+    _ = send("intake", "NEXT")
+    _ = receive("ann")
+    expect tell("ann", "bill 700") == ["OK"]
+    expect receive("intake").is_empty()
+
+    expect tell("ann", "income 2000") == ["OK"]
+    expect send("intake", "DECIDE 1 band low")
+      == ["WAS income 900", "FACT income 2000", "PROCEED 2", "ERR stale"]
+    expect send("intake", "DECIDE 2 band middle") == ["END decided", "OK"]
+  })
+}
+
+test "a visit ends if a correction suspends one of its facts, or makes it unnecessary" {
+  with_relay(() => {
+    _ = finish_ann()
+    _ = tell("ann", "bill 700")
+    _ = send("grant", "NEXT")
+    _ = receive("ann")
+    expect tell("ann", "income 2000")
+      == ["RECHECK intake band", "LEFT grant withdrawn", "WAIT intake", "OK"]
+    expect receive("grant") == ["END withdrawn"]
+
+    _ = send("intake", "NEXT")
+    _ = receive("ann")
+    expect tell("ann", "income 900")
+      == ["FINDING intake.band low", "LEFT intake withdrawn", "WAIT grant", "OK"]
+  })
+}
+
+test "when a correction and a decision race, the finding never counts" {
+  with_relay(() => {
+    open_desks()
+    ticket = call_and_answer("ann")
+    _ = send("intake", "NEXT")
+    _ = send("ann", "ANSWER income 2000")
+    _ = simulate(
+      only: [],
+      () => tasks.all(() => send("ann", "YES 5"), () => send("intake", "DECIDE 1 band low")),
+    )
+
+    standing = send("intake", "LOOKUP {Text(tickets.reference_for(ticket))}")
+    expect standing == ["STANDING undecided", "OK"] or standing == ["STANDING recheck", "OK"]
+    expect send("grant", "NEXT") == ["OK"]
   })
 }

@@ -1,5 +1,6 @@
 // The lines that the relay sends, apart from OK and ERR. README.md describes each one.
 import ./facts { Fact, Name, Value }
+import ./story { Standing }
 import ./tickets { Reference }
 
 // How a visit ended.
@@ -18,6 +19,8 @@ pub type ToCaller =
   | transfer(desk: Name)
   | left(desk: Name, ending: Ending)
   | finding(desk: Name, name: Name, value: Value)
+  | suspended(desk: Name, findings: List<Name>)
+  | recheck(desk: Name, findings: List<Name>)
   | finished
   | replaced
 
@@ -32,19 +35,31 @@ pub fn ToCaller.line(self) -> Text {
     :transfer(desk) => "TRANSFER {desk}"
     :left(desk, ending) => "LEFT {desk} {ending.name}"
     :finding(desk, name, value) => "FINDING {desk}.{name} {value}"
+    :suspended(desk, findings) => "SUSPENDED {desk} {findings.join(" ")}"
+    :recheck(desk, findings) => "RECHECK {desk} {findings.join(" ")}"
     :finished => "FINISHED"
     :replaced => "BYE replaced"
   }
 }
 
-pub type ToClerk = visit(Reference) | fact(Fact, Value) | proceed(briefing: Size) | end(Ending)
+pub type ToClerk =
+  | visit(Reference)
+  | earlier(finding: Name, value: Value)
+  | was(Fact, Value)
+  | fact(Fact, Value)
+  | proceed(briefing: Size)
+  | end(Ending)
+  | standing(Standing)
 
 pub fn ToClerk.line(self) -> Text {
   match self {
     :visit(reference) => "VISIT {Text(reference)}"
+    :earlier(finding, value) => "EARLIER {finding} {value}"
+    :was(fact, value) => "WAS {fact.word()} {value}"
     :fact(fact, value) => "FACT {fact.word()} {value}"
     :proceed(briefing) => "PROCEED {briefing}"
     :end(ending) => "END {ending.name}"
+    :standing(standing) => "STANDING {standing.name}"
   }
 }
 

@@ -3,6 +3,7 @@ import ./desks { Declaration }
 import ./facts { Name, Value }
 import ./refusal { Refusal }
 import ./story { Findings }
+import ./tickets { Reference }
 
 pub const max_line_size = 8_192
 
@@ -11,7 +12,7 @@ pub type Greeting = call | resume(ticket: Text) | desk(token: Text, declaration:
 
 pub type CallerRequest = answer(Name, Value) | yes(number: Size) | no(number: Size) | story
 
-pub type ClerkRequest = next | decide(briefing: Size, findings: Findings)
+pub type ClerkRequest = next | decide(briefing: Size, findings: Findings) | look_up(Reference)
 
 pub fn parse_greeting(line: [u8]) -> Greeting {
   (command, rest) = first_word(line.utf8() else fail Refusal.unknown)
@@ -43,6 +44,7 @@ pub fn parse_clerk_request(line: [u8]) -> ClerkRequest {
   request: ClerkRequest? = match command {
     "NEXT" => if rest.is_empty() { :next } else { none }
     "DECIDE" => parse_decision(rest)
+    "LOOKUP" => tickets.parse_reference(rest).map(reference => ClerkRequest.look_up(reference))
     else => fail Refusal.unknown
   }
 

@@ -4,6 +4,7 @@ pub type Refusal =
   | malformed        // An argument is missing, misspelled or too long.
   | token            // No desk has that token.
   | ticket           // No story has that ticket.
+  | no_such_story    // No story has that reference.
   | not_needed       // No desk needs that answer.
   | stale            // The request is about something that has since been replaced, or has ended.
   | no_visit         // The request only makes sense during a visit.

@@ -8,6 +8,7 @@ import ./refusal { Refusal }
 import ./state { State }
 import ./story { Decision }
 import ./transfers
+import ./updates
 
 pub fn begin(edit state: State, line: LineId, desk: Name, declaration: Declaration) {
   if state.directory().get(desk) != declaration {
@@ -30,20 +31,16 @@ pub fn run(edit state: State, line: LineId, request: ClerkRequest) {
       }
     }
     :decide(briefing, findings) => decide(edit state, clerk, clerk.decision(briefing, findings))
+    :look_up(reference) => {
+      story = state.find_story(reference) else fail Refusal.no_such_story
+      state.edit_clerk(line, it => it.report_standing(story))
+    }
   }
 }
 
 fn decide(edit state: State, clerk: Clerk, decision: Decision) {
   caller = clerk.visit().caller
-  reference = state.caller(caller).reference
-  var story = state.story(reference)
-  story.decide(clerk.desk, decision)
-  state.save_story(reference, story)
-
   transfers.end_visit(edit state, caller, :decided)
-  for name, value in decision.findings {
-    state.tell_caller(caller, :finding(clerk.desk, name, value))
-  }
-
+  updates.edit_story(edit state, caller, story => story.decide(clerk.desk, decision))
   transfers.route(edit state, caller)
 }

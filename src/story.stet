@@ -28,6 +28,12 @@ pub type Story {
 
 pub Story is store.Row
 
+pub type Standing =
+  | undecided
+  | counts
+  | suspended  // It rests on a finding that doesn't count. If that's confirmed, this counts again.
+  | recheck    // One of its facts has a different value now, so the desk must look again.
+
 pub fn Story.new() -> Story { Story {} }
 
 // Returns a confirmed answer, or a finding that counts.
@@ -44,6 +50,15 @@ pub fn Story.holds(self, basis: Facts) -> Bool {
   claim result == every fact, value in basis { @value_of(fact) == value }
 
   all_hold(@answers, @decisions, @counted, basis)
+}
+
+pub fn Story.standing(self, desk: Name) -> Standing {
+  claim (result is :counts) == @counted.has(desk)
+
+  decision = @decisions.get(desk) else return :undecided
+  if @counted.has(desk) { return :counts }
+  has_changed = decision.basis.any((fact, seen) => @value_of(fact) is some(now) and now != seen)
+  if has_changed { :recheck } else { :suspended }
 }
 
 // Records an answer that the caller has confirmed, which may correct an earlier one.

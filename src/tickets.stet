@@ -9,3 +9,7 @@ pub type Reference = distinct Text
 pub fn new_ticket() -> Text { codec.hex(Random.bytes(16)) }
 
 pub fn reference_for(ticket: Str) -> Reference { Reference(codec.hex(sha256.sha256(ticket)[..16])) }
+
+pub fn parse_reference(text: Str) -> Reference? {
+  if codec.from_hex(text)?.size == 16 { Reference(text.lower_ascii()) } else { none }
+}

@@ -43,8 +43,8 @@ pub fn end_visit(edit state: State, caller: LineId, ending: Ending) {
 pub fn reconsider(edit state: State, line: LineId) {
   caller = state.caller(line)
   if caller.clerk() is some(clerk) {
-    :busy(visit) = state.clerk(clerk).duty else panic("a visit has two sides")
-    if state.story(caller.reference).holds(visit.shown) { return }
+    story = state.story(caller.reference)
+    if state.edit_clerk(clerk, it => it.update_visit(story)) { return }
     end_visit(edit state, line, :withdrawn)
   }
 

@@ -1,0 +1,39 @@
+// Saves a change to a caller's story, and tells them what it did to their findings.
+import ./facts { Name }
+import ./lines { LineId }
+import ./notices { ToCaller }
+import ./state { State }
+import ./story { Story }
+
+pub fn edit_story(edit state: State, line: LineId, make_edit: fn(edit Story)) {
+  reference = state.caller(line).reference
+  before = state.story(reference)
+  var after = copy before
+  make_edit(edit after)
+
+  for desk, _ in after.decisions {
+    if after.standing(desk) == before.standing(desk) { continue }
+    for notice in describe_decision(after, desk) { state.tell_caller(line, notice) }
+  }
+
+  state.save_story(reference, after)
+}
+
+// Tells the caller all that the relay holds about them.
+pub fn retell(edit state: State, line: LineId) {
+  story = state.story(state.caller(line).reference)
+  for name, value in story.answers { state.tell_caller(line, :answered(name, value)) }
+  for desk, _ in story.decisions {
+    for notice in describe_decision(story, desk) { state.tell_caller(line, notice) }
+  }
+}
+
+fn describe_decision(story: Story, desk: Name) -> List<ToCaller> {
+  findings = story.decisions[desk].findings
+  match story.standing(desk) {
+    :counts => findings.map((name, value) => ToCaller.finding(desk, name, value))
+    :suspended => [:suspended(desk, findings.keys())]
+    :recheck => [:recheck(desk, findings.keys())]
+    :undecided => panic("the desk has a decision")
+  }
+}
