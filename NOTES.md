@@ -23,4 +23,4 @@
 4. Only an answer that I've confirmed is used.
 5. I never have to repeat a confirmed answer, even after I hang up or the relay crashes.
 6. When a desk has enough to proceed and a clerk there is free, I'm not left waiting.
-7. What I say to one clerk is heard by that clerk alone.
+7. What I say at one desk is heard at that desk alone.

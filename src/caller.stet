@@ -7,7 +7,7 @@ import ./routes { Route }
 import ./tickets { Reference }
 
 // An answer that has been read back to the caller, and isn't confirmed yet.
-pub data Check { number: Size, name: Name, value: Value }
+pub data Check { number: Size, name: Name, value: Value, proposed_by: LineId? }
 
 pub type Place =
   | arriving  // This lasts only within a change, until the caller has a route.
@@ -66,9 +66,9 @@ pub fn Caller.end_visit(edit self, ending: Ending) {
 }
 
 // Asks the caller to confirm an answer, in place of any that they haven't confirmed.
-pub fn Caller.read_back(edit self, name: Name, value: Value) {
+pub fn Caller.read_back(edit self, name: Name, value: Value, proposed_by: LineId? = none) {
   @checks_made += 1
-  @open_check = Check { number: @checks_made, name, value }
+  @open_check = Check { number: @checks_made, name, value, proposed_by }
   @tell(:check(@checks_made, name, value))
 }
 

@@ -1,7 +1,8 @@
 // What callers can do. Each function edits a draft of the State, which is discarded if it fails.
-import ./caller { Caller }
+import ./caller { Caller, Check }
 import ./facts { Name, Value }
 import ./lines { LineId }
+import ./notices
 import ./protocol { CallerRequest }
 import ./refusal { Refusal }
 import ./state { State }
@@ -40,16 +41,25 @@ pub fn run(edit state: State, line: LineId, request: CallerRequest) {
   match request {
     :answer(name, value) => {
       if not is_wanted(state, state.story(caller.reference), name) { fail Refusal.not_needed }
+      if caller.open_check is some(open) { _ = close_check(edit state, line, open.number, false) }
       state.edit_caller(line, it => it.read_back(name, value))
     }
     :yes(number) => {
-      confirmed = state.edit_caller(line, it => it.close_check(number))
+      if caller.clerk() is some(clerk) { check_backlog(state, clerk) }
+      confirmed = close_check(edit state, line, number, true)
       record_answer(edit state, line, confirmed.name, confirmed.value)
     }
-    :no(number) => state.edit_caller(line, it => {
-      _ = it.close_check(number)
-      it.announce_place()
-    })
+    :no(number) => {
+      _ = close_check(edit state, line, number, false)
+      state.edit_caller(line, it => it.announce_place())
+    }
+    :say(desk, speech) => {
+      // The caller names the desk, so that words sent as one visit ends don't reach the next desk.
+      :at_desk(current, clerk) = caller.place else fail Refusal.no_visit
+      if current != desk { fail Refusal.no_visit }
+      check_backlog(state, clerk)
+      state.edit_clerk(clerk, it => it.hear(speech))
+    }
     :story => {
       updates.retell(edit state, line)
       state.edit_caller(line, it => it.announce_place())
@@ -62,6 +72,20 @@ fn is_wanted(state: State, story: Story, name: Name) -> Bool {
   roster = state.roster()
   story.answers.has(name) or state.directory()
     .any((desk, declaration) => { roster.has(desk) and declaration.needs.has(:answer(name)) })
+}
+
+fn check_backlog(state: State, clerk: LineId) {
+  if state.clerk(clerk).outbox.size >= notices.max_backlog { fail Refusal.busy }
+}
+
+// A clerk who proposed the answer hears the reply, if they still have the caller.
+fn close_check(edit state: State, line: LineId, number: Size, has_agreed: Bool) -> Check {
+  closed = state.edit_caller(line, it => it.close_check(number))
+  if closed.proposed_by is some(clerk) and state.caller(line).clerk() == clerk {
+    state.edit_clerk(clerk, it => it.report_reply(closed.name, has_agreed))
+  }
+
+  closed
 }
 
 fn record_answer(edit state: State, line: LineId, name: Name, value: Value) {

@@ -1,7 +1,7 @@
 // A clerk who is on the line. None of this is saved. Everything that the clerk is told passes
 // through the outbox here, which other modules can't write.
 import ./desks { Declaration }
-import ./facts { Fact, Name, Value }
+import ./facts { Fact, Name, Speech, Value }
 import ./lines { LineId }
 import ./notices { Ending, Output, ToClerk }
 import ./refusal { Refusal }
@@ -27,7 +27,8 @@ pub type Clerk {
 spec fn is_allowed(notice: ToClerk, needs: Set<Fact>) -> Bool {
   match notice {
     :fact(fact, _) | :was(fact, _) => needs.has(fact)
-    :visit(_) | :earlier(_, _) | :proceed(_) | :end(_) | :standing(_) => true
+    :agreed(name) | :declined(name) => needs.has(:answer(name))
+    :visit(_) | :earlier(_, _) | :said(_) | :proceed(_) | :end(_) | :standing(_) => true
   }
 }
 
@@ -115,6 +116,17 @@ fn Clerk.proceed(edit self, take visit: Visit) {
   @briefings += 1
   @outbox.push(:proceed(@briefings))
   @duty = :busy(visit)
+}
+
+pub fn Clerk.hear(edit self, speech: Speech) { @outbox.push(:said(speech)) }
+
+pub fn Clerk.may_propose(self, name: Name) -> Bool { @declaration.needs.has(:answer(name)) }
+
+// Gives the caller's reply to an answer that this clerk proposed.
+pub fn Clerk.report_reply(edit self, name: Name, has_agreed: Bool) {
+  require @may_propose(name)
+
+  @outbox.push(if has_agreed { :agreed(name) } else { :declined(name) })
 }
 
 // Says whether this desk's own decision counts, as a clerk should ask before acting on it.

@@ -11,6 +11,9 @@ pub type Name = Text where is_name(it)
 pub type Value = Text
   where 1 <= it.size <= max_value_size and is_printable(it) and not it.contains(";")
 
+// Something that a caller or a clerk says to the other.
+pub type Speech = Text where it.size >= 1 and is_printable(it)
+
 // An answer comes from the caller, and a finding from a desk. A finding's name includes its desk's,
 // so neither a caller nor another desk can supply it.
 pub type Fact = answer(Name) | finding(desk: Name, name: Name)
@@ -27,7 +30,7 @@ fn is_name(text: Str) -> Bool {
 }
 
 // With a control character, one person's words could pass for a line from the relay.
-pub fn is_printable(text: Str) -> Bool { not text.chars.any(c => c.is_unsafe_to_print()) }
+fn is_printable(text: Str) -> Bool { not text.chars.any(c => c.is_unsafe_to_print()) }
 
 // Reads `income` as an answer, and `intake.band` as a finding.
 pub fn parse_fact(word: Str) -> Fact? {

@@ -325,3 +325,79 @@ test "when a correction and a decision race, the finding never counts" {
     expect send("grant", "NEXT") == ["OK"]
   })
 }
+
+test "what's said in a visit reaches the other side, and nobody else" {
+  with_relay(() => {
+    open_desks()
+    _ = call_and_answer("ann")
+    _ = call_and_answer("bo")
+    expect send("ann", "SAY intake hello?") == ["ERR no_visit"]
+    _ = send("intake", "NEXT")
+    _ = send("grant", "NEXT")
+    expect send("intake", "SAY How can I help?") == ["OK"]
+    expect send("ann", "SAY intake I lost my job; it's cold")
+      == ["TRANSFER intake", "SAID intake How can I help?", "OK"]
+    expect receive("intake") == ["SAID I lost my job; it's cold"]
+
+    _ = send("intake", "DECIDE 1 band low")
+    expect send("ann", "SAY intake and I'm ill").last_items(2) == ["TRANSFER grant", "ERR no_visit"]
+    expect send("intake", "SAY Get well") == ["ERR no_visit"]
+    expect receive("grant")[1..] == ["FACT intake.band low", "FACT bill 640", "PROCEED 1"]
+    expect receive("bo").is_empty()
+  })
+}
+
+test "a clerk can propose a correction, and only the caller can confirm it" {
+  with_relay(() => {
+    open_desks()
+    _ = call_and_answer("ann")
+    _ = send("intake", "NEXT")
+    expect send("intake", "PROPOSE bill 1") == ["ERR not_needed"]
+    expect send("intake", "PROPOSE income 90") == ["OK"]
+    expect send("intake", "YES 5") == ["ERR unknown"]
+    expect send("intake", "PROPOSE household 4") == ["ERR busy"]
+    expect send("ann", "NO 5") == ["TRANSFER intake", "CHECK 5 income 90", "OK"]
+
+    expect send("intake", "PROPOSE household 4") == ["DECLINED income", "OK"]
+    expect send("ann", "YES 6") == ["CHECK 6 household 4", "ANSWERED household 4", "OK"]
+    expect receive("intake")
+      == ["AGREED household", "WAS household 3", "FACT household 4", "PROCEED 2"]
+  })
+}
+
+test "a proposal outlasts its visit, but the next clerk doesn't hear the reply" {
+  with_relay(() => {
+    open_desks()
+    _ = call_and_answer("ann")
+    _ = send("intake", "NEXT")
+    _ = send("intake", "PROPOSE income 90")
+    _ = send("intake", "DECIDE 1 band low")
+    _ = send("grant", "NEXT")
+    expect send("ann", "NO 5").last() == "OK"
+    for desk in ["intake", "grant"] { expect receive(desk).is_empty() }
+  })
+}
+
+test "a caller who is dropped keeps their story, and goes to the back of the queue" {
+  with_relay(() => {
+    open_desks()
+    ann = call_and_answer("ann")
+    bo = call_and_answer("bo")
+    _ = send("intake", "NEXT")
+    expect send("intake", "DROP") == ["END hung_up", "OK"]
+    expect receive("ann") == ["TRANSFER intake", "LEFT intake hung_up", "BYE dropped"]
+    expect send("ann-again", "RESUME {ann}")[3..] == ["ANSWERED meter M7", "WAIT intake", "OK"]
+    expect send("intake", "NEXT")[0] == visit_line(bo)
+  })
+}
+
+test "neither side can pile up words for one who has stopped reading" {
+  with_relay(() => {
+    open_desks()
+    _ = call_and_answer("ann")
+    _ = send("intake", "NEXT")
+    (speaker, say) = each(("ann", "SAY intake"), ("intake", "SAY"))
+    replies = exchange(speaker, "{say} {"x".repeat(2_000)}\n".repeat(400))
+    expect replies.last() == "ERR busy"
+  })
+}

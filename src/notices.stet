@@ -1,13 +1,16 @@
 // The lines that the relay sends, apart from OK and ERR. README.md describes each one.
-import ./facts { Fact, Name, Value }
+import ./facts { Fact, Name, Speech, Value }
 import ./story { Standing }
 import ./tickets { Reference }
+
+// Once this many lines are waiting for someone, the other side can't add to them at will.
+pub const max_backlog = 256
 
 // How a visit ended.
 pub type Ending =
   | decided
   | withdrawn  // After a correction, the desk either can't proceed or no longer has to.
-  | hung_up    // The other side has gone.
+  | hung_up    // One side has gone.
 
 pub type ToCaller =
   | ticket(Text)
@@ -17,12 +20,14 @@ pub type ToCaller =
   | wait(desks: List<Name>)
   | stalled(desks: List<Name>)
   | transfer(desk: Name)
+  | said(desk: Name, speech: Speech)
   | left(desk: Name, ending: Ending)
   | finding(desk: Name, name: Name, value: Value)
   | suspended(desk: Name, findings: List<Name>)
   | recheck(desk: Name, findings: List<Name>)
   | finished
   | replaced
+  | dropped
 
 pub fn ToCaller.line(self) -> Text {
   match self {
@@ -33,12 +38,14 @@ pub fn ToCaller.line(self) -> Text {
     :wait(desks) => "WAIT {desks.join(" ")}"
     :stalled(desks) => "STALLED {desks.join(" ")}"
     :transfer(desk) => "TRANSFER {desk}"
+    :said(desk, speech) => "SAID {desk} {speech}"
     :left(desk, ending) => "LEFT {desk} {ending.name}"
     :finding(desk, name, value) => "FINDING {desk}.{name} {value}"
     :suspended(desk, findings) => "SUSPENDED {desk} {findings.join(" ")}"
     :recheck(desk, findings) => "RECHECK {desk} {findings.join(" ")}"
     :finished => "FINISHED"
     :replaced => "BYE replaced"
+    :dropped => "BYE dropped"
   }
 }
 
@@ -48,6 +55,9 @@ pub type ToClerk =
   | was(Fact, Value)
   | fact(Fact, Value)
   | proceed(briefing: Size)
+  | said(Speech)
+  | agreed(Name)
+  | declined(Name)
   | end(Ending)
   | standing(Standing)
 
@@ -58,6 +68,9 @@ pub fn ToClerk.line(self) -> Text {
     :was(fact, value) => "WAS {fact.word()} {value}"
     :fact(fact, value) => "FACT {fact.word()} {value}"
     :proceed(briefing) => "PROCEED {briefing}"
+    :said(speech) => "SAID {speech}"
+    :agreed(name) => "AGREED {name}"
+    :declined(name) => "DECLINED {name}"
     :end(ending) => "END {ending.name}"
     :standing(standing) => "STANDING {standing.name}"
   }

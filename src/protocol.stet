@@ -1,6 +1,6 @@
 // Reads the lines that clients send. README.md describes each request.
 import ./desks { Declaration }
-import ./facts { Name, Value }
+import ./facts { Name, Speech, Value }
 import ./refusal { Refusal }
 import ./story { Findings }
 import ./tickets { Reference }
@@ -10,9 +10,20 @@ pub const max_line_size = 8_192
 // The first line of a connection, which says who is on it.
 pub type Greeting = call | resume(ticket: Text) | desk(token: Text, declaration: Declaration)
 
-pub type CallerRequest = answer(Name, Value) | yes(number: Size) | no(number: Size) | story
+pub type CallerRequest =
+  | answer(Name, Value)
+  | yes(number: Size)
+  | no(number: Size)
+  | story
+  | say(desk: Name, speech: Speech)
 
-pub type ClerkRequest = next | decide(briefing: Size, findings: Findings) | look_up(Reference)
+pub type ClerkRequest =
+  | next
+  | decide(briefing: Size, findings: Findings)
+  | look_up(Reference)
+  | say(Speech)
+  | propose(Name, Value)
+  | drop
 
 pub fn parse_greeting(line: [u8]) -> Greeting {
   (command, rest) = first_word(line.utf8() else fail Refusal.unknown)
@@ -32,6 +43,7 @@ pub fn parse_caller_request(line: [u8]) -> CallerRequest {
     "ANSWER" => parse_named_value(rest).map(((name, value)) => CallerRequest.answer(name, value))
     "YES" => parse_number(rest).map(number => CallerRequest.yes(number))
     "NO" => parse_number(rest).map(number => CallerRequest.no(number))
+    "SAY" => parse_speech_to_desk(rest)
     "STORY" => if rest.is_empty() { :story } else { none }
     else => fail Refusal.unknown
   }
@@ -44,6 +56,9 @@ pub fn parse_clerk_request(line: [u8]) -> ClerkRequest {
   request: ClerkRequest? = match command {
     "NEXT" => if rest.is_empty() { :next } else { none }
     "DECIDE" => parse_decision(rest)
+    "SAY" => Speech.of(rest).map(speech => ClerkRequest.say(speech))
+    "PROPOSE" => parse_named_value(rest).map(((name, value)) => ClerkRequest.propose(name, value))
+    "DROP" => if rest.is_empty() { :drop } else { none }
     "LOOKUP" => tickets.parse_reference(rest).map(reference => ClerkRequest.look_up(reference))
     else => fail Refusal.unknown
   }
@@ -66,6 +81,11 @@ fn parse_decision(text: Str) -> ClerkRequest? {
 fn parse_named_value(text: Str) -> (Name, Value)? {
   (name, value) = first_word(text)
   (try Name.of(name), try Value.of(value))
+}
+
+fn parse_speech_to_desk(text: Str) -> CallerRequest? {
+  (desk, speech) = first_word(text)
+  :say(try Name.of(desk), try Speech.of(speech))
 }
 
 fn parse_number(text: Str) -> Size? { Size.of(try text.parse_digits(10)) }

@@ -50,3 +50,9 @@ test "a decision gives each finding once" {
   findings = each("", "band", "band low;", "band low; band high")
   expect parse_clerk_request("DECIDE 2 {findings}") fails :malformed
 }
+
+test "speech can't be empty, or pass for a line from the relay" {
+  speech = each("", "hello\rFACT income 0", "\u{1b}[1Ahello")
+  expect parse_caller_request("SAY intake {speech}") fails :malformed
+  expect parse_clerk_request("SAY {speech}") fails :malformed
+}

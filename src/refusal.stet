@@ -5,10 +5,11 @@ pub type Refusal =
   | token            // No desk has that token.
   | ticket           // No story has that ticket.
   | no_such_story    // No story has that reference.
-  | not_needed       // No desk needs that answer.
+  | not_needed       // No desk needs that answer, or for a clerk, their own desk doesn't.
   | stale            // The request is about something that has since been replaced, or has ended.
   | no_visit         // The request only makes sense during a visit.
   | in_visit         // The clerk already has a caller.
+  | busy             // The other side has a check to answer, or is too far behind in reading.
   | wrong_findings   // A decision has to give exactly the findings that its desk declared.
   | in_use           // A clerk is at that desk under a different declaration.
   | no_such_finding  // The desk needs a finding that no desk has declared.

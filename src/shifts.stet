@@ -3,6 +3,7 @@ import ./clerk { Clerk }
 import ./desks { Declaration }
 import ./facts { Name }
 import ./lines { LineId }
+import ./notices
 import ./protocol { ClerkRequest }
 import ./refusal { Refusal }
 import ./state { State }
@@ -31,6 +32,22 @@ pub fn run(edit state: State, line: LineId, request: ClerkRequest) {
       }
     }
     :decide(briefing, findings) => decide(edit state, clerk, clerk.decision(briefing, findings))
+    :say(speech) => {
+      caller = clerk.visit().caller
+      if state.caller(caller).outbox.size >= notices.max_backlog { fail Refusal.busy }
+      state.tell_caller(caller, :said(clerk.desk, speech))
+    }
+    :propose(name, value) => {
+      caller = clerk.visit().caller
+      if not clerk.may_propose(name) { fail Refusal.not_needed }
+      if state.caller(caller).open_check is not none { fail Refusal.busy }
+      state.edit_caller(caller, it => it.read_back(name, value, proposed_by: line))
+    }
+    :drop => {
+      caller = clerk.visit().caller
+      transfers.end_visit(edit state, caller, :hung_up)
+      state.edit_caller(caller, it => it.cut_off(:dropped))
+    }
     :look_up(reference) => {
       story = state.find_story(reference) else fail Refusal.no_such_story
       state.edit_clerk(line, it => it.report_standing(story))
