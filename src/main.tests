@@ -401,3 +401,51 @@ test "neither side can pile up words for one who has stopped reading" {
     expect replies.last() == "ERR busy"
   })
 }
+
+test "a desk that comes to need more doesn't call back those that it has seen" {
+  with_relay(() => {
+    _ = finish_ann()
+    close("intake")
+    expect dial_in("wider", "intake", "NEEDS income household rent FINDS band") == ["OK"]
+    expect receive("ann").is_empty()
+    expect tell("ann", "rent 400") == ["OK"]
+    expect send("wider", "NEXT") == ["OK"]
+  })
+}
+
+test "a desk that drops a need isn't shown that fact again, even as it was last time" {
+  with_relay(() => {
+    _ = finish_ann()
+    close("intake")
+    expect dial_in("narrower", "intake", "NEEDS household FINDS band") == ["OK"]
+    expect tell("ann", "income 2000")[0] == "RECHECK intake band"
+    expect send("narrower", "NEXT")[1..]
+      == ["EARLIER band low", "FACT household 3", "PROCEED 1", "OK"]
+  })
+}
+
+test "a desk can add a finding only until its first decision" {
+  with_relay(() => {
+    open_desks()
+    _ = call_and_answer("ann")
+    serve_next("intake", "band low")
+    for desk in ["intake", "grant"] { close(desk) }
+    expect dial_in("a", "grant", "NEEDS intake.band bill FINDS amount note") == ["OK"]
+    expect dial_in("b", "intake", "NEEDS income household FINDS band note") == ["ERR finding_added"]
+  })
+}
+
+test "callers skip a desk whose token is taken away, and wait if another needs its finding" {
+  with_relay(() => {
+    open_desks()
+    ticket = call_and_answer("ann")
+    serve_next("intake", "band low")
+    power_loss()
+    start(["DESKS=intake:intake-0123456789ab,supply:supply-0123456789ab"])
+    expect send("ann-again", "RESUME {ticket}").last_items(2) == ["STALLED supply", "OK"]
+    expect dial_in("a", "grant", "NEEDS intake.band bill FINDS amount") == ["ERR token"]
+    expect dial_in("b", "supply", "NEEDS meter FINDS credit date") == ["OK"]
+    serve_next("b", "credit 0; date never")
+    expect receive("ann-again").last() == "FINISHED"
+  })
+}

@@ -14,5 +14,6 @@ pub type Refusal =
   | in_use           // A clerk is at that desk under a different declaration.
   | no_such_finding  // The desk needs a finding that no desk has declared.
   | finding_needed   // Another desk needs a finding that this one would no longer produce.
+  | finding_added    // The desk has already made decisions that lack one of those findings.
   | circular         // The desk would be waiting for its own finding.
   | try_later        // The relay has no room just now, or this address has made too many tries.

@@ -8,10 +8,18 @@ import ./desks { Declaration, Directory }
 import ./facts { Name }
 import ./lines { LineId }
 import ./notices { Output, ToCaller }
+import ./refusal { Refusal }
 import ./story { Story }
 import ./tickets { Reference }
 
 data File { story: Story }
+data FileIndexes { decided_by: store.Index<Name> }
+
+FileIndexes is store.Indexes<Reference, File> {
+  fn add_keys(edit self, _reference: Reference, file: File) {
+    for desk, _ in file.story.decisions { @decided_by.add(desk) }
+  }
+}
 
 data CallerIndexes { reference: store.Index<Reference>, queue: store.Index<Name> }
 
@@ -38,7 +46,7 @@ data Listed {}
 
 pub type State {
   declarations: store.Table<Name, Declaration> = store.Table(),
-  files: store.Table<Reference, File> = store.Table(),
+  files: store.Table<Reference, File, store.InMemory, FileIndexes> = store.Table(),
   listed_desks: store.Table<Name, Listed, store.Unsaved> = store.Table(),
   callers: store.Table<LineId, Caller, store.Unsaved, CallerIndexes> = store.Table(),
   clerks: store.Table<LineId, Clerk, store.Unsaved, ClerkIndexes> = store.Table(),
@@ -67,6 +75,12 @@ pub fn State.directory(self) -> Directory { @declarations.all().to_map() }
 
 pub fn State.declare(edit self, desk: Name, declaration: Declaration) {
   desks.check_declaration(@directory(), desk, declaration)
+
+  // Callers could only get the new finding by returning to a desk whose facts haven't changed.
+  adds_finding =
+    @declarations.get(desk) is some(current) and not current.finds.has_all(declaration.finds)
+  if adds_finding and @files.count_by(it => it.decided_by, desk) > 0 { fail Refusal.finding_added }
+
   @declarations.put(desk, declaration)
 }
 
