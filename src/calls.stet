@@ -11,19 +11,19 @@ import ./tickets
 import ./transfers
 import ./updates
 
-pub fn begin(edit state: State, line: LineId, ticket: Str) {
+pub fn begin(edit state: State, line: LineId, ticket: Str, now: Moment) {
   reference = tickets.reference_for(ticket)
-  if state.find_story(reference) is not none { panic("a new ticket is random") }
-  state.save_story(reference, Story.new())
+  state.add_story(reference, now)
   state.add_caller(line, Caller(reference))
   state.tell_caller(line, :ticket(ticket))
   transfers.route(edit state, line)
 }
 
 // An earlier line is cut off, since the relay may not have noticed yet that it has gone dead.
-pub fn resume(edit state: State, line: LineId, ticket: Str) {
+pub fn resume(edit state: State, line: LineId, ticket: Str, now: Moment) {
   reference = tickets.reference_for(ticket)
   if state.find_story(reference) is none { fail Refusal.ticket }
+  state.mark_used(reference, now)
   if state.line_with_story(reference) is some(earlier) {
     transfers.end_visit(edit state, earlier, :hung_up)
     state.edit_caller(earlier, caller => caller.cut_off(:replaced))

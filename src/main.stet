@@ -10,6 +10,7 @@ import server/config
 import server/listener
 import server/rules
 import server/saved_state
+import ./expiry
 import ./facts { Name }
 import ./lines { Lines }
 import ./state { database }
@@ -34,7 +35,8 @@ fn serve(address: net.Address, tokens: config.Tokens) {
     port => Console.line("listening on {address.line_with_port(port)}"),
     connection => talk.handle_connection(edit connection, tokens),
     talk.send_goodbye,
-    background: talk.release_ended_lines,
+    background: () => _ =
+      tasks.all(() => talk.release_ended_lines(), () => expiry.sweep_regularly()),
   )
   if not has_listened { tasks.quit(1) }
 }

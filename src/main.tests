@@ -1,6 +1,6 @@
 // These tests run the real main on a simulated network, disk and clock.
 import tasks
-import server/scenarios { close, power_loss, start, write_bytes }
+import server/scenarios { close, day, move_clock, power_loss, start, wait, write_bytes }
 import ./tickets
 
 with scenarios
@@ -447,5 +447,26 @@ test "callers skip a desk whose token is taken away, and wait if another needs i
     expect dial_in("b", "supply", "NEEDS meter FINDS credit date") == ["OK"]
     serve_next("b", "credit 0; date never")
     expect receive("ann-again").last() == "FINISHED"
+  })
+}
+
+fn let_days_pass(days: Int) {
+  move_clock(day * days)
+  wait(1h, jumps: 10)
+}
+
+test "a story is kept for 90 days after its last call, and while its caller is on the line" {
+  with_relay(() => {
+    [gone, returns, stays] =
+      ["gone", "returns", "stays"].map(name => call(name)) else panic("three")
+    for name in ["gone", "returns"] { close(name) }
+    let_days_pass(89)
+    expect send("returns", "RESUME {returns}").last() == "OK"
+    close("returns")
+
+    let_days_pass(2)
+    expect send("a", "RESUME {gone}") == ["ERR ticket"]
+    expect send("b", "RESUME {returns}").last() == "OK"
+    expect send("c", "RESUME {stays}").last() == "OK"
   })
 }

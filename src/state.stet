@@ -12,12 +12,13 @@ import ./refusal { Refusal }
 import ./story { Story }
 import ./tickets { Reference }
 
-data File { story: Story }
-data FileIndexes { decided_by: store.Index<Name> }
+data File { story: Story, last_used: Moment }
+data FileIndexes { decided_by: store.Index<Name>, last_used: store.Index<Moment> }
 
 FileIndexes is store.Indexes<Reference, File> {
   fn add_keys(edit self, _reference: Reference, file: File) {
     for desk, _ in file.story.decisions { @decided_by.add(desk) }
+    @last_used.add(file.last_used)
   }
 }
 
@@ -92,9 +93,25 @@ pub fn State.story(self, reference: Reference) -> Story {
   @find_story(reference) else panic("a story is kept while its caller is on the line")
 }
 
-pub fn State.save_story(edit self, reference: Reference, take story: Story) {
-  @files.put(reference, File { story })
+pub fn State.add_story(edit self, reference: Reference, now: Moment) {
+  @files.insert(reference, File { story: Story.new(), last_used: now })
 }
+
+pub fn State.save_story(edit self, reference: Reference, story: Story) {
+  if not @files.update(reference, file => { file.story = story }) { panic("that story is on file") }
+}
+
+pub fn State.mark_used(edit self, reference: Reference, now: Moment) {
+  if not @files.update(reference, file => { file.last_used = now }) {
+    panic("that story is on file")
+  }
+}
+
+pub fn State.stories_unused_since(self, cutoff: Moment, limit: Size) -> List<Reference> {
+  @files.all_by(it => it.last_used).before(cutoff).limit(limit).keys()
+}
+
+pub fn State.remove_story(edit self, reference: Reference) { @files.remove(reference) }
 
 // ## Callers
 

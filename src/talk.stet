@@ -4,6 +4,7 @@ import net
 import server/auth_throttle
 import server/config
 import server/listener
+import server/rate
 import server/rules
 import ./calls
 import ./facts { Name }
@@ -20,6 +21,9 @@ pub const options: listener.Options = listener.Options {
   request_read_timeout: 60s,
   shutdown_timeout: 4s,
 }
+
+// This is for each address. It's generous, since a whole help line may call through one gateway.
+const new_stories = rate.Rate { name: "new stories", n: 1_000, per: 1h }
 
 type Role = caller | clerk
 
@@ -43,7 +47,7 @@ fn converse(
   tokens: config.Tokens,
 ) {
   // A client whose first line is refused may be guessing, or speaking some other protocol.
-  role = greet(connection.socket, line, greeting, tokens) catch Refusal(reason) {
+  role = greet(connection, line, greeting, tokens) catch Refusal(reason) {
     return connection.send("ERR {reason.name}\n")
   }
 
@@ -72,15 +76,22 @@ fn next_request(edit connection: listener.Connection, line: LineId) -> List<u8>?
   connection.read_line_or(protocol.max_line_size, news.key, () => news.is_due())
 }
 
-fn greet(socket: net.Conn, line: LineId, greeting: [u8], tokens: config.Tokens) -> Role {
+fn greet(
+  connection: listener.Connection,
+  line: LineId,
+  greeting: [u8],
+  tokens: config.Tokens,
+) -> Role {
+  now = Clock.now()
   match protocol.parse_greeting(greeting) {
     :call => {
+      if not rate.spend(new_stories, "{connection.source()}", 1) { fail Refusal.try_later }
       ticket = tickets.new_ticket()
-      change(state => calls.begin(edit state, line, ticket))
+      change(state => calls.begin(edit state, line, ticket, now))
     }
-    :resume(ticket) => change(state => calls.resume(edit state, line, ticket))
+    :resume(ticket) => change(state => calls.resume(edit state, line, ticket, now))
     :desk(token, declaration) => {
-      desk = desk_with_token(socket, token, tokens)
+      desk = desk_with_token(connection.socket, token, tokens)
       change(state => shifts.begin(edit state, line, desk, declaration))
 
       return :clerk
