@@ -61,6 +61,8 @@ pub State is saved_state.Stored {
 
 pub const database = saved_state.Database<State>.new()
 
+pub fn State.new() -> State { State {} }
+
 // ## Desks
 
 // The desks that have a token. A desk whose token is taken away keeps its declaration and its
