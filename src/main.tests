@@ -1,6 +1,8 @@
 // These tests run the real main on a simulated network, disk and clock.
 import tasks
-import server/scenarios { close, day, move_clock, power_loss, start, wait, write_bytes }
+import server/scenarios {
+  close, day, move_clock, power_loss, send_sigterm, set_disk_fault, start, wait, write_bytes,
+}
 import ./tickets
 
 with scenarios
@@ -468,5 +470,91 @@ test "a story is kept for 90 days after its last call, and while its caller is o
     expect send("a", "RESUME {gone}") == ["ERR ticket"]
     expect send("b", "RESUME {returns}").last() == "OK"
     expect send("c", "RESUME {stays}").last() == "OK"
+  })
+}
+
+// This runs many times, with a crash, a power loss, a full disk or a failed sync at each write.
+test "whatever fails, a confirmed correction is kept, and never without its suspensions" {
+  with_relay(() => {
+    ticket = finish_ann()
+    expect send("ann", "ANSWER income 2000") == ["CHECK 5 income 2000", "OK"]
+    reply = simulate(() => send("ann", "YES 5"))
+
+    lines = send("ann-again", "RESUME {ticket}")
+    was_saved = lines[0] == "ANSWERED income 2000"
+      and lines[4..] == [
+        "RECHECK intake band",
+        "SUSPENDED grant amount",
+        "SUSPENDED supply credit date",
+        "WAIT intake",
+        "OK",
+      ]
+    was_dropped = lines[0] == "ANSWERED income 900" and lines.last_items(2) == ["FINISHED", "OK"]
+    expect was_saved or (was_dropped and not reply.has("ANSWERED income 2000"))
+  })
+}
+
+test "whatever fails, a caller isn't sent back to a desk that was told its decision was recorded" {
+  with_relay(() => {
+    open_desks()
+    ticket = call_and_answer("ann")
+    _ = send("intake", "NEXT")
+    reply = simulate(() => send("intake", "DECIDE 1 band low"))
+
+    lines = send("ann-again", "RESUME {ticket}")[4..]
+    was_saved = lines == ["FINDING intake.band low", "WAIT grant", "OK"]
+    expect was_saved or (lines == ["WAIT intake", "OK"] and not reply.has("END decided"))
+  })
+}
+
+test "while the disk is full, an answer is refused but a visit goes on" {
+  with_relay(() => {
+    open_desks()
+    _ = call_and_answer("ann")
+    _ = send("intake", "NEXT")
+    _ = send("ann", "ANSWER income 2000")
+    set_disk_fault(:full)
+    expect send("ann", "YES 5") == ["ERR try_later"]
+    expect send("ann", "SAY intake hello") == ["OK"]
+    expect receive("intake") == ["SAID hello"]
+    close("intake")
+    expect receive("ann") == ["LEFT intake hung_up", "WAIT intake"]
+
+    set_disk_fault(:ok)
+    expect send("ann", "YES 5") == ["ANSWERED income 2000", "OK"]
+  })
+}
+
+test "the relay starts on a full disk" {
+  with_relay(() => {
+    open_desks()
+    send_sigterm()
+    set_disk_fault(:full)
+    start([])
+    expect dial_in("again", "intake", "NEEDS income household FINDS band") == ["OK"]
+  })
+}
+
+test "a caller can hold for hours, and is told of a shutdown" {
+  with_relay(() => {
+    open_desks()
+    _ = call_and_answer("ann")
+    wait(3h, jumps: 10)
+    _ = send("intake", "NEXT")
+    expect receive("ann") == ["TRANSFER intake"]
+    send_sigterm()
+    expect receive("ann") == ["BYE shutdown"]
+  })
+}
+
+test "a first line that's refused, or any line that's too long, closes the connection" {
+  with_relay(() => {
+    stranger = write_bytes("stranger", "HELLO\nCALL\n", 1s)
+    expect stranger.bytes() == "ERR unknown\n" and stranger.is_closed()
+
+    _ = call("ann")
+    expect send("ann", "NEXT") == ["ERR unknown"]
+    rambling = write_bytes("ann", "SAY intake {"x".repeat(9_000)}\n", 1s)
+    expect rambling.bytes() == "BYE too_long\n" and rambling.is_closed()
   })
 }

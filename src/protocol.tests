@@ -56,3 +56,12 @@ test "speech can't be empty, or pass for a line from the relay" {
   expect parse_caller_request("SAY intake {speech}") fails :malformed
   expect parse_clerk_request("SAY {speech}") fails :malformed
 }
+
+test "no line makes a parser panic" (command: Word, rest: List<u8>) {
+  line = concat([command.name.upper_ascii(), " ", rest])
+  _ = parse_greeting(line) catch _ {}
+  _ = parse_caller_request(line) catch _ {}
+  _ = parse_clerk_request(line) catch _ {}
+}
+
+type Word = desk | resume | answer | yes | say | decide | propose | lookup
