@@ -58,6 +58,8 @@ pub fn run(edit state: State, line: LineId, request: ClerkRequest) {
 fn decide(edit state: State, clerk: Clerk, decision: Decision) {
   caller = clerk.visit().caller
   transfers.end_visit(edit state, caller, :decided)
+
+  // allow(slow-guard): It reads only this desk's facts, and is the last check that they're current.
   updates.edit_story(edit state, caller, story => story.decide(clerk.desk, decision))
   transfers.route(edit state, caller)
 }

@@ -1,0 +1,142 @@
+// Checks the built relay for what a simulation can't show: real sockets, a crowd of callers, the
+// largest declarations and values, and a real kill.
+//
+// This runs in an empty folder, with the program's path in PROGRAM and a free port in PORT.
+import exec
+import net
+import settings
+import tasks
+import server/listener
+
+const desk_count = 3
+
+const desk_tokens: Setting =
+  "d0:token-of-desk-number-0,d1:token-of-desk-number-1,d2:token-of-desk-number-2"
+
+const crowd_size = 200
+
+// How many facts each desk needs and finds, and how long each value is.
+data Sizes { needs: Size, findings: Size, value: Size }
+
+const usual = Sizes { needs: 3, findings: 1, value: 8 }
+const largest = Sizes { needs: 64, findings: 16, value: 400 }
+
+fn token(desk: Int) -> Text { "token-of-desk-number-{desk}" }
+
+// A name of the greatest length.
+fn name(kind: Str, number: Int) -> Text { "{kind}-{number}-".pad_end(32, 'x') }
+
+fn start_relay(port: net.Port, data: Setting) -> exec.Child {
+  program = Env.get("PROGRAM") else panic("PROGRAM isn't set")
+  variables = [
+    exec.EnvVar { name: "DESKS", value: desk_tokens },
+    exec.EnvVar { name: "DATA", value: data },
+  ]
+  command = exec.any_program(program, ["--listen", "127.0.0.1:{port}"])
+  :started(relay) = exec.start(command, exec.Start {
+    output: :pipe,
+    error: :inherit,
+    settings: variables,
+  }) else panic("the relay didn't start")
+
+  if Exec.stream(relay, :output)?.next() is none { panic("the relay didn't start") }
+  relay
+}
+
+fn next_line(edit connection: listener.Connection) -> Text {
+  line = connection.read_line(8_192).utf8_lossy()
+  if line.starts_with("ERR") or line.starts_with("BYE") { panic("the relay sent {line}") }
+  line
+}
+
+// Each desk needs a finding from the one before, and always finds the same. It returns after the
+// given number of visits.
+fn work_at_desk(socket: net.Conn, sizes: Sizes, visits: Size) {
+  var connection = listener.wrap_outgoing(socket.id(), 60s)
+  findings = List.filled_by(sizes.findings, i => "{name("finding", i)} {"f".repeat(sizes.value)}")
+  for _ in 0..visits {
+    connection.send("NEXT\n")
+    var line = ""
+    while not line.starts_with("PROCEED ") { line = next_line(edit connection) }
+    connection.send("DECIDE {line.trim_prefix("PROCEED ")} {findings.join("; ")}\n")
+    while line != "END decided" { line = next_line(edit connection) }
+  }
+}
+
+fn dial_in(port: net.Port, desk: Int, sizes: Sizes) -> net.Conn {
+  var needs = List.filled_by(sizes.needs, i => name("answer-{desk}", i))
+  if desk > 0 { needs[0] = "d{desk - 1}.{name("finding", 0)}" }
+  finds = List.filled_by(sizes.findings, i => name("finding", i))
+
+  socket = net.connect("127.0.0.1", port)
+  socket.add("DESK {token(desk)} NEEDS {needs.join(" ")} FINDS {finds.join(" ")}\n".bytes)
+  if (socket.next() else []) != "OK\n" { panic("desk {desk} was refused") }
+  socket
+}
+
+// Answers every question, and then corrects an answer that the first desk used. Returns the ticket.
+fn call(port: net.Port, sizes: Sizes) -> Text {
+  socket = net.connect("127.0.0.1", port)
+  var connection = listener.wrap_outgoing(socket.id(), 60s)
+  connection.send("CALL\n")
+  ticket = "{next_line(edit connection).trim_prefix("TICKET ")}"
+
+  if follow_until_finished(edit connection, sizes) != desk_count {
+    panic("a desk wasn't seen once")
+  }
+
+  connection.send("ANSWER {name("answer-0", 0)} corrected\n")
+  if follow_until_finished(edit connection, sizes) != 1 {
+    panic("the correction took extra visits")
+  }
+
+  ticket
+}
+
+// Returns the number of transfers.
+fn follow_until_finished(edit connection: listener.Connection, sizes: Sizes) -> Int {
+  var transfers = 0
+  loop {
+    line = next_line(edit connection)
+    match line.words().list() {
+      ["ASK", question] => connection.send("ANSWER {question} {"a".repeat(sizes.value)}\n")
+      ["CHECK", number, ..] => connection.send("YES {number}\n")
+      ["TRANSFER", _] => transfers += 1
+      ["FINISHED"] => return transfers
+      else => {}
+    }
+  }
+}
+
+fn check_still_finished(port: net.Port, ticket: Str) {
+  socket = net.connect("127.0.0.1", port)
+  var connection = listener.wrap_outgoing(socket.id(), 60s)
+  connection.send("RESUME {ticket}\n")
+  loop {
+    line = next_line(edit connection)
+    if line == "FINISHED" { return }
+    if line == "OK" { panic("part of a story was lost") }
+  }
+}
+
+fn check_day(port: net.Port, data: Setting, sizes: Sizes, callers: Size) {
+  relay = start_relay(port, data)
+  desks = List.filled_by(desk_count, desk => dial_in(port, desk, sizes))
+  (tickets, _) = tasks.all(
+    () => tasks.map_index(callers, _ => call(port, sizes)),
+    () => tasks.map_index(desk_count, desk => {
+      work_at_desk(desks[desk], sizes, visits: if desk == 0 { 2 * callers } else { callers })
+    }),
+  )
+
+  _ = exec.stop(relay, :kill, 10s)
+  restarted = start_relay(port, data)
+  for ticket in tickets { check_still_finished(port, ticket) }
+  if exec.stop(restarted, :term, 10s) is not :exited(0) { panic("the relay didn't stop cleanly") }
+}
+
+fn main() {
+  port = settings.port("PORT") else panic("PORT isn't set")
+  check_day(port, "crowd", usual, crowd_size)
+  check_day(port, "largest", largest, callers: 1)
+}
