@@ -139,9 +139,12 @@ fn change<T: Copy + Owned>(apply: pure fn(edit State) -> T fails Refusal uses no
 // Takes the people whose connections have ended out of the State. Runs until it's canceled.
 pub fn release_ended_lines() {
   lines.release_ended(ended => {
-    change(state => {
+    database.change(rules.no_caller(), (state, tx) => {
+      // This may add a few notices, but refusing it would leave people talking to nobody.
+      tx.allow_when_full()
       for line in ended { transfers.hang_up(edit state, line) }
-    }) catch _ {
+    }) catch failure {
+      Log.line("can't release the lines that have ended: {failure}")
       return false
     }
 
