@@ -24,3 +24,39 @@
 5. I never have to repeat a confirmed answer, even after I hang up or the relay crashes.
 6. When a desk has enough to proceed and a clerk there is free, I'm not left waiting.
 7. What I say at one desk is heard at that desk alone.
+
+## Other rules
+
+Callers
+- A caller sees every desk in `DESKS`, whatever the earlier desks find. A desk that's added later
+  sees them when they next call.
+- The queue is in the order that people connected. A caller keeps their place if they're sent back or
+  their clerk hangs up, and loses it if they call again.
+- If several desks have a free clerk, the caller goes to the first by name.
+- The relay asks a desk's questions only once that desk has the findings that it needs. It goes on
+  asking while the caller waits for another desk.
+- An answer is refused unless some desk needs it, or the story already has it.
+- Values are compared exactly, apart from spaces at the ends, so `900.00` is a correction of `900`.
+- A caller has one check open at a time. Their own `ANSWER` replaces it, and a clerk's `PROPOSE` is
+  refused. It outlasts a visit, but not a call.
+- A story is removed 90 days after its last `CALL` or `RESUME`. If its caller is on the line then, it
+  gets another 90.
+- One address may begin 1,000 stories an hour. Behind a proxy, all callers share that.
+
+Desks
+- A desk's findings depend on all of the facts that it was shown, and only its latest decision is kept.
+- A desk may have several clerks. It can change its declaration only when none of them is connected.
+- A desk can only need a finding that has been declared, so the first time, desks dial in in order.
+  It can't need its own finding, even through other desks, or drop one that another desk needs.
+- A desk can't add a finding while any story has a decision of its. Give the finding to a new desk.
+- When a desk changes its needs, its old decisions are still judged by the facts that they were made
+  on. So a new need calls nobody back, and a change to a dropped one does.
+- When a desk is taken out of `DESKS`, its decisions go on counting. A caller who lacks one is
+  stalled at any desk that still needs it.
+- A desk isn't told when its finding stops counting, until the caller returns or it sends `LOOKUP`.
+
+Both
+- What's said in a visit isn't saved or filtered.
+- A connection may be silent for any length of time, once its first line has been accepted.
+- While 256 lines are waiting for one side of a visit, the other's `SAY` gets `ERR busy`, and so does
+  a caller's `YES`.

@@ -1,3 +1,157 @@
 # Tell Your Story Once
 
-A transfer relay that carries a caller's confirmed answers from desk to desk. SPEC.md describes it.
+A transfer relay for people seeking help with heating bills. Desks dial in and declare which facts
+they need and which findings they produce. The relay asks each caller for each answer once, reads it
+back, and transfers them to the next desk that has enough to proceed. When an answer is corrected,
+the findings that depended on it stop counting, and the caller goes back only to the desks whose
+facts have changed.
+
+## Try it
+
+    stet build
+    DESKS=intake:intake-demo-token,grant:grant-demo-token tmp/main --listen 127.0.0.1:7400
+
+`DESKS` lists every desk that a caller has to see, as `name:token`. Outside a demo, make each token
+from 16 random bytes. Stories are saved in the folder that `DATA` names, or else in `data`.
+
+Open three connections, as with `nc 127.0.0.1 7400`. Here `>` marks what each one types, and the
+`OK` that ends each reply is left out.
+
+    intake > DESK intake-demo-token NEEDS income FINDS band
+    intake > NEXT
+    grant  > DESK grant-demo-token NEEDS intake.band FINDS amount
+    grant  > NEXT
+
+    caller > CALL
+    caller   TICKET …
+    caller   ASK income
+    caller > ANSWER income 900
+    caller   CHECK 1 income 900
+    caller > YES 1
+    caller   ANSWERED income 900
+    caller   TRANSFER intake
+    intake   VISIT …
+    intake   FACT income 900
+    intake   PROCEED 1
+    intake > DECIDE 1 band low
+    intake   END decided
+    caller   LEFT intake decided
+    caller   FINDING intake.band low
+    caller   TRANSFER grant
+    grant    VISIT …
+    grant    FACT intake.band low
+    grant    PROCEED 1
+    grant  > DECIDE 1 amount 300
+    grant    END decided
+    caller   LEFT grant decided
+    caller   FINDING grant.amount 300
+    caller   FINISHED
+
+The caller corrects their income. Intake looks again and finds the same band, so the grant counts
+again without a second visit.
+
+    caller > ANSWER income 950
+    caller   CHECK 2 income 950
+    caller > YES 2
+    caller   ANSWERED income 950
+    caller   RECHECK intake band
+    caller   SUSPENDED grant amount
+    caller   WAIT intake
+    intake > NEXT
+    intake   VISIT …
+    intake   EARLIER band low
+    intake   WAS income 900
+    intake   FACT income 950
+    intake   PROCEED 2
+    intake > DECIDE 2 band low
+    intake   END decided
+    caller   TRANSFER intake
+    caller   LEFT intake decided
+    caller   FINDING intake.band low
+    caller   FINDING grant.amount 300
+    caller   FINISHED
+
+## The protocol
+
+It's lines of UTF-8 over TCP, of up to 8,192 bytes each. A request is answered by `OK` or `ERR word`,
+after any notices that it caused. Other notices may come at any time. A refused request changes
+nothing, and [src/refusal.stet](src/refusal.stet) explains each word. If the first line is refused,
+the connection closes.
+
+A name is 1 to 32 of `a-z`, `0-9`, `-` and `_`. A value is 1 to 400 bytes, with no semicolon or
+control character. A fact is either an answer, such as `income`, or a desk's finding, such as
+`intake.band`.
+
+| A caller sends | To |
+|-|-|
+| `CALL` or `RESUME ticket` | Begin a story, or come back to one. This is the first line |
+| `ANSWER name value` | Give or correct an answer, at any time |
+| `YES number`, `NO number` | Confirm or reject what was read back |
+| `SAY desk words` | Talk to the clerk, during a visit to that desk |
+| `STORY` | Hear all of their answers and findings, and what's next |
+
+| A caller is told | When |
+|-|-|
+| `TICKET ticket` | A story begins. Whoever has the ticket can read and change it |
+| `ASK name` | A desk needs an answer |
+| `CHECK number name value` | An answer is read back |
+| `ANSWERED name value` | It has been confirmed and saved |
+| `WAIT desk…` | These desks could proceed, but no clerk is free |
+| `STALLED desk…` | These desks remain, but each has never dialed in, or lacks a finding |
+| `TRANSFER desk`, `SAID desk words`, `LEFT desk ending` | A visit begins, goes on and ends |
+| `FINDING desk.name value` | A finding counts |
+| `RECHECK desk name…` | These findings don't count, and the desk must look again |
+| `SUSPENDED desk name…` | These findings don't count until another desk has looked again |
+| `FINISHED` | Every desk's findings count |
+
+| A clerk sends | To |
+|-|-|
+| `DESK token NEEDS fact… FINDS name…` | Declare up to 64 needs, and 1 to 16 findings. This is the first line |
+| `NEXT` | Take the next caller, now or when there is one |
+| `SAY words` | Talk to the caller |
+| `PROPOSE name value` | Have a correction to one of the desk's answers read back to the caller |
+| `DECIDE number name value; name value…` | Give all of the desk's findings, and end the visit |
+| `DROP` | Hang up on the caller without deciding |
+| `LOOKUP reference` | Ask whether this desk's decision still counts, as before paying a grant |
+
+| A clerk is told | When |
+|-|-|
+| `VISIT reference` | A caller arrives. The reference stays the same for a story |
+| `EARLIER name value` | The desk found this last time |
+| `WAS fact value` | The next fact had this value when the desk last saw it |
+| `FACT fact value` | The desk needs this fact. It's sent again if it's corrected during the visit |
+| `PROCEED number` | Those are all of the facts. `DECIDE` has to quote the latest number |
+| `SAID words`, `AGREED name`, `DECLINED name` | The caller speaks, or replies to a proposal |
+| `END ending` | The visit is over |
+| `STANDING word` | After `LOOKUP`: `counts`, `suspended`, `recheck` or `undecided` |
+
+An ending is `decided`, `hung_up` or `withdrawn`. The last means that after a correction, the desk
+either can't proceed or no longer has to.
+
+`BYE word` comes just before the relay closes a connection. The word is `replaced` (the ticket was
+used on another line), `dropped`, `shutdown`, `full`, `idle`, `too_long` or `down`. After `down`, or
+no reply, the last request may or may not have been saved, and `RESUME` or `LOOKUP` shows which.
+
+The relay has no TLS of its own, so keep it on a private network or behind a TLS proxy.
+
+## What's proved
+
+- A clerk is never given a `FACT` or a `WAS` that their desk hasn't declared a need for, and each
+  `FACT` has the story's present value.
+- A decision counts exactly while every fact that it was made on still has the value that the clerk
+  saw. So a corrected answer stops every decision that's built on it from counting, through any number
+  of desks, and a finding that doesn't count isn't given as a `FACT`.
+- A visit can begin exactly when the desk has all of its facts and no decision that counts. If it has
+  decided before, the facts that it's shown aren't those of last time.
+- A decision that quotes an out-of-date `PROCEED` is refused, and so is a `YES` or a `NO` for any
+  check but the open one.
+- The question that the relay picks is never one that the caller has already answered.
+
+Two rules are checked at run time: a decision is saved only if its facts are still true, and a story
+is on one line at most.
+
+The rest is only tested. That includes parsing and printing lines, passing the right story to the
+right clerk, the values in `WAS` and `EARLIER`, that an answer is saved only after its `YES`, who
+hears a conversation, the order of the queue, that nobody waits while a clerk is free, the checks on
+declarations, and that what's confirmed survives a crash. The tests include random days that are
+judged by a plain model of the rules, and simulated races and disk faults.
