@@ -138,9 +138,9 @@ The relay has no TLS of its own, so keep it on a private network or behind a TLS
 
 - A clerk is never given a `FACT` or a `WAS` that their desk hasn't declared a need for, and each
   `FACT` has the story's present value.
-- A decision counts exactly while every fact that it was made on still has the value that the clerk
-  saw. So a corrected answer stops every decision that's built on it from counting, through any number
-  of desks, and a finding that doesn't count isn't given as a `FACT`.
+- A decision counts exactly while every fact that it was made on still has the same value. So a
+  corrected answer stops every decision that's built on it from counting, through any number of
+  desks, and a finding that doesn't count isn't given as a `FACT`.
 - A visit can begin exactly when the desk has all of its facts and no decision that counts. If it has
   decided before, the facts that it's shown aren't those of last time.
 - A decision that quotes an out-of-date `PROCEED` is refused, and so is a `YES` or a `NO` for any

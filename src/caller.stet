@@ -67,6 +67,9 @@ pub fn Caller.end_visit(edit self, ending: Ending) {
 
 // Asks the caller to confirm an answer, in place of any that they haven't confirmed.
 pub fn Caller.read_back(edit self, name: Name, value: Value, proposed_by: LineId? = none) {
+  claim @checks_made == old @checks_made + 1
+  claim @open_check is some(open) and open.number == @checks_made
+
   @checks_made += 1
   @open_check = Check { number: @checks_made, name, value, proposed_by }
   @tell(:check(@checks_made, name, value))

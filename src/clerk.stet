@@ -54,6 +54,7 @@ pub fn Clerk.begin_visit(edit self, caller: LineId, reference: Reference, story:
     == (not story.counted.has(@desk)
       and every fact in @declaration.needs { story.value_of(fact) is not none })
   claim if result { @duty is :busy(visit) and story.holds(visit.shown) }
+  claim if result { @briefings == old @briefings + 1 }
 
   // A caller who has been here before comes back only if the facts aren't those of last time.
   claim if result and story.decisions.get(@desk) is some(earlier) {
@@ -86,6 +87,9 @@ pub fn Clerk.update_visit(edit self, story: Story) -> Bool {
   claim every notice in @outbox {
     if notice is :fact(fact, value) { (old @outbox).has(notice) or story.value_of(fact) == value }
   }
+
+  // If the facts change, the number that the clerk had is no longer good for a decision.
+  claim @briefings == old @briefings + 1 or (@briefings == old @briefings and @duty == old @duty)
 
   // The clerk hears nothing of a correction to a fact that they weren't shown.
   claim if old @duty is :busy(visit)
