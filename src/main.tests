@@ -1,7 +1,8 @@
 // These tests run the real main on a simulated network, disk and clock.
+import net
 import tasks
 import server/scenarios {
-  close, day, move_clock, power_loss, send_sigterm, set_disk_fault, start, wait, write_bytes,
+  close, day, host, move_clock, power_loss, send_sigterm, set_disk_fault, start, wait, write_bytes,
 }
 import ./tickets
 
@@ -470,6 +471,34 @@ test "a story is kept for 90 days after its last call, and while its caller is o
     expect send("a", "RESUME {gone}") == ["ERR ticket"]
     expect send("b", "RESUME {returns}").last() == "OK"
     expect send("c", "RESUME {stays}").last() == "OK"
+  })
+}
+
+// Calls the relay from the named machine, which has an address of its own. Sends a first line,
+// hangs up, and returns the first line of the reply.
+fn greet_from(machine: Str, greeting: Str) -> Text {
+  host(machine).run_function(() => {
+    socket = net.connect("10.0.0.1", 8090)  // This is the machine that the relay runs on.
+    socket.add("{greeting}\n".bytes)
+    "{(socket.next() else []).utf8_lossy().cut('\n').0}"
+  })
+}
+
+test "one address may begin 1,000 stories an hour, and can still come back to them" {
+  set_time_limit(120s)
+  scenarios.run(main, settings: ["--listen", "0.0.0.0:8090", desks], () => {
+    replies = List.filled_by(1_000, _ => greet_from("gateway", "CALL"))
+    expect replies.all(reply => reply.starts_with("TICKET "))
+    expect greet_from("gateway", "CALL") == "ERR try_later"
+
+    ticket = replies[0].trim_prefix("TICKET ")
+    expect greet_from("gateway", "RESUME {ticket}") == "STALLED grant intake supply"
+    expect greet_from("neighbor", "CALL").starts_with("TICKET ")
+
+    wait(58m, jumps: 10)
+    expect greet_from("gateway", "CALL") == "ERR try_later"
+    wait(3m, jumps: 10)
+    expect greet_from("gateway", "CALL").starts_with("TICKET ")
   })
 }
 
