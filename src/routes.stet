@@ -24,12 +24,48 @@ pub fn plan(story: Story, roster: [Name], directory: Directory) -> Route {
   // Nobody is asked for an answer that they've already confirmed.
   claim if result.question is some(name) { not story.answers.has(name) }
 
+  // A question is for a desk that's waiting for that answer, and there is one if any desk is.
+  claim if result.question is some(name) {
+    any desk in roster { awaits_answer(story, desk, directory, name) }
+  }
+
+  claim if result.question is none {
+    every desk in roster {
+      every name: Name { not awaits_answer(story, desk, directory, name) }
+    }
+  }
+
+  // If the caller has nothing to do, it's never for want of an answer.
+  claim if result.question is none and result.ready.is_empty() {
+    every desk in result.remaining { not has_its_findings(story, desk, directory) }
+  }
+
   remaining = roster.filter(desk => not story.counted.has(desk))
   Route {
     remaining,
     ready: roster.filter(desk => is_ready(story, desk, directory)),
     question: next_question(story, remaining, directory),
   }
+}
+
+// Whether `desk` has dialed in, and every finding that it needs counts.
+spec fn has_its_findings(story: Story, desk: Name, directory: Directory) -> Bool {
+  directory.get(desk) is some(declaration)
+    and every fact in declaration.needs { fact is :answer(_) or story.value_of(fact) is not none }
+}
+
+spec fn has_its_answers(story: Story, needs: Set<Fact>) -> Bool {
+  every fact in needs {
+    if fact is :answer(name) { story.answers.has(name) }
+  }
+}
+
+// Whether `desk` has yet to see the caller, has its findings, and lacks the answer called `name`.
+spec fn awaits_answer(story: Story, desk: Name, directory: Directory, name: Name) -> Bool {
+  not story.counted.has(desk)
+    and has_its_findings(story, desk, directory)
+    and directory[desk].needs.has(:answer(name))
+    and not story.answers.has(name)
 }
 
 fn is_ready(story: Story, desk: Name, directory: Directory) -> Bool {
@@ -43,6 +79,12 @@ fn can_proceed(story: Story, desk: Name, needs: Set<Fact>) -> Bool {
 // Asks only for a desk that already has the findings it needs, so that nobody answers questions for
 // a desk that they may never reach.
 fn next_question(story: Story, remaining: [Name], directory: Directory) -> Name? {
+  claim if result is none {
+    every desk in remaining {
+      if has_its_findings(story, desk, directory) { has_its_answers(story, directory[desk].needs) }
+    }
+  }
+
   for desk in remaining {
     declaration = directory.get(desk) else continue
     if declaration.needs.any(fact => fact is :finding(_, _) and story.value_of(fact) is none) {
