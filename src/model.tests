@@ -3,6 +3,7 @@
 import random
 import ./calls
 import ./protocol
+import ./refusal { Refusal }
 import ./shifts
 import ./state { State }
 import ./tickets
@@ -11,21 +12,24 @@ import ./transfers
 const desk_names: List<Text> = ["a", "b", "c", "d"]
 const answer_names: List<Text> = ["p", "q", "r"]
 const values: List<Text> = ["1", "2"]
-const steps_per_day = 250
+const steps_per_day = 400
 
 data Desk { needs: List<Text>, finds: List<Text> }
 data Decided { seen: Map<Text, Text>, findings: Map<Text, Text> }
+data Check { name: Text, value: Text, proposer: Size? = none }
 
 data Person {
   ticket: Text,
   line: Size = 0,
   answers: Map<Text, Text> = Map(),
   decided: Map<Text, Decided> = Map(),
-  check: (Text, Text, Text)? = none,  // Its number, name and value.
-  proposed_by: Size? = none,          // The line of the clerk who asked for that check.
+  check: Check? = none,
+  checks: Size = 0,
   at_desk: Text? = none,
+  is_dropped: Bool = false,
   told: Map<Text, List<Text>> = Map(),  // The last that they heard of each desk's decision.
   next_step: List<Text> = [],           // The last that they heard of what's next.
+  owed: List<Text> = [],                // What else they should hear next, apart from a TRANSFER.
 }
 
 data Seat {
@@ -72,6 +76,8 @@ fn Day.standing(self, person: Person, desk: Str) -> Text {
   if may_count_again { "suspended" } else { "recheck" }
 }
 
+fn Person.is_waiting(self) -> Bool { @at_desk is none and not @is_dropped }
+
 fn Day.can_see(self, person: Person, desk: Str) -> Bool {
   not @counts(person, desk) and @desks[desk].needs.all(fact => @value(person, fact) is not none)
 }
@@ -116,7 +122,7 @@ fn Day.check_rules(self) {
   for index, person in @people {
     expect @seats.filter(seat => seat.person == index).map(seat => seat.desk)
       == desk_names.filter(desk => person.at_desk == desk)
-    if person.at_desk is none {
+    if person.is_waiting() {
       expect not @seats.any(seat => seat.is_free and @can_see(person, seat.desk))
       @check_next_step(person)
     }
@@ -148,22 +154,22 @@ fn Day.listen(edit self, line: Size) -> List<Text> {
 
 fn Day.listen_as_person(edit self, index: Size) {
   var person = copy @people[index], news = List<Text>(), next_step = List<Text>()
+  var others = List<Text>()
   for line in @listen(person.line) {
     match line.words().list() {
-      ["CHECK", number, name, value] => person.check = (number, name, value)
       ["TRANSFER", desk] => {
         person.at_desk = desk
         person.next_step = []
       }
-      ["LEFT", ..] => person.at_desk = none
       ["FINDING" | "RECHECK" | "SUSPENDED", ..] => news.push(line)
       ["ASK" | "WAIT" | "STALLED" | "FINISHED", ..] => next_step.push(line)
-      else => {}
+      else => others.push(line)
     }
   }
 
+  expect others == replace(edit person.owed, [])
   if not next_step.is_empty() {
-    expect person.at_desk is none
+    expect person.is_waiting()
     person.next_step = next_step
   }
 
@@ -197,7 +203,7 @@ fn Day.begin_visit(self, edit seat: Seat, index: Size) {
   person = @people[index]
   expect @can_see(person, seat.desk)
   expect not @people.any(
-    other => other.line < person.line and other.at_desk is none and @can_see(other, seat.desk)
+    other => other.line < person.line and other.is_waiting() and @can_see(other, seat.desk)
   )
 
   last_time = person.decided.get(seat.desk) else Decided { seen: Map(), findings: Map() }
@@ -241,6 +247,124 @@ fn Seat.end_visit(edit self, ending: Str) {
   @owed.push("END {ending}")
 }
 
+// ## What each request should do
+
+// Carries out a caller's request on the model, and returns the reply that they should get.
+fn Day.apply_as_person(edit self, index: Size, request: Str) -> Text {
+  person = copy @people[index]
+  match request.words().list() {
+    ["STORY"] => @people[index].retell()
+    ["SAY", desk, words] => {
+      seat =
+        @seats.find_where(it => it.person == index and it.desk == desk) else return "ERR no_visit"
+      @seats[seat].owed.push("SAID {words}")
+    }
+    ["ANSWER", name, value] => {
+      is_needed = @desks.any((_, desk) => desk.needs.has(name))
+      if not is_needed and not person.answers.has(name) { return "ERR not_needed" }
+      @close_check(index, "DECLINED")
+      @people[index].read_back(Check { name, value })
+    }
+    [reply, number] => {
+      check = person.check else return "ERR stale"
+      if number != "{person.checks}" { return "ERR stale" }
+      @close_check(index, if reply == "YES" { "AGREED" } else { "DECLINED" })
+      if reply == "YES" { @confirm(index, check) }
+    }
+    else => panic("no such request")
+  }
+
+  "OK"
+}
+
+// The clerk who proposed the answer hears the reply, if they have the caller.
+fn Day.close_check(edit self, index: Size, reply: Str) {
+  check = @people[index].check.take() else return
+  for edit seat in @seats {
+    if seat.person == index and seat.line == check.proposer {
+      seat.owed.push("{reply} {check.name}")
+    }
+  }
+}
+
+fn Day.confirm(edit self, index: Size, check: Check) {
+  @people[index].answers[check.name] = check.value
+  @people[index].owed.push("ANSWERED {check.name} {check.value}")
+  if copy @people[index].at_desk is some(desk) and not @can_see(@people[index], desk) {
+    @people[index].leave(desk, "withdrawn")
+  }
+}
+
+// Carries out a clerk's request on the model, and returns the reply that they should get.
+fn Day.apply_as_clerk(edit self, index: Size, request: Str) -> Text {
+  seat = copy @seats[index]
+  if request.strip_prefix("LOOKUP ") is some(reference) {
+    subject = @people.first_where(it => reference_of(it) == reference) else panic("no such story")
+    standing = @standing(subject, seat.desk)
+    @seats[index].owed.push("STANDING {standing}")
+    return "OK"
+  }
+
+  if request == "NEXT" {
+    if seat.person is not none { return "ERR in_visit" }
+    @seats[index].is_free = true
+    return "OK"
+  }
+
+  edit person = @people[seat.person else return "ERR no_visit"]
+  match request.words().list() {
+    ["SAY", words] => person.owed.push("SAID {seat.desk} {words}")
+    ["PROPOSE", name, value] => {
+      if not @desks[seat.desk].needs.has(name) { return "ERR not_needed" }
+      if person.check is not none { return "ERR busy" }
+      person.read_back(Check { name, value, proposer: seat.line })
+    }
+    ["DECIDE", number, ..] => {
+      if number != "{seat.briefing}" { return "ERR stale" }
+      findings = findings_in(request)
+      if findings.keys() != @desks[seat.desk].finds { return "ERR wrong_findings" }
+      person.decided[seat.desk] = Decided { seen: seat.seen, findings }
+      person.leave(seat.desk, "decided")
+      @seats[index].end_visit("decided")
+    }
+    ["DROP"] => {
+      person.leave(seat.desk, "hung_up")
+      person.owed.push("BYE dropped")
+      person.is_dropped = true
+      @seats[index].end_visit("hung_up")
+    }
+    else => panic("no such request")
+  }
+
+  "OK"
+}
+
+fn findings_in(decision: Str) -> Map<Text, Text> {
+  var findings = Map<Text, Text>()
+  for pair in decision.words().list()[2..].chunks(2) {
+    findings[pair[0]] = pair[1].trim_suffix(";")
+  }
+
+  findings
+}
+
+fn Person.read_back(edit self, check: Check) {
+  @checks += 1
+  @check = check
+  @owed.push("CHECK {@checks} {check.name} {check.value}")
+}
+
+fn Person.retell(edit self) {
+  for name, value in @answers { @owed.push("ANSWERED {name} {value}") }
+  @told.clear()
+  @next_step.clear()
+}
+
+fn Person.leave(edit self, desk: Str, ending: Str) {
+  @at_desk = none
+  @owed.push("LEFT {desk} {ending}")
+}
+
 // ## Acting
 
 fn pick(edit rng: random.Rng, choices: [Text]) -> Text { choices[rng.below(choices.size)] }
@@ -261,84 +385,78 @@ fn Day.dial_in(edit self, index: Size) {
   @seats[index] = Seat { desk, line }
 }
 
-fn Day.act_as_person(edit self, edit rng: random.Rng, index: Size) {
-  person = copy @people[index]
-  if rng.below(20) == 0 {
-    for edit seat in @seats {
-      if seat.person == index { seat.end_visit("hung_up") }
-    }
-
-    line = @new_line()
-    if rng.below(2) == 0 { transfers.hang_up(edit @relay, person.line) }
-    calls.resume(edit @relay, line, person.ticket, Moment.epoch())
-    @people[index] = Person {
-      ticket: person.ticket,
-      line,
-      answers: person.answers,
-      decided: person.decided,
-    }
-
-    return
+// As in the store, a request that's refused changes nothing.
+fn Day.reply_to(edit self, request: fn(edit State) fails Refusal) -> Text {
+  var draft = copy @relay
+  request(edit draft) catch refusal {
+    @heard.increment("ERR {refusal.name}")
+    return "ERR {refusal.name}"
   }
 
-  var request = "ANSWER {pick(edit rng, answer_names)} {pick(edit rng, values)}"
-  var has_agreed = false
-  if person.check is some((number, name, value)) and rng.below(6) > 0 {
-    has_agreed = rng.below(5) > 0
-    request = "{if has_agreed { "YES" } else { "NO" }} {number}"
-    if has_agreed { @people[index].answers[name] = value }
-  }
-
-  calls.run(edit @relay, person.line, protocol.parse_caller_request(request)) catch :not_needed {
-    expect not @desks.any((_, desk) => desk.needs.any(fact => request.contains(" {fact} ")))
-    return
-  }
-
-  @close_check(index, has_agreed)
+  @relay = draft
+  "OK"
 }
 
-// The clerk who proposed the answer hears the reply, if they have the caller.
-fn Day.close_check(edit self, index: Size, has_agreed: Bool) {
-  (_, name, _) = @people[index].check.take() else return
-  proposer = @people[index].proposed_by.take()
+// The earlier line may have hung up, or may still be open.
+fn Day.call_again(edit self, edit rng: random.Rng, index: Size) {
   for edit seat in @seats {
-    if seat.person == index and seat.line == proposer {
-      seat.owed.push("{if has_agreed { "AGREED" } else { "DECLINED" }} {name}")
-    }
+    if seat.person == index { seat.end_visit("hung_up") }
   }
+
+  Person { ticket, line: earlier, answers, decided, .. } = copy @people[index]
+  line = @new_line()
+  if rng.below(2) == 0 { transfers.hang_up(edit @relay, earlier) }
+  calls.resume(edit @relay, line, ticket, Moment.epoch())
+  @people[index] = Person { ticket, line, answers, decided }
+  @people[index].retell()
+}
+
+fn Day.act_as_person(edit self, edit rng: random.Rng, index: Size) {
+  person = copy @people[index]
+  if person.is_dropped or rng.below(20) == 0 { return @call_again(edit rng, index) }
+
+  request = match rng.below(12) {
+    0 => "STORY"
+    1 | 2 => "SAY {pick(edit rng, desk_names)} from-{person.ticket}"
+    3 => "{pick(edit rng, ["YES", "NO"])} {rng.below(person.checks + 2)}"
+    4..=10 if person.check is not none =>
+      "{if rng.below(5) > 0 { "YES" } else { "NO" }} {person.checks}"
+    else => "ANSWER {pick(edit rng, answer_names)} {pick(edit rng, values)}"
+  }
+
+  parsed = protocol.parse_caller_request(request)
+  expect @reply_to(relay => calls.run(edit relay, person.line, parsed))
+    == @apply_as_person(index, request)
 }
 
 fn Day.act_as_clerk(edit self, edit rng: random.Rng, index: Size) {
   seat = copy @seats[index]
   if rng.below(20) == 0 {
     transfers.hang_up(edit @relay, seat.line)
+    if seat.person is some(person) { @people[person].leave(seat.desk, "hung_up") }
     return @dial_in(index)
   }
 
-  if rng.below(6) == 0 {
-    subject = copy @people[rng.below(@people.size)]
-    @seats[index].owed.push("STANDING {@standing(subject, seat.desk)}")
-    request = protocol.parse_clerk_request("LOOKUP {reference_of(subject)}")
-    return shifts.run(edit @relay, seat.line, request)
-  }
-
-  person = seat.person else {
-    @seats[index].is_free = true
-    return shifts.run(edit @relay, seat.line, :next)
-  }
-
-  name = pick(edit rng, answer_names)
-  var request = "PROPOSE {name} {pick(edit rng, values)}"
-  if rng.below(3) > 0 or not seat.seen.has(name) or @people[person].check is not none {
-    findings = Map.of(@desks[seat.desk].finds, finding => (finding, pick(edit rng, values)))
-    request = "DECIDE {seat.briefing} {findings.map((k, v) => "{k} {v}").join("; ")}"
-    @people[person].decided[seat.desk] = Decided { seen: seat.seen, findings }
-    @seats[index].end_visit("decided")
+  finds = if rng.below(10) == 0 {
+    pick(edit rng, ["x", "y", "x y z"]).words().list()
   } else {
-    @people[person].proposed_by = seat.line
+    @desks[seat.desk].finds.map(name => name[..])
   }
 
-  shifts.run(edit @relay, seat.line, protocol.parse_clerk_request(request))
+  findings = finds.map(name => "{name} {pick(edit rng, values)}").join("; ")
+  request = match rng.below(20) {
+    0 => "DROP"
+    1 => "NEXT"
+    2 | 3 => "SAY from-{seat.line}"
+    4..=6 => "LOOKUP {reference_of(@people[rng.below(@people.size)])}"
+    7..=10 => "PROPOSE {pick(edit rng, answer_names)} {pick(edit rng, values)}"
+    11 => "DECIDE {rng.below(seat.briefing + 2)} {findings}"
+    else => if seat.person is none { "NEXT" } else { "DECIDE {seat.briefing} {findings}" }
+  }
+
+  parsed = protocol.parse_clerk_request(request)
+  expect @reply_to(relay => shifts.run(edit relay, seat.line, parsed))
+    == @apply_as_clerk(index, request)
 }
 
 // A desk may need the findings of those that have dialed in before it.
@@ -368,7 +486,7 @@ fn begin_day(edit rng: random.Rng) -> Day {
   for ticket in ["ann", "bo"] {
     line = day.new_line()
     calls.begin(edit day.relay, line, ticket, Moment.epoch())
-    day.people.push(Person { ticket, line })
+    day.people.push(Person { ticket, line, owed: ["TICKET {ticket}"] })
   }
 
   day
@@ -406,7 +524,8 @@ test "the rules hold all day, whatever callers and clerks do" {
   expect days.count(day => day.people.any(person => person.next_step == ["FINISHED"])) > 100
   for kind in [
     "WAS", "RECHECK", "SUSPENDED", "AGREED", "DECLINED", "END withdrawn", "STANDING undecided",
-    "STANDING counts", "STANDING suspended", "STANDING recheck",
+    "STANDING counts", "STANDING suspended", "STANDING recheck", "SAID", "BYE", "ERR not_needed",
+    "ERR stale", "ERR no_visit", "ERR in_visit", "ERR busy", "ERR wrong_findings",
   ] {
     expect days.sum(day => day.heard.get(kind) else 0) > 20
   }
