@@ -7,6 +7,11 @@
   spec says that the finding has to be "confirmed again", and also that the caller never returns to a
   desk whose facts haven't changed. Here the finding counts again, with no visit, once every fact
   under it has been confirmed with the value that the desk saw.
+- **Should a desk wait for a suspended finding that it has stopped needing?** Say that grant decided
+  on `intake.band`, and later dropped that need. If a correction then suspends the band, grant's
+  decision stops counting, though grant has all that it now needs. Here the caller can go back to
+  grant at once, which is a wasted visit if intake goes on to find the same band. Waiting could be
+  for ever, since intake may have closed, or may now need a finding of grant's.
 - **Is finishing an interrupted visit a return?** Here it isn't. If either side hangs up before the
   clerk decides, the caller goes to that desk again.
 - **Who may correct an answer?** The spec says "someone". Here the caller may, or the clerk who has
@@ -50,7 +55,8 @@ Desks
   It can't need its own finding, even through other desks, or drop one that another desk needs.
 - A desk can't add a finding while any story has a decision of its. Give the finding to a new desk.
 - When a desk changes its needs, its old decisions are still judged by the facts that they were made
-  on. So a new need calls nobody back, and a change to a dropped one does.
+  on. So a new need calls nobody back, and a change to a dropped one does. A finding that a desk no
+  longer makes counts as changed, once that desk has decided again.
 - When a desk is taken out of `DESKS`, its decisions go on counting. A caller who lacks one is
   stalled at any desk that still needs it.
 - A desk isn't told when its finding stops counting, until the caller returns or it sends `LOOKUP`.

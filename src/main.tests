@@ -427,6 +427,42 @@ test "a desk that drops a need isn't shown that fact again, even as it was last 
   })
 }
 
+// Grant decides on intake's `note`, and then stops needing it. Returns Ann's ticket.
+fn decide_on_a_note_and_drop_it() -> Text {
+  _ = dial_in("intake", "intake", "NEEDS income household FINDS band note")
+  _ = dial_in("early", "grant", "NEEDS intake.note bill FINDS amount")
+  _ = dial_in("supply", "supply", "NEEDS grant.amount meter FINDS credit date")
+  ticket = call_and_answer("ann")
+  serve_next("intake", "band low; note urgent")
+  serve_next("early", "amount 300")
+  close("early")
+  expect dial_in("grant", "grant", "NEEDS bill FINDS amount") == ["OK"]
+  _ = receive("ann")
+  ticket
+}
+
+test "a decision has to be rechecked once a finding that it used is no longer made" {
+  with_relay(() => {
+    ticket = decide_on_a_note_and_drop_it()
+    close("intake")
+    expect dial_in("narrower", "intake", "NEEDS income household FINDS band") == ["OK"]
+    _ = tell("ann", "income 950")
+    serve_next("narrower", "band low")
+    expect receive("ann")[2..] == ["FINDING intake.band low", "RECHECK grant amount", "WAIT grant"]
+    expect send("grant", "LOOKUP {Text(tickets.reference_for(ticket))}")
+      == ["STANDING recheck", "OK"]
+  })
+}
+
+// NOTES.md has this as an open question.
+test "a suspended desk doesn't wait for a finding that it no longer needs" {
+  with_relay(() => {
+    _ = decide_on_a_note_and_drop_it()
+    expect tell("ann", "income 950")
+      == ["RECHECK intake band note", "SUSPENDED grant amount", "WAIT grant intake", "OK"]
+  })
+}
+
 test "a desk can add a finding only until its first decision" {
   with_relay(() => {
     open_desks()

@@ -12,6 +12,7 @@ import ./transfers
 const desk_names: List<Text> = ["a", "b", "c", "d"]
 const answer_names: List<Text> = ["p", "q", "r"]
 const values: List<Text> = ["1", "2"]
+const no_line = 0
 const steps_per_day = 400
 
 data Desk { needs: List<Text>, finds: List<Text> }
@@ -34,7 +35,7 @@ data Person {
 
 data Seat {
   desk: Text,
-  line: Size = 0,
+  line: Size = no_line,
   is_free: Bool = false,
   person: Size? = none,
   seen: Map<Text, Text> = Map(),
@@ -142,7 +143,7 @@ fn Day.check_rules(self) {
 fn reference_of(person: Person) -> Text { Text(tickets.reference_for(person.ticket)) }
 
 fn Day.listen(edit self, line: Size) -> List<Text> {
-  if not @relay.has_output(line) { return [] }
+  if line == no_line or not @relay.has_output(line) { return [] }
   lines = @relay.take_output(line).lines
   for text in lines {
     word = text.cut(' ').0
@@ -339,6 +340,34 @@ fn Day.apply_as_clerk(edit self, index: Size, request: Str) -> Text {
   "OK"
 }
 
+// The refusals that a new declaration could get.
+fn Day.objections(self, desk: Text, wanted: Desk) -> List<Text> {
+  var desks = copy @desks, objections = List<Text>()
+  desks[desk] = wanted
+  for name, other in desks {
+    for fact in other.needs {
+      (source, finding) = fact.cut('.')
+      if desks.get(source)?.finds is some(finds) and not finds.any(it => it == finding) {
+        objections.push(if name == desk { "ERR no_such_finding" } else { "ERR finding_needed" })
+      }
+    }
+  }
+
+  if has_chain(desks, desk, desks.size) { objections.push("ERR circular") }
+  adds_finding = wanted.finds.any(name => not @desks[desk].finds.has(name))
+  if adds_finding and @people.any(person => person.decided.has(desk)) {
+    objections.push("ERR finding_added")
+  }
+
+  objections
+}
+
+// Whether `desk` needs a finding from a desk that needs one from another, and so on `length` times.
+fn has_chain(desks: Map<Text, Desk>, desk: Str, length: Int) -> Bool {
+  needs = desks.get(desk)?.needs else return false
+  length == 0 or needs.any(fact => has_chain(desks, fact.cut('.').0, length - 1))
+}
+
 fn findings_in(decision: Str) -> Map<Text, Text> {
   var findings = Map<Text, Text>()
   for pair in decision.words().list()[2..].chunks(2) {
@@ -374,15 +403,46 @@ fn Day.new_line(edit self) -> Size {
   @lines_opened
 }
 
-fn Day.dial_in(edit self, index: Size) {
+// Returns the reply. If it's OK, the seat has a new clerk.
+fn Day.dial_in(edit self, index: Size, declared: Desk) -> Text {
   desk = copy @seats[index].desk
-  Desk { needs, finds } = copy @desks[desk]
-  :desk(_, declaration) = protocol.parse_greeting(
-    "DESK t NEEDS {needs.join(" ")} FINDS {finds.join(" ")}"
-  ) else panic("not a desk")
+  greeting = "DESK t NEEDS {declared.needs.join(" ")} FINDS {declared.finds.join(" ")}"
+  :desk(_, declaration) = protocol.parse_greeting(greeting) else panic("not a desk")
   line = @new_line()
-  shifts.begin(edit @relay, line, desk, declaration)
-  @seats[index] = Seat { desk, line }
+  reply = @reply_to(relay => shifts.begin(edit relay, line, desk, declaration))
+  if reply == "OK" { @seats[index] = Seat { desk, line } }
+  reply
+}
+
+fn Day.hang_up(edit self, index: Size) {
+  seat = copy @seats[index]
+  transfers.hang_up(edit @relay, seat.line)
+  if seat.person is some(person) { @people[person].leave(seat.desk, "hung_up") }
+  @seats[index] = Seat { desk: seat.desk }
+}
+
+// The desk's clerks all hang up, and come back with a new declaration, unless it's refused.
+fn Day.redeclare(edit self, edit rng: random.Rng, desk: Text) {
+  wanted = @draw_desk(edit rng)
+  seats = List.filled_by(@seats.size, index => index).filter(index => @seats[index].desk == desk)
+  if wanted != @desks[desk] { expect @dial_in(seats[0], wanted) == "ERR in_use" }
+  for index in seats {
+    @hang_up(index)
+    @listen_to_everyone()
+  }
+
+  objections = @objections(desk, wanted)
+  reply = @dial_in(seats[0], wanted)
+  if objections.is_empty() {
+    expect reply == "OK"
+    @desks[desk] = wanted
+  } else {
+    expect objections.has(reply)
+  }
+
+  for index in seats {
+    if @seats[index].line == no_line { expect @dial_in(index, @desks[desk]) == "OK" }
+  }
 }
 
 // As in the store, a request that's refused changes nothing.
@@ -432,9 +492,9 @@ fn Day.act_as_person(edit self, edit rng: random.Rng, index: Size) {
 fn Day.act_as_clerk(edit self, edit rng: random.Rng, index: Size) {
   seat = copy @seats[index]
   if rng.below(20) == 0 {
-    transfers.hang_up(edit @relay, seat.line)
-    if seat.person is some(person) { @people[person].leave(seat.desk, "hung_up") }
-    return @dial_in(index)
+    @hang_up(index)
+    expect @dial_in(index, @desks[seat.desk]) == "OK"
+    return
   }
 
   finds = if rng.below(10) == 0 {
@@ -459,7 +519,7 @@ fn Day.act_as_clerk(edit self, edit rng: random.Rng, index: Size) {
     == @apply_as_clerk(index, request)
 }
 
-// A desk may need the findings of those that have dialed in before it.
+// A desk may need the findings of any that has dialed in.
 fn Day.draw_desk(self, edit rng: random.Rng) -> Desk {
   var possible = copy answer_names
   for name, desk in @desks {
@@ -479,7 +539,7 @@ fn begin_day(edit rng: random.Rng) -> Day {
     day.desks[desk] = day.draw_desk(edit rng)
     for _ in 0..=rng.below(2) {
       day.seats.push(Seat { desk })
-      day.dial_in(day.seats.size - 1)
+      expect day.dial_in(day.seats.size - 1, day.desks[desk]) == "OK"
     }
   }
 
@@ -503,7 +563,10 @@ fn play_day(seed: u64) -> Day {
   var day = begin_day(edit rng)
   day.listen_to_everyone()
   for _ in 0..steps_per_day {
-    if rng.below(4) == 0 {
+    // On half of the days, the desks keep their declarations.
+    if seed % 2 == 1 and rng.below(12) == 0 {
+      day.redeclare(edit rng, pick(edit rng, desk_names))
+    } else if rng.below(4) == 0 {
       day.act_as_person(edit rng, rng.below(day.people.size))
     } else {
       day.act_as_clerk(edit rng, rng.below(day.seats.size))
@@ -525,7 +588,8 @@ test "the rules hold all day, whatever callers and clerks do" {
   for kind in [
     "WAS", "RECHECK", "SUSPENDED", "AGREED", "DECLINED", "END withdrawn", "STANDING undecided",
     "STANDING counts", "STANDING suspended", "STANDING recheck", "SAID", "BYE", "ERR not_needed",
-    "ERR stale", "ERR no_visit", "ERR in_visit", "ERR busy", "ERR wrong_findings",
+    "ERR stale", "ERR no_visit", "ERR in_visit", "ERR busy", "ERR wrong_findings", "ERR in_use",
+    "ERR circular", "ERR finding_needed", "ERR finding_added",
   ] {
     expect days.sum(day => day.heard.get(kind) else 0) > 20
   }

@@ -32,7 +32,7 @@ pub type Standing =
   | undecided
   | counts
   | suspended  // It rests on a finding that doesn't count. If that's confirmed, this counts again.
-  | recheck    // One of its facts has a different value now, so the desk must look again.
+  | recheck    // One of its facts has changed or gone, so the desk must look again.
 
 pub fn Story.new() -> Story { Story {} }
 
@@ -54,11 +54,25 @@ pub fn Story.holds(self, basis: Facts) -> Bool {
 
 pub fn Story.standing(self, desk: Name) -> Standing {
   claim (result is :counts) == @counted.has(desk)
+  claim (result is :undecided) == not @decisions.has(desk)
+
+  // A decision is only called suspended while it rests on another that doesn't count.
+  claim if result is :suspended {
+    any fact, _ in @decisions[desk].basis {
+      fact is :finding(source, _) and not @counted.has(source)
+    }
+  }
 
   decision = @decisions.get(desk) else return :undecided
   if @counted.has(desk) { return :counts }
-  has_changed = decision.basis.any((fact, seen) => @value_of(fact) is some(now) and now != seen)
+  has_changed =
+    decision.basis.any((fact, seen) => not @is_pending(fact) and @value_of(fact) != seen)
   if has_changed { :recheck } else { :suspended }
+}
+
+// A finding that has no value isn't always pending, since its desk may have stopped making it.
+fn Story.is_pending(self, fact: Fact) -> Bool {
+  fact is :finding(desk, _) and not @counted.has(desk)
 }
 
 // Records an answer that the caller has confirmed, which may correct an earlier one.
