@@ -25,6 +25,10 @@ pub type Caller {
 
 pub fn Caller.new(reference: Reference) -> Caller { Caller { reference } }
 
+pub spec fn Caller.has_story(self, reference: Reference) -> Bool {
+  @place is not :cut_off and @reference == reference
+}
+
 pub fn Caller.tell(edit self, notice: ToCaller) { @outbox.push(notice) }
 
 pub fn Caller.cut_off(edit self, goodbye: ToCaller) {

@@ -7,7 +7,7 @@ import ./protocol { CallerRequest }
 import ./refusal { Refusal }
 import ./state { State }
 import ./story { Story }
-import ./tickets
+import ./tickets { Reference }
 import ./transfers
 import ./updates
 
@@ -35,6 +35,36 @@ pub fn resume(edit state: State, line: LineId, ticket: Str, now: Moment) {
 }
 
 pub fn run(edit state: State, line: LineId, request: CallerRequest) {
+  spec was = (old state).caller_at(line)
+
+  // Only a YES changes a story, and then only the caller's own.
+  claim if succeeds {
+    every reference: Reference {
+      (request is :yes(_) and reference == was?.reference)
+        or identical(state.story_at(reference), (old state).story_at(reference))
+    }
+  }
+
+  // It saves what was read back under the number that it quotes, and nothing else.
+  claim if succeeds and request is :yes(number) {
+    was is some(caller)
+      and caller.place is not :cut_off
+      and caller.open_check is some(check)
+      and check.number == number
+      and (old state).story_at(caller.reference) is some(before)
+      and state.story_at(caller.reference) is some(after)
+      and adds_answer(before, after, check.name, check.value)
+  }
+
+  // Such a YES is always accepted, unless the clerk has stopped reading.
+  claim if request is :yes(number)
+      and was is some(caller)
+      and caller.place is not :cut_off
+      and caller.open_check?.number == number
+      and not has_stalled_clerk(old state, caller) {
+    succeeds
+  }
+
   caller = state.caller(line)
   if caller.place is :cut_off { fail Refusal.stale }
 
@@ -65,6 +95,20 @@ pub fn run(edit state: State, line: LineId, request: CallerRequest) {
       state.edit_caller(line, it => it.announce_place())
     }
   }
+}
+
+spec fn adds_answer(before: Story, after: Story, name: Name, value: Value) -> Bool {
+  after.answers.get(name) == value
+    and (every other: Name {
+      other == name or after.answers.get(other) == before.answers.get(other)
+    })
+    and identical(after.decisions, before.decisions)
+}
+
+spec fn has_stalled_clerk(state: State, caller: Caller) -> Bool {
+  caller.place is :at_desk(_, line)
+    and state.clerk_at(line) is some(clerk)
+    and clerk.outbox.size >= notices.max_backlog
 }
 
 // The relay collects only what some desk needs, but whatever it holds can be corrected.

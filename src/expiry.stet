@@ -2,8 +2,9 @@
 import tasks
 import server/rules
 import ./state { database, State }
+import ./tickets { Reference }
 
-const keep_for = 90 * 24h
+pub const keep_for = 90 * 24h
 const sweep_interval = 1h
 const batch_size = 1_000
 
@@ -23,6 +24,10 @@ fn sweep() {
 fn sweep_batch(edit state: State, now: Moment) -> Bool {
   unused = state.stories_unused_since(now - keep_for, batch_size)
   for reference in unused {
+    invariant every kept: Reference {
+      state.story_at(kept) is none or identical(state.story_at(kept), (old state).story_at(kept))
+    }
+
     if state.line_with_story(reference) is none {
       state.remove_story(reference)
     } else {

@@ -10,11 +10,16 @@ import server/config
 import server/listener
 import server/rules
 import server/saved_state
+import ./calls
 import ./expiry
 import ./facts { Name }
 import ./lines { Lines }
 import ./state { database }
+import ./story
 import ./talk
+
+// `calls.run` proves that it saves an answer only on a YES, and nothing else can save one.
+claim never uses story.Story.confirm except [calls.run]
 
 data Options is cli.Cli {
   listen: net.Address,  // where callers and desks connect

@@ -1,6 +1,7 @@
 // Plays long random days at the relay, and judges it only by the lines that it sends. The rules
 // here are written from SPEC.md, in the slowest and plainest way, and use none of the relay's own.
 import random
+import server/saved_state
 import ./calls
 import ./protocol
 import ./refusal { Refusal }
@@ -445,7 +446,7 @@ fn Day.redeclare(edit self, edit rng: random.Rng, desk: Text) {
   }
 }
 
-// As in the store, a request that's refused changes nothing.
+// As in the store, a request that's refused changes nothing, and any other has to pass its rules.
 fn Day.reply_to(edit self, request: fn(edit State) fails Refusal) -> Text {
   var draft = copy @relay
   request(edit draft) catch refusal {
@@ -453,6 +454,9 @@ fn Day.reply_to(edit self, request: fn(edit State) fails Refusal) -> Text {
     return "ERR {refusal.name}"
   }
 
+  var tx = saved_state.fake_tx("", Moment.epoch())
+  saved_state.run_rules(@relay, draft, edit tx)
+  expect tx.broken_rule is none
   @relay = draft
   "OK"
 }

@@ -1,11 +1,14 @@
 // The relay's tables. Those for who is on the line aren't saved, but they're in the store too, so
 // that one change can record an answer and tell everyone it affects, or else do neither.
+part state_rules
+
 import server/saved_state
 import server/store
 import ./caller { Caller }
 import ./clerk { Clerk }
 import ./desks { Declaration, Directory }
-import ./facts { Name }
+import ./expiry
+import ./facts { Name, Value }
 import ./lines { LineId }
 import ./notices { Output, ToCaller }
 import ./refusal { Refusal }
@@ -26,6 +29,10 @@ data CallerIndexes { reference: store.Index<Reference>, queue: store.Index<Name>
 
 CallerIndexes is store.Indexes<LineId, Caller> {
   fn add_keys(edit self, _line: LineId, caller: Caller) {
+    claim every key: Reference {
+      @reference.has(key) == ((old @reference).has(key) or caller.has_story(key))
+    }
+
     // A story has one line at most, so it's never at two desks at once.
     if caller.place is not :cut_off { @reference.add_unique(caller.reference) }
     if caller.place is :waiting(route) {
@@ -55,13 +62,14 @@ pub type State {
 
 pub State is store.Tables
 
-pub State is saved_state.Stored {
-  fn rules(_before: State, _after: State, edit _tx: saved_state.Tx) {}
-}
-
 pub const database = saved_state.Database<State>.new()
 
 pub fn State.new() -> State { State {} }
+
+// Claims in other modules read the tables through these.
+pub spec fn State.story_at(self, reference: Reference) -> Story? { @files.row(reference)?.story }
+pub spec fn State.caller_at(self, line: LineId) -> Caller? { @callers.row(line) }
+pub spec fn State.clerk_at(self, line: LineId) -> Clerk? { @clerks.row(line) }
 
 // ## Desks
 
@@ -152,6 +160,10 @@ pub fn State.first_in_queue(self, desk: Name) -> LineId? {
 }
 
 pub fn State.line_with_story(self, reference: Reference) -> LineId? {
+  claim every line: LineId {
+    (result == line) == (@caller_at(line) is some(caller) and caller.has_story(reference))
+  }
+
   @callers.find(it => it.reference, reference).map(((line, _)) => line)
 }
 

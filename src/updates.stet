@@ -11,12 +11,15 @@ pub fn edit_story(edit state: State, line: LineId, make_edit: fn(edit Story)) {
   var after = copy before
   make_edit(edit after)
 
+  state.save_story(reference, after)
+  report_changes(edit state, line, before, after)
+}
+
+fn report_changes(edit state: State, line: LineId, before: Story, after: Story) {
   for desk, _ in after.decisions {
     if after.standing(desk) == before.standing(desk) { continue }
     for notice in describe_decision(after, desk) { state.tell_caller(line, notice) }
   }
-
-  state.save_story(reference, after)
 }
 
 // Tells the caller all that the relay holds about them.

@@ -1,0 +1,100 @@
+// These tests break each rule in `State.rules` on purpose. No request does, so nothing else would
+// notice if a rule allowed too much.
+import ./calls
+import ./protocol
+import ./shifts
+
+const ann = 1
+const bo = 2
+const intake = 3
+const grant = 4
+const today = Moment.epoch() + 100 * 24h
+
+fn reference_of(caller: LineId) -> Reference { tickets.reference_for("ticket-{caller}") }
+
+fn State.dial_in(edit self, line: LineId, desk: Name, needs: Str) {
+  :desk(_, declaration) =
+    protocol.parse_greeting("DESK t NEEDS {needs} FINDS x") else panic("not a desk")
+  shifts.begin(edit self, line, desk, declaration)
+}
+
+fn State.send(edit self, line: LineId, request: Str) {
+  if @has_clerk(line) {
+    return shifts.run(edit self, line, protocol.parse_clerk_request(request))
+  }
+
+  calls.run(edit self, line, protocol.parse_caller_request(request))
+}
+
+// Ann and Bo have both confirmed an income of 900. Ann is at intake, and has had 950 read back.
+fn during_a_visit() -> State {
+  var state = State.new()
+  state.set_roster(["grant", "intake"])
+  state.dial_in(intake, "intake", "income")
+  state.dial_in(grant, "grant", "intake.x")
+  for caller in [ann, bo] {
+    calls.begin(edit state, caller, "ticket-{caller}", today)
+    for request in ["ANSWER income 900", "YES 1"] { state.send(caller, request) }
+  }
+
+  state.send(intake, "NEXT")
+  state.send(ann, "ANSWER income 950")
+  state
+}
+
+// Returns the name of the rule that the edit breaks, if any.
+fn broken_rule(
+  before: State,
+  make_edit: fn(edit State) fails Refusal,
+  now: Moment = today,
+) -> Text? {
+  var after = copy before, tx = saved_state.fake_tx("", now)
+  make_edit(edit after)
+  saved_state.run_rules(before, after, edit tx)
+  tx.broken_rule.map(failure => "{failure.text()}")
+}
+
+fn State.force_answer(edit self, caller: LineId, name: Name, value: Value) {
+  var story = @story(reference_of(caller))
+  story.confirm(name, value)
+  @save_story(reference_of(caller), story)
+}
+
+test "an answer is saved only as it was read back to its own caller" {
+  expect broken_rule(during_a_visit(), state => state.send(ann, "YES 2")) is none
+
+  (caller, name, value) = each((ann, "income", "951"), (ann, "rent", "950"), (bo, "income", "950"))
+  expect broken_rule(during_a_visit(), state => state.force_answer(caller, name, value))
+    == "an answer is saved only as it was read back"
+}
+
+test "a check on a line that has been cut off can't be saved" {
+  var before = during_a_visit()
+  calls.resume(edit before, 5, "ticket-{ann}", today)
+  expect before.send(ann, "YES 2") fails :stale
+  expect broken_rule(before, state => state.force_answer(ann, "income", "950"))
+    == "an answer is saved only as it was read back"
+}
+
+test "a story never loses an answer or a decision" {
+  var before = during_a_visit()
+  before.send(intake, "DECIDE 1 x low")
+
+  // Bo's story is Ann's without the decision.
+  for story in [Story.new(), before.story(reference_of(bo))] {
+    expect broken_rule(before, state => state.save_story(reference_of(ann), story))
+      == "a story never loses an answer or a decision"
+  }
+
+  expect broken_rule(before, state => state.save_story(reference_of(bo), Story.new()))
+    == "a story never loses an answer or a decision"
+}
+
+test "a story is removed only once it has expired" {
+  var before = during_a_visit()
+  before.remove_line(bo)
+  expiry_time = today + 90 * 24h
+  expect broken_rule(before, state => state.remove_story(reference_of(bo)), expiry_time) is none
+  expect broken_rule(before, state => state.remove_story(reference_of(bo)), expiry_time - 1s)
+    == "a story is removed only once it has expired"
+}
