@@ -31,6 +31,8 @@ pub spec fn Caller.has_story(self, reference: Reference) -> Bool {
 
 pub fn Caller.tell(edit self, notice: ToCaller) { @outbox.push(notice) }
 
+pub fn Caller.tell_all(edit self, take notices: List<ToCaller>) { @outbox.append(notices) }
+
 pub fn Caller.cut_off(edit self, goodbye: ToCaller) {
   @place = :cut_off
   @tell(goodbye)

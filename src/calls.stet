@@ -12,6 +12,8 @@ import ./transfers
 import ./updates
 
 pub fn begin(edit state: State, line: LineId, ticket: Str, now: Moment) {
+  claim if (old state).is_paired() { state.is_paired() }
+
   reference = tickets.reference_for(ticket)
   state.add_story(reference, now)
   state.add_caller(line, Caller(reference))
@@ -21,6 +23,8 @@ pub fn begin(edit state: State, line: LineId, ticket: Str, now: Moment) {
 
 // An earlier line is cut off, since the relay may not have noticed yet that it has gone dead.
 pub fn resume(edit state: State, line: LineId, ticket: Str, now: Moment) {
+  claim if succeeds and (old state).is_paired() { state.is_paired() }
+
   reference = tickets.reference_for(ticket)
   if state.find_story(reference) is none { fail Refusal.ticket }
   state.mark_used(reference, now)
@@ -64,6 +68,8 @@ pub fn run(edit state: State, line: LineId, request: CallerRequest) {
       and not has_stalled_clerk(old state, caller) {
     succeeds
   }
+
+  claim if succeeds and (old state).is_paired() { state.is_paired() }
 
   caller = state.caller(line)
   if caller.place is :cut_off { fail Refusal.stale }

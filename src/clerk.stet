@@ -9,7 +9,7 @@ import ./routes
 import ./story { Decision, Facts, Findings, Story }
 import ./tickets { Reference }
 
-pub data Visit { caller: LineId, shown: Facts }
+pub data Visit { caller: LineId, reference: Reference, shown: Facts }
 
 // A clerk is away until they ask for a caller, so nothing that they meant for one reaches the next.
 pub type Duty = away | free | busy(Visit)
@@ -55,6 +55,9 @@ pub fn Clerk.begin_visit(edit self, caller: LineId, reference: Reference, story:
       and every fact in @declaration.needs { story.value_of(fact) is not none })
   claim if result { @duty is :busy(visit) and story.holds(visit.shown) }
   claim if result { @briefings == old @briefings + 1 }
+  claim if result {
+    @duty is :busy(visit) and visit.caller == caller and visit.reference == reference
+  }
 
   // A caller who has been here before comes back only if the facts aren't those of last time.
   claim if result and story.decisions.get(@desk) is some(earlier) {
@@ -72,13 +75,17 @@ pub fn Clerk.begin_visit(edit self, caller: LineId, reference: Reference, story:
   for name, value in last_time.findings { @outbox.push(:earlier(name, value)) }
   for fact, value in shown { @show(fact, value, last_time.basis.get(fact)) }
 
-  @proceed(Visit { caller, shown })
+  @proceed(Visit { caller, reference, shown })
   true
 }
 
 // Shows the clerk any of their facts that the caller has just corrected. Returns false if the visit
 // has to end, because the desk can't proceed now, or no longer has to.
 pub fn Clerk.update_visit(edit self, story: Story) -> Bool {
+  claim old @duty is :busy(was)
+    and @duty is :busy(visit)
+    and visit.caller == was.caller
+    and visit.reference == was.reference
   claim if result { @duty is :busy(visit) and story.holds(visit.shown) }
   claim if result and story.decisions.get(@desk) is some(earlier) {
     @duty is :busy(visit) and visit.shown != earlier.basis
@@ -105,7 +112,7 @@ pub fn Clerk.update_visit(edit self, story: Story) -> Bool {
     if visit.shown.get(fact) != value { @show(fact, value, visit.shown.get(fact)) }
   }
 
-  @proceed(Visit { caller: visit.caller, shown })
+  @proceed(Visit { ..visit, shown })
   true
 }
 
@@ -143,10 +150,12 @@ pub fn Clerk.end_visit(edit self, ending: Ending) {
   @outbox.push(:end(ending))
 }
 
+pub spec fn Clerk.is_latest(self, briefing: Size) -> Bool { briefing == @briefings }
+
 pub fn Clerk.decision(self, briefing: Size, findings: Findings) -> Decision {
   // A decision is based on just what the clerk was last shown, and only if they've read it.
   claim if succeeds {
-    briefing == @briefings and @duty is :busy(visit) and result.basis == visit.shown
+    briefing == @briefings and @duty is :busy(visit) and identical(result.basis, visit.shown)
   }
 
   visit = @visit()

@@ -14,12 +14,14 @@ import ./calls
 import ./expiry
 import ./facts { Name }
 import ./lines { Lines }
+import ./shifts
 import ./state { database }
 import ./story
 import ./talk
 
-// `calls.run` proves that it saves an answer only on a YES, and nothing else can save one.
+// These two functions prove that they only record an answer for a YES, and a decision for a DECIDE.
 claim never uses story.Story.confirm except [calls.run]
+claim never uses story.Story.decide except [shifts.run]
 
 data Options is cli.Cli {
   listen: net.Address,  // where callers and desks connect

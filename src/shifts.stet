@@ -7,11 +7,14 @@ import ./notices
 import ./protocol { ClerkRequest }
 import ./refusal { Refusal }
 import ./state { State }
-import ./story { Decision }
+import ./story { Decision, Story }
+import ./tickets { Reference }
 import ./transfers
 import ./updates
 
 pub fn begin(edit state: State, line: LineId, desk: Name, declaration: Declaration) {
+  claim if succeeds and (old state).is_paired() { state.is_paired() }
+
   if state.directory().get(desk) != declaration {
     // A desk's clerks share one queue, so they have to agree on what it needs.
     if state.has_clerk_at(desk) { fail Refusal.in_use }
@@ -23,6 +26,38 @@ pub fn begin(edit state: State, line: LineId, desk: Name, declaration: Declarati
 }
 
 pub fn run(edit state: State, line: LineId, request: ClerkRequest) {
+  spec was = (old state).clerk_at(line)
+
+  // Only a DECIDE changes a story, and then only the one that the clerk was shown.
+  claim if succeeds and (old state).is_paired() {
+    every reference: Reference {
+      (request is :decide(_, _)
+          and was?.duty is some(:busy(visit))
+          and reference == visit.reference)
+        or identical(state.story_at(reference), (old state).story_at(reference))
+    }
+  }
+
+  // It saves the findings that were sent, under the clerk's own desk, and nothing else.
+  claim if succeeds and request is :decide(_, findings) {
+    was is some(clerk)
+      and clerk.duty is :busy(visit)
+      and (old state).caller_at(visit.caller) is some(caller)
+      and (old state).story_at(caller.reference) is some(before)
+      and state.story_at(caller.reference) is some(after)
+      and adds_decision(before, after, clerk.desk, Decision { basis: visit.shown, findings })
+  }
+
+  // A DECIDE is accepted exactly if it quotes the latest PROCEED, and has the desk's findings.
+  claim if request is :decide(briefing, findings) and was is some(clerk) {
+    succeeds
+      == (clerk.duty is :busy(_)
+        and clerk.is_latest(briefing)
+        and Set.of(findings.keys()) == clerk.declaration.finds)
+  }
+
+  claim if succeeds and (old state).is_paired() { state.is_paired() }
+
   clerk = state.clerk(line)
   match request {
     :next => {
@@ -53,6 +88,14 @@ pub fn run(edit state: State, line: LineId, request: ClerkRequest) {
       state.edit_clerk(line, it => it.report_standing(story))
     }
   }
+}
+
+spec fn adds_decision(before: Story, after: Story, desk: Name, decision: Decision) -> Bool {
+  identical(after.decisions.get(desk), some(decision))
+    and (every other: Name {
+      other == desk or identical(after.decisions.get(other), before.decisions.get(other))
+    })
+    and identical(after.answers, before.answers)
 }
 
 fn decide(edit state: State, clerk: Clerk, decision: Decision) {

@@ -12,7 +12,7 @@ import ./facts { Name, Value }
 import ./lines { LineId }
 import ./notices { Output, ToCaller }
 import ./refusal { Refusal }
-import ./story { Story }
+import ./story { Facts, Story }
 import ./tickets { Reference }
 
 data File { story: Story, last_used: Moment }
@@ -31,6 +31,11 @@ CallerIndexes is store.Indexes<LineId, Caller> {
   fn add_keys(edit self, _line: LineId, caller: Caller) {
     claim every key: Reference {
       @reference.has(key) == ((old @reference).has(key) or caller.has_story(key))
+    }
+
+    claim every key: Name {
+      @queue.has(key)
+        == ((old @queue).has(key) or (caller.place is :waiting(route) and route.ready.has(key)))
     }
 
     // A story has one line at most, so it's never at two desks at once.
@@ -152,10 +157,17 @@ pub fn State.tell_caller(edit self, line: LineId, notice: ToCaller) {
 
 // In the order that they called.
 pub fn State.waiting_callers(self) -> List<LineId> {
+  claim every line in result { @can_route(line) }
+  claim every i in 0..result.size {
+    every j in 0..i { result[j] != result[i] }
+  }
+
   @callers.all().keys().filter(line => @caller(line).place is :waiting(_))
 }
 
 pub fn State.first_in_queue(self, desk: Name) -> LineId? {
+  claim if result is some(line) { @can_route(line) }
+
   @callers.all_with_key(it => it.queue, desk).limit(1).keys().first()
 }
 
@@ -191,6 +203,8 @@ pub fn State.edit_clerk<R: Owned, E>(
 pub fn State.has_clerk_at(self, desk: Name) -> Bool { @clerks.count_by(it => it.desk, desk) > 0 }
 
 pub fn State.free_clerk_at(self, desk: Name) -> LineId? {
+  claim if result is some(line) { @clerk_at(line) is some(clerk) and clerk.duty is :free }
+
   @clerks.all_with_key(it => it.free_at, desk).limit(1).keys().first()
 }
 

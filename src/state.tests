@@ -1,8 +1,10 @@
 // These tests break each rule in `State.rules` on purpose. No request does, so nothing else would
 // notice if a rule allowed too much.
 import ./calls
+import ./facts { Fact }
 import ./protocol
 import ./shifts
+import ./story { Decision }
 
 const ann = 1
 const bo = 2
@@ -74,6 +76,24 @@ test "a check on a line that has been cut off can't be saved" {
   expect before.send(ann, "YES 2") fails :stale
   expect broken_rule(before, state => state.force_answer(ann, "income", "950"))
     == "an answer is saved only as it was read back"
+}
+
+// Gives the caller a decision that rests on these answers.
+fn State.force_decision(edit self, caller: LineId, desk: Name, answers: [Name]) {
+  var story = @story(reference_of(caller))
+  basis = Map.of(answers, name => (Fact.answer(name), story.answers[name]))
+  story.decide(desk, Decision { basis, findings: Map.of_pairs([("x", "low")]) })
+  @save_story(reference_of(caller), story)
+}
+
+test "a decision is saved only under its own desk, in the story and on the facts that it was shown" {
+  before = during_a_visit()
+  expect broken_rule(before, state => state.send(intake, "DECIDE 1 x low")) is none
+
+  rule = "a decision is saved only for the visit in which it's made"
+  expect broken_rule(before, state => state.force_decision(ann, "grant", ["income"])) == rule
+  expect broken_rule(before, state => state.force_decision(bo, "intake", ["income"])) == rule
+  expect broken_rule(before, state => state.force_decision(ann, "intake", [])) == rule
 }
 
 test "a story never loses an answer or a decision" {

@@ -14,6 +14,15 @@ pub State is saved_state.Stored {
     kept_read_back = tx.keeps_rule("an answer is saved only as it was read back", read_back)
     proved require kept_read_back
 
+    decided_there = after.files.all_changes(before.files, (reference, was, now) => {
+      now is not some(file) or every desk, decision in file.story.decisions {
+        (was is some(old_file) and old_file.story.decisions.get(desk) == decision)
+          or before.is_showing(reference, desk, decision.basis)
+      }
+    })
+
+    tx.guard_rule("a decision is saved only for the visit in which it's made", decided_there)
+
     nothing_lost = after.files.all_changes(before.files, (_, was, now) => {
       was is not some(old_file)
         or now is not some(file)
@@ -28,6 +37,12 @@ pub State is saved_state.Stored {
     })
 
     tx.guard_rule("a story is removed only once it has expired", only_expired)
+
+    // Lines aren't saved, so each run of the relay starts out consistent, and this keeps it so.
+    if not tx.skips_proof {
+      proved require if before.is_consistent() { after.is_consistent() }
+      proved require if before.is_consistent() { decided_there }
+    }
   }
 }
 
@@ -35,6 +50,49 @@ pub State is saved_state.Stored {
 fn State.is_reading_back(self, reference: Reference, name: Name, value: Value) -> Bool {
   line = @line_with_story(reference) else return false
   @caller(line).open_check is some(check) and check.name == name and check.value == value
+}
+
+// Whether a clerk at this desk has this story's caller, and was last shown just these facts.
+fn State.is_showing(self, reference: Reference, desk: Name, shown: Facts) -> Bool {
+  line = @line_with_story(reference) else return false
+  clerk = @clerk(@caller(line).clerk() else return false)
+  clerk.desk == desk
+    and clerk.duty is :busy(visit)
+    and visit.reference == reference
+    and visit.shown == shown
+}
+
+pub spec fn State.is_consistent(self) -> Bool { @is_paired() }
+
+// A caller is at a desk exactly when a clerk there has them, and that clerk was shown their story.
+pub spec fn State.is_paired(self) -> Bool {
+  (every line: LineId {
+    if @caller_at(line) is some(caller) and caller.place is :at_desk(_, seat) {
+      @clerk_at(seat) is some(clerk) and clerk.duty is :busy(visit) and visit.caller == line
+    }
+  })
+    and every seat: LineId {
+      if @clerk_at(seat) is some(clerk) and clerk.duty is :busy(visit) {
+        @caller_at(visit.caller) is some(caller)
+          and caller.reference == visit.reference
+          and caller.place is :at_desk(desk, line)
+          and desk == clerk.desk
+          and line == seat
+      }
+    }
+}
+
+// Whether this line has a caller who is between desks.
+pub spec fn State.can_route(self, line: LineId) -> Bool {
+  @caller_at(line) is some(caller) and caller.place is :arriving | :waiting(_)
+}
+
+pub proof fn a_relay_with_no_lines_is_consistent(state: State) {
+  require every line: LineId {
+    state.caller_at(line) is none and state.clerk_at(line) is none
+  }
+
+  claim state.is_consistent()
 }
 
 fn loses_nothing(was: Story, now: Story) -> Bool {

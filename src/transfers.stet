@@ -8,6 +8,16 @@ import ./state { State }
 // Works out the next step for a caller who isn't at a desk. Call it whenever their story or a
 // declaration changes.
 pub fn route(edit state: State, line: LineId) {
+  claim if (old state).is_paired() and (old state).can_route(line) { state.is_paired() }
+  claim every other: LineId {
+    other == line or identical(state.caller_at(other), (old state).caller_at(other))
+  }
+
+  claim every seat: LineId {
+    (old state).clerk_at(seat)?.duty is some(:free)
+      or identical(state.clerk_at(seat), (old state).clerk_at(seat))
+  }
+
   story = state.story(state.caller(line).reference)
   next = routes.plan(story, state.roster(), state.directory())
   for desk in next.ready {
@@ -18,10 +28,32 @@ pub fn route(edit state: State, line: LineId) {
 }
 
 pub fn route_everyone(edit state: State) {
-  for line in state.waiting_callers() { route(edit state, line) }
+  claim if (old state).is_paired() { state.is_paired() }
+
+  waiting = state.waiting_callers()
+  for done, line in waiting {
+    invariant if (old state).is_paired() { state.is_paired() }
+    invariant every i in done..waiting.size { state.can_route(waiting[i]) }
+
+    route(edit state, line)
+  }
 }
 
 pub fn begin_visit(edit state: State, caller: LineId, clerk: LineId) {
+  claim if (old state).is_paired()
+      and (old state).can_route(caller)
+      and (old state).clerk_at(clerk)?.duty is some(:free) {
+    state.is_paired()
+  }
+
+  claim every other: LineId {
+    other == caller or identical(state.caller_at(other), (old state).caller_at(other))
+  }
+
+  claim every other: LineId {
+    other == clerk or identical(state.clerk_at(other), (old state).clerk_at(other))
+  }
+
   reference = state.caller(caller).reference
   story = state.story(reference)
   if not state.edit_clerk(clerk, it => it.begin_visit(caller, reference, story)) {
@@ -34,6 +66,8 @@ pub fn begin_visit(edit state: State, caller: LineId, clerk: LineId) {
 
 // Does nothing if the caller isn't at a desk. Otherwise, route them or remove them next.
 pub fn end_visit(edit state: State, caller: LineId, ending: Ending) {
+  claim if (old state).is_paired() { state.is_paired() }
+
   clerk = state.caller(caller).clerk() else return
   state.edit_clerk(clerk, it => it.end_visit(ending))
   state.edit_caller(caller, it => it.end_visit(ending))
@@ -41,6 +75,10 @@ pub fn end_visit(edit state: State, caller: LineId, ending: Ending) {
 
 // Responds to a new or corrected answer.
 pub fn reconsider(edit state: State, line: LineId) {
+  claim if (old state).is_paired() and (old state).caller_at(line)?.place is not some(:cut_off) {
+    state.is_paired()
+  }
+
   caller = state.caller(line)
   if caller.clerk() is some(clerk) {
     story = state.story(caller.reference)
@@ -53,10 +91,24 @@ pub fn reconsider(edit state: State, line: LineId) {
 
 // Lets go of a connection that has ended. It may never have got past its first line.
 pub fn hang_up(edit state: State, line: LineId) {
+  claim if (old state).is_paired() { state.is_paired() }
+
   if state.has_caller(line) { end_visit(edit state, line, :hung_up) }
+  prove state.caller_at(line)?.place is not some(:at_desk(_, _))
   if state.has_clerk(line) and state.clerk(line).duty is :busy(visit) {
     end_visit(edit state, visit.caller, :hung_up)
+    prove if (old state).is_paired() {
+      state.is_paired() and state.can_route(visit.caller) and visit.caller != line
+    }
+
+    prove if (old state).is_paired() { state.clerk_at(line)?.duty is some(:away) }
     route(edit state, visit.caller)
+  }
+
+  prove if (old state).is_paired() {
+    state.is_paired()
+      and state.caller_at(line)?.place is not some(:at_desk(_, _))
+      and state.clerk_at(line)?.duty is not some(:busy(_))
   }
 
   state.remove_line(line)

@@ -12,23 +12,31 @@ pub fn edit_story(edit state: State, line: LineId, make_edit: fn(edit Story)) {
   make_edit(edit after)
 
   state.save_story(reference, after)
-  report_changes(edit state, line, before, after)
-}
-
-fn report_changes(edit state: State, line: LineId, before: Story, after: Story) {
-  for desk, _ in after.decisions {
-    if after.standing(desk) == before.standing(desk) { continue }
-    for notice in describe_decision(after, desk) { state.tell_caller(line, notice) }
-  }
+  state.edit_caller(line, caller => caller.tell_all(describe_changes(before, after)))
 }
 
 // Tells the caller all that the relay holds about them.
 pub fn retell(edit state: State, line: LineId) {
   story = state.story(state.caller(line).reference)
-  for name, value in story.answers { state.tell_caller(line, :answered(name, value)) }
-  for desk, _ in story.decisions {
-    for notice in describe_decision(story, desk) { state.tell_caller(line, notice) }
+  state.edit_caller(line, caller => caller.tell_all(describe_story(story)))
+}
+
+fn describe_story(story: Story) -> List<ToCaller> {
+  var notices = List<ToCaller>()
+  for name, value in story.answers { notices.push(:answered(name, value)) }
+  for desk, _ in story.decisions { notices.append(describe_decision(story, desk)) }
+  notices
+}
+
+fn describe_changes(before: Story, after: Story) -> List<ToCaller> {
+  var notices = List<ToCaller>()
+  for desk, _ in after.decisions {
+    if after.standing(desk) != before.standing(desk) {
+      notices.append(describe_decision(after, desk))
+    }
   }
+
+  notices
 }
 
 fn describe_decision(story: Story, desk: Name) -> List<ToCaller> {
