@@ -12,7 +12,7 @@ import ./transfers
 import ./updates
 
 pub fn begin(edit state: State, line: LineId, ticket: Str, now: Moment) {
-  claim if (old state).is_paired() { state.is_paired() }
+  claim if (old state).is_consistent() { state.is_consistent() }
 
   reference = tickets.reference_for(ticket)
   state.add_story(reference, now)
@@ -23,7 +23,7 @@ pub fn begin(edit state: State, line: LineId, ticket: Str, now: Moment) {
 
 // An earlier line is cut off, since the relay may not have noticed yet that it has gone dead.
 pub fn resume(edit state: State, line: LineId, ticket: Str, now: Moment) {
-  claim if succeeds and (old state).is_paired() { state.is_paired() }
+  claim if succeeds and (old state).is_consistent() { state.is_consistent() }
 
   reference = tickets.reference_for(ticket)
   if state.find_story(reference) is none { fail Refusal.ticket }
@@ -69,7 +69,7 @@ pub fn run(edit state: State, line: LineId, request: CallerRequest) {
     succeeds
   }
 
-  claim if succeeds and (old state).is_paired() { state.is_paired() }
+  claim if succeeds and (old state).is_consistent() { state.is_consistent() }
 
   caller = state.caller(line)
   if caller.place is :cut_off { fail Refusal.stale }
@@ -130,6 +130,8 @@ fn check_backlog(state: State, clerk: LineId) {
 
 // A clerk who proposed the answer hears the reply, if they still have the caller.
 fn close_check(edit state: State, line: LineId, number: Size, has_agreed: Bool) -> Check {
+  claim if succeeds and (old state).is_consistent() { state.is_consistent() }
+
   closed = state.edit_caller(line, it => it.close_check(number))
   if closed.proposed_by is some(clerk) and state.caller(line).clerk() == clerk {
     state.edit_clerk(clerk, it => it.report_reply(closed.name, has_agreed))
@@ -139,7 +141,17 @@ fn close_check(edit state: State, line: LineId, number: Size, has_agreed: Bool) 
 }
 
 fn record_answer(edit state: State, line: LineId, name: Name, value: Value) {
+  claim if (old state).is_consistent() and (old state).reference_on(line) is not none {
+    state.is_consistent()
+  }
+
   state.tell_caller(line, :answered(name, value))
   updates.edit_story(edit state, line, story => story.confirm(name, value))
+  prove if (old state).is_consistent() { state.is_wired() }
+  prove state.reference_on(line) == (old state).reference_on(line)
+  prove if (old state).is_consistent() and state.reference_on(line) is some(reference) {
+    state.is_current(except: reference)
+  }
+
   transfers.reconsider(edit state, line)
 }

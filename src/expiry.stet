@@ -22,8 +22,11 @@ fn sweep() {
 
 // Returns true if there may be more.
 fn sweep_batch(edit state: State, now: Moment) -> Bool {
+  claim if (old state).is_consistent() { state.is_consistent() }
+
   unused = state.stories_unused_since(now - keep_for, batch_size)
   for reference in unused {
+    invariant if (old state).is_consistent() { state.is_consistent() }
     invariant every kept: Reference {
       state.story_at(kept) is none or identical(state.story_at(kept), (old state).story_at(kept))
     }

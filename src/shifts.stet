@@ -13,7 +13,7 @@ import ./transfers
 import ./updates
 
 pub fn begin(edit state: State, line: LineId, desk: Name, declaration: Declaration) {
-  claim if succeeds and (old state).is_paired() { state.is_paired() }
+  claim if succeeds and (old state).is_consistent() { state.is_consistent() }
 
   if state.directory().get(desk) != declaration {
     // A desk's clerks share one queue, so they have to agree on what it needs.
@@ -29,7 +29,7 @@ pub fn run(edit state: State, line: LineId, request: ClerkRequest) {
   spec was = (old state).clerk_at(line)
 
   // Only a DECIDE changes a story, and then only the one that the clerk was shown.
-  claim if succeeds and (old state).is_paired() {
+  claim if succeeds and (old state).is_consistent() {
     every reference: Reference {
       (request is :decide(_, _)
           and was?.duty is some(:busy(visit))
@@ -56,7 +56,7 @@ pub fn run(edit state: State, line: LineId, request: ClerkRequest) {
         and Set.of(findings.keys()) == clerk.declaration.finds)
   }
 
-  claim if succeeds and (old state).is_paired() { state.is_paired() }
+  claim if succeeds and (old state).is_consistent() { state.is_consistent() }
 
   clerk = state.clerk(line)
   match request {
@@ -99,6 +99,13 @@ spec fn adds_decision(before: Story, after: Story, desk: Name, decision: Decisio
 }
 
 fn decide(edit state: State, clerk: Clerk, decision: Decision) {
+  claim if succeeds
+      and (old state).is_consistent()
+      and clerk.duty is :busy(visit)
+      and (old state).reference_on(visit.caller) is not none {
+    state.is_consistent()
+  }
+
   caller = clerk.visit().caller
   transfers.end_visit(edit state, caller, :decided)
 

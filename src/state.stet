@@ -1,6 +1,6 @@
 // The relay's tables. Those for who is on the line aren't saved, but they're in the store too, so
 // that one change can record an answer and tell everyone it affects, or else do neither.
-part state_rules
+part state_rules, state_specs
 
 import server/saved_state
 import server/store
@@ -80,9 +80,15 @@ pub spec fn State.clerk_at(self, line: LineId) -> Clerk? { @clerks.row(line) }
 
 // The desks that have a token. A desk whose token is taken away keeps its declaration and its
 // decisions, but no caller is sent there.
-pub fn State.roster(self) -> List<Name> { @listed_desks.all().keys() }
+pub fn State.roster(self) -> List<Name> {
+  claim every desk: Name { result.has(desk) == (@listed_desks.row(desk) is not none) }
+
+  @listed_desks.all().keys()
+}
 
 pub fn State.set_roster(edit self, names: [Name]) {
+  require @callers.size() == 0  // Their routes would be out of date.
+
   @listed_desks.clear()
   for name in names { @listed_desks.put(name, Listed {}) }
 }

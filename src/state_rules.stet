@@ -62,39 +62,6 @@ fn State.is_showing(self, reference: Reference, desk: Name, shown: Facts) -> Boo
     and visit.shown == shown
 }
 
-pub spec fn State.is_consistent(self) -> Bool { @is_paired() }
-
-// A caller is at a desk exactly when a clerk there has them, and that clerk was shown their story.
-pub spec fn State.is_paired(self) -> Bool {
-  (every line: LineId {
-    if @caller_at(line) is some(caller) and caller.place is :at_desk(_, seat) {
-      @clerk_at(seat) is some(clerk) and clerk.duty is :busy(visit) and visit.caller == line
-    }
-  })
-    and every seat: LineId {
-      if @clerk_at(seat) is some(clerk) and clerk.duty is :busy(visit) {
-        @caller_at(visit.caller) is some(caller)
-          and caller.reference == visit.reference
-          and caller.place is :at_desk(desk, line)
-          and desk == clerk.desk
-          and line == seat
-      }
-    }
-}
-
-// Whether this line has a caller who is between desks.
-pub spec fn State.can_route(self, line: LineId) -> Bool {
-  @caller_at(line) is some(caller) and caller.place is :arriving | :waiting(_)
-}
-
-pub proof fn a_relay_with_no_lines_is_consistent(state: State) {
-  require every line: LineId {
-    state.caller_at(line) is none and state.clerk_at(line) is none
-  }
-
-  claim state.is_consistent()
-}
-
 fn loses_nothing(was: Story, now: Story) -> Bool {
   (every name, _ in was.answers { now.answers.has(name) })
     and every desk, _ in was.decisions { now.decisions.has(desk) }

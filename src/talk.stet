@@ -142,7 +142,7 @@ pub fn release_ended_lines() {
     database.change(rules.no_caller(), (state, tx) => {
       // This may add a few notices, but refusing it would leave people talking to nobody.
       tx.allow_when_full()
-      for line in ended { transfers.hang_up(edit state, line) }
+      transfers.hang_up_all(edit state, ended)
     }) catch failure {
       Log.line("can't release the lines that have ended: {failure}")
       return false

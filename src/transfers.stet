@@ -8,7 +8,13 @@ import ./state { State }
 // Works out the next step for a caller who isn't at a desk. Call it whenever their story or a
 // declaration changes.
 pub fn route(edit state: State, line: LineId) {
-  claim if (old state).is_paired() and (old state).can_route(line) { state.is_paired() }
+  claim if (old state).is_wired() and (old state).can_route(line) { state.is_wired() }
+  claim if (old state).is_wired()
+      and (old state).can_route(line)
+      and (old state).is_current(except: (old state).reference_on(line)) {
+    state.is_current(except: none)
+  }
+
   claim every other: LineId {
     other == line or identical(state.caller_at(other), (old state).caller_at(other))
   }
@@ -28,11 +34,11 @@ pub fn route(edit state: State, line: LineId) {
 }
 
 pub fn route_everyone(edit state: State) {
-  claim if (old state).is_paired() { state.is_paired() }
+  claim if (old state).is_consistent() { state.is_consistent() }
 
   waiting = state.waiting_callers()
   for done, line in waiting {
-    invariant if (old state).is_paired() { state.is_paired() }
+    invariant if (old state).is_consistent() { state.is_consistent() }
     invariant every i in done..waiting.size { state.can_route(waiting[i]) }
 
     route(edit state, line)
@@ -40,10 +46,13 @@ pub fn route_everyone(edit state: State) {
 }
 
 pub fn begin_visit(edit state: State, caller: LineId, clerk: LineId) {
-  claim if (old state).is_paired()
+  claim if (old state).is_wired()
       and (old state).can_route(caller)
       and (old state).clerk_at(clerk)?.duty is some(:free) {
-    state.is_paired()
+    state.is_wired()
+      and if (old state).is_current(except: (old state).reference_on(caller)) {
+        state.is_current(except: none)
+      }
   }
 
   claim every other: LineId {
@@ -66,7 +75,8 @@ pub fn begin_visit(edit state: State, caller: LineId, clerk: LineId) {
 
 // Does nothing if the caller isn't at a desk. Otherwise, route them or remove them next.
 pub fn end_visit(edit state: State, caller: LineId, ending: Ending) {
-  claim if (old state).is_paired() { state.is_paired() }
+  claim if (old state).is_wired() { state.is_wired() }
+  claim if (old state).is_current(except: none) { state.is_current(except: none) }
 
   clerk = state.caller(caller).clerk() else return
   state.edit_clerk(clerk, it => it.end_visit(ending))
@@ -75,8 +85,10 @@ pub fn end_visit(edit state: State, caller: LineId, ending: Ending) {
 
 // Responds to a new or corrected answer.
 pub fn reconsider(edit state: State, line: LineId) {
-  claim if (old state).is_paired() and (old state).caller_at(line)?.place is not some(:cut_off) {
-    state.is_paired()
+  claim if (old state).is_wired()
+      and (old state).reference_on(line) is some(reference)
+      and (old state).is_current(except: reference) {
+    state.is_consistent()
   }
 
   caller = state.caller(line)
@@ -89,24 +101,34 @@ pub fn reconsider(edit state: State, line: LineId) {
   route(edit state, line)
 }
 
+pub fn hang_up_all(edit state: State, lines: [LineId]) {
+  claim if (old state).is_consistent() { state.is_consistent() }
+
+  for line in lines {
+    invariant if (old state).is_consistent() { state.is_consistent() }
+
+    hang_up(edit state, line)
+  }
+}
+
 // Lets go of a connection that has ended. It may never have got past its first line.
 pub fn hang_up(edit state: State, line: LineId) {
-  claim if (old state).is_paired() { state.is_paired() }
+  claim if (old state).is_consistent() { state.is_consistent() }
 
   if state.has_caller(line) { end_visit(edit state, line, :hung_up) }
   prove state.caller_at(line)?.place is not some(:at_desk(_, _))
   if state.has_clerk(line) and state.clerk(line).duty is :busy(visit) {
     end_visit(edit state, visit.caller, :hung_up)
-    prove if (old state).is_paired() {
-      state.is_paired() and state.can_route(visit.caller) and visit.caller != line
+    prove if (old state).is_consistent() {
+      state.is_consistent() and state.can_route(visit.caller) and visit.caller != line
     }
 
-    prove if (old state).is_paired() { state.clerk_at(line)?.duty is some(:away) }
+    prove if (old state).is_wired() { state.clerk_at(line)?.duty is some(:away) }
     route(edit state, visit.caller)
   }
 
-  prove if (old state).is_paired() {
-    state.is_paired()
+  prove if (old state).is_consistent() {
+    state.is_consistent()
       and state.caller_at(line)?.place is not some(:at_desk(_, _))
       and state.clerk_at(line)?.duty is not some(:busy(_))
   }

@@ -1,0 +1,90 @@
+// What's true of the people on the line between one change and the next. Only proofs use this.
+part of state
+
+pub spec fn State.is_consistent(self) -> Bool { @is_wired() and @is_current(except: none) }
+
+pub proof fn a_relay_with_no_lines_is_consistent(state: State) {
+  require every line: LineId {
+    state.caller_at(line) is none and state.clerk_at(line) is none
+  }
+
+  claim state.is_consistent()
+}
+
+pub spec fn State.is_wired(self) -> Bool {
+  @callers_have_clerks() and @clerks_have_callers() and @stories_have_one_line()
+}
+
+// A caller who is at a desk is with a clerk who has them.
+spec fn State.callers_have_clerks(self) -> Bool {
+  every line: LineId {
+    if @caller_at(line) is some(caller) and caller.place is :at_desk(_, seat) {
+      @clerk_at(seat) is some(clerk) and clerk.duty is :busy(visit) and visit.caller == line
+    }
+  }
+}
+
+// A busy clerk's caller is at their desk, and has the story that they were shown.
+spec fn State.clerks_have_callers(self) -> Bool {
+  every seat: LineId {
+    if @clerk_at(seat) is some(clerk) and clerk.duty is :busy(visit) {
+      @caller_at(visit.caller) is some(caller)
+        and caller.reference == visit.reference
+        and caller.place is :at_desk(desk, line)
+        and desk == clerk.desk
+        and line == seat
+    }
+  }
+}
+
+// A caller's story is on file, and no other caller has it.
+spec fn State.stories_have_one_line(self) -> Bool {
+  every line: LineId {
+    if @reference_on(line) is some(reference) {
+      @story_at(reference) is not none
+        and every other: LineId { other == line or @reference_on(other) != reference }
+    }
+  }
+}
+
+// A clerk's facts and a waiting caller's route were worked out from the story as it is now. Partway
+// through a change, that may not be so of the story that's being changed.
+pub spec fn State.is_current(self, except: Reference?) -> Bool {
+  @routes_are_current(except) and @visits_are_current(except)
+}
+
+spec fn State.routes_are_current(self, except: Reference?) -> Bool {
+  every line: LineId {
+    if @caller_at(line) is some(caller)
+        and caller.reference != except
+        and caller.place is :waiting(route) {
+      @story_at(caller.reference) is some(story)
+        and (if route.remaining.is_empty() { @is_finished(story) })
+        and (if route.question is some(name) { not story.answers.has(name) })
+    }
+  }
+}
+
+spec fn State.visits_are_current(self, except: Reference?) -> Bool {
+  every seat: LineId {
+    if @clerk_at(seat) is some(clerk) and clerk.duty is :busy(visit) and visit.reference != except {
+      @story_at(visit.reference) is some(story) and story.holds(visit.shown)
+    }
+  }
+}
+
+// Whether every desk in DESKS has a decision that counts.
+pub spec fn State.is_finished(self, story: Story) -> Bool {
+  every desk: Name { @listed_desks.row(desk) is none or story.counted.has(desk) }
+}
+
+// The story that this line has, if it's a caller's and hasn't been cut off.
+pub spec fn State.reference_on(self, line: LineId) -> Reference? {
+  caller = try @caller_at(line)
+  if caller.place is :cut_off { none } else { caller.reference }
+}
+
+// Whether this line has a caller who is between desks.
+pub spec fn State.can_route(self, line: LineId) -> Bool {
+  @caller_at(line) is some(caller) and caller.place is :arriving | :waiting(_)
+}
