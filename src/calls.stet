@@ -12,7 +12,7 @@ import ./transfers
 import ./updates
 
 pub fn begin(edit state: State, line: LineId, ticket: Str, now: Moment) {
-  claim if (old state).is_consistent() { state.is_consistent() }
+  claim if (old state).is_consistent() { state.safely_follows(old state) }
 
   reference = tickets.reference_for(ticket)
   state.add_story(reference, now)
@@ -23,14 +23,22 @@ pub fn begin(edit state: State, line: LineId, ticket: Str, now: Moment) {
 
 // An earlier line is cut off, since the relay may not have noticed yet that it has gone dead.
 pub fn resume(edit state: State, line: LineId, ticket: Str, now: Moment) {
-  claim if succeeds and (old state).is_consistent() { state.is_consistent() }
+  claim if succeeds and (old state).is_consistent() { state.safely_follows(old state) }
 
   reference = tickets.reference_for(ticket)
   if state.find_story(reference) is none { fail Refusal.ticket }
   state.mark_used(reference, now)
   if state.line_with_story(reference) is some(earlier) {
-    transfers.end_visit(edit state, earlier, :hung_up)
-    state.edit_caller(earlier, caller => caller.cut_off(:replaced))
+    transfers.cut_off(edit state, earlier, :replaced)
+  }
+
+  reopen(edit state, line, reference)
+}
+
+fn reopen(edit state: State, line: LineId, reference: Reference) {
+  claim if (old state).is_consistent()
+      and every other: LineId { (old state).reference_on(other) != reference } {
+    state.safely_follows(old state)
   }
 
   state.add_caller(line, Caller(reference))
@@ -69,7 +77,7 @@ pub fn run(edit state: State, line: LineId, request: CallerRequest) {
     succeeds
   }
 
-  claim if succeeds and (old state).is_consistent() { state.is_consistent() }
+  claim if succeeds and (old state).is_consistent() { state.safely_follows(old state) }
 
   caller = state.caller(line)
   if caller.place is :cut_off { fail Refusal.stale }
@@ -142,7 +150,7 @@ fn close_check(edit state: State, line: LineId, number: Size, has_agreed: Bool) 
 
 fn record_answer(edit state: State, line: LineId, name: Name, value: Value) {
   claim if (old state).is_consistent() and (old state).reference_on(line) is not none {
-    state.is_consistent()
+    state.safely_follows(old state)
   }
 
   state.tell_caller(line, :answered(name, value))

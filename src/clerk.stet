@@ -28,7 +28,13 @@ spec fn is_allowed(notice: ToClerk, needs: Set<Fact>) -> Bool {
   match notice {
     :fact(fact, _) | :was(fact, _) => needs.has(fact)
     :agreed(name) | :declined(name) => needs.has(:answer(name))
-    :visit(_) | :earlier(_, _) | :said(_) | :proceed(_) | :end(_) | :standing(_) => true
+    :visit(_) | :earlier(_, _) | :said(_) | :proceed(_) | :end(_) | :standing(_, _) => true
+  }
+}
+
+spec fn adds_no_standing(was: [ToClerk], now: [ToClerk]) -> Bool {
+  every i, notice in now {
+    notice is not :standing(_, _) or (i < was.size and identical(was[i], notice))
   }
 }
 
@@ -55,6 +61,7 @@ pub fn Clerk.begin_visit(edit self, caller: LineId, reference: Reference, story:
       and every fact in @declaration.needs { story.value_of(fact) is not none })
   claim if result { @duty is :busy(visit) and story.holds(visit.shown) }
   claim if result { @briefings == old @briefings + 1 }
+  claim adds_no_standing(old @outbox, @outbox)
   claim if result {
     @duty is :busy(visit) and visit.caller == caller and visit.reference == reference
   }
@@ -94,6 +101,8 @@ pub fn Clerk.update_visit(edit self, story: Story) -> Bool {
   claim every notice in @outbox {
     if notice is :fact(fact, value) { (old @outbox).has(notice) or story.value_of(fact) == value }
   }
+
+  claim adds_no_standing(old @outbox, @outbox)
 
   // If the facts change, the number that the clerk had is no longer good for a decision.
   claim @briefings == old @briefings + 1 or (@briefings == old @briefings and @duty == old @duty)
@@ -141,8 +150,8 @@ pub fn Clerk.report_reply(edit self, name: Name, has_agreed: Bool) {
 }
 
 // Says whether this desk's own decision counts, as a clerk should ask before acting on it.
-pub fn Clerk.report_standing(edit self, story: Story) {
-  @outbox.push(:standing(story.standing(@desk)))
+pub fn Clerk.report_standing(edit self, reference: Reference, story: Story) {
+  @outbox.push(:standing(reference, story.standing(@desk)))
 }
 
 pub fn Clerk.end_visit(edit self, ending: Ending) {

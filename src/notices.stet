@@ -1,6 +1,6 @@
 // The lines that the relay sends, apart from OK and ERR. README.md describes each one.
 import ./facts { Fact, Name, Speech, Value }
-import ./story { Standing }
+import ./story { Standing, Story }
 import ./tickets { Reference }
 
 // Once this many lines are waiting for someone, the other side can't add to them at will.
@@ -28,6 +28,19 @@ pub type ToCaller =
   | finished
   | replaced
   | dropped
+
+// Whether this gives one of the story's answers or decisions as it stands.
+pub spec fn ToCaller.describes(self, story: Story) -> Bool {
+  match self {
+    :answered(name, value) => story.answers.get(name) == value
+    :finding(desk, name, value) => story.counted.has(desk)
+      and story.decisions.get(desk) is some(decision)
+      and decision.findings.get(name) == value
+    :suspended(desk, _) | :recheck(desk, _) =>
+      story.decisions.has(desk) and not story.counted.has(desk)
+    else => false
+  }
+}
 
 pub fn ToCaller.line(self) -> Text {
   match self {
@@ -59,7 +72,8 @@ pub type ToClerk =
   | agreed(Name)
   | declined(Name)
   | end(Ending)
-  | standing(Standing)
+  // The line leaves out the reference, which the clerk has just sent.
+  | standing(Reference, Standing)
 
 pub fn ToClerk.line(self) -> Text {
   match self {
@@ -72,7 +86,7 @@ pub fn ToClerk.line(self) -> Text {
     :agreed(name) => "AGREED {name}"
     :declined(name) => "DECLINED {name}"
     :end(ending) => "END {ending.name}"
-    :standing(standing) => "STANDING {standing.name}"
+    :standing(_, standing) => "STANDING {standing.name}"
   }
 }
 

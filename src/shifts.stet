@@ -13,7 +13,7 @@ import ./transfers
 import ./updates
 
 pub fn begin(edit state: State, line: LineId, desk: Name, declaration: Declaration) {
-  claim if succeeds and (old state).is_consistent() { state.is_consistent() }
+  claim if succeeds and (old state).is_consistent() { state.safely_follows(old state) }
 
   if state.directory().get(desk) != declaration {
     // A desk's clerks share one queue, so they have to agree on what it needs.
@@ -48,6 +48,19 @@ pub fn run(edit state: State, line: LineId, request: ClerkRequest) {
       and adds_decision(before, after, clerk.desk, Decision { basis: visit.shown, findings })
   }
 
+  // A LOOKUP is answered if the story is on file, and says `counts` exactly if the decision does.
+  claim if request is :look_up(reference) {
+    succeeds == ((old state).story_at(reference) is not none)
+  }
+
+  claim if succeeds and request is :look_up(reference) {
+    state.clerk_at(line) is some(clerk)
+      and state.story_at(reference) is some(story)
+      and clerk.outbox.last() is some(:standing(about, standing))
+      and about == reference
+      and (standing is :counts) == story.counted.has(clerk.desk)
+  }
+
   // A DECIDE is accepted exactly if it quotes the latest PROCEED, and has the desk's findings.
   claim if request is :decide(briefing, findings) and was is some(clerk) {
     succeeds
@@ -56,7 +69,7 @@ pub fn run(edit state: State, line: LineId, request: ClerkRequest) {
         and Set.of(findings.keys()) == clerk.declaration.finds)
   }
 
-  claim if succeeds and (old state).is_consistent() { state.is_consistent() }
+  claim if succeeds and (old state).is_consistent() { state.safely_follows(old state) }
 
   clerk = state.clerk(line)
   match request {
@@ -78,14 +91,10 @@ pub fn run(edit state: State, line: LineId, request: ClerkRequest) {
       if state.caller(caller).open_check is not none { fail Refusal.busy }
       state.edit_caller(caller, it => it.read_back(name, value, proposed_by: line))
     }
-    :drop => {
-      caller = clerk.visit().caller
-      transfers.end_visit(edit state, caller, :hung_up)
-      state.edit_caller(caller, it => it.cut_off(:dropped))
-    }
+    :drop => transfers.cut_off(edit state, clerk.visit().caller, :dropped)
     :look_up(reference) => {
       story = state.find_story(reference) else fail Refusal.no_such_story
-      state.edit_clerk(line, it => it.report_standing(story))
+      state.edit_clerk(line, it => it.report_standing(reference, story))
     }
   }
 }
@@ -105,6 +114,8 @@ fn decide(edit state: State, clerk: Clerk, decision: Decision) {
       and (old state).reference_on(visit.caller) is not none {
     state.is_consistent()
   }
+
+  claim if succeeds { state.has_told_the_truth(since: old state) }
 
   caller = clerk.visit().caller
   transfers.end_visit(edit state, caller, :decided)

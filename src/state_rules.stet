@@ -40,7 +40,7 @@ pub State is saved_state.Stored {
 
     // Lines aren't saved, so each run of the relay starts out consistent, and this keeps it so.
     if not tx.skips_proof {
-      proved require if before.is_consistent() { after.is_consistent() }
+      proved require if before.is_consistent() { after.safely_follows(before) }
       proved require if before.is_consistent() { decided_there }
     }
   }

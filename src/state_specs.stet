@@ -3,6 +3,11 @@ part of state
 
 pub spec fn State.is_consistent(self) -> Bool { @is_wired() and @is_current(except: none) }
 
+// What each change has to do, if it starts from a State that's consistent.
+pub spec fn State.safely_follows(self, before: State) -> Bool {
+  @is_consistent() and @has_told_the_truth(since: before)
+}
+
 pub proof fn a_relay_with_no_lines_is_consistent(state: State) {
   require every line: LineId {
     state.caller_at(line) is none and state.clerk_at(line) is none
@@ -70,6 +75,60 @@ spec fn State.visits_are_current(self, except: Reference?) -> Bool {
     if @clerk_at(seat) is some(clerk) and clerk.duty is :busy(visit) and visit.reference != except {
       @story_at(visit.reference) is some(story) and story.holds(visit.shown)
     }
+  }
+}
+
+// Every notice that a change has added to an outbox is true of the stories as it leaves them.
+pub spec fn State.has_told_the_truth(self, since: State) -> Bool {
+  @has_told_callers_the_truth(since) and @has_told_clerks_the_truth(since)
+}
+
+spec fn State.has_told_callers_the_truth(self, since: State) -> Bool {
+  every line: LineId {
+    if @caller_at(line) is some(caller) {
+      every i, notice in caller.outbox {
+        (since.caller_at(line) is some(was)
+            and was.reference == caller.reference
+            and i < was.outbox.size
+            and identical(was.outbox[i], notice))
+          or @is_true_for_caller(notice, caller.reference)
+      }
+    }
+  }
+}
+
+spec fn State.has_told_clerks_the_truth(self, since: State) -> Bool {
+  every seat: LineId {
+    if @clerk_at(seat) is some(clerk) {
+      every i, notice in clerk.outbox {
+        if notice is :standing(reference, standing) {
+          (since.clerk_at(seat) is some(was)
+              and was.desk == clerk.desk
+              and i < was.outbox.size
+              and identical(was.outbox[i], notice))
+            or (@story_at(reference) is some(story)
+              and (standing is :counts) == story.counted.has(clerk.desk))
+        }
+      }
+    }
+  }
+}
+
+spec fn State.is_true_for_caller(self, notice: ToCaller, reference: Reference) -> Bool {
+  match notice {
+    :finished => @story_at(reference) is some(story) and @is_finished(story)
+    :ask(name) => @story_at(reference) is some(story) and not story.answers.has(name)
+    :answered(_, _) | :finding(_, _, _) | :suspended(_, _) | :recheck(_, _) =>
+      @story_at(reference) is some(story) and notice.describes(story)
+    :ticket(_)
+      | :check(_, _, _)
+      | :wait(_)
+      | :stalled(_)
+      | :transfer(_)
+      | :said(_, _)
+      | :left(_, _)
+      | :replaced
+      | :dropped => true
   }
 }
 

@@ -1,7 +1,7 @@
 // Moves callers from desk to desk. After each change, nobody is waiting for a desk at which a clerk
 // is free.
 import ./lines { LineId }
-import ./notices { Ending }
+import ./notices { Ending, ToCaller }
 import ./routes
 import ./state { State }
 
@@ -15,6 +15,7 @@ pub fn route(edit state: State, line: LineId) {
     state.is_current(except: none)
   }
 
+  claim state.has_told_the_truth(since: old state)
   claim every other: LineId {
     other == line or identical(state.caller_at(other), (old state).caller_at(other))
   }
@@ -34,11 +35,11 @@ pub fn route(edit state: State, line: LineId) {
 }
 
 pub fn route_everyone(edit state: State) {
-  claim if (old state).is_consistent() { state.is_consistent() }
+  claim if (old state).is_consistent() { state.safely_follows(old state) }
 
   waiting = state.waiting_callers()
   for done, line in waiting {
-    invariant if (old state).is_consistent() { state.is_consistent() }
+    invariant if (old state).is_consistent() { state.safely_follows(old state) }
     invariant every i in done..waiting.size { state.can_route(waiting[i]) }
 
     route(edit state, line)
@@ -55,6 +56,7 @@ pub fn begin_visit(edit state: State, caller: LineId, clerk: LineId) {
       }
   }
 
+  claim state.has_told_the_truth(since: old state)
   claim every other: LineId {
     other == caller or identical(state.caller_at(other), (old state).caller_at(other))
   }
@@ -83,6 +85,19 @@ pub fn end_visit(edit state: State, caller: LineId, ending: Ending) {
   state.edit_caller(caller, it => it.end_visit(ending))
 }
 
+// Ends any visit, and takes the story from a caller whose connection is still open.
+pub fn cut_off(edit state: State, line: LineId, goodbye: ToCaller) {
+  proved require goodbye is :replaced | :dropped
+
+  claim if (old state).is_consistent() { state.safely_follows(old state) }
+  claim every other: LineId {
+    state.reference_on(other) == if other == line { none } else { (old state).reference_on(other) }
+  }
+
+  end_visit(edit state, line, :hung_up)
+  state.edit_caller(line, caller => caller.cut_off(goodbye))
+}
+
 // Responds to a new or corrected answer.
 pub fn reconsider(edit state: State, line: LineId) {
   claim if (old state).is_wired()
@@ -90,6 +105,8 @@ pub fn reconsider(edit state: State, line: LineId) {
       and (old state).is_current(except: reference) {
     state.is_consistent()
   }
+
+  claim state.has_told_the_truth(since: old state)
 
   caller = state.caller(line)
   if caller.clerk() is some(clerk) {
@@ -102,10 +119,10 @@ pub fn reconsider(edit state: State, line: LineId) {
 }
 
 pub fn hang_up_all(edit state: State, lines: [LineId]) {
-  claim if (old state).is_consistent() { state.is_consistent() }
+  claim if (old state).is_consistent() { state.safely_follows(old state) }
 
   for line in lines {
-    invariant if (old state).is_consistent() { state.is_consistent() }
+    invariant if (old state).is_consistent() { state.safely_follows(old state) }
 
     hang_up(edit state, line)
   }
@@ -113,7 +130,7 @@ pub fn hang_up_all(edit state: State, lines: [LineId]) {
 
 // Lets go of a connection that has ended. It may never have got past its first line.
 pub fn hang_up(edit state: State, line: LineId) {
-  claim if (old state).is_consistent() { state.is_consistent() }
+  claim if (old state).is_consistent() { state.safely_follows(old state) }
 
   if state.has_caller(line) { end_visit(edit state, line, :hung_up) }
   prove state.caller_at(line)?.place is not some(:at_desk(_, _))
