@@ -77,6 +77,15 @@ pub fn run(edit state: State, line: LineId, request: CallerRequest) {
     succeeds
   }
 
+  // Words reach only a clerk who has this caller, at the desk that they named.
+  claim if succeeds and (old state).is_wired() and request is :say(desk, _) {
+    every other: LineId {
+      identical(state.caller_at(other), (old state).caller_at(other))
+        and (identical(state.clerk_at(other), (old state).clerk_at(other))
+          or (old state).is_serving(other, line, desk))
+    }
+  }
+
   claim if succeeds and (old state).is_consistent() { state.safely_follows(old state) }
 
   caller = state.caller(line)

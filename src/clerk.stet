@@ -77,13 +77,19 @@ pub fn Clerk.begin_visit(edit self, caller: LineId, reference: Reference, story:
   }
 
   shown = routes.briefing(story, @desk, @declaration.needs) else return false
-  @outbox.push(:visit(reference))
   last_time = story.decisions.get(@desk) else Decision { basis: Map(), findings: Map() }
-  for name, value in last_time.findings { @outbox.push(:earlier(name, value)) }
-  for fact, value in shown { @show(fact, value, last_time.basis.get(fact)) }
-
-  @proceed(Visit { caller, reference, shown })
+  @introduce(Visit { caller, reference, shown }, last_time)
   true
+}
+
+// This and `show_changes` aren't given the story, so they can't let slip any more of it.
+fn Clerk.introduce(edit self, take visit: Visit, last_time: Decision) {
+  proved require every fact, _ in visit.shown { @declaration.needs.has(fact) }
+
+  @outbox.push(:visit(visit.reference))
+  for name, value in last_time.findings { @outbox.push(:earlier(name, value)) }
+  for fact, value in visit.shown { @show(fact, value, last_time.basis.get(fact)) }
+  @proceed(visit)
 }
 
 // Shows the clerk any of their facts that the caller has just corrected. Returns false if the visit
@@ -115,14 +121,18 @@ pub fn Clerk.update_visit(edit self, story: Story) -> Bool {
 
   :busy(visit) = copy @duty else panic("the clerk has a caller")
   shown = routes.briefing(story, @desk, @declaration.needs) else return false
-  if shown == visit.shown { return true }
+  if shown != visit.shown { @show_changes(visit, shown) }
+  true
+}
+
+fn Clerk.show_changes(edit self, visit: Visit, take shown: Facts) {
+  proved require every fact, _ in shown { @declaration.needs.has(fact) }
 
   for fact, value in shown {
     if visit.shown.get(fact) != value { @show(fact, value, visit.shown.get(fact)) }
   }
 
   @proceed(Visit { ..visit, shown })
-  true
 }
 
 fn Clerk.show(edit self, fact: Fact, value: Value, before: Value?) {
@@ -157,6 +167,12 @@ pub fn Clerk.report_standing(edit self, reference: Reference, story: Story) {
 pub fn Clerk.end_visit(edit self, ending: Ending) {
   @duty = :away
   @outbox.push(:end(ending))
+}
+
+// Whether this is `was`, told that the visit has ended and nothing more.
+pub spec fn Clerk.has_ended_visit(self, was: Clerk, ending: Ending) -> Bool {
+  identical(self, Clerk { ..was, duty: :away, outbox: @outbox })
+    and identical(@outbox, was.outbox + [:end(ending)])
 }
 
 pub spec fn Clerk.is_latest(self, briefing: Size) -> Bool { briefing == @briefings }

@@ -14,6 +14,7 @@ import ./calls
 import ./expiry
 import ./facts { Name }
 import ./lines { Lines }
+import ./privacy
 import ./shifts
 import ./state { database }
 import ./story

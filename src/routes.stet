@@ -113,6 +113,9 @@ pub fn briefing(story: Story, desk: Name, needs: Set<Fact>) -> Facts? {
     every fact, value in shown { needs.has(fact) and story.value_of(fact) == value }
   }
 
+  // Even their order is the desk's own, and says nothing of the story.
+  claim if result is some(shown) { shown.keys() == needs.keys() }
+
   // A caller goes back only if something that the desk saw last time is no longer so.
   claim if result is some(shown) and story.decisions.get(desk) is some(earlier) {
     any fact, value in earlier.basis { story.value_of(fact) != value and shown.get(fact) != value }

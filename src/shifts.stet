@@ -69,6 +69,13 @@ pub fn run(edit state: State, line: LineId, request: ClerkRequest) {
         and Set.of(findings.keys()) == clerk.declaration.finds)
   }
 
+  // Whatever a DECIDE or a DROP leads to, its clerk hears only that the visit is over.
+  claim if succeeds and (old state).is_wired() and request is :decide(_, _) | :drop {
+    was is some(before)
+      and state.clerk_at(line) is some(after)
+      and after.has_ended_visit(before, if request is :drop { :hung_up } else { :decided })
+  }
+
   claim if succeeds and (old state).is_consistent() { state.safely_follows(old state) }
 
   clerk = state.clerk(line)
@@ -79,7 +86,8 @@ pub fn run(edit state: State, line: LineId, request: ClerkRequest) {
         transfers.begin_visit(edit state, caller, line)
       }
     }
-    :decide(briefing, findings) => decide(edit state, clerk, clerk.decision(briefing, findings))
+    :decide(briefing, findings) =>
+      decide(edit state, clerk.visit().caller, clerk.desk, clerk.decision(briefing, findings))
     :say(speech) => {
       caller = clerk.visit().caller
       if state.caller(caller).outbox.size >= notices.max_backlog { fail Refusal.busy }
@@ -107,20 +115,16 @@ spec fn adds_decision(before: Story, after: Story, desk: Name, decision: Decisio
     and identical(after.answers, before.answers)
 }
 
-fn decide(edit state: State, clerk: Clerk, decision: Decision) {
-  claim if succeeds
-      and (old state).is_consistent()
-      and clerk.duty is :busy(visit)
-      and (old state).reference_on(visit.caller) is not none {
+fn decide(edit state: State, caller: LineId, desk: Name, decision: Decision) {
+  claim if (old state).is_consistent() and (old state).reference_on(caller) is not none {
     state.is_consistent()
   }
 
-  claim if succeeds { state.has_told_the_truth(since: old state) }
+  claim state.has_told_the_truth(since: old state)
 
-  caller = clerk.visit().caller
   transfers.end_visit(edit state, caller, :decided)
 
   // allow(slow-guard): It reads only this desk's facts, and is the last check that they're current.
-  updates.edit_story(edit state, caller, story => story.decide(clerk.desk, decision))
+  updates.edit_story(edit state, caller, story => story.decide(desk, decision))
   transfers.route(edit state, caller)
 }

@@ -143,6 +143,13 @@ pub spec fn State.reference_on(self, line: LineId) -> Reference? {
   if caller.place is :cut_off { none } else { caller.reference }
 }
 
+pub spec fn State.is_serving(self, seat: LineId, caller: LineId, desk: Name) -> Bool {
+  @clerk_at(seat) is some(clerk)
+    and clerk.desk == desk
+    and clerk.duty is :busy(visit)
+    and visit.caller == caller
+}
+
 // Whether this line has a caller who is between desks.
 pub spec fn State.can_route(self, line: LineId) -> Bool {
   @caller_at(line) is some(caller) and caller.place is :arriving | :waiting(_)
