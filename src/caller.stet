@@ -44,12 +44,26 @@ pub fn Caller.take_output(edit self) -> Output {
 
 // Puts the caller on hold, and tells them why unless they already know.
 pub fn Caller.wait(edit self, route: Route) {
+  claim @place == :waiting(route)
+  claim old @place == :waiting(route) or @was_just_asked(route)
+
   if @place is :waiting(known) and known == route { return }
   @place = :waiting(route)
   @announce_place()
 }
 
+// Whether the last thing that the caller was told is the route's question, if it has one.
+pub spec fn Caller.was_just_asked(self, route: Route) -> Bool {
+  if route.question is some(name) and not route.remaining.is_empty() {
+    @outbox.last() == :ask(name)
+  } else {
+    true
+  }
+}
+
 pub fn Caller.announce_place(edit self) {
+  claim if @place is :waiting(route) { @was_just_asked(route) }
+
   :waiting(route) = copy @place else return
   if route.remaining.is_empty() { return @tell(:finished) }
   if route.ready.is_empty() and route.question is none { return @tell(:stalled(route.remaining)) }
@@ -74,7 +88,10 @@ pub fn Caller.end_visit(edit self, ending: Ending) {
 // Asks the caller to confirm an answer, in place of any that they haven't confirmed.
 pub fn Caller.read_back(edit self, name: Name, value: Value, proposed_by: LineId? = none) {
   claim @checks_made == old @checks_made + 1
-  claim @open_check is some(open) and open.number == @checks_made
+
+  // The check that's open is the one that the caller is sent.
+  claim @open_check == Check { number: @checks_made, name, value, proposed_by }
+  claim @outbox == old @outbox + [:check(@checks_made, name, value)]
 
   @checks_made += 1
   @open_check = Check { number: @checks_made, name, value, proposed_by }

@@ -66,6 +66,12 @@ pub fn Clerk.begin_visit(edit self, caller: LineId, reference: Reference, story:
     @duty is :busy(visit) and visit.caller == caller and visit.reference == reference
   }
 
+  // The clerk is sent the visit's reference, and each of its facts.
+  claim if result and @duty is :busy(visit) {
+    @outbox.get((old @outbox).size) == :visit(visit.reference)
+      and every fact, value in visit.shown { @outbox[(old @outbox).size..].has(:fact(fact, value)) }
+  }
+
   // A caller who has been here before comes back only if the facts aren't those of last time.
   claim if result and story.decisions.get(@desk) is some(earlier) {
     @duty is :busy(visit) and visit.shown != earlier.basis
@@ -109,6 +115,13 @@ pub fn Clerk.update_visit(edit self, story: Story) -> Bool {
   }
 
   claim adds_no_standing(old @outbox, @outbox)
+
+  // The clerk is sent each fact that has changed.
+  claim if old @duty is :busy(was) and @duty is :busy(visit) {
+    every fact, value in visit.shown {
+      was.shown.get(fact) == value or @outbox[(old @outbox).size..].has(:fact(fact, value))
+    }
+  }
 
   // If the facts change, the number that the clerk had is no longer good for a decision.
   claim @briefings == old @briefings + 1 or (@briefings == old @briefings and @duty == old @duty)

@@ -26,7 +26,7 @@ pub fn plan(story: Story, roster: [Name], directory: Directory) -> Route {
 
   // A question is for a desk that's waiting for that answer, and there is one if any desk is.
   claim if result.question is some(name) {
-    any desk in roster { awaits_answer(story, desk, directory, name) }
+    any desk in result.remaining { awaits_answer(story, desk, directory, name) }
   }
 
   claim if result.question is none {

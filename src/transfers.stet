@@ -25,6 +25,18 @@ pub fn route(edit state: State, line: LineId) {
       or identical(state.clerk_at(seat), (old state).clerk_at(seat))
   }
 
+  // A caller who isn't transferred is given the plan for their own story, and asked its question.
+  claim (old state).caller_at(line) is some(was)
+    and state.caller_at(line) is some(caller)
+    and (caller.place is :at_desk(_, _)
+      or (caller.place is :waiting(next)
+        and next == routes.plan(
+          (old state).story(was.reference),
+          (old state).roster(),
+          (old state).directory(),
+        )
+        and (was.place == caller.place or caller.was_just_asked(next))))
+
   story = state.story(state.caller(line).reference)
   next = routes.plan(story, state.roster(), state.directory())
   for desk in next.ready {
