@@ -32,7 +32,7 @@ fn sweep_batch(edit state: State, now: Moment) -> Bool {
     }
 
     if state.line_with_story(reference) is none {
-      state.remove_story(reference)
+      state.remove_story(reference, now)
     } else {
       state.mark_used(reference, now)
     }

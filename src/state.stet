@@ -132,7 +132,11 @@ pub fn State.stories_unused_since(self, cutoff: Moment, limit: Size) -> List<Ref
   @files.all_by(it => it.last_used).before(cutoff).limit(limit).keys()
 }
 
-pub fn State.remove_story(edit self, reference: Reference) { @files.remove(reference) }
+pub fn State.remove_story(edit self, reference: Reference, now: Moment) {
+  require @files.get(reference) is some(file) and file.last_used <= now - expiry.keep_for
+
+  @files.remove(reference)
+}
 
 // ## Callers
 

@@ -1,5 +1,7 @@
 // These tests break each rule in `State.rules` on purpose. No request does, so nothing else would
 // notice if a rule allowed too much.
+import sim
+import tasks
 import ./calls
 import ./facts { Fact }
 import ./protocol
@@ -44,16 +46,11 @@ fn during_a_visit() -> State {
   state
 }
 
-// Returns the name of the rule that the edit breaks, if any.
-fn broken_rule(
-  before: State,
-  make_edit: fn(edit State) fails Refusal,
-  now: Moment = today,
-) -> Text? {
-  var after = copy before, tx = saved_state.fake_tx("", now)
+fn is_allowed(before: State, make_edit: fn(edit State) fails Refusal) -> Bool {
+  var after = copy before, tx = saved_state.fake_tx("", today)
   make_edit(edit after)
   saved_state.run_rules(before, after, edit tx)
-  tx.broken_rule.map(failure => "{failure.text()}")
+  tx.broken_rule is none
 }
 
 fn State.force_answer(edit self, caller: LineId, name: Name, value: Value) {
@@ -63,19 +60,17 @@ fn State.force_answer(edit self, caller: LineId, name: Name, value: Value) {
 }
 
 test "an answer is saved only as it was read back to its own caller" {
-  expect broken_rule(during_a_visit(), state => state.send(ann, "YES 2")) is none
+  expect is_allowed(during_a_visit(), state => state.send(ann, "YES 2"))
 
   (caller, name, value) = each((ann, "income", "951"), (ann, "rent", "950"), (bo, "income", "950"))
-  expect broken_rule(during_a_visit(), state => state.force_answer(caller, name, value))
-    == "an answer is saved only as it was read back"
+  expect not is_allowed(during_a_visit(), state => state.force_answer(caller, name, value))
 }
 
 test "a check on a line that has been cut off can't be saved" {
   var before = during_a_visit()
   calls.resume(edit before, 5, "ticket-{ann}", today)
   expect before.send(ann, "YES 2") fails :stale
-  expect broken_rule(before, state => state.force_answer(ann, "income", "950"))
-    == "an answer is saved only as it was read back"
+  expect not is_allowed(before, state => state.force_answer(ann, "income", "950"))
 }
 
 // Gives the caller a decision that rests on these answers.
@@ -88,12 +83,11 @@ fn State.force_decision(edit self, caller: LineId, desk: Name, answers: [Name]) 
 
 test "a decision is saved only under its own desk, in the story and on the facts that it was shown" {
   before = during_a_visit()
-  expect broken_rule(before, state => state.send(intake, "DECIDE 1 x low")) is none
+  expect is_allowed(before, state => state.send(intake, "DECIDE 1 x low"))
 
-  rule = "a decision is saved only for the visit in which it's made"
-  expect broken_rule(before, state => state.force_decision(ann, "grant", ["income"])) == rule
-  expect broken_rule(before, state => state.force_decision(bo, "intake", ["income"])) == rule
-  expect broken_rule(before, state => state.force_decision(ann, "intake", [])) == rule
+  expect not is_allowed(before, state => state.force_decision(ann, "grant", ["income"]))
+  expect not is_allowed(before, state => state.force_decision(bo, "intake", ["income"]))
+  expect not is_allowed(before, state => state.force_decision(ann, "intake", []))
 }
 
 test "a story never loses an answer or a decision" {
@@ -102,19 +96,29 @@ test "a story never loses an answer or a decision" {
 
   // Bo's story is Ann's without the decision.
   for story in [Story.new(), before.story(reference_of(bo))] {
-    expect broken_rule(before, state => state.save_story(reference_of(ann), story))
-      == "a story never loses an answer or a decision"
+    expect not is_allowed(before, state => state.save_story(reference_of(ann), story))
   }
 
-  expect broken_rule(before, state => state.save_story(reference_of(bo), Story.new()))
-    == "a story never loses an answer or a decision"
+  expect not is_allowed(before, state => state.save_story(reference_of(bo), Story.new()))
+}
+
+test "a new story is empty" {
+  before = during_a_visit()
+  expect is_allowed(before, state => state.add_story(reference_of(5), today))
+  expect not is_allowed(before, state => {
+    state.add_story(reference_of(5), today)
+    state.force_answer(5, "income", "950")
+  })
 }
 
 test "a story is removed only once it has expired" {
-  var before = during_a_visit()
-  before.remove_line(bo)
+  var state = during_a_visit()
+  state.remove_line(bo)
   expiry_time = today + 90 * 24h
-  expect broken_rule(before, state => state.remove_story(reference_of(bo)), expiry_time) is none
-  expect broken_rule(before, state => state.remove_story(reference_of(bo)), expiry_time - 1s)
-    == "a story is removed only once it has expired"
+  expect is_allowed(state, draft => draft.remove_story(reference_of(bo), expiry_time))
+
+  sim.allow_panics(1)
+  expect tasks.isolated(
+    () => is_allowed(state, draft => draft.remove_story(reference_of(bo), expiry_time - 1s))
+  ) fails tasks.StopReport { .. }
 }

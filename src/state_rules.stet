@@ -4,45 +4,41 @@ part of state
 
 pub State is saved_state.Stored {
   fn rules(before: State, after: State, edit tx: saved_state.Tx) {
-    read_back = after.files.all_changes(before.files, (reference, was, now) => {
-      now is not some(file) or every name, value in file.story.answers {
-        (was is some(old_file) and old_file.story.answers.get(name) == value)
-          or before.is_reading_back(reference, name, value)
-      }
-    })
+    // Each pass over the changes copies their rows, so one pass tests all of the rules.
+    is_allowed = after.files.all_changes(
+      before.files,
+      (reference, was, now) => before.allows_edit(reference, was, now),
+    )
+    tx.guard_rule("a story changes only by its caller's check or its clerk's visit", is_allowed)
 
-    kept_read_back = tx.keeps_rule("an answer is saved only as it was read back", read_back)
-    proved require kept_read_back
-
-    decided_there = after.files.all_changes(before.files, (reference, was, now) => {
-      now is not some(file) or every desk, decision in file.story.decisions {
-        (was is some(old_file) and old_file.story.decisions.get(desk) == decision)
-          or before.is_showing(reference, desk, decision.basis)
-      }
-    })
-
-    tx.guard_rule("a decision is saved only for the visit in which it's made", decided_there)
-
-    nothing_lost = after.files.all_changes(before.files, (_, was, now) => {
-      was is not some(old_file)
-        or now is not some(file)
-        or loses_nothing(old_file.story, file.story)
-    })
-
-    kept_nothing_lost = tx.keeps_rule("a story never loses an answer or a decision", nothing_lost)
-    proved require kept_nothing_lost
-
-    only_expired = after.files.all_changes(before.files, (_, was, now) => {
-      now is not none or (was is some(file) and file.last_used <= tx.now - expiry.keep_for)
-    })
-
-    tx.guard_rule("a story is removed only once it has expired", only_expired)
-
-    // Lines aren't saved, so each run of the relay starts out consistent, and this keeps it so.
+    // Lines aren't saved, so each run of the relay starts out consistent, and no change spoils
+    // that.
     if not tx.skips_proof {
       proved require if before.is_consistent() { after.safely_follows(before) }
-      proved require if before.is_consistent() { decided_there }
+      proved require if before.is_consistent() { is_allowed }
     }
+  }
+}
+
+fn State.allows_edit(self, reference: Reference, was: File?, now: File?) -> Bool {
+  file = now else return true  // `remove_story` checks that it has expired.
+  old_file = was else return file.story.answers.is_empty() and file.story.decisions.is_empty()
+  loses_nothing(old_file.story, file.story)
+    and @allows_answers(reference, old_file.story, file.story)
+    and @allows_decisions(reference, old_file.story, file.story)
+}
+
+// An answer is saved only as it was read back, to the story's own caller.
+fn State.allows_answers(self, reference: Reference, was: Story, now: Story) -> Bool {
+  every name, value in now.answers {
+    was.answers.get(name) == value or @is_reading_back(reference, name, value)
+  }
+}
+
+// A decision is saved only under the desk that has the caller, with the facts that it was shown.
+fn State.allows_decisions(self, reference: Reference, was: Story, now: Story) -> Bool {
+  every desk, decision in now.decisions {
+    was.decisions.get(desk) == decision or @is_showing(reference, desk, decision.basis)
   }
 }
 
