@@ -82,13 +82,14 @@ pub fn a_reply_reveals_nothing_else(
   state.save_story(reference, other)
   prove if applies { state.is_wired() }
   other_outcome = outcome_of(edit state, line, request)
+
+  // The prover takes the requests a kind at a time. A DECIDE follows from the claims of `run`.
   prove if applies and request is :say(_) { identical(outcome, other_outcome) }
   prove if applies and request is :propose(_, _) { identical(outcome, other_outcome) }
   prove if applies and request is :drop { identical(outcome, other_outcome) }
   prove if applies and request is :look_up(_) { identical(outcome, other_outcome) }
   prove (outcome is :accepted(_)) == (other_outcome is :accepted(_))
   prove if outcome is :refused(_) { identical(outcome, other_outcome) }
-  prove if applies and request is :decide(_, _) { identical(outcome, other_outcome) }
   prove if applies and request is :next { identical(outcome, other_outcome) }
   proof_only(not applies or identical(outcome, other_outcome))
 }

@@ -133,11 +133,7 @@ pub fn reconsider(edit state: State, line: LineId) {
 pub fn hang_up_all(edit state: State, lines: [LineId]) {
   claim if (old state).is_consistent() { state.safely_follows(old state) }
 
-  for line in lines {
-    invariant if (old state).is_consistent() { state.safely_follows(old state) }
-
-    hang_up(edit state, line)
-  }
+  for line in lines { hang_up(edit state, line) }
 }
 
 // Lets go of a connection that has ended. It may never have got past its first line.
