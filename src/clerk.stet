@@ -60,7 +60,10 @@ pub fn Clerk.begin_visit(edit self, caller: LineId, reference: Reference, story:
     == (not story.counted.has(@desk)
       and every fact in @declaration.needs { story.value_of(fact) is not none })
   claim if result { @duty is :busy(visit) and story.holds(visit.shown) }
-  claim if result { @briefings == old @briefings + 1 }
+  claim if result {
+    @briefings == old @briefings + 1 and @outbox.last() == :proceed(@briefings)
+  }
+
   claim adds_no_standing(old @outbox, @outbox)
   claim if result {
     @duty is :busy(visit) and visit.caller == caller and visit.reference == reference
@@ -125,6 +128,7 @@ pub fn Clerk.update_visit(edit self, story: Story) -> Bool {
 
   // If the facts change, the number that the clerk had is no longer good for a decision.
   claim @briefings == old @briefings + 1 or (@briefings == old @briefings and @duty == old @duty)
+  claim @briefings == old @briefings or @outbox.last() == :proceed(@briefings)
 
   // The clerk hears nothing of a correction to a fact that they weren't shown.
   claim if old @duty is :busy(visit)

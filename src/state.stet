@@ -89,6 +89,8 @@ pub fn State.roster(self) -> List<Name> {
 pub fn State.set_roster(edit self, names: [Name]) {
   require @callers.size() == 0  // Their routes would be out of date.
 
+  claim every desk: Name { (@listed_desks.row(desk) is not none) == names.has(desk) }
+
   @listed_desks.clear()
   for name in names { @listed_desks.put(name, Listed {}) }
 }
