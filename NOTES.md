@@ -21,14 +21,17 @@
 
 ## Rules that must always hold
 
-1. A clerk sees only the facts that their desk has declared a need for.
+1. A clerk sees only the facts that their desk has declared a need for, and no reply or refusal gives
+   away the value of another.
 2. A finding that's based on an answer that I've corrected doesn't count, and isn't passed to any
    desk, until it's confirmed again.
 3. I'm never sent back to a desk whose facts haven't changed.
-4. Only an answer that I've confirmed is used.
+4. Only an answer that I've confirmed is used, just as it was read back to me.
 5. I never have to repeat a confirmed answer, even after I hang up or the relay crashes.
 6. When a desk has enough to proceed and a clerk there is free, I'm not left waiting.
 7. What I say at one desk is heard at that desk alone.
+8. A decision goes only into the story that its clerk was shown, under their own desk.
+9. Neither I nor a desk is told that a finding counts, or that I've finished, unless it's so.
 
 ## Other rules
 

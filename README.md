@@ -136,22 +136,76 @@ The relay has no TLS of its own, so keep it on a private network or behind a TLS
 
 ## What's proved
 
-- A clerk is never given a `FACT` or a `WAS` that their desk hasn't declared a need for, and each
-  `FACT` has the story's present value.
+What's saved
+
+- An answer changes only when its own caller sends `YES` with the number of their open `CHECK`, and
+  then to the value that was read back. Such a `YES` is refused only if the caller's line has been
+  cut off, or their clerk has stopped reading. A `YES` or a `NO` for any other check is refused.
+- A decision is saved only by a `DECIDE`, under the clerk's own desk, in the story that their `VISIT`
+  named, with the findings that they sent and the facts that they were shown. A `DECIDE` is accepted
+  exactly if the clerk has a caller, quotes their latest `PROCEED` and gives the desk's findings.
+- A story never loses an answer or a decision while it's on file. It stays on file while its caller
+  is on the line, and is on one line at most.
+
+What counts
+
 - A decision counts exactly while every fact that it was made on still has the same value. So a
   corrected answer stops every decision that's built on it from counting, through any number of
   desks, and a finding that doesn't count isn't given as a `FACT`.
+- `FINDING` is sent only for a finding that counts, with its value, and `FINISHED` only when every
+  desk in `DESKS` has a decision that counts. `RECHECK` and `SUSPENDED` are sent only for one that
+  doesn't, and `ANSWERED` only for an answer that's saved.
+- `LOOKUP` is answered for any story on file, and says `counts` exactly if that desk's decision does.
+- Each `FACT` has the story's present value, and during a visit it's sent again if that changes.
+
+Where a caller goes
+
 - A visit can begin exactly when the desk has all of its facts and no decision that counts. If it has
-  decided before, the facts that it's shown aren't those of last time.
-- A decision that quotes an out-of-date `PROCEED` is refused, and so is a `YES` or a `NO` for any
-  check but the open one.
-- The question that the relay picks is never one that the caller has already answered.
+  decided before, some fact that it saw then has changed or stopped counting, and the facts that
+  it's shown aren't those of last time.
+- Nobody is asked for an answer that they've confirmed. When the relay works out a caller's next
+  step and doesn't transfer them, it has a question for them exactly if some remaining desk has its
+  findings and lacks an answer. It sends that `ASK`, unless their next step is the same as before.
 
-Two rules are checked at run time: a decision is saved only if its facts are still true, and a story
-is on one line at most.
+What a clerk hears
 
-The rest is only tested. That includes parsing and printing lines, passing the right story to the
-right clerk, the values in `WAS` and `EARLIER`, that an answer is saved only after its `YES`, who
-hears a conversation, the order of the queue, that nobody waits while a clerk is free, the checks on
-declarations, and that what's confirmed survives a crash. The tests include random days that are
-judged by a plain model of the rules, and simulated races and disk faults.
+- A clerk is never given a `FACT` or a `WAS` that their desk hasn't declared a need for.
+- Take two stories that agree on a desk's declared facts, and on its own decision and `STANDING`. A
+  clerk there hears the same of both when the caller arrives, when they correct an answer, and in
+  reply to any request after `DESK`, refusals included.
+- A caller's `SAY` reaches no other caller, and no clerk but the one who has them at the desk that
+  they named.
+
+### Where the proofs stop
+
+- They start from a request that has been parsed, and end at a notice that's ready to send. A notice
+  is true when its change is saved, and a correction may follow before anyone reads it.
+- They trust the store, and that a connection's requests are made under its own line and desk. They
+  say nothing of a request that panics, or that the store refuses, as when the disk is full.
+- For an arrival or a correction, the two stories are compared in the function that briefs the
+  clerk. That the code around it tells them nothing more is only tested.
+- A clerk can still tell that some answer has changed, if that suspends one of their facts or their
+  own decision. They can tell from `ERR busy` that the caller has a check open, or is behind in
+  reading. When a caller arrives, and how long a reply takes, aren't covered.
+
+## What's checked at run time
+
+A story is removed only if it's been unused for 90 days. The store also tests each change against the
+rules for saved answers and decisions, though they're proved, and a desk's facts are tested once more
+as it decides.
+
+## What's only tested
+
+- Reading `DESKS`, parsing and printing lines, tokens and tickets, and that what's confirmed survives
+  a crash.
+- That a caller is told of every finding that starts or stops counting, and whether it's `RECHECK` or
+  `SUSPENDED`.
+- The values in `WAS` and `EARLIER`, who hears a clerk's `SAY`, and who hears `AGREED` or `DECLINED`.
+- The order of the queue, the desks in `WAIT` and `STALLED`, and that nobody waits while a clerk is
+  free.
+- The checks on declarations, that old stories do get removed, and the limit on new ones.
+
+The tests include simulated races and disk faults, and a call that's made with different undeclared
+answers, of which the clerk has to hear the same. There are also random days with every kind of
+request, on which desks change their declarations. A plain model of the rules judges each line of
+those.
