@@ -697,3 +697,17 @@ test "a first line that's refused, or any line that's too long, closes the conne
     expect rambling.bytes() == "BYE too_long\n" and rambling.is_closed()
   })
 }
+
+test "whatever fails, a caller doesn't hear of a decision that wasn't saved" {
+  with_relay(() => {
+    open_desks()
+    ticket = call_and_answer("ann")
+    _ = send("intake", "NEXT")
+    (_, heard) = simulate(
+      () => tasks.all(() => send("intake", "DECIDE 1 band low"), () => send("ann", "STORY"))
+    )
+
+    finding = "FINDING intake.band low"
+    expect send("ann-again", "RESUME {ticket}").has(finding) or not heard.has(finding)
+  })
+}
