@@ -528,12 +528,44 @@ test "a decision has to be rechecked once a finding that it used is no longer ma
   })
 }
 
-// NOTES.md has this as an open question.
-test "a suspended desk doesn't wait for a finding that it no longer needs" {
+test "a suspended desk isn't seen again if the finding that it has stopped needing is confirmed" {
   with_relay(() => {
     _ = decide_on_a_note_and_drop_it()
+    _ = send("grant", "NEXT")
     expect tell("ann", "income 950")
-      == ["RECHECK intake band note", "SUSPENDED grant amount", "WAIT grant intake", "OK"]
+      == ["RECHECK intake band note", "SUSPENDED grant amount", "WAIT intake", "OK"]
+    serve_next("intake", "band low; note urgent")
+    expect receive("ann").last_items(2) == ["FINDING grant.amount 300", "WAIT supply"]
+    expect receive("grant").is_empty()
+  })
+}
+
+test "a visit ends if a correction is taken back, and leaves the desk only suspended" {
+  with_relay(() => {
+    _ = decide_on_a_note_and_drop_it()
+    for answer in ["income 950", "bill 700"] { _ = tell("ann", answer) }
+    expect send("grant", "NEXT").has("FACT bill 700")
+    _ = receive("ann")
+    expect tell("ann", "bill 640")
+      == ["SUSPENDED grant amount", "LEFT grant withdrawn", "WAIT intake", "OK"]
+  })
+}
+
+test "a suspended desk looks again if the finding that it has stopped needing can't be confirmed" {
+  with_relay(() => {
+    ticket = decide_on_a_note_and_drop_it()
+    power_loss()
+    start(["DESKS=grant:grant-0123456789ab"])
+    _ = dial_in("relief", "grant", "NEEDS bill FINDS amount")
+    _ = send("ann-again", "RESUME {ticket}")
+    expect tell("ann-again", "income 950")
+      == ["RECHECK intake band note", "SUSPENDED grant amount", "WAIT grant", "OK"]
+
+    _ = send("relief", "NEXT")
+    _ = receive("ann-again")
+    expect tell("ann-again", "meter M8") == ["OK"]
+    expect send("relief", "DECIDE 1 amount 300") == ["END decided", "OK"]
+    expect receive("ann-again").last() == "FINISHED"
   })
 }
 
