@@ -40,6 +40,7 @@ data Seat {
   is_free: Bool = false,
   person: Size? = none,
   seen: Map<Text, Text> = Map(),
+  is_last_resort: Bool = false,  // The desk was suspended when the visit began.
   briefing: Size = 0,
   owed: List<Text> = [],  // What they should hear next, apart from facts.
 }
@@ -80,14 +81,33 @@ fn Day.standing(self, person: Person, desk: Str) -> Text {
 
 fn Person.is_waiting(self) -> Bool { @at_desk is none and not @is_dropped }
 
-fn Day.can_see(self, person: Person, desk: Str) -> Bool {
+fn Day.can_proceed(self, person: Person, desk: Str) -> Bool {
   not @counts(person, desk) and @desks[desk].needs.all(fact => @value(person, fact) is not none)
+}
+
+// A suspended desk may never have to look again, so it's left while another can get anywhere.
+fn Day.is_put_off(self, person: Person, desk: Str) -> Bool {
+  @standing(person, desk) == "suspended"
+    and desk_names.any(
+      other => @standing(person, other) is "undecided" | "recheck"
+        and @desks[other].needs.all(fact => not fact.has('.') or @value(person, fact) is not none)
+    )
+}
+
+fn Day.can_see(self, person: Person, desk: Str) -> Bool {
+  @can_proceed(person, desk) and not @is_put_off(person, desk)
+}
+
+// Whether a visit that has begun still has a purpose.
+fn Day.goes_on(self, seat: Seat, person: Person) -> Bool {
+  @can_proceed(person, seat.desk)
+    and (seat.is_last_resort or @standing(person, seat.desk) != "suspended")
 }
 
 // The answers that are all that some desk is still waiting for.
 fn Day.questions(self, person: Person) -> List<Text> {
   desk_names
-    .filter(desk => not @counts(person, desk))
+    .filter(desk => not @counts(person, desk) and not @is_put_off(person, desk))
     .map(desk => @desks[desk].needs.filter(fact => @value(person, fact) is none))
     .filter(missing => answer_names.count(name => missing.has(name)) == missing.size)
     .flat_map(missing => missing)
@@ -132,7 +152,7 @@ fn Day.check_rules(self) {
 
   for seat in @seats {
     person = @people[seat.person else continue]
-    expect @can_see(person, seat.desk)
+    expect @goes_on(seat, person)
     expect seat.seen.keys().sorted() == @desks[seat.desk].needs.sorted()
     expect seat.seen.all((fact, seen) => @value(person, fact) == seen)
     expect person.decided.get(seat.desk)?.seen != seat.seen
@@ -213,13 +233,14 @@ fn Day.begin_visit(self, edit seat: Seat, index: Size) {
   for name, value in last_time.findings { seat.owed.push("EARLIER {name} {value}") }
   seat.is_free = false
   seat.person = index
+  seat.is_last_resort = @standing(person, seat.desk) == "suspended"
   seat.seen = @facts(person, seat.desk)
   for fact, value in copy seat.seen { seat.show(fact, value, last_time.seen.get(fact)) }
   seat.proceed()
 }
 
 fn Day.continue_visit(self, edit seat: Seat, person: Person) {
-  if not @can_see(person, seat.desk) { return seat.end_visit("withdrawn") }
+  if not @goes_on(seat, person) { return seat.end_visit("withdrawn") }
   facts = @facts(person, seat.desk)
   before = replace(edit seat.seen, facts)
   if facts == before { return }
@@ -292,9 +313,8 @@ fn Day.close_check(edit self, index: Size, reply: Str) {
 fn Day.confirm(edit self, index: Size, check: Check) {
   @people[index].answers[check.name] = check.value
   @people[index].owed.push("ANSWERED {check.name} {check.value}")
-  if copy @people[index].at_desk is some(desk) and not @can_see(@people[index], desk) {
-    @people[index].leave(desk, "withdrawn")
-  }
+  seat = @seats.first_where(it => it.person == index) else return
+  if not @goes_on(seat, @people[index]) { @people[index].leave(seat.desk, "withdrawn") }
 }
 
 // Carries out a clerk's request on the model, and returns the reply that they should get.

@@ -21,6 +21,11 @@ pub fn plan(story: Story, roster: [Name], directory: Directory) -> Route {
     result.ready.has(desk) == (roster.has(desk) and is_ready(story, desk, directory))
   }
 
+  // Nobody is sent back to a desk where nothing has changed, while there's any other way forward.
+  claim if has_way_forward(story, roster, directory) {
+    every desk in result.ready { not story.is_unchanged_for(desk) }
+  }
+
   // Nobody is asked for an answer that they've already confirmed.
   claim if result.question is some(name) { not story.answers.has(name) }
 
@@ -45,6 +50,13 @@ pub fn plan(story: Story, roster: [Name], directory: Directory) -> Route {
     remaining,
     ready: roster.filter(desk => is_ready(story, desk, directory)),
     question: next_question(story, remaining, directory),
+  }
+}
+
+// Whether some desk has something new to look at, and is waiting for nobody but the caller.
+spec fn has_way_forward(story: Story, roster: [Name], directory: Directory) -> Bool {
+  any desk in roster {
+    not story.is_unchanged_for(desk) and has_its_findings(story, desk, directory)
   }
 }
 

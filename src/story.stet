@@ -55,6 +55,7 @@ pub fn Story.holds(self, basis: Facts) -> Bool {
 pub fn Story.standing(self, desk: Name) -> Standing {
   claim (result is :counts) == @counted.has(desk)
   claim (result is :undecided) == not @decisions.has(desk)
+  claim (result is :counts | :suspended) == @is_unchanged_for(desk)
 
   // A decision is only called suspended while it rests on another that doesn't count.
   claim if result is :suspended {
@@ -68,6 +69,13 @@ pub fn Story.standing(self, desk: Name) -> Standing {
   has_changed =
     decision.basis.any((fact, seen) => not @is_pending(fact) and @value_of(fact) != seen)
   if has_changed { :recheck } else { :suspended }
+}
+
+// Whether `desk` has decided, and each fact that it saw is the same, or may yet turn out to be.
+pub spec fn Story.is_unchanged_for(self, desk: Name) -> Bool {
+  @decisions.get(desk) is some(decision) and every fact, seen in decision.basis {
+    @value_of(fact) == seen or (fact is :finding(source, _) and not @counted.has(source))
+  }
 }
 
 // A finding that has no value isn't always pending, since its desk may have stopped making it.
