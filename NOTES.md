@@ -7,11 +7,11 @@
   spec says that the finding has to be "confirmed again", and also that the caller never returns to a
   desk whose facts haven't changed. Here the finding counts again, with no visit, once every fact
   under it has been confirmed with the value that the desk saw.
-- **Should a desk wait for a suspended finding that it has stopped needing?** Say that grant decided
-  on `intake.band`, and later dropped that need. If a correction then suspends the band, grant's
-  decision stops counting, though grant has all that it now needs. Here the caller can go back to
-  grant at once, which is a wasted visit if intake goes on to find the same band. Waiting could be
-  for ever, since intake may have closed, or may now need a finding of grant's.
+- **What if a suspended finding can never be confirmed?** Say that grant decided on `intake.band`,
+  and later dropped that need. If a correction then suspends the band, the caller sees intake first.
+  But intake may have closed, or may now need a finding of grant's. So when no other desk can get
+  anywhere, the caller goes back to grant, or to any other such desk, though none of its facts has
+  changed. The alternative is to leave them `STALLED`.
 - **Is finishing an interrupted visit a return?** Here it isn't. If either side hangs up before the
   clerk decides, the caller goes to that desk again.
 - **Who may correct an answer?** The spec says "someone". Here the caller may, or the clerk who has
@@ -25,10 +25,10 @@
    away the value of another.
 2. A finding that's based on an answer that I've corrected doesn't count, and isn't passed to any
    desk, until it's confirmed again.
-3. I'm never sent back to a desk whose facts haven't changed.
+3. I'm never sent back to a desk whose facts haven't changed, unless I could never finish otherwise.
 4. Only an answer that I've confirmed is used, just as it was read back to me.
 5. I never have to repeat a confirmed answer, even after I hang up or the relay crashes.
-6. When a desk has enough to proceed and a clerk there is free, I'm not left waiting.
+6. When a desk has to see me and has enough to proceed, I don't wait while a clerk there is free.
 7. What I say at one desk is heard at that desk alone.
 8. A decision goes only into the story that its clerk was shown, under their own desk.
 9. Neither I nor a desk is told that a finding counts, or that I've finished, unless it's so.

@@ -163,9 +163,12 @@ Where a caller goes
 - A visit can begin exactly when the desk has all of its facts and no decision that counts. If it has
   decided before, some fact that it saw then has changed or stopped counting, and the facts that
   it's shown aren't those of last time.
+- A caller's next step never has a desk that's only `SUSPENDED`, unless no other remaining desk has
+  its findings. Any other visit ends if a correction leaves its desk only suspended.
 - Nobody is asked for an answer that they've confirmed. When the relay works out a caller's next
   step and doesn't transfer them, it has a question for them exactly if some remaining desk has its
-  findings and lacks an answer. It sends that `ASK`, unless their next step is the same as before.
+  findings and lacks an answer, apart from a suspended desk that's being put off. It sends that
+  `ASK`, unless their next step is the same as before.
 
 What a clerk hears
 
@@ -201,8 +204,8 @@ as it decides.
 - That a caller is told of every finding that starts or stops counting, and whether it's `RECHECK` or
   `SUSPENDED`.
 - The values in `WAS` and `EARLIER`, who hears a clerk's `SAY`, and who hears `AGREED` or `DECLINED`.
-- The order of the queue, the desks in `WAIT` and `STALLED`, and that nobody waits while a clerk is
-  free.
+- That a transfer goes to a desk in the caller's next step, the order of the queue, the desks in
+  `WAIT` and `STALLED`, and that nobody waits while a clerk is free.
 - The checks on declarations, that old stories do get removed, and the limit on new ones.
 
 The tests include simulated races and disk faults, and a call that's made with different undeclared

@@ -9,7 +9,12 @@ import ./routes
 import ./story { Decision, Facts, Findings, Story }
 import ./tickets { Reference }
 
-pub data Visit { caller: LineId, reference: Reference, shown: Facts }
+pub data Visit {
+  caller: LineId,
+  reference: Reference,
+  shown: Facts,
+  is_last_resort: Bool,  // It began though the desk's decision was only suspended.
+}
 
 // A clerk is away until they ask for a caller, so nothing that they meant for one reaches the next.
 pub type Duty = away | free | busy(Visit)
@@ -69,6 +74,10 @@ pub fn Clerk.begin_visit(edit self, caller: LineId, reference: Reference, story:
     @duty is :busy(visit) and visit.caller == caller and visit.reference == reference
   }
 
+  claim if result {
+    @duty is :busy(visit) and visit.is_last_resort == story.is_unchanged_for(@desk)
+  }
+
   // The clerk is sent the visit's reference, and each of its facts.
   claim if result and @duty is :busy(visit) {
     @outbox.get((old @outbox).size) == :visit(visit.reference)
@@ -87,7 +96,8 @@ pub fn Clerk.begin_visit(edit self, caller: LineId, reference: Reference, story:
 
   shown = routes.briefing(story, @desk, @declaration.needs) else return false
   last_time = story.decisions.get(@desk) else Decision { basis: Map(), findings: Map() }
-  @introduce(Visit { caller, reference, shown }, last_time)
+  is_last_resort = story.standing(@desk) is :suspended
+  @introduce(Visit { caller, reference, shown, is_last_resort }, last_time)
   true
 }
 
@@ -108,6 +118,7 @@ pub fn Clerk.update_visit(edit self, story: Story) -> Bool {
     and @duty is :busy(visit)
     and visit.caller == was.caller
     and visit.reference == was.reference
+    and visit.is_last_resort == was.is_last_resort
   claim if result { @duty is :busy(visit) and story.holds(visit.shown) }
   claim if result and story.decisions.get(@desk) is some(earlier) {
     @duty is :busy(visit) and visit.shown != earlier.basis
@@ -130,13 +141,19 @@ pub fn Clerk.update_visit(edit self, story: Story) -> Bool {
   claim @briefings == old @briefings + 1 or (@briefings == old @briefings and @duty == old @duty)
   claim @briefings == old @briefings or @outbox.last() == :proceed(@briefings)
 
-  // The clerk hears nothing of a correction to a fact that they weren't shown.
+  // A visit that was for a change doesn't go on once that change is gone.
+  claim if result and story.is_unchanged_for(@desk) {
+    @duty is :busy(visit) and visit.is_last_resort
+  }
+
+  // Apart from that, the clerk hears nothing of a correction to a fact that they weren't shown.
   claim if old @duty is :busy(visit)
       and routes.briefing(story, @desk, @declaration.needs) == visit.shown {
-    result and @outbox == old @outbox
+    result == (visit.is_last_resort or not story.is_unchanged_for(@desk)) and @outbox == old @outbox
   }
 
   :busy(visit) = copy @duty else panic("the clerk has a caller")
+  if story.standing(@desk) is :suspended and not visit.is_last_resort { return false }
   shown = routes.briefing(story, @desk, @declaration.needs) else return false
   if shown != visit.shown { @show_changes(visit, shown) }
   true

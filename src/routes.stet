@@ -7,7 +7,7 @@ import ./story { Facts, Story }
 
 pub data Route {
   remaining: List<Name> = [],  // The desks that have no decision that counts.
-  ready: List<Name> = [],      // Those of them that have enough to proceed.
+  ready: List<Name> = [],      // Those of them that the caller can go to now.
   question: Name? = none,      // The answer to ask for next.
 }
 
@@ -18,7 +18,10 @@ pub fn plan(story: Story, roster: [Name], directory: Directory) -> Route {
   }
 
   claim every desk: Name {
-    result.ready.has(desk) == (roster.has(desk) and is_ready(story, desk, directory))
+    result.ready.has(desk)
+      == (roster.has(desk)
+        and is_ready(story, desk, directory)
+        and not is_put_off(story, desk, roster, directory))
   }
 
   // Nobody is sent back to a desk where nothing has changed, while there's any other way forward.
@@ -36,7 +39,8 @@ pub fn plan(story: Story, roster: [Name], directory: Directory) -> Route {
 
   claim if result.question is none {
     every desk in roster {
-      every name: Name { not awaits_answer(story, desk, directory, name) }
+      is_put_off(story, desk, roster, directory)
+        or every name: Name { not awaits_answer(story, desk, directory, name) }
     }
   }
 
@@ -46,11 +50,20 @@ pub fn plan(story: Story, roster: [Name], directory: Directory) -> Route {
   }
 
   remaining = roster.filter(desk => not story.counted.has(desk))
+
+  // A suspended desk can have all that it needs, if it has dropped a need since it decided. Its
+  // decision may yet count again with no visit, so it's the last resort.
+  due = roster.filter(desk => story.standing(desk) is :undecided | :recheck)
+  to_see = if due.any(desk => is_within_reach(story, desk, directory)) { due } else { remaining }
   Route {
     remaining,
-    ready: roster.filter(desk => is_ready(story, desk, directory)),
-    question: next_question(story, remaining, directory),
+    ready: to_see.filter(desk => is_ready(story, desk, directory)),
+    question: next_question(story, to_see, directory),
   }
+}
+
+spec fn is_put_off(story: Story, desk: Name, roster: [Name], directory: Directory) -> Bool {
+  story.is_unchanged_for(desk) and has_way_forward(story, roster, directory)
 }
 
 // Whether some desk has something new to look at, and is waiting for nobody but the caller.
@@ -80,6 +93,14 @@ spec fn awaits_answer(story: Story, desk: Name, directory: Directory, name: Name
     and not story.answers.has(name)
 }
 
+// Whether `desk` lacks nothing but answers.
+fn is_within_reach(story: Story, desk: Name, directory: Directory) -> Bool {
+  claim result == has_its_findings(story, desk, directory)
+
+  directory.get(desk) is some(declaration)
+    and not declaration.needs.any(fact => fact is :finding(_, _) and story.value_of(fact) is none)
+}
+
 fn is_ready(story: Story, desk: Name, directory: Directory) -> Bool {
   directory.get(desk) is some(declaration) and can_proceed(story, desk, declaration.needs)
 }
@@ -90,19 +111,16 @@ fn can_proceed(story: Story, desk: Name, needs: Set<Fact>) -> Bool {
 
 // Asks only for a desk that already has the findings it needs, so that nobody answers questions for
 // a desk that they may never reach.
-fn next_question(story: Story, remaining: [Name], directory: Directory) -> Name? {
+fn next_question(story: Story, to_see: [Name], directory: Directory) -> Name? {
   claim if result is none {
-    every desk in remaining {
+    every desk in to_see {
       if has_its_findings(story, desk, directory) { has_its_answers(story, directory[desk].needs) }
     }
   }
 
-  for desk in remaining {
+  for desk in to_see {
     declaration = directory.get(desk) else continue
-    if declaration.needs.any(fact => fact is :finding(_, _) and story.value_of(fact) is none) {
-      continue
-    }
-
+    if not is_within_reach(story, desk, directory) { continue }
     for fact in declaration.needs {
       if fact is :answer(name) and not story.answers.has(name) { return name }
     }
@@ -111,7 +129,7 @@ fn next_question(story: Story, remaining: [Name], directory: Directory) -> Name?
   none
 }
 
-// Returns the facts to show a clerk, or none if the caller mustn't go to that desk now.
+// Returns the facts to show a clerk, or none if that desk can't proceed, or doesn't have to.
 pub fn briefing(story: Story, desk: Name, needs: Set<Fact>) -> Facts? {
   claim (result is not none)
     == (not story.counted.has(desk) and every fact in needs { story.value_of(fact) is not none })
