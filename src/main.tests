@@ -580,6 +580,16 @@ test "a desk can add a finding only until its first decision" {
   })
 }
 
+test "a desk can take back a finding that it left out by mistake" {
+  with_relay(() => {
+    _ = finish_ann()
+    close("supply")
+    expect dial_in("slip", "supply", "NEEDS grant.amount meter FINDS credit") == ["OK"]
+    close("slip")
+    expect dial_in("again", "supply", "NEEDS grant.amount meter FINDS credit date") == ["OK"]
+  })
+}
+
 test "callers skip a desk whose token is taken away, and wait if another needs its finding" {
   with_relay(() => {
     open_desks()
