@@ -79,6 +79,11 @@ fn Day.standing(self, person: Person, desk: Str) -> Text {
   if may_count_again { "suspended" } else { "recheck" }
 }
 
+// If so, they could only get it by returning to a desk whose facts haven't changed.
+fn Person.lacks_finding(self, desk: Str, finds: [Text]) -> Bool {
+  @decided.get(desk) is some(decided) and finds.any(name => not decided.findings.has(name))
+}
+
 fn Person.is_waiting(self) -> Bool { @at_desk is none and not @is_dropped }
 
 fn Day.can_proceed(self, person: Person, desk: Str) -> Bool {
@@ -375,8 +380,7 @@ fn Day.objections(self, desk: Text, wanted: Desk) -> List<Text> {
   }
 
   if has_chain(desks, desk, desks.size) { objections.push("ERR circular") }
-  adds_finding = wanted.finds.any(name => not @desks[desk].finds.has(name))
-  if adds_finding and @people.any(person => person.decided.has(desk)) {
+  if @people.any(person => person.lacks_finding(desk, wanted.finds)) {
     objections.push("ERR finding_added")
   }
 
