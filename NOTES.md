@@ -56,7 +56,8 @@ Desks
 - A desk may have several clerks. It can change its declaration only when none of them is connected.
 - A desk can only need a finding that has been declared, so the first time, desks dial in in order.
   It can't need its own finding, even through other desks, or drop one that another desk needs.
-- A desk can't add a finding while any story has a decision of its. Give the finding to a new desk.
+- A desk can't add a finding while any story has a decision of its that lacks it. Give the finding to
+  a new desk.
 - When a desk changes its needs, its old decisions are still judged by the facts that they were made
   on. So a new need calls nobody back, and a change to a dropped one does. A finding that a desk no
   longer makes counts as changed, once that desk has decided again.

@@ -569,7 +569,7 @@ test "a suspended desk looks again if the finding that it has stopped needing ca
   })
 }
 
-test "a desk can add a finding only until its first decision" {
+test "a desk can't add a finding that one of its decisions lacks" {
   with_relay(() => {
     open_desks()
     _ = call_and_answer("ann")

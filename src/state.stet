@@ -16,11 +16,20 @@ import ./story { Facts, Story }
 import ./tickets { Reference }
 
 data File { story: Story, last_used: Moment }
-data FileIndexes { decided_by: store.Index<Name>, last_used: store.Index<Moment> }
+
+data FileIndexes {
+  decided_by: store.Index<Name>,
+  finding: store.Index<(Name, Name)>,  // The desk's name, and then the finding's.
+  last_used: store.Index<Moment>,
+}
 
 FileIndexes is store.Indexes<Reference, File> {
   fn add_keys(edit self, _reference: Reference, file: File) {
-    for desk, _ in file.story.decisions { @decided_by.add(desk) }
+    for desk, decision in file.story.decisions {
+      @decided_by.add(desk)
+      for name, _ in decision.findings { @finding.add((desk, name)) }
+    }
+
     @last_used.add(file.last_used)
   }
 }
@@ -100,10 +109,11 @@ pub fn State.directory(self) -> Directory { @declarations.all().to_map() }
 pub fn State.declare(edit self, desk: Name, declaration: Declaration) {
   desks.check_declaration(@directory(), desk, declaration)
 
-  // Callers could only get the new finding by returning to a desk whose facts haven't changed.
-  adds_finding =
-    @declarations.get(desk) is some(current) and not current.finds.has_all(declaration.finds)
-  if adds_finding and @files.count_by(it => it.decided_by, desk) > 0 { fail Refusal.finding_added }
+  // A caller whose decision lacks a finding could only get it by returning to an unchanged desk.
+  decisions = @files.count_by(it => it.decided_by, desk)
+  for name in declaration.finds {
+    if @files.count_by(it => it.finding, (desk, name)) < decisions { fail Refusal.finding_added }
+  }
 
   @declarations.put(desk, declaration)
 }
