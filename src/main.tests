@@ -753,3 +753,28 @@ test "whatever fails, a caller doesn't hear of a decision that wasn't saved" {
     expect send("ann-again", "RESUME {ticket}").has(finding) or not heard.has(finding)
   })
 }
+
+test "the longest speech that's accepted reaches the other side in a line of 8,192 bytes at most" {
+  desk = "d".repeat(32)
+  settings: List<Text> = ["--listen", "127.0.0.1:8090", "DESKS={desk}:{desk}-0123456789ab"]
+  (speaker, say, hearer) = each(("clerk", "SAY", "ann"), ("ann", "SAY {desk}", "clerk"))
+  scenarios.run(main, settings: settings.map(it => it[..]), () => {
+    _ = dial_in("clerk", desk, "NEEDS FINDS band")
+    _ = call("ann")
+    _ = send("clerk", "NEXT")
+    _ = receive("ann")
+
+    var request = "{say} ".pad_end(8_192, 'x')
+    while send(speaker, request) == ["ERR malformed"] { _ = request.pop() }
+    [said] = receive(hearer) else panic("one line")
+    expect 8_100 < said.size <= 8_192
+  })
+}
+
+test "the relay doesn't start with more desks than a line can name" {
+  // STALLED has room for 248 of these.
+  crowded = List.filled_by(249, i => "{i.zero_pad(32)}:token-{i.zero_pad(16)}").join(",")
+  scenarios.run(main, autostart: false, settings: ["DESKS={crowded}"], () => {
+    expect scenarios.start_command("--listen 127.0.0.1:8090").wait_for_exit(10s) == 2
+  })
+}
