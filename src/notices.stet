@@ -1,5 +1,6 @@
 // The lines that the relay sends, apart from OK and ERR. README.md describes each one.
 import ./facts { Fact, Name, Speech, Value }
+import ./protocol
 import ./story { Standing, Story }
 import ./tickets { Reference }
 
@@ -43,6 +44,10 @@ pub spec fn ToCaller.describes(self, story: Story) -> Bool {
 }
 
 pub fn ToCaller.line(self) -> Text {
+  // Whatever anyone has typed, it fits in the line that passes it on.
+  claim self is :ticket(_) | :wait(_) | :stalled(_) | :suspended(_, _) | :recheck(_, _)
+    or result.size <= protocol.max_line_size
+
   match self {
     :ticket(ticket) => "TICKET {ticket}"
     :check(number, name, value) => "CHECK {number} {name} {value}"
@@ -76,6 +81,8 @@ pub type ToClerk =
   | standing(Reference, Standing)
 
 pub fn ToClerk.line(self) -> Text {
+  claim self is :visit(_) or result.size <= protocol.max_line_size
+
   match self {
     :visit(reference) => "VISIT {Text(reference)}"
     :earlier(finding, value) => "EARLIER {finding} {value}"
