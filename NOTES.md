@@ -52,6 +52,7 @@ Callers
 - One address may begin 1,000 stories an hour. Behind a proxy, all callers share that.
 
 Desks
+- The relay won't start unless all of the names in `DESKS` fit in one line. At least 248 always do.
 - A desk's findings depend on all of the facts that it was shown, and only its latest decision is kept.
 - A desk may have several clerks. It can change its declaration only when none of them is connected.
 - A desk can only need a finding that has been declared, so the first time, desks dial in in order.

@@ -79,8 +79,8 @@ nothing, and [src/refusal.stet](src/refusal.stet) explains each word. If the fir
 the connection closes.
 
 A name is 1 to 32 of `a-z`, `0-9`, `-` and `_`. A value is 1 to 400 bytes, with no semicolon or
-control character. A fact is either an answer, such as `income`, or a desk's finding, such as
-`intake.band`.
+control character. The words in a `SAY` are 1 to 8,150 bytes, with no control character. A fact is
+either an answer, such as `income`, or a desk's finding, such as `intake.band`.
 
 | A caller sends | To |
 |-|-|
@@ -178,6 +178,10 @@ What a clerk hears
   reply to any request after `DESK`, refusals included.
 - A caller's `SAY` reaches no other caller, and no clerk but the one who has them at the desk that
   they named.
+
+What's sent
+
+- No value or speech is too long for the line that passes it on.
 
 ### Where the proofs stop
 

@@ -3,6 +3,7 @@
 
 pub const max_name_size = 32
 pub const max_value_size = 400
+pub const max_speech_size = 8_150  // This leaves room in a line for SAID and a desk's name.
 
 // The name of a desk, an answer or a finding.
 pub type Name = Text where is_name(it)
@@ -12,7 +13,7 @@ pub type Value = Text
   where 1 <= it.size <= max_value_size and is_printable(it) and not it.contains(";")
 
 // Something that a caller or a clerk says to the other.
-pub type Speech = Text where it.size >= 1 and is_printable(it)
+pub type Speech = Text where 1 <= it.size <= max_speech_size and is_printable(it)
 
 // An answer comes from the caller, and a finding from a desk. A finding's name includes its desk's,
 // so neither a caller nor another desk can supply it.

@@ -14,7 +14,9 @@ import ./calls
 import ./expiry
 import ./facts { Name }
 import ./lines { Lines }
+import ./notices { ToCaller }
 import ./privacy
+import ./protocol
 import ./shifts
 import ./state { database }
 import ./story
@@ -57,6 +59,9 @@ fn main() {
   tokens = config.tokens_from_env("DESKS")
   roster = desk_names(tokens)
   if roster.is_empty() { fail config.exit_error(2, "DESKS has no desks") }
+  if ToCaller.stalled(roster).line().size > protocol.max_line_size {
+    fail config.exit_error(2, "DESKS has more desks than one line can name")
+  }
 
   with saved_state.Store = database.open(), Lines = lines.Register.new() {
     database.change(rules.no_caller(), (state, _) => state.set_roster(roster))
