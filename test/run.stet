@@ -1,5 +1,5 @@
 // Checks the built relay for what a simulation can't show: real sockets, a crowd of callers, the
-// largest declarations and values, and a real kill.
+// largest declarations and values, a real kill, and a relay that's full.
 //
 // This runs in an empty folder, with the program's path in PROGRAM and a free port in PORT.
 import exec
@@ -14,6 +14,7 @@ const desk_tokens: Setting =
   "d0:token-of-desk-number-0,d1:token-of-desk-number-1,d2:token-of-desk-number-2"
 
 const crowd_size = 200
+const few_files = 256
 
 // How many facts each desk needs and finds, and how long each value is.
 data Sizes { needs: Size, findings: Size, value: Size }
@@ -26,7 +27,7 @@ fn token(desk: Int) -> Text { "token-of-desk-number-{desk}" }
 // A name of the greatest length.
 fn name(kind: Str, number: Int) -> Text { "{kind}-{number}-".pad_end(32, 'x') }
 
-fn start_relay(port: net.Port, data: Setting) -> exec.Child {
+fn start_relay(port: net.Port, data: Setting, limits: List<exec.ResourceLimit> = []) -> exec.Child {
   program = Env.get("PROGRAM") else panic("PROGRAM isn't set")
   variables = [
     exec.EnvVar { name: "DESKS", value: desk_tokens },
@@ -37,6 +38,7 @@ fn start_relay(port: net.Port, data: Setting) -> exec.Child {
     output: :pipe,
     error: :inherit,
     settings: variables,
+    limits,
   }) else panic("the relay didn't start")
 
   if Exec.stream(relay, :output)?.next() is none { panic("the relay didn't start") }
@@ -135,8 +137,33 @@ fn check_day(port: net.Port, data: Setting, sizes: Sizes, callers: Size) {
   if exec.stop(restarted, :term, 10s) is not :exited(0) { panic("the relay didn't stop cleanly") }
 }
 
+// Sends a first line, and returns the connection if it's accepted.
+fn try_greeting(port: net.Port, greeting: Str) -> net.Conn? {
+  socket = net.connect("127.0.0.1", port)
+  var connection = listener.wrap_outgoing(socket.id(), 60s)
+  connection.send("{greeting}\n")
+  loop {
+    line = connection.read_line(8_192).utf8_lossy()
+    if line == "OK" { return socket }
+    if line.starts_with("ERR") or line.starts_with("BYE") { return none }
+  }
+}
+
+// Callers on hold are waiting for clerks, so they mustn't be able to keep the clerks out.
+fn check_full_relay(port: net.Port) {
+  limit = exec.ResourceLimit { resource: :files, soft: few_files, hard: few_files }
+  relay = start_relay(port, "full", [limit])
+  var on_hold = List<net.Conn>()
+  while try_greeting(port, "CALL") is some(socket) { on_hold.push(socket) }
+  if on_hold.size < few_files / 4 { panic("only {on_hold.size} callers got in") }
+
+  _ = List.filled_by(desk_count, desk => dial_in(port, desk, usual))
+  _ = exec.stop(relay, :kill, 10s)
+}
+
 fn main() {
   port = settings.port("PORT") else panic("PORT isn't set")
   check_day(port, "crowd", usual, crowd_size)
   check_day(port, "largest", largest, callers: 1)
+  check_full_relay(port)
 }
