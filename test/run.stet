@@ -149,13 +149,34 @@ fn try_greeting(port: net.Port, greeting: Str) -> net.Conn? {
   }
 }
 
-// Callers on hold are waiting for clerks, so they mustn't be able to keep the clerks out.
+// Begins a story, hangs up, and returns the ticket.
+fn get_ticket(port: net.Port) -> Text {
+  socket = net.connect("127.0.0.1", port)
+  var connection = listener.wrap_outgoing(socket.id(), 60s)
+  connection.send("CALL\n")
+  ticket = "{next_line(edit connection).trim_prefix("TICKET ")}"
+  while next_line(edit connection) != "OK" {}
+  ticket
+}
+
+// Callers on hold are waiting for clerks, so nobody without a token may keep the clerks out. Such
+// a person can hold a connection by calling, by coming back or by saying nothing.
 fn check_full_relay(port: net.Port) {
   limit = exec.ResourceLimit { resource: :files, soft: few_files, hard: few_files }
   relay = start_relay(port, "full", [limit])
+
+  // There are more of these than fit at once, so this also shows that hanging up makes room.
+  tickets = List.filled_by(few_files, _ => get_ticket(port))
+
   var on_hold = List<net.Conn>()
   while try_greeting(port, "CALL") is some(socket) { on_hold.push(socket) }
   if on_hold.size < few_files / 4 { panic("only {on_hold.size} callers got in") }
+  for ticket in tickets {
+    if try_greeting(port, "RESUME {ticket}") is some(socket) { on_hold.push(socket) }
+  }
+
+  for _ in 0..few_files / 4 { on_hold.push(net.connect("127.0.0.1", port)) }
+  _ = tasks.sleep(6s)  // A silent connection has 5 s before it can lose its place.
 
   _ = List.filled_by(desk_count, desk => dial_in(port, desk, usual))
   _ = exec.stop(relay, :kill, 10s)
