@@ -50,6 +50,8 @@ Callers
 - A story is removed 90 days after its last `CALL` or `RESUME`. If its caller is on the line then, it
   gets another 90.
 - One address may begin 1,000 stories an hour. Behind a proxy, all callers share that.
+- Callers may hold three quarters of the connections that fit on the machine, so that clerks can
+  still dial in. After that, `CALL` and `RESUME` get `ERR try_later`.
 
 Desks
 - The relay won't start unless all of the names in `DESKS` fit in one line. At least 248 always do.

@@ -210,7 +210,8 @@ as it decides.
 - The values in `WAS` and `EARLIER`, who hears a clerk's `SAY`, and who hears `AGREED` or `DECLINED`.
 - That a transfer goes to a desk in the caller's next step, the order of the queue, the desks in
   `WAIT` and `STALLED`, and that nobody waits while a clerk is free.
-- The checks on declarations, that old stories do get removed, and the limit on new ones.
+- The checks on declarations, that old stories do get removed, the limit on new ones, and that
+  callers leave room for clerks to dial in.
 
 The tests include simulated races and disk faults, and a call that's made with different undeclared
 answers, of which the clerk has to hear the same. There are also random days with every kind of

@@ -63,7 +63,8 @@ fn main() {
     fail config.exit_error(2, "DESKS has more desks than one line can name")
   }
 
-  with saved_state.Store = database.open(), Lines = lines.Register.new() {
+  max_connections = talk.options.effective_max_connections()
+  with saved_state.Store = database.open(), Lines = lines.Register.new(max_connections) {
     database.change(rules.no_caller(), (state, _) => state.set_roster(roster))
     database.upkeep().run(() => serve(options.listen, tokens))
   }

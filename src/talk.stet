@@ -8,7 +8,7 @@ import server/rate
 import server/rules
 import ./calls
 import ./facts { Name }
-import ./lines { LineId }
+import ./lines { LineId, Lines }
 import ./protocol
 import ./refusal { Refusal }
 import ./shifts
@@ -20,6 +20,7 @@ pub const options: listener.Options = listener.Options {
   read_timeout: 60s,
   request_read_timeout: 60s,
   shutdown_timeout: 4s,
+  files_per_connection: 0,
 }
 
 // This is for each address. It's generous, since a whole help line may call through one gateway.
@@ -83,7 +84,10 @@ fn greet(
   tokens: config.Tokens,
 ) -> Role {
   now = Clock.now()
-  match protocol.parse_greeting(greeting) {
+  request = protocol.parse_greeting(greeting)
+  if request is not :desk(_, _) and not Lines.admit_caller(line) { fail Refusal.try_later }
+
+  match request {
     :call => {
       if not rate.spend(new_stories, "{connection.source()}", 1) { fail Refusal.try_later }
       ticket = tickets.new_ticket()
