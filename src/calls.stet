@@ -77,6 +77,11 @@ pub fn run(edit state: State, line: LineId, request: CallerRequest) {
     succeeds
   }
 
+  // A NO is only accepted for the open check, which can't be confirmed after that.
+  claim if succeeds and request is :no(number) {
+    was?.open_check?.number == number and state.caller_at(line)?.open_check is none
+  }
+
   // Words reach only a clerk who has this caller, at the desk that they named.
   claim if succeeds and (old state).is_wired() and request is :say(desk, _) {
     every other: LineId {

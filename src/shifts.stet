@@ -15,6 +15,11 @@ import ./updates
 pub fn begin(edit state: State, line: LineId, desk: Name, declaration: Declaration) {
   claim if succeeds and (old state).is_consistent() { state.safely_follows(old state) }
 
+  // What a clerk may hear is judged by this desk and these needs.
+  claim if succeeds {
+    state.clerk_at(line) is some(clerk) and clerk.desk == desk and clerk.declaration == declaration
+  }
+
   if state.directory().get(desk) != declaration {
     // A desk's clerks share one queue, so they have to agree on what it needs.
     if state.has_clerk_at(desk) { fail Refusal.in_use }
