@@ -17,7 +17,18 @@
 - **Who may correct an answer?** The spec says "someone". Here the caller may, or the clerk who has
   them on the line, but only the caller can confirm it.
 - **Who approves what a desk needs?** Here nobody does. A desk that has a token may declare a need
-  for any fact.
+  for any fact, and is then shown the answers that callers had already given for other desks.
+- **Should a desk be told when its finding stops counting?** Here it isn't, until the caller returns
+  or it sends `LOOKUP`. So if a caller corrects their income and hangs up, a desk that doesn't ask
+  will pay on the old one.
+- **What should closing a desk do to those that need its findings?** Here its decisions go on
+  counting. But a caller who lacks one, or corrects an answer under it, is `STALLED` at those desks,
+  and their clerks aren't told. A desk may even declare a new need for a closed desk's finding. The
+  closed desk's own needs stay too, so another desk can't drop a finding that it used.
+- **How much may a stranger use?** Anyone may call, hold for ever and save an answer for every need.
+  So one address can take all of the callers' connections. It can also fill the memory with stories,
+  at up to about 40 MB an hour for each desk with 64 needs, and then even `DECIDE` and `LOOKUP` may
+  be refused until those expire. Tighter limits would also hit a help line behind one gateway.
 
 ## Rules that must always hold
 
@@ -57,6 +68,7 @@ Desks
 - The relay won't start unless all of the names in `DESKS` fit in one line. At least 248 always do.
 - A desk's findings depend on all of the facts that it was shown, and only its latest decision is kept.
 - A desk may have several clerks. It can change its declaration only when none of them is connected.
+  Just after the last hangs up, it may still get `ERR in_use`, and should try again.
 - A desk can only need a finding that has been declared, so the first time, desks dial in in order.
   It can't need its own finding, even through other desks, or drop one that another desk needs.
 - A desk can't add a finding while any story has a decision of its that lacks it. Give the finding to
@@ -64,12 +76,10 @@ Desks
 - When a desk changes its needs, its old decisions are still judged by the facts that they were made
   on. So a new need calls nobody back, and a change to a dropped one does. A finding that a desk no
   longer makes counts as changed, once that desk has decided again.
-- When a desk is taken out of `DESKS`, its decisions go on counting. A caller who lacks one is
-  stalled at any desk that still needs it.
-- A desk isn't told when its finding stops counting, until the caller returns or it sends `LOOKUP`.
 
 Both
 - What's said in a visit isn't saved or filtered.
-- A connection may be silent for any length of time, once its first line has been accepted.
+- A connection may be silent between lines for any length of time, once its first has been accepted.
+  A line that's begun has to be finished within a minute, or it gets `BYE idle`.
 - While 256 lines are waiting for one side of a visit, the other's `SAY` gets `ERR busy`, and so does
   a caller's `YES`.

@@ -101,8 +101,8 @@ either an answer, such as `income`, or a desk's finding, such as `intake.band`.
 | `TRANSFER desk`, `SAID desk words`, `LEFT desk ending` | A visit begins, goes on and ends |
 | `FINDING desk.name value` | A finding counts |
 | `RECHECK desk name…` | These findings don't count, and the desk must look again |
-| `SUSPENDED desk name…` | These findings don't count until another desk has looked again |
-| `FINISHED` | Every desk's findings count |
+| `SUSPENDED desk name…` | These findings don't count, but may again once another desk has looked |
+| `FINISHED` | The findings of every desk in `DESKS` count |
 
 | A clerk sends | To |
 |-|-|
