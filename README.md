@@ -163,8 +163,8 @@ Where a caller goes
 - A visit can begin exactly when the desk has all of its facts and no decision that counts. If it has
   decided before, some fact that it saw then has changed or stopped counting, and the facts that
   it's shown aren't those of last time.
-- A caller's next step never has a desk that's only `SUSPENDED`, unless no other remaining desk has
-  its findings. Any other visit ends if a correction leaves its desk only suspended.
+- A `SUSPENDED` desk is put off: it's in a caller's next step only if every remaining desk that has
+  its findings is suspended too. A visit ends if a correction suspends its desk, unless it began so.
 - Nobody is asked for an answer that they've confirmed. When the relay works out a caller's next
   step and doesn't transfer them, it has a question for them exactly if some remaining desk has its
   findings and lacks an answer, apart from a suspended desk that's being put off. It sends that
