@@ -105,6 +105,10 @@ pub fn Clerk.begin_visit(edit self, caller: LineId, reference: Reference, story:
 fn Clerk.introduce(edit self, take visit: Visit, last_time: Decision) {
   proved require every fact, _ in visit.shown { @declaration.needs.has(fact) }
 
+  claim every fact, value in (old visit).shown {
+    @outbox[(old @outbox).size..].has(:fact(fact, value))
+  }
+
   @outbox.push(:visit(visit.reference))
   for name, value in last_time.findings { @outbox.push(:earlier(name, value)) }
   for fact, value in visit.shown { @show(fact, value, last_time.basis.get(fact)) }
