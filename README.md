@@ -132,7 +132,17 @@ either can't proceed or no longer has to.
 used on another line), `dropped`, `shutdown`, `full`, `idle`, `too_long` or `down`. After `down`, or
 no reply, the last request may or may not have been saved, and `RESUME` or `LOOKUP` shows which.
 
-The relay has no TLS of its own, so keep it on a private network or behind a TLS proxy.
+## Running it
+
+- The relay has no TLS of its own, so keep it on a private network or behind a TLS proxy.
+- Desks send `LOOKUP` before paying. A desk isn't told when its finding stops counting, so if a caller
+  corrects their income and hangs up, one that doesn't ask will pay on the old one.
+- A gateway has to limit strangers. Anyone may call, hold for ever and save an answer for every need,
+  so one address can take all of the callers' connections. It can also fill the memory with stories,
+  at up to about 40 MB an hour for each desk with 64 needs, and then even `DECIDE` and `LOOKUP` may
+  be refused until those expire.
+- Closing a desk means changing the desks that need it. Otherwise a caller who lacks its finding, or
+  corrects an answer under it, is `STALLED` at those desks, and their clerks aren't told.
 
 ## What's proved
 
