@@ -569,6 +569,23 @@ test "a suspended desk looks again if the finding that it has stopped needing ca
   })
 }
 
+test "a suspended desk isn't seen again if a return to another can confirm its finding" {
+  with_relay(() => {
+    ticket = finish_ann()
+    power_loss()
+    start(["DESKS=grant:grant-0123456789ab,supply:supply-0123456789ab"])
+    expect dial_in("a", "grant", "NEEDS bill FINDS amount") == ["OK"]
+    expect dial_in("b", "supply", "NEEDS meter FINDS credit date") == ["OK"]
+    _ = send("b", "NEXT")
+    _ = send("ann-again", "RESUME {ticket}")
+    expect tell("ann-again", "income 950").last_items(2) == ["WAIT grant", "OK"]
+
+    serve_next("a", "amount 300")
+    expect receive("ann-again").last() == "FINISHED"
+    expect receive("b").is_empty()
+  })
+}
+
 test "a desk can't add a finding that one of its decisions lacks" {
   with_relay(() => {
     open_desks()

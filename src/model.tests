@@ -90,13 +90,42 @@ fn Day.can_proceed(self, person: Person, desk: Str) -> Bool {
   not @counts(person, desk) and @desks[desk].needs.all(fact => @value(person, fact) is not none)
 }
 
-// A suspended desk may never have to look again, so it's left while another can get anywhere.
+fn Day.has_its_findings(self, person: Person, desk: Str) -> Bool {
+  @desks[desk].needs.all(fact => not fact.has('.') or @value(person, fact) is not none)
+}
+
+// A suspended desk may never have to look again, so it's left while another can get anywhere. Then
+// it's still left if another has less hope of counting again.
 fn Day.is_put_off(self, person: Person, desk: Str) -> Bool {
-  @standing(person, desk) == "suspended"
-    and desk_names.any(
-      other => @standing(person, other) is "undecided" | "recheck"
-        and @desks[other].needs.all(fact => not fact.has('.') or @value(person, fact) is not none)
-    )
+  if @standing(person, desk) != "suspended" { return false }
+  choices = desk_names.filter(it => not @counts(person, it) and @has_its_findings(person, it))
+  choices.any(other => @standing(person, other) != "suspended")
+    or choices.any(other => @hope(person, other, choices) < @hope(person, desk, choices))
+}
+
+// How many of the other choices could lead to the most hopeless of a suspended desk's findings.
+fn Day.hope(self, person: Person, desk: Str, choices: [Text]) -> Int {
+  counts = @awaited(person, person.decided[desk].seen.keys()).map(source => {
+    var behind = Set.of([source])
+    for _ in desk_names {
+      for other in behind.keys().filter(it => it != desk) {
+        behind.extend(@awaited(person, @desks[other].needs))
+        if @standing(person, other) == "suspended" {
+          behind.extend(@awaited(person, person.decided[other].seen.keys()))
+        }
+      }
+    }
+
+    choices.count(other => other != desk and behind.has(other))
+  })
+
+  counts.min() else panic("the desk is suspended")
+}
+
+fn Day.awaited(self, person: Person, facts: [Text]) -> List<Text> {
+  desk_names.filter(
+    desk => not @counts(person, desk) and facts.any(fact => fact.starts_with("{desk}."))
+  )
 }
 
 fn Day.can_see(self, person: Person, desk: Str) -> Bool {

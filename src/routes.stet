@@ -17,11 +17,9 @@ pub fn plan(story: Story, roster: [Name], directory: Directory) -> Route {
     result.remaining.has(desk) == (roster.has(desk) and not story.counted.has(desk))
   }
 
-  claim every desk: Name {
-    result.ready.has(desk)
-      == (roster.has(desk)
-        and is_ready(story, desk, directory)
-        and not is_put_off(story, desk, roster, directory))
+  claim every desk in result.ready { roster.has(desk) and is_ready(story, desk, directory) }
+  claim every desk in roster {
+    if is_ready(story, desk, directory) { result.ready.has(desk) or story.is_unchanged_for(desk) }
   }
 
   // Nobody is sent back to a desk where nothing has changed, while there's any other way forward.
@@ -39,7 +37,7 @@ pub fn plan(story: Story, roster: [Name], directory: Directory) -> Route {
 
   claim if result.question is none {
     every desk in roster {
-      is_put_off(story, desk, roster, directory)
+      story.is_unchanged_for(desk)
         or every name: Name { not awaits_answer(story, desk, directory, name) }
     }
   }
@@ -54,7 +52,12 @@ pub fn plan(story: Story, roster: [Name], directory: Directory) -> Route {
   // A suspended desk can have all that it needs, if it has dropped a need since it decided. Its
   // decision may yet count again with no visit, so it's the last resort.
   due = roster.filter(desk => story.standing(desk) is :undecided | :recheck)
-  to_see = if due.any(desk => is_within_reach(story, desk, directory)) { due } else { remaining }
+  to_see = if due.any(desk => is_within_reach(story, desk, directory)) {
+    due
+  } else {
+    last_resorts(story, remaining, directory)
+  }
+
   Route {
     remaining,
     ready: to_see.filter(desk => is_ready(story, desk, directory)),
@@ -62,8 +65,57 @@ pub fn plan(story: Story, roster: [Name], directory: Directory) -> Route {
   }
 }
 
-spec fn is_put_off(story: Story, desk: Name, roster: [Name], directory: Directory) -> Bool {
-  story.is_unchanged_for(desk) and has_way_forward(story, roster, directory)
+// Chooses among suspended desks, when no other can get anywhere. A desk with a finding that can
+// never be confirmed has no helpers, and comes first. If they all have some, they're waiting for
+// one another in a circle, and a desk in the circle has fewer than one that's only waiting for it.
+fn last_resorts(story: Story, remaining: [Name], directory: Directory) -> List<Name> {
+  claim every desk in result {
+    remaining.has(desk) and has_its_findings(story, desk, directory)
+  }
+
+  claim result.is_empty()
+    == every desk in remaining { not has_its_findings(story, desk, directory) }
+
+  choices = remaining.filter(desk => is_within_reach(story, desk, directory))
+  var best = List<Name>(), fewest = 0
+  for desk in choices {
+    helpers = count_helpers(story, desk, choices, directory)
+    if best.is_empty() or helpers < fewest {
+      best = [desk]
+      fewest = helpers
+    } else if helpers == fewest {
+      best.push(desk)
+    }
+  }
+
+  best
+}
+
+// For each finding that suspends `desk`, counts the other choices that could lead to its being
+// confirmed. Returns the lowest count.
+fn count_helpers(story: Story, desk: Name, choices: [Name], directory: Directory) -> Int {
+  counts = story.awaited_for(story.decisions.get(desk)?.basis.keys() else []).map(source => {
+    var awaited = Set.of([desk, source]), to_visit: List<Name> = [source]
+    while to_visit.pop() is some(next) {
+      for earlier in waits_for(story, next, directory) {
+        if awaited.add(earlier) { to_visit.push(earlier) }
+      }
+    }
+
+    choices.count(other => other != desk and awaited.has(other))
+  })
+
+  counts.min() else panic("a suspended decision is waiting for some finding")
+}
+
+// The desks that `desk` is waiting for, either to proceed or for its old decision to count again.
+fn waits_for(story: Story, desk: Name, directory: Directory) -> Set<Name> {
+  var wanted = directory.get(desk)?.needs.keys() else []
+  if story.decisions.get(desk) is some(decision) and story.standing(desk) is :suspended {
+    wanted.append(decision.basis.keys())
+  }
+
+  story.awaited_for(wanted)
 }
 
 // Whether some desk has something new to look at, and is waiting for nobody but the caller.

@@ -83,6 +83,16 @@ fn Story.is_pending(self, fact: Fact) -> Bool {
   fact is :finding(desk, _) and not @counted.has(desk)
 }
 
+// Returns the desks that have yet to supply any of these facts.
+pub fn Story.awaited_for(self, wanted: [Fact]) -> Set<Name> {
+  var awaited = Set<Name>()
+  for fact in wanted {
+    if fact is :finding(source, _) and @is_pending(fact) { awaited.add(source) }
+  }
+
+  awaited
+}
+
 // Records an answer that the caller has confirmed, which may correct an earlier one.
 pub fn Story.confirm(edit self, name: Name, value: Value) {
   claim @answers.get(name) == value
