@@ -1,14 +1,38 @@
 // What a desk declares, and the checks that let every caller get through all of the desks.
-import ./facts { Fact, Name }
+import ./facts { Fact, Name, Value }
 import ./refusal { Refusal }
 
 pub const max_needs = 64
 pub const max_findings = 16
+pub const max_conditions = 16
 
-pub data Declaration { needs: Set<Fact>, finds: Set<Name> }
+// For each finding in a WHEN, the values that the desk is for.
+pub type Conditions = Map<Fact, Set<Value>>
+
+pub data Declaration {
+  needs: Set<Fact>,
+  finds: Set<Name>,
+  optional: Set<Fact> = Set(),  // Those of the needs that ended in `?`.
+  conditions: Conditions = Map(),
+}
 
 // Each desk's declaration, under its name.
 pub type Directory = Map<Name, Declaration>
+
+// Conditions are on findings only, so that nobody is turned away for their own spelling.
+pub fn check_conditions(declaration: Declaration) {
+  claim succeeds == every fact, _ in declaration.conditions {
+    fact is :finding(_, _) and declaration.needs.has(fact) and not declaration.optional.has(fact)
+  }
+
+  for fact, _ in declaration.conditions {
+    if fact is :answer(_) or not declaration.requires(fact) { fail Refusal.bad_condition }
+  }
+}
+
+pub fn Declaration.requires(self, fact: Fact) -> Bool {
+  @needs.has(fact) and not @optional.has(fact)
+}
 
 // Fails if some desk could never have enough to proceed, once `desk` has this declaration.
 pub fn check_declaration(directory: Directory, desk: Name, declaration: Declaration) {

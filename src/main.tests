@@ -795,3 +795,77 @@ test "the relay doesn't start with more desks than a line can name" {
     expect scenarios.start_command("--listen 127.0.0.1:8090").wait_for_exit(10s) == 2
   })
 }
+
+// ## Skipping
+
+const schemes: List<(Text, Text)> = [
+  ("intake", "NEEDS income heating FINDS eligible fuel"),
+  (
+    "gas",
+    "NEEDS intake.eligible intake.fuel meter FINDS amount WHEN intake.eligible yes; intake.fuel gas; intake.fuel lpg",
+  ),
+  (
+    "oil",
+    "NEEDS intake.eligible intake.fuel tank FINDS amount WHEN intake.eligible yes; intake.fuel oil",
+  ),
+  ("delivery", "NEEDS oil.amount address FINDS date"),
+  ("pay", "NEEDS intake.eligible gas.amount? oil.amount? bank FINDS paid WHEN intake.eligible yes"),
+]
+
+fn setting_for(names: [Text]) -> Text {
+  "DESKS={names.map(desk => "{desk}:{desk}-0123456789ab").join(",")}"
+}
+
+// Starts a relay with these desks. Each has a clerk, on a connection with the desk's name.
+fn with_desks(declarations: [(Text, Text)], scenario: fn()) {
+  listed = setting_for(declarations.map(it => it.0))
+  scenarios.run(main, settings: ["--listen", "127.0.0.1:8090", listed], () => {
+    for (desk, declaration) in declarations { expect dial_in(desk, desk, declaration) == ["OK"] }
+    scenario()
+  })
+}
+
+// The desk's clerk hangs up, and dials in again. Returns the reply.
+fn redeclare(desk: Str, declaration: Str) -> List<Text> {
+  close(desk)
+  dial_in(desk, desk, declaration)
+}
+
+test "a condition has to name a finding that the desk needs without a question mark" {
+  with_desks(schemes, () => {
+    for declaration in [
+      "NEEDS income FINDS date WHEN income 900",
+      "NEEDS address FINDS date WHEN intake.fuel oil",
+      "NEEDS oil.amount? FINDS date WHEN oil.amount 0",
+    ] {
+      expect redeclare("delivery", declaration) == ["ERR bad_condition"]
+    }
+
+    for declaration in [
+      "NEEDS address? FINDS date",
+      "NEEDS oil.amount oil.amount? FINDS date",
+      "NEEDS oil.amount FINDS date WHEN",
+      "NEEDS oil.amount FINDS date WHEN {List.filled_by(17, i => "oil.amount {i}").join("; ")}",
+    ] {
+      expect redeclare("delivery", declaration) == ["ERR malformed"]
+    }
+  })
+}
+
+test "conditions and question marks are part of a declaration" {
+  with_desks(schemes, () => {
+    gas = "NEEDS intake.eligible intake.fuel meter FINDS amount WHEN"
+    expect dial_in("a", "gas", "{gas} intake.fuel lpg; intake.eligible yes; intake.fuel gas")
+      == ["OK"]
+    expect dial_in("b", "gas", "{gas} intake.eligible yes; intake.fuel gas") == ["ERR in_use"]
+    expect dial_in("c", "delivery", "NEEDS oil.amount? address FINDS date") == ["ERR in_use"]
+  })
+}
+
+test "an optional need is checked like any other" {
+  with_desks(schemes, () => {
+    expect redeclare("delivery", "NEEDS oil.litres? FINDS date") == ["ERR no_such_finding"]
+    expect redeclare("gas", "NEEDS pay.paid? FINDS amount") == ["ERR circular"]
+    expect redeclare("gas", "NEEDS meter FINDS units") == ["ERR finding_needed"]
+  })
+}

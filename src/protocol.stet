@@ -1,6 +1,6 @@
 // Reads the lines that clients send. README.md describes each request.
-import ./desks { Declaration }
-import ./facts { Name, Speech, Value }
+import ./desks { Conditions, Declaration }
+import ./facts { Fact, Name, Speech, Value }
 import ./refusal { Refusal }
 import ./story { Findings }
 import ./tickets { Reference }
@@ -90,18 +90,48 @@ fn parse_speech_to_desk(text: Str) -> CallerRequest? {
 
 fn parse_number(text: Str) -> Size? { Size.of(try text.parse_digits(10)) }
 
-// Reads `token NEEDS fact… FINDS name…`.
+// Reads `token NEEDS fact… FINDS name…`, and any WHEN after that.
 fn parse_desk(text: Str) -> Greeting? {
   words = text.words().list()
   [token, "NEEDS", ..] = words else return none
-  lists = words[2..]
+  when_at = words[2..].find("WHEN")
+  lists = words[2..][..when_at else words.size - 2]
   finds_at = try lists.find("FINDS")
 
-  var needs = Set<facts.Fact>(), finds = Set<Name>()
-  for word in lists[..finds_at] { needs.add(try facts.parse_fact(word)) }
+  var needs = Set<Fact>(), optional = Set<Fact>(), finds = Set<Name>()
+  for word in lists[..finds_at] {
+    is_optional = word.ends_with("?")
+    fact = try facts.parse_fact(word.trim_suffix("?"))
+    if is_optional and fact is :answer(_) { return none }
+    if not needs.add(fact) and optional.has(fact) != is_optional { return none }
+    if is_optional { optional.add(fact) }
+  }
+
   for word in lists[finds_at + 1..] { finds.add(try Name.of(word)) }
   if needs.size > desks.max_needs or not (1 <= finds.size <= desks.max_findings) { return none }
-  :desk(token, Declaration { needs, finds })
+
+  // A value keeps its inner spaces, so these are read from the text. No name has capitals.
+  conditions = if when_at is none {
+    Conditions()
+  } else {
+    try parse_conditions(try text.trim_prefix(token).cut_text("WHEN").1)
+  }
+
+  :desk(token, Declaration { needs, finds, optional, conditions })
+}
+
+// Reads `fact value; fact value…`.
+fn parse_conditions(text: Str) -> Conditions? {
+  pairs = text.split(';').list()
+  if pairs.size > desks.max_conditions { return none }
+
+  var conditions = Conditions()
+  for pair in pairs {
+    (word, value) = first_word(pair)
+    conditions.get_or_insert(try facts.parse_fact(word), Set()).add(try Value.of(value))
+  }
+
+  conditions
 }
 
 fn first_word(text: Str) -> (Str, Str) {

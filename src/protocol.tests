@@ -23,6 +23,39 @@ test "a declaration has at most 64 needs and 16 findings" {
   expect parse_greeting("DESK t NEEDS a FINDS {names(17)}") fails :malformed
 }
 
+fn declared(text: Str) -> Declaration {
+  :desk(_, declaration) = parse_greeting("DESK {text}") else panic("not a desk")
+  declaration
+}
+
+test "only a finding can be optional, and it can't be listed both ways" {
+  declaration = declared("t NEEDS a.x? income a.y a.x? FINDS z")
+  expect declaration.needs.keys() == [:finding("a", "x"), :answer("income"), :finding("a", "y")]
+  expect declaration.optional.keys() == [:finding("a", "x")]
+
+  needs = each("address?", "a.x a.x?", "a.x? a.x", "a.x??", "?", "a.x ?")
+  expect parse_greeting("DESK t NEEDS {needs} FINDS z") fails :malformed
+  expect parse_greeting("DESK t NEEDS FINDS z?") fails :malformed
+}
+
+test "the pairs in a WHEN may come in any order, and their values may be any words" {
+  token = each("t", "WHEN", "aWHENb")
+  declaration = declared("{token} NEEDS a.x a.y FINDS z WHEN a.x WHEN  FINDS;a.y 1 ; a.x 2")
+  expect declaration.conditions.size == 2
+  expect declaration.conditions[:finding("a", "x")].keys() == ["WHEN  FINDS", "2"]
+  expect declaration == declared("t NEEDS a.y a.x FINDS z WHEN a.y 1; a.x 2; a.x WHEN  FINDS")
+}
+
+test "a WHEN comes last, and has 1 to 16 pairs" {
+  pairs = List.filled_by(17, i => "a.x {i}")
+  _ = declared("t NEEDS a.x FINDS z WHEN {pairs[..16].join(";")}")
+
+  ending = each("", "a.x", "a.x 1;", "; a.x 1", "a.x? 1", "a.x {"1".repeat(401)}", pairs.join(";"))
+  expect parse_greeting("DESK t NEEDS a.x FINDS z WHEN {ending}") fails :malformed
+  expect parse_greeting("DESK t NEEDS a.x WHEN a.x 1 FINDS z") fails :malformed
+  expect parse_greeting("DESK t NEEDS a.x FINDS WHEN a.x 1") fails :malformed
+}
+
 fn names(count: Size) -> Text { List.filled_by(count, i => "n{i}").join(" ") }
 
 test "an answer keeps its inner spaces and loses its outer ones" {

@@ -16,4 +16,5 @@ pub type Refusal =
   | finding_needed   // Another desk needs a finding that this one would no longer produce.
   | finding_added    // The desk has already made decisions that lack one of those findings.
   | circular         // The desk would be waiting for its own finding.
+  | bad_condition    // A WHEN names something other than a finding that's needed without `?`.
   | try_later        // The relay has no room just now, or this address has made too many tries.

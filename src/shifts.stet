@@ -20,6 +20,7 @@ pub fn begin(edit state: State, line: LineId, desk: Name, declaration: Declarati
     state.clerk_at(line) is some(clerk) and clerk.desk == desk and clerk.declaration == declaration
   }
 
+  desks.check_conditions(declaration)
   if state.directory().get(desk) != declaration {
     // A desk's clerks share one queue, so they have to agree on what it needs.
     if state.has_clerk_at(desk) { fail Refusal.in_use }
