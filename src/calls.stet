@@ -168,7 +168,7 @@ fn record_answer(edit state: State, line: LineId, name: Name, value: Value) {
   }
 
   state.tell_caller(line, :answered(name, value))
-  updates.edit_story(edit state, line, story => story.confirm(name, value))
+  updates.edit_story(edit state, line, (story, directory) => story.confirm(name, value, directory))
   prove if (old state).is_consistent() { state.is_wired() }
   prove state.reference_on(line) == (old state).reference_on(line)
   prove if (old state).is_consistent() and state.reference_on(line) is some(reference) {

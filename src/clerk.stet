@@ -62,7 +62,7 @@ pub fn Clerk.visit(self) -> Visit {
 // Returns false if the caller mustn't come to this desk now.
 pub fn Clerk.begin_visit(edit self, caller: LineId, reference: Reference, story: Story) -> Bool {
   claim result
-    == (not story.counted.has(@desk)
+    == (not story.is_done_with(@desk)
       and every fact in @declaration.needs { story.value_of(fact) is not none })
   claim if result { @duty is :busy(visit) and story.holds(visit.shown) }
   claim if result {

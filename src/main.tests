@@ -869,3 +869,93 @@ test "an optional need is checked like any other" {
     expect redeclare("gas", "NEEDS meter FINDS units") == ["ERR finding_needed"]
   })
 }
+
+fn look_up(desk: Str, ticket: Str) -> List<Text> {
+  send(desk, "LOOKUP {Text(tickets.reference_for(ticket))}")
+}
+
+// Begins a story, and has intake decide. Returns the ticket, and what follows the findings.
+fn pass_intake(connection: Str, eligible: Str, fuel: Str) -> (Text, List<Text>) {
+  ticket = call(connection)
+  expect tell(connection, "income 900") == ["ASK heating", "OK"]
+  expect tell(connection, "heating boiler") == ["WAIT intake", "OK"]
+  (ticket, intake_finds(connection, eligible, fuel))
+}
+
+// Returns what the caller hears after the findings.
+fn intake_finds(connection: Str, eligible: Str, fuel: Str) -> List<Text> {
+  serve_next("intake", "eligible {eligible}; fuel {fuel}")
+  lines = receive(connection)
+  expect lines[..4] == [
+    "TRANSFER intake",
+    "LEFT intake decided",
+    "FINDING intake.eligible {eligible}",
+    "FINDING intake.fuel {fuel}",
+  ]
+  copy lines[4..]
+}
+
+test "a caller who isn't eligible skips every other desk, and still does after a crash" {
+  with_desks(schemes, () => {
+    (ticket, heard) = pass_intake("ann", "no", "gas")
+    expect heard == ["SKIPPED gas", "SKIPPED oil", "SKIPPED delivery", "SKIPPED pay", "FINISHED"]
+
+    power_loss()
+    start([])
+    told: List<Text> = [
+      "ANSWERED income 900",
+      "ANSWERED heating boiler",
+      "FINDING intake.eligible no",
+      "FINDING intake.fuel gas",
+    ]
+    expect send("ann-again", "RESUME {ticket}") == told + heard + ["OK"]
+    expect send("ann-again", "STORY") == told + heard + ["OK"]
+  })
+}
+
+test "one reason is enough to skip a desk, even if other findings are still to come" {
+  with_desks(schemes, () => {
+    expect redeclare("delivery", "NEEDS gas.amount oil.amount FINDS date") == ["OK"]
+    expect redeclare(
+      "pay",
+      "NEEDS intake.fuel gas.amount FINDS paid WHEN gas.amount 1; intake.fuel Gas",
+    ) == ["OK"]
+    expect pass_intake("ann", "yes", "gas").1
+      == ["SKIPPED oil", "SKIPPED delivery", "SKIPPED pay", "ASK meter"]
+  })
+}
+
+test "a desk that's ruled out keeps its decision, which counts again if its facts come back" {
+  with_desks(schemes[..3], () => {
+    (ticket, _) = pass_intake("ann", "yes", "gas")
+    _ = tell("ann", "meter M7")
+    serve_next("gas", "amount 200")
+    expect receive("ann").last() == "FINISHED"
+
+    _ = tell("ann", "income 9000")
+    expect intake_finds("ann", "no", "gas") == ["SKIPPED gas", "SKIPPED oil", "FINISHED"]
+    expect look_up("gas", ticket) == ["STANDING skipped", "OK"]
+    expect send("ann", "STORY")[5..] == ["SKIPPED gas", "SKIPPED oil", "FINISHED", "OK"]
+
+    expect tell("ann", "income 950") == [
+      "RECHECK intake eligible fuel",
+      "SUSPENDED gas amount",
+      "PENDING oil",
+      "WAIT intake",
+      "OK",
+    ]
+    expect intake_finds("ann", "yes", "gas")
+      == ["FINDING gas.amount 200", "SKIPPED oil", "FINISHED"]
+  })
+}
+
+test "a desk that has left DESKS is still skipped by its last declaration" {
+  with_desks(schemes[..4], () => {
+    power_loss()
+    start([setting_for(["intake", "delivery"])])
+    expect redeclare("intake", schemes[0].1) == ["OK"]
+    expect pass_intake("ann", "yes", "wood").1
+      == ["SKIPPED gas", "SKIPPED oil", "SKIPPED delivery", "FINISHED"]
+    expect pass_intake("bo", "yes", "oil").1 == ["SKIPPED gas", "STALLED delivery"]
+  })
+}

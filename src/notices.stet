@@ -26,11 +26,13 @@ pub type ToCaller =
   | finding(desk: Name, name: Name, value: Value)
   | suspended(desk: Name, findings: List<Name>)
   | recheck(desk: Name, findings: List<Name>)
+  | skipped(desk: Name)
+  | pending(desk: Name)
   | finished
   | replaced
   | dropped
 
-// Whether this gives one of the story's answers or decisions as it stands.
+// Whether this gives one of the story's answers, decisions or skips as it stands.
 pub spec fn ToCaller.describes(self, story: Story) -> Bool {
   match self {
     :answered(name, value) => story.answers.get(name) == value
@@ -38,7 +40,9 @@ pub spec fn ToCaller.describes(self, story: Story) -> Bool {
       and story.decisions.get(desk) is some(decision)
       and decision.findings.get(name) == value
     :suspended(desk, _) | :recheck(desk, _) =>
-      story.decisions.has(desk) and not story.counted.has(desk)
+      story.decisions.has(desk) and not story.is_done_with(desk)
+    :skipped(desk) => story.skipped.has(desk)
+    :pending(desk) => not story.decisions.has(desk) and not story.skipped.has(desk)
     else => false
   }
 }
@@ -61,6 +65,8 @@ pub fn ToCaller.line(self) -> Text {
     :finding(desk, name, value) => "FINDING {desk}.{name} {value}"
     :suspended(desk, findings) => "SUSPENDED {desk} {findings.join(" ")}"
     :recheck(desk, findings) => "RECHECK {desk} {findings.join(" ")}"
+    :skipped(desk) => "SKIPPED {desk}"
+    :pending(desk) => "PENDING {desk}"
     :finished => "FINISHED"
     :replaced => "BYE replaced"
     :dropped => "BYE dropped"

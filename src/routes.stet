@@ -6,15 +6,15 @@ import ./facts { Fact, Name }
 import ./story { Facts, Story }
 
 pub data Route {
-  remaining: List<Name> = [],  // The desks that have no decision that counts.
+  remaining: List<Name> = [],  // The desks that aren't skipped, and have no decision that counts.
   ready: List<Name> = [],      // Those of them that the caller can go to now.
   question: Name? = none,      // The answer to ask for next.
 }
 
-// `roster` has every desk that a caller has to see, including any that has never dialed in.
+// `roster` has every desk that a caller may have to see, including any that has never dialed in.
 pub fn plan(story: Story, roster: [Name], directory: Directory) -> Route {
   claim every desk: Name {
-    result.remaining.has(desk) == (roster.has(desk) and not story.counted.has(desk))
+    result.remaining.has(desk) == (roster.has(desk) and not story.is_done_with(desk))
   }
 
   claim every desk in result.ready { roster.has(desk) and is_ready(story, desk, directory) }
@@ -47,7 +47,7 @@ pub fn plan(story: Story, roster: [Name], directory: Directory) -> Route {
     every desk in result.remaining { not has_its_findings(story, desk, directory) }
   }
 
-  remaining = roster.filter(desk => not story.counted.has(desk))
+  remaining = roster.filter(desk => not story.is_done_with(desk))
 
   // A suspended desk can have all that it needs, if it has dropped a need since it decided. Its
   // decision may yet count again with no visit, so it's the last resort.
@@ -121,7 +121,9 @@ fn waits_for(story: Story, desk: Name, directory: Directory) -> Set<Name> {
 // Whether some desk has something new to look at, and is waiting for nobody but the caller.
 spec fn has_way_forward(story: Story, roster: [Name], directory: Directory) -> Bool {
   any desk in roster {
-    not story.is_unchanged_for(desk) and has_its_findings(story, desk, directory)
+    not story.skipped.has(desk)
+      and not story.is_unchanged_for(desk)
+      and has_its_findings(story, desk, directory)
   }
 }
 
@@ -139,7 +141,7 @@ spec fn has_its_answers(story: Story, needs: Set<Fact>) -> Bool {
 
 // Whether `desk` has yet to see the caller, has its findings, and lacks the answer called `name`.
 spec fn awaits_answer(story: Story, desk: Name, directory: Directory, name: Name) -> Bool {
-  not story.counted.has(desk)
+  not story.is_done_with(desk)
     and has_its_findings(story, desk, directory)
     and directory[desk].needs.has(:answer(name))
     and not story.answers.has(name)
@@ -158,7 +160,7 @@ fn is_ready(story: Story, desk: Name, directory: Directory) -> Bool {
 }
 
 fn can_proceed(story: Story, desk: Name, needs: Set<Fact>) -> Bool {
-  not story.counted.has(desk) and needs.all(fact => story.value_of(fact) is not none)
+  not story.is_done_with(desk) and needs.all(fact => story.value_of(fact) is not none)
 }
 
 // Asks only for a desk that already has the findings it needs, so that nobody answers questions for
@@ -184,7 +186,7 @@ fn next_question(story: Story, to_see: [Name], directory: Directory) -> Name? {
 // Returns the facts to show a clerk, or none if that desk can't proceed, or doesn't have to.
 pub fn briefing(story: Story, desk: Name, needs: Set<Fact>) -> Facts? {
   claim (result is not none)
-    == (not story.counted.has(desk) and every fact in needs { story.value_of(fact) is not none })
+    == (not story.is_done_with(desk) and every fact in needs { story.value_of(fact) is not none })
 
   // The clerk gets all of the facts that the desk needs, as they are now, and no others.
   claim if result is some(shown) {

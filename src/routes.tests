@@ -16,12 +16,12 @@ test "questions wait until their desk has its findings, and go on while another 
   var told = Story.new()
   expect plan(told, roster, directory()) == Route { remaining: roster, question: "income" }
 
-  told.confirm("income", "900")
+  told.confirm("income", "900", directory())
   expect plan(told, roster, directory())
     == Route { remaining: roster, ready: ["intake"], question: "boiler" }
 
   basis = briefing(told, "intake", directory()["intake"].needs) else panic("intake is ready")
-  told.decide("intake", Decision { basis, findings: Map.of_pairs([("x", "low")]) })
+  told.decide("intake", Decision { basis, findings: Map.of_pairs([("x", "low")]) }, directory())
   expect plan(told, roster, directory())
     == Route { remaining: ["grant", "safety"], question: "bill" }
 }
@@ -43,10 +43,10 @@ fn facts_by_desk(text: Str) -> Map<Name, List<Fact>> {
 // that the caller can go to after correcting their income. Any desk called `closed` has left DESKS.
 fn after_correction(decided: Str, declared: Str) -> List<Name> {
   var told = Story.new()
-  told.confirm("income", "900")
+  told.confirm("income", "900", Map())
   for desk, needs in facts_by_desk(decided) {
     basis = briefing(told, desk, Set.of(needs)) else panic("the desk is ready")
-    told.decide(desk, Decision { basis, findings: Map.of_pairs([("x", "low")]) })
+    told.decide(desk, Decision { basis, findings: Map.of_pairs([("x", "low")]) }, Map())
   }
 
   var now = Directory()
@@ -54,7 +54,7 @@ fn after_correction(decided: Str, declared: Str) -> List<Name> {
     now[desk] = Declaration { needs: Set.of(needs), finds: Set.of(["x"]) }
   }
 
-  told.confirm("income", "950")
+  told.confirm("income", "950", now)
   plan(told, now.keys().filter(desk => desk != "closed"), now).ready
 }
 

@@ -131,6 +131,10 @@ fn decide(edit state: State, caller: LineId, desk: Name, decision: Decision) {
   transfers.end_visit(edit state, caller, :decided)
 
   // allow(slow-guard): It reads only this desk's facts, and is the last check that they're current.
-  updates.edit_story(edit state, caller, story => story.decide(desk, decision))
+  updates.edit_story(
+    edit state,
+    caller,
+    (story, directory) => story.decide(desk, decision, directory),
+  )
   transfers.route(edit state, caller)
 }

@@ -55,7 +55,7 @@ fn is_allowed(before: State, make_edit: fn(edit State) fails Refusal) -> Bool {
 
 fn State.force_answer(edit self, caller: LineId, name: Name, value: Value) {
   var story = @story(reference_of(caller))
-  story.confirm(name, value)
+  story.confirm(name, value, @directory())
   @save_story(reference_of(caller), story)
 }
 
@@ -77,7 +77,7 @@ test "a check on a line that has been cut off can't be saved" {
 fn State.force_decision(edit self, caller: LineId, desk: Name, answers: [Name]) {
   var story = @story(reference_of(caller))
   basis = Map.of(answers, name => (Fact.answer(name), story.answers[name]))
-  story.decide(desk, Decision { basis, findings: Map.of_pairs([("x", "low")]) })
+  story.decide(desk, Decision { basis, findings: Map.of_pairs([("x", "low")]) }, @directory())
   @save_story(reference_of(caller), story)
 }
 

@@ -118,8 +118,12 @@ spec fn State.is_true_for_caller(self, notice: ToCaller, reference: Reference) -
   match notice {
     :finished => @story_at(reference) is some(story) and @is_finished(story)
     :ask(name) => @story_at(reference) is some(story) and not story.answers.has(name)
-    :answered(_, _) | :finding(_, _, _) | :suspended(_, _) | :recheck(_, _) =>
-      @story_at(reference) is some(story) and notice.describes(story)
+    :answered(_, _)
+      | :finding(_, _, _)
+      | :suspended(_, _)
+      | :recheck(_, _)
+      | :skipped(_)
+      | :pending(_) => @story_at(reference) is some(story) and notice.describes(story)
     :ticket(_)
       | :check(_, _, _)
       | :wait(_)
@@ -132,9 +136,9 @@ spec fn State.is_true_for_caller(self, notice: ToCaller, reference: Reference) -
   }
 }
 
-// Whether every desk in DESKS has a decision that counts.
+// Whether every desk in DESKS is skipped, or has a decision that counts.
 pub spec fn State.is_finished(self, story: Story) -> Bool {
-  every desk: Name { @listed_desks.row(desk) is none or story.counted.has(desk) }
+  every desk: Name { @listed_desks.row(desk) is none or story.is_done_with(desk) }
 }
 
 // The story that this line has, if it's a caller's and hasn't been cut off.

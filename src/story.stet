@@ -2,10 +2,12 @@
 //
 // A decision keeps the facts that it was made on, which are its basis. It counts exactly while all
 // of those are still true. So there's no list of dependencies to keep up to date, and an old
-// decision is judged correctly even after its desk has changed what it needs.
+// decision is judged correctly even after its desk has changed what it needs. Skips are different,
+// and go by the present declarations.
 must only panic explicitly
 
 import server/store
+import ./desks { Declaration, Directory }
 import ./facts { Fact, Name, Value }
 
 pub type Facts = Map<Fact, Value>
@@ -19,12 +21,13 @@ pub type Story {
   pub readonly answers: Answers = Map(),
   pub readonly decisions: Decisions = Map(),
   pub readonly counted: Set<Name> = Set(),  // The desks whose decisions count.
+  pub readonly skipped: Set<Name> = Set(),  // The desks that don't apply to this caller.
 }
   // A decision never counts if one of its facts has changed, and always counts if none has.
   claim every desk, decision in @decisions {
     @counted.has(desk) == all_hold(@answers, @decisions, @counted, decision.basis)
   }
-  claim every desk in @counted { @decisions.has(desk) }
+  claim every desk in @counted { @decisions.has(desk) and not @skipped.has(desk) }
 
 pub Story is store.Row
 
@@ -33,6 +36,7 @@ pub type Standing =
   | counts
   | suspended  // It rests on a finding that doesn't count. If that's confirmed, this counts again.
   | recheck    // One of its facts has changed or gone, so the desk must look again.
+  | skipped    // The desk doesn't apply, whether or not it once decided.
 
 pub fn Story.new() -> Story { Story {} }
 
@@ -52,18 +56,42 @@ pub fn Story.holds(self, basis: Facts) -> Bool {
   all_hold(@answers, @decisions, @counted, basis)
 }
 
+// Whether the caller has no more to do at this desk, as things stand.
+pub fn Story.is_done_with(self, desk: Name) -> Bool { @counted.has(desk) or @skipped.has(desk) }
+
+// Whether the desks that are skipped are just those that these declarations rule out.
+pub spec fn Story.follows(self, directory: Directory) -> Bool {
+  every desk: Name {
+    @skipped.has(desk)
+      == (not @counted.has(desk)
+        and directory.get(desk) is some(declaration)
+        and @rules_out(declaration))
+  }
+}
+
+pub spec fn Story.rules_out(self, declaration: Declaration) -> Bool {
+  (any fact, values in declaration.conditions {
+    @value_of(fact) is some(value) and not values.has(value)
+  })
+    or any fact in declaration.needs {
+      fact is :finding(source, _) and not declaration.optional.has(fact) and @skipped.has(source)
+    }
+}
+
 pub fn Story.standing(self, desk: Name) -> Standing {
   claim (result is :counts) == @counted.has(desk)
-  claim (result is :undecided) == not @decisions.has(desk)
+  claim (result is :skipped) == @skipped.has(desk)
+  claim (result is :undecided) == not (@decisions.has(desk) or @skipped.has(desk))
   claim (result is :counts | :suspended) == @is_unchanged_for(desk)
 
   // A decision is only called suspended while it rests on another that doesn't count.
   claim if result is :suspended {
     any fact, _ in @decisions[desk].basis {
-      fact is :finding(source, _) and not @counted.has(source)
+      fact is :finding(source, _) and not @is_done_with(source)
     }
   }
 
+  if @skipped.has(desk) { return :skipped }
   decision = @decisions.get(desk) else return :undecided
   if @counted.has(desk) { return :counts }
   has_changed =
@@ -73,14 +101,16 @@ pub fn Story.standing(self, desk: Name) -> Standing {
 
 // Whether `desk` has decided, and each fact that it saw is the same, or may yet turn out to be.
 pub spec fn Story.is_unchanged_for(self, desk: Name) -> Bool {
-  @decisions.get(desk) is some(decision) and every fact, seen in decision.basis {
-    @value_of(fact) == seen or (fact is :finding(source, _) and not @counted.has(source))
-  }
+  not @skipped.has(desk)
+    and @decisions.get(desk) is some(decision)
+    and every fact, seen in decision.basis {
+      @value_of(fact) == seen or (fact is :finding(source, _) and not @is_done_with(source))
+    }
 }
 
 // A finding that has no value isn't always pending, since its desk may have stopped making it.
 fn Story.is_pending(self, fact: Fact) -> Bool {
-  fact is :finding(desk, _) and not @counted.has(desk)
+  fact is :finding(desk, _) and not @is_done_with(desk)
 }
 
 // Returns the desks that have yet to supply any of these facts.
@@ -94,21 +124,23 @@ pub fn Story.awaited_for(self, wanted: [Fact]) -> Set<Name> {
 }
 
 // Records an answer that the caller has confirmed, which may correct an earlier one.
-pub fn Story.confirm(edit self, name: Name, value: Value) {
+pub fn Story.confirm(edit self, name: Name, value: Value, directory: Directory) {
   claim @answers.get(name) == value
   claim every other: Name {
     other == name or @answers.get(other) == (old @answers).get(other)
   }
 
   claim identical(@decisions, old @decisions)
+  claim @follows(directory)
 
   @answers[name] = value
   @counted = with_supported(@answers, @decisions, Set())
+  @skipped = find_skipped(@answers, @decisions, @counted, directory)
 }
 
 // Records a desk's decision, which may make other desks' decisions count again.
-pub fn Story.decide(edit self, desk: Name, decision: Decision) {
-  require not @counted.has(desk)
+pub fn Story.decide(edit self, desk: Name, decision: Decision, directory: Directory) {
+  require not @is_done_with(desk)
   require @holds(decision.basis)
 
   claim @counted.has(desk) and identical(@decisions[desk], decision)
@@ -118,9 +150,54 @@ pub fn Story.decide(edit self, desk: Name, decision: Decision) {
   }
 
   claim identical(@answers, old @answers)
+  claim @follows(directory)
 
   @decisions[desk] = decision
   @counted = with_supported(@answers, @decisions, @counted)
+  @skipped = find_skipped(@answers, @decisions, @counted, directory)
+}
+
+fn find_skipped(
+  answers: Answers,
+  decisions: Decisions,
+  counted: Set<Name>,
+  directory: Directory,
+) -> Set<Name> {
+  var skipped = Set<Name>()
+  loop {
+    skipped.add(next_skipped(answers, decisions, counted, skipped, directory) else return skipped)
+  }
+}
+
+fn next_skipped(
+  answers: Answers,
+  decisions: Decisions,
+  counted: Set<Name>,
+  skipped: Set<Name>,
+  directory: Directory,
+) -> Name? {
+  for desk, declaration in directory {
+    if counted.has(desk) or skipped.has(desk) { continue }
+    if is_ruled_out(answers, decisions, counted, skipped, declaration) { return desk }
+  }
+
+  none
+}
+
+fn is_ruled_out(
+  answers: Answers,
+  decisions: Decisions,
+  counted: Set<Name>,
+  skipped: Set<Name>,
+  declaration: Declaration,
+) -> Bool {
+  declaration.conditions.any(
+    (fact, values) => look_up(answers, decisions, counted, fact) is some(value)
+      and not values.has(value)
+  )
+    or declaration.needs.any(
+      fact => fact is :finding(source, _) and skipped.has(source) and declaration.requires(fact)
+    )
 }
 
 // Adds each desk whose basis holds, until there are no more.

@@ -1,15 +1,16 @@
-// Saves a change to a caller's story, and tells them what it did to their findings.
+// Saves a change to a caller's story, and tells them what it did to their findings and skips.
+import ./desks { Directory }
 import ./facts { Name }
 import ./lines { LineId }
 import ./notices { ToCaller }
 import ./state { State }
 import ./story { Story }
 
-pub fn edit_story(edit state: State, line: LineId, make_edit: fn(edit Story)) {
+pub fn edit_story(edit state: State, line: LineId, make_edit: fn(edit Story, Directory)) {
   reference = state.caller(line).reference
   before = state.story(reference)
   var after = copy before
-  make_edit(edit after)
+  make_edit(edit after, state.directory())
 
   state.save_story(reference, after)
   state.edit_caller(line, caller => caller.tell_all(describe_changes(before, after)))
@@ -28,7 +29,7 @@ fn describe_story(story: Story) -> List<ToCaller> {
 
   var notices = List<ToCaller>()
   for name, value in story.answers { notices.push(:answered(name, value)) }
-  for desk, _ in story.decisions { notices.append(describe_decision(story, desk)) }
+  for desk in decided_or_skipped(story) { notices.append(describe_desk(story, desk)) }
   notices
 }
 
@@ -36,23 +37,26 @@ fn describe_changes(before: Story, after: Story) -> List<ToCaller> {
   claim every notice in result { notice.describes(after) }
 
   var notices = List<ToCaller>()
-  for desk, _ in after.decisions {
-    if after.standing(desk) != before.standing(desk) {
-      notices.append(describe_decision(after, desk))
-    }
+  for desk in decided_or_skipped(after).union(before.skipped) {
+    if after.standing(desk) != before.standing(desk) { notices.append(describe_desk(after, desk)) }
   }
 
   notices
 }
 
-fn describe_decision(story: Story, desk: Name) -> List<ToCaller> {
+fn decided_or_skipped(story: Story) -> Set<Name> {
+  Set.of(story.decisions.keys()).union(story.skipped)
+}
+
+fn describe_desk(story: Story, desk: Name) -> List<ToCaller> {
   claim every notice in result { notice.describes(story) }
 
-  findings = story.decisions[desk].findings
   match story.standing(desk) {
-    :counts => findings.map((name, value) => ToCaller.finding(desk, name, value))
-    :suspended => [:suspended(desk, findings.keys())]
-    :recheck => [:recheck(desk, findings.keys())]
-    :undecided => panic("the desk has a decision")
+    :counts =>
+      story.decisions[desk].findings.map((name, value) => ToCaller.finding(desk, name, value))
+    :suspended => [:suspended(desk, story.decisions[desk].findings.keys())]
+    :recheck => [:recheck(desk, story.decisions[desk].findings.keys())]
+    :skipped => [:skipped(desk)]
+    :undecided => [:pending(desk)]
   }
 }
