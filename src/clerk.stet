@@ -1,7 +1,7 @@
 // A clerk who is on the line. None of this is saved. Everything that the clerk is told passes
 // through the outbox here, which other modules can't write.
 import ./desks { Declaration }
-import ./facts { Fact, Name, Speech, Value }
+import ./facts { Fact, FactValue, Name, Speech }
 import ./lines { LineId }
 import ./notices { Ending, Output, ToClerk }
 import ./refusal { Refusal }
@@ -89,7 +89,8 @@ pub fn Clerk.begin_visit(edit self, caller: LineId, reference: Reference, story:
     @duty is :busy(visit) and visit.shown != earlier.basis
   }
 
-  // Every value that the clerk is given is a confirmed answer, or a finding that counts.
+  // Every value that the clerk is given is a confirmed answer, a finding that counts, or NONE for a
+  // desk that's skipped.
   claim every notice in @outbox {
     if notice is :fact(fact, value) { (old @outbox).has(notice) or story.value_of(fact) == value }
   }
@@ -173,7 +174,7 @@ fn Clerk.show_changes(edit self, visit: Visit, take shown: Facts) {
   @proceed(Visit { ..visit, shown })
 }
 
-fn Clerk.show(edit self, fact: Fact, value: Value, before: Value?) {
+fn Clerk.show(edit self, fact: Fact, value: FactValue, before: FactValue?) {
   proved require @declaration.needs.has(fact)
 
   if before is some(old_value) and old_value != value { @outbox.push(:was(fact, old_value)) }

@@ -12,6 +12,9 @@ pub type Name = Text where is_name(it)
 pub type Value = Text
   where 1 <= it.size <= max_value_size and is_printable(it) and not it.contains(";")
 
+// What a clerk is shown for a fact. A skipped desk's findings are all `:absent`, which is NONE.
+pub type FactValue = given(Value) | absent
+
 // Something that a caller or a clerk says to the other.
 pub type Speech = Text where 1 <= it.size <= max_speech_size and is_printable(it)
 

@@ -959,3 +959,94 @@ test "a desk that has left DESKS is still skipped by its last declaration" {
     expect pass_intake("bo", "yes", "oil").1 == ["SKIPPED gas", "STALLED delivery"]
   })
 }
+
+// Takes a gas customer through every desk, and returns their ticket.
+fn pay_for_gas(connection: Str) -> Text {
+  (ticket, heard) = pass_intake(connection, "yes", "lpg")
+  expect heard == ["SKIPPED oil", "SKIPPED delivery", "ASK meter"]
+  expect tell(connection, "meter M7") == ["WAIT gas", "OK"]
+  serve_next("gas", "amount 200")
+  expect receive(connection)[2..] == ["FINDING gas.amount 200", "ASK bank"]
+  expect tell(connection, "bank 1234") == ["WAIT pay", "OK"]
+  expect send("pay", "NEXT")[1..] == [
+    "FACT intake.eligible yes",
+    "FACT gas.amount 200",
+    "NONE oil.amount",
+    "FACT bank 1234",
+    "PROCEED 1",
+    "OK",
+  ]
+  _ = send("pay", "DECIDE 1 paid 200")
+  expect receive(connection)[2..] == ["FINDING pay.paid 200", "FINISHED"]
+  ticket
+}
+
+fn correct_and_find_the_same(connection: Str) {
+  expect tell(connection, "income 950") == [
+    "RECHECK intake eligible fuel",
+    "SUSPENDED gas amount",
+    "SUSPENDED pay paid",
+    "PENDING oil",
+    "PENDING delivery",
+    "WAIT intake",
+    "OK",
+  ]
+  expect intake_finds(connection, "yes", "lpg") == [
+    "FINDING gas.amount 200",
+    "FINDING pay.paid 200",
+    "SKIPPED oil",
+    "SKIPPED delivery",
+    "FINISHED",
+  ]
+}
+
+fn switch_to_oil(connection: Str, ticket: Str) {
+  _ = tell(connection, "heating tank")
+  expect intake_finds(connection, "yes", "oil") == ["SKIPPED gas", "RECHECK pay paid", "ASK tank"]
+  expect look_up("gas", ticket) == ["STANDING skipped", "OK"]
+  _ = tell(connection, "tank 1000")
+  serve_next("oil", "amount 300")
+  expect send("pay", "NEXT")[1..] == [
+    "EARLIER paid 200",
+    "FACT intake.eligible yes",
+    "WAS gas.amount 200",
+    "NONE gas.amount",
+    "WAS oil.amount",
+    "FACT oil.amount 300",
+    "FACT bank 1234",
+    "PROCEED 2",
+    "OK",
+  ]
+  expect send("pay", "DECIDE 2 paid 300") == ["END decided", "OK"]
+}
+
+test "one desk can pay for either scheme, and looks again only if the scheme changes" {
+  with_desks(schemes, () => {
+    ticket = pay_for_gas("bo")
+    correct_and_find_the_same("bo")
+    switch_to_oil("bo", ticket)
+  })
+}
+
+test "a decision that was made on NONE counts only while that desk is skipped" {
+  with_desks(schemes[..2] + [("advice", "NEEDS gas.amount? FINDS note")], () => {
+    (ticket, heard) = pass_intake("ann", "no", "gas")
+    expect heard == ["SKIPPED gas", "WAIT advice"]
+    expect send("advice", "NEXT")[1..] == ["NONE gas.amount", "PROCEED 1", "OK"]
+    _ = send("advice", "DECIDE 1 note leaflet")
+    expect receive("ann").last() == "FINISHED"
+
+    expect tell("ann", "income 90") == [
+      "RECHECK intake eligible fuel",
+      "SUSPENDED advice note",
+      "PENDING gas",
+      "WAIT intake",
+      "OK",
+    ]
+    expect look_up("advice", ticket) == ["STANDING suspended", "OK"]
+    expect intake_finds("ann", "yes", "gas") == ["ASK meter"]
+    _ = tell("ann", "meter M7")
+    serve_next("gas", "amount 200")
+    expect receive("ann")[2..] == ["RECHECK advice note", "FINDING gas.amount 200", "WAIT advice"]
+  })
+}

@@ -1,5 +1,5 @@
 // The lines that the relay sends, apart from OK and ERR. README.md describes each one.
-import ./facts { Fact, Name, Speech, Value }
+import ./facts { Fact, FactValue, Name, Speech, Value }
 import ./protocol
 import ./story { Standing, Story }
 import ./tickets { Reference }
@@ -76,8 +76,8 @@ pub fn ToCaller.line(self) -> Text {
 pub type ToClerk =
   | visit(Reference)
   | earlier(finding: Name, value: Value)
-  | was(Fact, Value)
-  | fact(Fact, Value)
+  | was(Fact, FactValue)
+  | fact(Fact, FactValue)
   | proceed(briefing: Size)
   | said(Speech)
   | agreed(Name)
@@ -92,8 +92,10 @@ pub fn ToClerk.line(self) -> Text {
   match self {
     :visit(reference) => "VISIT {Text(reference)}"
     :earlier(finding, value) => "EARLIER {finding} {value}"
-    :was(fact, value) => "WAS {fact.word()} {value}"
-    :fact(fact, value) => "FACT {fact.word()} {value}"
+    :was(fact, :given(value)) => "WAS {fact.word()} {value}"
+    :was(fact, :absent) => "WAS {fact.word()}"
+    :fact(fact, :given(value)) => "FACT {fact.word()} {value}"
+    :fact(fact, :absent) => "NONE {fact.word()}"
     :proceed(briefing) => "PROCEED {briefing}"
     :said(speech) => "SAID {speech}"
     :agreed(name) => "AGREED {name}"

@@ -127,7 +127,7 @@ spec fn has_way_forward(story: Story, roster: [Name], directory: Directory) -> B
   }
 }
 
-// Whether `desk` has dialed in, and every finding that it needs counts.
+// Whether `desk` has dialed in, and every finding that it needs counts, or is a skipped desk's.
 spec fn has_its_findings(story: Story, desk: Name, directory: Directory) -> Bool {
   directory.get(desk) is some(declaration)
     and every fact in declaration.needs { fact is :answer(_) or story.value_of(fact) is not none }

@@ -3,7 +3,7 @@
 import sim
 import tasks
 import ./calls
-import ./facts { Fact }
+import ./facts { Fact, FactValue }
 import ./protocol
 import ./shifts
 import ./story { Decision }
@@ -76,7 +76,7 @@ test "a check on a line that has been cut off can't be saved" {
 // Gives the caller a decision that rests on these answers.
 fn State.force_decision(edit self, caller: LineId, desk: Name, answers: [Name]) {
   var story = @story(reference_of(caller))
-  basis = Map.of(answers, name => (Fact.answer(name), story.answers[name]))
+  basis = Map.of(answers, name => (Fact.answer(name), FactValue.given(story.answers[name])))
   story.decide(desk, Decision { basis, findings: Map.of_pairs([("x", "low")]) }, @directory())
   @save_story(reference_of(caller), story)
 }

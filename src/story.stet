@@ -6,13 +6,29 @@
 // and go by the present declarations.
 must only panic explicitly
 
+part story_tally
+
 import server/store
 import ./desks { Declaration, Directory }
-import ./facts { Fact, Name, Value }
+import ./facts { Fact, FactValue, Name, Value }
 
-pub type Facts = Map<Fact, Value>
+pub type Facts = Map<Fact, FactValue>
 pub type Findings = Map<Name, Value>
 pub data Decision { basis: Facts, findings: Findings }
+
+pub Decision is store.Row {
+  version = 2
+
+  fn upgrade(take old: DecisionV1) -> Decision {
+    basis = Map.of_pairs(old.basis.map((fact, value) => (fact, FactValue.given(value))))
+    Decision { basis, findings: old.findings }
+  }
+}
+
+// A decision as it was saved before a fact could be NONE.
+data DecisionV1 { basis: Map<Fact, Value>, findings: Findings }
+
+pub DecisionV1 is store.Row
 
 type Answers = Map<Name, Value>
 type Decisions = Map<Name, Decision>  // Each desk's latest.
@@ -23,9 +39,12 @@ pub type Story {
   pub readonly counted: Set<Name> = Set(),  // The desks whose decisions count.
   pub readonly skipped: Set<Name> = Set(),  // The desks that don't apply to this caller.
 }
-  // A decision never counts if one of its facts has changed, and always counts if none has.
+  // A decision never counts if one of its facts has changed, and always counts if none has, unless
+  // its desk is skipped. `next_skipped` sees to it that a skip doesn't take such a decision's
+  // place.
   claim every desk, decision in @decisions {
-    @counted.has(desk) == all_hold(@answers, @decisions, @counted, decision.basis)
+    @skipped.has(desk)
+      or @counted.has(desk) == all_hold(@answers, @decisions, @counted, @skipped, decision.basis)
   }
   claim every desk in @counted { @decisions.has(desk) and not @skipped.has(desk) }
 
@@ -40,20 +59,24 @@ pub type Standing =
 
 pub fn Story.new() -> Story { Story {} }
 
-// Returns a confirmed answer, or a finding that counts.
-pub fn Story.value_of(self, fact: Fact) -> Value? {
-  claim if fact is :answer(name) { result == @answers.get(name) }
-  claim if fact is :finding(desk, name) {
-    if @counted.has(desk) { result == @decisions[desk].findings.get(name) } else { result is none }
+// Returns a confirmed answer, a finding that counts, or `:absent` for a skipped desk's finding.
+pub fn Story.value_of(self, fact: Fact) -> FactValue? {
+  claim (result is some(:absent)) == (fact is :finding(desk, _) and @skipped.has(desk))
+  claim every value: Value {
+    (result == :given(value)) == match fact {
+      :answer(name) => @answers.get(name) == value
+      :finding(desk, name) => @counted.has(desk) and @decisions[desk].findings.get(name) == value
+    }
   }
 
-  look_up(@answers, @decisions, @counted, fact)
+  if fact is :finding(desk, _) and @skipped.has(desk) { return :absent }
+  :given(try look_up(@answers, @decisions, @counted, fact))
 }
 
 pub fn Story.holds(self, basis: Facts) -> Bool {
   claim result == every fact, value in basis { @value_of(fact) == value }
 
-  all_hold(@answers, @decisions, @counted, basis)
+  all_hold(@answers, @decisions, @counted, @skipped, basis)
 }
 
 // Whether the caller has no more to do at this desk, as things stand.
@@ -71,7 +94,7 @@ pub spec fn Story.follows(self, directory: Directory) -> Bool {
 
 pub spec fn Story.rules_out(self, declaration: Declaration) -> Bool {
   (any fact, values in declaration.conditions {
-    @value_of(fact) is some(value) and not values.has(value)
+    @value_of(fact) is some(:given(value)) and not values.has(value)
   })
     or any fact in declaration.needs {
       fact is :finding(source, _) and not declaration.optional.has(fact) and @skipped.has(source)
@@ -134,8 +157,9 @@ pub fn Story.confirm(edit self, name: Name, value: Value, directory: Directory) 
   claim @follows(directory)
 
   @answers[name] = value
-  @counted = with_supported(@answers, @decisions, Set())
-  @skipped = find_skipped(@answers, @decisions, @counted, directory)
+  Tally { counted, skipped } = tally(@answers, @decisions, directory, Tally {}, @skipped)
+  @counted = counted
+  @skipped = skipped
 }
 
 // Records a desk's decision, which may make other desks' decisions count again.
@@ -144,123 +168,45 @@ pub fn Story.decide(edit self, desk: Name, decision: Decision, directory: Direct
   require @holds(decision.basis)
 
   claim @counted.has(desk) and identical(@decisions[desk], decision)
-  claim every other in old @counted { @counted.has(other) }
+
+  // Others stop counting only if a skip ends, because the skipped desk's own decision is back.
+  claim if every other in old @skipped { not @decisions.has(other) } {
+    every other in old @counted { @counted.has(other) }
+  }
+
   claim every other: Name {
     other == desk or identical(@decisions.get(other), (old @decisions).get(other))
   }
 
   claim identical(@answers, old @answers)
-  claim @follows(directory)
+  claim if (old self).follows(directory) { @follows(directory) }
 
   @decisions[desk] = decision
-  @counted = with_supported(@answers, @decisions, @counted)
-  @skipped = find_skipped(@answers, @decisions, @counted, directory)
-}
+  so_far = Tally { counted: @counted.union(Set.of([desk])), skipped: @skipped }
+  var next = tally(@answers, @decisions, directory, so_far, @skipped)
 
-fn find_skipped(
-  answers: Answers,
-  decisions: Decisions,
-  counted: Set<Name>,
-  directory: Directory,
-) -> Set<Name> {
-  var skipped = Set<Name>()
-  loop {
-    skipped.add(next_skipped(answers, decisions, counted, skipped, directory) else return skipped)
-  }
-}
-
-fn next_skipped(
-  answers: Answers,
-  decisions: Decisions,
-  counted: Set<Name>,
-  skipped: Set<Name>,
-  directory: Directory,
-) -> Name? {
-  for desk, declaration in directory {
-    if counted.has(desk) or skipped.has(desk) { continue }
-    if is_ruled_out(answers, decisions, counted, skipped, declaration) { return desk }
+  // A tally only adds, so it has to start again if a skipped desk's decision may count after all.
+  // That mustn't undo this one, or the caller would be sent straight back.
+  if @skipped.any(other => is_supported(@answers, @decisions, next, other)) {
+    afresh = tally(@answers, @decisions, directory, Tally {}, @skipped)
+    if afresh.counted.has(desk) { next = afresh }
   }
 
-  none
-}
-
-fn is_ruled_out(
-  answers: Answers,
-  decisions: Decisions,
-  counted: Set<Name>,
-  skipped: Set<Name>,
-  declaration: Declaration,
-) -> Bool {
-  declaration.conditions.any(
-    (fact, values) => look_up(answers, decisions, counted, fact) is some(value)
-      and not values.has(value)
-  )
-    or declaration.needs.any(
-      fact => fact is :finding(source, _) and skipped.has(source) and declaration.requires(fact)
-    )
-}
-
-// Adds each desk whose basis holds, until there are no more.
-fn with_supported(answers: Answers, decisions: Decisions, take start: Set<Name>) -> Set<Name> {
-  proved require is_supported(answers, decisions, start)
-
-  claim is_supported(answers, decisions, result)
-  claim every desk in old start { result.has(desk) }
-  claim every desk, decision in decisions {
-    result.has(desk) or not all_hold(answers, decisions, result, decision.basis)
-  }
-
-  var counted = start
-  loop {
-    invariant is_supported(answers, decisions, counted)
-    invariant every desk in old start { counted.has(desk) }
-
-    counted.add(next_supported(answers, decisions, counted) else return counted)
-  }
-}
-
-fn next_supported(answers: Answers, decisions: Decisions, counted: Set<Name>) -> Name? {
-  for desk, decision in decisions {
-    if not counted.has(desk) and all_hold(answers, decisions, counted, decision.basis) {
-      return desk
-    }
-  }
-
-  none
-}
-
-spec fn is_supported(answers: Answers, decisions: Decisions, counted: Set<Name>) -> Bool {
-  every desk in counted {
-    decisions.get(desk) is some(decision) and all_hold(answers, decisions, counted, decision.basis)
-  }
-}
-
-fn all_hold(answers: Answers, decisions: Decisions, counted: Set<Name>, basis: Facts) -> Bool {
-  every fact, value in basis { look_up(answers, decisions, counted, fact) == value }
-}
-
-fn look_up(answers: Answers, decisions: Decisions, counted: Set<Name>, fact: Fact) -> Value? {
-  match fact {
-    :answer(name) => answers.get(name)
-    :finding(desk, name) => if counted.has(desk) {
-      (try decisions.get(desk)).findings.get(name)
-    } else {
-      none
-    }
-  }
+  @counted = next.counted
+  @skipped = next.skipped
 }
 
 // Whether `desk` decided on an answer that the caller has since corrected.
 pub spec fn rests_on_old_answer(story: Story, desk: Name) -> Bool {
-  story.decisions.get(desk) is some(decision) and any fact, value in decision.basis {
-    fact is :answer(name) and story.answers.get(name) != value
-  }
+  story.decisions.get(desk) is some(decision)
+    and any fact, value in decision.basis { fact is :answer(_) and story.value_of(fact) != value }
 }
 
-// Whether `desk` decided on one of the findings of `source`.
+// Whether `desk` decided on one of the findings of `source`, and not on its being skipped.
 pub spec fn rests_on_desk(story: Story, desk: Name, source: Name) -> Bool {
-  story.decisions.get(desk) is some(decision)
-    and any fact, _ in decision.basis { fact is :finding(from, _) and from == source }
+  story.decisions.get(desk) is some(decision) and any fact, value in decision.basis {
+    fact is :finding(from, _) and from == source and value is :given(_)
+  }
 }
 
 // A corrected answer reaches every decision that's built on it, through any number of desks.

@@ -1,0 +1,176 @@
+// Works out which decisions count and which desks are skipped. Each can lead to more of the other,
+// so they're found together, a desk at a time. Nothing is added until all that it rests on has
+// been.
+part of story
+
+data Tally { counted: Set<Name> = Set(), skipped: Set<Name> = Set() }
+
+// Adds to `start` until there's no more to add.
+fn tally(
+  answers: Answers,
+  decisions: Decisions,
+  directory: Directory,
+  take start: Tally,
+  was_skipped: Set<Name>,
+) -> Tally {
+  proved require is_sound(answers, decisions, start)
+
+  claim is_sound(answers, decisions, result)
+  claim every desk in (old start).counted { result.counted.has(desk) }
+  claim every desk, _ in decisions {
+    result.has(desk) or not is_supported(answers, decisions, result, desk)
+  }
+
+  claim every desk, _ in directory {
+    result.has(desk) or not has_reason(answers, decisions, directory, result, desk)
+  }
+
+  claim every desk in result.skipped {
+    (old start).skipped.has(desk) or has_reason(answers, decisions, directory, result, desk)
+  }
+
+  var found = start
+  loop {
+    invariant is_sound(answers, decisions, found)
+    invariant every desk in (old start).counted { found.counted.has(desk) }
+    invariant every desk in found.skipped {
+      (old start).skipped.has(desk) or has_reason(answers, decisions, directory, found, desk)
+    }
+
+    if next_supported(answers, decisions, found) is some(desk) {
+      found.counted.add(desk)
+    } else {
+      found.skipped.add(
+        next_skipped(answers, decisions, directory, found, was_skipped) else return found
+      )
+    }
+  }
+}
+
+fn Tally.has(self, desk: Name) -> Bool { @counted.has(desk) or @skipped.has(desk) }
+
+spec fn is_sound(answers: Answers, decisions: Decisions, found: Tally) -> Bool {
+  every desk in found.counted {
+    is_supported(answers, decisions, found, desk) and not found.skipped.has(desk)
+  }
+}
+
+fn next_supported(answers: Answers, decisions: Decisions, found: Tally) -> Name? {
+  for desk, _ in decisions {
+    if not found.has(desk) and is_supported(answers, decisions, found, desk) { return desk }
+  }
+
+  none
+}
+
+// A desk that's ruled out isn't skipped if its decision counts, and that may turn on other skips.
+// So those are found first. If each of these desks is waiting for another, one has to go anyway.
+fn next_skipped(
+  answers: Answers,
+  decisions: Decisions,
+  directory: Directory,
+  found: Tally,
+  was_skipped: Set<Name>,
+) -> Name? {
+  claim if result is some(desk) {
+    not found.has(desk) and has_reason(answers, decisions, directory, found, desk)
+  }
+
+  claim if result is none {
+    every desk, _ in directory {
+      found.has(desk) or not has_reason(answers, decisions, directory, found, desk)
+    }
+  }
+
+  var waiting: Name? = none
+  for desk, _ in directory {
+    if found.has(desk) or not has_reason(answers, decisions, directory, found, desk) { continue }
+    if not may_count(answers, decisions, directory, found, desk) { return desk }
+    if waiting is none or was_skipped.has(desk) { waiting = desk }
+  }
+
+  waiting
+}
+
+// Whether other desks' skips could make this one's decision count. It hopes for the best, so it
+// lets a desk that's still open both count and be skipped.
+fn may_count(
+  answers: Answers,
+  decisions: Decisions,
+  directory: Directory,
+  found: Tally,
+  desk: Name,
+) -> Bool {
+  if not decisions.has(desk) { return false }
+
+  var hoped = copy found, has_grown = true
+  while has_grown {
+    has_grown = false
+    for other, _ in directory {
+      if found.has(other) { continue }
+      if is_supported(answers, decisions, hoped, other) and hoped.counted.add(other) {
+        has_grown = true
+      }
+
+      if other != desk
+          and has_reason(answers, decisions, directory, hoped, other)
+          and hoped.skipped.add(other) {
+        has_grown = true
+      }
+    }
+  }
+
+  hoped.counted.has(desk)
+}
+
+// Whether `desk` has a decision whose facts all hold.
+fn is_supported(answers: Answers, decisions: Decisions, found: Tally, desk: Name) -> Bool {
+  decisions.get(desk) is some(decision)
+    and all_hold(answers, decisions, found.counted, found.skipped, decision.basis)
+}
+
+// Whether there's a reason to skip `desk`.
+fn has_reason(
+  answers: Answers,
+  decisions: Decisions,
+  directory: Directory,
+  found: Tally,
+  desk: Name,
+) -> Bool {
+  declaration = directory.get(desk) else return false
+  declaration.conditions.any(
+    (fact, values) => look_up(answers, decisions, found.counted, fact) is some(value)
+      and not values.has(value)
+  )
+    or declaration.needs.any(
+      fact => fact is :finding(source, _)
+        and found.skipped.has(source)
+        and declaration.requires(fact)
+    )
+}
+
+fn all_hold(
+  answers: Answers,
+  decisions: Decisions,
+  counted: Set<Name>,
+  skipped: Set<Name>,
+  basis: Facts,
+) -> Bool {
+  every fact, seen in basis {
+    match seen {
+      :given(value) => look_up(answers, decisions, counted, fact) == value
+      :absent => fact is :finding(source, _) and skipped.has(source)
+    }
+  }
+}
+
+fn look_up(answers: Answers, decisions: Decisions, counted: Set<Name>, fact: Fact) -> Value? {
+  match fact {
+    :answer(name) => answers.get(name)
+    :finding(desk, name) => if counted.has(desk) {
+      (try decisions.get(desk)).findings.get(name)
+    } else {
+      none
+    }
+  }
+}
