@@ -41,6 +41,8 @@ fn reopen(edit state: State, line: LineId, reference: Reference) {
     state.safely_follows(old state)
   }
 
+  // A declaration may have changed since they last called.
+  state.save_story(reference, state.story(reference).under(state.directory()))
   state.add_caller(line, Caller(reference))
   updates.retell(edit state, line)
   transfers.route(edit state, line)

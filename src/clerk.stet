@@ -116,7 +116,7 @@ fn Clerk.introduce(edit self, take visit: Visit, last_time: Decision) {
   @proceed(visit)
 }
 
-// Shows the clerk any of their facts that the caller has just corrected. Returns false if the visit
+// Shows the clerk any of their facts that have just changed. Returns false if the visit
 // has to end, because the desk can't proceed now, or no longer has to.
 pub fn Clerk.update_visit(edit self, story: Story) -> Bool {
   claim old @duty is :busy(was)

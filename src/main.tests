@@ -1050,3 +1050,102 @@ test "a decision that was made on NONE counts only while that desk is skipped" {
     expect receive("ann")[2..] == ["RECHECK advice note", "FINDING gas.amount 200", "WAIT advice"]
   })
 }
+
+const oil_for_wood =
+  "NEEDS intake.eligible intake.fuel tank FINDS amount WHEN intake.eligible yes; intake.fuel wood"
+
+// Brings a caller who burns wood to pay's clerk, and returns their ticket.
+fn bring_wood_to_pay(connection: Str) -> Text {
+  (ticket, heard) = pass_intake(connection, "yes", "wood")
+  expect heard == ["SKIPPED gas", "SKIPPED oil", "SKIPPED delivery", "ASK bank"]
+  _ = tell(connection, "bank 5678")
+  expect send("pay", "NEXT")[1..5]
+    == ["FACT intake.eligible yes", "NONE gas.amount", "NONE oil.amount", "FACT bank 5678"]
+  expect receive(connection) == ["TRANSFER pay"]
+  ticket
+}
+
+test "a changed WHEN applies during a visit elsewhere, and leaves that desk's own decisions" {
+  with_desks(schemes, () => {
+    bo = pay_for_gas("bo")
+    correct_and_find_the_same("bo")
+    switch_to_oil("bo", bo)
+    close("bo")
+
+    _ = bring_wood_to_pay("cy")
+    expect redeclare("oil", oil_for_wood) == ["OK"]
+    expect receive("pay") == ["END withdrawn"]
+    expect receive("cy") == ["PENDING oil", "PENDING delivery", "LEFT pay withdrawn", "ASK tank"]
+    expect send("bo", "RESUME {bo}").last_items(5)
+      == ["SKIPPED gas", "FINDING pay.paid 300", "FINDING oil.amount 300", "ASK address", "OK"]
+  })
+}
+
+test "a changed WHEN ends a visit to a desk that it rules out, by way of another" {
+  with_desks(schemes, () => {
+    _ = pass_intake("ann", "yes", "oil")
+    _ = tell("ann", "tank 1000")
+    serve_next("oil", "amount 300")
+    _ = receive("ann")
+    _ = tell("ann", "address 4 Mill Lane")
+    _ = send("delivery", "NEXT")
+    expect redeclare("oil", oil_for_wood) == ["OK"]
+    expect receive("ann") == ["TRANSFER delivery"]
+
+    // Oil's decision kept the desk open only while it counted.
+    expect tell("ann", "tank 500")
+      == ["SKIPPED oil", "SKIPPED delivery", "LEFT delivery withdrawn", "ASK bank", "OK"]
+    expect receive("delivery") == ["END withdrawn"]
+  })
+}
+
+test "a changed WHEN reaches a caller who is away, and a LOOKUP before they're back" {
+  with_desks(schemes, () => {
+    ticket = bring_wood_to_pay("cy")
+    _ = send("pay", "DECIDE 1 paid 0")
+    close("cy")
+    expect redeclare("oil", oil_for_wood) == ["OK"]
+    expect look_up("pay", ticket) == ["STANDING suspended", "OK"]
+    expect look_up("delivery", ticket) == ["STANDING undecided", "OK"]
+    expect send("cy", "RESUME {ticket}")[5..]
+      == ["SUSPENDED pay paid", "SKIPPED gas", "ASK tank", "OK"]
+
+    expect redeclare("oil", schemes[2].1) == ["OK"]
+    expect receive("cy") == ["FINDING pay.paid 0", "SKIPPED oil", "SKIPPED delivery", "FINISHED"]
+  })
+}
+
+test "when a changed WHEN and a decision on NONE race, the finding never counts" {
+  with_desks(schemes, () => {
+    ticket = bring_wood_to_pay("cy")
+    close("oil")
+    (decided, _) = simulate(
+      only: [],
+      () => tasks.all(
+        () => send("pay", "DECIDE 1 paid 0"),
+        () => dial_in("oil", "oil", oil_for_wood),
+      ),
+    )
+
+    was_first = decided == ["END decided", "OK"]
+    expect was_first or decided == ["END withdrawn", "ERR no_visit"]
+    expect look_up("pay", ticket)[0]
+      == if was_first { "STANDING suspended" } else { "STANDING undecided" }
+    expect receive("cy").last() == "ASK tank"
+  })
+}
+
+test "whatever fails, a changed WHEN is kept with all that it does to a story, or not at all" {
+  with_desks(schemes, () => {
+    ticket = bring_wood_to_pay("cy")
+    _ = send("pay", "DECIDE 1 paid 0")
+    close("oil")
+    reply = simulate(() => dial_in("oil", "oil", oil_for_wood))
+
+    lines = send("cy-again", "RESUME {ticket}")[5..]
+    was_saved = lines == ["SUSPENDED pay paid", "SKIPPED gas", "ASK tank", "OK"]
+    was_dropped = lines
+      == ["FINDING pay.paid 0", "SKIPPED gas", "SKIPPED oil", "SKIPPED delivery", "FINISHED", "OK"]
+    expect was_saved or (was_dropped and reply != ["OK"])
+  })
+}

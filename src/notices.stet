@@ -10,8 +10,9 @@ pub const max_backlog = 256
 // How a visit ended.
 pub type Ending =
   | decided
-  | withdrawn  // After a correction, the desk either can't proceed or no longer has to.
-  | hung_up    // One side has gone.
+  // After a correction or a declaration, the desk either can't proceed or no longer has to.
+  | withdrawn
+  | hung_up  // One side has gone.
 
 pub type ToCaller =
   | ticket(Text)

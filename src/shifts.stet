@@ -25,7 +25,7 @@ pub fn begin(edit state: State, line: LineId, desk: Name, declaration: Declarati
     // A desk's clerks share one queue, so they have to agree on what it needs.
     if state.has_clerk_at(desk) { fail Refusal.in_use }
     state.declare(desk, declaration)
-    transfers.route_everyone(edit state)
+    transfers.reconsider_everyone(edit state)
   }
 
   state.add_clerk(line, Clerk(desk, declaration))
@@ -108,7 +108,10 @@ pub fn run(edit state: State, line: LineId, request: ClerkRequest) {
     :drop => transfers.cut_off(edit state, clerk.visit().caller, :dropped)
     :look_up(reference) => {
       story = state.find_story(reference) else fail Refusal.no_such_story
-      state.edit_clerk(line, it => it.report_standing(reference, story))
+
+      // If its caller isn't on the line, a declaration may have changed since it was saved.
+      current = story.under(state.directory())
+      state.edit_clerk(line, it => it.report_standing(reference, current))
     }
   }
 }

@@ -178,13 +178,13 @@ pub fn State.tell_caller(edit self, line: LineId, notice: ToCaller) {
 }
 
 // In the order that they called.
-pub fn State.waiting_callers(self) -> List<LineId> {
-  claim every line in result { @can_route(line) }
+pub fn State.lines_with_stories(self) -> List<LineId> {
+  claim every line: LineId { result.has(line) == (@reference_on(line) is not none) }
   claim every i in 0..result.size {
     every j in 0..i { result[j] != result[i] }
   }
 
-  @callers.all().keys().filter(line => @caller(line).place is :waiting(_))
+  @callers.all().keys().filter(line => @caller(line).place is not :cut_off)
 }
 
 pub fn State.first_in_queue(self, desk: Name) -> LineId? {

@@ -196,6 +196,16 @@ pub fn Story.decide(edit self, desk: Name, decision: Decision, directory: Direct
   @skipped = next.skipped
 }
 
+// Returns the story as it stands under these declarations, which may have changed since it was
+// saved.
+pub fn Story.under(self, directory: Directory) -> Story {
+  claim identical(result.answers, @answers) and identical(result.decisions, @decisions)
+  claim result.follows(directory)
+
+  Tally { counted, skipped } = tally(@answers, @decisions, directory, Tally {}, @skipped)
+  Story { ..self, counted, skipped }
+}
+
 // Whether `desk` decided on an answer that the caller has since corrected.
 pub spec fn rests_on_old_answer(story: Story, desk: Name) -> Bool {
   story.decisions.get(desk) is some(decision)

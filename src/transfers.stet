@@ -4,6 +4,7 @@ import ./lines { LineId }
 import ./notices { Ending, ToCaller }
 import ./routes
 import ./state { State }
+import ./updates
 
 // Works out the next step for a caller who isn't at a desk. Call it whenever their story or a
 // declaration changes.
@@ -46,15 +47,17 @@ pub fn route(edit state: State, line: LineId) {
   state.edit_caller(line, caller => caller.wait(next))
 }
 
-pub fn route_everyone(edit state: State) {
+// Responds to a new or changed declaration.
+pub fn reconsider_everyone(edit state: State) {
   claim if (old state).is_consistent() { state.safely_follows(old state) }
 
-  waiting = state.waiting_callers()
-  for done, line in waiting {
+  on_the_line = state.lines_with_stories()
+  for done, line in on_the_line {
     invariant if (old state).is_consistent() { state.safely_follows(old state) }
-    invariant every i in done..waiting.size { state.can_route(waiting[i]) }
+    invariant every i in done..on_the_line.size { state.reference_on(on_the_line[i]) is not none }
 
-    route(edit state, line)
+    updates.apply_declarations(edit state, line)
+    reconsider(edit state, line)
   }
 }
 
@@ -110,7 +113,7 @@ pub fn cut_off(edit state: State, line: LineId, goodbye: ToCaller) {
   state.edit_caller(line, caller => caller.cut_off(goodbye))
 }
 
-// Responds to a new or corrected answer.
+// Responds to a new or corrected answer, or to a declaration.
 pub fn reconsider(edit state: State, line: LineId) {
   claim if (old state).is_wired()
       and (old state).reference_on(line) is some(reference)

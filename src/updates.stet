@@ -16,6 +16,16 @@ pub fn edit_story(edit state: State, line: LineId, make_edit: fn(edit Story, Dir
   state.edit_caller(line, caller => caller.tell_all(describe_changes(before, after)))
 }
 
+// Brings the story into line with a declaration that has just changed. Most stories stay as they
+// were, and those aren't saved again.
+pub fn apply_declarations(edit state: State, line: LineId) {
+  before = state.story(state.caller(line).reference)
+  after = before.under(state.directory())
+  if after != before {
+    edit_story(edit state, line, (story, _) => { story = after })
+  }
+}
+
 // Tells the caller all that the relay holds about them.
 pub fn retell(edit state: State, line: LineId) {
   claim state.has_told_the_truth(since: old state)
