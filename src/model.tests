@@ -1,5 +1,6 @@
 // Plays long random days at the relay, and judges it only by the lines that it sends. The rules
-// here are written from SPEC.md, in the slowest and plainest way, and use none of the relay's own.
+// here are written from SPEC.md and README.md, in the slowest and plainest way, and use none of the
+// relay's own.
 import random
 import server/saved_state
 import ./calls
@@ -13,10 +14,17 @@ import ./transfers
 const desk_names: List<Text> = ["a", "b", "c", "d"]
 const answer_names: List<Text> = ["p", "q", "r"]
 const values: List<Text> = ["1", "2"]
+const absent = "NONE"
 const no_line = 0
 const steps_per_day = 400
 
-data Desk { needs: List<Text>, finds: List<Text> }
+data Desk {
+  needs: List<Text>,
+  finds: List<Text>,
+  optional: List<Text> = [],
+  conditions: List<(Text, Text)> = [],
+}
+
 data Decided { seen: Map<Text, Text>, findings: Map<Text, Text> }
 data Check { name: Text, value: Text, proposer: Size? = none }
 
@@ -29,7 +37,7 @@ data Person {
   checks: Size = 0,
   at_desk: Text? = none,
   is_dropped: Bool = false,
-  told: Map<Text, List<Text>> = Map(),  // The last that they heard of each desk's decision.
+  told: Map<Text, List<Text>> = Map(),  // The last that they heard of each desk.
   next_step: List<Text> = [],           // The last that they heard of what's next.
   owed: List<Text> = [],                // What else they should hear next, apart from a TRANSFER.
 }
@@ -46,6 +54,7 @@ data Seat {
 }
 
 data Day {
+  has_skips: Bool,  // Whether desks may use WHEN and `?`.
   relay: State = State.new(),
   desks: Map<Text, Desk> = Map(),
   people: List<Person> = [],
@@ -59,21 +68,66 @@ data Day {
 fn Day.value(self, person: Person, fact: Str) -> Text? {
   (desk, finding) = fact.cut('.')
   name = finding else return person.answers.get(fact)
-  if @counts(person, desk) { person.decided[desk].findings.get(name) } else { none }
+  if @counts(person, desk) { return person.decided[desk].findings.get(name) }
+  if @skips(person, desk) { absent } else { none }
+}
+
+fn source_of(fact: Str) -> Str { fact.cut('.').0 }
+
+fn Day.is_so(self, person: Person, fact: Str, seen: Str) -> Bool {
+  (desk, finding) = fact.cut('.')
+  name = finding else return person.answers.get(fact) == seen
+  if seen == absent { return @skips(person, desk) }
+  @counts(person, desk) and person.decided[desk].findings.get(name) == seen
+}
+
+fn Day.skips(self, person: Person, desk: Str) -> Bool {
+  if not @has_skips or @counts(person, desk) { return false }
+  declared = @desks[desk]
+  declared.conditions.any(
+    ((fact, _)) => @counts(person, source_of(fact))
+      and not declared.conditions.any(pair => pair.0 == fact and @is_so(person, fact, pair.1))
+  )
+    or declared.needs.any(
+      fact => fact.has('.') and not declared.optional.has(fact) and @skips(person, source_of(fact))
+    )
+}
+
+fn Day.is_open(self, person: Person, desk: Str) -> Bool {
+  not @counts(person, desk) and not @skips(person, desk)
+}
+
+// Whether a decision rests on a skip that could turn on that decision. The rules above would go
+// round for ever, so the day ends there, and story.tests has those stories.
+fn Day.has_circle(self) -> Bool {
+  @people.any(person => person.decided.any((desk, decided) => {
+    var behind = decided.seen.keys().filter(fact => decided.seen[fact] == absent)
+    for _ in desk_names {
+      for fact in copy behind {
+        source = source_of(fact)
+        for next in @desks[source].needs + (person.decided.get(source)?.seen.keys() else []) {
+          if next.has('.') { behind.push_unique(next) }
+        }
+      }
+    }
+
+    behind.any(fact => source_of(fact) == desk)
+  }))
 }
 
 fn Day.counts(self, person: Person, desk: Str) -> Bool {
   person.decided.get(desk) is some(decided)
-    and decided.seen.all((fact, seen) => @value(person, fact) == seen)
+    and decided.seen.all((fact, seen) => @is_so(person, fact, seen))
 }
 
 // A decision is only suspended if it could come to count again with no visit to its own desk.
 fn Day.standing(self, person: Person, desk: Str) -> Text {
+  if @skips(person, desk) { return "skipped" }
   decided = person.decided.get(desk) else return "undecided"
   if @counts(person, desk) { return "counts" }
   may_count_again = decided.seen.all((fact, seen) => {
     (source, finding) = fact.cut('.')
-    @value(person, fact) == seen or (finding is not none and not @counts(person, source))
+    @value(person, fact) == seen or (finding is not none and @is_open(person, source))
   })
 
   if may_count_again { "suspended" } else { "recheck" }
@@ -86,8 +140,20 @@ fn Person.lacks_finding(self, desk: Str, finds: [Text]) -> Bool {
 
 fn Person.is_waiting(self) -> Bool { @at_desk is none and not @is_dropped }
 
+// This goes by whom the desk says that it's for, and not by whether it's skipped.
+fn Day.applies(self, person: Person, desk: Str) -> Bool {
+  declared = @desks[desk]
+  declared.needs.all(fact => {
+    allowed = declared.conditions.filter(pair => pair.0 == fact)
+    (allowed.is_empty() or allowed.any(pair => @value(person, fact) == pair.1))
+      and (declared.optional.has(fact) or @value(person, fact) != absent)
+  })
+}
+
 fn Day.can_proceed(self, person: Person, desk: Str) -> Bool {
-  not @counts(person, desk) and @desks[desk].needs.all(fact => @value(person, fact) is not none)
+  not @counts(person, desk)
+    and @desks[desk].needs.all(fact => @value(person, fact) is not none)
+    and @applies(person, desk)
 }
 
 fn Day.has_its_findings(self, person: Person, desk: Str) -> Bool {
@@ -98,7 +164,7 @@ fn Day.has_its_findings(self, person: Person, desk: Str) -> Bool {
 // it's still left if another has less hope of counting again.
 fn Day.is_put_off(self, person: Person, desk: Str) -> Bool {
   if @standing(person, desk) != "suspended" { return false }
-  choices = desk_names.filter(it => not @counts(person, it) and @has_its_findings(person, it))
+  choices = desk_names.filter(it => @is_open(person, it) and @has_its_findings(person, it))
   choices.any(other => @standing(person, other) != "suspended")
     or choices.any(other => @hope(person, other, choices) < @hope(person, desk, choices))
 }
@@ -124,7 +190,7 @@ fn Day.hope(self, person: Person, desk: Str, choices: [Text]) -> Int {
 
 fn Day.awaited(self, person: Person, facts: [Text]) -> List<Text> {
   desk_names.filter(
-    desk => not @counts(person, desk) and facts.any(fact => fact.starts_with("{desk}."))
+    desk => @is_open(person, desk) and facts.any(fact => fact.starts_with("{desk}."))
   )
 }
 
@@ -141,15 +207,18 @@ fn Day.goes_on(self, seat: Seat, person: Person) -> Bool {
 // The answers that are all that some desk is still waiting for.
 fn Day.questions(self, person: Person) -> List<Text> {
   desk_names
-    .filter(desk => not @counts(person, desk) and not @is_put_off(person, desk))
+    .filter(
+      desk => not @counts(person, desk) and @applies(person, desk) and not @is_put_off(person, desk)
+    )
     .map(desk => @desks[desk].needs.filter(fact => @value(person, fact) is none))
     .filter(missing => answer_names.count(name => missing.has(name)) == missing.size)
     .flat_map(missing => missing)
 }
 
 fn Day.describe(self, person: Person, desk: Str) -> List<Text> {
-  findings = person.decided[desk].findings
   standing = @standing(person, desk)
+  if standing == "skipped" { return ["SKIPPED {desk}"] }
+  findings = person.decided.get(desk)?.findings else return ["PENDING {desk}"]
   if standing == "counts" {
     return findings.map((name, value) => "FINDING {desk}.{name} {value}")
   }
@@ -159,7 +228,7 @@ fn Day.describe(self, person: Person, desk: Str) -> List<Text> {
 
 // Nobody is ever stalled, since every desk has dialed in.
 fn Day.check_next_step(self, person: Person) {
-  if desk_names.all(desk => @counts(person, desk)) {
+  if not desk_names.any(desk => @is_open(person, desk)) {
     expect person.next_step == ["FINISHED"]
     return
   }
@@ -217,7 +286,10 @@ fn Day.listen_as_person(edit self, index: Size) {
         person.at_desk = desk
         person.next_step = []
       }
-      ["FINDING" | "RECHECK" | "SUSPENDED", ..] => news.push(line)
+      ["FINDING" | "RECHECK" | "SUSPENDED" | "SKIPPED" | "PENDING", ..] => {
+        expect next_step.is_empty()
+        news.push(line)
+      }
       ["ASK" | "WAIT" | "STALLED" | "FINISHED", ..] => next_step.push(line)
       else => others.push(line)
     }
@@ -229,14 +301,21 @@ fn Day.listen_as_person(edit self, index: Size) {
     person.next_step = next_step
   }
 
-  // They hear of each decision whose standing has changed, and of no other.
-  var changes = List<Text>()
-  for desk in person.decided.keys() {
+  // They hear of each desk whose standing has changed, and of no other. Those that have never
+  // decided come last, in any order.
+  var changes = List<Text>(), skips = List<Text>()
+  for desk in if person.is_dropped {
+    List<Text>()
+  } else {
+    Set.of(person.decided.keys() + desk_names).keys()
+  } {
     description = @describe(person, desk)
-    if person.told.put(desk, description) != description { changes.append(description) }
+    if (person.told.put(desk, description) else ["PENDING {desk}"]) == description { continue }
+    if person.decided.has(desk) { changes.append(description) } else { skips.append(description) }
   }
 
-  expect news == changes
+  expect news.first_items(changes.size) == changes
+  expect news[changes.size..].sorted() == skips.sorted()
   @people[index] = person
 }
 
@@ -290,8 +369,11 @@ fn Day.facts(self, person: Person, desk: Str) -> Map<Text, Text> {
 }
 
 fn Seat.show(edit self, fact: Str, value: Str, before: Text?) {
-  if before is some(was) and was != value { @owed.push("WAS {fact} {was}") }
-  @owed.push("FACT {fact} {value}")
+  if before is some(was) and was != value {
+    @owed.push(if was == absent { "WAS {fact}" } else { "WAS {fact} {was}" })
+  }
+
+  @owed.push(if value == absent { "NONE {fact}" } else { "FACT {fact} {value}" })
 }
 
 fn Seat.proceed(edit self) {
@@ -347,6 +429,10 @@ fn Day.close_check(edit self, index: Size, reply: Str) {
 fn Day.confirm(edit self, index: Size, check: Check) {
   @people[index].answers[check.name] = check.value
   @people[index].owed.push("ANSWERED {check.name} {check.value}")
+  @leave_if_withdrawn(index)
+}
+
+fn Day.leave_if_withdrawn(edit self, index: Size) {
   seat = @seats.first_where(it => it.person == index) else return
   if not @goes_on(seat, @people[index]) { @people[index].leave(seat.desk, "withdrawn") }
 }
@@ -460,7 +546,11 @@ fn Day.new_line(edit self) -> Size {
 // Returns the reply. If it's OK, the seat has a new clerk.
 fn Day.dial_in(edit self, index: Size, declared: Desk) -> Text {
   desk = copy @seats[index].desk
-  greeting = "DESK t NEEDS {declared.needs.join(" ")} FINDS {declared.finds.join(" ")}"
+  needs = declared.needs.map(fact => if declared.optional.has(fact) { "{fact}?" } else { fact })
+  pairs = declared.conditions.map(((fact, value)) => "{fact} {value}")
+  var greeting = "DESK t NEEDS {needs.join(" ")} FINDS {declared.finds.join(" ")}"
+  if not pairs.is_empty() { greeting += " WHEN {pairs.join("; ")}" }
+
   :desk(_, declaration) = protocol.parse_greeting(greeting) else panic("not a desk")
   line = @new_line()
   reply = @reply_to(relay => shifts.begin(edit relay, line, desk, declaration))
@@ -490,6 +580,8 @@ fn Day.redeclare(edit self, edit rng: random.Rng, desk: Text) {
   if objections.is_empty() {
     expect reply == "OK"
     @desks[desk] = wanted
+    if @has_circle() { return }
+    for index in 0..@people.size { @leave_if_withdrawn(index) }
   } else {
     expect objections.has(reply)
   }
@@ -583,14 +675,26 @@ fn Day.draw_desk(self, edit rng: random.Rng) -> Desk {
     possible.append(desk.finds.map(finding => "{name}.{finding}"))
   }
 
-  Desk {
+  var desk = Desk {
     needs: possible.filter(_ => rng.below(3) == 0),
     finds: if rng.below(2) == 0 { ["x"] } else { ["x", "y"] },
   }
+
+  if not @has_skips { return desk }
+  for fact in desk.needs.filter(it => it.has('.')) {
+    match rng.below(8) {
+      0..=2 => desk.optional.push(fact)
+      3..=5 => desk.conditions.push((fact, pick(edit rng, values)))
+      6 => desk.conditions.append([(fact, "3"), (fact, pick(edit rng, values))])
+      else => {}
+    }
+  }
+
+  desk
 }
 
-fn begin_day(edit rng: random.Rng) -> Day {
-  var day = Day {}
+fn begin_day(edit rng: random.Rng, has_skips: Bool) -> Day {
+  var day = Day { has_skips }
   day.relay.set_roster(desk_names.map(name => name))
   for desk in desk_names {
     day.desks[desk] = day.draw_desk(edit rng)
@@ -615,9 +719,9 @@ fn Day.listen_to_everyone(edit self) {
   @check_rules()
 }
 
-fn play_day(seed: u64) -> Day {
+fn play_day(seed: u64, has_skips: Bool) -> Day {
   var rng = random.new(seed)
-  var day = begin_day(edit rng)
+  var day = begin_day(edit rng, has_skips)
   day.listen_to_everyone()
   for _ in 0..steps_per_day {
     // On half of the days, the desks keep their declarations.
@@ -629,6 +733,7 @@ fn play_day(seed: u64) -> Day {
       day.act_as_clerk(edit rng, rng.below(day.seats.size))
     }
 
+    if day.has_circle() { break }
     day.listen_to_everyone()
   }
 
@@ -637,7 +742,7 @@ fn play_day(seed: u64) -> Day {
 
 test "the rules hold all day, whatever callers and clerks do" {
   set_time_limit(120s)
-  days = List.filled_by(300, seed => play_day(u64(seed)))
+  days = List.filled_by(300, seed => play_day(u64(seed), has_skips: false))
 
   // The days have to reach the cases that matter.
   expect days.sum(day => day.heard.get("EARLIER") else 0) > 1_000
@@ -649,5 +754,16 @@ test "the rules hold all day, whatever callers and clerks do" {
     "ERR circular", "ERR finding_needed", "ERR finding_added",
   ] {
     expect days.sum(day => day.heard.get(kind) else 0) > 20
+  }
+}
+
+test "they hold too when desks say whom they're for" {
+  set_time_limit(120s)
+  days = List.filled_by(300, seed => play_day(u64(seed), has_skips: true))
+
+  expect days.count(day => day.has_circle()) < 30
+  expect days.count(day => day.people.any(person => person.next_step == ["FINISHED"])) > 100
+  for kind in ["SKIPPED", "PENDING", "NONE", "STANDING skipped", "END withdrawn"] {
+    expect days.sum(day => day.heard.get(kind) else 0) > 100
   }
 }

@@ -1,3 +1,7 @@
+import random
+import ./protocol
+import ./routes
+
 fn Story.answer(edit self, name: Name, value: Value) { @confirm(name, value, Map()) }
 
 // Has a desk decide on the current values of the facts that it needs. Its one finding is `x`.
@@ -73,4 +77,137 @@ test "a decision is judged by its own basis, even after two desks swap order" {
   story.visit("a", [:finding("b", "x")], "1")
   story.answer("income", "900")
   expect story.counting() == ["a", "b"]
+}
+
+// Reads a line such as `b a.x? WHEN a.x 1`, which gives a desk and then its needs.
+fn declare(edit directory: Directory, line: Str) {
+  (desk, rest) = line.cut(' ')
+  (needs, pairs) = (rest else "").cut_text("WHEN")
+  ending = if pairs is some(text) { "WHEN{text}" } else { "" }
+  :desk(_, declaration) =
+    protocol.parse_greeting("DESK t NEEDS {needs} FINDS x {ending}") else panic("not a desk")
+  directory[Name.of(desk) else panic("not a name")] = declaration
+}
+
+data Relay { story: Story = Story.new(), directory: Directory = Map() }
+
+fn Relay.declare(edit self, line: Str) {
+  declare(edit @directory, line)
+  @story = @story.under(@directory)
+}
+
+fn Relay.answer(edit self, name: Name, value: Value) { @story.confirm(name, value, @directory) }
+
+fn Relay.visit(edit self, desk: Name, finding: Value) {
+  basis = routes.briefing(@story, desk, @directory[desk].needs) else panic("{desk} isn't ready")
+  @story.decide(desk, Decision { basis, findings: Map.of_pairs([("x", finding)]) }, @directory)
+}
+
+fn Relay.standings(self, desks: [Name]) -> List<Standing> {
+  desks.map(desk => @story.standing(desk))
+}
+
+// Intake has found 1, and the other desks are declared in the order that's given.
+fn after_intake(lines: [Text]) -> Relay {
+  var relay = Relay {}
+  for line in ["intake income"] + lines { relay.declare(line) }
+  relay.answer("income", "900")
+  relay.answer("bank", "1234")
+  relay.visit("intake", "1")
+  relay
+}
+
+test "a changed WHEN doesn't undo a decision that rests on a skip, whichever desk came first" {
+  var relay = after_intake(each(["pay", "oil"], ["oil", "pay"]))
+  relay.declare("oil intake.x WHEN intake.x 2")
+  relay.declare("pay intake.x oil.x?")
+  relay.visit("pay", "1")
+  relay.declare("pay intake.x oil.x? WHEN intake.x 2")
+  expect relay.standings(["oil", "pay"]) == [:skipped, :counts]
+
+  relay.answer("income", "950")
+  relay.visit("intake", "1")
+  expect relay.standings(["oil", "pay"]) == [:skipped, :counts]
+}
+
+test "a decision on NONE stops counting when the skipped desk's own decision comes back" {
+  var relay = after_intake(["checks bank", "oil intake.x checks.x", "pay oil.x?"])
+  relay.visit("checks", "1")
+  relay.visit("oil", "1")
+  relay.declare("oil intake.x checks.x WHEN intake.x 2")
+  relay.answer("bank", "5678")
+  relay.visit("pay", "1")
+  expect relay.standings(["oil", "pay"]) == [:skipped, :counts]
+
+  relay.visit("checks", "1")
+  expect relay.standings(["oil", "pay"]) == [:counts, :recheck]
+}
+
+test "a skip can't rest on a decision that rests on that skip" {
+  var relay = after_intake(["oil intake.x WHEN intake.x 2", "pay oil.x?"])
+  relay.visit("pay", "1")
+  relay.declare("pay")
+  relay.declare("oil pay.x WHEN pay.x 2")
+  expect relay.standings(["oil", "pay"]) == [:undecided, :suspended]
+  expect routes.plan(relay.story, ["oil", "pay"], relay.directory).ready == ["pay"]
+}
+
+test "a decision doesn't come back on the strength of its own desk's skip" {
+  var relay = after_intake(["pay bank", "oil pay.x"])
+  relay.visit("pay", "1")
+  relay.visit("oil", "1")
+  relay.declare("oil intake.x WHEN intake.x 2")
+  relay.declare("pay bank oil.x?")
+  relay.answer("bank", "5678")
+  relay.visit("pay", "1")
+  expect relay.standings(["oil", "pay"]) == [:skipped, :counts]
+
+  relay.answer("rent", "400")
+  expect relay.standings(["oil", "pay"]) == [:skipped, :counts]
+}
+
+test "if two decisions each rest on skipping the other, a changed WHEN doesn't swap them" {
+  var relay = after_intake(each(["a", "b"], ["b", "a"]))
+  relay.declare("a intake.x WHEN intake.x 2")
+  relay.declare("b a.x?")
+  relay.visit("b", "1")
+  relay.declare("b intake.x WHEN intake.x 2")
+  relay.declare("a b.x?")
+  relay.visit("a", "1")
+  relay.declare("a intake.x b.x? WHEN intake.x 2")
+  expect relay.standings(["a", "b"]) == [:counts, :skipped]
+}
+
+// Desks swap order here all the time, so many of these stories have circles in them.
+test "however desks change, a caller can finish, and an answer that nobody used changes nothing" {
+  set_time_limit(120s)
+  names: List<Name> = ["a", "b", "c", "d"]
+  for seed in 0..300 {
+    var rng = random.new(u64(seed)), relay = after_intake(["a", "b", "c", "d"])
+    for _ in 0..40 {
+      desk = names[rng.below(4)]
+      other = names[rng.below(4)]
+      needs = ["", "bank", "{other}.x", "{other}.x?", "{other}.x?"][rng.below(5)]
+      condition = ["", "", "intake.x WHEN intake.x 2", "{other}.x WHEN {other}.x 1"][rng.below(4)]
+      if needs.ends_with("?") and condition.starts_with(other) { continue }
+
+      var wanted = copy relay.directory
+      declare(edit wanted, "{desk} {needs} {condition}")
+      desks.check_declaration(relay.directory, desk, wanted[desk]) catch :circular { continue }
+      relay.declare("{desk} {needs} {condition}")
+      if rng.below(3) == 0 { relay.answer("bank", "{rng.below(2)}") }
+
+      var visits = 0
+      while rng.choice(routes.plan(relay.story, names, relay.directory).ready) is some(next) {
+        relay.visit(next, "{rng.below(2)}")
+        visits += 1
+        expect visits <= 10
+      }
+
+      before = relay.standings(names)
+      expect before.all(standing => standing is :counts | :skipped)
+      relay.answer("rent", "400")
+      expect relay.standings(names) == before
+    }
+  }
 }
