@@ -26,6 +26,9 @@ import ./talk
 claim never uses story.Story.confirm except [calls.run]
 claim never uses story.Story.decide except [shifts.run]
 
+// A changed WHEN may rewrite the story of everyone who is on the line, all in one change.
+const store_options: saved_state.Options = saved_state.Options { max_change_bytes: system.no_limit }
+
 data Options is cli.Cli {
   listen: net.Address,  // where callers and desks connect
 }
@@ -64,7 +67,8 @@ fn main() {
   }
 
   max_connections = talk.options.effective_max_connections()
-  with saved_state.Store = database.open(), Lines = lines.Register.new(max_connections) {
+  with saved_state.Store = database.open(store_options),
+      Lines = lines.Register.new(max_connections) {
     database.change(rules.no_caller(), (state, _) => state.set_roster(roster))
     database.upkeep().run(() => serve(options.listen, tokens))
   }

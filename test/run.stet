@@ -1,5 +1,6 @@
 // Checks the built relay for what a simulation can't show: real sockets, a crowd of callers, the
-// largest declarations and values, a real kill, and a relay that's full.
+// largest declarations and values, a real kill, a relay that's full, and a WHEN that changes for a
+// crowd.
 //
 // This runs in an empty folder, with the program's path in PROGRAM and a free port in PORT.
 import exec
@@ -27,10 +28,15 @@ fn token(desk: Int) -> Text { "token-of-desk-number-{desk}" }
 // A name of the greatest length.
 fn name(kind: Str, number: Int) -> Text { "{kind}-{number}-".pad_end(32, 'x') }
 
-fn start_relay(port: net.Port, data: Setting, limits: List<exec.ResourceLimit> = []) -> exec.Child {
+fn start_relay(
+  port: net.Port,
+  data: Setting,
+  limits: List<exec.ResourceLimit> = [],
+  desks: Setting = desk_tokens,
+) -> exec.Child {
   program = Env.get("PROGRAM") else panic("PROGRAM isn't set")
   variables = [
-    exec.EnvVar { name: "DESKS", value: desk_tokens },
+    exec.EnvVar { name: "DESKS", value: desks },
     exec.EnvVar { name: "DATA", value: data },
   ]
   command = exec.any_program(program, ["--listen", "127.0.0.1:{port}"])
@@ -68,10 +74,14 @@ fn work_at_desk(socket: net.Conn, sizes: Sizes, visits: Size) {
 fn dial_in(port: net.Port, desk: Int, sizes: Sizes) -> net.Conn {
   var needs = List.filled_by(sizes.needs, i => name("answer-{desk}", i))
   if desk > 0 { needs[0] = "d{desk - 1}.{name("finding", 0)}" }
+  declare(port, desk, needs, sizes)
+}
+
+fn declare(port: net.Port, desk: Int, needs: [Text], sizes: Sizes, ending: Str = "") -> net.Conn {
   finds = List.filled_by(sizes.findings, i => name("finding", i))
 
   socket = net.connect("127.0.0.1", port)
-  socket.add("DESK {token(desk)} NEEDS {needs.join(" ")} FINDS {finds.join(" ")}\n".bytes)
+  socket.add("DESK {token(desk)} NEEDS {needs.join(" ")} FINDS {finds.join(" ")}{ending}\n".bytes)
   if (socket.next() else []) != "OK\n" { panic("desk {desk} was refused") }
   socket
 }
@@ -83,12 +93,12 @@ fn call(port: net.Port, sizes: Sizes) -> Text {
   connection.send("CALL\n")
   ticket = "{next_line(edit connection).trim_prefix("TICKET ")}"
 
-  if follow_until_finished(edit connection, sizes) != desk_count {
+  if follow_until(edit connection, sizes, "FINISHED") != desk_count {
     panic("a desk wasn't seen once")
   }
 
   connection.send("ANSWER {name("answer-0", 0)} corrected\n")
-  if follow_until_finished(edit connection, sizes) != 1 {
+  if follow_until(edit connection, sizes, "FINISHED") != 1 {
     panic("the correction took extra visits")
   }
 
@@ -96,15 +106,15 @@ fn call(port: net.Port, sizes: Sizes) -> Text {
 }
 
 // Returns the number of transfers.
-fn follow_until_finished(edit connection: listener.Connection, sizes: Sizes) -> Int {
+fn follow_until(edit connection: listener.Connection, sizes: Sizes, last: Str) -> Int {
   var transfers = 0
   loop {
     line = next_line(edit connection)
+    if line == last { return transfers }
     match line.words().list() {
       ["ASK", question] => connection.send("ANSWER {question} {"a".repeat(sizes.value)}\n")
       ["CHECK", number, ..] => connection.send("YES {number}\n")
       ["TRANSFER", _] => transfers += 1
-      ["FINISHED"] => return transfers
       else => {}
     }
   }
@@ -182,9 +192,60 @@ fn check_full_relay(port: net.Port) {
   _ = exec.stop(relay, :kill, 10s)
 }
 
+// The longest WHEN there is. Only its last value can be one that d0 finds.
+fn longest_when(last: Str) -> Text {
+  values = List.filled_by(15, i => "{i}".pad_end(400, 'v')) + [last.repeat(400)]
+  " WHEN {values.map(value => "d0.{name("finding", 0)} {value}").join("; ")}"
+}
+
+// Callers see eight desks, skip four, and end at one that gets NONE for all 64 of its needs. Then a
+// new desk's WHEN rules them out. Their stories come to more than the store's usual 64 MiB a
+// change.
+fn check_skips(port: net.Port) {
+  callers = 260
+  var listed = copy desk_tokens
+  numbers: List<Setting> = ["3", "4", "5", "6", "7", "8", "9", "10", "11", "12", "13"]
+  for desk in numbers { listed = "{listed},d{desk}:token-of-desk-number-{desk}" }
+
+  relay = start_relay(port, "skips", desks: listed)
+  answers = List.filled_by(64, i => "a{i}")
+  needs = answers[1..] + ["d0.{name("finding", 0)}"]
+  optional = List.filled_by(64, i => "d{8 + i / 16}.{name("finding", i % 16)}?")
+
+  var staffed: List<net.Conn> = [declare(port, 0, answers, largest)]
+  for desk in 1..8 {
+    staffed.push(declare(port, desk, needs, largest, longest_when("f")))
+  }
+
+  for desk in 8..12 { _ = declare(port, desk, needs, largest, longest_when("g")) }
+  staffed.push(declare(port, 12, optional, largest))
+
+  sockets = List.filled_by(callers, _ => net.connect("127.0.0.1", port))
+  var connections = sockets.map(socket => listener.wrap_outgoing(socket.id(), 120s))
+  _ = tasks.all(
+    () => tasks.each(edit connections, (_, connection) => {
+      connection.send("CALL\n")
+      if follow_until(edit connection, largest, "STALLED d13") != staffed.size {
+        panic("a caller didn't see just the desks that apply")
+      }
+    }),
+    () => tasks.map_index(staffed.size, i => work_at_desk(staffed[i], largest, visits: callers)),
+  )
+
+  _ = declare(port, 13, needs, largest, longest_when("g"))
+  for edit connection in connections {
+    if next_line(edit connection) != "SKIPPED d13" or next_line(edit connection) != "FINISHED" {
+      panic("a caller wasn't told of the skip")
+    }
+  }
+
+  _ = exec.stop(relay, :kill, 10s)
+}
+
 fn main() {
   port = settings.port("PORT") else panic("PORT isn't set")
   check_day(port, "crowd", usual, crowd_size)
   check_day(port, "largest", largest, callers: 1)
   check_full_relay(port)
+  check_skips(port)
 }
