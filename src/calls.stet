@@ -36,15 +36,19 @@ pub fn resume(edit state: State, line: LineId, ticket: Str, now: Moment) {
 }
 
 fn reopen(edit state: State, line: LineId, reference: Reference) {
-  claim if (old state).is_consistent()
-      and every other: LineId { (old state).reference_on(other) != reference } {
-    state.safely_follows(old state)
-  }
+  spec is_free = (old state).is_consistent()
+    and every other: LineId { (old state).reference_on(other) != reference }
+
+  claim if is_free { state.safely_follows(old state) }
 
   // A declaration may have changed since they last called.
   state.save_story(reference, state.story(reference).under(state.directory()))
   state.add_caller(line, Caller(reference))
+  prove if is_free { state.is_wired() and state.is_current(except: none) }
+  prove if is_free { state.has_told_the_truth(since: old state) }
+  prove if (old state).applies_declarations() { state.applies_declarations() }
   updates.retell(edit state, line)
+  prove if is_free { state.safely_follows(old state) }
   transfers.route(edit state, line)
 }
 

@@ -6,7 +6,7 @@ import ./lines { LineId }
 import ./notices { Ending, Output, ToClerk }
 import ./refusal { Refusal }
 import ./routes
-import ./story { Decision, Facts, Findings, Story }
+import ./story { Decision, Facts, Findings, Standing, Story }
 import ./tickets { Reference }
 
 pub data Visit {
@@ -124,6 +124,7 @@ pub fn Clerk.update_visit(edit self, story: Story) -> Bool {
     and visit.caller == was.caller
     and visit.reference == was.reference
     and visit.is_last_resort == was.is_last_resort
+  claim if result { not story.is_done_with(@desk) }
   claim if result { @duty is :busy(visit) and story.holds(visit.shown) }
   claim if result and story.decisions.get(@desk) is some(earlier) {
     @duty is :busy(visit) and visit.shown != earlier.basis
@@ -212,6 +213,17 @@ pub fn Clerk.end_visit(edit self, ending: Ending) {
 pub spec fn Clerk.has_ended_visit(self, was: Clerk, ending: Ending) -> Bool {
   identical(self, Clerk { ..was, duty: :away, outbox: @outbox })
     and identical(@outbox, was.outbox + [:end(ending)])
+}
+
+// Whether this is `was`, told a standing and nothing more.
+pub spec fn Clerk.has_looked_up(
+  self,
+  was: Clerk,
+  reference: Reference,
+  standing: Standing,
+) -> Bool {
+  identical(self, Clerk { ..was, outbox: @outbox })
+    and identical(@outbox, was.outbox + [:standing(reference, standing)])
 }
 
 pub spec fn Clerk.is_latest(self, briefing: Size) -> Bool { briefing == @briefings }

@@ -72,7 +72,13 @@ pub fn a_reply_reveals_nothing_else(
 
   clerk = state.clerk(line)
   story = state.story(reference)
-  spec applies = state.is_consistent() and look_alike(clerk, story, other)
+
+  // LOOKUP gives the standing under the present declarations.
+  directory = state.directory()
+  standing = story.under(directory).standing(clerk.desk)
+  other_standing = other.under(directory).standing(clerk.desk)
+  spec applies =
+    state.is_consistent() and look_alike(clerk, story, other) and standing == other_standing
   proof briefings_agree(clerk, story, other)
 
   var draft = copy state
@@ -81,6 +87,9 @@ pub fn a_reply_reveals_nothing_else(
   outcome = outcome_of(edit draft, line, request)
   state.save_story(reference, other)
   prove if applies { state.is_wired() }
+  directory_now = state.directory()
+  prove identical(directory_now, directory)
+  prove identical(state.story_at(reference), some(other))
   other_outcome = outcome_of(edit state, line, request)
 
   // The prover takes the requests a kind at a time. A DECIDE follows from the claims of `run`.

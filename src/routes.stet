@@ -1,7 +1,7 @@
 // Decides where a caller goes next, from their story and what the desks have declared.
 must only panic explicitly
 
-import ./desks { Directory }
+import ./desks { Declaration, Directory }
 import ./facts { Fact, Name }
 import ./story { Facts, Story }
 
@@ -25,6 +25,17 @@ pub fn plan(story: Story, roster: [Name], directory: Directory) -> Route {
   // Nobody is sent back to a desk where nothing has changed, while there's any other way forward.
   claim if has_way_forward(story, roster, directory) {
     every desk in result.ready { not story.is_unchanged_for(desk) }
+  }
+
+  // Nobody is sent to a desk that doesn't apply to them, or asked its questions.
+  claim if story.follows(directory) {
+    every desk in result.ready { applies(story, directory[desk]) }
+  }
+
+  claim if story.follows(directory) and result.question is some(name) {
+    any desk in roster {
+      awaits_answer(story, desk, directory, name) and applies(story, directory[desk])
+    }
   }
 
   // Nobody is asked for an answer that they've already confirmed.
@@ -56,6 +67,23 @@ pub fn plan(story: Story, roster: [Name], directory: Directory) -> Route {
     due
   } else {
     last_resorts(story, remaining, directory)
+  }
+
+  prove if not to_see.any(desk => is_within_reach(story, desk, directory)) {
+    every desk in remaining { not has_its_findings(story, desk, directory) }
+  }
+
+  prove every desk in to_see { remaining.has(desk) }
+  prove every desk in to_see {
+    if story.follows(directory) and has_its_findings(story, desk, directory) {
+      applies(story, directory[desk])
+    }
+  }
+
+  prove every desk in to_see {
+    if has_its_findings(story, desk, directory) and has_its_answers(story, directory[desk].needs) {
+      is_ready(story, desk, directory)
+    }
   }
 
   Route {
@@ -118,6 +146,18 @@ fn waits_for(story: Story, desk: Name, directory: Directory) -> Set<Name> {
   story.awaited_for(wanted)
 }
 
+// Whether each finding that the desk needs has a value that it's for, or else is optional and NONE.
+spec fn applies(story: Story, declaration: Declaration) -> Bool {
+  every fact in declaration.needs {
+    fact is :answer(_) or match story.value_of(fact) {
+      some(:given(value)) =>
+        not declaration.conditions.has(fact) or declaration.conditions[fact].has(value)
+      some(:absent) => declaration.optional.has(fact)
+      none => false
+    }
+  }
+}
+
 // Whether some desk has something new to look at, and is waiting for nobody but the caller.
 spec fn has_way_forward(story: Story, roster: [Name], directory: Directory) -> Bool {
   any desk in roster {
@@ -166,6 +206,12 @@ fn can_proceed(story: Story, desk: Name, needs: Set<Fact>) -> Bool {
 // Asks only for a desk that already has the findings it needs, so that nobody answers questions for
 // a desk that they may never reach.
 fn next_question(story: Story, to_see: [Name], directory: Directory) -> Name? {
+  claim if result is some(name) {
+    not story.answers.has(name) and any desk in to_see {
+      has_its_findings(story, desk, directory) and directory[desk].needs.has(:answer(name))
+    }
+  }
+
   claim if result is none {
     every desk in to_see {
       if has_its_findings(story, desk, directory) { has_its_answers(story, directory[desk].needs) }

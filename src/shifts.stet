@@ -6,7 +6,7 @@ import ./lines { LineId }
 import ./notices
 import ./protocol { ClerkRequest }
 import ./refusal { Refusal }
-import ./state { State }
+import ./state { a_current_standing_is_true, State }
 import ./story { Decision, Story }
 import ./tickets { Reference }
 import ./transfers
@@ -14,6 +14,8 @@ import ./updates
 
 pub fn begin(edit state: State, line: LineId, desk: Name, declaration: Declaration) {
   claim if succeeds and (old state).is_consistent() { state.safely_follows(old state) }
+
+  claim state.has_same_records(as_in: old state)
 
   // What a clerk may hear is judged by this desk and these needs.
   claim if succeeds {
@@ -54,17 +56,21 @@ pub fn run(edit state: State, line: LineId, request: ClerkRequest) {
       and adds_decision(before, after, clerk.desk, Decision { basis: visit.shown, findings })
   }
 
-  // A LOOKUP is answered if the story is on file, and says `counts` exactly if the decision does.
+  // A LOOKUP is answered if the story is on file, with the desk's standing under the present
+  // declarations.
   claim if request is :look_up(reference) {
     succeeds == ((old state).story_at(reference) is not none)
   }
 
   claim if succeeds and request is :look_up(reference) {
-    state.clerk_at(line) is some(clerk)
-      and state.story_at(reference) is some(story)
-      and clerk.outbox.last() is some(:standing(about, standing))
-      and about == reference
-      and (standing is :counts) == story.counted.has(clerk.desk)
+    was is some(before)
+      and state.clerk_at(line) is some(after)
+      and (old state).story_at(reference) is some(story)
+      and after.has_looked_up(
+        before,
+        reference,
+        story.under((old state).directory()).standing(before.desk),
+      )
   }
 
   // A DECIDE is accepted exactly if it quotes the latest PROCEED, and has the desk's findings.
@@ -111,6 +117,7 @@ pub fn run(edit state: State, line: LineId, request: ClerkRequest) {
 
       // If its caller isn't on the line, a declaration may have changed since it was saved.
       current = story.under(state.directory())
+      proof a_current_standing_is_true(state, current, clerk.desk)
       state.edit_clerk(line, it => it.report_standing(reference, current))
     }
   }
@@ -126,7 +133,7 @@ spec fn adds_decision(before: Story, after: Story, desk: Name, decision: Decisio
 
 fn decide(edit state: State, caller: LineId, desk: Name, decision: Decision) {
   claim if (old state).is_consistent() and (old state).reference_on(caller) is not none {
-    state.is_consistent()
+    state.is_consistent() and if (old state).applies_declarations() { state.applies_declarations() }
   }
 
   claim state.has_told_the_truth(since: old state)

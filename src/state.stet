@@ -12,7 +12,7 @@ import ./facts { Name, Value }
 import ./lines { LineId }
 import ./notices { Output, ToCaller }
 import ./refusal { Refusal }
-import ./story { Facts, Story }
+import ./story { Decision, Facts, Standing, Story }
 import ./tickets { Reference }
 
 data File { story: Story, last_used: Moment }
@@ -104,7 +104,13 @@ pub fn State.set_roster(edit self, names: [Name]) {
   for name in names { @listed_desks.put(name, Listed {}) }
 }
 
-pub fn State.directory(self) -> Directory { @declarations.all().to_map() }
+pub fn State.directory(self) -> Directory {
+  claim every story: Story { story.follows(result) == @is_followed_by(story) }
+
+  directory = @declarations.all().to_map()
+  prove every desk: Name { identical(directory.get(desk), @declarations.row(desk)) }
+  directory
+}
 
 pub fn State.declare(edit self, desk: Name, declaration: Declaration) {
   desks.check_declaration(@directory(), desk, declaration)

@@ -5,7 +5,9 @@ pub spec fn State.is_consistent(self) -> Bool { @is_wired() and @is_current(exce
 
 // What each change has to do, if it starts from a State that's consistent.
 pub spec fn State.safely_follows(self, before: State) -> Bool {
-  @is_consistent() and @has_told_the_truth(since: before)
+  @is_consistent()
+    and @has_told_the_truth(since: before)
+    and if before.applies_declarations() { @applies_declarations() }
 }
 
 pub proof fn a_relay_with_no_lines_is_consistent(state: State) {
@@ -13,7 +15,38 @@ pub proof fn a_relay_with_no_lines_is_consistent(state: State) {
     state.caller_at(line) is none and state.clerk_at(line) is none
   }
 
-  claim state.is_consistent()
+  claim state.is_consistent() and state.applies_declarations()
+}
+
+// Everyone on the line skips just the desks that the present declarations rule out.
+pub spec fn State.applies_declarations(self) -> Bool {
+  every line: LineId { @applies_declarations_to(line) }
+}
+
+pub spec fn State.applies_declarations_to(self, line: LineId) -> Bool {
+  if @reference_on(line) is some(reference) and @story_at(reference) is some(story) {
+    @is_followed_by(story)
+  } else {
+    true
+  }
+}
+
+pub spec fn State.is_followed_by(self, story: Story) -> Bool { follows_table(story, @declarations) }
+
+spec fn follows_table(story: Story, declarations: store.Table<Name, Declaration>) -> Bool {
+  opaque
+
+  every desk: Name {
+    story.skipped.has(desk) == story.should_skip(desk, declarations.row(desk))
+  }
+}
+
+// Whether every story has the answers and decisions that it had, whichever of those count.
+pub spec fn State.has_same_records(self, as_in: State) -> Bool {
+  every reference: Reference {
+    identical(@story_at(reference)?.answers, as_in.story_at(reference)?.answers)
+      and identical(@story_at(reference)?.decisions, as_in.story_at(reference)?.decisions)
+  }
 }
 
 pub spec fn State.is_wired(self) -> Bool {
@@ -73,7 +106,9 @@ spec fn State.routes_are_current(self, except: Reference?) -> Bool {
 spec fn State.visits_are_current(self, except: Reference?) -> Bool {
   every seat: LineId {
     if @clerk_at(seat) is some(clerk) and clerk.duty is :busy(visit) and visit.reference != except {
-      @story_at(visit.reference) is some(story) and story.holds(visit.shown)
+      @story_at(visit.reference) is some(story)
+        and story.holds(visit.shown)
+        and not story.is_done_with(clerk.desk)
     }
   }
 }
@@ -106,12 +141,41 @@ spec fn State.has_told_clerks_the_truth(self, since: State) -> Bool {
               and was.desk == clerk.desk
               and i < was.outbox.size
               and identical(was.outbox[i], notice))
-            or (@story_at(reference) is some(story)
-              and (standing is :counts) == story.counted.has(clerk.desk))
+            or (@story_at(reference) is some(story) and @can_report(story, clerk.desk, standing))
         }
       }
     }
   }
+}
+
+// Whether a story with these answers and decisions stands so under the present declarations, which
+// may have changed since it was saved.
+spec fn is_true_standing(
+  answers: Map<Name, Value>,
+  decisions: Map<Name, Decision>,
+  declarations: store.Table<Name, Declaration>,
+  desk: Name,
+  standing: Standing,
+) -> Bool {
+  opaque
+
+  any story: Story {
+    identical(story.answers, answers)
+      and identical(story.decisions, decisions)
+      and follows_table(story, declarations)
+      and (standing is :counts) == story.counted.has(desk)
+      and (standing is :skipped) == story.skipped.has(desk)
+  }
+}
+
+pub spec fn State.can_report(self, story: Story, desk: Name, standing: Standing) -> Bool {
+  is_true_standing(story.answers, story.decisions, @declarations, desk, standing)
+}
+
+pub proof fn a_current_standing_is_true(state: State, current: Story, desk: Name) {
+  require state.is_followed_by(current)
+
+  claim state.can_report(current, desk, current.standing(desk))
 }
 
 spec fn State.is_true_for_caller(self, notice: ToCaller, reference: Reference) -> Bool {

@@ -84,15 +84,18 @@ pub fn Story.is_done_with(self, desk: Name) -> Bool { @counted.has(desk) or @ski
 
 // Whether the desks that are skipped are just those that these declarations rule out.
 pub spec fn Story.follows(self, directory: Directory) -> Bool {
+  opaque
+
   every desk: Name {
-    @skipped.has(desk)
-      == (not @counted.has(desk)
-        and directory.get(desk) is some(declaration)
-        and @rules_out(declaration))
+    @skipped.has(desk) == @should_skip(desk, directory.get(desk))
   }
 }
 
-pub spec fn Story.rules_out(self, declaration: Declaration) -> Bool {
+pub spec fn Story.should_skip(self, desk: Name, declared: Declaration?) -> Bool {
+  not @counted.has(desk) and declared is some(declaration) and @rules_out(declaration)
+}
+
+spec fn Story.rules_out(self, declaration: Declaration) -> Bool {
   (any fact, values in declaration.conditions {
     @value_of(fact) is some(:given(value)) and not values.has(value)
   })
@@ -181,8 +184,16 @@ pub fn Story.decide(edit self, desk: Name, decision: Decision, directory: Direct
   claim identical(@answers, old @answers)
   claim if (old self).follows(directory) { @follows(directory) }
 
+  proof follows_by_reasons(self, directory)
+  spec before = Tally { counted: @counted, skipped: @skipped }
   @decisions[desk] = decision
   so_far = Tally { counted: @counted.union(Set.of([desk])), skipped: @skipped }
+  prove every other: Name {
+    if has_reason(@answers, old @decisions, directory, before, other) {
+      has_reason(@answers, @decisions, directory, so_far, other)
+    }
+  }
+
   var next = tally(@answers, @decisions, directory, so_far, @skipped)
 
   // A tally only adds, so it has to start again if a skipped desk's decision may count after all.
@@ -192,8 +203,13 @@ pub fn Story.decide(edit self, desk: Name, decision: Decision, directory: Direct
     if afresh.counted.has(desk) { next = afresh }
   }
 
+  prove if (old self).follows(directory) {
+    every other in next.skipped { has_reason(@answers, @decisions, directory, next, other) }
+  }
+
   @counted = next.counted
   @skipped = next.skipped
+  proof follows_by_reasons(self, directory)
 }
 
 // Returns the story as it stands under these declarations, which may have changed since it was
@@ -201,9 +217,29 @@ pub fn Story.decide(edit self, desk: Name, decision: Decision, directory: Direct
 pub fn Story.under(self, directory: Directory) -> Story {
   claim identical(result.answers, @answers) and identical(result.decisions, @decisions)
   claim result.follows(directory)
+  claim if result.counted == @counted and result.skipped == @skipped { @follows(directory) }
 
   Tally { counted, skipped } = tally(@answers, @decisions, directory, Tally {}, @skipped)
-  Story { ..self, counted, skipped }
+  current = Story { ..self, counted, skipped }
+  proof follows_by_reasons(current, directory)
+  proof follows_by_reasons(self, directory)
+  current
+}
+
+// Puts `follows` in the terms that a tally uses.
+proof fn follows_by_reasons(story: Story, directory: Directory) {
+  spec found = Tally { counted: story.counted, skipped: story.skipped }
+
+  claim story.follows(directory) == every desk: Name {
+    story.skipped.has(desk)
+      == (not story.counted.has(desk)
+        and has_reason(story.answers, story.decisions, directory, found, desk))
+  }
+
+  prove every desk: Name {
+    has_reason(story.answers, story.decisions, directory, found, desk)
+      == (directory.get(desk) is some(declaration) and story.rules_out(declaration))
+  }
 }
 
 // Whether `desk` decided on an answer that the caller has since corrected.

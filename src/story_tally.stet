@@ -25,16 +25,16 @@ fn tally(
     result.has(desk) or not has_reason(answers, decisions, directory, result, desk)
   }
 
-  claim every desk in result.skipped {
-    (old start).skipped.has(desk) or has_reason(answers, decisions, directory, result, desk)
+  claim if has_reasons(answers, decisions, directory, old start) {
+    has_reasons(answers, decisions, directory, result)
   }
 
   var found = start
   loop {
     invariant is_sound(answers, decisions, found)
     invariant every desk in (old start).counted { found.counted.has(desk) }
-    invariant every desk in found.skipped {
-      (old start).skipped.has(desk) or has_reason(answers, decisions, directory, found, desk)
+    invariant if has_reasons(answers, decisions, directory, old start) {
+      has_reasons(answers, decisions, directory, found)
     }
 
     if next_supported(answers, decisions, found) is some(desk) {
@@ -53,6 +53,15 @@ spec fn is_sound(answers: Answers, decisions: Decisions, found: Tally) -> Bool {
   every desk in found.counted {
     is_supported(answers, decisions, found, desk) and not found.skipped.has(desk)
   }
+}
+
+spec fn has_reasons(
+  answers: Answers,
+  decisions: Decisions,
+  directory: Directory,
+  found: Tally,
+) -> Bool {
+  every desk in found.skipped { has_reason(answers, decisions, directory, found, desk) }
 }
 
 fn next_supported(answers: Answers, decisions: Decisions, found: Tally) -> Name? {

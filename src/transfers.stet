@@ -4,6 +4,7 @@ import ./lines { LineId }
 import ./notices { Ending, ToCaller }
 import ./routes
 import ./state { State }
+import ./tickets { Reference }
 import ./updates
 
 // Works out the next step for a caller who isn't at a desk. Call it whenever their story or a
@@ -21,6 +22,7 @@ pub fn route(edit state: State, line: LineId) {
     other == line or identical(state.caller_at(other), (old state).caller_at(other))
   }
 
+  claim state.caller_at(line)?.reference == (old state).caller_at(line)?.reference
   claim every seat: LineId {
     (old state).clerk_at(seat)?.duty is some(:free)
       or identical(state.clerk_at(seat), (old state).clerk_at(seat))
@@ -49,16 +51,62 @@ pub fn route(edit state: State, line: LineId) {
 
 // Responds to a new or changed declaration.
 pub fn reconsider_everyone(edit state: State) {
-  claim if (old state).is_consistent() { state.safely_follows(old state) }
+  claim if (old state).is_consistent() {
+    state.safely_follows(old state) and state.applies_declarations()
+  }
+
+  claim state.has_same_records(as_in: old state)
 
   on_the_line = state.lines_with_stories()
   for done, line in on_the_line {
-    invariant if (old state).is_consistent() { state.safely_follows(old state) }
-    invariant every i in done..on_the_line.size { state.reference_on(on_the_line[i]) is not none }
+    invariant if (old state).is_consistent() { state.is_consistent() }
+    invariant if (old state).is_consistent() { state.has_told_the_truth(since: old state) }
+    invariant state.has_same_records(as_in: old state)
+    invariant if (old state).is_consistent() {
+      every other: LineId { state.reference_on(other) == (old state).reference_on(other) }
+    }
 
-    updates.apply_declarations(edit state, line)
-    reconsider(edit state, line)
+    invariant if (old state).is_consistent() {
+      every i in 0..done { state.applies_declarations_to(on_the_line[i]) }
+    }
+
+    invariant if (old state).is_consistent() {
+      every other: LineId {
+        (old state).reference_on(other) is not none
+          or identical(state.caller_at(other), (old state).caller_at(other))
+      }
+    }
+
+    invariant if (old state).is_consistent() {
+      every i in done..on_the_line.size {
+        identical(state.caller_at(on_the_line[i]), (old state).caller_at(on_the_line[i]))
+      }
+    }
+
+    apply_declarations(edit state, line)
   }
+}
+
+fn apply_declarations(edit state: State, line: LineId) {
+  spec reference = (old state).reference_on(line)
+
+  claim if (old state).is_consistent() and reference is not none {
+    state.is_consistent()
+      and state.has_told_the_truth(since: old state)
+      and state.applies_declarations_to(line)
+      and state.reference_on(line) == reference
+      and (every other: LineId {
+        other == line or identical(state.caller_at(other), (old state).caller_at(other))
+      })
+      and every other: Reference {
+        other == reference or identical(state.story_at(other), (old state).story_at(other))
+      }
+  }
+
+  claim state.has_same_records(as_in: old state)
+
+  updates.apply_declarations(edit state, line)
+  reconsider(edit state, line)
 }
 
 pub fn begin_visit(edit state: State, caller: LineId, clerk: LineId) {
@@ -122,13 +170,34 @@ pub fn reconsider(edit state: State, line: LineId) {
   }
 
   claim state.has_told_the_truth(since: old state)
+  claim every other: LineId {
+    other == line or identical(state.caller_at(other), (old state).caller_at(other))
+  }
+
+  claim if (old state).reference_on(line) is not none {
+    state.reference_on(line) == (old state).reference_on(line)
+  }
 
   caller = state.caller(line)
   if caller.clerk() is some(clerk) {
     story = state.story(caller.reference)
-    if state.edit_clerk(clerk, it => it.update_visit(story)) { return }
+    goes_on = state.edit_clerk(clerk, it => it.update_visit(story))
+    prove if (old state).is_wired() { state.is_wired() }
+    prove if (old state).is_wired() and (old state).is_current(except: caller.reference) {
+      state.is_current(except: caller.reference)
+    }
+
+    prove state.has_told_the_truth(since: old state)
+    if goes_on { return }
     end_visit(edit state, line, :withdrawn)
   }
+
+  prove if (old state).is_wired() { state.is_wired() }
+  prove if (old state).is_wired() and (old state).is_current(except: caller.reference) {
+    state.is_current(except: caller.reference)
+  }
+
+  prove state.has_told_the_truth(since: old state)
 
   route(edit state, line)
 }
@@ -159,6 +228,11 @@ pub fn hang_up(edit state: State, line: LineId) {
     state.is_consistent()
       and state.caller_at(line)?.place is not some(:at_desk(_, _))
       and state.clerk_at(line)?.duty is not some(:busy(_))
+  }
+
+  prove state.has_told_the_truth(since: old state)
+  prove if (old state).is_consistent() and (old state).applies_declarations() {
+    state.applies_declarations()
   }
 
   state.remove_line(line)

@@ -5,6 +5,7 @@ import ./lines { LineId }
 import ./notices { ToCaller }
 import ./state { State }
 import ./story { Story }
+import ./tickets { Reference }
 
 pub fn edit_story(edit state: State, line: LineId, make_edit: fn(edit Story, Directory)) {
   reference = state.caller(line).reference
@@ -19,9 +20,24 @@ pub fn edit_story(edit state: State, line: LineId, make_edit: fn(edit Story, Dir
 // Brings the story into line with a declaration that has just changed. Most stories stay as they
 // were, and those aren't saved again.
 pub fn apply_declarations(edit state: State, line: LineId) {
+  spec reference = (old state).caller_at(line)?.reference
+
+  claim state.applies_declarations_to(line)
+  claim state.has_same_records(as_in: old state)
+  claim state.has_told_the_truth(since: old state)
+  claim state.reference_on(line) == (old state).reference_on(line)
+  claim if (old state).is_consistent() { state.is_wired() and state.is_current(except: reference) }
+  claim every other: LineId {
+    other == line or identical(state.caller_at(other), (old state).caller_at(other))
+  }
+
+  claim every other: Reference {
+    other == reference or identical(state.story_at(other), (old state).story_at(other))
+  }
+
   before = state.story(state.caller(line).reference)
   after = before.under(state.directory())
-  if after != before {
+  if after.counted != before.counted or after.skipped != before.skipped {
     edit_story(edit state, line, (story, _) => { story = after })
   }
 }
