@@ -4,15 +4,15 @@ A transfer relay for people seeking help with heating bills. Desks dial in and d
 they need and which findings they produce. The relay asks each caller for each answer once, reads it
 back, and transfers them to the next desk that has enough to proceed. When an answer is corrected,
 the findings that depended on it stop counting, and the caller goes back only to the desks whose
-facts have changed.
+facts have changed. A desk can say whom it's for, and other callers skip it.
 
 ## Try it
 
     stet build
     DESKS=intake:intake-demo-token,grant:grant-demo-token tmp/main --listen 127.0.0.1:7400
 
-`DESKS` lists every desk that a caller has to see, as `name:token`. Outside a demo, make each token
-from 16 random bytes. Stories are saved in the folder that `DATA` names, or else in `data`.
+`DESKS` lists every desk that a caller may have to see, as `name:token`. Outside a demo, make each
+token from 16 random bytes. Stories are saved in the folder that `DATA` names, or else in `data`.
 
 Open three connections, as with `nc 127.0.0.1 7400`. Here `>` marks what each one types, and the
 `OK` that ends each reply is left out.
@@ -88,7 +88,7 @@ either an answer, such as `income`, or a desk's finding, such as `intake.band`.
 | `ANSWER name value` | Give or correct an answer, at any time |
 | `YES number`, `NO number` | Confirm or reject what was read back |
 | `SAY desk words` | Talk to the clerk, during a visit to that desk |
-| `STORY` | Hear all of their answers and findings, and what's next |
+| `STORY` | Hear all of their answers, findings and skips, and what's next |
 
 | A caller is told | When |
 |-|-|
@@ -102,11 +102,13 @@ either an answer, such as `income`, or a desk's finding, such as `intake.band`.
 | `FINDING desk.name value` | A finding counts |
 | `RECHECK desk name…` | These findings don't count, and the desk must look again |
 | `SUSPENDED desk name…` | These findings don't count, but may again once another desk has looked |
-| `FINISHED` | The findings of every desk in `DESKS` count |
+| `SKIPPED desk` | This desk doesn't apply to them |
+| `PENDING desk` | It's no longer skipped, and has never decided |
+| `FINISHED` | Every desk in `DESKS` is skipped, or has findings that count |
 
 | A clerk sends | To |
 |-|-|
-| `DESK token NEEDS fact… FINDS name…` | Declare up to 64 needs, and 1 to 16 findings. This is the first line |
+| `DESK token NEEDS fact… FINDS name…` | Declare up to 64 needs, and 1 to 16 findings. This is the first line, and may end with a `WHEN` |
 | `NEXT` | Take the next caller, now or when there is one |
 | `SAY words` | Talk to the caller |
 | `PROPOSE name value` | Have a correction to one of the desk's answers read back to the caller |
@@ -118,19 +120,44 @@ either an answer, such as `income`, or a desk's finding, such as `intake.band`.
 |-|-|
 | `VISIT reference` | A caller arrives. The reference stays the same for a story |
 | `EARLIER name value` | The desk found this last time |
-| `WAS fact value` | The next fact had this value when the desk last saw it |
+| `WAS fact value` | The next fact had this value when the desk last saw it. With no value, it was `NONE` |
 | `FACT fact value` | The desk needs this fact. It's sent again if it's corrected during the visit |
+| `NONE fact` | In place of `FACT`, for an optional finding whose desk is skipped |
 | `PROCEED number` | Those are all of the facts. `DECIDE` has to quote the latest number |
 | `SAID words`, `AGREED name`, `DECLINED name` | The caller speaks, or replies to a proposal |
 | `END ending` | The visit is over |
-| `STANDING word` | After `LOOKUP`: `counts`, `suspended`, `recheck` or `undecided` |
+| `STANDING word` | After `LOOKUP`: `counts`, `suspended`, `recheck`, `skipped` or `undecided` |
 
-An ending is `decided`, `hung_up` or `withdrawn`. The last means that after a correction, the desk
-either can't proceed or no longer has to.
+An ending is `decided`, `hung_up` or `withdrawn`. The last means that after a correction or a changed
+declaration, the desk either can't proceed or no longer has to.
 
 `BYE word` comes just before the relay closes a connection. The word is `replaced` (the ticket was
 used on another line), `dropped`, `shutdown`, `full`, `idle`, `too_long` or `down`. After `down`, or
 no reply, the last request may or may not have been saved, and `RESUME` or `LOOKUP` shows which.
+
+## Skipping desks
+
+    intake > DESK … NEEDS income heating FINDS fuel
+    gas    > DESK … NEEDS intake.fuel meter FINDS amount WHEN intake.fuel gas; intake.fuel lpg
+    oil    > DESK … NEEDS intake.fuel tank FINDS amount WHEN intake.fuel oil
+    pay    > DESK … NEEDS gas.amount? oil.amount? bank FINDS paid
+
+A `WHEN` has 1 to 16 pairs, in any order. Pairs for the same finding are alternatives, and every
+finding that's named has to match exactly. Each has to be one that the desk needs without `?`, or the
+reply is `ERR bad_condition`. Only a finding can have a `?`, and it can't be listed both ways.
+
+A desk with no decision that counts is skipped while a finding in its `WHEN` counts and has none of
+the listed values, or while it needs a skipped desk's finding without `?`. The caller isn't asked its
+questions or sent there. They're told `SKIPPED` when that begins, and on `STORY` and `RESUME`. When it
+ends, they're told how the desk's old decision stands, or `PENDING`. That decision is kept, and counts
+again with no visit if its facts come back.
+
+A desk waits for each optional finding until it counts or its desk is skipped. Then `NONE` is a fact
+like any other. A decision that's made on it counts only while that desk is skipped, is `SUSPENDED`
+while the finding is awaited, and has to be rechecked if there's a value.
+
+A changed `WHEN` doesn't undo that desk's own decisions. It applies at once to callers on the line,
+and to others when they call. A desk that has left `DESKS` is still skipped by its last declaration.
 
 ## Running it
 
@@ -143,6 +170,7 @@ no reply, the last request may or may not have been saved, and `RESUME` or `LOOK
   be refused until those expire.
 - Closing a desk means changing the desks that need it. Otherwise a caller who lacks its finding, or
   corrects an answer under it, is `STALLED` at those desks, and their clerks aren't told.
+- Data from before skipping still opens, but the older relay can't read what this one saves.
 
 ## What's proved
 
@@ -159,30 +187,45 @@ What's saved
 
 What counts
 
-- A decision counts exactly while every fact that it was made on still has the same value. So a
-  corrected answer stops every decision that's built on it from counting, through any number of
-  desks, and a finding that doesn't count isn't given as a `FACT`.
+- A decision counts only while every fact that it was made on still has the same value. So a
+  corrected answer stops every decision that's built on it from counting, through the findings of any
+  number of desks, and a finding that doesn't count isn't given as a `FACT`.
+- A decision that was made on `NONE` counts only while that desk is skipped.
+- A decision whose facts are all the same does count, unless its desk is skipped. That a skip doesn't
+  take the place of such a decision is only tested.
 - `FINDING` is sent only for a finding that counts, with its value, and `FINISHED` only when every
-  desk in `DESKS` has a decision that counts. `RECHECK` and `SUSPENDED` are sent only for one that
-  doesn't, and `ANSWERED` only for an answer that's saved.
-- `LOOKUP` is answered for any story on file, and says `counts` exactly if that desk's decision does.
-- Each `FACT` has the story's present value, and during a visit it's sent again if that changes.
+  desk in `DESKS` is skipped or has a decision that counts. `RECHECK` and `SUSPENDED` are sent only for
+  a decision that doesn't, at a desk that isn't skipped, and `ANSWERED` only for an answer that's saved.
+- `LOOKUP` is answered for any story on file. It says `counts` exactly if that desk's decision does,
+  and `skipped` exactly if the desk is, under the present declarations.
+- Each `FACT` or `NONE` is as the story has it now, and during a visit it's sent again if that changes.
+
+What's skipped
+
+- For everyone on the line, a desk is skipped exactly while it has no decision that counts, and its
+  present declaration rules them out, by a finding that counts or by another skip. So nobody misses a
+  desk because of a finding that no longer counts.
+- `SKIPPED` is sent only for a desk that's skipped, and `PENDING` only for one that isn't and has
+  never decided. Nobody is ever in a visit to a desk that they skip.
+- The desks and the question in a caller's next step are ones that apply: each finding that the desk
+  needs has a value that its `WHEN` allows, or is optional and `NONE`.
 
 Where a caller goes
 
-- A visit can begin exactly when the desk has all of its facts and no decision that counts. If it has
-  decided before, some fact that it saw then has changed or stopped counting, and the facts that
-  it's shown aren't those of last time.
+- A visit can begin exactly when the desk has all of its facts, isn't skipped and has no decision that
+  counts. If it has decided before, some fact that it saw then has changed or stopped counting, and
+  the facts that it's shown aren't those of last time.
 - A `SUSPENDED` desk is put off: it's in a caller's next step only if every remaining desk that has
   its findings is suspended too. A visit ends if a correction suspends its desk, unless it began so.
+  That the one chosen then has a finding that can't be confirmed otherwise is only tested.
 - Nobody is asked for an answer that they've confirmed. When the relay works out a caller's next
-  step and doesn't transfer them, it has a question for them exactly if some remaining desk has its
-  findings and lacks an answer, apart from a suspended desk that's being put off. It sends that
-  `ASK`, unless their next step is the same as before.
+  step and doesn't transfer them, it has a question for them only if some remaining desk has its
+  findings and lacks an answer, and always if that desk isn't suspended. It sends that `ASK`, unless
+  their next step is the same as before.
 
 What a clerk hears
 
-- A clerk is never given a `FACT` or a `WAS` that their desk hasn't declared a need for.
+- A clerk is never given a `FACT`, a `NONE` or a `WAS` that their desk hasn't declared a need for.
 - Take two stories that agree on a desk's declared facts, and on its own decision and `STANDING`. A
   clerk there hears the same of both when the caller arrives, when they correct an answer, and in
   reply to any request after `DESK`, refusals included.
@@ -203,7 +246,8 @@ What's sent
   clerk. That the code around it tells them nothing more is only tested.
 - A clerk can still tell that some answer has changed, if that suspends one of their facts or their
   own decision. They can tell from `ERR busy` that the caller has a check open, or is behind in
-  reading. When a caller arrives, and how long a reply takes, aren't covered.
+  reading. A `NONE` or a `skipped` tells them that some `WHEN` ruled the caller out, though it may be
+  another desk's. When a caller arrives, and how long a reply takes, aren't covered.
 
 ## What's checked at run time
 
@@ -216,7 +260,7 @@ as it decides.
 - Reading `DESKS`, parsing and printing lines, tokens and tickets, and that what's confirmed survives
   a crash.
 - That a caller is told of every finding that starts or stops counting, and whether it's `RECHECK` or
-  `SUSPENDED`.
+  `SUSPENDED`, and of every skip that begins or ends. That skips never rest on one another in a circle.
 - The values in `WAS` and `EARLIER`, who hears a clerk's `SAY`, and who hears `AGREED` or `DECLINED`.
 - That a transfer goes to a desk in the caller's next step, the order of the queue, the desks in
   `WAIT` and `STALLED`, and that nobody waits while a clerk is free.
@@ -225,5 +269,6 @@ as it decides.
 
 The tests include simulated races and disk faults, and a call that's made with different undeclared
 answers, of which the clerk has to hear the same. There are also random days with every kind of
-request, on which desks change their declarations. A plain model of the rules judges each line of
-those.
+request, on which desks change their declarations, with and without `WHEN` and `?`. A plain model of
+the rules judges each line of those. It stops if a decision's skip could turn on that same decision,
+which has tests of its own.
