@@ -207,8 +207,9 @@ What's skipped
   desk because of a finding that no longer counts.
 - `SKIPPED` is sent only for a desk that's skipped, and `PENDING` only for one that isn't and has
   never decided. Nobody is ever in a visit to a desk that they skip.
-- The desks and the question in a caller's next step are ones that apply: each finding that the desk
-  needs has a value that its `WHEN` allows, or is optional and `NONE`.
+- When the relay works out a caller's next step, its desks apply to them, and so does the one that
+  its question is for. Each finding that such a desk needs has a value that its `WHEN` allows, or is
+  optional and `NONE`. That the step is worked out again after every change is only tested.
 
 Where a caller goes
 

@@ -895,22 +895,26 @@ fn intake_finds(connection: Str, eligible: Str, fuel: Str) -> List<Text> {
   copy lines[4..]
 }
 
-test "a caller who isn't eligible skips every other desk, and still does after a crash" {
-  with_desks(schemes, () => {
-    (ticket, heard) = pass_intake("ann", "no", "gas")
-    expect heard == ["SKIPPED gas", "SKIPPED oil", "SKIPPED delivery", "SKIPPED pay", "FINISHED"]
+// A caller who isn't eligible skips every other desk, and still does after a crash.
+fn turn_away_and_crash() {
+  (ticket, heard) = pass_intake("ann", "no", "gas")
+  expect heard == ["SKIPPED gas", "SKIPPED oil", "SKIPPED delivery", "SKIPPED pay", "FINISHED"]
 
-    power_loss()
-    start([])
-    told: List<Text> = [
-      "ANSWERED income 900",
-      "ANSWERED heating boiler",
-      "FINDING intake.eligible no",
-      "FINDING intake.fuel gas",
-    ]
-    expect send("ann-again", "RESUME {ticket}") == told + heard + ["OK"]
-    expect send("ann-again", "STORY") == told + heard + ["OK"]
-  })
+  power_loss()
+  start([])
+  told: List<Text> = [
+    "ANSWERED income 900",
+    "ANSWERED heating boiler",
+    "FINDING intake.eligible no",
+    "FINDING intake.fuel gas",
+  ]
+  expect send("ann-again", "RESUME {ticket}") == told + heard + ["OK"]
+  expect send("ann-again", "STORY") == told + heard + ["OK"]
+  close("ann-again")
+}
+
+test "a caller who isn't eligible skips every other desk, and still does after a crash" {
+  with_desks(schemes, () => turn_away_and_crash())
 }
 
 test "one reason is enough to skip a desk, even if other findings are still to come" {
@@ -1067,6 +1071,13 @@ fn bring_wood_to_pay(connection: Str) -> Text {
 
 test "a changed WHEN applies during a visit elsewhere, and leaves that desk's own decisions" {
   with_desks(schemes, () => {
+    turn_away_and_crash()
+    for (desk, declaration) in schemes {
+      expect redeclare(desk, declaration) == ["OK"]
+      expect dial_in("second-{desk}", desk, declaration) == ["OK"]
+      close("second-{desk}")
+    }
+
     bo = pay_for_gas("bo")
     correct_and_find_the_same("bo")
     switch_to_oil("bo", bo)

@@ -1,6 +1,6 @@
 // One caller's story: the answers that they've confirmed, and what each desk decided.
 //
-// A decision keeps the facts that it was made on, which are its basis. It counts exactly while all
+// A decision keeps the facts that it was made on, which are its basis. It counts only while all
 // of those are still true. So there's no list of dependencies to keep up to date, and an old
 // decision is judged correctly even after its desk has changed what it needs. Skips are different,
 // and go by the present declarations.
