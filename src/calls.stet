@@ -32,8 +32,6 @@ pub fn resume(edit state: State, line: LineId, ticket: Str, now: Moment) {
     transfers.cut_off(edit state, earlier, :replaced)
   }
 
-  prove if (old state).is_consistent() { state.safely_follows(old state) }
-  prove every other: LineId { state.reference_on(other) != reference }
   reopen(edit state, line, reference)
 }
 

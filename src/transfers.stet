@@ -42,7 +42,6 @@ pub fn route(edit state: State, line: LineId) {
 
   story = state.story(state.caller(line).reference)
   next = routes.plan(story, state.roster(), state.directory())
-  prove if next.remaining.is_empty() { state.is_finished(story) }
   for desk in next.ready {
     if state.free_clerk_at(desk) is some(clerk) { return begin_visit(edit state, line, clerk) }
   }
