@@ -2,14 +2,11 @@
 
 ## Open questions about the spec
 
-- **Is a finding that can never be confirmed again also announced as a change?** Here it counts as
-  changed only for the rule on returns, since the rest was settled as built, and a closed desk may
-  reopen. So the desk that used it stays `SUSPENDED`, and is seen once no other can get anywhere.
-- **What if a skipped desk's old decision would count only because that desk is skipped?** Say that
-  pay decided on `NONE oil.amount`, and oil's old decision is from when oil needed pay's finding. If
-  it counted again, oil wouldn't be skipped, so pay's wouldn't count, and then nor would oil's. Here
-  oil stays skipped. If two such desks could each count by skipping the other, the one that was
-  already skipped stays so. All this takes desks that have swapped order.
+- **Should a clerk hear of an amendment to their own desk's findings?** Here nobody at that desk is
+  told. A clerk who has the caller back keeps the `EARLIER` lines that they were given, and their
+  `DECIDE` replaces the amendment. `LOOKUP` says `counts`, but not which values do.
+- **Should an `AMEND` say which decision it's for?** It has no number, so here it goes to the desk's
+  latest. One that was meant for an earlier decision replaces the findings of a newer one.
 
 ## Rules that must always hold
 
@@ -28,6 +25,8 @@
 10. I'm never asked questions for a desk that doesn't apply to me, or sent there.
 11. I never miss a desk because of a finding that no longer counts.
 12. A decision made because I skipped a desk counts only while I still skip it.
+13. An amendment changes only that desk's own findings, in the story that it names.
+14. Once a finding is amended, no decision that was made on a different value of it counts.
 
 ## Other rules
 
@@ -38,6 +37,8 @@ Callers
 - A caller returns to a `SUSPENDED` desk only if no other desk can get anywhere, and not while a
   return to another could confirm all that it's waiting for. If such desks are waiting for one
   another in a circle, any of them may come first.
+- A finding that can never be confirmed again counts as changed only for the rule on returns. The
+  desk that used it is still announced as `SUSPENDED`.
 - If either side hangs up before the clerk decides, the caller goes to that desk again.
 - `STORY` and `RESUME` never say `PENDING`, even if a skip ended while the caller was away.
 - A caller is told `SKIPPED` and `PENDING` for a desk that has left `DESKS`, as for any other.
@@ -68,12 +69,24 @@ Desks
   a new desk.
 - When a desk changes its needs, its old decisions are still judged by the facts that they were made
   on. So a new need calls nobody back, and a change to a dropped one does. A finding that a desk no
-  longer makes counts as changed, once that desk has decided again.
+  longer makes counts as changed, once that desk has decided again or amended its findings.
 - A pair that's repeated in a `WHEN` means nothing more, but counts toward the 16.
 - `LOOKUP` goes by the present declarations, even if the caller hasn't called since one changed.
 - A skip can't rest on a decision that counts only because of that same skip.
+- If a skipped desk's old decision would count only because that desk is skipped, it stays skipped.
+  If two desks could each count by skipping the other, the one that was already skipped stays so.
 - A closed desk's decisions go on counting. Its needs stay too, so another desk can't drop a finding
   that it used, and a desk may still declare a need for its findings.
+
+Amendments
+- An amended decision keeps the facts that it was made on. One that doesn't count can be amended, even
+  at a skipped desk. That doesn't confirm it, and the caller hears its new findings only once it counts.
+- `NONE` isn't a value of a finding, so amending a skipped desk's old decision doesn't undo one that
+  was made on `NONE`.
+- The caller hears all of the desk's findings, even those that stay the same. As after a correction,
+  they hear their next step only if it has changed.
+- The same findings in another order are a repeat.
+- An `AMEND` never gets `ERR busy`, however far behind the caller or their clerk is in reading.
 
 Both
 - What's said in a visit isn't saved or filtered.
