@@ -212,6 +212,32 @@ pub fn Story.decide(edit self, desk: Name, decision: Decision, directory: Direct
   proof follows_by_reasons(self, directory)
 }
 
+// Replaces the findings in a desk's decision. Its basis stays, so this doesn't confirm a decision
+// that has stopped counting.
+pub fn Story.amend(edit self, desk: Name, findings: Findings, directory: Directory) {
+  require @decisions.has(desk)
+
+  claim @is_amended(old self, desk, findings)
+  claim @follows(directory)
+
+  @decisions[desk].findings = findings
+  Tally { counted, skipped } = tally(@answers, @decisions, directory, Tally {}, @skipped)
+  @counted = counted
+  @skipped = skipped
+}
+
+// Whether this has the answers and decisions of `was`, apart from these findings at this desk.
+pub spec fn Story.is_amended(self, was: Story, desk: Name, findings: Findings) -> Bool {
+  was.decisions.get(desk) is some(before)
+    and @decisions.get(desk) is some(after)
+    and after.findings == findings
+    and identical(after.basis, before.basis)
+    and (every other: Name {
+      other == desk or identical(@decisions.get(other), was.decisions.get(other))
+    })
+    and identical(@answers, was.answers)
+}
+
 // Returns the story as it stands under these declarations, which may have changed since it was
 // saved.
 pub fn Story.under(self, directory: Directory) -> Story {

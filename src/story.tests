@@ -103,6 +103,10 @@ fn Relay.visit(edit self, desk: Name, finding: Value) {
   @story.decide(desk, Decision { basis, findings: Map.of_pairs([("x", finding)]) }, @directory)
 }
 
+fn Relay.amend(edit self, desk: Name, finding: Value) {
+  @story.amend(desk, Map.of_pairs([("x", finding)]), @directory)
+}
+
 fn Relay.standings(self, desks: [Name]) -> List<Standing> {
   desks.map(desk => @story.standing(desk))
 }
@@ -178,9 +182,59 @@ test "if two decisions each rest on skipping the other, a changed WHEN doesn't s
   expect relay.standings(["a", "b"]) == [:counts, :skipped]
 }
 
+test "an amendment stops the decisions that used the old value, until it's amended back" {
+  desks: List<Name> = ["intake", "grant", "supply", "safety"]
+  var relay = Relay { story: decided_story() }
+  relay.amend("intake", "middle")
+  expect relay.story.value_of(:finding("intake", "x")) == :given("middle")
+  expect relay.standings(desks) == [:counts, :recheck, :suspended, :counts]
+
+  relay.amend("intake", "low")
+  expect relay.story == decided_story()
+}
+
+test "amending a decision that doesn't count doesn't confirm it" {
+  var relay = Relay { story: decided_story() }
+  relay.answer("income", "1500")
+  relay.amend("intake", "middle")
+  expect relay.standings(["intake", "grant"]) == [:recheck, :suspended]
+
+  relay.answer("income", "900")
+  expect relay.standings(["intake", "grant"]) == [:counts, :recheck]
+}
+
+test "amending a skipped desk's old decision doesn't undo one that was made on NONE" {
+  var relay = after_intake(["oil intake.x WHEN intake.x 1", "pay oil.x?"])
+  relay.visit("oil", "300")
+  relay.amend("intake", "2")
+  relay.visit("pay", "0")
+  relay.amend("oil", "30")
+  expect relay.standings(["oil", "pay"]) == [:skipped, :counts]
+
+  relay.amend("intake", "1")
+  expect relay.standings(["oil", "pay"]) == [:counts, :recheck]
+  expect relay.story.value_of(:finding("oil", "x")) == :given("30")
+}
+
+test "if desks have swapped order, an amendment can change the facts under its own decision" {
+  var relay = after_intake(["a intake.x WHEN intake.x 2", "b a.x?", "pay b.x?"])
+  relay.visit("b", "1")
+  relay.declare("b intake.x WHEN intake.x 2")
+  relay.declare("a pay.x")
+  relay.visit("pay", "1")
+  relay.visit("a", "1")
+  relay.declare("a intake.x pay.x WHEN intake.x 2")
+  expect relay.standings(["a", "b", "pay"]) == [:counts, :skipped, :counts]
+
+  // Now a is skipped, as it was when b decided, so pay has a value in place of NONE.
+  relay.amend("pay", "2")
+  expect relay.standings(["a", "b", "pay"]) == [:skipped, :counts, :recheck]
+}
+
 // Desks swap order here all the time, so many of these stories have circles in them.
 test "however desks change, a caller can finish, and an answer that nobody used changes nothing" {
   set_time_limit(120s)
+  has_amendments = each(false, true)
   names: List<Name> = ["a", "b", "c", "d"]
   for seed in 0..300 {
     var rng = random.new(u64(seed)), relay = after_intake(["a", "b", "c", "d"])
@@ -196,6 +250,9 @@ test "however desks change, a caller can finish, and an answer that nobody used 
       desks.check_declaration(relay.directory, desk, wanted[desk]) catch :circular { continue }
       relay.declare("{desk} {needs} {condition}")
       if rng.below(3) == 0 { relay.answer("bank", "{rng.below(2)}") }
+      if has_amendments and relay.story.decisions.has(other) {
+        relay.amend(other, "{rng.below(2)}")
+      }
 
       var visits = 0
       while rng.choice(routes.plan(relay.story, names, relay.directory).ready) is some(next) {
