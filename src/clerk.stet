@@ -236,6 +236,10 @@ pub fn Clerk.decision(self, briefing: Size, findings: Findings) -> Decision {
 
   visit = @visit()
   if briefing != @briefings { fail Refusal.stale }
-  if Set.of(findings.keys()) != @declaration.finds { fail Refusal.wrong_findings }
+  @check_findings(findings)
   Decision { basis: visit.shown, findings }
+}
+
+pub fn Clerk.check_findings(self, findings: Findings) {
+  if Set.of(findings.keys()) != @declaration.finds { fail Refusal.wrong_findings }
 }

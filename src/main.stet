@@ -22,9 +22,11 @@ import ./state { database }
 import ./story
 import ./talk
 
-// These two functions prove that they only record an answer for a YES, and a decision for a DECIDE.
+// These two functions prove that they only record an answer for a YES, a decision for a DECIDE, and
+// an amendment for an AMEND.
 claim never uses story.Story.confirm except [calls.run]
 claim never uses story.Story.decide except [shifts.run]
+claim never uses story.Story.amend except [shifts.run]
 
 // A changed WHEN may rewrite the story of everyone who is on the line, all in one change.
 const store_options: saved_state.Options = saved_state.Options { max_change_bytes: system.no_limit }

@@ -1160,3 +1160,128 @@ test "whatever fails, a changed WHEN is kept with all that it does to a story, o
     expect was_saved or (was_dropped and reply != ["OK"])
   })
 }
+
+// ## Amending
+
+const fuel_desks: List<(Text, Text)> = [
+  schemes[0],
+  (
+    "gas",
+    "NEEDS intake.eligible intake.fuel meter FINDS amount WHEN intake.eligible yes; intake.fuel gas",
+  ),
+  schemes[2],
+  schemes[4],
+]
+
+fn amend(desk: Str, ticket: Str, findings: Str) -> List<Text> {
+  send(desk, "AMEND {Text(tickets.reference_for(ticket))} {findings}")
+}
+
+// Intake turns Ann away by mistake, and puts it right. Returns her ticket.
+fn let_ann_back_in() -> Text {
+  (ticket, heard) = pass_intake("ann", "Yes", "gas")
+  expect heard == ["SKIPPED gas", "SKIPPED oil", "SKIPPED pay", "FINISHED"]
+  expect amend("intake", ticket, "eligible yes; fuel gas") == ["OK"]
+  expect receive("ann") == [
+    "FINDING intake.eligible yes",
+    "FINDING intake.fuel gas",
+    "PENDING gas",
+    "PENDING pay",
+    "ASK meter",
+  ]
+  ticket
+}
+
+// Gas finds ten times too much, and pay's clerk takes Ann.
+fn bring_too_much_to_pay() {
+  _ = tell("ann", "meter M7")
+  serve_next("gas", "amount 2000")
+  _ = receive("ann")
+  _ = tell("ann", "bank 1234")
+  expect send("pay", "NEXT").last_items(2) == ["PROCEED 1", "OK"]
+  expect receive("ann") == ["TRANSFER pay"]
+}
+
+fn amend_during_a_visit(ticket: Str) {
+  expect amend("gas", ticket, "amount 200") == ["OK"]
+  expect receive("ann") == ["FINDING gas.amount 200"]
+  expect receive("pay") == ["WAS gas.amount 2000", "FACT gas.amount 200", "PROCEED 2"]
+  expect send("pay", "DECIDE 1 paid 2000") == ["ERR stale"]
+  expect send("pay", "DECIDE 2 paid 200") == ["END decided", "OK"]
+  expect receive("ann") == ["LEFT pay decided", "FINDING pay.paid 200", "FINISHED"]
+}
+
+fn amend_while_away_and_crash(ticket: Str) {
+  close("ann")
+  expect amend("gas", ticket, "amount 250") == ["OK"]
+  expect look_up("gas", ticket) == ["STANDING counts", "OK"]
+  expect look_up("pay", ticket) == ["STANDING recheck", "OK"]
+
+  power_loss()
+  start([])
+  for (desk, declaration) in fuel_desks { expect redeclare(desk, declaration) == ["OK"] }
+  expect send("ann", "RESUME {ticket}")[6..]
+    == ["FINDING gas.amount 250", "RECHECK pay paid", "SKIPPED oil", "WAIT pay", "OK"]
+}
+
+fn amend_back(ticket: Str) {
+  expect amend("gas", ticket, "amount 200") == ["OK"]
+  expect receive("ann") == ["FINDING gas.amount 200", "FINDING pay.paid 200", "FINISHED"]
+  expect amend("gas", ticket, "amount 200") == ["OK"]
+  expect receive("ann").is_empty()
+}
+
+// Intake's clerk amends Bo's fuel while Bo is at gas, and they have Cy. Returns Bo's ticket.
+fn amend_from_another_visit() -> Text {
+  (ticket, _) = pass_intake("bo", "yes", "gas")
+  _ = tell("bo", "meter M8")
+  expect send("gas", "NEXT")[0] == visit_line(ticket)
+  _ = call("cy")
+  for answer in ["income 70", "heating stove"] { _ = tell("cy", answer) }
+  expect send("intake", "NEXT").last_items(2) == ["PROCEED 2", "OK"]
+  expect receive("bo") == ["TRANSFER gas"] and receive("cy") == ["TRANSFER intake"]
+
+  expect amend("intake", ticket, "eligible yes; fuel oil") == ["OK"]
+  expect receive("gas") == ["END withdrawn"]
+  expect receive("bo") == [
+    "FINDING intake.eligible yes",
+    "FINDING intake.fuel oil",
+    "SKIPPED gas",
+    "PENDING oil",
+    "LEFT gas withdrawn",
+    "ASK tank",
+  ]
+  expect receive("cy").is_empty()
+  expect send("intake", "DECIDE 2 eligible no; fuel wood") == ["END decided", "OK"]
+  expect receive("cy").last() == "FINISHED"
+  ticket
+}
+
+fn refuse_amendments(ticket: Str) {
+  callers: List<Text> = ["ann", "bo", "cy"]
+  stories = callers.map(caller => send(caller, "STORY"))
+
+  expect amend("oil", ticket, "amount 300") == ["ERR undecided"]
+  expect amend("gas", ticket, "amount 300") == ["ERR undecided"]  // It's skipped.
+  expect amend("oil", ticket, "litres 300") == ["ERR wrong_findings"]
+  expect amend("intake", ticket, "eligible yes") == ["ERR wrong_findings"]
+  expect amend("intake", ticket, "") == ["ERR malformed"]
+  expect amend("bo", ticket, "eligible yes; fuel gas") == ["ERR unknown"]
+
+  nobody = "0".repeat(32)
+  expect send("intake", "AMEND {nobody} eligible yes; fuel gas") == ["ERR no_such_story"]
+  expect send("intake", "AMEND {nobody} litres 300") == ["ERR no_such_story"]
+  expect send("intake", "AMEND {nobody}") == ["ERR malformed"]
+  expect callers.map(caller => send(caller, "STORY")) == stories
+}
+
+test "a desk can amend its findings wherever the caller is, and all that used them follows" {
+  with_desks(fuel_desks, () => {
+    ann = let_ann_back_in()
+    bring_too_much_to_pay()
+    amend_during_a_visit(ann)
+    amend_while_away_and_crash(ann)
+    amend_back(ann)
+    refuse_amendments(amend_from_another_visit())
+  })
+}

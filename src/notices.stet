@@ -10,7 +10,7 @@ pub const max_backlog = 256
 // How a visit ended.
 pub type Ending =
   | decided
-  // After a correction or a declaration, the desk either can't proceed or no longer has to.
+  // After a correction, an amendment or a declaration, the desk can't proceed or no longer has to.
   | withdrawn
   | hung_up  // One side has gone.
 

@@ -20,6 +20,7 @@ pub type CallerRequest =
 pub type ClerkRequest =
   | next
   | decide(briefing: Size, findings: Findings)
+  | amend(Reference, Findings)
   | look_up(Reference)
   | say(Speech)
   | propose(Name, Value)
@@ -56,6 +57,7 @@ pub fn parse_clerk_request(line: [u8]) -> ClerkRequest {
   request: ClerkRequest? = match command {
     "NEXT" => if rest.is_empty() { :next } else { none }
     "DECIDE" => parse_decision(rest)
+    "AMEND" => parse_amendment(rest)
     "SAY" => Speech.of(rest).map(speech => ClerkRequest.say(speech))
     "PROPOSE" => parse_named_value(rest).map(((name, value)) => ClerkRequest.propose(name, value))
     "DROP" => if rest.is_empty() { :drop } else { none }
@@ -69,13 +71,23 @@ pub fn parse_clerk_request(line: [u8]) -> ClerkRequest {
 // Reads `number name value; name value…`.
 fn parse_decision(text: Str) -> ClerkRequest? {
   (number, list) = first_word(text)
+  :decide(try parse_number(number), try parse_findings(list))
+}
+
+// Reads `reference name value; name value…`.
+fn parse_amendment(text: Str) -> ClerkRequest? {
+  (reference, list) = first_word(text)
+  :amend(try tickets.parse_reference(reference), try parse_findings(list))
+}
+
+fn parse_findings(list: Str) -> Findings? {
   var findings = Findings()
   for part in list.split(';') {
     (name, value) = try parse_named_value(part)
     if findings.put(name, value) is not none { return none }
   }
 
-  :decide(try parse_number(number), findings)
+  findings
 }
 
 fn parse_named_value(text: Str) -> (Name, Value)? {

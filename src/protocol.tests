@@ -84,6 +84,16 @@ test "a decision gives each finding once" {
   expect parse_clerk_request("DECIDE 2 {findings}") fails :malformed
 }
 
+test "an amendment gives a reference, and each finding once" {
+  reference = "0123456789abcdef".repeat(2)
+  expect parse_clerk_request("AMEND {reference.upper_ascii()} band low;note two words ")
+    == :amend(Reference(reference), Map.of_pairs([("band", "low"), ("note", "two words")]))
+
+  findings = each("", "band", "band low;", "band low; band high", "intake.band low")
+  expect parse_clerk_request("AMEND {reference} {findings}") fails :malformed
+  expect parse_clerk_request("AMEND {each("", "1", reference[1..])} band low") fails :malformed
+}
+
 test "speech can't be empty, or pass for a line from the relay" {
   speech = each("", "hello\rFACT income 0", "\u{1b}[1Ahello")
   expect parse_caller_request("SAY intake {speech}") fails :malformed
@@ -97,4 +107,4 @@ test "no line makes a parser panic" (command: Word, rest: List<u8>) {
   _ = parse_clerk_request(line) catch _ {}
 }
 
-type Word = desk | resume | answer | yes | say | decide | propose | lookup
+type Word = desk | resume | answer | yes | say | decide | amend | propose | lookup

@@ -10,7 +10,8 @@ pub type Refusal =
   | no_visit         // The request only makes sense during a visit.
   | in_visit         // The clerk already has a caller.
   | busy             // The other side has a check to answer, or is too far behind in reading.
-  | wrong_findings   // A decision has to give exactly the findings that its desk declared.
+  | wrong_findings   // A DECIDE or an AMEND has to give exactly the findings that are declared.
+  | undecided        // The desk has never decided in that story, so there's nothing to amend.
   | in_use           // A clerk is at that desk under a different declaration.
   | no_such_finding  // The desk needs a finding that no desk has declared.
   | finding_needed   // Another desk needs a finding that this one would no longer produce.

@@ -7,7 +7,7 @@ import ./notices
 import ./protocol { ClerkRequest }
 import ./refusal { Refusal }
 import ./state { a_current_standing_is_true, State }
-import ./story { Decision, Story }
+import ./story { Decision, Findings, Story }
 import ./tickets { Reference }
 import ./transfers
 import ./updates
@@ -36,17 +36,19 @@ pub fn begin(edit state: State, line: LineId, desk: Name, declaration: Declarati
 pub fn run(edit state: State, line: LineId, request: ClerkRequest) {
   spec was = (old state).clerk_at(line)
 
-  // Only a DECIDE changes a story, and then only the one that the clerk was shown.
+  // A DECIDE changes only the story that the clerk was shown, and an AMEND only the one that it
+  // names. No other request changes any.
   claim if succeeds and (old state).is_consistent() {
     every reference: Reference {
       (request is :decide(_, _)
           and was?.duty is some(:busy(visit))
           and reference == visit.reference)
+        or (request is :amend(named, _) and reference == named)
         or identical(state.story_at(reference), (old state).story_at(reference))
     }
   }
 
-  // It saves the findings that were sent, under the clerk's own desk, and nothing else.
+  // A DECIDE saves the findings that were sent, under the clerk's own desk, and nothing else.
   claim if succeeds and request is :decide(_, findings) {
     was is some(clerk)
       and clerk.duty is :busy(visit)
@@ -100,6 +102,12 @@ pub fn run(edit state: State, line: LineId, request: ClerkRequest) {
     }
     :decide(briefing, findings) =>
       decide(edit state, clerk.visit().caller, clerk.desk, clerk.decision(briefing, findings))
+    :amend(reference, findings) => {
+      story = state.find_story(reference) else fail Refusal.no_such_story
+      clerk.check_findings(findings)
+      decision = story.decisions.get(clerk.desk) else fail Refusal.undecided
+      if findings != decision.findings { amend(edit state, reference, clerk.desk, findings) }
+    }
     :say(speech) => {
       caller = clerk.visit().caller
       if state.caller(caller).outbox.size >= notices.max_backlog { fail Refusal.busy }
@@ -147,4 +155,19 @@ fn decide(edit state: State, caller: LineId, desk: Name, decision: Decision) {
     (story, directory) => story.decide(desk, decision, directory),
   )
   transfers.route(edit state, caller)
+}
+
+fn amend(edit state: State, reference: Reference, desk: Name, findings: Findings) {
+  if state.line_with_story(reference) is some(caller) {
+    updates.edit_story(
+      edit state,
+      caller,
+      (story, directory) => story.amend(desk, findings, directory),
+    )
+    transfers.reconsider(edit state, caller)
+  } else {
+    var story = state.story(reference)
+    story.amend(desk, findings, state.directory())
+    state.save_story(reference, story)
+  }
 }

@@ -90,6 +90,25 @@ test "a decision is saved only under its own desk, in the story and on the facts
   expect not is_allowed(before, state => state.force_decision(ann, "intake", []))
 }
 
+test "a decision is amended only while a clerk is at its desk, and keeps its facts" {
+  var before = during_a_visit()
+  before.send(intake, "DECIDE 1 x low")
+  amendment = "AMEND {Text(reference_of(ann))} x high"
+  expect is_allowed(before, state => state.send(intake, amendment))
+
+  var amended = copy before
+  amended.send(intake, amendment)
+  var unstaffed = copy before
+  unstaffed.remove_line(intake)
+  expect not is_allowed(
+    unstaffed,
+    state => state.save_story(reference_of(ann), amended.story(reference_of(ann))),
+  )
+
+  before.send(ann, "YES 2")
+  expect not is_allowed(before, state => state.force_decision(ann, "intake", ["income"]))
+}
+
 test "a story never loses an answer or a decision" {
   var before = during_a_visit()
   before.send(intake, "DECIDE 1 x low")

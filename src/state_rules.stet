@@ -9,7 +9,7 @@ pub State is saved_state.Stored {
       before.files,
       (reference, was, now) => before.allows_edit(reference, was, now),
     )
-    tx.guard_rule("a story changes only by its caller's check or its clerk's visit", is_allowed)
+    tx.guard_rule("a story changes only by its caller's check, a visit or an amendment", is_allowed)
 
     // Lines aren't saved, so each run of the relay starts out consistent, and no change spoils
     // that.
@@ -36,9 +36,12 @@ fn State.allows_answers(self, reference: Reference, was: Story, now: Story) -> B
 }
 
 // A decision is saved only under the desk that has the caller, with the facts that it was shown.
+// After that, only its findings can be amended, while a clerk is at that desk.
 fn State.allows_decisions(self, reference: Reference, was: Story, now: Story) -> Bool {
   every desk, decision in now.decisions {
-    was.decisions.get(desk) == decision or @is_showing(reference, desk, decision.basis)
+    was.decisions.get(desk) == decision
+      or @is_showing(reference, desk, decision.basis)
+      or (was.decisions.get(desk)?.basis == decision.basis and @has_clerk_at(desk))
   }
 }
 

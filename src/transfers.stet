@@ -161,7 +161,7 @@ pub fn cut_off(edit state: State, line: LineId, goodbye: ToCaller) {
   state.edit_caller(line, caller => caller.cut_off(goodbye))
 }
 
-// Responds to a new or corrected answer, or to a declaration.
+// Responds to a new or corrected answer, an amendment or a declaration.
 pub fn reconsider(edit state: State, line: LineId) {
   claim if (old state).is_wired()
       and (old state).reference_on(line) is some(reference)

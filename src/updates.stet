@@ -64,10 +64,17 @@ fn describe_changes(before: Story, after: Story) -> List<ToCaller> {
 
   var notices = List<ToCaller>()
   for desk in decided_or_skipped(after).union(before.skipped) {
-    if after.standing(desk) != before.standing(desk) { notices.append(describe_desk(after, desk)) }
+    if has_news(before, after, desk) { notices.append(describe_desk(after, desk)) }
   }
 
   notices
+}
+
+// A caller only hears the values of findings that count, so amending any others isn't news.
+fn has_news(before: Story, after: Story, desk: Name) -> Bool {
+  standing = after.standing(desk)
+  standing != before.standing(desk)
+    or (standing is :counts and after.decisions[desk].findings != before.decisions[desk].findings)
 }
 
 fn decided_or_skipped(story: Story) -> Set<Name> {
