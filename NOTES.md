@@ -80,7 +80,7 @@ Desks
 
 Amendments
 - An amended decision keeps the facts that it was made on. One that doesn't count can be amended, even
-  at a skipped desk. That doesn't confirm it, and the caller hears its new findings only once it counts.
+  at a skipped desk. That doesn't confirm it, and the caller hears its new values only once it counts.
 - `NONE` isn't a value of a finding, so amending a skipped desk's old decision doesn't undo one that
   was made on `NONE`.
 - The caller hears all of the desk's findings, even those that stay the same. As after a correction,

@@ -1285,3 +1285,16 @@ test "a desk can amend its findings wherever the caller is, and all that used th
     refuse_amendments(amend_from_another_visit())
   })
 }
+
+test "an amendment gives the findings that are declared now, even if the decision had more" {
+  with_relay(() => {
+    ticket = decide_on_a_note_and_drop_it()
+    expect redeclare("intake", "NEEDS income household FINDS band") == ["OK"]
+    expect tell("ann", "income 950")[0] == "RECHECK intake band note"
+    expect amend("intake", ticket, "band low; note routine") == ["ERR wrong_findings"]
+    expect amend("intake", ticket, "band low") == ["OK"]
+    expect receive("ann") == ["RECHECK intake band"]
+    expect tell("ann", "income 900")
+      == ["FINDING intake.band low", "RECHECK grant amount", "WAIT grant", "OK"]
+  })
+}

@@ -55,12 +55,13 @@ data Seat {
 
 data Day {
   has_skips: Bool,  // Whether desks may use WHEN and `?`.
+  has_amendments: Bool,
   relay: State = State.new(),
   desks: Map<Text, Desk> = Map(),
   people: List<Person> = [],
   seats: List<Seat> = [],
   lines_opened: Size = 0,
-  heard: Map<Text, Int> = Map(),  // How many lines of each kind the relay has sent.
+  heard: Map<Text, Int> = Map(),  // How many lines and amendments of each kind there have been.
 }
 
 // ## The rules
@@ -301,7 +302,7 @@ fn Day.listen_as_person(edit self, index: Size) {
     person.next_step = next_step
   }
 
-  // They hear of each desk whose standing has changed, and of no other. Those that have never
+  // They hear of each desk whose description has changed, and of no other. Those that have never
   // decided come last, in any order.
   var changes = List<Text>(), skips = List<Text>()
   for desk in if person.is_dropped {
@@ -447,6 +448,7 @@ fn Day.apply_as_clerk(edit self, index: Size, request: Str) -> Text {
     return "OK"
   }
 
+  if request.starts_with("AMEND ") { return @amend(seat.desk, request) }
   if request == "NEXT" {
     if seat.person is not none { return "ERR in_visit" }
     @seats[index].is_free = true
@@ -478,6 +480,21 @@ fn Day.apply_as_clerk(edit self, index: Size, request: Str) -> Text {
     else => panic("no such request")
   }
 
+  "OK"
+}
+
+fn Day.amend(edit self, desk: Str, request: Str) -> Text {
+  index =
+    @people.find_where(it => request.contains(reference_of(it))) else return "ERR no_such_story"
+  findings = findings_in(request)
+  if findings.keys().sorted() != @desks[desk].finds { return "ERR wrong_findings" }
+  edit decided = @people[index].decided.get(desk) else return "ERR undecided"
+  if decided.findings == findings { return "OK" }
+  decided.findings = findings
+  @heard.increment("amended {@standing(@people[index], desk)}")
+  if @people[index].at_desk == desk { @heard.increment("amended at the same desk") }
+  if @people[index].is_dropped { @heard.increment("amended while away") }
+  @leave_if_withdrawn(index)
   "OK"
 }
 
@@ -653,19 +670,24 @@ fn Day.act_as_clerk(edit self, edit rng: random.Rng, index: Size) {
   }
 
   findings = finds.map(name => "{name} {pick(edit rng, values)}").join("; ")
-  request = match rng.below(20) {
+  request = match rng.below(if @has_amendments { 25 } else { 20 }) {
     0 => "DROP"
     1 => "NEXT"
     2 | 3 => "SAY from-{seat.line}"
     4..=6 => "LOOKUP {reference_of(@people[rng.below(@people.size)])}"
     7..=10 => "PROPOSE {pick(edit rng, answer_names)} {pick(edit rng, values)}"
     11 => "DECIDE {rng.below(seat.briefing + 2)} {findings}"
+    20..=24 => "AMEND {@draw_reference(edit rng)} {findings}"
     else => if seat.person is none { "NEXT" } else { "DECIDE {seat.briefing} {findings}" }
   }
 
   parsed = protocol.parse_clerk_request(request)
   expect @reply_to(relay => shifts.run(edit relay, seat.line, parsed))
     == @apply_as_clerk(index, request)
+}
+
+fn Day.draw_reference(self, edit rng: random.Rng) -> Text {
+  if rng.below(10) == 0 { "0".repeat(32) } else { reference_of(@people[rng.below(@people.size)]) }
 }
 
 // A desk may need the findings of any that has dialed in.
@@ -693,8 +715,8 @@ fn Day.draw_desk(self, edit rng: random.Rng) -> Desk {
   desk
 }
 
-fn begin_day(edit rng: random.Rng, has_skips: Bool) -> Day {
-  var day = Day { has_skips }
+fn begin_day(edit rng: random.Rng, has_skips: Bool, has_amendments: Bool) -> Day {
+  var day = Day { has_skips, has_amendments }
   day.relay.set_roster(desk_names.map(name => name))
   for desk in desk_names {
     day.desks[desk] = day.draw_desk(edit rng)
@@ -719,9 +741,9 @@ fn Day.listen_to_everyone(edit self) {
   @check_rules()
 }
 
-fn play_day(seed: u64, has_skips: Bool) -> Day {
+fn play_day(seed: u64, has_skips: Bool, has_amendments: Bool = false) -> Day {
   var rng = random.new(seed)
-  var day = begin_day(edit rng, has_skips)
+  var day = begin_day(edit rng, has_skips, has_amendments)
   day.listen_to_everyone()
   for _ in 0..steps_per_day {
     // On half of the days, the desks keep their declarations.
@@ -765,5 +787,24 @@ test "they hold too when desks say whom they're for" {
   expect days.count(day => day.people.any(person => person.next_step == ["FINISHED"])) > 100
   for kind in ["SKIPPED", "PENDING", "NONE", "STANDING skipped", "END withdrawn"] {
     expect days.sum(day => day.heard.get(kind) else 0) > 100
+  }
+}
+
+test "they hold too when desks amend their findings" {
+  set_time_limit(120s)
+  days = List.filled_by(300, seed => play_day(u64(seed), has_skips: true, has_amendments: true))
+
+  expect days.count(day => day.has_circle()) < 30
+  for kind in [
+    "amended counts",
+    "amended recheck",
+    "amended suspended",
+    "amended skipped",
+    "amended at the same desk",
+    "amended while away",
+    "ERR undecided",
+    "ERR no_such_story",
+  ] {
+    expect days.sum(day => day.heard.get(kind) else 0) > 20
   }
 }

@@ -70,11 +70,16 @@ fn describe_changes(before: Story, after: Story) -> List<ToCaller> {
   notices
 }
 
-// A caller only hears the values of findings that count, so amending any others isn't news.
+// An amendment changes findings and not their standing. If they don't count, the caller hears only
+// their names, which change if the desk has stopped making one.
 fn has_news(before: Story, after: Story, desk: Name) -> Bool {
   standing = after.standing(desk)
-  standing != before.standing(desk)
-    or (standing is :counts and after.decisions[desk].findings != before.decisions[desk].findings)
+  if standing != before.standing(desk) { return true }
+  if standing is :skipped | :undecided { return false }
+
+  was = before.decisions[desk].findings
+  now = after.decisions[desk].findings
+  if standing is :counts { now != was } else { Set.of(now.keys()) != Set.of(was.keys()) }
 }
 
 fn decided_or_skipped(story: Story) -> Set<Name> {
