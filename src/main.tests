@@ -366,6 +366,8 @@ fn probe_as_grant(ticket: Str) -> List<Text> {
     "NEXT",
     "DECIDE 9 amount 1",
     "DECIDE 1 band low",
+    "AMEND {Text(tickets.reference_for(ticket))} band low",
+    "AMEND {Text(tickets.reference_for(ticket))} amount 30",
     "LOOKUP {Text(tickets.reference_for(ticket))}",
   ]
   requests.flat_map(request => send("grant", request))
@@ -1296,5 +1298,118 @@ test "an amendment gives the findings that are declared now, even if the decisio
     expect receive("ann") == ["RECHECK intake band"]
     expect tell("ann", "income 900")
       == ["FINDING intake.band low", "RECHECK grant amount", "WAIT grant", "OK"]
+  })
+}
+
+test "the same findings in another order are a repeat" {
+  with_relay(() => {
+    ticket = finish_ann()
+    story = send("ann", "STORY")
+    expect amend("supply", ticket, "date March; credit 300") == ["OK"]
+    expect send("ann", "STORY") == story
+
+    // She has still finished, and isn't told so again.
+    expect amend("supply", ticket, "credit 300; date April") == ["OK"]
+    expect receive("ann") == ["FINDING supply.credit 300", "FINDING supply.date April"]
+  })
+}
+
+test "an amendment during a return to its own desk doesn't stand in for the visit" {
+  with_relay(() => {
+    ticket = finish_ann()
+    _ = tell("ann", "income 950")
+    _ = send("intake", "NEXT")
+    expect amend("intake", ticket, "band middle") == ["OK"]
+    expect receive("ann") == ["TRANSFER intake"]
+    expect look_up("intake", ticket) == ["STANDING recheck", "OK"]
+    expect send("intake", "DECIDE 2 band low") == ["END decided", "OK"]
+    expect receive("ann").last() == "FINISHED"
+  })
+}
+
+test "an amendment goes by a WHEN that changed while the caller was away" {
+  with_desks(schemes, () => {
+    ticket = bring_wood_to_pay("cy")
+    _ = send("pay", "DECIDE 1 paid 10")
+    close("cy")
+    expect redeclare("oil", oil_for_wood) == ["OK"]
+    expect amend("pay", ticket, "paid 0") == ["OK"]
+    expect look_up("pay", ticket) == ["STANDING suspended", "OK"]
+    expect send("cy", "RESUME {ticket}")[5..]
+      == ["SUSPENDED pay paid", "SKIPPED gas", "ASK tank", "OK"]
+  })
+}
+
+test "amending doesn't make a story last longer" {
+  with_relay(() => {
+    ticket = finish_ann()
+    close("ann")
+    let_days_pass(89)
+    expect amend("grant", ticket, "amount 30") == ["OK"]
+    let_days_pass(2)
+    expect amend("grant", ticket, "amount 3") == ["ERR no_such_story"]
+    expect send("ann", "RESUME {ticket}") == ["ERR ticket"]
+  })
+}
+
+test "when an amendment and a decision on the old value race, that decision never counts" {
+  with_desks(fuel_desks, () => {
+    ticket = let_ann_back_in()
+    bring_too_much_to_pay()
+    (decided, amended) = simulate(
+      only: [],
+      () => tasks.all(
+        () => send("pay", "DECIDE 1 paid 2000"),
+        () => amend("gas", ticket, "amount 200"),
+      ),
+    )
+
+    expect amended == ["OK"]
+    was_first = decided == ["END decided", "OK"]
+    expect was_first
+      or decided == ["WAS gas.amount 2000", "FACT gas.amount 200", "PROCEED 2", "ERR stale"]
+    expect look_up("pay", ticket)[0]
+      == if was_first { "STANDING recheck" } else { "STANDING undecided" }
+  })
+}
+
+test "when two clerks amend as the caller comes back, the last that they hear is what's saved" {
+  with_relay(() => {
+    ticket = finish_ann()
+    close("ann")
+    _ = dial_in("relief", "grant", "NEEDS intake.band bill FINDS amount")
+    (first, second, resumed) = simulate(
+      only: [],
+      () => tasks.all(
+        () => amend("grant", ticket, "amount 30"),
+        () => amend("relief", ticket, "amount 31"),
+        () => send("ann", "RESUME {ticket}"),
+      ),
+    )
+
+    expect first == ["OK"] and second == ["OK"]
+    heard = resumed + receive("ann")
+    amount = heard.last_where(line => line.starts_with("FINDING grant.")) else panic("no amount")
+    expect amount is "FINDING grant.amount 30" | "FINDING grant.amount 31"
+    expect send("ann", "STORY")[5..] == [amount, "RECHECK supply credit date", "WAIT supply", "OK"]
+  })
+}
+
+// Whichever clerk comes second only repeats the findings, but their OK has to wait for the disk
+// too.
+test "whatever fails, an amendment that got OK is kept, and never without its rechecks" {
+  with_relay(() => {
+    ticket = finish_ann()
+    _ = dial_in("relief", "grant", "NEEDS intake.band bill FINDS amount")
+    if each(false, true) { close("ann") }
+    heard =
+      simulate(() => tasks.map(["grant", "relief"], clerk => amend(clerk, ticket, "amount 30")))
+
+    lines = send("ann-again", "RESUME {ticket}")[5..]
+    was_saved =
+      lines == ["FINDING grant.amount 30", "RECHECK supply credit date", "WAIT supply", "OK"]
+    was_dropped =
+      lines[0] == "FINDING grant.amount 300" and lines.last_items(2) == ["FINISHED", "OK"]
+    expect was_saved or (was_dropped and not heard.has(["OK"]))
   })
 }
