@@ -1,6 +1,6 @@
 // Checks the built relay for what a simulation can't show: real sockets, a crowd of callers, the
-// largest declarations and values, a real kill, a relay that's full, and a WHEN that changes for a
-// crowd.
+// largest declarations and values, a real kill, a relay that's full, and amendments and a changed
+// WHEN for a crowd.
 //
 // This runs in an empty folder, with the program's path in PROGRAM and a free port in PORT.
 import exec
@@ -8,6 +8,7 @@ import net
 import settings
 import tasks
 import server/listener
+import /src/tickets { reference_for }
 
 const desk_count = 3
 
@@ -57,16 +58,22 @@ fn next_line(edit connection: listener.Connection) -> Text {
   line
 }
 
+fn findings_of(sizes: Sizes, letter: Str) -> Text {
+  List
+    .filled_by(sizes.findings, i => "{name("finding", i)} {letter.repeat(sizes.value)}")
+    .join("; ")
+}
+
 // Each desk needs a finding from the one before, and always finds the same. It returns after the
 // given number of visits.
 fn work_at_desk(socket: net.Conn, sizes: Sizes, visits: Size) {
   var connection = listener.wrap_outgoing(socket.id(), 60s)
-  findings = List.filled_by(sizes.findings, i => "{name("finding", i)} {"f".repeat(sizes.value)}")
+  findings = findings_of(sizes, "f")
   for _ in 0..visits {
     connection.send("NEXT\n")
     var line = ""
     while not line.starts_with("PROCEED ") { line = next_line(edit connection) }
-    connection.send("DECIDE {line.trim_prefix("PROCEED ")} {findings.join("; ")}\n")
+    connection.send("DECIDE {line.trim_prefix("PROCEED ")} {findings}\n")
     while line != "END decided" { line = next_line(edit connection) }
   }
 }
@@ -131,6 +138,32 @@ fn check_still_finished(port: net.Port, ticket: Str) {
   }
 }
 
+fn amend(desk: net.Conn, ticket: Str, findings: Str) {
+  desk.add("AMEND {Text(reference_for(ticket))} {findings}\n".bytes)
+  if (desk.next() else []) != "OK\n" { panic("an amendment was refused") }
+}
+
+// The first desk amends every story while its caller is away, and the relay is killed. Each caller
+// comes back to a recheck, and finishes with no visit when the desk amends its findings back.
+fn check_amendments(port: net.Port, data: Setting, sizes: Sizes, finished: [Text]) {
+  relay = start_relay(port, data)
+  desk = dial_in(port, 0, sizes)
+  for ticket in finished { amend(desk, ticket, findings_of(sizes, "g")) }
+  _ = exec.stop(relay, :kill, 10s)
+
+  restarted = start_relay(port, data)
+  _ = tasks.map(finished, max_tasks: 20, ticket => {
+    socket = net.connect("127.0.0.1", port)
+    var connection = listener.wrap_outgoing(socket.id(), 60s)
+    connection.send("RESUME {ticket}\n")
+    _ = follow_until(edit connection, sizes, "WAIT d1")
+    amend(dial_in(port, 0, sizes), ticket, findings_of(sizes, "f"))
+    if follow_until(edit connection, sizes, "FINISHED") != 0 { panic("an amendment took a visit") }
+  })
+
+  _ = exec.stop(restarted, :kill, 10s)
+}
+
 fn check_day(port: net.Port, data: Setting, sizes: Sizes, callers: Size) {
   relay = start_relay(port, data)
   desks = List.filled_by(desk_count, desk => dial_in(port, desk, sizes))
@@ -145,6 +178,7 @@ fn check_day(port: net.Port, data: Setting, sizes: Sizes, callers: Size) {
   restarted = start_relay(port, data)
   for ticket in tickets { check_still_finished(port, ticket) }
   if exec.stop(restarted, :term, 10s) is not :exited(0) { panic("the relay didn't stop cleanly") }
+  check_amendments(port, data, sizes, tickets)
 }
 
 // Sends a first line, and returns the connection if it's accepted.
