@@ -226,6 +226,11 @@ pub spec fn Clerk.has_looked_up(
     and identical(@outbox, was.outbox + [:standing(reference, standing)])
 }
 
+// Whether the clerk has this story's caller, or is free to take them.
+pub spec fn Clerk.may_be_briefed_on(self, reference: Reference) -> Bool {
+  @duty is :free or (@duty is :busy(visit) and visit.reference == reference)
+}
+
 pub spec fn Clerk.is_latest(self, briefing: Size) -> Bool { briefing == @briefings }
 
 pub fn Clerk.decision(self, briefing: Size, findings: Findings) -> Decision {

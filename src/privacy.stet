@@ -97,8 +97,23 @@ pub fn a_reply_reveals_nothing_else(
   prove if applies and request is :propose(_, _) { identical(outcome, other_outcome) }
   prove if applies and request is :drop { identical(outcome, other_outcome) }
   prove if applies and request is :look_up(_) { identical(outcome, other_outcome) }
-  prove (outcome is :accepted(_)) == (other_outcome is :accepted(_))
-  prove if outcome is :refused(_) { identical(outcome, other_outcome) }
+  prove if applies { (outcome is :accepted(_)) == (other_outcome is :accepted(_)) }
+  prove if applies and outcome is :refused(_) { identical(outcome, other_outcome) }
   prove if applies and request is :next { identical(outcome, other_outcome) }
-  proof_only(not applies or identical(outcome, other_outcome))
+
+  // An AMEND may lead to an arrival or a correction at the clerk's own seat, and those are compared
+  // above. Even then, it's accepted or refused alike.
+  spec may_be_briefed = request is :amend(named, _) and clerk.may_be_briefed_on(named)
+  spec is_left_alone = applies and request is :amend(_, _) and not may_be_briefed
+  prove if is_left_alone { identical(draft.clerk_at(line), some(clerk)) }
+  prove if is_left_alone { identical(state.clerk_at(line), some(clerk)) }
+  prove if is_left_alone and outcome is :accepted(after) { identical(after, clerk) }
+  prove if is_left_alone and other_outcome is :accepted(after) { identical(after, clerk) }
+  prove if is_left_alone { identical(outcome, other_outcome) }
+
+  proof_only(
+    not applies
+      or identical(outcome, other_outcome)
+      or (may_be_briefed and outcome is :accepted(_) and other_outcome is :accepted(_))
+  )
 }

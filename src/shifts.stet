@@ -58,6 +58,37 @@ pub fn run(edit state: State, line: LineId, request: ClerkRequest) {
       and adds_decision(before, after, clerk.desk, Decision { basis: visit.shown, findings })
   }
 
+  // An AMEND replaces the findings of the clerk's own desk, and no other part of any record.
+  claim if succeeds and request is :amend(reference, findings) {
+    was is some(clerk)
+      and (old state).story_at(reference) is some(before)
+      and state.story_at(reference) is some(after)
+      and after.is_amended(before, clerk.desk, findings)
+      and state.last_used(reference) == (old state).last_used(reference)
+  }
+
+  // It's refused for the first of these reasons, and for no other.
+  claim if request is :amend(reference, findings) and was is some(clerk) {
+    match (old state).story_at(reference) {
+      none => fails Refusal.no_such_story
+      some(_) if Set.of(findings.keys()) != clerk.declaration.finds => fails Refusal.wrong_findings
+      some(story) if not story.decisions.has(clerk.desk) => fails Refusal.undecided
+      some(_) => succeeds
+    }
+  }
+
+  claim if (old state).is_wired() and request is :amend(reference, _) {
+    tells_nobody_else(old state, state, reference)
+  }
+
+  // If it repeats the saved findings, nothing changes and nobody is told anything.
+  claim if request is :amend(reference, findings)
+      and was is some(clerk)
+      and (old state).story_at(reference) is some(story)
+      and story.decisions.get(clerk.desk)?.findings == findings {
+    identical(state, old state)
+  }
+
   // A LOOKUP is answered if the story is on file, with the desk's standing under the present
   // declarations.
   claim if request is :look_up(reference) {
@@ -139,6 +170,17 @@ spec fn adds_decision(before: Story, after: Story, desk: Name, decision: Decisio
     and identical(after.answers, before.answers)
 }
 
+// Whether the only lines to change are this story's caller's, and those of clerks who have them or
+// are free to take them.
+spec fn tells_nobody_else(before: State, after: State, reference: Reference) -> Bool {
+  every line: LineId {
+    (before.reference_on(line) == reference
+        or identical(after.caller_at(line), before.caller_at(line)))
+      and ((before.clerk_at(line) is some(clerk) and clerk.may_be_briefed_on(reference))
+        or identical(after.clerk_at(line), before.clerk_at(line)))
+  }
+}
+
 fn decide(edit state: State, caller: LineId, desk: Name, decision: Decision) {
   claim if (old state).is_consistent() and (old state).reference_on(caller) is not none {
     state.is_consistent() and if (old state).applies_declarations() { state.applies_declarations() }
@@ -158,6 +200,9 @@ fn decide(edit state: State, caller: LineId, desk: Name, decision: Decision) {
 }
 
 fn amend(edit state: State, reference: Reference, desk: Name, findings: Findings) {
+  claim if (old state).is_consistent() { state.safely_follows(old state) }
+  claim if (old state).is_wired() { tells_nobody_else(old state, state, reference) }
+
   if state.line_with_story(reference) is some(caller) {
     updates.edit_story(
       edit state,

@@ -82,6 +82,11 @@ pub fn State.new() -> State { State {} }
 
 // Claims in other modules read the tables through these.
 pub spec fn State.story_at(self, reference: Reference) -> Story? { @files.row(reference)?.story }
+
+pub spec fn State.last_used(self, reference: Reference) -> Moment? {
+  @files.row(reference)?.last_used
+}
+
 pub spec fn State.caller_at(self, line: LineId) -> Caller? { @callers.row(line) }
 pub spec fn State.clerk_at(self, line: LineId) -> Clerk? { @clerks.row(line) }
 
@@ -228,7 +233,13 @@ pub fn State.edit_clerk<R: Owned, E>(
   value
 }
 
-pub fn State.has_clerk_at(self, desk: Name) -> Bool { @clerks.count_by(it => it.desk, desk) > 0 }
+pub fn State.has_clerk_at(self, desk: Name) -> Bool {
+  claim every line: LineId {
+    if @clerk_at(line)?.desk == desk { result }
+  }
+
+  @clerks.count_by(it => it.desk, desk) > 0
+}
 
 pub fn State.free_clerk_at(self, desk: Name) -> LineId? {
   claim if result is some(line) { @clerk_at(line) is some(clerk) and clerk.duty is :free }

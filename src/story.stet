@@ -294,6 +294,28 @@ pub proof fn corrections_reach_every_dependent(story: Story, chain: [Name], at: 
   }
 }
 
+// Once a finding is amended, no decision counts that was made on another value of it.
+pub proof fn amendments_reach_every_user(
+  story: Story,
+  was: Story,
+  desk: Name,
+  findings: Findings,
+  user: Name,
+  name: Name,
+) {
+  require story.is_amended(was, desk, findings)
+
+  claim if was.decisions.get(user) is some(decision)
+      and decision.basis.get(:finding(desk, name)) is some(:given(seen))
+      and findings.get(name) != seen {
+    not story.counted.has(user)
+  }
+
+  prove identical(story.decisions.get(user)?.basis, was.decisions.get(user)?.basis)
+  prove story.decisions[desk].findings.get(name) == findings.get(name)
+  prove if story.counted.has(user) { story.holds(story.decisions[user].basis) }
+}
+
 proof fn suspension_spreads(story: Story, desk: Name, source: Name) {
   require rests_on_desk(story, desk, source) and not story.counted.has(source)
   claim not story.counted.has(desk)

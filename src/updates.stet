@@ -62,17 +62,34 @@ fn describe_story(story: Story) -> List<ToCaller> {
 fn describe_changes(before: Story, after: Story) -> List<ToCaller> {
   claim every notice in result { notice.describes(after) }
 
+  claim every desk in after.counted { announces(result, before, after, desk) }
+
   var notices = List<ToCaller>()
-  for desk in decided_or_skipped(after).union(before.skipped) {
+  desks = decided_or_skipped(after).union(before.skipped).keys()
+  for done, desk in desks {
+    invariant every i in 0..done {
+      if after.counted.has(desks[i]) { announces(notices, before, after, desks[i]) }
+    }
+
     if has_news(before, after, desk) { notices.append(describe_desk(after, desk)) }
   }
 
   notices
 }
 
+// Whether the caller hears each of the desk's findings, unless it counted before with that value.
+spec fn announces(notices: [ToCaller], before: Story, after: Story, desk: Name) -> Bool {
+  after.decisions.get(desk) is some(decision) and every name, value in decision.findings {
+    before.value_of(:finding(desk, name)) == :given(value)
+      or notices.has(:finding(desk, name, value))
+  }
+}
+
 // An amendment changes findings and not their standing. If they don't count, the caller hears only
 // their names, which change if the desk has stopped making one.
 fn has_news(before: Story, after: Story, desk: Name) -> Bool {
+  claim if after.counted.has(desk) { result or announces([], before, after, desk) }
+
   standing = after.standing(desk)
   if standing != before.standing(desk) { return true }
   if standing is :skipped | :undecided { return false }
@@ -88,6 +105,9 @@ fn decided_or_skipped(story: Story) -> Set<Name> {
 
 fn describe_desk(story: Story, desk: Name) -> List<ToCaller> {
   claim every notice in result { notice.describes(story) }
+  claim if story.counted.has(desk) {
+    every name, value in story.decisions[desk].findings { result.has(:finding(desk, name, value)) }
+  }
 
   match story.standing(desk) {
     :counts =>
