@@ -170,6 +170,8 @@ and to others when they call. A desk that has left `DESKS` is still skipped by i
   be refused until those expire.
 - Closing a desk means changing the desks that need it. Otherwise a caller who lacks its finding, or
   corrects an answer under it, is `STALLED` at those desks, and their clerks aren't told.
+- Keep room on the disk for a copy of the data. After a crash, and now and then after a clean stop,
+  the relay exits with 1 until there is some.
 - Data from before skipping still opens, but the older relay can't read what this one saves.
 
 ## What's proved

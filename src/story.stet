@@ -40,13 +40,18 @@ pub type Story {
   pub readonly skipped: Set<Name> = Set(),  // The desks that don't apply to this caller.
 }
   // A decision never counts if one of its facts has changed, and always counts if none has, unless
-  // its desk is skipped. `next_skipped` sees to it that a skip doesn't take such a decision's
-  // place.
+  // its desk is skipped.
   claim every desk, decision in @decisions {
     @skipped.has(desk)
       or @counted.has(desk) == all_hold(@answers, @decisions, @counted, @skipped, decision.basis)
   }
   claim every desk in @counted { @decisions.has(desk) and not @skipped.has(desk) }
+
+  // A skip doesn't take such a decision's place. If some decision was made on NONE, `next_skipped`
+  // sees to that wherever it can, but that isn't proved.
+  claim uses_none(@decisions) or every desk, decision in @decisions {
+    @counted.has(desk) or not all_hold(@answers, @decisions, @counted, @skipped, decision.basis)
+  }
 
 pub Story is store.Row
 
@@ -197,9 +202,11 @@ pub fn Story.decide(edit self, desk: Name, decision: Decision, directory: Direct
   var next = tally(@answers, @decisions, directory, so_far, @skipped)
 
   // A tally only adds, so it has to start again if a skipped desk's decision may count after all.
-  // That mustn't undo this one, or the caller would be sent straight back.
+  // That mustn't undo this one, or the caller would be sent straight back. It can't undo any unless
+  // one was made on NONE.
   if @skipped.any(other => is_supported(@answers, @decisions, next, other)) {
-    afresh = tally(@answers, @decisions, directory, Tally {}, @skipped)
+    kept = if uses_none(@decisions) { Tally {} } else { Tally { counted: next.counted } }
+    afresh = tally(@answers, @decisions, directory, kept, @skipped)
     if afresh.counted.has(desk) { next = afresh }
   }
 
@@ -266,6 +273,17 @@ proof fn follows_by_reasons(story: Story, directory: Directory) {
     has_reason(story.answers, story.decisions, directory, found, desk)
       == (directory.get(desk) is some(declaration) and story.rules_out(declaration))
   }
+}
+
+// If no decision was made on NONE, one counts exactly while its facts are all as its desk saw them.
+pub proof fn a_decision_that_holds_counts(story: Story, desk: Name) {
+  require story.decisions.has(desk)
+  require every _, decision in story.decisions {
+    every _, seen in decision.basis { seen is :given(_) }
+  }
+
+  claim story.counted.has(desk)
+    == every fact, seen in story.decisions[desk].basis { story.value_of(fact) == seen }
 }
 
 // Whether `desk` decided on an answer that the caller has since corrected.

@@ -147,6 +147,18 @@ test "a decision on NONE stops counting when the skipped desk's own decision com
   expect relay.standings(["oil", "pay"]) == [:counts, :recheck]
 }
 
+test "a skip ends when the desk's own decision comes back, and so do the skips that it led to" {
+  var relay = after_intake(["checks bank", "oil intake.x checks.x", "delivery oil.x"])
+  relay.visit("checks", "1")
+  relay.visit("oil", "1")
+  relay.declare("oil intake.x checks.x WHEN intake.x 2")
+  relay.answer("bank", "5678")
+  expect relay.standings(["oil", "delivery"]) == [:skipped, :skipped]
+
+  relay.visit("checks", "1")
+  expect relay.standings(["oil", "delivery"]) == [:counts, :undecided]
+}
+
 test "a skip can't rest on a decision that rests on that skip" {
   var relay = after_intake(["oil intake.x WHEN intake.x 2", "pay oil.x?"])
   relay.visit("pay", "1")

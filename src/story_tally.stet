@@ -29,6 +29,9 @@ fn tally(
     has_reasons(answers, decisions, directory, result)
   }
 
+  // Without NONE, no decision turns on a skip, so they're all counted before any skip is added.
+  claim uses_none(decisions) or counts_all(answers, decisions, result, except: (old start).skipped)
+
   var found = start
   loop {
     invariant is_sound(answers, decisions, found)
@@ -36,6 +39,11 @@ fn tally(
     invariant if has_reasons(answers, decisions, directory, old start) {
       has_reasons(answers, decisions, directory, found)
     }
+
+    invariant every desk in (old start).skipped { found.skipped.has(desk) }
+    invariant uses_none(decisions)
+      or identical(found.skipped, (old start).skipped)
+      or counts_all(answers, decisions, found, except: (old start).skipped)
 
     if next_supported(answers, decisions, found) is some(desk) {
       found.counted.add(desk)
@@ -52,6 +60,17 @@ fn Tally.has(self, desk: Name) -> Bool { @counted.has(desk) or @skipped.has(desk
 spec fn is_sound(answers: Answers, decisions: Decisions, found: Tally) -> Bool {
   every desk in found.counted {
     is_supported(answers, decisions, found, desk) and not found.skipped.has(desk)
+  }
+}
+
+spec fn counts_all(
+  answers: Answers,
+  decisions: Decisions,
+  found: Tally,
+  except: Set<Name>,
+) -> Bool {
+  every desk, _ in decisions {
+    found.counted.has(desk) or except.has(desk) or not is_supported(answers, decisions, found, desk)
   }
 }
 
@@ -136,6 +155,11 @@ fn may_count(
 fn is_supported(answers: Answers, decisions: Decisions, found: Tally, desk: Name) -> Bool {
   decisions.get(desk) is some(decision)
     and all_hold(answers, decisions, found.counted, found.skipped, decision.basis)
+}
+
+// Whether any decision was made on NONE.
+fn uses_none(decisions: Decisions) -> Bool {
+  decisions.any((_, decision) => decision.basis.any((_, seen) => seen is :absent))
 }
 
 // Whether there's a reason to skip `desk`.
