@@ -32,7 +32,35 @@ pub fn resume(edit state: State, line: LineId, ticket: Str, now: Moment) {
     transfers.cut_off(edit state, earlier, :replaced)
   }
 
+  prove if (old state).is_consistent() { state.safely_follows(old state) }
+  prove every other: LineId { state.reference_on(other) != reference }
+
+  // What the earlier line has been told stays true, whatever `reopen` does to the story.
+  prove every other: LineId {
+    if state.caller_at(other) is some(caller) {
+      (old state).caller_at(other) is some(was)
+        and was.reference == caller.reference
+        and every i, notice in caller.outbox {
+          (i < was.outbox.size and identical(was.outbox[i], notice))
+            or notice is :left(_, _) | :replaced
+        }
+    }
+  }
+
+  prove every seat: LineId {
+    if state.clerk_at(seat) is some(clerk) {
+      (old state).clerk_at(seat) is some(was)
+        and was.desk == clerk.desk
+        and every i, notice in clerk.outbox {
+          (i < was.outbox.size and identical(was.outbox[i], notice)) or notice is :end(_)
+        }
+    }
+  }
+
+  spec freed = state
   reopen(edit state, line, reference)
+  prove if (old state).is_consistent() { state.safely_follows(freed) }
+  prove if (old state).is_consistent() { state.has_told_the_truth(since: old state) }
 }
 
 fn reopen(edit state: State, line: LineId, reference: Reference) {

@@ -187,6 +187,10 @@ fn decide(edit state: State, caller: LineId, desk: Name, decision: Decision) {
   }
 
   claim state.has_told_the_truth(since: old state)
+  claim every other: Reference {
+    other == (old state).caller_at(caller)?.reference
+      or identical(state.story_at(other), (old state).story_at(other))
+  }
 
   transfers.end_visit(edit state, caller, :decided)
 
@@ -196,12 +200,16 @@ fn decide(edit state: State, caller: LineId, desk: Name, decision: Decision) {
     caller,
     (story, directory) => story.decide(desk, decision, directory),
   )
+  prove state.has_told_the_truth(since: old state)
   transfers.route(edit state, caller)
 }
 
 fn amend(edit state: State, reference: Reference, desk: Name, findings: Findings) {
   claim if (old state).is_consistent() { state.safely_follows(old state) }
   claim if (old state).is_wired() { tells_nobody_else(old state, state, reference) }
+  claim every other: Reference {
+    other == reference or identical(state.story_at(other), (old state).story_at(other))
+  }
 
   if state.line_with_story(reference) is some(caller) {
     updates.edit_story(
@@ -209,6 +217,12 @@ fn amend(edit state: State, reference: Reference, desk: Name, findings: Findings
       caller,
       (story, directory) => story.amend(desk, findings, directory),
     )
+    prove if (old state).is_consistent() {
+      state.is_wired() and state.is_current(except: reference)
+    }
+
+    prove state.has_told_the_truth(since: old state)
+    prove if (old state).applies_declarations() { state.applies_declarations() }
     transfers.reconsider(edit state, caller)
   } else {
     var story = state.story(reference)
