@@ -4,7 +4,8 @@ A transfer relay for people seeking help with heating bills. Desks dial in and d
 they need and which findings they produce. The relay asks each caller for each answer once, reads it
 back, and transfers them to the next desk that has enough to proceed. When an answer is corrected,
 the findings that depended on it stop counting, and the caller goes back only to the desks whose
-facts have changed. A desk can say whom it's for, and other callers skip it.
+facts have changed. A desk can say whom it's for, and other callers skip it. It can also amend a
+finding that it got wrong.
 
 ## Try it
 
@@ -99,7 +100,7 @@ either an answer, such as `income`, or a desk's finding, such as `intake.band`.
 | `WAIT desk…` | These desks could proceed, but no clerk is free |
 | `STALLED desk…` | These desks remain, but each has never dialed in, or lacks a finding |
 | `TRANSFER desk`, `SAID desk words`, `LEFT desk ending` | A visit begins, goes on and ends |
-| `FINDING desk.name value` | A finding counts |
+| `FINDING desk.name value` | A finding counts, or one that counts has been amended |
 | `RECHECK desk name…` | These findings don't count, and the desk must look again |
 | `SUSPENDED desk name…` | These findings don't count, but may again once another desk has looked |
 | `SKIPPED desk` | This desk doesn't apply to them |
@@ -113,6 +114,7 @@ either an answer, such as `income`, or a desk's finding, such as `intake.band`.
 | `SAY words` | Talk to the caller |
 | `PROPOSE name value` | Have a correction to one of the desk's answers read back to the caller |
 | `DECIDE number name value; name value…` | Give all of the desk's findings, and end the visit |
+| `AMEND reference name value; name value…` | Replace all of the desk's findings in that story, with no visit |
 | `DROP` | Hang up on the caller without deciding |
 | `LOOKUP reference` | Ask whether this desk's decision still counts, as before paying a grant |
 
@@ -121,15 +123,15 @@ either an answer, such as `income`, or a desk's finding, such as `intake.band`.
 | `VISIT reference` | A caller arrives. The reference stays the same for a story |
 | `EARLIER name value` | The desk found this last time |
 | `WAS fact value` | The next fact had this value when the desk last saw it. With no value, it was `NONE` |
-| `FACT fact value` | The desk needs this fact. It's sent again if it's corrected during the visit |
+| `FACT fact value` | The desk needs this fact. It's sent again if it's corrected or amended during the visit |
 | `NONE fact` | In place of `FACT`, for an optional finding whose desk is skipped |
 | `PROCEED number` | Those are all of the facts. `DECIDE` has to quote the latest number |
 | `SAID words`, `AGREED name`, `DECLINED name` | The caller speaks, or replies to a proposal |
 | `END ending` | The visit is over |
 | `STANDING word` | After `LOOKUP`: `counts`, `suspended`, `recheck`, `skipped` or `undecided` |
 
-An ending is `decided`, `hung_up` or `withdrawn`. The last means that after a correction or a changed
-declaration, the desk either can't proceed or no longer has to.
+An ending is `decided`, `hung_up` or `withdrawn`. The last means that after a correction, an amendment
+or a changed declaration, the desk either can't proceed or no longer has to.
 
 `BYE word` comes just before the relay closes a connection. The word is `replaced` (the ticket was
 used on another line), `dropped`, `shutdown`, `full`, `idle`, `too_long` or `down`. After `down`, or
@@ -159,11 +161,32 @@ while the finding is awaited, and has to be rechecked if there's a value.
 A changed `WHEN` doesn't undo that desk's own decisions. It applies at once to callers on the line,
 and to others when they call. A desk that has left `DESKS` is still skipped by its last declaration.
 
+## Amending a finding
+
+    gas    > AMEND … amount 200
+    caller   FINDING gas.amount 200
+    caller   RECHECK pay paid
+    caller   WAIT pay
+
+Any clerk at a desk may amend its findings in a story, by the reference from its `VISIT`. They may be
+with another caller, and the story's caller needn't be on the line. It's saved before the `OK`, and
+doesn't make the story last longer.
+
+The caller hears of the new findings and what follows from them, at once or else on `RESUME`. If
+they're at another desk, that visit is updated or withdrawn, as after a correction. A decision that
+was made on the old value stops counting, and counts again if the finding is amended back. Amending a
+decision that doesn't count doesn't confirm it. An `AMEND` that repeats the saved findings gets `OK`,
+and nobody else hears anything.
+
+The refusals, in order, are `malformed`, `no_such_story`, `wrong_findings` and `undecided`.
+
 ## Running it
 
 - The relay has no TLS of its own, so keep it on a private network or behind a TLS proxy.
 - Desks send `LOOKUP` before paying. A desk isn't told when its finding stops counting, so if a caller
   corrects their income and hangs up, one that doesn't ask will pay on the old one.
+- A desk has to reach a caller who has hung up by its own means. The relay can't call them, so they
+  hear of an amendment only when they `RESUME`, even if they'd been told `FINISHED`.
 - A gateway has to limit strangers. Anyone may call, hold for ever and save an answer for every need,
   so one address can take all of the callers' connections. It can also fill the memory with stories,
   at up to about 40 MB an hour for each desk with 64 needs, and then even `DECIDE` and `LOOKUP` may
@@ -181,9 +204,15 @@ What's saved
 - An answer changes only when its own caller sends `YES` with the number of their open `CHECK`, and
   then to the value that was read back. Such a `YES` is refused only if the caller's line has been
   cut off, or their clerk has stopped reading. A `YES` or a `NO` for any other check is refused.
-- A decision is saved only by a `DECIDE`, under the clerk's own desk, in the story that their `VISIT`
+- A decision is made only by a `DECIDE`, under the clerk's own desk, in the story that their `VISIT`
   named, with the findings that they sent and the facts that they were shown. A `DECIDE` is accepted
   exactly if the clerk has a caller, quotes their latest `PROCEED` and gives the desk's findings.
+- After that, only an `AMEND` changes it. That replaces the findings of the clerk's own desk with those
+  that were sent, in the story that it names. It changes no answer, no other decision and no other
+  story, nor the facts that the decision was made on, nor when the story was last used.
+- An `AMEND` is accepted exactly if the story is on file, it gives the desk's findings and the desk has
+  decided there. Otherwise it's refused for the first of those that fails. One that repeats the saved
+  findings changes nothing, and sends no notice.
 - A story never loses an answer or a decision while it's on file. It stays on file while its caller
   is on the line, and is on one line at most.
 
@@ -192,9 +221,11 @@ What counts
 - A decision counts only while every fact that it was made on still has the same value. So a
   corrected answer stops every decision that's built on it from counting, through the findings of any
   number of desks, and a finding that doesn't count isn't given as a `FACT`.
+- Once a finding is amended, no decision that was made on a different value of it counts.
 - A decision that was made on `NONE` counts only while that desk is skipped.
-- A decision whose facts are all the same does count, unless its desk is skipped. That a skip doesn't
-  take the place of such a decision is only tested.
+- In a story with no decision that was made on `NONE`, a decision whose facts are all the same does
+  count. In any other, it counts unless its desk is skipped, and that a skip doesn't wrongly take its
+  place is only tested.
 - `FINDING` is sent only for a finding that counts, with its value, and `FINISHED` only when every
   desk in `DESKS` is skipped or has a decision that counts. `RECHECK` and `SUSPENDED` are sent only for
   a decision that doesn't, at a desk that isn't skipped, and `ANSWERED` only for an answer that's saved.
@@ -231,7 +262,10 @@ What a clerk hears
 - A clerk is never given a `FACT`, a `NONE` or a `WAS` that their desk hasn't declared a need for.
 - Take two stories that agree on a desk's declared facts, and on its own decision and `STANDING`. A
   clerk there hears the same of both when the caller arrives, when they correct an answer, and in
-  reply to any request after `DESK`, refusals included.
+  reply to any request after `DESK`, refusals included. If they send `AMEND` while they're free or have
+  that story's caller, only its `OK` or `ERR` is compared, since it may lead to an arrival or new facts.
+- An `AMEND` sends nothing to any other story's caller, or to a clerk who neither has its caller nor is
+  free to take them.
 - A caller's `SAY` reaches no other caller, and no clerk but the one who has them at the desk that
   they named.
 
@@ -260,10 +294,12 @@ as it decides.
 
 ## What's only tested
 
-- Reading `DESKS`, parsing and printing lines, tokens and tickets, and that what's confirmed survives
-  a crash.
+- Reading `DESKS`, parsing and printing lines, tokens and tickets, and that what's confirmed or
+  amended survives a crash.
 - That a caller is told of every finding that starts or stops counting, and whether it's `RECHECK` or
-  `SUSPENDED`, and of every skip that begins or ends. That skips never rest on one another in a circle.
+  `SUSPENDED`, and of every skip that begins or ends. The list of notices for a change is proved to
+  have every finding that's new or amended and counts, but not to reach the caller's outbox.
+- That skips never rest on one another in a circle.
 - The values in `WAS` and `EARLIER`, who hears a clerk's `SAY`, and who hears `AGREED` or `DECLINED`.
 - That a transfer goes to a desk in the caller's next step, the order of the queue, the desks in
   `WAIT` and `STALLED`, and that nobody waits while a clerk is free.
@@ -272,6 +308,6 @@ as it decides.
 
 The tests include simulated races and disk faults, and a call that's made with different undeclared
 answers, of which the clerk has to hear the same. There are also random days with every kind of
-request, on which desks change their declarations, with and without `WHEN` and `?`. A plain model of
-the rules judges each line of those. It stops if a decision's skip could turn on that same decision,
-which has tests of its own.
+request, on which desks amend their findings and change their declarations, with and without `WHEN`
+and `?`. A plain model of the rules judges each line of those. It stops if a decision's skip could
+turn on that same decision, which has tests of its own.

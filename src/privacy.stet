@@ -101,8 +101,8 @@ pub fn a_reply_reveals_nothing_else(
   prove if applies and outcome is :refused(_) { identical(outcome, other_outcome) }
   prove if applies and request is :next { identical(outcome, other_outcome) }
 
-  // An AMEND may lead to an arrival or a correction at the clerk's own seat, and those are compared
-  // above. Even then, it's accepted or refused alike.
+  // An AMEND may bring this clerk the caller, or change their facts. Then they're briefed by the
+  // methods that are compared above, and here it's only shown to be accepted or refused alike.
   spec may_be_briefed = request is :amend(named, _) and clerk.may_be_briefed_on(named)
   spec is_left_alone = applies and request is :amend(_, _) and not may_be_briefed
   prove if is_left_alone { identical(draft.clerk_at(line), some(clerk)) }
