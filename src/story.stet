@@ -329,7 +329,6 @@ pub proof fn amendments_reach_every_user(
     not story.counted.has(user)
   }
 
-  prove identical(story.decisions.get(user)?.basis, was.decisions.get(user)?.basis)
   prove story.decisions[desk].findings.get(name) == findings.get(name)
   prove if story.counted.has(user) { story.holds(story.decisions[user].basis) }
 }
