@@ -207,9 +207,9 @@ What's saved
 - A decision is made only by a `DECIDE`, under the clerk's own desk, in the story that their `VISIT`
   named, with the findings that they sent and the facts that they were shown. A `DECIDE` is accepted
   exactly if the clerk has a caller, quotes their latest `PROCEED` and gives the desk's findings.
-- After that, only an `AMEND` changes it. That replaces the findings of the clerk's own desk with those
-  that were sent, in the story that it names. It changes no answer, no other decision and no other
-  story, nor the facts that the decision was made on, nor when the story was last used.
+- Nothing else changes a decision but an `AMEND`. That replaces the findings of the clerk's own desk
+  with those that were sent, in the story that it names. It changes no answer, no other decision and
+  no other story, nor the facts that the decision was made on, nor when the story was last used.
 - An `AMEND` is accepted exactly if the story is on file, it gives the desk's findings and the desk has
   decided there. Otherwise it's refused for the first of those that fails. One that repeats the saved
   findings changes nothing, and sends no notice.
