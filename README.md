@@ -221,11 +221,11 @@ What counts
 - A decision counts only while every fact that it was made on still has the same value. So a
   corrected answer stops every decision that's built on it from counting, through the findings of any
   number of desks, and a finding that doesn't count isn't given as a `FACT`.
-- Once a finding is amended, no decision that was made on a different value of it counts.
-- A decision that was made on `NONE` counts only while that desk is skipped.
-- In a story with no decision that was made on `NONE`, a decision whose facts are all the same does
-  count. In any other, it counts unless its desk is skipped, and that a skip doesn't wrongly take its
-  place is only tested.
+- Once a finding is amended, no decision that was made on a different value of it counts. `NONE`
+  isn't a value: a decision that was made on `NONE` counts only while that finding's desk is skipped.
+- A decision whose facts are all the same does count, unless its desk is skipped. A skip never takes
+  the place of such a decision, if no decision in the story was made on `NONE`. In other stories, it's
+  only tested that a skip doesn't wrongly do so.
 - `FINDING` is sent only for a finding that counts, with its value, and `FINISHED` only when every
   desk in `DESKS` is skipped or has a decision that counts. `RECHECK` and `SUSPENDED` are sent only for
   a decision that doesn't, at a desk that isn't skipped, and `ANSWERED` only for an answer that's saved.
@@ -240,32 +240,31 @@ What's skipped
   desk because of a finding that no longer counts.
 - `SKIPPED` is sent only for a desk that's skipped, and `PENDING` only for one that isn't and has
   never decided. Nobody is ever in a visit to a desk that they skip.
-- When the relay works out a caller's next step, its desks apply to them, and so does the one that
-  its question is for. Each finding that such a desk needs has a value that its `WHEN` allows, or is
-  optional and `NONE`. That the step is worked out again after every change is only tested.
+- The relay picks a desk for a caller, or one of its questions, only if that desk applies to them.
+  That is, each finding that it needs has a value that its `WHEN` allows, or is optional and `NONE`.
 
 Where a caller goes
 
 - A visit can begin exactly when the desk has all of its facts, isn't skipped and has no decision that
-  counts. If it has decided before, some fact that it saw then has changed or stopped counting, and
-  the facts that it's shown aren't those of last time.
-- A `SUSPENDED` desk is put off: it's in a caller's next step only if every remaining desk that has
-  its findings is suspended too. A visit ends if a correction suspends its desk, unless it began so.
-  That the one chosen then has a finding that can't be confirmed otherwise is only tested.
-- Nobody is asked for an answer that they've confirmed. When the relay works out a caller's next
-  step and doesn't transfer them, it has a question for them only if some remaining desk has its
-  findings and lacks an answer, and always if that desk isn't suspended. It sends that `ASK`, unless
-  their next step is the same as before.
+  counts.
+- A caller goes back to a desk only if some fact that it saw has changed or stopped counting. That may
+  be a fact that it no longer needs, and then its clerk may see nothing new.
+- A visit to a `SUSPENDED` desk is put off while any other remaining desk has the findings that it
+  needs and isn't suspended. It isn't proved that its questions are put off too, and which suspended
+  desk comes first is only tested. A visit ends if a correction suspends its desk, unless it began so.
+- Nobody is asked for an answer that they've confirmed. A question is always for a remaining desk that
+  has the findings that it needs, and lacks that answer. If there's such a desk and it isn't
+  suspended, a caller who isn't transferred is sent an `ASK`, unless their next step hasn't changed.
 
 What a clerk hears
 
 - A clerk is never given a `FACT`, a `NONE` or a `WAS` that their desk hasn't declared a need for.
 - Take two stories that agree on a desk's declared facts, and on its own decision and `STANDING`. A
   clerk there hears the same of both when the caller arrives, when they correct an answer, and in
-  reply to any request after `DESK`, refusals included. If they send `AMEND` while they're free or have
-  that story's caller, only its `OK` or `ERR` is compared, since it may lead to an arrival or new facts.
-- An `AMEND` sends nothing to any other story's caller, or to a clerk who neither has its caller nor is
-  free to take them.
+  reply to any request after `DESK`, refusals included. But an `AMEND` from a clerk who is free, or has
+  that story's caller, is only proved to get the same `OK` or `ERR`.
+- An `AMEND` sends nothing to any other story's caller. It sends no notice to a clerk, unless they have
+  that story's caller or are free, at whichever desk.
 - A caller's `SAY` reaches no other caller, and no clerk but the one who has them at the desk that
   they named.
 
@@ -278,7 +277,9 @@ What's sent
 - They start from a request that has been parsed, and end at a notice that's ready to send. A notice
   is true when its change is saved, and a correction may follow before anyone reads it.
 - They trust the store, and that a connection's requests are made under its own line and desk. They
-  say nothing of a request that panics, or that the store refuses, as when the disk is full.
+  say nothing of a request that panics, or that the store refuses, as when the disk or memory is full.
+- The rules on which desk or question the relay picks hold when it works out a caller's next step.
+  That it does so again after every change is only tested.
 - For an arrival or a correction, the two stories are compared in the function that briefs the
   clerk. That the code around it tells them nothing more is only tested.
 - A clerk can still tell that some answer has changed, if that suspends one of their facts or their
@@ -296,9 +297,8 @@ as it decides.
 
 - Reading `DESKS`, parsing and printing lines, tokens and tickets, and that what's confirmed or
   amended survives a crash.
-- That a caller is told of every finding that starts or stops counting, and whether it's `RECHECK` or
-  `SUSPENDED`, and of every skip that begins or ends. The list of notices for a change is proved to
-  have every finding that's new or amended and counts, but not to reach the caller's outbox.
+- That a caller is told of every finding that starts or stops counting, every amendment to one that
+  counts, and every skip that begins or ends. Also whether they hear `RECHECK` or `SUSPENDED`.
 - That skips never rest on one another in a circle.
 - The values in `WAS` and `EARLIER`, who hears a clerk's `SAY`, and who hears `AGREED` or `DECLINED`.
 - That a transfer goes to a desk in the caller's next step, the order of the queue, the desks in
