@@ -1416,3 +1416,63 @@ test "whatever fails, an amendment that got OK is kept, and never without its re
     expect was_saved or (was_dropped and not heard.has(["OK"]))
   })
 }
+
+// ## Decisions' numbers
+
+const grant_desks: List<(Text, Text)> = [
+  ("intake", "NEEDS income FINDS fuel eligible"),
+  ("gas", "NEEDS intake.eligible meter FINDS amount WHEN intake.eligible yes"),
+  ("pay", "NEEDS gas.amount FINDS paid"),
+]
+
+// Each desk has a second clerk, on a connection such as `gas-2`.
+fn add_second_clerks() {
+  for (desk, declaration) in grant_desks { expect dial_in("{desk}-2", desk, declaration) == ["OK"] }
+}
+
+// Intake decides twice for Ann, and then tries to amend the first decision. Returns her ticket.
+fn amend_too_late() -> Text {
+  ticket = call("ann")
+  _ = tell("ann", "income 900")
+  serve_next("intake", "fuel gas; eligible yes")
+  _ = receive("ann")
+  _ = tell("ann", "income 90000")
+  serve_next("intake", "eligible no; fuel gas")
+  expect receive("ann").last() == "FINISHED"
+
+  expect amend("intake", ticket, "eligible yes; fuel lpg") == ["ERR malformed"]
+  expect amend("intake", ticket, "1 eligible yes; fuel lpg") == ["ERR stale"]
+  expect amend("intake", ticket, "3 eligible yes; fuel lpg") == ["ERR stale"]
+  expect amend("intake", ticket, "1 fuel lpg") == ["ERR wrong_findings"]
+  expect look_up("gas", ticket) == ["STANDING skipped", "OK"]
+  expect amend("gas", ticket, "7 amount 1") == ["ERR undecided"]
+  expect receive("ann").is_empty()
+  ticket
+}
+
+fn amend_twice_and_crash(ticket: Str) {
+  expect amend("intake", ticket, "2 eligible no; fuel lpg") == ["OK"]
+  expect receive("ann") == ["FINDING intake.eligible no", "FINDING intake.fuel lpg"]
+  expect amend("intake", ticket, "2 eligible no; fuel lpg") == ["OK"]
+  expect amend("intake", ticket, "2 eligible no; fuel oil") == ["ERR stale"]
+  expect receive("ann").is_empty()
+
+  power_loss()
+  start([])
+  for (desk, declaration) in grant_desks {
+    expect redeclare(desk, declaration) == ["OK"]
+    close("{desk}-2")
+  }
+
+  add_second_clerks()
+  expect amend("intake", ticket, "1 eligible no; fuel oil") == ["ERR stale"]
+}
+
+test "an amendment has to quote the number of the findings that it replaces" {
+  with_desks(grant_desks, () => {
+    add_second_clerks()
+    ticket = amend_too_late()
+    amend_twice_and_crash(ticket)
+    expect amend("intake", ticket, "3 eligible no; fuel oil") == ["OK"]
+  })
+}
