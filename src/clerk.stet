@@ -233,16 +233,16 @@ pub spec fn Clerk.may_be_briefed_on(self, reference: Reference) -> Bool {
 
 pub spec fn Clerk.is_latest(self, briefing: Size) -> Bool { briefing == @briefings }
 
-pub fn Clerk.decision(self, briefing: Size, findings: Findings) -> Decision {
+pub fn Clerk.visit_to_decide(self, briefing: Size, findings: Findings) -> Visit {
   // A decision is based on just what the clerk was last shown, and only if they've read it.
   claim if succeeds {
-    briefing == @briefings and @duty is :busy(visit) and identical(result.basis, visit.shown)
+    briefing == @briefings and @duty is :busy(visit) and identical(result, visit)
   }
 
   visit = @visit()
   if briefing != @briefings { fail Refusal.stale }
   @check_findings(findings)
-  Decision { basis: visit.shown, findings }
+  visit
 }
 
 pub fn Clerk.check_findings(self, findings: Findings) {

@@ -366,8 +366,8 @@ fn probe_as_grant(ticket: Str) -> List<Text> {
     "NEXT",
     "DECIDE 9 amount 1",
     "DECIDE 1 band low",
-    "AMEND {Text(tickets.reference_for(ticket))} band low",
-    "AMEND {Text(tickets.reference_for(ticket))} amount 30",
+    "AMEND {Text(tickets.reference_for(ticket))} 1 band low",
+    "AMEND {Text(tickets.reference_for(ticket))} 1 amount 30",
     "LOOKUP {Text(tickets.reference_for(ticket))}",
   ]
   requests.flat_map(request => send("grant", request))
@@ -1178,15 +1178,16 @@ const fuel_desks: List<(Text, Text)> = [
   schemes[4],
 ]
 
-fn amend(desk: Str, ticket: Str, findings: Str) -> List<Text> {
-  send(desk, "AMEND {Text(tickets.reference_for(ticket))} {findings}")
+// `rest` is the number and the findings.
+fn amend(desk: Str, ticket: Str, rest: Str) -> List<Text> {
+  send(desk, "AMEND {Text(tickets.reference_for(ticket))} {rest}")
 }
 
 // Intake turns Ann away by mistake, and puts it right. Returns her ticket.
 fn let_ann_back_in() -> Text {
   (ticket, heard) = pass_intake("ann", "Yes", "gas")
   expect heard == ["SKIPPED gas", "SKIPPED oil", "SKIPPED pay", "FINISHED"]
-  expect amend("intake", ticket, "eligible yes; fuel gas") == ["OK"]
+  expect amend("intake", ticket, "1 eligible yes; fuel gas") == ["OK"]
   expect receive("ann") == [
     "FINDING intake.eligible yes",
     "FINDING intake.fuel gas",
@@ -1208,7 +1209,7 @@ fn bring_too_much_to_pay() {
 }
 
 fn amend_during_a_visit(ticket: Str) {
-  expect amend("gas", ticket, "amount 200") == ["OK"]
+  expect amend("gas", ticket, "1 amount 200") == ["OK"]
   expect receive("ann") == ["FINDING gas.amount 200"]
   expect receive("pay") == ["WAS gas.amount 2000", "FACT gas.amount 200", "PROCEED 2"]
   expect send("pay", "DECIDE 1 paid 2000") == ["ERR stale"]
@@ -1218,7 +1219,7 @@ fn amend_during_a_visit(ticket: Str) {
 
 fn amend_while_away_and_crash(ticket: Str) {
   close("ann")
-  expect amend("gas", ticket, "amount 250") == ["OK"]
+  expect amend("gas", ticket, "2 amount 250") == ["OK"]
   expect look_up("gas", ticket) == ["STANDING counts", "OK"]
   expect look_up("pay", ticket) == ["STANDING recheck", "OK"]
 
@@ -1230,9 +1231,9 @@ fn amend_while_away_and_crash(ticket: Str) {
 }
 
 fn amend_back(ticket: Str) {
-  expect amend("gas", ticket, "amount 200") == ["OK"]
+  expect amend("gas", ticket, "3 amount 200") == ["OK"]
   expect receive("ann") == ["FINDING gas.amount 200", "FINDING pay.paid 200", "FINISHED"]
-  expect amend("gas", ticket, "amount 200") == ["OK"]
+  expect amend("gas", ticket, "4 amount 200") == ["OK"]
   expect receive("ann").is_empty()
 }
 
@@ -1246,7 +1247,7 @@ fn amend_from_another_visit() -> Text {
   expect send("intake", "NEXT").last_items(2) == ["PROCEED 2", "OK"]
   expect receive("bo") == ["TRANSFER gas"] and receive("cy") == ["TRANSFER intake"]
 
-  expect amend("intake", ticket, "eligible yes; fuel oil") == ["OK"]
+  expect amend("intake", ticket, "1 eligible yes; fuel oil") == ["OK"]
   expect receive("gas") == ["END withdrawn"]
   expect receive("bo") == [
     "FINDING intake.eligible yes",
@@ -1266,17 +1267,17 @@ fn refuse_amendments(ticket: Str) {
   callers: List<Text> = ["ann", "bo", "cy"]
   stories = callers.map(caller => send(caller, "STORY"))
 
-  expect amend("oil", ticket, "amount 300") == ["ERR undecided"]
-  expect amend("gas", ticket, "amount 300") == ["ERR undecided"]  // It's skipped.
-  expect amend("oil", ticket, "litres 300") == ["ERR wrong_findings"]
-  expect amend("intake", ticket, "eligible yes") == ["ERR wrong_findings"]
-  expect amend("intake", ticket, "") == ["ERR malformed"]
-  expect amend("bo", ticket, "eligible yes; fuel gas") == ["ERR unknown"]
+  expect amend("oil", ticket, "1 amount 300") == ["ERR undecided"]
+  expect amend("gas", ticket, "1 amount 300") == ["ERR undecided"]  // It's skipped.
+  expect amend("oil", ticket, "1 litres 300") == ["ERR wrong_findings"]
+  expect amend("intake", ticket, "2 eligible yes") == ["ERR wrong_findings"]
+  expect amend("intake", ticket, "2") == ["ERR malformed"]
+  expect amend("bo", ticket, "2 eligible yes; fuel gas") == ["ERR unknown"]
 
   nobody = "0".repeat(32)
-  expect send("intake", "AMEND {nobody} eligible yes; fuel gas") == ["ERR no_such_story"]
-  expect send("intake", "AMEND {nobody} litres 300") == ["ERR no_such_story"]
-  expect send("intake", "AMEND {nobody}") == ["ERR malformed"]
+  expect send("intake", "AMEND {nobody} 1 eligible yes; fuel gas") == ["ERR no_such_story"]
+  expect send("intake", "AMEND {nobody} 1 litres 300") == ["ERR no_such_story"]
+  expect send("intake", "AMEND {nobody} 1") == ["ERR malformed"]
   expect callers.map(caller => send(caller, "STORY")) == stories
 }
 
@@ -1296,8 +1297,8 @@ test "an amendment gives the findings that are declared now, even if the decisio
     ticket = decide_on_a_note_and_drop_it()
     expect redeclare("intake", "NEEDS income household FINDS band") == ["OK"]
     expect tell("ann", "income 950")[0] == "RECHECK intake band note"
-    expect amend("intake", ticket, "band low; note routine") == ["ERR wrong_findings"]
-    expect amend("intake", ticket, "band low") == ["OK"]
+    expect amend("intake", ticket, "1 band low; note routine") == ["ERR wrong_findings"]
+    expect amend("intake", ticket, "1 band low") == ["OK"]
     expect receive("ann") == ["RECHECK intake band"]
     expect tell("ann", "income 900")
       == ["FINDING intake.band low", "RECHECK grant amount", "WAIT grant", "OK"]
@@ -1308,11 +1309,11 @@ test "the same findings in another order are a repeat" {
   with_relay(() => {
     ticket = finish_ann()
     story = send("ann", "STORY")
-    expect amend("supply", ticket, "date March; credit 300") == ["OK"]
+    expect amend("supply", ticket, "1 date March; credit 300") == ["OK"]
     expect send("ann", "STORY") == story
 
     // She has still finished, and isn't told so again.
-    expect amend("supply", ticket, "credit 300; date April") == ["OK"]
+    expect amend("supply", ticket, "1 credit 300; date April") == ["OK"]
     expect receive("ann") == ["FINDING supply.credit 300", "FINDING supply.date April"]
   })
 }
@@ -1322,7 +1323,7 @@ test "an amendment during a return to its own desk doesn't stand in for the visi
     ticket = finish_ann()
     _ = tell("ann", "income 950")
     _ = send("intake", "NEXT")
-    expect amend("intake", ticket, "band middle") == ["OK"]
+    expect amend("intake", ticket, "1 band middle") == ["OK"]
     expect receive("ann") == ["TRANSFER intake"]
     expect look_up("intake", ticket) == ["STANDING recheck", "OK"]
     expect send("intake", "DECIDE 2 band low") == ["END decided", "OK"]
@@ -1336,7 +1337,7 @@ test "an amendment goes by a WHEN that changed while the caller was away" {
     _ = send("pay", "DECIDE 1 paid 10")
     close("cy")
     expect redeclare("oil", oil_for_wood) == ["OK"]
-    expect amend("pay", ticket, "paid 0") == ["OK"]
+    expect amend("pay", ticket, "1 paid 0") == ["OK"]
     expect look_up("pay", ticket) == ["STANDING suspended", "OK"]
     expect send("cy", "RESUME {ticket}")[5..]
       == ["SUSPENDED pay paid", "SKIPPED gas", "ASK tank", "OK"]
@@ -1348,9 +1349,9 @@ test "amending doesn't make a story last longer" {
     ticket = finish_ann()
     close("ann")
     let_days_pass(89)
-    expect amend("grant", ticket, "amount 30") == ["OK"]
+    expect amend("grant", ticket, "1 amount 30") == ["OK"]
     let_days_pass(2)
-    expect amend("grant", ticket, "amount 3") == ["ERR no_such_story"]
+    expect amend("grant", ticket, "2 amount 3") == ["ERR no_such_story"]
     expect send("ann", "RESUME {ticket}") == ["ERR ticket"]
   })
 }
@@ -1363,7 +1364,7 @@ test "when an amendment and a decision on the old value race, that decision neve
       only: [],
       () => tasks.all(
         () => send("pay", "DECIDE 1 paid 2000"),
-        () => amend("gas", ticket, "amount 200"),
+        () => amend("gas", ticket, "1 amount 200"),
       ),
     )
 
@@ -1376,7 +1377,7 @@ test "when an amendment and a decision on the old value race, that decision neve
   })
 }
 
-test "when two clerks amend as the caller comes back, the last that they hear is what's saved" {
+test "when two clerks amend as the caller comes back, one is refused, and the caller hears the other" {
   with_relay(() => {
     ticket = finish_ann()
     close("ann")
@@ -1384,16 +1385,16 @@ test "when two clerks amend as the caller comes back, the last that they hear is
     (first, second, resumed) = simulate(
       only: [],
       () => tasks.all(
-        () => amend("grant", ticket, "amount 30"),
-        () => amend("relief", ticket, "amount 31"),
+        () => amend("grant", ticket, "1 amount 30"),
+        () => amend("relief", ticket, "1 amount 31"),
         () => send("ann", "RESUME {ticket}"),
       ),
     )
 
-    expect first == ["OK"] and second == ["OK"]
+    expect (first + second).sorted() == ["ERR stale", "OK"]
     heard = resumed + receive("ann")
     amount = heard.last_where(line => line.starts_with("FINDING grant.")) else panic("no amount")
-    expect amount is "FINDING grant.amount 30" | "FINDING grant.amount 31"
+    expect amount == "FINDING grant.amount {if first == ["OK"] { 30 } else { 31 }}"
     expect send("ann", "STORY")[5..] == [amount, "RECHECK supply credit date", "WAIT supply", "OK"]
   })
 }
@@ -1406,7 +1407,7 @@ test "whatever fails, an amendment that got OK is kept, and never without its re
     _ = dial_in("relief", "grant", "NEEDS intake.band bill FINDS amount")
     if each(false, true) { close("ann") }
     heard =
-      simulate(() => tasks.map(["grant", "relief"], clerk => amend(clerk, ticket, "amount 30")))
+      simulate(() => tasks.map(["grant", "relief"], clerk => amend(clerk, ticket, "1 amount 30")))
 
     lines = send("ann-again", "RESUME {ticket}")[5..]
     was_saved =

@@ -25,7 +25,7 @@ data Desk {
   conditions: List<(Text, Text)> = [],
 }
 
-data Decided { seen: Map<Text, Text>, findings: Map<Text, Text> }
+data Decided { seen: Map<Text, Text>, findings: Map<Text, Text>, number: Size = 0 }
 data Check { name: Text, value: Text, proposer: Size? = none }
 
 data Person {
@@ -138,6 +138,8 @@ fn Day.standing(self, person: Person, desk: Str) -> Text {
 fn Person.lacks_finding(self, desk: Str, finds: [Text]) -> Bool {
   @decided.get(desk) is some(decided) and finds.any(name => not decided.findings.has(name))
 }
+
+fn Person.number_at(self, desk: Str) -> Size { @decided.get(desk)?.number else 0 }
 
 fn Person.is_waiting(self) -> Bool { @at_desk is none and not @is_dropped }
 
@@ -465,9 +467,14 @@ fn Day.apply_as_clerk(edit self, index: Size, request: Str) -> Text {
     }
     ["DECIDE", number, ..] => {
       if number != "{seat.briefing}" { return "ERR stale" }
-      findings = findings_in(request)
+      findings = findings_in(request.words().list()[2..])
       if findings.keys() != @desks[seat.desk].finds { return "ERR wrong_findings" }
-      person.decided[seat.desk] = Decided { seen: seat.seen, findings }
+      person.decided[seat.desk] = Decided {
+        seen: seat.seen,
+        findings,
+        number: person.number_at(seat.desk) + 1,
+      }
+
       person.leave(seat.desk, "decided")
       @seats[index].end_visit("decided")
     }
@@ -486,11 +493,18 @@ fn Day.apply_as_clerk(edit self, index: Size, request: Str) -> Text {
 fn Day.amend(edit self, desk: Str, request: Str) -> Text {
   index =
     @people.find_where(it => request.contains(reference_of(it))) else return "ERR no_such_story"
-  findings = findings_in(request)
+  words = request.words().list()
+  findings = findings_in(words[3..])
   if findings.keys().sorted() != @desks[desk].finds { return "ERR wrong_findings" }
   edit decided = @people[index].decided.get(desk) else return "ERR undecided"
   if decided.findings == findings { return "OK" }
+  if words[2] != "{decided.number}" {
+    @heard.increment("amended too late")
+    return "ERR stale"
+  }
+
   decided.findings = findings
+  decided.number += 1
   @heard.increment("amended {@standing(@people[index], desk)}")
   if @people[index].at_desk == desk { @heard.increment("amended at the same desk") }
   if @people[index].is_dropped { @heard.increment("amended while away") }
@@ -525,11 +539,9 @@ fn has_chain(desks: Map<Text, Desk>, desk: Str, length: Int) -> Bool {
   length == 0 or needs.any(fact => has_chain(desks, fact.cut('.').0, length - 1))
 }
 
-fn findings_in(decision: Str) -> Map<Text, Text> {
+fn findings_in(words: [Str]) -> Map<Text, Text> {
   var findings = Map<Text, Text>()
-  for pair in decision.words().list()[2..].chunks(2) {
-    findings[pair[0]] = pair[1].trim_suffix(";")
-  }
+  for pair in words.chunks(2) { findings[pair[0]] = pair[1].trim_suffix(";") }
 
   findings
 }
@@ -677,7 +689,7 @@ fn Day.act_as_clerk(edit self, edit rng: random.Rng, index: Size) {
     4..=6 => "LOOKUP {reference_of(@people[rng.below(@people.size)])}"
     7..=10 => "PROPOSE {pick(edit rng, answer_names)} {pick(edit rng, values)}"
     11 => "DECIDE {rng.below(seat.briefing + 2)} {findings}"
-    20..=24 => "AMEND {@draw_reference(edit rng)} {findings}"
+    20..=24 => "AMEND {@draw_decision(edit rng, seat.desk)} {findings}"
     else => if seat.person is none { "NEXT" } else { "DECIDE {seat.briefing} {findings}" }
   }
 
@@ -686,8 +698,12 @@ fn Day.act_as_clerk(edit self, edit rng: random.Rng, index: Size) {
     == @apply_as_clerk(index, request)
 }
 
-fn Day.draw_reference(self, edit rng: random.Rng) -> Text {
-  if rng.below(10) == 0 { "0".repeat(32) } else { reference_of(@people[rng.below(@people.size)]) }
+// Returns a reference and a number, which are usually those of one of the desk's decisions.
+fn Day.draw_decision(self, edit rng: random.Rng, desk: Str) -> Text {
+  person = @people[rng.below(@people.size)]
+  reference = if rng.below(10) == 0 { "0".repeat(32) } else { reference_of(person) }
+  number = person.number_at(desk)
+  "{reference} {if rng.below(4) == 0 { rng.below(number + 3) } else { number }}"
 }
 
 // A desk may need the findings of any that has dialed in.
@@ -802,6 +818,7 @@ test "they hold too when desks amend their findings" {
     "amended skipped",
     "amended at the same desk",
     "amended while away",
+    "amended too late",
     "ERR undecided",
     "ERR no_such_story",
   ] {

@@ -103,8 +103,8 @@ pub fn a_reply_reveals_nothing_else(
 
   // An AMEND may bring this clerk the caller, or change their facts. Then they're briefed by the
   // methods that are compared above, and here it's only shown to be accepted or refused alike.
-  spec may_be_briefed = request is :amend(named, _) and clerk.may_be_briefed_on(named)
-  spec is_left_alone = applies and request is :amend(_, _) and not may_be_briefed
+  spec may_be_briefed = request is :amend(named, _, _) and clerk.may_be_briefed_on(named)
+  spec is_left_alone = applies and request is :amend(_, _, _) and not may_be_briefed
   prove if is_left_alone { identical(draft.clerk_at(line), some(clerk)) }
   prove if is_left_alone { identical(state.clerk_at(line), some(clerk)) }
   prove if is_left_alone and outcome is :accepted(after) { identical(after, clerk) }

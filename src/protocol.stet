@@ -20,7 +20,7 @@ pub type CallerRequest =
 pub type ClerkRequest =
   | next
   | decide(briefing: Size, findings: Findings)
-  | amend(Reference, Findings)
+  | amend(reference: Reference, number: Size, findings: Findings)
   | look_up(Reference)
   | say(Speech)
   | propose(Name, Value)
@@ -74,10 +74,11 @@ fn parse_decision(text: Str) -> ClerkRequest? {
   :decide(try parse_number(number), try parse_findings(list))
 }
 
-// Reads `reference name value; name value…`.
+// Reads `reference number name value; name value…`.
 fn parse_amendment(text: Str) -> ClerkRequest? {
-  (reference, list) = first_word(text)
-  :amend(try tickets.parse_reference(reference), try parse_findings(list))
+  (reference, rest) = first_word(text)
+  (number, list) = first_word(rest)
+  :amend(try tickets.parse_reference(reference), try parse_number(number), try parse_findings(list))
 }
 
 fn parse_findings(list: Str) -> Findings? {

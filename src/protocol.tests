@@ -84,14 +84,15 @@ test "a decision gives each finding once" {
   expect parse_clerk_request("DECIDE 2 {findings}") fails :malformed
 }
 
-test "an amendment gives a reference, and each finding once" {
+test "an amendment gives a reference, a number, and each finding once" {
   reference = "0123456789abcdef".repeat(2)
-  expect parse_clerk_request("AMEND {reference.upper_ascii()} band low;note two words ")
-    == :amend(Reference(reference), Map.of_pairs([("band", "low"), ("note", "two words")]))
+  expect parse_clerk_request("AMEND {reference.upper_ascii()} 2 band low;note two words ")
+    == :amend(Reference(reference), 2, Map.of_pairs([("band", "low"), ("note", "two words")]))
 
   findings = each("", "band", "band low;", "band low; band high", "intake.band low")
-  expect parse_clerk_request("AMEND {reference} {findings}") fails :malformed
-  expect parse_clerk_request("AMEND {each("", "1", reference[1..])} band low") fails :malformed
+  expect parse_clerk_request("AMEND {reference} 2 {findings}") fails :malformed
+  expect parse_clerk_request("AMEND {each("", "1", reference[1..])} 2 band low") fails :malformed
+  expect parse_clerk_request("AMEND {reference} {each("", "-1", "2.0")} band low") fails :malformed
 }
 
 test "speech can't be empty, or pass for a line from the relay" {

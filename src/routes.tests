@@ -1,5 +1,4 @@
 import ./desks { Declaration }
-import ./story { Decision }
 
 const roster: List<Name> = ["grant", "intake", "safety"]
 
@@ -21,7 +20,7 @@ test "questions wait until their desk has its findings, and go on while another 
     == Route { remaining: roster, ready: ["intake"], question: "boiler" }
 
   basis = briefing(told, "intake", directory()["intake"].needs) else panic("intake is ready")
-  told.decide("intake", Decision { basis, findings: Map.of_pairs([("x", "low")]) }, directory())
+  told.decide("intake", basis, Map.of_pairs([("x", "low")]), directory())
   expect plan(told, roster, directory())
     == Route { remaining: ["grant", "safety"], question: "bill" }
 }
@@ -46,7 +45,7 @@ fn after_correction(decided: Str, declared: Str) -> List<Name> {
   told.confirm("income", "900", Map())
   for desk, needs in facts_by_desk(decided) {
     basis = briefing(told, desk, Set.of(needs)) else panic("the desk is ready")
-    told.decide(desk, Decision { basis, findings: Map.of_pairs([("x", "low")]) }, Map())
+    told.decide(desk, basis, Map.of_pairs([("x", "low")]), Map())
   }
 
   var now = Directory()

@@ -7,7 +7,7 @@ import ./notices
 import ./protocol { ClerkRequest }
 import ./refusal { Refusal }
 import ./state { a_current_standing_is_true, State }
-import ./story { Decision, Findings, Story }
+import ./story { Facts, Findings }
 import ./tickets { Reference }
 import ./transfers
 import ./updates
@@ -43,7 +43,7 @@ pub fn run(edit state: State, line: LineId, request: ClerkRequest) {
       (request is :decide(_, _)
           and was?.duty is some(:busy(visit))
           and reference == visit.reference)
-        or (request is :amend(named, _) and reference == named)
+        or (request is :amend(named, _, _) and reference == named)
         or identical(state.story_at(reference), (old state).story_at(reference))
     }
   }
@@ -55,34 +55,40 @@ pub fn run(edit state: State, line: LineId, request: ClerkRequest) {
       and (old state).caller_at(visit.caller) is some(caller)
       and (old state).story_at(caller.reference) is some(before)
       and state.story_at(caller.reference) is some(after)
-      and adds_decision(before, after, clerk.desk, Decision { basis: visit.shown, findings })
+      and after.is_decided(before, clerk.desk, visit.shown, findings)
   }
 
-  // An AMEND replaces the findings of the clerk's own desk, and no other part of any record.
-  claim if succeeds and request is :amend(reference, findings) {
+  // Unless it repeats them, an AMEND replaces the findings of the clerk's own desk that have the
+  // number that it quotes. It changes no other part of any record.
+  claim if succeeds and request is :amend(reference, number, findings) {
     was is some(clerk)
       and (old state).story_at(reference) is some(before)
+      and before.decisions.get(clerk.desk) is some(decision)
       and state.story_at(reference) is some(after)
-      and after.is_amended(before, clerk.desk, findings)
+      and (findings == decision.findings
+        or (number == decision.number and after.is_amended(before, clerk.desk, findings)))
       and state.last_used(reference) == (old state).last_used(reference)
   }
 
   // It's refused for the first of these reasons, and for no other.
-  claim if request is :amend(reference, findings) and was is some(clerk) {
+  claim if request is :amend(reference, number, findings) and was is some(clerk) {
     match (old state).story_at(reference) {
       none => fails Refusal.no_such_story
       some(_) if Set.of(findings.keys()) != clerk.declaration.finds => fails Refusal.wrong_findings
       some(story) if not story.decisions.has(clerk.desk) => fails Refusal.undecided
+      some(story)
+        if number != story.decisions[clerk.desk].number
+          and findings != story.decisions[clerk.desk].findings => fails Refusal.stale
       some(_) => succeeds
     }
   }
 
-  claim if (old state).is_wired() and request is :amend(reference, _) {
+  claim if (old state).is_wired() and request is :amend(reference, _, _) {
     tells_nobody_else(old state, state, reference)
   }
 
   // If it repeats the saved findings, nothing changes and nobody is told anything.
-  claim if request is :amend(reference, findings)
+  claim if request is :amend(reference, _, findings)
       and was is some(clerk)
       and (old state).story_at(reference) is some(story)
       and story.decisions.get(clerk.desk)?.findings == findings {
@@ -131,9 +137,11 @@ pub fn run(edit state: State, line: LineId, request: ClerkRequest) {
         transfers.begin_visit(edit state, caller, line)
       }
     }
-    :decide(briefing, findings) =>
-      decide(edit state, clerk.visit().caller, clerk.desk, clerk.decision(briefing, findings))
-    :amend(reference, findings) => {
+    :decide(briefing, findings) => {
+      visit = clerk.visit_to_decide(briefing, findings)
+      decide(edit state, visit.caller, clerk.desk, visit.shown, findings)
+    }
+    :amend(reference, _, findings) => {
       story = state.find_story(reference) else fail Refusal.no_such_story
       clerk.check_findings(findings)
       decision = story.decisions.get(clerk.desk) else fail Refusal.undecided
@@ -162,14 +170,6 @@ pub fn run(edit state: State, line: LineId, request: ClerkRequest) {
   }
 }
 
-spec fn adds_decision(before: Story, after: Story, desk: Name, decision: Decision) -> Bool {
-  identical(after.decisions.get(desk), some(decision))
-    and (every other: Name {
-      other == desk or identical(after.decisions.get(other), before.decisions.get(other))
-    })
-    and identical(after.answers, before.answers)
-}
-
 // Whether the only lines to change are this story's caller's, and those of clerks who have them or
 // are free to take them.
 spec fn tells_nobody_else(before: State, after: State, reference: Reference) -> Bool {
@@ -181,7 +181,7 @@ spec fn tells_nobody_else(before: State, after: State, reference: Reference) -> 
   }
 }
 
-fn decide(edit state: State, caller: LineId, desk: Name, decision: Decision) {
+fn decide(edit state: State, caller: LineId, desk: Name, basis: Facts, findings: Findings) {
   claim if (old state).is_consistent() and (old state).reference_on(caller) is not none {
     state.is_consistent() and if (old state).applies_declarations() { state.applies_declarations() }
   }
@@ -198,7 +198,7 @@ fn decide(edit state: State, caller: LineId, desk: Name, decision: Decision) {
   updates.edit_story(
     edit state,
     caller,
-    (story, directory) => story.decide(desk, decision, directory),
+    (story, directory) => story.decide(desk, basis, findings, directory),
   )
   prove state.has_told_the_truth(since: old state)
   transfers.route(edit state, caller)

@@ -6,7 +6,6 @@ import ./calls
 import ./facts { Fact, FactValue }
 import ./protocol
 import ./shifts
-import ./story { Decision }
 
 const ann = 1
 const bo = 2
@@ -77,7 +76,7 @@ test "a check on a line that has been cut off can't be saved" {
 fn State.force_decision(edit self, caller: LineId, desk: Name, answers: [Name]) {
   var story = @story(reference_of(caller))
   basis = Map.of(answers, name => (Fact.answer(name), FactValue.given(story.answers[name])))
-  story.decide(desk, Decision { basis, findings: Map.of_pairs([("x", "low")]) }, @directory())
+  story.decide(desk, basis, Map.of_pairs([("x", "low")]), @directory())
   @save_story(reference_of(caller), story)
 }
 
@@ -93,7 +92,7 @@ test "a decision is saved only under its own desk, in the story and on the facts
 test "a decision is amended only while a clerk is at its desk, and keeps its facts" {
   var before = during_a_visit()
   before.send(intake, "DECIDE 1 x low")
-  amendment = "AMEND {Text(reference_of(ann))} x high"
+  amendment = "AMEND {Text(reference_of(ann))} 1 x high"
   expect is_allowed(before, state => state.send(intake, amendment))
 
   var amended = copy before
@@ -107,6 +106,22 @@ test "a decision is amended only while a clerk is at its desk, and keeps its fac
 
   before.send(ann, "YES 2")
   expect not is_allowed(before, state => state.force_decision(ann, "intake", ["income"]))
+}
+
+test "findings are saved only under their decision's next number" {
+  var before = during_a_visit()
+  before.send(intake, "DECIDE 1 x low")
+  var story = before.story(reference_of(ann))
+  story.amend("intake", Map.of_pairs([("x", "high")]), before.directory())
+  expect is_allowed(before, state => state.save_story(reference_of(ann), story))
+
+  // Now the story has other findings under that same number.
+  var amended = copy before
+  amended.send(intake, "AMEND {Text(reference_of(ann))} 1 x middle")
+  expect not is_allowed(amended, state => state.save_story(reference_of(ann), story))
+
+  story.amend("intake", Map.of_pairs([("x", "middle")]), before.directory())
+  expect not is_allowed(before, state => state.save_story(reference_of(ann), story))
 }
 
 test "a story never loses an answer or a decision" {

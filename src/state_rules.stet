@@ -36,12 +36,14 @@ fn State.allows_answers(self, reference: Reference, was: Story, now: Story) -> B
 }
 
 // A decision is saved only under the desk that has the caller, with the facts that it was shown.
-// After that, only its findings can be amended, while a clerk is at that desk.
+// After that, only its findings can be amended, while a clerk is at that desk. Either way it takes
+// the next number, so no number ever stands for two sets of findings.
 fn State.allows_decisions(self, reference: Reference, was: Story, now: Story) -> Bool {
   every desk, decision in now.decisions {
     was.decisions.get(desk) == decision
-      or @is_showing(reference, desk, decision.basis)
-      or (was.decisions.get(desk)?.basis == decision.basis and @has_clerk_at(desk))
+      or (decision.number - 1 == was.decision_number(desk)
+        and (@is_showing(reference, desk, decision.basis)
+          or (was.decisions.get(desk)?.basis == decision.basis and @has_clerk_at(desk))))
   }
 }
 

@@ -14,7 +14,12 @@ import ./facts { Fact, FactValue, Name, Value }
 
 pub type Facts = Map<Fact, FactValue>
 pub type Findings = Map<Name, Value>
-pub data Decision { basis: Facts, findings: Findings }
+
+pub data Decision {
+  basis: Facts,
+  findings: Findings,
+  number: Size = 1,  // It goes up with each change, so it stands for just these findings.
+}
 
 pub Decision is store.Row {
   version = 2
@@ -83,6 +88,9 @@ pub fn Story.holds(self, basis: Facts) -> Bool {
 
   all_hold(@answers, @decisions, @counted, @skipped, basis)
 }
+
+// Returns 0 if the desk has never decided.
+pub fn Story.decision_number(self, desk: Name) -> Size { @decisions.get(desk)?.number else 0 }
 
 // Whether the caller has no more to do at this desk, as things stand.
 pub fn Story.is_done_with(self, desk: Name) -> Bool { @counted.has(desk) or @skipped.has(desk) }
@@ -171,27 +179,23 @@ pub fn Story.confirm(edit self, name: Name, value: Value, directory: Directory) 
 }
 
 // Records a desk's decision, which may make other desks' decisions count again.
-pub fn Story.decide(edit self, desk: Name, decision: Decision, directory: Directory) {
+pub fn Story.decide(edit self, desk: Name, basis: Facts, findings: Findings, directory: Directory) {
   require not @is_done_with(desk)
-  require @holds(decision.basis)
+  require @holds(basis)
 
-  claim @counted.has(desk) and identical(@decisions[desk], decision)
+  claim @counted.has(desk)
+  claim @is_decided(old self, desk, basis, findings)
 
   // Others stop counting only if a skip ends, because the skipped desk's own decision is back.
   claim if every other in old @skipped { not @decisions.has(other) } {
     every other in old @counted { @counted.has(other) }
   }
 
-  claim every other: Name {
-    other == desk or identical(@decisions.get(other), (old @decisions).get(other))
-  }
-
-  claim identical(@answers, old @answers)
   claim if (old self).follows(directory) { @follows(directory) }
 
   proof follows_by_reasons(self, directory)
   spec before = Tally { counted: @counted, skipped: @skipped }
-  @decisions[desk] = decision
+  @decisions[desk] = Decision { basis, findings, number: @decision_number(desk) + 1 }
   so_far = Tally { counted: @counted.union(Set.of([desk])), skipped: @skipped }
   prove every other: Name {
     if has_reason(@answers, old @decisions, directory, before, other) {
@@ -219,6 +223,30 @@ pub fn Story.decide(edit self, desk: Name, decision: Decision, directory: Direct
   proof follows_by_reasons(self, directory)
 }
 
+// Whether this has the answers and decisions of `was`, apart from this new decision at this desk.
+pub spec fn Story.is_decided(
+  self,
+  was: Story,
+  desk: Name,
+  basis: Facts,
+  findings: Findings,
+) -> Bool {
+  @decisions.get(desk) is some(decision)
+    and identical(decision.basis, basis)
+    and identical(decision.findings, findings)
+    and @replaces_only(was, desk)
+}
+
+// Whether this differs from `was` in no answer and no other decision, and this desk's has the next
+// number.
+spec fn Story.replaces_only(self, was: Story, desk: Name) -> Bool {
+  @decision_number(desk) == was.decision_number(desk) + 1
+    and (every other: Name {
+      other == desk or identical(@decisions.get(other), was.decisions.get(other))
+    })
+    and identical(@answers, was.answers)
+}
+
 // Replaces the findings in a desk's decision. Its basis stays, so this doesn't confirm a decision
 // that has stopped counting.
 pub fn Story.amend(edit self, desk: Name, findings: Findings, directory: Directory) {
@@ -228,6 +256,7 @@ pub fn Story.amend(edit self, desk: Name, findings: Findings, directory: Directo
   claim @follows(directory)
 
   @decisions[desk].findings = findings
+  @decisions[desk].number += 1
   Tally { counted, skipped } = tally(@answers, @decisions, directory, Tally {}, @skipped)
   @counted = counted
   @skipped = skipped
@@ -239,10 +268,7 @@ pub spec fn Story.is_amended(self, was: Story, desk: Name, findings: Findings) -
     and @decisions.get(desk) is some(after)
     and after.findings == findings
     and identical(after.basis, before.basis)
-    and (every other: Name {
-      other == desk or identical(@decisions.get(other), was.decisions.get(other))
-    })
-    and identical(@answers, was.answers)
+    and @replaces_only(was, desk)
 }
 
 // Returns the story as it stands under these declarations, which may have changed since it was

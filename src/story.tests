@@ -7,7 +7,7 @@ fn Story.answer(edit self, name: Name, value: Value) { @confirm(name, value, Map
 // Has a desk decide on the current values of the facts that it needs. Its one finding is `x`.
 fn Story.visit(edit self, desk: Name, needs: [Fact], finding: Value) {
   basis = Map.of(needs, fact => (fact, @value_of(fact) else panic("the desk lacks a fact")))
-  @decide(desk, Decision { basis, findings: Map.of_pairs([("x", finding)]) }, Map())
+  @decide(desk, basis, Map.of_pairs([("x", finding)]), Map())
 }
 
 // Supply depends on grant, which depends on intake. Safety depends on none of them.
@@ -100,7 +100,7 @@ fn Relay.answer(edit self, name: Name, value: Value) { @story.confirm(name, valu
 
 fn Relay.visit(edit self, desk: Name, finding: Value) {
   basis = routes.briefing(@story, desk, @directory[desk].needs) else panic("{desk} isn't ready")
-  @story.decide(desk, Decision { basis, findings: Map.of_pairs([("x", finding)]) }, @directory)
+  @story.decide(desk, basis, Map.of_pairs([("x", finding)]), @directory)
 }
 
 fn Relay.amend(edit self, desk: Name, finding: Value) {
@@ -202,7 +202,9 @@ test "an amendment stops the decisions that used the old value, until it's amend
   expect relay.standings(desks) == [:counts, :recheck, :suspended, :counts]
 
   relay.amend("intake", "low")
-  expect relay.story == decided_story()
+  var restored = decided_story()
+  restored.decisions["intake"].number = 3
+  expect relay.story == restored
 }
 
 test "amending a decision that doesn't count doesn't confirm it" {

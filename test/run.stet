@@ -138,8 +138,8 @@ fn check_still_finished(port: net.Port, ticket: Str) {
   }
 }
 
-fn amend(desk: net.Conn, ticket: Str, findings: Str) {
-  desk.add("AMEND {Text(reference_for(ticket))} {findings}\n".bytes)
+fn amend(desk: net.Conn, ticket: Str, number: Size, findings: Str) {
+  desk.add("AMEND {Text(reference_for(ticket))} {number} {findings}\n".bytes)
   if (desk.next() else []) != "OK\n" { panic("an amendment was refused") }
 }
 
@@ -148,7 +148,7 @@ fn amend(desk: net.Conn, ticket: Str, findings: Str) {
 fn check_amendments(port: net.Port, data: Setting, sizes: Sizes, finished: [Text]) {
   relay = start_relay(port, data)
   desk = dial_in(port, 0, sizes)
-  for ticket in finished { amend(desk, ticket, findings_of(sizes, "g")) }
+  for ticket in finished { amend(desk, ticket, 2, findings_of(sizes, "g")) }
   _ = exec.stop(relay, :kill, 10s)
 
   restarted = start_relay(port, data)
@@ -157,7 +157,7 @@ fn check_amendments(port: net.Port, data: Setting, sizes: Sizes, finished: [Text
     var connection = listener.wrap_outgoing(socket.id(), 60s)
     connection.send("RESUME {ticket}\n")
     _ = follow_until(edit connection, sizes, "WAIT d1")
-    amend(dial_in(port, 0, sizes), ticket, findings_of(sizes, "f"))
+    amend(dial_in(port, 0, sizes), ticket, 3, findings_of(sizes, "f"))
     if follow_until(edit connection, sizes, "FINISHED") != 0 { panic("an amendment took a visit") }
   })
 
