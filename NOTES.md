@@ -5,8 +5,6 @@
 - **Should a clerk hear of an amendment to their own desk's findings?** Here nobody at that desk is
   told. A clerk who has the caller back keeps the `EARLIER` lines that they were given, and their
   `DECIDE` replaces the amendment. `LOOKUP` says `counts`, but not which values do.
-- **Should an `AMEND` say which decision it's for?** It has no number, so here it goes to the desk's
-  latest. One that was meant for an earlier decision replaces the findings of a newer one.
 
 ## Rules that must always hold
 
@@ -27,6 +25,7 @@
 12. A decision made because I skipped a desk counts only while I still skip it.
 13. An amendment changes only that desk's own findings, in the story that it names.
 14. Once a finding is amended, no decision that was made on a different value of it counts.
+15. No clerk replaces findings without quoting a number that stands for those very findings.
 
 ## Other rules
 
@@ -86,6 +85,7 @@ Amendments
 - The caller hears all of the desk's findings, even those that stay the same. As after a correction,
   they hear their next step only if it has changed.
 - The same findings in another order are a repeat.
+- A `DECIDE` raises the decision's number even if it finds the same again.
 - An `AMEND` never gets `ERR busy`, however far behind the caller or their clerk is in reading.
 
 Both

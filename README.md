@@ -114,7 +114,7 @@ either an answer, such as `income`, or a desk's finding, such as `intake.band`.
 | `SAY words` | Talk to the caller |
 | `PROPOSE name value` | Have a correction to one of the desk's answers read back to the caller |
 | `DECIDE number name value; name value…` | Give all of the desk's findings, and end the visit |
-| `AMEND reference name value; name value…` | Replace all of the desk's findings in that story, with no visit |
+| `AMEND reference number name value; name value…` | Replace all of the findings in the desk's decision of that number, with no visit |
 | `DROP` | Hang up on the caller without deciding |
 | `LOOKUP reference` | Ask whether this desk's decision still counts, as before paying a grant |
 
@@ -163,7 +163,7 @@ and to others when they call. A desk that has left `DESKS` is still skipped by i
 
 ## Amending a finding
 
-    gas    > AMEND … amount 200
+    gas    > AMEND … 1 amount 200
     caller   FINDING gas.amount 200
     caller   RECHECK pay paid
     caller   WAIT pay
@@ -172,13 +172,17 @@ Any clerk at a desk may amend its findings in a story, by the reference from its
 with another caller, and the story's caller needn't be on the line. It's saved before the `OK`, and
 doesn't make the story last longer.
 
+A desk's decision in a story has a number. It starts at 1, and goes up by one with each later
+`DECIDE`, and each `AMEND` that changes the findings. An `AMEND` has to quote the present number, so
+one that comes late can't overturn a newer decision. Decisions from before there were numbers have 1.
+
 The caller hears of the new findings and what follows from them, at once or else on `RESUME`. If
 they're at another desk, that visit is updated or withdrawn, as after a correction. A decision that
 was made on the old value stops counting, and counts again if the finding is amended back. Amending a
-decision that doesn't count doesn't confirm it. An `AMEND` that repeats the saved findings gets `OK`,
-and nobody else hears anything.
+decision that doesn't count doesn't confirm it. An `AMEND` that repeats the saved findings gets `OK`
+whatever its number, and changes nothing, so it's safe to send twice.
 
-The refusals, in order, are `malformed`, `no_such_story`, `wrong_findings` and `undecided`.
+The refusals, in order, are `malformed`, `no_such_story`, `wrong_findings`, `undecided` and `stale`.
 
 ## Running it
 
@@ -195,7 +199,7 @@ The refusals, in order, are `malformed`, `no_such_story`, `wrong_findings` and `
   corrects an answer under it, is `STALLED` at those desks, and their clerks aren't told.
 - Keep room on the disk for a copy of the data. After a crash, and now and then after a clean stop,
   the relay exits with 1 until there is some.
-- Data from before skipping still opens, but the older relay can't read what this one saves.
+- Data from any older relay still opens, but an older relay can't read what this one saves.
 
 ## What's proved
 
@@ -210,9 +214,11 @@ What's saved
 - Nothing else changes a decision but an `AMEND`. That replaces the findings of the clerk's own desk
   with those that were sent, in the story that it names. It changes no answer, no other decision and
   no other story, nor the facts that the decision was made on, nor when the story was last used.
-- An `AMEND` is accepted exactly if the story is on file, it gives the desk's findings and the desk has
-  decided there. Otherwise it's refused for the first of those that fails. One that repeats the saved
-  findings changes nothing, and sends no notice.
+- An `AMEND` is accepted exactly if the story is on file, it gives the desk's findings, the desk has
+  decided there, and it quotes that decision's number or repeats its findings. Otherwise it's refused
+  for the first of those that fails. One that repeats them changes nothing, and sends no notice.
+- Each `DECIDE`, and each `AMEND` that isn't a repeat, raises the decision's number by one. So in one
+  story, a desk's number never stands for two sets of findings.
 - A story never loses an answer or a decision while it's on file. It stays on file while its caller
   is on the line, and is on one line at most.
 

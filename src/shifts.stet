@@ -141,11 +141,15 @@ pub fn run(edit state: State, line: LineId, request: ClerkRequest) {
       visit = clerk.visit_to_decide(briefing, findings)
       decide(edit state, visit.caller, clerk.desk, visit.shown, findings)
     }
-    :amend(reference, _, findings) => {
+    :amend(reference, number, findings) => {
       story = state.find_story(reference) else fail Refusal.no_such_story
       clerk.check_findings(findings)
       decision = story.decisions.get(clerk.desk) else fail Refusal.undecided
-      if findings != decision.findings { amend(edit state, reference, clerk.desk, findings) }
+
+      // A repeat is accepted under any number, so that it's safe to send twice.
+      if findings == decision.findings { return }
+      if number != decision.number { fail Refusal.stale }
+      amend(edit state, reference, clerk.desk, findings)
     }
     :say(speech) => {
       caller = clerk.visit().caller
