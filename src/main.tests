@@ -1477,3 +1477,25 @@ test "an amendment has to quote the number of the findings that it replaces" {
     expect amend("intake", ticket, "3 eligible no; fuel oil") == ["OK"]
   })
 }
+
+// Bo is granted 200, and then pay's second clerk amends what's to be paid. Returns Bo's ticket.
+fn amend_before_paying() -> Text {
+  ticket = call("bo")
+  _ = tell("bo", "income 900")
+  serve_next("intake", "eligible yes; fuel gas")
+  _ = receive("bo")
+  _ = tell("bo", "meter 7")
+  serve_next("gas", "amount 200")
+  serve_next("pay", "paid 200")
+  expect amend("pay-2", ticket, "1 paid 20") == ["OK"]
+  expect look_up("pay", ticket) == ["DECISION 2 paid 20", "STANDING counts", "OK"]
+  expect receive("bo").last() == "FINDING pay.paid 20"
+  ticket
+}
+
+test "a clerk who checks before paying hears the findings as they've been amended" {
+  with_desks(grant_desks, () => {
+    add_second_clerks()
+    _ = amend_before_paying()
+  })
+}
