@@ -33,7 +33,7 @@ spec fn is_allowed(notice: ToClerk, needs: Set<Fact>) -> Bool {
   match notice {
     :fact(fact, _) | :was(fact, _) => needs.has(fact)
     :agreed(name) | :declined(name) => needs.has(:answer(name))
-    :visit(_) | :earlier(_, _) | :said(_) | :proceed(_) | :end(_) | :standing(_, _) => true
+    :visit(_) | :earlier(_, _) | :said(_) | :proceed(_) | :end(_) | :decision(_, _) | :standing(_, _) => true
   }
 }
 
@@ -215,15 +215,21 @@ pub spec fn Clerk.has_ended_visit(self, was: Clerk, ending: Ending) -> Bool {
     and identical(@outbox, was.outbox + [:end(ending)])
 }
 
-// Whether this is `was`, told a standing and nothing more.
+// Whether this is `was`, told of this decision if there is one, then its standing, and nothing more.
 pub spec fn Clerk.has_looked_up(
   self,
   was: Clerk,
   reference: Reference,
+  saved: Decision?,
   standing: Standing,
 ) -> Bool {
-  identical(self, Clerk { ..was, outbox: @outbox })
-    and identical(@outbox, was.outbox + [:standing(reference, standing)])
+  identical(self, Clerk { ..was, outbox: @outbox }) and match saved {
+    some(decision) => identical(
+      @outbox,
+      was.outbox + [:decision(decision.number, decision.findings), :standing(reference, standing)],
+    )
+    none => identical(@outbox, was.outbox + [:standing(reference, standing)])
+  }
 }
 
 // Whether the clerk has this story's caller, or is free to take them.

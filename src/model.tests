@@ -446,6 +446,11 @@ fn Day.apply_as_clerk(edit self, index: Size, request: Str) -> Text {
   if request.strip_prefix("LOOKUP ") is some(reference) {
     subject = @people.first_where(it => reference_of(it) == reference) else panic("no such story")
     standing = @standing(subject, seat.desk)
+    if subject.decided.get(seat.desk) is some(decided) {
+      pairs = decided.findings.map((name, value) => "{name} {value}").sorted()
+      @seats[index].owed.push("DECISION {decided.number} {pairs.join("; ")}")
+    }
+
     @seats[index].owed.push("STANDING {standing}")
     return "OK"
   }
@@ -819,6 +824,7 @@ test "they hold too when desks amend their findings" {
     "amended at the same desk",
     "amended while away",
     "amended too late",
+    "DECISION",
     "ERR undecided",
     "ERR no_such_story",
   ] {

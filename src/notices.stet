@@ -1,7 +1,8 @@
 // The lines that the relay sends, apart from OK and ERR. README.md describes each one.
+import ./desks
 import ./facts { Fact, FactValue, Name, Speech, Value }
 import ./protocol
-import ./story { Standing, Story }
+import ./story { Findings, Standing, Story }
 import ./tickets { Reference }
 
 // Once this many lines are waiting for someone, the other side can't add to them at will.
@@ -84,11 +85,14 @@ pub type ToClerk =
   | agreed(Name)
   | declined(Name)
   | end(Ending)
+  | decision(number: Size, findings: Findings)
   // The line leaves out the reference, which the clerk has just sent.
   | standing(Reference, Standing)
 
 pub fn ToClerk.line(self) -> Text {
-  claim self is :visit(_) or result.size <= protocol.max_line_size
+  claim self is :visit(_)
+    or (self is :decision(_, findings) and findings.size > desks.max_findings)
+    or result.size <= protocol.max_line_size
 
   match self {
     :visit(reference) => "VISIT {Text(reference)}"
@@ -102,8 +106,13 @@ pub fn ToClerk.line(self) -> Text {
     :agreed(name) => "AGREED {name}"
     :declined(name) => "DECLINED {name}"
     :end(ending) => "END {ending.name}"
+    :decision(number, findings) => "DECISION {number} {list_by_name(findings)}"
     :standing(_, standing) => "STANDING {standing.name}"
   }
+}
+
+fn list_by_name(findings: Findings) -> Text {
+  findings.keys().sorted().map(name => "{name} {findings[name]}").join("; ")
 }
 
 // What a connection has yet to send. If `is_last` is set, it closes after that.

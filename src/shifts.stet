@@ -95,8 +95,8 @@ pub fn run(edit state: State, line: LineId, request: ClerkRequest) {
     identical(state, old state)
   }
 
-  // A LOOKUP is answered if the story is on file, with the desk's standing under the present
-  // declarations.
+  // A LOOKUP is answered if the story is on file, with the desk's saved decision and its standing
+  // under the present declarations.
   claim if request is :look_up(reference) {
     succeeds == ((old state).story_at(reference) is not none)
   }
@@ -108,6 +108,7 @@ pub fn run(edit state: State, line: LineId, request: ClerkRequest) {
       and after.has_looked_up(
         before,
         reference,
+        story.decisions.get(before.desk),
         story.under((old state).directory()).standing(before.desk),
       )
   }
