@@ -4,7 +4,7 @@
 
 - **Should a clerk hear of an amendment to their own desk's findings?** Here nobody at that desk is
   told. A clerk who has the caller back keeps the `EARLIER` lines that they were given, and their
-  `DECIDE` replaces the amendment. `LOOKUP` says `counts`, but not which values do.
+  `DECIDE` replaces the amendment.
 
 ## Rules that must always hold
 

@@ -116,7 +116,7 @@ either an answer, such as `income`, or a desk's finding, such as `intake.band`.
 | `DECIDE number name value; name value…` | Give all of the desk's findings, and end the visit |
 | `AMEND reference number name value; name value…` | Replace all of the findings in the desk's decision of that number, with no visit |
 | `DROP` | Hang up on the caller without deciding |
-| `LOOKUP reference` | Ask whether this desk's decision still counts, as before paying a grant |
+| `LOOKUP reference` | Ask what this desk has decided, and whether it still counts, as before paying a grant |
 
 | A clerk is told | When |
 |-|-|
@@ -128,7 +128,8 @@ either an answer, such as `income`, or a desk's finding, such as `intake.band`.
 | `PROCEED number` | Those are all of the facts. `DECIDE` has to quote the latest number |
 | `SAID words`, `AGREED name`, `DECLINED name` | The caller speaks, or replies to a proposal |
 | `END ending` | The visit is over |
-| `STANDING word` | After `LOOKUP`: `counts`, `suspended`, `recheck`, `skipped` or `undecided` |
+| `DECISION number name value; name value…` | After `LOOKUP`, if the desk has ever decided: its saved findings in order of name, whether or not they count |
+| `STANDING word` | Last after `LOOKUP`: `counts`, `suspended`, `recheck`, `skipped` or `undecided` |
 
 An ending is `decided`, `hung_up` or `withdrawn`. The last means that after a correction, an amendment
 or a changed declaration, the desk either can't proceed or no longer has to.
@@ -174,7 +175,8 @@ doesn't make the story last longer.
 
 A desk's decision in a story has a number. It starts at 1, and goes up by one with each later
 `DECIDE`, and each `AMEND` that changes the findings. An `AMEND` has to quote the present number, so
-one that comes late can't overturn a newer decision. Decisions from before there were numbers have 1.
+one that comes late can't overturn a newer decision. `LOOKUP` gives the number, with the findings
+that it stands for. Decisions from before there were numbers have 1.
 
 The caller hears of the new findings and what follows from them, at once or else on `RESUME`. If
 they're at another desk, that visit is updated or withdrawn, as after a correction. A decision that
@@ -187,8 +189,9 @@ The refusals, in order, are `malformed`, `no_such_story`, `wrong_findings`, `und
 ## Running it
 
 - The relay has no TLS of its own, so keep it on a private network or behind a TLS proxy.
-- Desks send `LOOKUP` before paying. A desk isn't told when its finding stops counting, so if a caller
-  corrects their income and hangs up, one that doesn't ask will pay on the old one.
+- Desks send `LOOKUP` before paying, and pay what its `DECISION` says. A desk isn't told when its
+  finding stops counting or a colleague amends it, so if a caller corrects their income and hangs up,
+  one that doesn't ask will pay on the old one.
 - A desk has to reach a caller who has hung up by its own means. The relay can't call them, so they
   hear of an amendment only when they `RESUME`, even if they'd been told `FINISHED`.
 - A gateway has to limit strangers. Anyone may call, hold for ever and save an answer for every need,
@@ -236,7 +239,8 @@ What counts
   desk in `DESKS` is skipped or has a decision that counts. `RECHECK` and `SUSPENDED` are sent only for
   a decision that doesn't, at a desk that isn't skipped, and `ANSWERED` only for an answer that's saved.
 - `LOOKUP` is answered for any story on file. It says `counts` exactly if that desk's decision does,
-  and `skipped` exactly if the desk is, under the present declarations.
+  and `skipped` exactly if the desk is, under the present declarations. If the desk has decided there,
+  it first gives that decision's number and findings, as they're saved.
 - Each `FACT` or `NONE` is as the story has it now, and during a visit it's sent again if that changes.
 
 What's skipped

@@ -33,7 +33,13 @@ spec fn is_allowed(notice: ToClerk, needs: Set<Fact>) -> Bool {
   match notice {
     :fact(fact, _) | :was(fact, _) => needs.has(fact)
     :agreed(name) | :declined(name) => needs.has(:answer(name))
-    :visit(_) | :earlier(_, _) | :said(_) | :proceed(_) | :end(_) | :decision(_, _) | :standing(_, _) => true
+    :visit(_)
+      | :earlier(_, _)
+      | :said(_)
+      | :proceed(_)
+      | :end(_)
+      | :decision(_, _)
+      | :standing(_, _) => true
   }
 }
 
@@ -199,8 +205,12 @@ pub fn Clerk.report_reply(edit self, name: Name, has_agreed: Bool) {
   @outbox.push(if has_agreed { :agreed(name) } else { :declined(name) })
 }
 
-// Says whether this desk's own decision counts, as a clerk should ask before acting on it.
+// Gives this desk's own decision and whether it counts, as a clerk should ask before acting on it.
 pub fn Clerk.report_standing(edit self, reference: Reference, story: Story) {
+  if story.decisions.get(@desk) is some(decision) {
+    @outbox.push(:decision(decision.number, decision.findings))
+  }
+
   @outbox.push(:standing(reference, story.standing(@desk)))
 }
 
@@ -215,7 +225,8 @@ pub spec fn Clerk.has_ended_visit(self, was: Clerk, ending: Ending) -> Bool {
     and identical(@outbox, was.outbox + [:end(ending)])
 }
 
-// Whether this is `was`, told of this decision if there is one, then its standing, and nothing more.
+// Whether this is `was`, told of this decision if there is one, then its standing, and nothing
+// more.
 pub spec fn Clerk.has_looked_up(
   self,
   was: Clerk,

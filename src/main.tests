@@ -225,7 +225,7 @@ test "a correction that leaves the first finding as it was takes one visit" {
   with_relay(() => {
     ticket = finish_ann()
     look_up = "LOOKUP {Text(tickets.reference_for(ticket))}"
-    expect send("supply", look_up) == ["STANDING counts", "OK"]
+    expect send("supply", look_up) == ["DECISION 1 credit 300; date March", "STANDING counts", "OK"]
     expect tell("ann", "income 950") == [
       "RECHECK intake band",
       "SUSPENDED grant amount",
@@ -233,7 +233,8 @@ test "a correction that leaves the first finding as it was takes one visit" {
       "WAIT intake",
       "OK",
     ]
-    expect send("supply", look_up) == ["STANDING suspended", "OK"]
+    expect send("supply", look_up)
+      == ["DECISION 1 credit 300; date March", "STANDING suspended", "OK"]
     for desk in ["grant", "supply"] { expect send(desk, "NEXT") == ["OK"] }
 
     expect send("intake", "NEXT") == [
@@ -324,7 +325,8 @@ test "when a correction and a decision race, the finding never counts" {
     )
 
     standing = send("intake", "LOOKUP {Text(tickets.reference_for(ticket))}")
-    expect standing == ["STANDING undecided", "OK"] or standing == ["STANDING recheck", "OK"]
+    expect standing == ["STANDING undecided", "OK"]
+      or standing == ["DECISION 1 band low", "STANDING recheck", "OK"]
     expect send("grant", "NEXT") == ["OK"]
   })
 }
@@ -526,7 +528,7 @@ test "a decision has to be rechecked once a finding that it used is no longer ma
     serve_next("narrower", "band low")
     expect receive("ann")[2..] == ["FINDING intake.band low", "RECHECK grant amount", "WAIT grant"]
     expect send("grant", "LOOKUP {Text(tickets.reference_for(ticket))}")
-      == ["STANDING recheck", "OK"]
+      == ["DECISION 1 amount 300", "STANDING recheck", "OK"]
   })
 }
 
@@ -943,7 +945,7 @@ test "a desk that's ruled out keeps its decision, which counts again if its fact
 
     _ = tell("ann", "income 9000")
     expect intake_finds("ann", "no", "gas") == ["SKIPPED gas", "SKIPPED oil", "FINISHED"]
-    expect look_up("gas", ticket) == ["STANDING skipped", "OK"]
+    expect look_up("gas", ticket) == ["DECISION 1 amount 200", "STANDING skipped", "OK"]
     expect send("ann", "STORY")[5..] == ["SKIPPED gas", "SKIPPED oil", "FINISHED", "OK"]
 
     expect tell("ann", "income 950") == [
@@ -1012,7 +1014,7 @@ fn correct_and_find_the_same(connection: Str) {
 fn switch_to_oil(connection: Str, ticket: Str) {
   _ = tell(connection, "heating tank")
   expect intake_finds(connection, "yes", "oil") == ["SKIPPED gas", "RECHECK pay paid", "ASK tank"]
-  expect look_up("gas", ticket) == ["STANDING skipped", "OK"]
+  expect look_up("gas", ticket) == ["DECISION 1 amount 200", "STANDING skipped", "OK"]
   _ = tell(connection, "tank 1000")
   serve_next("oil", "amount 300")
   expect send("pay", "NEXT")[1..] == [
@@ -1052,7 +1054,7 @@ test "a decision that was made on NONE counts only while that desk is skipped" {
       "WAIT intake",
       "OK",
     ]
-    expect look_up("advice", ticket) == ["STANDING suspended", "OK"]
+    expect look_up("advice", ticket) == ["DECISION 1 note leaflet", "STANDING suspended", "OK"]
     expect intake_finds("ann", "yes", "gas") == ["ASK meter"]
     _ = tell("ann", "meter M7")
     serve_next("gas", "amount 200")
@@ -1121,7 +1123,7 @@ test "a changed WHEN reaches a caller who is away, and a LOOKUP before they're b
     _ = send("pay", "DECIDE 1 paid 0")
     close("cy")
     expect redeclare("oil", oil_for_wood) == ["OK"]
-    expect look_up("pay", ticket) == ["STANDING suspended", "OK"]
+    expect look_up("pay", ticket) == ["DECISION 1 paid 0", "STANDING suspended", "OK"]
     expect look_up("delivery", ticket) == ["STANDING undecided", "OK"]
     expect send("cy", "RESUME {ticket}")[5..]
       == ["SUSPENDED pay paid", "SKIPPED gas", "ASK tank", "OK"]
@@ -1145,8 +1147,13 @@ test "when a changed WHEN and a decision on NONE race, the finding never counts"
 
     was_first = decided == ["END decided", "OK"]
     expect was_first or decided == ["END withdrawn", "ERR no_visit"]
-    expect look_up("pay", ticket)[0]
-      == if was_first { "STANDING suspended" } else { "STANDING undecided" }
+    standing: List<Text> = if was_first {
+      ["DECISION 1 paid 0", "STANDING suspended"]
+    } else {
+      ["STANDING undecided"]
+    }
+
+    expect look_up("pay", ticket) == standing + ["OK"]
     expect receive("cy").last() == "ASK tank"
   })
 }
@@ -1220,8 +1227,8 @@ fn amend_during_a_visit(ticket: Str) {
 fn amend_while_away_and_crash(ticket: Str) {
   close("ann")
   expect amend("gas", ticket, "2 amount 250") == ["OK"]
-  expect look_up("gas", ticket) == ["STANDING counts", "OK"]
-  expect look_up("pay", ticket) == ["STANDING recheck", "OK"]
+  expect look_up("gas", ticket) == ["DECISION 3 amount 250", "STANDING counts", "OK"]
+  expect look_up("pay", ticket) == ["DECISION 1 paid 200", "STANDING recheck", "OK"]
 
   power_loss()
   start([])
@@ -1325,7 +1332,7 @@ test "an amendment during a return to its own desk doesn't stand in for the visi
     _ = send("intake", "NEXT")
     expect amend("intake", ticket, "1 band middle") == ["OK"]
     expect receive("ann") == ["TRANSFER intake"]
-    expect look_up("intake", ticket) == ["STANDING recheck", "OK"]
+    expect look_up("intake", ticket) == ["DECISION 2 band middle", "STANDING recheck", "OK"]
     expect send("intake", "DECIDE 2 band low") == ["END decided", "OK"]
     expect receive("ann").last() == "FINISHED"
   })
@@ -1338,7 +1345,7 @@ test "an amendment goes by a WHEN that changed while the caller was away" {
     close("cy")
     expect redeclare("oil", oil_for_wood) == ["OK"]
     expect amend("pay", ticket, "1 paid 0") == ["OK"]
-    expect look_up("pay", ticket) == ["STANDING suspended", "OK"]
+    expect look_up("pay", ticket) == ["DECISION 2 paid 0", "STANDING suspended", "OK"]
     expect send("cy", "RESUME {ticket}")[5..]
       == ["SUSPENDED pay paid", "SKIPPED gas", "ASK tank", "OK"]
   })
@@ -1372,8 +1379,13 @@ test "when an amendment and a decision on the old value race, that decision neve
     was_first = decided == ["END decided", "OK"]
     expect was_first
       or decided == ["WAS gas.amount 2000", "FACT gas.amount 200", "PROCEED 2", "ERR stale"]
-    expect look_up("pay", ticket)[0]
-      == if was_first { "STANDING recheck" } else { "STANDING undecided" }
+    standing: List<Text> = if was_first {
+      ["DECISION 1 paid 2000", "STANDING recheck"]
+    } else {
+      ["STANDING undecided"]
+    }
+
+    expect look_up("pay", ticket) == standing + ["OK"]
   })
 }
 
@@ -1436,6 +1448,7 @@ fn amend_too_late() -> Text {
   ticket = call("ann")
   _ = tell("ann", "income 900")
   serve_next("intake", "fuel gas; eligible yes")
+  expect look_up("intake", ticket) == ["DECISION 1 eligible yes; fuel gas", "STANDING counts", "OK"]
   _ = receive("ann")
   _ = tell("ann", "income 90000")
   serve_next("intake", "eligible no; fuel gas")
@@ -1466,6 +1479,7 @@ fn amend_twice_and_crash(ticket: Str) {
   }
 
   add_second_clerks()
+  expect look_up("intake", ticket) == ["DECISION 3 eligible no; fuel lpg", "STANDING counts", "OK"]
   expect amend("intake", ticket, "1 eligible no; fuel oil") == ["ERR stale"]
 }
 

@@ -143,6 +143,15 @@ fn amend(desk: net.Conn, ticket: Str, number: Size, findings: Str) {
   if (desk.next() else []) != "OK\n" { panic("an amendment was refused") }
 }
 
+fn check_decision(desk: net.Conn, ticket: Str, number: Size, findings: Str) {
+  var connection = listener.wrap_outgoing(desk.id(), 60s)
+  connection.send("LOOKUP {Text(reference_for(ticket))}\n")
+  by_name = findings.split_text("; ").map(it => "{it}").sorted().join("; ")
+  for line in ["DECISION {number} {by_name}", "STANDING counts", "OK"] {
+    if next_line(edit connection) != line { panic("LOOKUP didn't give the amended decision") }
+  }
+}
+
 // The first desk amends every story while its caller is away, and the relay is killed. Each caller
 // comes back to a recheck, and finishes with no visit when the desk amends its findings back.
 fn check_amendments(port: net.Port, data: Setting, sizes: Sizes, finished: [Text]) {
@@ -157,7 +166,9 @@ fn check_amendments(port: net.Port, data: Setting, sizes: Sizes, finished: [Text
     var connection = listener.wrap_outgoing(socket.id(), 60s)
     connection.send("RESUME {ticket}\n")
     _ = follow_until(edit connection, sizes, "WAIT d1")
-    amend(dial_in(port, 0, sizes), ticket, 3, findings_of(sizes, "f"))
+    clerk = dial_in(port, 0, sizes)
+    check_decision(clerk, ticket, 3, findings_of(sizes, "g"))
+    amend(clerk, ticket, 3, findings_of(sizes, "f"))
     if follow_until(edit connection, sizes, "FINISHED") != 0 { panic("an amendment took a visit") }
   })
 
