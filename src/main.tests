@@ -1513,3 +1513,36 @@ test "a clerk who checks before paying hears the findings as they've been amende
     _ = amend_before_paying()
   })
 }
+
+// Bo goes back to gas, and its second clerk amends the amount that the first was shown.
+fn amend_under_a_colleague(ticket: Str) {
+  _ = tell("bo", "meter 8")
+  expect send("gas", "NEXT")[1..] == [
+    "EARLIER amount 200",
+    "FACT intake.eligible yes",
+    "WAS meter 7",
+    "FACT meter 8",
+    "PROCEED 2",
+    "OK",
+  ]
+  expect receive("bo") == ["TRANSFER gas"]
+  expect amend("gas-2", ticket, "1 amount 20") == ["OK"]
+  expect receive("gas") == ["EARLIER amount 20", "PROCEED 3"]
+  expect amend("gas-2", ticket, "1 amount 20") == ["OK"]
+  for connection in ["gas", "bo"] { expect receive(connection).is_empty() }
+  expect look_up("gas", ticket) == ["DECISION 2 amount 20", "STANDING recheck", "OK"]
+
+  expect send("gas", "DECIDE 2 amount 200") == ["ERR stale"]
+  expect send("gas", "DECIDE 3 amount 20") == ["END decided", "OK"]
+  expect receive("bo")
+    == ["LEFT gas decided", "FINDING gas.amount 20", "RECHECK pay paid", "WAIT pay"]
+  expect look_up("gas", ticket) == ["DECISION 3 amount 20", "STANDING counts", "OK"]
+}
+
+test "a clerk who has the caller can't undo an amendment without hearing of it" {
+  with_desks(grant_desks, () => {
+    add_second_clerks()
+    amend_twice_and_crash(amend_too_late())
+    amend_under_a_colleague(amend_before_paying())
+  })
+}
