@@ -13,6 +13,7 @@ pub data Visit {
   caller: LineId,
   reference: Reference,
   shown: Facts,
+  earlier: Size,  // The number of the decision that was shown as EARLIER, or 0 if there's none.
   is_last_resort: Bool,  // It began though the desk's decision was only suspended.
 }
 
@@ -46,6 +47,15 @@ spec fn is_allowed(notice: ToClerk, needs: Set<Fact>) -> Bool {
 spec fn adds_no_standing(was: [ToClerk], now: [ToClerk]) -> Bool {
   every i, notice in now {
     notice is not :standing(_, _) or (i < was.size and identical(was[i], notice))
+  }
+}
+
+// Whether these notices give each of the findings that the desk has in this story.
+spec fn has_earlier_findings(notices: [ToClerk], story: Story, desk: Name) -> Bool {
+  if story.decisions.get(desk) is some(decision) {
+    every name, value in decision.findings { notices.has(:earlier(name, value)) }
+  } else {
+    true
   }
 }
 
@@ -90,6 +100,12 @@ pub fn Clerk.begin_visit(edit self, caller: LineId, reference: Reference, story:
       and every fact, value in visit.shown { @outbox[(old @outbox).size..].has(:fact(fact, value)) }
   }
 
+  // They're sent the findings that their decision would replace.
+  claim if result and @duty is :busy(visit) {
+    visit.earlier == story.decision_number(@desk)
+      and has_earlier_findings(@outbox[(old @outbox).size..], story, @desk)
+  }
+
   // A caller who has been here before comes back only if the facts aren't those of last time.
   claim if result and story.decisions.get(@desk) is some(earlier) {
     @duty is :busy(visit) and visit.shown != earlier.basis
@@ -102,9 +118,12 @@ pub fn Clerk.begin_visit(edit self, caller: LineId, reference: Reference, story:
   }
 
   shown = routes.briefing(story, @desk, @declaration.needs) else return false
-  last_time = story.decisions.get(@desk) else Decision { basis: Map(), findings: Map() }
+  last_time = story.decisions.get(@desk) else Decision { basis: Map(), findings: Map(), number: 0 }
   is_last_resort = story.standing(@desk) is :suspended
-  @introduce(Visit { caller, reference, shown, is_last_resort }, last_time)
+  @introduce(
+    Visit { caller, reference, shown, earlier: last_time.number, is_last_resort },
+    last_time,
+  )
   true
 }
 
@@ -149,7 +168,14 @@ pub fn Clerk.update_visit(edit self, story: Story) -> Bool {
     }
   }
 
-  // If the facts change, the number that the clerk had is no longer good for a decision.
+  // If the desk's own findings have been amended, the clerk is sent all of them again.
+  claim if result and old @duty is :busy(was) and @duty is :busy(visit) {
+    visit.earlier == story.decision_number(@desk)
+      and (visit.earlier == was.earlier
+        or has_earlier_findings(@outbox[(old @outbox).size..], story, @desk))
+  }
+
+  // If either changes, the number that the clerk had is no longer good for a decision.
   claim @briefings == old @briefings + 1 or (@briefings == old @briefings and @duty == old @duty)
   claim @briefings == old @briefings or @outbox.last() == :proceed(@briefings)
 
@@ -160,6 +186,7 @@ pub fn Clerk.update_visit(edit self, story: Story) -> Bool {
 
   // Apart from that, the clerk hears nothing of a correction to a fact that they weren't shown.
   claim if old @duty is :busy(visit)
+      and story.decision_number(@desk) == visit.earlier
       and routes.briefing(story, @desk, @declaration.needs) == visit.shown {
     result == (visit.is_last_resort or not story.is_unchanged_for(@desk)) and @outbox == old @outbox
   }

@@ -48,6 +48,7 @@ data Seat {
   is_free: Bool = false,
   person: Size? = none,
   seen: Map<Text, Text> = Map(),
+  earlier: Map<Text, Text> = Map(),
   is_last_resort: Bool = false,  // The desk was suspended when the visit began.
   briefing: Size = 0,
   owed: List<Text> = [],  // What they should hear next, apart from facts.
@@ -346,7 +347,7 @@ fn Day.begin_visit(self, edit seat: Seat, index: Size) {
 
   last_time = person.decided.get(seat.desk) else Decided { seen: Map(), findings: Map() }
   seat.owed.push("VISIT {reference_of(person)}")
-  for name, value in last_time.findings { seat.owed.push("EARLIER {name} {value}") }
+  seat.recall(last_time.findings)
   seat.is_free = false
   seat.person = index
   seat.is_last_resort = @standing(person, seat.desk) == "suspended"
@@ -359,7 +360,9 @@ fn Day.continue_visit(self, edit seat: Seat, person: Person) {
   if not @goes_on(seat, person) { return seat.end_visit("withdrawn") }
   facts = @facts(person, seat.desk)
   before = replace(edit seat.seen, facts)
-  if facts == before { return }
+  findings = person.decided.get(seat.desk)?.findings else Map()
+  if facts == before and findings == seat.earlier { return }
+  if findings != seat.earlier { seat.recall(findings) }
   for fact, value in facts {
     if before[fact] != value { seat.show(fact, value, before[fact]) }
   }
@@ -369,6 +372,11 @@ fn Day.continue_visit(self, edit seat: Seat, person: Person) {
 
 fn Day.facts(self, person: Person, desk: Str) -> Map<Text, Text> {
   Map.of(@desks[desk].needs, fact => (fact, @value(person, fact) else panic("the desk lacks it")))
+}
+
+fn Seat.recall(edit self, findings: Map<Text, Text>) {
+  @earlier = findings
+  for name, value in findings { @owed.push("EARLIER {name} {value}") }
 }
 
 fn Seat.show(edit self, fact: Str, value: Str, before: Text?) {

@@ -124,6 +124,19 @@ test "findings are saved only under their decision's next number" {
   expect not is_allowed(before, state => state.save_story(reference_of(ann), story))
 }
 
+test "a decision is saved only in place of the one that its clerk was shown" {
+  var before = during_a_visit()
+  before.send(intake, "DECIDE 1 x low")
+  before.send(ann, "YES 2")
+  before.send(intake, "NEXT")
+  expect is_allowed(before, state => state.force_decision(ann, "intake", ["income"]))
+
+  var story = before.story(reference_of(ann))
+  story.amend("intake", Map.of_pairs([("x", "high")]), before.directory())
+  before.save_story(reference_of(ann), story)
+  expect not is_allowed(before, state => state.force_decision(ann, "intake", ["income"]))
+}
+
 test "a story never loses an answer or a decision" {
   var before = during_a_visit()
   before.send(intake, "DECIDE 1 x low")

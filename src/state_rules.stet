@@ -35,14 +35,15 @@ fn State.allows_answers(self, reference: Reference, was: Story, now: Story) -> B
   }
 }
 
-// A decision is saved only under the desk that has the caller, with the facts that it was shown.
-// After that, only its findings can be amended, while a clerk is at that desk. Either way it takes
-// the next number, so no number ever stands for two sets of findings.
+// A decision is saved only under the desk that has the caller, with the facts that it was shown,
+// in place of the decision that it was shown. After that, only its findings can be amended, while a
+// clerk is at that desk. Either way it takes the next number, so no number ever stands for two sets
+// of findings.
 fn State.allows_decisions(self, reference: Reference, was: Story, now: Story) -> Bool {
   every desk, decision in now.decisions {
     was.decisions.get(desk) == decision
       or (decision.number - 1 == was.decision_number(desk)
-        and (@is_showing(reference, desk, decision.basis)
+        and (@is_showing(reference, desk, decision.basis, was.decision_number(desk))
           or (was.decisions.get(desk)?.basis == decision.basis and @has_clerk_at(desk))))
   }
 }
@@ -53,14 +54,16 @@ fn State.is_reading_back(self, reference: Reference, name: Name, value: Value) -
   @caller(line).open_check is some(check) and check.name == name and check.value == value
 }
 
-// Whether a clerk at this desk has this story's caller, and was last shown just these facts.
-fn State.is_showing(self, reference: Reference, desk: Name, shown: Facts) -> Bool {
+// Whether a clerk at this desk has this story's caller, and was last shown just these facts, and
+// the earlier decision that has this number.
+fn State.is_showing(self, reference: Reference, desk: Name, shown: Facts, earlier: Size) -> Bool {
   line = @line_with_story(reference) else return false
   clerk = @clerk(@caller(line).clerk() else return false)
   clerk.desk == desk
     and clerk.duty is :busy(visit)
     and visit.reference == reference
     and visit.shown == shown
+    and visit.earlier == earlier
 }
 
 fn loses_nothing(was: Story, now: Story) -> Bool {

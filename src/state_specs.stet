@@ -85,8 +85,8 @@ spec fn State.stories_have_one_line(self) -> Bool {
   }
 }
 
-// A clerk's facts and a waiting caller's route were worked out from the story as it is now. Partway
-// through a change, that may not be so of the story that's being changed.
+// A clerk's briefing and a waiting caller's route were worked out from the story as it is now.
+// Partway through a change, that may not be so of the story that's being changed.
 pub spec fn State.is_current(self, except: Reference?) -> Bool {
   @routes_are_current(except) and @visits_are_current(except)
 }
@@ -108,6 +108,7 @@ spec fn State.visits_are_current(self, except: Reference?) -> Bool {
     if @clerk_at(seat) is some(clerk) and clerk.duty is :busy(visit) and visit.reference != except {
       @story_at(visit.reference) is some(story)
         and story.holds(visit.shown)
+        and story.decision_number(clerk.desk) == visit.earlier
         and not story.is_done_with(clerk.desk)
     }
   }
