@@ -2,9 +2,7 @@
 
 ## Open questions about the spec
 
-- **Should a clerk hear of an amendment to their own desk's findings?** Here nobody at that desk is
-  told. A clerk who has the caller back keeps the `EARLIER` lines that they were given, and their
-  `DECIDE` replaces the amendment.
+None.
 
 ## Rules that must always hold
 
@@ -86,6 +84,8 @@ Amendments
   they hear their next step only if it has changed.
 - The same findings in another order are a repeat.
 - A `DECIDE` raises the decision's number even if it finds the same again.
+- If an `AMEND` changes both a clerk's `EARLIER` lines and their facts, they get those in that order,
+  and one `PROCEED`. If it ends their visit, they get only `END withdrawn`.
 - An `AMEND` never gets `ERR busy`, however far behind the caller or their clerk is in reading.
 
 Both

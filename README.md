@@ -121,7 +121,7 @@ either an answer, such as `income`, or a desk's finding, such as `intake.band`.
 | A clerk is told | When |
 |-|-|
 | `VISIT reference` | A caller arrives. The reference stays the same for a story |
-| `EARLIER name value` | The desk found this last time |
+| `EARLIER name value` | The desk found this last time. They're all sent again if they're amended during the visit |
 | `WAS fact value` | The next fact had this value when the desk last saw it. With no value, it was `NONE` |
 | `FACT fact value` | The desk needs this fact. It's sent again if it's corrected or amended during the visit |
 | `NONE fact` | In place of `FACT`, for an optional finding whose desk is skipped |
@@ -184,6 +184,9 @@ was made on the old value stops counting, and counts again if the finding is ame
 decision that doesn't count doesn't confirm it. An `AMEND` that repeats the saved findings gets `OK`
 whatever its number, and changes nothing, so it's safe to send twice.
 
+A clerk who has the caller at the amending desk gets all of the `EARLIER` lines again, and then a new
+`PROCEED`, even if they sent the `AMEND` themselves. So their `DECIDE` can't undo it unawares.
+
 The refusals, in order, are `malformed`, `no_such_story`, `wrong_findings`, `undecided` and `stale`.
 
 ## Running it
@@ -214,6 +217,9 @@ What's saved
 - A decision is made only by a `DECIDE`, under the clerk's own desk, in the story that their `VISIT`
   named, with the findings that they sent and the facts that they were shown. A `DECIDE` is accepted
   exactly if the clerk has a caller, quotes their latest `PROCEED` and gives the desk's findings.
+- By their latest `PROCEED`, a clerk has been sent an `EARLIER` for each finding that their `DECIDE`
+  would replace. An amendment to those findings sends them all again with a new `PROCEED`, unless it
+  ends the visit.
 - Nothing else changes a decision but an `AMEND`. That replaces the findings of the clerk's own desk
   with those that were sent, in the story that it names. It changes no answer, no other decision and
   no other story, nor the facts that the decision was made on, nor when the story was last used.
@@ -310,7 +316,7 @@ as it decides.
 - That a caller is told of every finding that starts or stops counting, every amendment to one that
   counts, and every skip that begins or ends. Also whether they hear `RECHECK` or `SUSPENDED`.
 - That skips never rest on one another in a circle.
-- The values in `WAS` and `EARLIER`, who hears a clerk's `SAY`, and who hears `AGREED` or `DECLINED`.
+- The values in `WAS`, that there's no `EARLIER` but the desk's findings, who hears a clerk's `SAY`, and who hears `AGREED` or `DECLINED`.
 - That a transfer goes to a desk in the caller's next step, the order of the queue, the desks in
   `WAIT` and `STALLED`, and that nobody waits while a clerk is free.
 - The checks on declarations, that old stories do get removed, the limit on new ones, and that

@@ -118,13 +118,18 @@ pub fn Clerk.begin_visit(edit self, caller: LineId, reference: Reference, story:
   }
 
   shown = routes.briefing(story, @desk, @declaration.needs) else return false
-  last_time = story.decisions.get(@desk) else Decision { basis: Map(), findings: Map(), number: 0 }
+  last_time = last_decision(story, @desk)
   is_last_resort = story.standing(@desk) is :suspended
   @introduce(
     Visit { caller, reference, shown, earlier: last_time.number, is_last_resort },
     last_time,
   )
   true
+}
+
+// It's empty if the desk has never decided.
+fn last_decision(story: Story, desk: Name) -> Decision {
+  story.decisions.get(desk) else Decision { basis: Map(), findings: Map(), number: 0 }
 }
 
 // This and `show_changes` aren't given the story, so they can't let slip any more of it.
@@ -136,13 +141,14 @@ fn Clerk.introduce(edit self, take visit: Visit, last_time: Decision) {
   }
 
   @outbox.push(:visit(visit.reference))
-  for name, value in last_time.findings { @outbox.push(:earlier(name, value)) }
+  @show_earlier(last_time.findings)
   for fact, value in visit.shown { @show(fact, value, last_time.basis.get(fact)) }
   @proceed(visit)
 }
 
-// Shows the clerk any of their facts that have just changed. Returns false if the visit
-// has to end, because the desk can't proceed now, or no longer has to.
+// Shows the clerk any of their facts that have just changed, and their desk's findings if those
+// have been amended. Returns false if the visit has to end, because the desk can't proceed now, or
+// no longer has to.
 pub fn Clerk.update_visit(edit self, story: Story) -> Bool {
   claim old @duty is :busy(was)
     and @duty is :busy(visit)
@@ -194,18 +200,27 @@ pub fn Clerk.update_visit(edit self, story: Story) -> Bool {
   :busy(visit) = copy @duty else panic("the clerk has a caller")
   if story.standing(@desk) is :suspended and not visit.is_last_resort { return false }
   shown = routes.briefing(story, @desk, @declaration.needs) else return false
-  if shown != visit.shown { @show_changes(visit, shown) }
+  last_time = last_decision(story, @desk)
+  if shown != visit.shown or last_time.number != visit.earlier {
+    @show_changes(visit, shown, last_time)
+  }
+
   true
 }
 
-fn Clerk.show_changes(edit self, visit: Visit, take shown: Facts) {
+fn Clerk.show_changes(edit self, visit: Visit, take shown: Facts, last_time: Decision) {
   proved require every fact, _ in shown { @declaration.needs.has(fact) }
 
+  if last_time.number != visit.earlier { @show_earlier(last_time.findings) }
   for fact, value in shown {
     if visit.shown.get(fact) != value { @show(fact, value, visit.shown.get(fact)) }
   }
 
-  @proceed(Visit { ..visit, shown })
+  @proceed(Visit { ..visit, shown, earlier: last_time.number })
+}
+
+fn Clerk.show_earlier(edit self, findings: Findings) {
+  for name, value in findings { @outbox.push(:earlier(name, value)) }
 }
 
 fn Clerk.show(edit self, fact: Fact, value: FactValue, before: FactValue?) {

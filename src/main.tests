@@ -1330,10 +1330,10 @@ test "an amendment during a return to its own desk doesn't stand in for the visi
     ticket = finish_ann()
     _ = tell("ann", "income 950")
     _ = send("intake", "NEXT")
-    expect amend("intake", ticket, "1 band middle") == ["OK"]
+    expect amend("intake", ticket, "1 band middle") == ["EARLIER band middle", "PROCEED 3", "OK"]
     expect receive("ann") == ["TRANSFER intake"]
     expect look_up("intake", ticket) == ["DECISION 2 band middle", "STANDING recheck", "OK"]
-    expect send("intake", "DECIDE 2 band low") == ["END decided", "OK"]
+    expect send("intake", "DECIDE 3 band low") == ["END decided", "OK"]
     expect receive("ann").last() == "FINISHED"
   })
 }
@@ -1544,5 +1544,30 @@ test "a clerk who has the caller can't undo an amendment without hearing of it" 
     add_second_clerks()
     amend_twice_and_crash(amend_too_late())
     amend_under_a_colleague(amend_before_paying())
+  })
+}
+
+test "when an amendment and a decision at the same desk race, one of them is refused" {
+  with_relay(() => {
+    ticket = finish_ann()
+    _ = dial_in("relief", "supply", "NEEDS grant.amount meter FINDS credit date")
+    _ = tell("ann", "meter M8")
+    _ = send("supply", "NEXT")
+    (decided, amended) = simulate(
+      only: [],
+      () => tasks.all(
+        () => send("supply", "DECIDE 2 credit 300; date April"),
+        () => amend("relief", ticket, "1 credit 30; date March"),
+      ),
+    )
+
+    saved = look_up("relief", ticket)
+    if amended == ["OK"] {
+      expect decided == ["EARLIER credit 30", "EARLIER date March", "PROCEED 3", "ERR stale"]
+      expect saved == ["DECISION 2 credit 30; date March", "STANDING recheck", "OK"]
+    } else {
+      expect decided == ["END decided", "OK"] and amended == ["ERR stale"]
+      expect saved == ["DECISION 2 credit 300; date April", "STANDING counts", "OK"]
+    }
   })
 }
