@@ -1571,3 +1571,82 @@ test "when an amendment and a decision at the same desk race, one of them is ref
     }
   })
 }
+
+// ## Desks that have swapped order
+
+// This rules out a caller who burns gas.
+const ruled_out = "NEEDS intake.fuel FINDS x WHEN intake.fuel oil"
+
+// Gives the scenario Ann's ticket, once intake has found that she burns gas. The other desks have
+// yet to dial in.
+fn with_gas_customer(others: [Text], scenario: fn(Str)) {
+  listed = setting_for(others + ["intake"])
+  scenarios.run(main, settings: ["--listen", "127.0.0.1:8090", listed], () => {
+    expect dial_in("intake", "intake", "NEEDS FINDS fuel") == ["OK"]
+    ticket = call("ann")
+    serve_next("intake", "fuel gas")
+    scenario(ticket)
+  })
+}
+
+// Tries every order of these names.
+fn each_order(names: [Text]) -> List<Text> {
+  var left = copy names
+  List.filled_by(names.size, _ => left.remove(each(0..left.size)))
+}
+
+fn declare(desk: Str, declaration: Str) { expect dial_in(desk, desk, declaration) == ["OK"] }
+
+fn declare_again(desk: Str, declaration: Str) { expect redeclare(desk, declaration) == ["OK"] }
+
+fn standing(desk: Str, ticket: Str) -> Text {
+  lines = look_up(desk, ticket)
+  lines[lines.size - 2].trim_prefix("STANDING ")
+}
+
+// Notices about different desks may come in any order, and then comes the rest.
+fn expect_news(heard: [Text], news: [Text], rest: [Text]) {
+  expect heard.first_items(news.size).sorted() == news.sorted()
+  expect heard[news.size..] == rest
+}
+
+test "a caller and the desks are told the same, before and after calling again or a restart" {
+  names = each_order(["a", "b", "c", "pay"])
+  [a, b, c, pay] = names else panic("four")
+  with_gas_customer(names, ticket => {
+    declare(c, ruled_out)
+    declare(a, "NEEDS {c}.x? FINDS x")
+    serve_next(a, "x 1")
+    declare(b, "NEEDS {a}.x? FINDS x")
+    serve_next(b, "x 1")
+    declare(pay, "NEEDS {a}.x? FINDS paid")
+    serve_next(pay, "paid 300")
+    expect receive("ann").last() == "FINISHED"
+    for desk in [a, b] { declare_again(desk, ruled_out) }
+    expect receive("ann").is_empty()
+
+    declare_again(c, "NEEDS {a}.x {b}.x FINDS x WHEN {a}.x 1")
+    expect_news(
+      receive("ann"),
+      ["SKIPPED {a}", "SKIPPED {b}", "RECHECK {pay} paid"],
+      ["WAIT {pay}"],
+    )
+    expect names.map(desk => standing(desk, ticket)) == ["skipped", "skipped", "skipped", "recheck"]
+
+    serve_next(pay, "paid 0")
+    expect receive("ann")[2..] == ["FINDING {pay}.paid 0", "FINISHED"]
+    expect look_up(pay, ticket) == ["DECISION 2 paid 0", "STANDING counts", "OK"]
+
+    told: List<Text> = [
+      "FINDING intake.fuel gas",
+      "SKIPPED {a}",
+      "SKIPPED {b}",
+      "SKIPPED {c}",
+      "FINDING {pay}.paid 0",
+    ]
+    expect_news(send("ann-again", "RESUME {ticket}"), told, ["FINISHED", "OK"])
+    power_loss()
+    start([])
+    expect_news(send("ann-once-more", "RESUME {ticket}"), told, ["FINISHED", "OK"])
+  })
+}
