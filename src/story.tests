@@ -282,3 +282,87 @@ test "however desks change, a caller can finish, and an answer that nobody used 
     }
   }
 }
+
+// ## Tangled stories
+//
+// Any desk here may have decided on any other's finding or skip, as if they had often swapped
+// order.
+
+const tangled_desks: List<Name> = ["a", "b", "c", "d", "e"]
+
+// Each decision rests on the answer that's named after its desk, and none of those is given yet.
+fn draw_tangle(edit rng: random.Rng) -> Relay {
+  var decisions = Decisions(), order = copy tangled_desks
+  rng.shuffle(edit order)
+  for desk in order[rng.below(2)..] {
+    var basis = Map.of_pairs([(Fact.answer(desk), FactValue.given("1"))])
+    for _ in 0..=rng.below(3) / 2 {
+      basis[:finding(draw_other(edit rng, desk), "x")] = if rng.below(4) == 0 {
+        :given("1")
+      } else {
+        :absent
+      }
+    }
+
+    decisions[desk] = Decision { basis, findings: Map.of_pairs([("x", "1")]) }
+  }
+
+  var relay = Relay { story: Story { decisions } }
+  for line in ["intake"] + tangled_desks.map(desk => "{desk}") { relay.declare(line) }
+  relay.visit("intake", "1")
+  for desk in tangled_desks { relay.draw_declaration(edit rng, desk) }
+  relay
+}
+
+fn draw_other(edit rng: random.Rng, desk: Name) -> Name {
+  tangled_desks.filter(it => it != desk)[rng.below(tangled_desks.size - 1)]
+}
+
+// Leaves the desk as it was if the declaration would be refused.
+fn Relay.draw_declaration(edit self, edit rng: random.Rng, desk: Name) {
+  one = draw_other(edit rng, desk)
+  two = draw_other(edit rng, desk)
+  needs = match rng.below(8) {
+    0 => "{one}.x?"
+    1 => "{one}.x {two}.x"
+    2 => "{one}.x {two}.x WHEN {one}.x {1 + rng.below(2)}"
+    3 => "intake.x {one}.x WHEN intake.x 2"
+    else => "intake.x WHEN intake.x 2"
+  }
+
+  var wanted = copy @directory
+  declare(edit wanted, "{desk} {needs}")
+  desks.check_declaration(@directory, desk, wanted[desk]) catch :circular { return }
+  @declare("{desk} {needs}")
+}
+
+// Calls `check` after each answer, declaration, amendment and visit in many tangled stories.
+fn play_tangles(check: fn(Relay)) {
+  for seed in 0..600 {
+    var rng = random.new(u64(seed))
+    var relay = draw_tangle(edit rng)
+    for _ in 0..30 {
+      desk = tangled_desks[rng.below(tangled_desks.size)]
+      value: Value = if rng.below(5) == 0 { "2" } else { "1" }
+      match rng.below(8) {
+        0 => relay.draw_declaration(edit rng, desk)
+        1 if relay.story.decisions.has(desk) => relay.amend(desk, value)
+        2 if routes.briefing(relay.story, desk, relay.directory[desk].needs) is not none =>
+          relay.visit(desk, value)
+        else => relay.answer(desk, value)
+      }
+
+      check(relay)
+    }
+  }
+}
+
+// The caller is told the story as each change leaves it. LOOKUP and RESUME work it out again.
+test "working a story out again never changes what counts or what's skipped" {
+  set_time_limit(120s)
+  play_tangles(relay => {
+    again = relay.story.under(relay.directory)
+    expect again == relay.story
+    expect again.under(relay.directory) == again
+  })
+}
