@@ -24,6 +24,8 @@ None.
 13. An amendment changes only that desk's own findings, in the story that it names.
 14. Once a finding is amended, no decision that was made on a different value of it counts.
 15. No clerk replaces findings without quoting a number that stands for those very findings.
+16. I and the desks are told the same about what counts and what's skipped. Calling again, or
+    restarting the relay, doesn't change that.
 
 ## Other rules
 
@@ -71,7 +73,6 @@ Desks
 - `LOOKUP` goes by the present declarations, even if the caller hasn't called since one changed.
 - A skip can't rest on a decision that counts only because of that same skip.
 - If a skipped desk's old decision would count only because that desk is skipped, it stays skipped.
-  If two desks could each count by skipping the other, the one that was already skipped stays so.
 - A closed desk's decisions go on counting. Its needs stay too, so another desk can't drop a finding
   that it used, and a desk may still declare a need for its findings.
 

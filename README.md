@@ -162,6 +162,10 @@ while the finding is awaited, and has to be rechecked if there's a value.
 A changed `WHEN` doesn't undo that desk's own decisions. It applies at once to callers on the line,
 and to others when they call. A desk that has left `DESKS` is still skipped by its last declaration.
 
+Desks that have swapped order can end up in a circle, where each is ruled out but has a decision that
+would count if another were skipped. Then the one that was skipped first stays so. If none of them is
+skipped yet, it's the one that first decided in that story.
+
 ## Amending a finding
 
     gas    > AMEND … 1 amount 200
@@ -315,7 +319,9 @@ as it decides.
   amended survives a crash.
 - That a caller is told of every finding that starts or stops counting, every amendment to one that
   counts, and every skip that begins or ends. Also whether they hear `RECHECK` or `SUSPENDED`.
-- That skips never rest on one another in a circle.
+- That skips never rest on one another in a circle, and which desk in a circle is skipped.
+- That `LOOKUP` and `RESUME`, which work out afresh what counts and what's skipped, get just what the
+  caller was last told, if nothing has changed since.
 - The values in `WAS`, that there's no `EARLIER` but the desk's findings, who hears a clerk's `SAY`, and who hears `AGREED` or `DECLINED`.
 - That a transfer goes to a desk in the caller's next step, the order of the queue, the desks in
   `WAIT` and `STALLED`, and that nobody waits while a clerk is free.
@@ -326,4 +332,4 @@ The tests include simulated races and disk faults, and a call that's made with d
 answers, of which the clerk has to hear the same. There are also random days with every kind of
 request, on which desks amend their findings and change their declarations, with and without `WHEN`
 and `?`. A plain model of the rules judges each line of those. It stops if a decision's skip could
-turn on that same decision, which has tests of its own.
+turn on that same decision. Those circles have random stories of their own.

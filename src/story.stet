@@ -183,12 +183,12 @@ pub fn Story.decide(edit self, desk: Name, basis: Facts, findings: Findings, dir
   require not @is_done_with(desk)
   require @holds(basis)
 
-  claim @counted.has(desk)
   claim @is_decided(old self, desk, basis, findings)
 
-  // Others stop counting only if a skip ends, because the skipped desk's own decision is back.
-  claim if every other in old @skipped { not @decisions.has(other) } {
-    every other in old @counted { @counted.has(other) }
+  // It counts, and so do those that did. Only a skipped desk's decision can prevent that, by coming
+  // back in place of a NONE.
+  claim if not uses_none(@decisions) or every other in old @skipped { not @decisions.has(other) } {
+    @counted.has(desk) and every other in old @counted { @counted.has(other) }
   }
 
   claim if (old self).follows(directory) { @follows(directory) }
@@ -203,17 +203,17 @@ pub fn Story.decide(edit self, desk: Name, basis: Facts, findings: Findings, dir
     }
   }
 
-  var next = tally(@answers, @decisions, directory, so_far, @skipped)
-
-  // A tally only adds, so it has to start again if a skipped desk's decision may count after all.
-  // That mustn't undo this one, or the caller would be sent straight back. It can't undo any unless
-  // one was made on NONE.
-  if @skipped.any(other => is_supported(@answers, @decisions, next, other)) {
-    kept = if uses_none(@decisions) { Tally {} } else { Tally { counted: next.counted } }
-    afresh = tally(@answers, @decisions, directory, kept, @skipped)
-    if afresh.counted.has(desk) { next = afresh }
+  // A tally only adds, so it can keep the skips only if no skipped desk's decision could come back,
+  // and what counts only if nothing rests on those. Then it gets what it would from nothing.
+  kept = if not @skipped.any(other => @decisions.has(other)) {
+    so_far
+  } else if not uses_none(@decisions) {
+    Tally { counted: so_far.counted }
+  } else {
+    Tally {}
   }
 
+  next = tally(@answers, @decisions, directory, kept, @skipped)
   prove if (old self).follows(directory) {
     every other in next.skipped { has_reason(@answers, @decisions, directory, next, other) }
   }

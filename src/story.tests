@@ -100,7 +100,11 @@ fn Relay.answer(edit self, name: Name, value: Value) { @story.confirm(name, valu
 
 fn Relay.visit(edit self, desk: Name, finding: Value) {
   basis = routes.briefing(@story, desk, @directory[desk].needs) else panic("{desk} isn't ready")
+  was_skipped = copy @story.skipped
   @story.decide(desk, basis, Map.of_pairs([("x", finding)]), @directory)
+
+  // A new decision counts, unless it has brought back a skipped desk's.
+  expect @story.counted.has(desk) or @story.counted.has_any(was_skipped)
 }
 
 fn Relay.amend(edit self, desk: Name, finding: Value) {

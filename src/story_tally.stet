@@ -3,6 +3,7 @@
 // been.
 part of story
 
+// `skipped` is in the order that the desks were added, and a story saves it so.
 data Tally { counted: Set<Name> = Set(), skipped: Set<Name> = Set() }
 
 // Adds to `start` until there's no more to add.
@@ -92,7 +93,9 @@ fn next_supported(answers: Answers, decisions: Decisions, found: Tally) -> Name?
 }
 
 // A desk that's ruled out isn't skipped if its decision counts, and that may turn on other skips.
-// So those are found first. If each of these desks is waiting for another, one has to go anyway.
+// So those are found first. If each of these desks is waiting for another, one has to go anyway:
+// the first that was skipped last time, or else the first to have decided. So a tally that's given
+// its own result's skips makes the same choices again, and gets the same result.
 fn next_skipped(
   answers: Answers,
   decisions: Decisions,
@@ -110,14 +113,14 @@ fn next_skipped(
     }
   }
 
-  var waiting: Name? = none
+  var waiting = Set<Name>()
   for desk, _ in directory {
     if found.has(desk) or not has_reason(answers, decisions, directory, found, desk) { continue }
     if not may_count(answers, decisions, directory, found, desk) { return desk }
-    if waiting is none or was_skipped.has(desk) { waiting = desk }
+    waiting.add(desk)
   }
 
-  waiting
+  (was_skipped.keys() + decisions.keys()).first_where(desk => waiting.has(desk))
 }
 
 // Whether other desks' skips could make this one's decision count. It hopes for the best, so it
