@@ -1650,3 +1650,39 @@ test "a caller and the desks are told the same, before and after calling again o
     expect_news(send("ann-once-more", "RESUME {ticket}"), told, ["FINISHED", "OK"])
   })
 }
+
+test "a mistyped answer that's put right brings back a grant that rests on desks in a circle" {
+  names = each_order(["a", "b", "grant", "pay"])
+  [a, b, grant, pay] = names else panic("four")
+  with_gas_customer(names, ticket => {
+    declare(b, ruled_out)
+    declare(a, "NEEDS {b}.x? FINDS x")
+    serve_next(a, "x 1")
+    declare_again(a, ruled_out)
+    declare_again(b, "NEEDS {a}.x? FINDS x")
+    serve_next(b, "x 1")
+    declare_again(b, ruled_out)
+
+    declare(grant, "NEEDS {a}.x? income FINDS amount")
+    _ = receive("ann")
+    _ = tell("ann", "income 900")
+    serve_next(grant, "amount 300")
+    declare(pay, "NEEDS {grant}.amount? FINDS paid")
+    serve_next(pay, "paid 300")
+    expect receive("ann").last() == "FINISHED"
+
+    declare_again(grant, "NEEDS {a}.x? income intake.fuel FINDS amount WHEN intake.fuel oil")
+    expect receive("ann").is_empty()
+    expect_news(
+      tell("ann", "income 90"),
+      ["SKIPPED {grant}", "RECHECK {pay} paid"],
+      ["WAIT {pay}", "OK"],
+    )
+    expect_news(
+      tell("ann", "income 900"),
+      ["FINDING {grant}.amount 300", "FINDING {pay}.paid 300"],
+      ["FINISHED", "OK"],
+    )
+    for desk in [grant, pay] { expect standing(desk, ticket) == "counts" }
+  })
+}
