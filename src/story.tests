@@ -370,3 +370,92 @@ test "working a story out again never changes what counts or what's skipped" {
     expect again.under(relay.directory) == again
   })
 }
+
+// The rules from here on are written from README.md, and use nothing of the tally's.
+data Outcome { counting: Set<Name> = Set(), skips: Set<Name> = Set() }
+
+fn Relay.has_its_facts(self, outcome: Outcome, desk: Name) -> Bool {
+  @story.decisions.get(desk) is some(decision) and decision.basis.all((fact, seen) => match fact {
+    :answer(name) => seen is :given(value) and @story.answers.get(name) == value
+    :finding(source, name) => match seen {
+      :absent => outcome.skips.has(source)
+      :given(value) =>
+        outcome.counting.has(source) and @story.decisions[source].findings[name] == value
+    }
+  })
+}
+
+fn Relay.is_ruled_out(self, outcome: Outcome, desk: Name) -> Bool {
+  declared = @directory[desk]
+  declared.needs.any(fact => {
+    :finding(source, name) = fact else return false
+    (outcome.skips.has(source) and not declared.optional.has(fact))
+      or (outcome.counting.has(source)
+        and declared.conditions.get(fact) is some(values)
+        and not values.has(@story.decisions[source].findings[name]))
+  })
+}
+
+// Works from nothing, and lets just these desks be skipped, and just the others count.
+fn Relay.outcome_with(self, skips: Set<Name>) -> Outcome {
+  var outcome = Outcome {}
+  for _ in 0..@directory.size {
+    for desk, _ in @directory {
+      if skips.has(desk) and @is_ruled_out(outcome, desk) { outcome.skips.add(desk) }
+      if not skips.has(desk) and @has_its_facts(outcome, desk) { outcome.counting.add(desk) }
+    }
+  }
+
+  outcome
+}
+
+// Each outcome in which all decisions count whose facts are back, with no exception.
+fn Relay.outcomes_without_loss(self) -> List<Outcome> {
+  var choices: List<Set<Name>> = [Set()]
+  for desk in tangled_desks {
+    choices.append(choices.map(skips => skips.union(Set.of([desk]))))
+  }
+
+  choices.map(skips => @outcome_with(skips)).filter(outcome => tangled_desks.all(desk => {
+    counts = @has_its_facts(outcome, desk)
+    outcome.counting.has(desk) == counts
+      and outcome.skips.has(desk) == (not counts and @is_ruled_out(outcome, desk))
+  }))
+}
+
+// The desks that could make a difference to whether this one has its facts. A desk that intake
+// rules out is ruled out whatever its other needs.
+fn Relay.desks_behind(self, desk: Name) -> Set<Name> {
+  var behind = Set<Name>(), facts_left = @story.decisions[desk].basis.keys()
+  while facts_left.pop() is some(fact) {
+    :finding(source, _) = fact else continue
+    if not behind.add(source) { continue }
+    facts_left.append(@story.decisions.get(source)?.basis.keys() else [])
+    if not @is_ruled_out(Outcome { counting: Set.of(["intake"]) }, source) {
+      facts_left.append(@directory[source].needs.keys())
+    }
+  }
+
+  behind
+}
+
+test "a decision whose facts are all back counts, unless that's only because its desk is skipped" {
+  set_time_limit(120s)
+  var exceptions = 0
+  play_tangles(relay => {
+    outcome = Outcome { counting: relay.story.counted, skips: relay.story.skipped }
+    expect relay.outcome_with(outcome.skips) == outcome
+
+    for desk, _ in relay.story.decisions {
+      if outcome.counting.has(desk) or not relay.has_its_facts(outcome, desk) { continue }
+      exceptions += 1
+
+      // Its facts turn on its own desk, and it couldn't count at no cost to any other decision.
+      expect relay.desks_behind(desk).has(desk)
+      expect not relay.outcomes_without_loss()
+        .any(other => other.counting.has(desk) and other.counting.has_all(outcome.counting))
+    }
+  })
+
+  expect exceptions > 500
+}
