@@ -2,7 +2,10 @@
 
 ## Open questions about the spec
 
-None.
+- **When are a decision's facts back "only because its own desk is skipped"?** Here it's when letting
+  it count would take them away, or would leave another desk in its circle skipped with all of its
+  facts back. The relay looks for another way with the other skips kept where they can be. It doesn't
+  try every combination, which could take for ever, so where several circles interlock it can miss one.
 
 ## Rules that must always hold
 
@@ -26,6 +29,8 @@ None.
 15. No clerk replaces findings without quoting a number that stands for those very findings.
 16. I and the desks are told the same about what counts and what's skipped. Calling again, or
     restarting the relay, doesn't change that.
+17. A decision whose facts are all back counts, unless they're back only because its own desk is
+    skipped.
 
 ## Other rules
 
@@ -72,7 +77,8 @@ Desks
 - A pair that's repeated in a `WHEN` means nothing more, but counts toward the 16.
 - `LOOKUP` goes by the present declarations, even if the caller hasn't called since one changed.
 - A skip can't rest on a decision that counts only because of that same skip.
-- If a skipped desk's old decision would count only because that desk is skipped, it stays skipped.
+- A new decision can need a recheck at once, if it was made on a `NONE` and brings back that skipped
+  desk's decision. This takes desks that have swapped order.
 - A closed desk's decisions go on counting. Its needs stay too, so another desk can't drop a finding
   that it used, and a desk may still declare a need for its findings.
 

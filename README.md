@@ -164,7 +164,9 @@ and to others when they call. A desk that has left `DESKS` is still skipped by i
 
 Desks that have swapped order can end up in a circle, where each is ruled out but has a decision that
 would count if another were skipped. Then the one that was skipped first stays so. If none of them is
-skipped yet, it's the one that first decided in that story.
+skipped yet, it's the one that first decided in that story. But a desk isn't left skipped with all of
+its facts back, unless counting its decision would take them away, or put another desk in the circle
+in the same position. So a desk that only depends on a circle never loses its decision to it.
 
 ## Amending a finding
 
@@ -244,7 +246,7 @@ What counts
   isn't a value: a decision that was made on `NONE` counts only while that finding's desk is skipped.
 - A decision whose facts are all the same does count, unless its desk is skipped. A skip never takes
   the place of such a decision, if no decision in the story was made on `NONE`. In other stories, it's
-  only tested that a skip doesn't wrongly do so.
+  only tested that a skip doesn't wrongly do so, and NOTES.md names a limit where circles interlock.
 - `FINDING` is sent only for a finding that counts, with its value, and `FINISHED` only when every
   desk in `DESKS` is skipped or has a decision that counts. `RECHECK` and `SUSPENDED` are sent only for
   a decision that doesn't, at a desk that isn't skipped, and `ANSWERED` only for an answer that's saved.
@@ -319,7 +321,8 @@ as it decides.
   amended survives a crash.
 - That a caller is told of every finding that starts or stops counting, every amendment to one that
   counts, and every skip that begins or ends. Also whether they hear `RECHECK` or `SUSPENDED`.
-- That skips never rest on one another in a circle, and which desk in a circle is skipped.
+- That skips never rest on one another in a circle, which desk in a circle is skipped, and that the
+  search for it ends.
 - That `LOOKUP` and `RESUME`, which work out afresh what counts and what's skipped, get just what the
   caller was last told, if nothing has changed since.
 - The values in `WAS`, that there's no `EARLIER` but the desk's findings, who hears a clerk's `SAY`, and who hears `AGREED` or `DECLINED`.

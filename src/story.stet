@@ -6,7 +6,7 @@
 // and go by the present declarations.
 must only panic explicitly
 
-part story_tally
+part story_circles, story_tally
 
 import server/store
 import ./desks { Declaration, Directory }
@@ -52,7 +52,7 @@ pub type Story {
   }
   claim every desk in @counted { @decisions.has(desk) and not @skipped.has(desk) }
 
-  // A skip doesn't take such a decision's place. If some decision was made on NONE, `next_skipped`
+  // A skip doesn't take such a decision's place. If some decision was made on NONE, `better_skips`
   // sees to that wherever it can, but that isn't proved.
   claim uses_none(@decisions) or every desk, decision in @decisions {
     @counted.has(desk) or not all_hold(@answers, @decisions, @counted, @skipped, decision.basis)

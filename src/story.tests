@@ -294,18 +294,15 @@ test "however desks change, a caller can finish, and an answer that nobody used 
 
 const tangled_desks: List<Name> = ["a", "b", "c", "d", "e"]
 
-// Each decision rests on the answer that's named after its desk, and none of those is given yet.
-fn draw_tangle(edit rng: random.Rng) -> Relay {
-  var decisions = Decisions(), order = copy tangled_desks
-  rng.shuffle(edit order)
-  for desk in order[rng.below(2)..] {
+// Reads lines such as `c d.x e.x?`, for a decision of c's that was made on `d.x 1` and `NONE e.x`.
+// Each also rests on the answer that's named after its desk, and none of those is given yet.
+fn tangle(lines: [Text]) -> Relay {
+  var seen = Directory(), decisions = Decisions()
+  for line in lines { declare(edit seen, line) }
+  for desk, declaration in seen {
     var basis = Map.of_pairs([(Fact.answer(desk), FactValue.given("1"))])
-    for _ in 0..=rng.below(3) / 2 {
-      basis[:finding(draw_other(edit rng, desk), "x")] = if rng.below(4) == 0 {
-        :given("1")
-      } else {
-        :absent
-      }
+    for fact in declaration.needs {
+      basis[fact] = if declaration.optional.has(fact) { :absent } else { :given("1") }
     }
 
     decisions[desk] = Decision { basis, findings: Map.of_pairs([("x", "1")]) }
@@ -314,6 +311,27 @@ fn draw_tangle(edit rng: random.Rng) -> Relay {
   var relay = Relay { story: Story { decisions } }
   for line in ["intake"] + tangled_desks.map(desk => "{desk}") { relay.declare(line) }
   relay.visit("intake", "1")
+  relay
+}
+
+test "a decision comes back even if another in its circle has to come back with it" {
+  var relay = tangle(["e c.x? a.x?", "b a.x?", "a b.x?", "c d.x e.x?", "d b.x?"])
+  for desk in ["c", "d", "b", "e"] { relay.declare("{desk} intake.x WHEN intake.x 2") }
+  relay.declare("a d.x c.x")
+  for desk in ["c", "d", "e", "a", "b"] { relay.answer(desk, "1") }
+  expect relay.standings(tangled_desks) == [:counts, :skipped, :counts, :counts, :skipped]
+}
+
+fn draw_tangle(edit rng: random.Rng) -> Relay {
+  var order = copy tangled_desks
+  rng.shuffle(edit order)
+  var relay = tangle(order[rng.below(2)..].map(desk => {
+    sources = Set.of(List.filled_by(1 + rng.below(3) / 2, _ => draw_other(edit rng, desk)))
+    seen =
+      sources.keys().map(source => if rng.below(4) == 0 { "{source}.x" } else { "{source}.x?" })
+    "{desk} {seen.join(" ")}"
+  }))
+
   for desk in tangled_desks { relay.draw_declaration(edit rng, desk) }
   relay
 }
@@ -458,4 +476,18 @@ test "a decision whose facts are all back counts, unless that's only because its
   })
 
   expect exceptions > 500
+}
+
+test "a caller can always finish a tangled story" {
+  set_time_limit(120s)
+  play_tangles(relay => {
+    var going = copy relay, visits = 0
+    while routes.plan(going.story, tangled_desks, going.directory).ready.first() is some(desk) {
+      going.visit(desk, "1")
+      visits += 1
+      expect visits <= 10
+    }
+
+    expect tangled_desks.all(desk => going.story.is_done_with(desk))
+  })
 }

@@ -6,24 +6,70 @@ part of story
 // `skipped` is in the order that the desks were added, and a story saves it so.
 data Tally { counted: Set<Name> = Set(), skipped: Set<Name> = Set() }
 
-// Adds to `start` until there's no more to add.
+// Adds to `start` until there's no more to add. Given its own result's skips as `was_skipped`, it
+// makes the same choices again, so working a story out twice changes nothing.
 fn tally(
   answers: Answers,
   decisions: Decisions,
   directory: Directory,
-  take start: Tally,
+  start: Tally,
   was_skipped: Set<Name>,
 ) -> Tally {
   proved require is_sound(answers, decisions, start)
 
   claim is_sound(answers, decisions, result)
-  claim every desk in (old start).counted { result.counted.has(desk) }
+  claim every desk in start.counted { result.counted.has(desk) }
   claim every desk, _ in decisions {
     result.has(desk) or not is_supported(answers, decisions, result, desk)
   }
 
   claim every desk, _ in directory {
     result.has(desk) or not has_reason(answers, decisions, directory, result, desk)
+  }
+
+  claim if has_reasons(answers, decisions, directory, start) {
+    has_reasons(answers, decisions, directory, result)
+  }
+
+  claim uses_none(decisions) or counts_all(answers, decisions, result, except: start.skipped)
+
+  var preferred = copy was_skipped
+  loop {
+    found = complete(answers, decisions, directory, start, preferred)
+    preferred = better_skips(answers, decisions, directory, start, found) else return found
+  }
+}
+
+// Breaks each circle by skipping the first of the preferred desks, or else the first to have
+// decided.
+fn complete(
+  answers: Answers,
+  decisions: Decisions,
+  directory: Directory,
+  start: Tally,
+  preferred: Set<Name>,
+) -> Tally {
+  extend(answers, decisions, directory, start, choices: preferred.keys() + decisions.keys())
+}
+
+// Stops short at a circle if none of its desks is among the choices.
+fn extend(
+  answers: Answers,
+  decisions: Decisions,
+  directory: Directory,
+  take start: Tally,
+  choices: [Name],
+) -> Tally {
+  claim if is_sound(answers, decisions, old start) { is_sound(answers, decisions, result) }
+  claim every desk in (old start).counted { result.counted.has(desk) }
+  claim every desk, _ in decisions {
+    result.has(desk) or not is_supported(answers, decisions, result, desk)
+  }
+
+  claim every desk, _ in directory {
+    result.has(desk)
+      or not has_reason(answers, decisions, directory, result, desk)
+      or (decisions.has(desk) and not choices.has(desk))
   }
 
   claim if has_reasons(answers, decisions, directory, old start) {
@@ -35,7 +81,7 @@ fn tally(
 
   var found = start
   loop {
-    invariant is_sound(answers, decisions, found)
+    invariant if is_sound(answers, decisions, old start) { is_sound(answers, decisions, found) }
     invariant every desk in (old start).counted { found.counted.has(desk) }
     invariant if has_reasons(answers, decisions, directory, old start) {
       has_reasons(answers, decisions, directory, found)
@@ -50,7 +96,7 @@ fn tally(
       found.counted.add(desk)
     } else {
       found.skipped.add(
-        next_skipped(answers, decisions, directory, found, was_skipped) else return found
+        next_skipped(answers, decisions, directory, found, choices) else return found
       )
     }
   }
@@ -93,15 +139,14 @@ fn next_supported(answers: Answers, decisions: Decisions, found: Tally) -> Name?
 }
 
 // A desk that's ruled out isn't skipped if its decision counts, and that may turn on other skips.
-// So those are found first. If each of these desks is waiting for another, one has to go anyway:
-// the first that was skipped last time, or else the first to have decided. So a tally that's given
-// its own result's skips makes the same choices again, and gets the same result.
+// So those are found first. If each of these desks is waiting for another, one has to go anyway,
+// and it's the first in `choices`.
 fn next_skipped(
   answers: Answers,
   decisions: Decisions,
   directory: Directory,
   found: Tally,
-  was_skipped: Set<Name>,
+  choices: [Name],
 ) -> Name? {
   claim if result is some(desk) {
     not found.has(desk) and has_reason(answers, decisions, directory, found, desk)
@@ -109,49 +154,60 @@ fn next_skipped(
 
   claim if result is none {
     every desk, _ in directory {
-      found.has(desk) or not has_reason(answers, decisions, directory, found, desk)
+      found.has(desk)
+        or not has_reason(answers, decisions, directory, found, desk)
+        or (decisions.has(desk) and not choices.has(desk))
     }
   }
 
-  var waiting = Set<Name>()
+  var waiting = Set<Name>(), hopeful = Set<Name>()
   for desk, _ in directory {
     if found.has(desk) or not has_reason(answers, decisions, directory, found, desk) { continue }
-    if not may_count(answers, decisions, directory, found, desk) { return desk }
+    if not decisions.has(desk) { return desk }
+    if waiting.is_empty() { hopeful = may_count(answers, decisions, directory, found) }
+    if not hopeful.has(desk) { return desk }
     waiting.add(desk)
   }
 
-  (was_skipped.keys() + decisions.keys()).first_where(desk => waiting.has(desk))
+  // A decision is no use if it needs its own desk's skip. This is slower to find, so it comes last.
+  for desk in waiting {
+    if not may_count(answers, decisions, directory, found, unskipped: desk).has(desk) {
+      return desk
+    }
+  }
+
+  choices.first_where(desk => waiting.has(desk))
 }
 
-// Whether other desks' skips could make this one's decision count. It hopes for the best, so it
-// lets a desk that's still open both count and be skipped.
+// Returns the desks whose decisions more skips could make count. It hopes for the best, so it lets
+// a desk that's still open both count and be skipped.
 fn may_count(
   answers: Answers,
   decisions: Decisions,
   directory: Directory,
   found: Tally,
-  desk: Name,
-) -> Bool {
-  if not decisions.has(desk) { return false }
-
+  unskipped: Name? = none,
+) -> Set<Name> {
   var hoped = copy found, has_grown = true
   while has_grown {
     has_grown = false
-    for other, _ in directory {
-      if found.has(other) { continue }
-      if is_supported(answers, decisions, hoped, other) and hoped.counted.add(other) {
+    for desk, _ in directory {
+      if found.has(desk) { continue }
+      if not hoped.counted.has(desk) and is_supported(answers, decisions, hoped, desk) {
+        hoped.counted.add(desk)
         has_grown = true
       }
 
-      if other != desk
-          and has_reason(answers, decisions, directory, hoped, other)
-          and hoped.skipped.add(other) {
+      if desk != unskipped
+          and not hoped.skipped.has(desk)
+          and has_reason(answers, decisions, directory, hoped, desk) {
+        hoped.skipped.add(desk)
         has_grown = true
       }
     }
   }
 
-  hoped.counted.has(desk)
+  hoped.counted
 }
 
 // Whether `desk` has a decision whose facts all hold.
