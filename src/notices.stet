@@ -112,7 +112,17 @@ pub fn ToClerk.line(self) -> Text {
 }
 
 fn list_by_name(findings: Findings) -> Text {
-  findings.keys().sorted().map(name => "{name} {findings[name]}").join("; ")
+  claim result.size <= findings.size * (facts.max_name_size + facts.max_value_size + 3)
+
+  var list = ""
+  for done, name in findings.keys().sorted() {
+    invariant list.size <= done * (facts.max_name_size + facts.max_value_size + 3)
+
+    if done > 0 { list.add("; ") }
+    list.add("{name} {findings[name]}")
+  }
+
+  list
 }
 
 // What a connection has yet to send. If `is_last` is set, it closes after that.

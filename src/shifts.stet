@@ -192,6 +192,12 @@ fn decide(edit state: State, caller: LineId, desk: Name, basis: Facts, findings:
   }
 
   claim state.has_told_the_truth(since: old state)
+  claim if (old state).caller_at(caller)?.place is some(:at_desk(_, seat)) {
+    (old state).clerk_at(seat) is some(before)
+      and state.clerk_at(seat) is some(after)
+      and after.has_ended_visit(before, :decided)
+  }
+
   claim every other: Reference {
     other == (old state).caller_at(caller)?.reference
       or identical(state.story_at(other), (old state).story_at(other))

@@ -195,7 +195,8 @@ pub fn Story.decide(edit self, desk: Name, basis: Facts, findings: Findings, dir
 
   proof follows_by_reasons(self, directory)
   spec before = Tally { counted: @counted, skipped: @skipped }
-  @decisions[desk] = Decision { basis, findings, number: @decision_number(desk) + 1 }
+  number = Size.of(@decision_number(desk) + 1) else panic("no decision is replaced 2^56 times")
+  @decisions[desk] = Decision { basis, findings, number }
   so_far = Tally { counted: @counted.union(Set.of([desk])), skipped: @skipped }
   prove every other: Name {
     if has_reason(@answers, old @decisions, directory, before, other) {

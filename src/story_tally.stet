@@ -162,6 +162,13 @@ fn next_skipped(
 
   var waiting = Set<Name>(), hopeful = Set<Name>()
   for desk, _ in directory {
+    invariant every other, _ in directory {
+      _rest.has(other)
+        or found.has(other)
+        or not has_reason(answers, decisions, directory, found, other)
+        or (waiting.has(other) and decisions.has(other))
+    }
+
     if found.has(desk) or not has_reason(answers, decisions, directory, found, desk) { continue }
     if not decisions.has(desk) { return desk }
     if waiting.is_empty() { hopeful = may_count(answers, decisions, directory, found) }
