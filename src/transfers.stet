@@ -46,6 +46,7 @@ pub fn route(edit state: State, line: LineId) {
     if state.free_clerk_at(desk) is some(clerk) { return begin_visit(edit state, line, clerk) }
   }
 
+  prove if next.remaining.is_empty() { state.is_finished(story) }
   state.edit_caller(line, caller => caller.wait(next))
 }
 
