@@ -79,6 +79,8 @@ Desks
 - A skip can't rest on a decision that counts only because of that same skip.
 - A new decision can need a recheck at once, if it was made on a `NONE` and brings back that skipped
   desk's decision. This takes desks that have swapped order.
+- In a circle, the desk that "was skipped first" goes by the story as it was last saved. A skip that
+  only `LOOKUP` has reported, while the caller was away, doesn't count for that.
 - A closed desk's decisions go on counting. Its needs stay too, so another desk can't drop a finding
   that it used, and a desk may still declare a need for its findings.
 

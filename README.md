@@ -251,8 +251,9 @@ What counts
   desk in `DESKS` is skipped or has a decision that counts. `RECHECK` and `SUSPENDED` are sent only for
   a decision that doesn't, at a desk that isn't skipped, and `ANSWERED` only for an answer that's saved.
 - `LOOKUP` is answered for any story on file. It says `counts` exactly if that desk's decision does,
-  and `skipped` exactly if the desk is, under the present declarations. If the desk has decided there,
-  it first gives that decision's number and findings, as they're saved.
+  and `skipped` exactly if the desk is, when the story is worked out afresh under the present
+  declarations. That this agrees with what the caller was told is only tested. If the desk has decided
+  there, `LOOKUP` first gives that decision's number and findings, as they're saved.
 - Each `FACT` or `NONE` is as the story has it now, and during a visit it's sent again if that changes.
 
 What's skipped
@@ -292,7 +293,8 @@ What a clerk hears
 
 What's sent
 
-- No value or speech is too long for the line that passes it on.
+- No value or speech is too long for the line that passes it on. For `DECISION`, that's if it has at
+  most 16 findings, and it's only tested that a desk can't declare more.
 
 ### Where the proofs stop
 
@@ -312,8 +314,8 @@ What's sent
 ## What's checked at run time
 
 A story is removed only if it's been unused for 90 days. The store also tests each change against the
-rules for saved answers and decisions, though they're proved, and a desk's facts are tested once more
-as it decides.
+rules for saved answers, decisions and their numbers, though they're proved, and a desk's facts are
+tested once more as it decides.
 
 ## What's only tested
 
@@ -325,7 +327,8 @@ as it decides.
   search for it ends.
 - That `LOOKUP` and `RESUME`, which work out afresh what counts and what's skipped, get just what the
   caller was last told, if nothing has changed since.
-- The values in `WAS`, that there's no `EARLIER` but the desk's findings, who hears a clerk's `SAY`, and who hears `AGREED` or `DECLINED`.
+- The values in `WAS`, that there's no `EARLIER` but the desk's findings, who hears a clerk's `SAY`,
+  and who hears `AGREED` or `DECLINED`.
 - That a transfer goes to a desk in the caller's next step, the order of the queue, the desks in
   `WAIT` and `STALLED`, and that nobody waits while a clerk is free.
 - The checks on declarations, that old stories do get removed, the limit on new ones, and that
