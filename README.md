@@ -162,11 +162,31 @@ while the finding is awaited, and has to be rechecked if there's a value.
 A changed `WHEN` doesn't undo that desk's own decisions. It applies at once to callers on the line,
 and to others when they call. A desk that has left `DESKS` is still skipped by its last declaration.
 
+### Desks in a circle
+
 Desks that have swapped order can end up in a circle, where each is ruled out but has a decision that
-would count if another were skipped. Then the one that was skipped first stays so. If none of them is
-skipped yet, it's the one that first decided in that story. But a desk isn't left skipped with all of
-its facts back, unless counting its decision would take them away, or put another desk in the circle
-in the same position. So a desk that only depends on a circle never loses its decision to it.
+would count if another were skipped. A skip never rests on a decision that counts only because of
+that same skip, so one of those desks has to be skipped first, and the rest follow from that.
+
+1. If just one of them was skipped when the story was last saved, it stays so. A skip that only
+   `LOOKUP` has reported, while the caller was away, hasn't been saved.
+2. If several were, the first by name stays skipped, except that a skip which followed from another
+   comes after that one. It makes no difference which has been skipped for longest.
+3. If none was, the relay skips the one that first decided in that story.
+4. The relay then looks again at any desk that's left skipped with all of its facts back. It lets that
+   decision count instead, unless doing so would take its facts away, or put another desk in the
+   circle in the same position. So a desk that only depends on a circle keeps its decision.
+
+Circles have these limits:
+
+- Putting an answer or a finding back may not restore a decision. Say that `a` counts and `b` is
+  skipped, and both decided on an income of 900. If the caller confirms 90, both are skipped. When
+  they put it back to 900, `a` stays skipped because of its name, and it's `b` that counts.
+- A new decision can need a recheck at once, if it was made on a `NONE` and brings back that skipped
+  desk's decision.
+- The relay doesn't try every combination of skips, which could take for ever. It keeps the other
+  skips where it can, so where several circles interlock, it can miss a way to let a decision count.
+- A circle of hundreds of desks can take seconds a request.
 
 ## Amending a finding
 
@@ -246,7 +266,7 @@ What counts
   isn't a value: a decision that was made on `NONE` counts only while that finding's desk is skipped.
 - A decision whose facts are all the same does count, unless its desk is skipped. A skip never takes
   the place of such a decision, if no decision in the story was made on `NONE`. In other stories, it's
-  only tested that a skip doesn't wrongly do so, and NOTES.md names a limit where circles interlock.
+  only tested that a skip doesn't wrongly do so, and it can where circles interlock.
 - `FINDING` is sent only for a finding that counts, with its value, and `FINISHED` only when every
   desk in `DESKS` is skipped or has a decision that counts. `RECHECK` and `SUSPENDED` are sent only for
   a decision that doesn't, at a desk that isn't skipped, and `ANSWERED` only for an answer that's saved.
