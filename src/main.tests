@@ -1,56 +1,28 @@
 // These tests run the real main on a simulated network, disk and clock.
 import net
 import tasks
-import server/scenarios {
-  close, day, host, move_clock, power_loss, send_sigterm, set_disk_fault, start, wait, write_bytes,
+import server/scenarios { close, host, send_sigterm, set_disk_fault, start, wait, write_bytes }
+import ./scenes/helpers/steps {
+  amend, call, crash_and_restart, declare, Desk, desks_setting, dial_in, exchange, expect_news,
+  let_days_pass, look_up, receive, reference_of, send, serve_next, staff, standing, tell,
+  visit_line, with_desks,
 }
-import ./tickets
 
 with scenarios
 
-const desks = "DESKS=intake:intake-0123456789ab,grant:grant-0123456789ab,supply:supply-0123456789ab"
-
-fn with_relay(scenario: fn()) {
-  scenarios.run(main, settings: ["--listen", "127.0.0.1:8090", desks], scenario)
+// Runs the scene on a new relay that has these names in DESKS. No desk has dialed in.
+pub fn with_relay(desks: [Text], scene: fn()) {
+  scenarios.run(main, settings: ["--listen", "0.0.0.0:8090", desks_setting(desks)], scene)
 }
 
-// Sends a request on the named connection, which stays open, and returns the lines that arrive.
-fn send(connection: Str, request: Str) -> List<Text> { exchange(connection, "{request}\n") }
+// Each of these needs a finding from the one before.
+const grant_desks: List<Desk> = [
+  Desk { name: "intake", declaration: "NEEDS income household FINDS band" },
+  Desk { name: "grant", declaration: "NEEDS intake.band bill FINDS amount" },
+  Desk { name: "supply", declaration: "NEEDS grant.amount meter FINDS credit date" },
+]
 
-fn receive(connection: Str) -> List<Text> { exchange(connection, "") }
-
-fn exchange(connection: Str, text: Str) -> List<Text> {
-  write_bytes(connection, text, 2s).bytes().utf8_lossy().lines().map(line => "{line}")
-}
-
-fn dial_in(connection: Str, desk: Str, declaration: Str) -> List<Text> {
-  send(connection, "DESK {desk}-0123456789ab {declaration}")
-}
-
-// Begins a story, and returns its ticket.
-fn call(connection: Str) -> Text {
-  lines = send(connection, "CALL")
-  expect lines.last() == "OK"
-  lines[0].strip_prefix("TICKET ") else panic("no ticket")
-}
-
-// Gives an answer and confirms it. Returns the lines that follow ANSWERED.
-fn tell(connection: Str, answer: Str) -> List<Text> {
-  read_back = send(connection, "ANSWER {answer}")
-  number = read_back[0].words().get(1) else panic("no number")
-  expect read_back == ["CHECK {number} {answer}", "OK"]
-
-  lines = send(connection, "YES {number}")
-  expect lines[0] == "ANSWERED {answer}"
-  copy lines[1..]
-}
-
-// Has a clerk dial in at each desk, on a connection with the desk's name.
-fn open_desks() {
-  expect dial_in("intake", "intake", "NEEDS income household FINDS band") == ["OK"]
-  expect dial_in("grant", "grant", "NEEDS intake.band bill FINDS amount") == ["OK"]
-  expect dial_in("supply", "supply", "NEEDS grant.amount meter FINDS credit date") == ["OK"]
-}
+const grant_desk_names: List<Text> = grant_desks.map(desk => desk.name)
 
 // Begins a story that has every answer, and returns its ticket.
 fn call_and_answer(connection: Str) -> Text {
@@ -62,18 +34,8 @@ fn call_and_answer(connection: Str) -> Text {
   ticket
 }
 
-fn visit_line(ticket: Str) -> Text { "VISIT {Text(tickets.reference_for(ticket))}" }
-
-// Has a desk take the next caller, and decide at once.
-fn serve_next(desk: Str, findings: Str) {
-  lines = send(desk, "NEXT")
-  briefing = lines[lines.size - 2].strip_prefix("PROCEED ") else panic("nobody was waiting")
-  expect send(desk, "DECIDE {briefing} {findings}") == ["END decided", "OK"]
-}
-
 // Takes Ann through every desk, and returns her ticket.
 fn finish_ann() -> Text {
-  open_desks()
   ticket = call_and_answer("ann")
   serve_next("intake", "band low")
   serve_next("grant", "amount 300")
@@ -83,7 +45,7 @@ fn finish_ann() -> Text {
 }
 
 test "a desk needs its token" {
-  with_relay(() => {
+  with_relay(grant_desk_names, () => {
     reply = write_bytes("stranger", "DESK guess NEEDS income FINDS band\n", 1s)
     expect reply.bytes() == "ERR token\n"
     expect reply.is_closed()
@@ -91,17 +53,16 @@ test "a desk needs its token" {
 }
 
 test "a declaration survives a power failure" {
-  with_relay(() => {
+  with_relay(grant_desk_names, () => {
     expect dial_in("early", "grant", "NEEDS intake.band FINDS amount") == ["ERR no_such_finding"]
     expect dial_in("intake", "intake", "NEEDS income FINDS band") == ["OK"]
-    power_loss()
-    start([])
+    crash_and_restart()
     expect dial_in("grant", "grant", "NEEDS intake.band FINDS amount") == ["OK"]
   })
 }
 
 test "an answer is kept only once it's confirmed" {
-  with_relay(() => {
+  with_relay(grant_desk_names, () => {
     _ = dial_in("intake", "intake", "NEEDS income rent FINDS band")
     ticket = call("ann")
     expect send("ann", "ANSWER religion none") == ["ERR not_needed"]
@@ -114,14 +75,13 @@ test "an answer is kept only once it's confirmed" {
     expect send("ann", "YES 3") == ["ANSWERED income 900", "ASK rent", "OK"]
     expect send("ann", "ANSWER rent 400") == ["CHECK 4 rent 400", "OK"]
 
-    power_loss()
-    start([])
+    crash_and_restart()
     expect send("ann-again", "RESUME {ticket}") == ["ANSWERED income 900", "ASK rent", "OK"]
   })
 }
 
 test "a ticket opens its own story, and cuts off the line that had it" {
-  with_relay(() => {
+  with_relay(grant_desk_names, () => {
     _ = dial_in("intake", "intake", "NEEDS income rent FINDS band")
     ticket = call("ann")
     _ = call("bo")
@@ -137,7 +97,7 @@ test "a ticket opens its own story, and cuts off the line that had it" {
 }
 
 test "a caller who is early waits for the desks to dial in" {
-  with_relay(() => {
+  with_relay(grant_desk_names, () => {
     expect send("ann", "CALL")[1..] == ["STALLED grant intake supply", "OK"]
     _ = dial_in("intake", "intake", "NEEDS income FINDS band")
     expect receive("ann") == ["ASK income"]
@@ -152,8 +112,7 @@ test "a caller who is early waits for the desks to dial in" {
 }
 
 test "a caller answers each question once, and each clerk sees only their desk's facts" {
-  with_relay(() => {
-    open_desks()
+  with_desks(grant_desks, () => {
     for desk in ["intake", "grant", "supply"] { expect send(desk, "NEXT") == ["OK"] }
     ticket = call("ann")
     visit = visit_line(ticket)
@@ -177,8 +136,7 @@ test "a caller answers each question once, and each clerk sees only their desk's
 }
 
 test "callers are served in the order that they called, and keep their place if a clerk hangs up" {
-  with_relay(() => {
-    open_desks()
+  with_desks(grant_desks, () => {
     ann = call("ann")
     bo = call_and_answer("bo")
     for answer in ["income 5", "household 1"] { _ = tell("ann", answer) }
@@ -198,8 +156,7 @@ test "callers are served in the order that they called, and keep their place if 
 }
 
 test "when two clerks ask for the only caller at once, one gets them" {
-  with_relay(() => {
-    open_desks()
+  with_desks(grant_desks, () => {
     _ = dial_in("relief", "intake", "NEEDS income household FINDS band")
     ticket = call_and_answer("ann")
     replies =
@@ -210,8 +167,7 @@ test "when two clerks ask for the only caller at once, one gets them" {
 }
 
 test "a desk's needs can change only when no clerk is there" {
-  with_relay(() => {
-    open_desks()
+  with_desks(grant_desks, () => {
     expect dial_in("second", "intake", "NEEDS income FINDS band") == ["ERR in_use"]
     close("intake")
     _ = call("ann")
@@ -222,10 +178,10 @@ test "a desk's needs can change only when no clerk is there" {
 }
 
 test "a correction that leaves the first finding as it was takes one visit" {
-  with_relay(() => {
+  with_desks(grant_desks, () => {
     ticket = finish_ann()
-    look_up = "LOOKUP {Text(tickets.reference_for(ticket))}"
-    expect send("supply", look_up) == ["DECISION 1 credit 300; date March", "STANDING counts", "OK"]
+    expect look_up("supply", ticket)
+      == ["DECISION 1 credit 300; date March", "STANDING counts", "OK"]
     expect tell("ann", "income 950") == [
       "RECHECK intake band",
       "SUSPENDED grant amount",
@@ -233,7 +189,7 @@ test "a correction that leaves the first finding as it was takes one visit" {
       "WAIT intake",
       "OK",
     ]
-    expect send("supply", look_up)
+    expect look_up("supply", ticket)
       == ["DECISION 1 credit 300; date March", "STANDING suspended", "OK"]
     for desk in ["grant", "supply"] { expect send(desk, "NEXT") == ["OK"] }
 
@@ -261,15 +217,14 @@ test "a correction that leaves the first finding as it was takes one visit" {
 }
 
 test "a correction that changes a finding sends the caller on to the desk that used it" {
-  with_relay(() => {
+  with_desks(grant_desks, () => {
     ticket = finish_ann()
     _ = tell("ann", "income 2000")
     serve_next("intake", "band middle")
     expect receive("ann")[2..]
       == ["FINDING intake.band middle", "RECHECK grant amount", "WAIT grant"]
 
-    power_loss()
-    start([])
+    crash_and_restart()
     expect send("ann-again", "RESUME {ticket}")[4..] == [
       "FINDING intake.band middle",
       "RECHECK grant amount",
@@ -281,8 +236,7 @@ test "a correction that changes a finding sends the caller on to the desk that u
 }
 
 test "a clerk can't decide on facts that were corrected during the visit" {
-  with_relay(() => {
-    open_desks()
+  with_desks(grant_desks, () => {
     _ = call_and_answer("ann")
     _ = send("intake", "NEXT")
     _ = receive("ann")
@@ -297,7 +251,7 @@ test "a clerk can't decide on facts that were corrected during the visit" {
 }
 
 test "a visit ends if a correction suspends one of its facts, or makes it unnecessary" {
-  with_relay(() => {
+  with_desks(grant_desks, () => {
     _ = finish_ann()
     _ = tell("ann", "bill 700")
     _ = send("grant", "NEXT")
@@ -314,8 +268,7 @@ test "a visit ends if a correction suspends one of its facts, or makes it unnece
 }
 
 test "when a correction and a decision race, the finding never counts" {
-  with_relay(() => {
-    open_desks()
+  with_desks(grant_desks, () => {
     ticket = call_and_answer("ann")
     _ = send("intake", "NEXT")
     _ = send("ann", "ANSWER income 2000")
@@ -324,16 +277,15 @@ test "when a correction and a decision race, the finding never counts" {
       () => tasks.all(() => send("ann", "YES 5"), () => send("intake", "DECIDE 1 band low")),
     )
 
-    standing = send("intake", "LOOKUP {Text(tickets.reference_for(ticket))}")
-    expect standing == ["STANDING undecided", "OK"]
-      or standing == ["DECISION 1 band low", "STANDING recheck", "OK"]
+    saved = look_up("intake", ticket)
+    expect saved == ["STANDING undecided", "OK"]
+      or saved == ["DECISION 1 band low", "STANDING recheck", "OK"]
     expect send("grant", "NEXT") == ["OK"]
   })
 }
 
 test "what's said in a visit reaches the other side, and nobody else" {
-  with_relay(() => {
-    open_desks()
+  with_desks(grant_desks, () => {
     _ = call_and_answer("ann")
     _ = call_and_answer("bo")
     expect send("ann", "SAY intake hello?") == ["ERR no_visit"]
@@ -368,9 +320,9 @@ fn probe_as_grant(ticket: Str) -> List<Text> {
     "NEXT",
     "DECIDE 9 amount 1",
     "DECIDE 1 band low",
-    "AMEND {Text(tickets.reference_for(ticket))} 1 band low",
-    "AMEND {Text(tickets.reference_for(ticket))} 1 amount 30",
-    "LOOKUP {Text(tickets.reference_for(ticket))}",
+    "AMEND {reference_of(ticket)} 1 band low",
+    "AMEND {reference_of(ticket)} 1 amount 30",
+    "LOOKUP {reference_of(ticket)}",
   ]
   requests.flat_map(request => send("grant", request))
 }
@@ -378,8 +330,7 @@ fn probe_as_grant(ticket: Str) -> List<Text> {
 // Ann sees grant twice, and corrects her secrets during a visit and between the two.
 fn all_that_grant_hears(secrets: Secrets) -> List<Text> {
   var heard = List<Text>()
-  with_relay(() => {
-    open_desks()
+  with_desks(grant_desks, () => {
     ticket = call("ann")
     heard.append(probe_as_grant(ticket))
     for answer in [
@@ -429,8 +380,7 @@ test "a clerk hears the same, refusals included, whatever the answers that they 
 }
 
 test "a clerk can propose a correction, and only the caller can confirm it" {
-  with_relay(() => {
-    open_desks()
+  with_desks(grant_desks, () => {
     _ = call_and_answer("ann")
     _ = send("intake", "NEXT")
     expect send("intake", "PROPOSE bill 1") == ["ERR not_needed"]
@@ -447,8 +397,7 @@ test "a clerk can propose a correction, and only the caller can confirm it" {
 }
 
 test "a proposal outlasts its visit, but the next clerk doesn't hear the reply" {
-  with_relay(() => {
-    open_desks()
+  with_desks(grant_desks, () => {
     _ = call_and_answer("ann")
     _ = send("intake", "NEXT")
     _ = send("intake", "PROPOSE income 90")
@@ -460,8 +409,7 @@ test "a proposal outlasts its visit, but the next clerk doesn't hear the reply" 
 }
 
 test "a caller who is dropped keeps their story, and goes to the back of the queue" {
-  with_relay(() => {
-    open_desks()
+  with_desks(grant_desks, () => {
     ann = call_and_answer("ann")
     bo = call_and_answer("bo")
     _ = send("intake", "NEXT")
@@ -473,8 +421,7 @@ test "a caller who is dropped keeps their story, and goes to the back of the que
 }
 
 test "neither side can pile up words for one who has stopped reading" {
-  with_relay(() => {
-    open_desks()
+  with_desks(grant_desks, () => {
     _ = call_and_answer("ann")
     _ = send("intake", "NEXT")
     (speaker, say) = each(("ann", "SAY intake"), ("intake", "SAY"))
@@ -484,7 +431,7 @@ test "neither side can pile up words for one who has stopped reading" {
 }
 
 test "a desk that comes to need more doesn't call back those that it has seen" {
-  with_relay(() => {
+  with_desks(grant_desks, () => {
     _ = finish_ann()
     close("intake")
     expect dial_in("wider", "intake", "NEEDS income household rent FINDS band") == ["OK"]
@@ -495,7 +442,7 @@ test "a desk that comes to need more doesn't call back those that it has seen" {
 }
 
 test "a desk that drops a need isn't shown that fact again, even as it was last time" {
-  with_relay(() => {
+  with_desks(grant_desks, () => {
     _ = finish_ann()
     close("intake")
     expect dial_in("narrower", "intake", "NEEDS household FINDS band") == ["OK"]
@@ -520,20 +467,19 @@ fn decide_on_a_note_and_drop_it() -> Text {
 }
 
 test "a decision has to be rechecked once a finding that it used is no longer made" {
-  with_relay(() => {
+  with_relay(grant_desk_names, () => {
     ticket = decide_on_a_note_and_drop_it()
     close("intake")
     expect dial_in("narrower", "intake", "NEEDS income household FINDS band") == ["OK"]
     _ = tell("ann", "income 950")
     serve_next("narrower", "band low")
     expect receive("ann")[2..] == ["FINDING intake.band low", "RECHECK grant amount", "WAIT grant"]
-    expect send("grant", "LOOKUP {Text(tickets.reference_for(ticket))}")
-      == ["DECISION 1 amount 300", "STANDING recheck", "OK"]
+    expect look_up("grant", ticket) == ["DECISION 1 amount 300", "STANDING recheck", "OK"]
   })
 }
 
 test "a suspended desk isn't seen again if the finding that it has stopped needing is confirmed" {
-  with_relay(() => {
+  with_relay(grant_desk_names, () => {
     _ = decide_on_a_note_and_drop_it()
     _ = send("grant", "NEXT")
     expect tell("ann", "income 950")
@@ -545,7 +491,7 @@ test "a suspended desk isn't seen again if the finding that it has stopped needi
 }
 
 test "a visit ends if a correction is taken back, and leaves the desk only suspended" {
-  with_relay(() => {
+  with_relay(grant_desk_names, () => {
     _ = decide_on_a_note_and_drop_it()
     for answer in ["income 950", "bill 700"] { _ = tell("ann", answer) }
     expect send("grant", "NEXT").has("FACT bill 700")
@@ -556,10 +502,9 @@ test "a visit ends if a correction is taken back, and leaves the desk only suspe
 }
 
 test "a suspended desk looks again if the finding that it has stopped needing can't be confirmed" {
-  with_relay(() => {
+  with_relay(grant_desk_names, () => {
     ticket = decide_on_a_note_and_drop_it()
-    power_loss()
-    start(["DESKS=grant:grant-0123456789ab"])
+    crash_and_restart([desks_setting(["grant"])])
     _ = dial_in("relief", "grant", "NEEDS bill FINDS amount")
     _ = send("ann-again", "RESUME {ticket}")
     expect tell("ann-again", "income 950")
@@ -574,10 +519,9 @@ test "a suspended desk looks again if the finding that it has stopped needing ca
 }
 
 test "a suspended desk isn't seen again if a return to another can confirm its finding" {
-  with_relay(() => {
+  with_desks(grant_desks, () => {
     ticket = finish_ann()
-    power_loss()
-    start(["DESKS=grant:grant-0123456789ab,supply:supply-0123456789ab"])
+    crash_and_restart([desks_setting(["grant", "supply"])])
     expect dial_in("a", "grant", "NEEDS bill FINDS amount") == ["OK"]
     expect dial_in("b", "supply", "NEEDS meter FINDS credit date") == ["OK"]
     _ = send("b", "NEXT")
@@ -591,8 +535,7 @@ test "a suspended desk isn't seen again if a return to another can confirm its f
 }
 
 test "a desk can't add a finding that one of its decisions lacks" {
-  with_relay(() => {
-    open_desks()
+  with_desks(grant_desks, () => {
     _ = call_and_answer("ann")
     serve_next("intake", "band low")
     for desk in ["intake", "grant"] { close(desk) }
@@ -602,7 +545,7 @@ test "a desk can't add a finding that one of its decisions lacks" {
 }
 
 test "a desk can take back a finding that it left out by mistake" {
-  with_relay(() => {
+  with_desks(grant_desks, () => {
     _ = finish_ann()
     close("supply")
     expect dial_in("slip", "supply", "NEEDS grant.amount meter FINDS credit") == ["OK"]
@@ -612,12 +555,10 @@ test "a desk can take back a finding that it left out by mistake" {
 }
 
 test "callers skip a desk whose token is taken away, and wait if another needs its finding" {
-  with_relay(() => {
-    open_desks()
+  with_desks(grant_desks, () => {
     ticket = call_and_answer("ann")
     serve_next("intake", "band low")
-    power_loss()
-    start(["DESKS=intake:intake-0123456789ab,supply:supply-0123456789ab"])
+    crash_and_restart([desks_setting(["intake", "supply"])])
     expect send("ann-again", "RESUME {ticket}").last_items(2) == ["STALLED supply", "OK"]
     expect dial_in("a", "grant", "NEEDS intake.band bill FINDS amount") == ["ERR token"]
     expect dial_in("b", "supply", "NEEDS meter FINDS credit date") == ["OK"]
@@ -626,13 +567,8 @@ test "callers skip a desk whose token is taken away, and wait if another needs i
   })
 }
 
-fn let_days_pass(days: Int) {
-  move_clock(day * days)
-  wait(1h, jumps: 10)
-}
-
 test "a story is kept for 90 days after its last call, and while its caller is on the line" {
-  with_relay(() => {
+  with_relay(grant_desk_names, () => {
     [gone, returns, stays] =
       ["gone", "returns", "stays"].map(name => call(name)) else panic("three")
     for name in ["gone", "returns"] { close(name) }
@@ -659,7 +595,7 @@ fn greet_from(machine: Str, greeting: Str) -> Text {
 
 test "one address may begin 1,000 stories an hour, and can still come back to them" {
   set_time_limit(120s)
-  scenarios.run(main, settings: ["--listen", "0.0.0.0:8090", desks], () => {
+  with_relay(grant_desk_names, () => {
     replies = List.filled_by(1_000, _ => greet_from("gateway", "CALL"))
     expect replies.all(reply => reply.starts_with("TICKET "))
     expect greet_from("gateway", "CALL") == "ERR try_later"
@@ -677,7 +613,7 @@ test "one address may begin 1,000 stories an hour, and can still come back to th
 
 // This runs many times, with a crash, a power loss, a full disk or a failed sync at each write.
 test "whatever fails, a confirmed correction is kept, and never without its suspensions" {
-  with_relay(() => {
+  with_desks(grant_desks, () => {
     ticket = finish_ann()
     expect send("ann", "ANSWER income 2000") == ["CHECK 5 income 2000", "OK"]
     reply = simulate(() => send("ann", "YES 5"))
@@ -697,8 +633,7 @@ test "whatever fails, a confirmed correction is kept, and never without its susp
 }
 
 test "whatever fails, a caller isn't sent back to a desk that was told its decision was recorded" {
-  with_relay(() => {
-    open_desks()
+  with_desks(grant_desks, () => {
     ticket = call_and_answer("ann")
     _ = send("intake", "NEXT")
     reply = simulate(() => send("intake", "DECIDE 1 band low"))
@@ -710,8 +645,7 @@ test "whatever fails, a caller isn't sent back to a desk that was told its decis
 }
 
 test "while the disk is full, an answer is refused but a visit goes on" {
-  with_relay(() => {
-    open_desks()
+  with_desks(grant_desks, () => {
     _ = call_and_answer("ann")
     _ = send("intake", "NEXT")
     _ = send("ann", "ANSWER income 2000")
@@ -730,8 +664,7 @@ test "while the disk is full, an answer is refused but a visit goes on" {
 // At a rare length of its journal, such as 2,030 bytes, the store takes a clean stop for a crash,
 // and needs room for a copy. The desks alone come to just that length, so this saves a story too.
 test "the relay starts on a full disk" {
-  with_relay(() => {
-    open_desks()
+  with_desks(grant_desks, () => {
     _ = call("ann")
     send_sigterm()
     set_disk_fault(:full)
@@ -741,8 +674,7 @@ test "the relay starts on a full disk" {
 }
 
 test "a caller can hold for hours, and is told of a shutdown" {
-  with_relay(() => {
-    open_desks()
+  with_desks(grant_desks, () => {
     _ = call_and_answer("ann")
     wait(3h, jumps: 10)
     _ = send("intake", "NEXT")
@@ -753,7 +685,7 @@ test "a caller can hold for hours, and is told of a shutdown" {
 }
 
 test "a first line that's refused, or any line that's too long, closes the connection" {
-  with_relay(() => {
+  with_relay(grant_desk_names, () => {
     stranger = write_bytes("stranger", "HELLO\nCALL\n", 1s)
     expect stranger.bytes() == "ERR unknown\n" and stranger.is_closed()
 
@@ -765,8 +697,7 @@ test "a first line that's refused, or any line that's too long, closes the conne
 }
 
 test "whatever fails, a caller doesn't hear of a decision that wasn't saved" {
-  with_relay(() => {
-    open_desks()
+  with_desks(grant_desks, () => {
     ticket = call_and_answer("ann")
     _ = send("intake", "NEXT")
     (_, heard) = simulate(
@@ -780,9 +711,8 @@ test "whatever fails, a caller doesn't hear of a decision that wasn't saved" {
 
 test "the longest speech that's accepted reaches the other side in a line of 8,192 bytes at most" {
   desk = "d".repeat(32)
-  settings: List<Text> = ["--listen", "127.0.0.1:8090", "DESKS={desk}:{desk}-0123456789ab"]
   (speaker, say, hearer) = each(("clerk", "SAY", "ann"), ("ann", "SAY {desk}", "clerk"))
-  scenarios.run(main, settings: settings.map(it => it[..]), () => {
+  with_relay([desk], () => {
     _ = dial_in("clerk", desk, "NEEDS FINDS band")
     _ = call("ann")
     _ = send("clerk", "NEXT")
@@ -805,47 +735,35 @@ test "the relay doesn't start with more desks than a line can name" {
 
 // ## Skipping
 
-const schemes: List<(Text, Text)> = [
-  ("intake", "NEEDS income heating FINDS eligible fuel"),
-  (
-    "gas",
-    "NEEDS intake.eligible intake.fuel meter FINDS amount WHEN intake.eligible yes; intake.fuel gas; intake.fuel lpg",
-  ),
-  (
-    "oil",
-    "NEEDS intake.eligible intake.fuel tank FINDS amount WHEN intake.eligible yes; intake.fuel oil",
-  ),
-  ("delivery", "NEEDS oil.amount address FINDS date"),
-  ("pay", "NEEDS intake.eligible gas.amount? oil.amount? bank FINDS paid WHEN intake.eligible yes"),
-]
+const intake_desk = Desk { name: "intake", declaration: "NEEDS income heating FINDS eligible fuel" }
 
-fn setting_for(names: [Text]) -> Text {
-  "DESKS={names.map(desk => "{desk}:{desk}-0123456789ab").join(",")}"
+const gas_desk = Desk {
+  name: "gas",
+  declaration: "NEEDS intake.eligible intake.fuel meter FINDS amount WHEN intake.eligible yes; intake.fuel gas; intake.fuel lpg",
 }
 
-// Starts a relay with these desks. Each has a clerk, on a connection with the desk's name.
-fn with_desks(declarations: [(Text, Text)], scenario: fn()) {
-  listed = setting_for(declarations.map(it => it.0))
-  scenarios.run(main, settings: ["--listen", "127.0.0.1:8090", listed], () => {
-    for (desk, declaration) in declarations { expect dial_in(desk, desk, declaration) == ["OK"] }
-    scenario()
-  })
+const oil_desk = Desk {
+  name: "oil",
+  declaration: "NEEDS intake.eligible intake.fuel tank FINDS amount WHEN intake.eligible yes; intake.fuel oil",
 }
 
-// The desk's clerk hangs up, and dials in again. Returns the reply.
-fn redeclare(desk: Str, declaration: Str) -> List<Text> {
-  close(desk)
-  dial_in(desk, desk, declaration)
+const delivery_desk = Desk { name: "delivery", declaration: "NEEDS oil.amount address FINDS date" }
+
+const pay_desk = Desk {
+  name: "pay",
+  declaration: "NEEDS intake.eligible gas.amount? oil.amount? bank FINDS paid WHEN intake.eligible yes",
 }
+
+const fuel_desks: List<Desk> = [intake_desk, gas_desk, oil_desk, delivery_desk, pay_desk]
 
 test "a condition has to name a finding that the desk needs without a question mark" {
-  with_desks(schemes, () => {
+  with_desks(fuel_desks, () => {
     for declaration in [
       "NEEDS income FINDS date WHEN income 900",
       "NEEDS address FINDS date WHEN intake.fuel oil",
       "NEEDS oil.amount? FINDS date WHEN oil.amount 0",
     ] {
-      expect redeclare("delivery", declaration) == ["ERR bad_condition"]
+      declare("delivery", declaration, reply: "ERR bad_condition")
     }
 
     for declaration in [
@@ -854,13 +772,13 @@ test "a condition has to name a finding that the desk needs without a question m
       "NEEDS oil.amount FINDS date WHEN",
       "NEEDS oil.amount FINDS date WHEN {List.filled_by(17, i => "oil.amount {i}").join("; ")}",
     ] {
-      expect redeclare("delivery", declaration) == ["ERR malformed"]
+      declare("delivery", declaration, reply: "ERR malformed")
     }
   })
 }
 
 test "conditions and question marks are part of a declaration" {
-  with_desks(schemes, () => {
+  with_desks(fuel_desks, () => {
     gas = "NEEDS intake.eligible intake.fuel meter FINDS amount WHEN"
     expect dial_in("a", "gas", "{gas} intake.fuel lpg; intake.eligible yes; intake.fuel gas")
       == ["OK"]
@@ -870,15 +788,11 @@ test "conditions and question marks are part of a declaration" {
 }
 
 test "an optional need is checked like any other" {
-  with_desks(schemes, () => {
-    expect redeclare("delivery", "NEEDS oil.litres? FINDS date") == ["ERR no_such_finding"]
-    expect redeclare("gas", "NEEDS pay.paid? FINDS amount") == ["ERR circular"]
-    expect redeclare("gas", "NEEDS meter FINDS units") == ["ERR finding_needed"]
+  with_desks(fuel_desks, () => {
+    declare("delivery", "NEEDS oil.litres? FINDS date", reply: "ERR no_such_finding")
+    declare("gas", "NEEDS pay.paid? FINDS amount", reply: "ERR circular")
+    declare("gas", "NEEDS meter FINDS units", reply: "ERR finding_needed")
   })
-}
-
-fn look_up(desk: Str, ticket: Str) -> List<Text> {
-  send(desk, "LOOKUP {Text(tickets.reference_for(ticket))}")
 }
 
 // Begins a story, and has intake decide. Returns the ticket, and what follows the findings.
@@ -907,8 +821,7 @@ fn turn_away_and_crash() {
   (ticket, heard) = pass_intake("ann", "no", "gas")
   expect heard == ["SKIPPED gas", "SKIPPED oil", "SKIPPED delivery", "SKIPPED pay", "FINISHED"]
 
-  power_loss()
-  start([])
+  crash_and_restart()
   told: List<Text> = [
     "ANSWERED income 900",
     "ANSWERED heating boiler",
@@ -921,23 +834,20 @@ fn turn_away_and_crash() {
 }
 
 test "a caller who isn't eligible skips every other desk, and still does after a crash" {
-  with_desks(schemes, () => turn_away_and_crash())
+  with_desks(fuel_desks, () => turn_away_and_crash())
 }
 
 test "one reason is enough to skip a desk, even if other findings are still to come" {
-  with_desks(schemes, () => {
-    expect redeclare("delivery", "NEEDS gas.amount oil.amount FINDS date") == ["OK"]
-    expect redeclare(
-      "pay",
-      "NEEDS intake.fuel gas.amount FINDS paid WHEN gas.amount 1; intake.fuel Gas",
-    ) == ["OK"]
+  with_desks(fuel_desks, () => {
+    declare("delivery", "NEEDS gas.amount oil.amount FINDS date")
+    declare("pay", "NEEDS intake.fuel gas.amount FINDS paid WHEN gas.amount 1; intake.fuel Gas")
     expect pass_intake("ann", "yes", "gas").1
       == ["SKIPPED oil", "SKIPPED delivery", "SKIPPED pay", "ASK meter"]
   })
 }
 
 test "a desk that's ruled out keeps its decision, which counts again if its facts come back" {
-  with_desks(schemes[..3], () => {
+  with_desks([intake_desk, gas_desk, oil_desk], () => {
     (ticket, _) = pass_intake("ann", "yes", "gas")
     _ = tell("ann", "meter M7")
     serve_next("gas", "amount 200")
@@ -961,10 +871,9 @@ test "a desk that's ruled out keeps its decision, which counts again if its fact
 }
 
 test "a desk that has left DESKS is still skipped by its last declaration" {
-  with_desks(schemes[..4], () => {
-    power_loss()
-    start([setting_for(["intake", "delivery"])])
-    expect redeclare("intake", schemes[0].1) == ["OK"]
+  with_desks([intake_desk, gas_desk, oil_desk, delivery_desk], () => {
+    crash_and_restart([desks_setting(["intake", "delivery"])])
+    declare("intake", intake_desk.declaration)
     expect pass_intake("ann", "yes", "wood").1
       == ["SKIPPED gas", "SKIPPED oil", "SKIPPED delivery", "FINISHED"]
     expect pass_intake("bo", "yes", "oil").1 == ["SKIPPED gas", "STALLED delivery"]
@@ -1032,7 +941,7 @@ fn switch_to_oil(connection: Str, ticket: Str) {
 }
 
 test "one desk can pay for either scheme, and looks again only if the scheme changes" {
-  with_desks(schemes, () => {
+  with_desks(fuel_desks, () => {
     ticket = pay_for_gas("bo")
     correct_and_find_the_same("bo")
     switch_to_oil("bo", ticket)
@@ -1040,7 +949,8 @@ test "one desk can pay for either scheme, and looks again only if the scheme cha
 }
 
 test "a decision that was made on NONE counts only while that desk is skipped" {
-  with_desks(schemes[..2] + [("advice", "NEEDS gas.amount? FINDS note")], () => {
+  advice_desk = Desk { name: "advice", declaration: "NEEDS gas.amount? FINDS note" }
+  with_desks([intake_desk, gas_desk, advice_desk], () => {
     (ticket, heard) = pass_intake("ann", "no", "gas")
     expect heard == ["SKIPPED gas", "WAIT advice"]
     expect send("advice", "NEXT")[1..] == ["NONE gas.amount", "PROCEED 1", "OK"]
@@ -1077,10 +987,10 @@ fn bring_wood_to_pay(connection: Str) -> Text {
 }
 
 test "a changed WHEN applies during a visit elsewhere, and leaves that desk's own decisions" {
-  with_desks(schemes, () => {
+  with_desks(fuel_desks, () => {
     turn_away_and_crash()
-    for (desk, declaration) in schemes {
-      expect redeclare(desk, declaration) == ["OK"]
+    for Desk { name: desk, declaration } in fuel_desks {
+      declare(desk, declaration)
       expect dial_in("second-{desk}", desk, declaration) == ["OK"]
       close("second-{desk}")
     }
@@ -1091,7 +1001,7 @@ test "a changed WHEN applies during a visit elsewhere, and leaves that desk's ow
     close("bo")
 
     _ = bring_wood_to_pay("cy")
-    expect redeclare("oil", oil_for_wood) == ["OK"]
+    declare("oil", oil_for_wood)
     expect receive("pay") == ["END withdrawn"]
     expect receive("cy") == ["PENDING oil", "PENDING delivery", "LEFT pay withdrawn", "ASK tank"]
     expect send("bo", "RESUME {bo}").last_items(5)
@@ -1100,14 +1010,14 @@ test "a changed WHEN applies during a visit elsewhere, and leaves that desk's ow
 }
 
 test "a changed WHEN ends a visit to a desk that it rules out, by way of another" {
-  with_desks(schemes, () => {
+  with_desks(fuel_desks, () => {
     _ = pass_intake("ann", "yes", "oil")
     _ = tell("ann", "tank 1000")
     serve_next("oil", "amount 300")
     _ = receive("ann")
     _ = tell("ann", "address 4 Mill Lane")
     _ = send("delivery", "NEXT")
-    expect redeclare("oil", oil_for_wood) == ["OK"]
+    declare("oil", oil_for_wood)
     expect receive("ann") == ["TRANSFER delivery"]
 
     // Oil's decision kept the desk open only while it counted.
@@ -1118,23 +1028,23 @@ test "a changed WHEN ends a visit to a desk that it rules out, by way of another
 }
 
 test "a changed WHEN reaches a caller who is away, and a LOOKUP before they're back" {
-  with_desks(schemes, () => {
+  with_desks(fuel_desks, () => {
     ticket = bring_wood_to_pay("cy")
     _ = send("pay", "DECIDE 1 paid 0")
     close("cy")
-    expect redeclare("oil", oil_for_wood) == ["OK"]
+    declare("oil", oil_for_wood)
     expect look_up("pay", ticket) == ["DECISION 1 paid 0", "STANDING suspended", "OK"]
     expect look_up("delivery", ticket) == ["STANDING undecided", "OK"]
     expect send("cy", "RESUME {ticket}")[5..]
       == ["SUSPENDED pay paid", "SKIPPED gas", "ASK tank", "OK"]
 
-    expect redeclare("oil", schemes[2].1) == ["OK"]
+    declare("oil", oil_desk.declaration)
     expect receive("cy") == ["FINDING pay.paid 0", "SKIPPED oil", "SKIPPED delivery", "FINISHED"]
   })
 }
 
 test "when a changed WHEN and a decision on NONE race, the finding never counts" {
-  with_desks(schemes, () => {
+  with_desks(fuel_desks, () => {
     ticket = bring_wood_to_pay("cy")
     close("oil")
     (decided, _) = simulate(
@@ -1147,19 +1057,19 @@ test "when a changed WHEN and a decision on NONE race, the finding never counts"
 
     was_first = decided == ["END decided", "OK"]
     expect was_first or decided == ["END withdrawn", "ERR no_visit"]
-    standing: List<Text> = if was_first {
+    saved: List<Text> = if was_first {
       ["DECISION 1 paid 0", "STANDING suspended"]
     } else {
       ["STANDING undecided"]
     }
 
-    expect look_up("pay", ticket) == standing + ["OK"]
+    expect look_up("pay", ticket) == saved + ["OK"]
     expect receive("cy").last() == "ASK tank"
   })
 }
 
 test "whatever fails, a changed WHEN is kept with all that it does to a story, or not at all" {
-  with_desks(schemes, () => {
+  with_desks(fuel_desks, () => {
     ticket = bring_wood_to_pay("cy")
     _ = send("pay", "DECIDE 1 paid 0")
     close("oil")
@@ -1175,20 +1085,7 @@ test "whatever fails, a changed WHEN is kept with all that it does to a story, o
 
 // ## Amending
 
-const fuel_desks: List<(Text, Text)> = [
-  schemes[0],
-  (
-    "gas",
-    "NEEDS intake.eligible intake.fuel meter FINDS amount WHEN intake.eligible yes; intake.fuel gas",
-  ),
-  schemes[2],
-  schemes[4],
-]
-
-// `rest` is the number and the findings.
-fn amend(desk: Str, ticket: Str, rest: Str) -> List<Text> {
-  send(desk, "AMEND {Text(tickets.reference_for(ticket))} {rest}")
-}
+const without_delivery: List<Desk> = [intake_desk, gas_desk, oil_desk, pay_desk]
 
 // Intake turns Ann away by mistake, and puts it right. Returns her ticket.
 fn let_ann_back_in() -> Text {
@@ -1230,9 +1127,8 @@ fn amend_while_away_and_crash(ticket: Str) {
   expect look_up("gas", ticket) == ["DECISION 3 amount 250", "STANDING counts", "OK"]
   expect look_up("pay", ticket) == ["DECISION 1 paid 200", "STANDING recheck", "OK"]
 
-  power_loss()
-  start([])
-  for (desk, declaration) in fuel_desks { expect redeclare(desk, declaration) == ["OK"] }
+  crash_and_restart()
+  staff(without_delivery)
   expect send("ann", "RESUME {ticket}")[6..]
     == ["FINDING gas.amount 250", "RECHECK pay paid", "SKIPPED oil", "WAIT pay", "OK"]
 }
@@ -1289,7 +1185,7 @@ fn refuse_amendments(ticket: Str) {
 }
 
 test "a desk can amend its findings wherever the caller is, and all that used them follows" {
-  with_desks(fuel_desks, () => {
+  with_desks(without_delivery, () => {
     ann = let_ann_back_in()
     bring_too_much_to_pay()
     amend_during_a_visit(ann)
@@ -1300,9 +1196,9 @@ test "a desk can amend its findings wherever the caller is, and all that used th
 }
 
 test "an amendment gives the findings that are declared now, even if the decision had more" {
-  with_relay(() => {
+  with_relay(grant_desk_names, () => {
     ticket = decide_on_a_note_and_drop_it()
-    expect redeclare("intake", "NEEDS income household FINDS band") == ["OK"]
+    declare("intake", "NEEDS income household FINDS band")
     expect tell("ann", "income 950")[0] == "RECHECK intake band note"
     expect amend("intake", ticket, "1 band low; note routine") == ["ERR wrong_findings"]
     expect amend("intake", ticket, "1 band low") == ["OK"]
@@ -1313,7 +1209,7 @@ test "an amendment gives the findings that are declared now, even if the decisio
 }
 
 test "the same findings in another order are a repeat" {
-  with_relay(() => {
+  with_desks(grant_desks, () => {
     ticket = finish_ann()
     story = send("ann", "STORY")
     expect amend("supply", ticket, "1 date March; credit 300") == ["OK"]
@@ -1326,7 +1222,7 @@ test "the same findings in another order are a repeat" {
 }
 
 test "an amendment during a return to its own desk doesn't stand in for the visit" {
-  with_relay(() => {
+  with_desks(grant_desks, () => {
     ticket = finish_ann()
     _ = tell("ann", "income 950")
     _ = send("intake", "NEXT")
@@ -1339,11 +1235,11 @@ test "an amendment during a return to its own desk doesn't stand in for the visi
 }
 
 test "an amendment goes by a WHEN that changed while the caller was away" {
-  with_desks(schemes, () => {
+  with_desks(fuel_desks, () => {
     ticket = bring_wood_to_pay("cy")
     _ = send("pay", "DECIDE 1 paid 10")
     close("cy")
-    expect redeclare("oil", oil_for_wood) == ["OK"]
+    declare("oil", oil_for_wood)
     expect amend("pay", ticket, "1 paid 0") == ["OK"]
     expect look_up("pay", ticket) == ["DECISION 2 paid 0", "STANDING suspended", "OK"]
     expect send("cy", "RESUME {ticket}")[5..]
@@ -1352,7 +1248,7 @@ test "an amendment goes by a WHEN that changed while the caller was away" {
 }
 
 test "amending doesn't make a story last longer" {
-  with_relay(() => {
+  with_desks(grant_desks, () => {
     ticket = finish_ann()
     close("ann")
     let_days_pass(89)
@@ -1364,7 +1260,7 @@ test "amending doesn't make a story last longer" {
 }
 
 test "when an amendment and a decision on the old value race, that decision never counts" {
-  with_desks(fuel_desks, () => {
+  with_desks(without_delivery, () => {
     ticket = let_ann_back_in()
     bring_too_much_to_pay()
     (decided, amended) = simulate(
@@ -1379,18 +1275,18 @@ test "when an amendment and a decision on the old value race, that decision neve
     was_first = decided == ["END decided", "OK"]
     expect was_first
       or decided == ["WAS gas.amount 2000", "FACT gas.amount 200", "PROCEED 2", "ERR stale"]
-    standing: List<Text> = if was_first {
+    saved: List<Text> = if was_first {
       ["DECISION 1 paid 2000", "STANDING recheck"]
     } else {
       ["STANDING undecided"]
     }
 
-    expect look_up("pay", ticket) == standing + ["OK"]
+    expect look_up("pay", ticket) == saved + ["OK"]
   })
 }
 
 test "when two clerks amend as the caller comes back, one is refused, and the caller hears the other" {
-  with_relay(() => {
+  with_desks(grant_desks, () => {
     ticket = finish_ann()
     close("ann")
     _ = dial_in("relief", "grant", "NEEDS intake.band bill FINDS amount")
@@ -1414,7 +1310,7 @@ test "when two clerks amend as the caller comes back, one is refused, and the ca
 // Whichever clerk comes second only repeats the findings, but their OK has to wait for the disk
 // too.
 test "whatever fails, an amendment that got OK is kept, and never without its rechecks" {
-  with_relay(() => {
+  with_desks(grant_desks, () => {
     ticket = finish_ann()
     _ = dial_in("relief", "grant", "NEEDS intake.band bill FINDS amount")
     if each(false, true) { close("ann") }
@@ -1432,15 +1328,20 @@ test "whatever fails, an amendment that got OK is kept, and never without its re
 
 // ## Decisions' numbers
 
-const grant_desks: List<(Text, Text)> = [
-  ("intake", "NEEDS income FINDS fuel eligible"),
-  ("gas", "NEEDS intake.eligible meter FINDS amount WHEN intake.eligible yes"),
-  ("pay", "NEEDS gas.amount FINDS paid"),
+const payment_desks: List<Desk> = [
+  Desk { name: "intake", declaration: "NEEDS income FINDS fuel eligible" },
+  Desk {
+    name: "gas",
+    declaration: "NEEDS intake.eligible meter FINDS amount WHEN intake.eligible yes",
+  },
+  Desk { name: "pay", declaration: "NEEDS gas.amount FINDS paid" },
 ]
 
 // Each desk has a second clerk, on a connection such as `gas-2`.
 fn add_second_clerks() {
-  for (desk, declaration) in grant_desks { expect dial_in("{desk}-2", desk, declaration) == ["OK"] }
+  for Desk { name: desk, declaration } in payment_desks {
+    expect dial_in("{desk}-2", desk, declaration) == ["OK"]
+  }
 }
 
 // Intake decides twice for Ann, and then tries to amend the first decision. Returns her ticket.
@@ -1471,10 +1372,9 @@ fn amend_twice_and_crash(ticket: Str) {
   expect amend("intake", ticket, "2 eligible no; fuel oil") == ["ERR stale"]
   expect receive("ann").is_empty()
 
-  power_loss()
-  start([])
-  for (desk, declaration) in grant_desks {
-    expect redeclare(desk, declaration) == ["OK"]
+  crash_and_restart()
+  for Desk { name: desk, declaration } in payment_desks {
+    declare(desk, declaration)
     close("{desk}-2")
   }
 
@@ -1484,7 +1384,7 @@ fn amend_twice_and_crash(ticket: Str) {
 }
 
 test "an amendment has to quote the number of the findings that it replaces" {
-  with_desks(grant_desks, () => {
+  with_desks(payment_desks, () => {
     add_second_clerks()
     ticket = amend_too_late()
     amend_twice_and_crash(ticket)
@@ -1508,7 +1408,7 @@ fn amend_before_paying() -> Text {
 }
 
 test "a clerk who checks before paying hears the findings as they've been amended" {
-  with_desks(grant_desks, () => {
+  with_desks(payment_desks, () => {
     add_second_clerks()
     _ = amend_before_paying()
   })
@@ -1540,7 +1440,7 @@ fn amend_under_a_colleague(ticket: Str) {
 }
 
 test "a clerk who has the caller can't undo an amendment without hearing of it" {
-  with_desks(grant_desks, () => {
+  with_desks(payment_desks, () => {
     add_second_clerks()
     amend_twice_and_crash(amend_too_late())
     amend_under_a_colleague(amend_before_paying())
@@ -1548,7 +1448,7 @@ test "a clerk who has the caller can't undo an amendment without hearing of it" 
 }
 
 test "when an amendment and a decision at the same desk race, one of them is refused" {
-  with_relay(() => {
+  with_desks(grant_desks, () => {
     ticket = finish_ann()
     _ = dial_in("relief", "supply", "NEEDS grant.amount meter FINDS credit date")
     _ = tell("ann", "meter M8")
@@ -1577,16 +1477,12 @@ test "when an amendment and a decision at the same desk race, one of them is ref
 // This rules out a caller who burns gas.
 const ruled_out = "NEEDS intake.fuel FINDS x WHEN intake.fuel oil"
 
-// Gives the scenario Ann's ticket, once intake has found that she burns gas. The other desks have
-// yet to dial in.
-fn with_gas_customer(others: [Text], scenario: fn(Str)) {
-  listed = setting_for(others + ["intake"])
-  scenarios.run(main, settings: ["--listen", "127.0.0.1:8090", listed], () => {
-    expect dial_in("intake", "intake", "NEEDS FINDS fuel") == ["OK"]
-    ticket = call("ann")
-    serve_next("intake", "fuel gas")
-    scenario(ticket)
-  })
+// Intake dials in, and finds that Ann burns gas. Returns her ticket.
+fn find_that_ann_burns_gas() -> Text {
+  declare("intake", "NEEDS FINDS fuel")
+  ticket = call("ann")
+  serve_next("intake", "fuel gas")
+  ticket
 }
 
 // Tries every order of these names.
@@ -1595,25 +1491,11 @@ fn each_order(names: [Text]) -> List<Text> {
   List.filled_by(names.size, _ => left.remove(each(0..left.size)))
 }
 
-fn declare(desk: Str, declaration: Str) { expect dial_in(desk, desk, declaration) == ["OK"] }
-
-fn declare_again(desk: Str, declaration: Str) { expect redeclare(desk, declaration) == ["OK"] }
-
-fn standing(desk: Str, ticket: Str) -> Text {
-  lines = look_up(desk, ticket)
-  lines[lines.size - 2].trim_prefix("STANDING ")
-}
-
-// Notices about different desks may come in any order, and then comes the rest.
-fn expect_news(heard: [Text], news: [Text], rest: [Text]) {
-  expect heard.first_items(news.size).sorted() == news.sorted()
-  expect heard[news.size..] == rest
-}
-
 test "a caller and the desks are told the same, before and after calling again or a restart" {
   names = each_order(["a", "b", "c", "pay"])
   [a, b, c, pay] = names else panic("four")
-  with_gas_customer(names, ticket => {
+  with_relay(names + ["intake"], () => {
+    ticket = find_that_ann_burns_gas()
     declare(c, ruled_out)
     declare(a, "NEEDS {c}.x? FINDS x")
     serve_next(a, "x 1")
@@ -1622,10 +1504,10 @@ test "a caller and the desks are told the same, before and after calling again o
     declare(pay, "NEEDS {a}.x? FINDS paid")
     serve_next(pay, "paid 300")
     expect receive("ann").last() == "FINISHED"
-    for desk in [a, b] { declare_again(desk, ruled_out) }
+    for desk in [a, b] { declare(desk, ruled_out) }
     expect receive("ann").is_empty()
 
-    declare_again(c, "NEEDS {a}.x {b}.x FINDS x WHEN {a}.x 1")
+    declare(c, "NEEDS {a}.x {b}.x FINDS x WHEN {a}.x 1")
     expect_news(
       receive("ann"),
       ["SKIPPED {a}", "SKIPPED {b}", "RECHECK {pay} paid"],
@@ -1645,8 +1527,7 @@ test "a caller and the desks are told the same, before and after calling again o
       "FINDING {pay}.paid 0",
     ]
     expect_news(send("ann-again", "RESUME {ticket}"), told, ["FINISHED", "OK"])
-    power_loss()
-    start([])
+    crash_and_restart()
     expect_news(send("ann-once-more", "RESUME {ticket}"), told, ["FINISHED", "OK"])
   })
 }
@@ -1654,14 +1535,15 @@ test "a caller and the desks are told the same, before and after calling again o
 test "a mistyped answer that's put right brings back a grant that rests on desks in a circle" {
   names = each_order(["a", "b", "grant", "pay"])
   [a, b, grant, pay] = names else panic("four")
-  with_gas_customer(names, ticket => {
+  with_relay(names + ["intake"], () => {
+    ticket = find_that_ann_burns_gas()
     declare(b, ruled_out)
     declare(a, "NEEDS {b}.x? FINDS x")
     serve_next(a, "x 1")
-    declare_again(a, ruled_out)
-    declare_again(b, "NEEDS {a}.x? FINDS x")
+    declare(a, ruled_out)
+    declare(b, "NEEDS {a}.x? FINDS x")
     serve_next(b, "x 1")
-    declare_again(b, ruled_out)
+    declare(b, ruled_out)
 
     declare(grant, "NEEDS {a}.x? income FINDS amount")
     _ = receive("ann")
@@ -1671,7 +1553,7 @@ test "a mistyped answer that's put right brings back a grant that rests on desks
     serve_next(pay, "paid 300")
     expect receive("ann").last() == "FINISHED"
 
-    declare_again(grant, "NEEDS {a}.x? income intake.fuel FINDS amount WHEN intake.fuel oil")
+    declare(grant, "NEEDS {a}.x? income intake.fuel FINDS amount WHEN intake.fuel oil")
     expect receive("ann").is_empty()
     expect_news(
       tell("ann", "income 90"),
