@@ -2,10 +2,12 @@
 import net
 import tasks
 import server/scenarios { close, host, send_sigterm, set_disk_fault, start, wait, write_bytes }
+import ./scenes/helpers/grants {
+  call_and_answer, decide_on_a_note_and_drop_it, finish_ann, grant_desk_names, grant_desks,
+}
 import ./scenes/helpers/steps {
-  amend, call, crash_and_restart, declare, Desk, desks_setting, dial_in, exchange, expect_news,
-  let_days_pass, look_up, receive, reference_of, send, serve_next, staff, standing, tell,
-  visit_line, with_desks,
+  amend, call, crash_and_restart, declare, Desk, desks_setting, dial_in, expect_news, let_days_pass,
+  look_up, receive, reference_of, send, serve_next, staff, standing, tell, visit_line, with_desks,
 }
 
 with scenarios
@@ -13,35 +15,6 @@ with scenarios
 // Runs the scene on a new relay that has these names in DESKS. No desk has dialed in.
 pub fn with_relay(desks: [Text], scene: fn()) {
   scenarios.run(main, settings: ["--listen", "0.0.0.0:8090", desks_setting(desks)], scene)
-}
-
-// Each of these needs a finding from the one before.
-const grant_desks: List<Desk> = [
-  Desk { name: "intake", declaration: "NEEDS income household FINDS band" },
-  Desk { name: "grant", declaration: "NEEDS intake.band bill FINDS amount" },
-  Desk { name: "supply", declaration: "NEEDS grant.amount meter FINDS credit date" },
-]
-
-const grant_desk_names: List<Text> = grant_desks.map(desk => desk.name)
-
-// Begins a story that has every answer, and returns its ticket.
-fn call_and_answer(connection: Str) -> Text {
-  ticket = call(connection)
-  for answer in ["income 900", "household 3", "bill 640", "meter M7"] {
-    _ = tell(connection, answer)
-  }
-
-  ticket
-}
-
-// Takes Ann through every desk, and returns her ticket.
-fn finish_ann() -> Text {
-  ticket = call_and_answer("ann")
-  serve_next("intake", "band low")
-  serve_next("grant", "amount 300")
-  serve_next("supply", "credit 300; date March")
-  expect receive("ann").last() == "FINISHED"
-  ticket
 }
 
 test "a desk needs its token" {
@@ -58,111 +31,6 @@ test "a declaration survives a power failure" {
     expect dial_in("intake", "intake", "NEEDS income FINDS band") == ["OK"]
     crash_and_restart()
     expect dial_in("grant", "grant", "NEEDS intake.band FINDS amount") == ["OK"]
-  })
-}
-
-test "an answer is kept only once it's confirmed" {
-  with_relay(grant_desk_names, () => {
-    _ = dial_in("intake", "intake", "NEEDS income rent FINDS band")
-    ticket = call("ann")
-    expect send("ann", "ANSWER religion none") == ["ERR not_needed"]
-    expect send("ann", "ANSWER income 90") == ["CHECK 1 income 90", "OK"]
-    expect send("ann", "NO 1") == ["ASK income", "OK"]
-    expect send("ann", "YES 1") == ["ERR stale"]
-    expect send("ann", "ANSWER income 99") == ["CHECK 2 income 99", "OK"]
-    expect send("ann", "ANSWER income 900") == ["CHECK 3 income 900", "OK"]
-    expect send("ann", "YES 2") == ["ERR stale"]
-    expect send("ann", "YES 3") == ["ANSWERED income 900", "ASK rent", "OK"]
-    expect send("ann", "ANSWER rent 400") == ["CHECK 4 rent 400", "OK"]
-
-    crash_and_restart()
-    expect send("ann-again", "RESUME {ticket}") == ["ANSWERED income 900", "ASK rent", "OK"]
-  })
-}
-
-test "a ticket opens its own story, and cuts off the line that had it" {
-  with_relay(grant_desk_names, () => {
-    _ = dial_in("intake", "intake", "NEEDS income rent FINDS band")
-    ticket = call("ann")
-    _ = call("bo")
-    _ = tell("ann", "income 900")
-    _ = tell("bo", "income 70")
-    expect send("stranger", "RESUME {"0".repeat(32)}") == ["ERR ticket"]
-    expect send("ann-again", "RESUME {ticket}") == ["ANSWERED income 900", "ASK rent", "OK"]
-
-    goodbye = write_bytes("ann", "", 1s)
-    expect goodbye.bytes() == "BYE replaced\n"
-    expect goodbye.is_closed()
-  })
-}
-
-test "a caller who is early waits for the desks to dial in" {
-  with_relay(grant_desk_names, () => {
-    expect send("ann", "CALL")[1..] == ["STALLED grant intake supply", "OK"]
-    _ = dial_in("intake", "intake", "NEEDS income FINDS band")
-    expect receive("ann") == ["ASK income"]
-    expect tell("ann", "income 900") == ["WAIT intake", "OK"]
-
-    _ = dial_in("grant", "grant", "NEEDS intake.band bill FINDS amount")
-    expect receive("ann").is_empty()
-    _ = dial_in("supply", "supply", "NEEDS income meter FINDS credit")
-    expect receive("ann") == ["WAIT intake", "ASK meter"]
-    expect send("ann", "STORY") == ["ANSWERED income 900", "WAIT intake", "ASK meter", "OK"]
-  })
-}
-
-test "a caller answers each question once, and each clerk sees only their desk's facts" {
-  with_desks(grant_desks, () => {
-    for desk in ["intake", "grant", "supply"] { expect send(desk, "NEXT") == ["OK"] }
-    ticket = call("ann")
-    visit = visit_line(ticket)
-    expect tell("ann", "income 900") == ["ASK household", "OK"]
-    expect tell("ann", "household 3") == ["TRANSFER intake", "OK"]
-    expect receive("intake") == [visit, "FACT income 900", "FACT household 3", "PROCEED 1"]
-    expect send("intake", "DECIDE 1 band low") == ["END decided", "OK"]
-    expect receive("ann") == ["LEFT intake decided", "FINDING intake.band low", "ASK bill"]
-
-    expect tell("ann", "bill 640") == ["TRANSFER grant", "OK"]
-    expect receive("grant") == [visit, "FACT intake.band low", "FACT bill 640", "PROCEED 1"]
-    expect send("grant", "DECIDE 1 amount 300") == ["END decided", "OK"]
-    expect receive("ann") == ["LEFT grant decided", "FINDING grant.amount 300", "ASK meter"]
-
-    expect tell("ann", "meter M7") == ["TRANSFER supply", "OK"]
-    expect receive("supply") == [visit, "FACT grant.amount 300", "FACT meter M7", "PROCEED 1"]
-    expect send("supply", "DECIDE 1 credit 300") == ["ERR wrong_findings"]
-    expect send("supply", "DECIDE 1 credit 300; date 1 March") == ["END decided", "OK"]
-    expect receive("ann").last() == "FINISHED"
-  })
-}
-
-test "callers are served in the order that they called, and keep their place if a clerk hangs up" {
-  with_desks(grant_desks, () => {
-    ann = call("ann")
-    bo = call_and_answer("bo")
-    for answer in ["income 5", "household 1"] { _ = tell("ann", answer) }
-    expect send("intake", "NEXT")[0] == visit_line(ann)
-    expect send("intake", "NEXT") == ["ERR in_visit"]
-
-    close("intake")
-    expect receive("ann") == ["TRANSFER intake", "LEFT intake hung_up", "WAIT intake"]
-    _ = dial_in("relief", "intake", "NEEDS household income FINDS band")
-    expect send("relief", "NEXT")[0] == visit_line(ann)
-
-    close("ann")
-    expect receive("relief") == ["END hung_up"]
-    expect send("relief", "DECIDE 1 band low") == ["ERR no_visit"]
-    expect send("relief", "NEXT")[0] == visit_line(bo)
-  })
-}
-
-test "when two clerks ask for the only caller at once, one gets them" {
-  with_desks(grant_desks, () => {
-    _ = dial_in("relief", "intake", "NEEDS income household FINDS band")
-    ticket = call_and_answer("ann")
-    replies =
-      simulate(only: [], () => tasks.map(["intake", "relief"], clerk => send(clerk, "NEXT")))
-    expect replies.map(lines => lines[0]).sorted() == ["OK", visit_line(ticket)]
-    expect receive("ann") == ["TRANSFER intake"]
   })
 }
 
@@ -284,26 +152,6 @@ test "when a correction and a decision race, the finding never counts" {
   })
 }
 
-test "what's said in a visit reaches the other side, and nobody else" {
-  with_desks(grant_desks, () => {
-    _ = call_and_answer("ann")
-    _ = call_and_answer("bo")
-    expect send("ann", "SAY intake hello?") == ["ERR no_visit"]
-    _ = send("intake", "NEXT")
-    _ = send("grant", "NEXT")
-    expect send("intake", "SAY How can I help?") == ["OK"]
-    expect send("ann", "SAY intake I lost my job; it's cold")
-      == ["TRANSFER intake", "SAID intake How can I help?", "OK"]
-    expect receive("intake") == ["SAID I lost my job; it's cold"]
-
-    _ = send("intake", "DECIDE 1 band low")
-    expect send("ann", "SAY intake and I'm ill").last_items(2) == ["TRANSFER grant", "ERR no_visit"]
-    expect send("intake", "SAY Get well") == ["ERR no_visit"]
-    expect receive("grant")[1..] == ["FACT intake.band low", "FACT bill 640", "PROCEED 1"]
-    expect receive("bo").is_empty()
-  })
-}
-
 // Answers that grant hasn't declared a need for.
 data Secrets { income: Text, household: Text, meter: Text, new_meter: Text }
 
@@ -379,57 +227,6 @@ test "a clerk hears the same, refusals included, whatever the answers that they 
   expect all_that_grant_hears(secrets) == heard
 }
 
-test "a clerk can propose a correction, and only the caller can confirm it" {
-  with_desks(grant_desks, () => {
-    _ = call_and_answer("ann")
-    _ = send("intake", "NEXT")
-    expect send("intake", "PROPOSE bill 1") == ["ERR not_needed"]
-    expect send("intake", "PROPOSE income 90") == ["OK"]
-    expect send("intake", "YES 5") == ["ERR unknown"]
-    expect send("intake", "PROPOSE household 4") == ["ERR busy"]
-    expect send("ann", "NO 5") == ["TRANSFER intake", "CHECK 5 income 90", "OK"]
-
-    expect send("intake", "PROPOSE household 4") == ["DECLINED income", "OK"]
-    expect send("ann", "YES 6") == ["CHECK 6 household 4", "ANSWERED household 4", "OK"]
-    expect receive("intake")
-      == ["AGREED household", "WAS household 3", "FACT household 4", "PROCEED 2"]
-  })
-}
-
-test "a proposal outlasts its visit, but the next clerk doesn't hear the reply" {
-  with_desks(grant_desks, () => {
-    _ = call_and_answer("ann")
-    _ = send("intake", "NEXT")
-    _ = send("intake", "PROPOSE income 90")
-    _ = send("intake", "DECIDE 1 band low")
-    _ = send("grant", "NEXT")
-    expect send("ann", "NO 5").last() == "OK"
-    for desk in ["intake", "grant"] { expect receive(desk).is_empty() }
-  })
-}
-
-test "a caller who is dropped keeps their story, and goes to the back of the queue" {
-  with_desks(grant_desks, () => {
-    ann = call_and_answer("ann")
-    bo = call_and_answer("bo")
-    _ = send("intake", "NEXT")
-    expect send("intake", "DROP") == ["END hung_up", "OK"]
-    expect receive("ann") == ["TRANSFER intake", "LEFT intake hung_up", "BYE dropped"]
-    expect send("ann-again", "RESUME {ann}")[3..] == ["ANSWERED meter M7", "WAIT intake", "OK"]
-    expect send("intake", "NEXT")[0] == visit_line(bo)
-  })
-}
-
-test "neither side can pile up words for one who has stopped reading" {
-  with_desks(grant_desks, () => {
-    _ = call_and_answer("ann")
-    _ = send("intake", "NEXT")
-    (speaker, say) = each(("ann", "SAY intake"), ("intake", "SAY"))
-    replies = exchange(speaker, "{say} {"x".repeat(2_000)}\n".repeat(400))
-    expect replies.last() == "ERR busy"
-  })
-}
-
 test "a desk that comes to need more doesn't call back those that it has seen" {
   with_desks(grant_desks, () => {
     _ = finish_ann()
@@ -450,20 +247,6 @@ test "a desk that drops a need isn't shown that fact again, even as it was last 
     expect send("narrower", "NEXT")[1..]
       == ["EARLIER band low", "FACT household 3", "PROCEED 1", "OK"]
   })
-}
-
-// Grant decides on intake's `note`, and then stops needing it. Returns Ann's ticket.
-fn decide_on_a_note_and_drop_it() -> Text {
-  _ = dial_in("intake", "intake", "NEEDS income household FINDS band note")
-  _ = dial_in("early", "grant", "NEEDS intake.note bill FINDS amount")
-  _ = dial_in("supply", "supply", "NEEDS grant.amount meter FINDS credit date")
-  ticket = call_and_answer("ann")
-  serve_next("intake", "band low; note urgent")
-  serve_next("early", "amount 300")
-  close("early")
-  expect dial_in("grant", "grant", "NEEDS bill FINDS amount") == ["OK"]
-  _ = receive("ann")
-  ticket
 }
 
 test "a decision has to be rechecked once a finding that it used is no longer made" {
@@ -564,22 +347,6 @@ test "callers skip a desk whose token is taken away, and wait if another needs i
     expect dial_in("b", "supply", "NEEDS meter FINDS credit date") == ["OK"]
     serve_next("b", "credit 0; date never")
     expect receive("ann-again").last() == "FINISHED"
-  })
-}
-
-test "a story is kept for 90 days after its last call, and while its caller is on the line" {
-  with_relay(grant_desk_names, () => {
-    [gone, returns, stays] =
-      ["gone", "returns", "stays"].map(name => call(name)) else panic("three")
-    for name in ["gone", "returns"] { close(name) }
-    let_days_pass(89)
-    expect send("returns", "RESUME {returns}").last() == "OK"
-    close("returns")
-
-    let_days_pass(2)
-    expect send("a", "RESUME {gone}") == ["ERR ticket"]
-    expect send("b", "RESUME {returns}").last() == "OK"
-    expect send("c", "RESUME {stays}").last() == "OK"
   })
 }
 
@@ -706,22 +473,6 @@ test "whatever fails, a caller doesn't hear of a decision that wasn't saved" {
 
     finding = "FINDING intake.band low"
     expect send("ann-again", "RESUME {ticket}").has(finding) or not heard.has(finding)
-  })
-}
-
-test "the longest speech that's accepted reaches the other side in a line of 8,192 bytes at most" {
-  desk = "d".repeat(32)
-  (speaker, say, hearer) = each(("clerk", "SAY", "ann"), ("ann", "SAY {desk}", "clerk"))
-  with_relay([desk], () => {
-    _ = dial_in("clerk", desk, "NEEDS FINDS band")
-    _ = call("ann")
-    _ = send("clerk", "NEXT")
-    _ = receive("ann")
-
-    var request = "{say} ".pad_end(8_192, 'x')
-    while send(speaker, request) == ["ERR malformed"] { _ = request.pop() }
-    [said] = receive(hearer) else panic("one line")
-    expect 8_100 < said.size <= 8_192
   })
 }
 
