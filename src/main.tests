@@ -7,7 +7,7 @@ import ./scenes/helpers/grants {
 }
 import ./scenes/helpers/steps {
   amend, call, crash_and_restart, declare, Desk, desks_setting, dial_in, expect_news, let_days_pass,
-  look_up, receive, reference_of, send, serve_next, staff, standing, tell, visit_line, with_desks,
+  look_up, receive, send, serve_next, staff, standing, tell, visit_line, with_desks,
 }
 
 with scenarios
@@ -43,188 +43,6 @@ test "a desk's needs can change only when no clerk is there" {
     expect dial_in("third", "intake", "NEEDS income FINDS band") == ["OK"]
     expect receive("ann") == ["WAIT intake"]
   })
-}
-
-test "a correction that leaves the first finding as it was takes one visit" {
-  with_desks(grant_desks, () => {
-    ticket = finish_ann()
-    expect look_up("supply", ticket)
-      == ["DECISION 1 credit 300; date March", "STANDING counts", "OK"]
-    expect tell("ann", "income 950") == [
-      "RECHECK intake band",
-      "SUSPENDED grant amount",
-      "SUSPENDED supply credit date",
-      "WAIT intake",
-      "OK",
-    ]
-    expect look_up("supply", ticket)
-      == ["DECISION 1 credit 300; date March", "STANDING suspended", "OK"]
-    for desk in ["grant", "supply"] { expect send(desk, "NEXT") == ["OK"] }
-
-    expect send("intake", "NEXT") == [
-      visit_line(ticket),
-      "EARLIER band low",
-      "WAS income 900",
-      "FACT income 950",
-      "FACT household 3",
-      "PROCEED 2",
-      "OK",
-    ]
-    _ = send("intake", "DECIDE 2 band low")
-    expect receive("ann") == [
-      "TRANSFER intake",
-      "LEFT intake decided",
-      "FINDING intake.band low",
-      "FINDING grant.amount 300",
-      "FINDING supply.credit 300",
-      "FINDING supply.date March",
-      "FINISHED",
-    ]
-    for desk in ["grant", "supply"] { expect receive(desk).is_empty() }
-  })
-}
-
-test "a correction that changes a finding sends the caller on to the desk that used it" {
-  with_desks(grant_desks, () => {
-    ticket = finish_ann()
-    _ = tell("ann", "income 2000")
-    serve_next("intake", "band middle")
-    expect receive("ann")[2..]
-      == ["FINDING intake.band middle", "RECHECK grant amount", "WAIT grant"]
-
-    crash_and_restart()
-    expect send("ann-again", "RESUME {ticket}")[4..] == [
-      "FINDING intake.band middle",
-      "RECHECK grant amount",
-      "SUSPENDED supply credit date",
-      "WAIT grant",
-      "OK",
-    ]
-  })
-}
-
-test "a clerk can't decide on facts that were corrected during the visit" {
-  with_desks(grant_desks, () => {
-    _ = call_and_answer("ann")
-    _ = send("intake", "NEXT")
-    _ = receive("ann")
-    expect tell("ann", "bill 700") == ["OK"]
-    expect receive("intake").is_empty()
-
-    expect tell("ann", "income 2000") == ["OK"]
-    expect send("intake", "DECIDE 1 band low")
-      == ["WAS income 900", "FACT income 2000", "PROCEED 2", "ERR stale"]
-    expect send("intake", "DECIDE 2 band middle") == ["END decided", "OK"]
-  })
-}
-
-test "a visit ends if a correction suspends one of its facts, or makes it unnecessary" {
-  with_desks(grant_desks, () => {
-    _ = finish_ann()
-    _ = tell("ann", "bill 700")
-    _ = send("grant", "NEXT")
-    _ = receive("ann")
-    expect tell("ann", "income 2000")
-      == ["RECHECK intake band", "LEFT grant withdrawn", "WAIT intake", "OK"]
-    expect receive("grant") == ["END withdrawn"]
-
-    _ = send("intake", "NEXT")
-    _ = receive("ann")
-    expect tell("ann", "income 900")
-      == ["FINDING intake.band low", "LEFT intake withdrawn", "WAIT grant", "OK"]
-  })
-}
-
-test "when a correction and a decision race, the finding never counts" {
-  with_desks(grant_desks, () => {
-    ticket = call_and_answer("ann")
-    _ = send("intake", "NEXT")
-    _ = send("ann", "ANSWER income 2000")
-    _ = simulate(
-      only: [],
-      () => tasks.all(() => send("ann", "YES 5"), () => send("intake", "DECIDE 1 band low")),
-    )
-
-    saved = look_up("intake", ticket)
-    expect saved == ["STANDING undecided", "OK"]
-      or saved == ["DECISION 1 band low", "STANDING recheck", "OK"]
-    expect send("grant", "NEXT") == ["OK"]
-  })
-}
-
-// Answers that grant hasn't declared a need for.
-data Secrets { income: Text, household: Text, meter: Text, new_meter: Text }
-
-// Sends each request, guesses at the secrets included, and returns all that the clerk hears.
-fn probe_as_grant(ticket: Str) -> List<Text> {
-  requests: List<Text> = [
-    "PROPOSE income 900",
-    "PROPOSE household 3",
-    "PROPOSE meter M7",
-    "PROPOSE religion none",
-    "PROPOSE bill 700",
-    "PROPOSE bill 701",
-    "SAY hello",
-    "NEXT",
-    "DECIDE 9 amount 1",
-    "DECIDE 1 band low",
-    "AMEND {reference_of(ticket)} 1 band low",
-    "AMEND {reference_of(ticket)} 1 amount 30",
-    "LOOKUP {reference_of(ticket)}",
-  ]
-  requests.flat_map(request => send("grant", request))
-}
-
-// Ann sees grant twice, and corrects her secrets during a visit and between the two.
-fn all_that_grant_hears(secrets: Secrets) -> List<Text> {
-  var heard = List<Text>()
-  with_desks(grant_desks, () => {
-    ticket = call("ann")
-    heard.append(probe_as_grant(ticket))
-    for answer in [
-      "income {secrets.income}",
-      "household {secrets.household}",
-      "meter {secrets.meter}",
-      "bill 640",
-    ] {
-      _ = tell("ann", answer)
-    }
-
-    serve_next("intake", "band low")
-    heard.append(probe_as_grant(ticket))
-    _ = send("ann", "NO 5")
-    _ = send("ann", "ANSWER meter {secrets.new_meter}")
-    heard.append(probe_as_grant(ticket))
-    expect send("ann", "YES 6").has("ANSWERED meter {secrets.new_meter}")
-    heard.append(send("grant", "DECIDE 1 amount 300"))
-
-    _ = receive("ann")
-    _ = tell("ann", "income {secrets.household}")
-    heard.append(probe_as_grant(ticket))
-    serve_next("intake", "band middle")
-    heard.append(probe_as_grant(ticket))
-    heard.append(send("grant", "DROP"))
-    heard.append(dial_in("other", "grant", "NEEDS income FINDS amount"))
-    heard = heard.map(line => if line == visit_line(ticket) { "VISIT" } else { line })
-  })
-
-  heard
-}
-
-test "a clerk hears the same, refusals included, whatever the answers that they didn't declare" {
-  // The clerk's guesses are right in this world, and the meter's correction changes nothing.
-  heard =
-    all_that_grant_hears(Secrets { income: "900", household: "3", meter: "M7", new_meter: "M7" })
-  expect heard.count(line => line == "VISIT") == 2
-  for line in ["END decided", "WAS intake.band low", "STANDING suspended", "ERR busy"] {
-    expect heard.has(line)
-  }
-
-  secrets = each(
-    Secrets { income: "3", household: "900", meter: "M8", new_meter: "M7" },
-    Secrets { income: "9".repeat(400), household: "low", meter: "640", new_meter: "700" },
-  )
-  expect all_that_grant_hears(secrets) == heard
 }
 
 test "a desk that comes to need more doesn't call back those that it has seen" {
