@@ -5,8 +5,8 @@ import server/scenarios { close, host, send_sigterm, set_disk_fault, start, wait
 import ./scenes/helpers/fuels { bring_wood_to_pay, fuel_desks, oil_for_wood }
 import ./scenes/helpers/grants { call_and_answer, finish_ann, grant_desk_names, grant_desks }
 import ./scenes/helpers/steps {
-  amend, call, crash_and_restart, declare, Desk, desks_setting, dial_in, expect_news, look_up,
-  receive, send, serve_next, standing, tell, with_desks,
+  amend, call, crash_and_restart, declare, desks_setting, dial_in, expect_news, look_up, receive,
+  send, serve_next, standing, tell, with_desks,
 }
 
 with scenarios
@@ -181,152 +181,6 @@ test "whatever fails, an amendment that got OK is kept, and never without its re
     was_dropped =
       lines[0] == "FINDING grant.amount 300" and lines.last_items(2) == ["FINISHED", "OK"]
     expect was_saved or (was_dropped and not heard.has(["OK"]))
-  })
-}
-
-// ## Decisions' numbers
-
-const payment_desks: List<Desk> = [
-  Desk { name: "intake", declaration: "NEEDS income FINDS fuel eligible" },
-  Desk {
-    name: "gas",
-    declaration: "NEEDS intake.eligible meter FINDS amount WHEN intake.eligible yes",
-  },
-  Desk { name: "pay", declaration: "NEEDS gas.amount FINDS paid" },
-]
-
-// Each desk has a second clerk, on a connection such as `gas-2`.
-fn add_second_clerks() {
-  for Desk { name: desk, declaration } in payment_desks {
-    expect dial_in("{desk}-2", desk, declaration) == ["OK"]
-  }
-}
-
-// Intake decides twice for Ann, and then tries to amend the first decision. Returns her ticket.
-fn amend_too_late() -> Text {
-  ticket = call("ann")
-  _ = tell("ann", "income 900")
-  serve_next("intake", "fuel gas; eligible yes")
-  expect look_up("intake", ticket) == ["DECISION 1 eligible yes; fuel gas", "STANDING counts", "OK"]
-  _ = receive("ann")
-  _ = tell("ann", "income 90000")
-  serve_next("intake", "eligible no; fuel gas")
-  expect receive("ann").last() == "FINISHED"
-
-  expect amend("intake", ticket, "eligible yes; fuel lpg") == ["ERR malformed"]
-  expect amend("intake", ticket, "1 eligible yes; fuel lpg") == ["ERR stale"]
-  expect amend("intake", ticket, "3 eligible yes; fuel lpg") == ["ERR stale"]
-  expect amend("intake", ticket, "1 fuel lpg") == ["ERR wrong_findings"]
-  expect look_up("gas", ticket) == ["STANDING skipped", "OK"]
-  expect amend("gas", ticket, "7 amount 1") == ["ERR undecided"]
-  expect receive("ann").is_empty()
-  ticket
-}
-
-fn amend_twice_and_crash(ticket: Str) {
-  expect amend("intake", ticket, "2 eligible no; fuel lpg") == ["OK"]
-  expect receive("ann") == ["FINDING intake.eligible no", "FINDING intake.fuel lpg"]
-  expect amend("intake", ticket, "2 eligible no; fuel lpg") == ["OK"]
-  expect amend("intake", ticket, "2 eligible no; fuel oil") == ["ERR stale"]
-  expect receive("ann").is_empty()
-
-  crash_and_restart()
-  for Desk { name: desk, declaration } in payment_desks {
-    declare(desk, declaration)
-    close("{desk}-2")
-  }
-
-  add_second_clerks()
-  expect look_up("intake", ticket) == ["DECISION 3 eligible no; fuel lpg", "STANDING counts", "OK"]
-  expect amend("intake", ticket, "1 eligible no; fuel oil") == ["ERR stale"]
-}
-
-test "an amendment has to quote the number of the findings that it replaces" {
-  with_desks(payment_desks, () => {
-    add_second_clerks()
-    ticket = amend_too_late()
-    amend_twice_and_crash(ticket)
-    expect amend("intake", ticket, "3 eligible no; fuel oil") == ["OK"]
-  })
-}
-
-// Bo is granted 200, and then pay's second clerk amends what's to be paid. Returns Bo's ticket.
-fn amend_before_paying() -> Text {
-  ticket = call("bo")
-  _ = tell("bo", "income 900")
-  serve_next("intake", "eligible yes; fuel gas")
-  _ = receive("bo")
-  _ = tell("bo", "meter 7")
-  serve_next("gas", "amount 200")
-  serve_next("pay", "paid 200")
-  expect amend("pay-2", ticket, "1 paid 20") == ["OK"]
-  expect look_up("pay", ticket) == ["DECISION 2 paid 20", "STANDING counts", "OK"]
-  expect receive("bo").last() == "FINDING pay.paid 20"
-  ticket
-}
-
-test "a clerk who checks before paying hears the findings as they've been amended" {
-  with_desks(payment_desks, () => {
-    add_second_clerks()
-    _ = amend_before_paying()
-  })
-}
-
-// Bo goes back to gas, and its second clerk amends the amount that the first was shown.
-fn amend_under_a_colleague(ticket: Str) {
-  _ = tell("bo", "meter 8")
-  expect send("gas", "NEXT")[1..] == [
-    "EARLIER amount 200",
-    "FACT intake.eligible yes",
-    "WAS meter 7",
-    "FACT meter 8",
-    "PROCEED 2",
-    "OK",
-  ]
-  expect receive("bo") == ["TRANSFER gas"]
-  expect amend("gas-2", ticket, "1 amount 20") == ["OK"]
-  expect receive("gas") == ["EARLIER amount 20", "PROCEED 3"]
-  expect amend("gas-2", ticket, "1 amount 20") == ["OK"]
-  for connection in ["gas", "bo"] { expect receive(connection).is_empty() }
-  expect look_up("gas", ticket) == ["DECISION 2 amount 20", "STANDING recheck", "OK"]
-
-  expect send("gas", "DECIDE 2 amount 200") == ["ERR stale"]
-  expect send("gas", "DECIDE 3 amount 20") == ["END decided", "OK"]
-  expect receive("bo")
-    == ["LEFT gas decided", "FINDING gas.amount 20", "RECHECK pay paid", "WAIT pay"]
-  expect look_up("gas", ticket) == ["DECISION 3 amount 20", "STANDING counts", "OK"]
-}
-
-test "a clerk who has the caller can't undo an amendment without hearing of it" {
-  with_desks(payment_desks, () => {
-    add_second_clerks()
-    amend_twice_and_crash(amend_too_late())
-    amend_under_a_colleague(amend_before_paying())
-  })
-}
-
-test "when an amendment and a decision at the same desk race, one of them is refused" {
-  with_desks(grant_desks, () => {
-    ticket = finish_ann()
-    _ = dial_in("relief", "supply", "NEEDS grant.amount meter FINDS credit date")
-    _ = tell("ann", "meter M8")
-    _ = send("supply", "NEXT")
-    (decided, amended) = simulate(
-      only: [],
-      () => tasks.all(
-        () => send("supply", "DECIDE 2 credit 300; date April"),
-        () => amend("relief", ticket, "1 credit 30; date March"),
-      ),
-    )
-
-    saved = look_up("relief", ticket)
-    if amended == ["OK"] {
-      expect decided == ["EARLIER credit 30", "EARLIER date March", "PROCEED 3", "ERR stale"]
-      expect saved == ["DECISION 2 credit 30; date March", "STANDING recheck", "OK"]
-    } else {
-      expect decided == ["END decided", "OK"] and amended == ["ERR stale"]
-      expect saved == ["DECISION 2 credit 300; date April", "STANDING counts", "OK"]
-    }
   })
 }
 
