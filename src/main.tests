@@ -2,8 +2,8 @@
 // stopping and connections. The rest are in scenes/, by subject.
 import net
 import server/scenarios { host, send_sigterm, wait, write_bytes }
-import ./scenes/helpers/grants { call_and_answer, grant_desk_names, grant_desks }
-import ./scenes/helpers/steps { call, desks_setting, receive, send, with_desks }
+import ./scenes/helpers/grants { call_and_answer, finish_ann, grant_desk_names, grant_desks }
+import ./scenes/helpers/steps { call, desks_setting, look_up, receive, send, with_desks }
 
 with scenarios
 
@@ -19,6 +19,16 @@ fn greet_from(machine: Str, greeting: Str) -> Text {
     socket = net.connect("10.0.0.1", 8090)  // This is the machine that the relay runs on.
     socket.add("{greeting}\n".bytes)
     "{(socket.next() else []).utf8_lossy().cut('\n').0}"
+  })
+}
+
+test "a second relay exits with 2 for a bad name or 3 for data in use, and the first goes on" {
+  with_desks(grant_desks, () => {
+    ticket = finish_ann()
+    (desk, code) = each(("Gas", 2), ("gas", 3))
+    second = scenarios.start_command("{desks_setting([desk])} --listen 127.0.0.1:8091")
+    expect second.wait_for_exit(60s) == code
+    expect look_up("grant", ticket) == ["DECISION 1 amount 300", "STANDING counts", "OK"]
   })
 }
 

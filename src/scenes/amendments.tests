@@ -3,13 +3,13 @@ import tasks
 import server/scenarios { close }
 import /src/main { with_relay }
 import ./helpers/fuels {
-  bring_wood_to_pay, fuel_desks, gas_desk, intake_desk, oil_desk, oil_for_wood, pass_intake,
-  pay_desk, pay_for_gas,
+  bring_wood_to_pay, find_that_ann_burns_gas, fuel_desks, gas_desk, intake_desk, oil_desk,
+  oil_for_wood, pass_intake, pay_desk, pay_for_gas,
 }
 import ./helpers/grants { decide_on_a_note_and_drop_it, finish_ann, grant_desk_names, grant_desks }
 import ./helpers/steps {
-  amend, call, crash_and_restart, declare, Desk, dial_in, let_days_pass, look_up, receive, send,
-  serve_next, staff, tell, visit_line, with_desks,
+  amend, call, crash_and_restart, declare, Desk, desks_setting, dial_in, expect_news, let_days_pass,
+  look_up, receive, send, serve_next, staff, tell, visit_line, with_desks,
 }
 
 with scenarios
@@ -136,6 +136,32 @@ test "an amendment goes by a WHEN that changed while the caller was away" {
     expect look_up("pay", ticket) == ["DECISION 2 paid 0", "STANDING suspended", "OK"]
     expect send("cy", "RESUME {ticket}")[5..]
       == ["SUSPENDED pay paid", "SKIPPED gas", "ASK tank", "OK"]
+  })
+}
+
+test "an amendment can stall a caller behind a closed desk, until it's amended back" {
+  with_relay(["intake", "gas", "pay"], () => {
+    ticket = find_that_ann_burns_gas()
+    declare("gas", "NEEDS intake.fuel FINDS amount")
+    serve_next("gas", "amount 200")
+    declare("pay", "NEEDS gas.amount FINDS paid")
+    serve_next("pay", "paid 200")
+    crash_and_restart([desks_setting(["intake", "pay"])])
+    declare("intake", "NEEDS FINDS fuel")
+    expect send("ann-again", "RESUME {ticket}").last_items(2) == ["FINISHED", "OK"]
+
+    expect amend("intake", ticket, "1 fuel lpg") == ["OK"]
+    expect_news(
+      receive("ann-again"),
+      ["FINDING intake.fuel lpg", "RECHECK gas amount", "SUSPENDED pay paid"],
+      ["STALLED pay"],
+    )
+    expect amend("intake", ticket, "2 fuel gas") == ["OK"]
+    expect_news(
+      receive("ann-again"),
+      ["FINDING intake.fuel gas", "FINDING gas.amount 200", "FINDING pay.paid 200"],
+      ["FINISHED"],
+    )
   })
 }
 

@@ -1,8 +1,9 @@
 // Desks that have swapped order, and wait for each other's skips in a circle.
 import server/scenarios
 import /src/main { with_relay }
+import ./helpers/fuels { find_that_ann_burns_gas }
 import ./helpers/steps {
-  call, crash_and_restart, declare, expect_news, look_up, receive, send, serve_next, standing, tell,
+  crash_and_restart, declare, expect_news, look_up, receive, send, serve_next, standing, tell,
 }
 
 with scenarios
@@ -10,18 +11,36 @@ with scenarios
 // This rules out a caller who burns gas.
 const ruled_out = "NEEDS intake.fuel FINDS x WHEN intake.fuel oil"
 
-// Intake dials in, and finds that Ann burns gas. Returns her ticket.
-fn find_that_ann_burns_gas() -> Text {
-  declare("intake", "NEEDS FINDS fuel")
-  ticket = call("ann")
-  serve_next("intake", "fuel gas")
-  ticket
-}
-
 // Tries every order of these names.
 fn each_order(names: [Text]) -> List<Text> {
   var left = copy names
   List.filled_by(names.size, _ => left.remove(each(0..left.size)))
+}
+
+test "once both desks in a circle have been skipped, the first by name stays so" {
+  [earlier, later] = each_order(["a", "b"]) else panic("two")
+  with_relay(["intake", "a", "b"], () => {
+    ticket = find_that_ann_burns_gas()
+    declare(later, ruled_out)
+    declare(earlier, "NEEDS {later}.x? income FINDS x")
+    _ = receive("ann")
+    _ = tell("ann", "income 900")
+    serve_next(earlier, "x 1")
+    declare(earlier, ruled_out)
+    declare(later, "NEEDS {earlier}.x? income FINDS x")
+    serve_next(later, "x 1")
+    declare(later, ruled_out)
+    _ = receive("ann")
+    expect_news(
+      send("ann", "STORY")[1..],
+      ["FINDING intake.fuel gas", "SKIPPED {earlier}", "FINDING {later}.x 1"],
+      ["FINISHED", "OK"],
+    )
+
+    expect tell("ann", "income 90") == ["SKIPPED {later}", "OK"]
+    expect tell("ann", "income 900") == ["FINDING b.x 1", "OK"]
+    expect standing("a", ticket) == "skipped" and standing("b", ticket) == "counts"
+  })
 }
 
 test "a caller and the desks are told the same, before and after calling again or a restart" {

@@ -1,9 +1,11 @@
 // What a corrected answer does to the decisions that used it, and to a visit.
 import tasks
 import server/scenarios
+import ./helpers/fuels { independent_desks }
 import ./helpers/grants { call_and_answer, finish_ann, grant_desks }
 import ./helpers/steps {
-  crash_and_restart, look_up, receive, send, serve_next, tell, visit_line, with_desks,
+  call, crash_and_restart, expect_news, look_up, receive, send, serve_next, tell, visit_line,
+  with_desks,
 }
 
 with scenarios
@@ -61,6 +63,32 @@ test "a correction that changes a finding sends the caller on to the desk that u
       "RECHECK grant amount",
       "SUSPENDED supply credit date",
       "WAIT grant",
+      "OK",
+    ]
+  })
+}
+
+test "an answer is corrected by any change to its text, apart from spaces at the ends" {
+  with_desks(independent_desks, () => {
+    ticket = call("ann")
+    _ = tell("ann", "income 900")
+    serve_next("gas", "amount 200")
+    serve_next("oil", "amount 0")
+    expect receive("ann").last() == "FINISHED"
+
+    expect send("ann", "ANSWER income   900  ") == ["CHECK 2 income 900", "OK"]
+    expect send("ann", "YES 2") == ["ANSWERED income 900", "OK"]
+    expect_news(
+      tell("ann", "income 900.00"),
+      ["RECHECK gas amount", "RECHECK oil amount"],
+      ["WAIT gas oil", "OK"],
+    )
+    expect send("gas", "NEXT") == [
+      visit_line(ticket),
+      "EARLIER amount 200",
+      "WAS income 900",
+      "FACT income 900.00",
+      "PROCEED 2",
       "OK",
     ]
   })

@@ -58,6 +58,19 @@ test "LOOKUP gives a desk's first decision the number 1, and lists its findings 
   })
 }
 
+test "a decision that finds the same again still takes the next number" {
+  with_desks(payment_desks, () => {
+    ticket = finish_bo()
+    _ = tell("bo", "meter 8")
+    serve_next("gas", "amount 200")
+    saved: List<Text> = ["DECISION 2 amount 200", "STANDING counts", "OK"]
+    expect look_up("gas", ticket) == saved
+    expect amend("gas", ticket, "0 amount 200") == ["OK"]
+    expect amend("gas", ticket, "1 amount 20") == ["ERR stale"]
+    expect look_up("gas", ticket) == saved
+  })
+}
+
 test "an amendment has to quote the number of the findings that it replaces" {
   with_desks(payment_desks, () => {
     ticket = decide_twice()

@@ -2,6 +2,7 @@
 import tasks
 import server/scenarios { close }
 import /src/main { with_relay }
+import ./helpers/fuels { independent_desks }
 import ./helpers/grants { call_and_answer, grant_desks }
 import ./helpers/steps { call, dial_in, exchange, receive, send, tell, visit_line, with_desks }
 
@@ -40,6 +41,20 @@ test "when two clerks ask for the only caller at once, one gets them" {
   })
 }
 
+test "if several desks have a free clerk, the caller goes to the first by name" {
+  with_desks(independent_desks, () => {
+    for desk in ["oil", "gas"] { expect send(desk, "NEXT") == ["OK"] }
+    _ = call("ann")
+    expect tell("ann", "income 900") == ["TRANSFER gas", "OK"]
+    expect receive("oil").is_empty()
+
+    _ = send("gas", "DECIDE 1 amount 200")
+    expect receive("ann") == ["LEFT gas decided", "FINDING gas.amount 200", "TRANSFER oil"]
+    _ = send("oil", "DECIDE 1 amount 0")
+    expect receive("ann") == ["LEFT oil decided", "FINDING oil.amount 0", "FINISHED"]
+  })
+}
+
 test "a caller who is dropped keeps their story, and goes to the back of the queue" {
   with_desks(grant_desks, () => {
     ann = call_and_answer("ann")
@@ -71,6 +86,19 @@ test "what's said in a visit reaches the other side, and nobody else" {
     expect send("intake", "SAY Get well") == ["ERR no_visit"]
     expect receive("grant")[1..] == ["FACT intake.band low", "FACT bill 640", "PROCEED 1"]
     expect receive("bo").is_empty()
+  })
+}
+
+test "a direction mark is refused from either side, but a joiner is passed on" {
+  with_desks(grant_desks, () => {
+    _ = call_and_answer("ann")
+    _ = send("intake", "NEXT")
+    _ = receive("ann")
+    expect send("ann", "ANSWER income 9\u{200f}00") == ["ERR malformed"]
+    expect send("ann", "SAY intake a\u{200f}b") == ["ERR malformed"]
+    expect send("intake", "SAY a\u{200f}b") == ["ERR malformed"]
+    expect send("ann", "SAY intake a\u{200d}b") == ["OK"]
+    expect receive("intake") == ["SAID a\u{200d}b"]
   })
 }
 

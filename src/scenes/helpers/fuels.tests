@@ -1,5 +1,6 @@
-// Desks that say whom they're for, and ways to bring a caller to them.
-import ./steps { call, Desk, receive, send, serve_next, tell }
+// Desks for each kind of fuel, most of which say whom they're for, and ways to bring a caller to
+// them.
+import ./steps { call, declare, Desk, receive, send, serve_next, tell }
 
 pub const intake_desk = Desk {
   name: "intake",
@@ -30,6 +31,12 @@ pub const fuel_desks: List<Desk> = [intake_desk, gas_desk, oil_desk, delivery_de
 
 pub const oil_for_wood =
   "NEEDS intake.eligible intake.fuel tank FINDS amount WHEN intake.eligible yes; intake.fuel wood"
+
+// A caller sees both of these, and neither needs the other.
+pub const independent_desks: List<Desk> = [
+  Desk { name: "oil", declaration: "NEEDS income FINDS amount" },
+  Desk { name: "gas", declaration: "NEEDS income FINDS amount" },
+]
 
 // Begins a story, and has intake decide. Returns the ticket, and what follows the findings.
 pub fn pass_intake(connection: Str, eligible: Str, fuel: Str) -> (Text, List<Text>) {
@@ -68,5 +75,13 @@ pub fn bring_wood_to_pay(connection: Str) -> Text {
   _ = tell(connection, "bank 5678")
   _ = send("pay", "NEXT")
   expect receive(connection) == ["TRANSFER pay"]
+  ticket
+}
+
+// Intake dials in, and finds that Ann burns gas. Returns her ticket.
+pub fn find_that_ann_burns_gas() -> Text {
+  declare("intake", "NEEDS FINDS fuel")
+  ticket = call("ann")
+  serve_next("intake", "fuel gas")
   ticket
 }
