@@ -4,6 +4,7 @@
 import random
 import server/saved_state
 import ./calls
+import ./fixtures/declarations { declaration_of }
 import ./protocol
 import ./refusal { Refusal }
 import ./shifts
@@ -590,10 +591,10 @@ fn Day.dial_in(edit self, index: Size, declared: Desk) -> Text {
   desk = copy @seats[index].desk
   needs = declared.needs.map(fact => if declared.optional.has(fact) { "{fact}?" } else { fact })
   pairs = declared.conditions.map(((fact, value)) => "{fact} {value}")
-  var greeting = "DESK t NEEDS {needs.join(" ")} FINDS {declared.finds.join(" ")}"
-  if not pairs.is_empty() { greeting += " WHEN {pairs.join("; ")}" }
+  var text = "NEEDS {needs.join(" ")} FINDS {declared.finds.join(" ")}"
+  if not pairs.is_empty() { text += " WHEN {pairs.join("; ")}" }
 
-  :desk(_, declaration) = protocol.parse_greeting(greeting) else panic("not a desk")
+  declaration = declaration_of(text)
   line = @new_line()
   reply = @reply_to(relay => shifts.begin(edit relay, line, desk, declaration))
   if reply == "OK" { @seats[index] = Seat { desk, line } }

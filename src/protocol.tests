@@ -1,3 +1,7 @@
+import ./fixtures/declarations { declaration_of }
+
+fn names(count: Size) -> Text { List.filled_by(count, i => "n{i}").join(" ") }
+
 test "a declaration lists needs and findings" {
   :desk(token, declaration) =
     parse_greeting("DESK t NEEDS income intake.band FINDS amount") else panic("not a desk")
@@ -23,13 +27,8 @@ test "a declaration has at most 64 needs and 16 findings" {
   expect parse_greeting("DESK t NEEDS a FINDS {names(17)}") fails :malformed
 }
 
-fn declared(text: Str) -> Declaration {
-  :desk(_, declaration) = parse_greeting("DESK {text}") else panic("not a desk")
-  declaration
-}
-
 test "only a finding can be optional, and it can't be listed both ways" {
-  declaration = declared("t NEEDS a.x? income a.y a.x? FINDS z")
+  declaration = declaration_of("NEEDS a.x? income a.y a.x? FINDS z")
   expect declaration.needs.keys() == [:finding("a", "x"), :answer("income"), :finding("a", "y")]
   expect declaration.optional.keys() == [:finding("a", "x")]
 
@@ -40,23 +39,21 @@ test "only a finding can be optional, and it can't be listed both ways" {
 
 test "the pairs in a WHEN may come in any order, and their values may be any words" {
   token = each("t", "WHEN", "aWHENb")
-  declaration = declared("{token} NEEDS a.x a.y FINDS z WHEN a.x WHEN  FINDS;a.y 1 ; a.x 2")
+  declaration = declaration_of("NEEDS a.x a.y FINDS z WHEN a.x WHEN  FINDS;a.y 1 ; a.x 2", token)
   expect declaration.conditions.size == 2
   expect declaration.conditions[:finding("a", "x")].keys() == ["WHEN  FINDS", "2"]
-  expect declaration == declared("t NEEDS a.y a.x FINDS z WHEN a.y 1; a.x 2; a.x WHEN  FINDS")
+  expect declaration == declaration_of("NEEDS a.y a.x FINDS z WHEN a.y 1; a.x 2; a.x WHEN  FINDS")
 }
 
 test "a WHEN comes last, and has 1 to 16 pairs" {
   pairs = List.filled_by(17, i => "a.x {i}")
-  _ = declared("t NEEDS a.x FINDS z WHEN {pairs[..16].join(";")}")
+  _ = declaration_of("NEEDS a.x FINDS z WHEN {pairs[..16].join(";")}")
 
   ending = each("", "a.x", "a.x 1;", "; a.x 1", "a.x? 1", "a.x {"1".repeat(401)}", pairs.join(";"))
   expect parse_greeting("DESK t NEEDS a.x FINDS z WHEN {ending}") fails :malformed
   expect parse_greeting("DESK t NEEDS a.x WHEN a.x 1 FINDS z") fails :malformed
   expect parse_greeting("DESK t NEEDS a.x FINDS WHEN a.x 1") fails :malformed
 }
-
-fn names(count: Size) -> Text { List.filled_by(count, i => "n{i}").join(" ") }
 
 test "an answer keeps its inner spaces and loses its outer ones" {
   expect parse_caller_request(" ANSWER  address  4 Møll  Lane ")
@@ -101,11 +98,11 @@ test "speech can't be empty, or pass for a line from the relay" {
   expect parse_clerk_request("SAY {speech}") fails :malformed
 }
 
+type Word = desk | resume | answer | yes | say | decide | amend | propose | lookup
+
 test "no line makes a parser panic" (command: Word, rest: List<u8>) {
   line = concat([command.name.upper_ascii(), " ", rest])
   _ = parse_greeting(line) catch _ {}
   _ = parse_caller_request(line) catch _ {}
   _ = parse_clerk_request(line) catch _ {}
 }
-
-type Word = desk | resume | answer | yes | say | decide | amend | propose | lookup

@@ -1,14 +1,9 @@
-import ./desks { Declaration }
+import ./fixtures/declarations { directory_of }
 
 const roster: List<Name> = ["grant", "intake", "safety"]
 
 fn directory() -> Directory {
-  finds = Set<Name>.of(["x"])
-  Map.of_pairs([
-    ("grant", Declaration { needs: Set.of([:answer("bill"), :finding("intake", "x")]), finds }),
-    ("intake", Declaration { needs: Set.of([:answer("income")]), finds }),
-    ("safety", Declaration { needs: Set.of([:answer("boiler"), :answer("income")]), finds }),
-  ])
+  directory_of(["grant bill intake.x", "intake income", "safety boiler income"])
 }
 
 test "questions wait until their desk has its findings, and go on while another desk is ready" {
@@ -29,48 +24,43 @@ test "a desk that has never dialed in still has to see the caller" {
   expect plan(Story.new(), ["appeals"], directory()) == Route { remaining: ["appeals"] }
 }
 
-// Reads pairs such as `a:b.x`, each of which gives a desk and some of its facts.
-fn facts_by_desk(text: Str) -> Map<Name, List<Fact>> {
-  Map.of(text.words().list(), pair => {
-    (desk, list) = pair.cut(':')
-    wanted = (list else "").split(',').filter_map(word => facts.parse_fact(word))
-    (Name.of(desk) else panic("not a name"), wanted)
-  })
-}
-
 // The desks decide on the facts in `decided`, and then have the needs in `declared`. Returns those
 // that the caller can go to after correcting their income. Any desk called `closed` has left DESKS.
-fn after_correction(decided: Str, declared: Str) -> List<Name> {
+fn after_correction(decided: [Text], declared: [Text]) -> List<Name> {
   var told = Story.new()
   told.confirm("income", "900", Map())
-  for desk, needs in facts_by_desk(decided) {
-    basis = briefing(told, desk, Set.of(needs)) else panic("the desk is ready")
+  for desk, declaration in directory_of(decided) {
+    basis = briefing(told, desk, declaration.needs) else panic("the desk is ready")
     told.decide(desk, basis, Map.of_pairs([("x", "low")]), Map())
   }
 
-  var now = Directory()
-  for desk, needs in facts_by_desk(declared) {
-    now[desk] = Declaration { needs: Set.of(needs), finds: Set.of(["x"]) }
-  }
-
+  now = directory_of(declared)
   told.confirm("income", "950", now)
   plan(told, now.keys().filter(desk => desk != "closed"), now).ready
 }
 
 test "a caller returns to a suspended desk only for a finding that can never be confirmed" {
   // Once `a` has looked again, `b` may count again, directly or by way of `s`.
-  expect after_correction("closed:income a:closed.x b:a.x", "closed:income a b") == ["a"]
-  expect after_correction("closed:income a:closed.x s:income b:s.x", "closed:income a s:a.x b")
+  expect after_correction(["closed income", "a closed.x", "b a.x"], ["closed income", "a", "b"])
     == ["a"]
+  expect after_correction(
+    ["closed income", "a closed.x", "s income", "b s.x"],
+    ["closed income", "a", "s a.x", "b"],
+  ) == ["a"]
 
   // Here `b` can't, whatever `a` finds.
-  expect after_correction("closed:income a:closed.x b:a.x,closed.x", "closed:income a b")
-    == ["a", "b"]
+  expect after_correction(
+    ["closed income", "a closed.x", "b a.x closed.x"],
+    ["closed income", "a", "b"],
+  ) == ["a", "b"]
 
   // The finding that `a` is waiting for now needs one of its own.
-  expect after_correction("s:income a:s.x b:a.x", "s:a.x a b") == ["a"]
+  expect after_correction(["s income", "a s.x", "b a.x"], ["s a.x", "a", "b"]) == ["a"]
 }
 
 test "if suspended desks wait for each other, either may come first, but not one that's after them" {
-  expect after_correction("s:income t:income a:s.x b:t.x c:a.x", "s:b.x t:a.x a b c") == ["a", "b"]
+  expect after_correction(
+    ["s income", "t income", "a s.x", "b t.x", "c a.x"],
+    ["s b.x", "t a.x", "a", "b", "c"],
+  ) == ["a", "b"]
 }

@@ -4,6 +4,7 @@ import sim
 import tasks
 import ./calls
 import ./facts { Fact, FactValue }
+import ./fixtures/declarations { declaration_of }
 import ./protocol
 import ./shifts
 
@@ -14,12 +15,6 @@ const grant = 4
 const today = Moment.epoch() + 100 * 24h
 
 fn reference_of(caller: LineId) -> Reference { tickets.reference_for("ticket-{caller}") }
-
-fn State.dial_in(edit self, line: LineId, desk: Name, needs: Str) {
-  :desk(_, declaration) =
-    protocol.parse_greeting("DESK t NEEDS {needs} FINDS x") else panic("not a desk")
-  shifts.begin(edit self, line, desk, declaration)
-}
 
 fn State.send(edit self, line: LineId, request: Str) {
   if @has_clerk(line) {
@@ -33,8 +28,8 @@ fn State.send(edit self, line: LineId, request: Str) {
 fn during_a_visit() -> State {
   var state = State.new()
   state.set_roster(["grant", "intake"])
-  state.dial_in(intake, "intake", "income")
-  state.dial_in(grant, "grant", "intake.x")
+  shifts.begin(edit state, intake, "intake", declaration_of("NEEDS income FINDS x"))
+  shifts.begin(edit state, grant, "grant", declaration_of("NEEDS intake.x FINDS x"))
   for caller in [ann, bo] {
     calls.begin(edit state, caller, "ticket-{caller}", today)
     for request in ["ANSWER income 900", "YES 1"] { state.send(caller, request) }

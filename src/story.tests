@@ -1,5 +1,5 @@
 import random
-import ./protocol
+import ./fixtures/declarations { desk_of, directory_of }
 import ./routes
 
 fn Story.answer(edit self, name: Name, value: Value) { @confirm(name, value, Map()) }
@@ -79,21 +79,20 @@ test "a decision is judged by its own basis, even after two desks swap order" {
   expect story.counting() == ["a", "b"]
 }
 
-// Reads a line such as `b a.x? WHEN a.x 1`, which gives a desk and then its needs.
-fn declare(edit directory: Directory, line: Str) {
-  (desk, rest) = line.cut(' ')
-  (needs, pairs) = (rest else "").cut_text("WHEN")
-  ending = if pairs is some(text) { "WHEN{text}" } else { "" }
-  :desk(_, declaration) =
-    protocol.parse_greeting("DESK t NEEDS {needs} FINDS x {ending}") else panic("not a desk")
-  directory[Name.of(desk) else panic("not a name")] = declaration
-}
-
 data Relay { story: Story = Story.new(), directory: Directory = Map() }
 
 fn Relay.declare(edit self, line: Str) {
-  declare(edit @directory, line)
+  (desk, declaration) = desk_of(line)
+  @directory[desk] = declaration
   @story = @story.under(@directory)
+}
+
+// Returns false, and leaves the desk as it was, if it would be waiting for its own finding.
+fn Relay.try_declare(edit self, line: Str) -> Bool {
+  (desk, declaration) = desk_of(line)
+  desks.check_declaration(@directory, desk, declaration) catch :circular { return false }
+  @declare(line)
+  true
 }
 
 fn Relay.answer(edit self, name: Name, value: Value) { @story.confirm(name, value, @directory) }
@@ -262,11 +261,8 @@ test "however desks change, a caller can finish, and an answer that nobody used 
       needs = ["", "bank", "{other}.x", "{other}.x?", "{other}.x?"][rng.below(5)]
       condition = ["", "", "intake.x WHEN intake.x 2", "{other}.x WHEN {other}.x 1"][rng.below(4)]
       if needs.ends_with("?") and condition.starts_with(other) { continue }
+      if not relay.try_declare("{desk} {needs} {condition}") { continue }
 
-      var wanted = copy relay.directory
-      declare(edit wanted, "{desk} {needs} {condition}")
-      desks.check_declaration(relay.directory, desk, wanted[desk]) catch :circular { continue }
-      relay.declare("{desk} {needs} {condition}")
       if rng.below(3) == 0 { relay.answer("bank", "{rng.below(2)}") }
       if has_amendments and relay.story.decisions.has(other) {
         relay.amend(other, "{rng.below(2)}")
@@ -297,9 +293,8 @@ const tangled_desks: List<Name> = ["a", "b", "c", "d", "e"]
 // Reads lines such as `c d.x e.x?`, for a decision of c's that was made on `d.x 1` and `NONE e.x`.
 // Each also rests on the answer that's named after its desk, and none of those is given yet.
 fn tangle(lines: [Text]) -> Relay {
-  var seen = Directory(), decisions = Decisions()
-  for line in lines { declare(edit seen, line) }
-  for desk, declaration in seen {
+  var decisions = Decisions()
+  for desk, declaration in directory_of(lines) {
     var basis = Map.of_pairs([(Fact.answer(desk), FactValue.given("1"))])
     for fact in declaration.needs {
       basis[fact] = if declaration.optional.has(fact) { :absent } else { :given("1") }
@@ -352,10 +347,7 @@ fn Relay.draw_declaration(edit self, edit rng: random.Rng, desk: Name) {
     else => "intake.x WHEN intake.x 2"
   }
 
-  var wanted = copy @directory
-  declare(edit wanted, "{desk} {needs}")
-  desks.check_declaration(@directory, desk, wanted[desk]) catch :circular { return }
-  @declare("{desk} {needs}")
+  _ = @try_declare("{desk} {needs}")
 }
 
 // Calls `check` after each answer, declaration, amendment and visit in many tangled stories.
