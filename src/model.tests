@@ -101,7 +101,7 @@ fn Day.is_open(self, person: Person, desk: Str) -> Bool {
 }
 
 // Whether a decision rests on a skip that could turn on that decision. The rules above would go
-// round for ever, so the day ends there, and story.tests has those stories.
+// round for ever, so the day ends there, and story_circles.tests has those stories.
 fn Day.has_circle(self) -> Bool {
   @people.any(person => person.decided.any((desk, decided) => {
     var behind = decided.seen.keys().filter(fact => decided.seen[fact] == absent)
