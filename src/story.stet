@@ -173,9 +173,7 @@ pub fn Story.confirm(edit self, name: Name, value: Value, directory: Directory) 
   claim @follows(directory)
 
   @answers[name] = value
-  Tally { counted, skipped } = tally(@answers, @decisions, directory, Tally {}, @skipped)
-  @counted = counted
-  @skipped = skipped
+  self = work_out(@answers, @decisions, directory, was_skipped: @skipped)
 }
 
 // Records a desk's decision, which may make other desks' decisions count again.
@@ -194,19 +192,19 @@ pub fn Story.decide(edit self, desk: Name, basis: Facts, findings: Findings, dir
   claim if (old self).follows(directory) { @follows(directory) }
 
   proof follows_by_reasons(self, directory)
-  spec before = Tally { counted: @counted, skipped: @skipped }
+  spec was = self
+  var so_far = @tally()
+  so_far.counted.add(desk)
   number = Size.of(@decision_number(desk) + 1) else panic("no decision is replaced 2^56 times")
   @decisions[desk] = Decision { basis, findings, number }
-  so_far = Tally { counted: @counted.union(Set.of([desk])), skipped: @skipped }
+  spec grounds = Grounds { answers: @answers, decisions: @decisions, directory }
   prove every other: Name {
-    if has_reason(@answers, old @decisions, directory, before, other) {
-      has_reason(@answers, @decisions, directory, so_far, other)
-    }
+    if was.grounds(directory).has_reason(was.tally(), other) { grounds.has_reason(so_far, other) }
   }
 
   // A tally only adds, so it can keep the skips only if no skipped desk's decision could come back,
   // and what counts only if nothing rests on those. Then it gets what it would from nothing.
-  kept = if not @skipped.any(other => @decisions.has(other)) {
+  start = if not @skipped.any(other => @decisions.has(other)) {
     so_far
   } else if not uses_none(@decisions) {
     Tally { counted: so_far.counted }
@@ -214,14 +212,7 @@ pub fn Story.decide(edit self, desk: Name, basis: Facts, findings: Findings, dir
     Tally {}
   }
 
-  next = tally(@answers, @decisions, directory, kept, @skipped)
-  prove if (old self).follows(directory) {
-    every other in next.skipped { has_reason(@answers, @decisions, directory, next, other) }
-  }
-
-  @counted = next.counted
-  @skipped = next.skipped
-  proof follows_by_reasons(self, directory)
+  self = work_out(@answers, @decisions, directory, @skipped, start)
 }
 
 // Whether this has the answers and decisions of `was`, apart from this new decision at this desk.
@@ -258,9 +249,7 @@ pub fn Story.amend(edit self, desk: Name, findings: Findings, directory: Directo
 
   @decisions[desk].findings = findings
   @decisions[desk].number += 1
-  Tally { counted, skipped } = tally(@answers, @decisions, directory, Tally {}, @skipped)
-  @counted = counted
-  @skipped = skipped
+  self = work_out(@answers, @decisions, directory, was_skipped: @skipped)
 }
 
 // Whether this has the answers and decisions of `was`, apart from these findings at this desk.
@@ -279,25 +268,53 @@ pub fn Story.under(self, directory: Directory) -> Story {
   claim result.follows(directory)
   claim if result.counted == @counted and result.skipped == @skipped { @follows(directory) }
 
-  Tally { counted, skipped } = tally(@answers, @decisions, directory, Tally {}, @skipped)
-  current = Story { ..self, counted, skipped }
+  current = work_out(@answers, @decisions, directory, was_skipped: @skipped)
   proof follows_by_reasons(current, directory)
   proof follows_by_reasons(self, directory)
   current
 }
 
+// Returns the story that has these answers and decisions, and all of `start`. Every change to what
+// counts or what's skipped is made here.
+fn work_out(
+  take answers: Answers,
+  take decisions: Decisions,
+  directory: Directory,
+  was_skipped: Set<Name>,
+  start: Tally = Tally {},
+) -> Story {
+  spec grounds = Grounds { answers: old answers, decisions: old decisions, directory }
+
+  proved require grounds.is_sound(start)
+  proved require every desk in start.skipped { not decisions.has(desk) }
+
+  claim identical(result.answers, old answers) and identical(result.decisions, old decisions)
+  claim every desk in start.counted { result.counted.has(desk) }
+  claim if grounds.has_reasons(start) { result.follows(directory) }
+
+  Tally { counted, skipped } = Grounds { answers, decisions, directory }.settle(start, was_skipped)
+  story = Story { answers, decisions, counted, skipped }
+  proof follows_by_reasons(story, directory)
+  story
+}
+
+fn Story.tally(self) -> Tally { Tally { counted: @counted, skipped: @skipped } }
+
+spec fn Story.grounds(self, directory: Directory) -> Grounds {
+  Grounds { answers: @answers, decisions: @decisions, directory }
+}
+
 // Puts `follows` in the terms that a tally uses.
 proof fn follows_by_reasons(story: Story, directory: Directory) {
-  spec found = Tally { counted: story.counted, skipped: story.skipped }
+  spec grounds = story.grounds(directory)
 
   claim story.follows(directory) == every desk: Name {
     story.skipped.has(desk)
-      == (not story.counted.has(desk)
-        and has_reason(story.answers, story.decisions, directory, found, desk))
+      == (not story.counted.has(desk) and grounds.has_reason(story.tally(), desk))
   }
 
   prove every desk: Name {
-    has_reason(story.answers, story.decisions, directory, found, desk)
+    grounds.has_reason(story.tally(), desk)
       == (directory.get(desk) is some(declaration) and story.rules_out(declaration))
   }
 }

@@ -1,213 +1,96 @@
-// Works out which decisions count and which desks are skipped. Each can lead to more of the other,
-// so they're found together, a desk at a time. Nothing is added until all that it rests on has
-// been.
+// Works out which decisions count and which desks are skipped, as far as that's certain. Each can
+// lead to more of the other, so they're found together, a desk at a time. Nothing is added until
+// all that it rests on has been. story_circles.stet settles the rest.
 part of story
 
-// `skipped` is in the order that the desks were added, and a story saves it so.
+// What has been found so far. `skipped` is in the order that the desks were added.
 data Tally { counted: Set<Name> = Set(), skipped: Set<Name> = Set() }
-
-// Adds to `start` until there's no more to add. Given its own result's skips as `was_skipped`, it
-// makes the same choices again, so working a story out twice changes nothing.
-fn tally(
-  answers: Answers,
-  decisions: Decisions,
-  directory: Directory,
-  start: Tally,
-  was_skipped: Set<Name>,
-) -> Tally {
-  proved require is_sound(answers, decisions, start)
-
-  claim is_sound(answers, decisions, result)
-  claim every desk in start.counted { result.counted.has(desk) }
-  claim every desk, _ in decisions {
-    result.has(desk) or not is_supported(answers, decisions, result, desk)
-  }
-
-  claim every desk, _ in directory {
-    result.has(desk) or not has_reason(answers, decisions, directory, result, desk)
-  }
-
-  claim if has_reasons(answers, decisions, directory, start) {
-    has_reasons(answers, decisions, directory, result)
-  }
-
-  claim uses_none(decisions) or counts_all(answers, decisions, result, except: start.skipped)
-
-  var preferred = copy was_skipped
-  loop {
-    found = complete(answers, decisions, directory, start, preferred)
-    preferred = better_skips(answers, decisions, directory, start, found) else return found
-  }
-}
-
-// Breaks each circle by skipping the first of the preferred desks, or else the first to have
-// decided.
-fn complete(
-  answers: Answers,
-  decisions: Decisions,
-  directory: Directory,
-  start: Tally,
-  preferred: Set<Name>,
-) -> Tally {
-  extend(answers, decisions, directory, start, choices: preferred.keys() + decisions.keys())
-}
-
-// Stops short at a circle if none of its desks is among the choices.
-fn extend(
-  answers: Answers,
-  decisions: Decisions,
-  directory: Directory,
-  take start: Tally,
-  choices: [Name],
-) -> Tally {
-  claim if is_sound(answers, decisions, old start) { is_sound(answers, decisions, result) }
-  claim every desk in (old start).counted { result.counted.has(desk) }
-  claim every desk, _ in decisions {
-    result.has(desk) or not is_supported(answers, decisions, result, desk)
-  }
-
-  claim every desk, _ in directory {
-    result.has(desk)
-      or not has_reason(answers, decisions, directory, result, desk)
-      or (decisions.has(desk) and not choices.has(desk))
-  }
-
-  claim if has_reasons(answers, decisions, directory, old start) {
-    has_reasons(answers, decisions, directory, result)
-  }
-
-  // Without NONE, no decision turns on a skip, so they're all counted before any skip is added.
-  claim uses_none(decisions) or counts_all(answers, decisions, result, except: (old start).skipped)
-
-  var found = start
-  loop {
-    invariant if is_sound(answers, decisions, old start) { is_sound(answers, decisions, found) }
-    invariant every desk in (old start).counted { found.counted.has(desk) }
-    invariant if has_reasons(answers, decisions, directory, old start) {
-      has_reasons(answers, decisions, directory, found)
-    }
-
-    invariant every desk in (old start).skipped { found.skipped.has(desk) }
-    invariant uses_none(decisions)
-      or identical(found.skipped, (old start).skipped)
-      or counts_all(answers, decisions, found, except: (old start).skipped)
-
-    if next_supported(answers, decisions, found) is some(desk) {
-      found.counted.add(desk)
-    } else {
-      found.skipped.add(
-        next_skipped(answers, decisions, directory, found, choices) else return found
-      )
-    }
-  }
-}
 
 fn Tally.has(self, desk: Name) -> Bool { @counted.has(desk) or @skipped.has(desk) }
 
-spec fn is_sound(answers: Answers, decisions: Decisions, found: Tally) -> Bool {
-  every desk in found.counted {
-    is_supported(answers, decisions, found, desk) and not found.skipped.has(desk)
+// All that a tally is worked out from.
+type Grounds { answers: read Answers, decisions: read Decisions, directory: read Directory }
+
+// Adds to `start` until all that's left is desks in a circle, and those that are waiting for them.
+fn Grounds.add_certain(self, take start: Tally) -> Tally {
+  claim @extends(result, old start) and @is_stuck(result)
+
+  // Without NONE, no decision turns on a skip, so they're all counted before any skip is added.
+  claim uses_none(@decisions) or @counts_all(result, except: (old start).skipped)
+  claim if not uses_none(@decisions) and @has_none_to_count(old start) {
+    identical(result.counted, (old start).counted)
+  }
+
+  var found = start
+  loop {
+    invariant @extends(found, old start)
+    invariant uses_none(@decisions)
+      or identical(found.skipped, (old start).skipped)
+      or @counts_all(found, except: (old start).skipped)
+    invariant if not uses_none(@decisions) and @has_none_to_count(old start) {
+      identical(found.counted, (old start).counted) and @has_none_to_count(found)
+    }
+
+    spec before = found
+    if @next_to_count(found) is some(desk) {
+      found.counted.add(desk)
+    } else {
+      found.skipped.add(@next_to_skip(found) else return found)
+      proof only_none_rests_on_a_skip(self, found, before)
+    }
   }
 }
 
-spec fn counts_all(
-  answers: Answers,
-  decisions: Decisions,
-  found: Tally,
-  except: Set<Name>,
-) -> Bool {
-  every desk, _ in decisions {
-    found.counted.has(desk) or except.has(desk) or not is_supported(answers, decisions, found, desk)
-  }
-}
+fn Grounds.next_to_count(self, found: Tally) -> Name? {
+  claim if result is some(desk) { not found.has(desk) and @is_supported(found, desk) }
+  claim if result is none { @has_none_to_count(found) }
 
-spec fn has_reasons(
-  answers: Answers,
-  decisions: Decisions,
-  directory: Directory,
-  found: Tally,
-) -> Bool {
-  every desk in found.skipped { has_reason(answers, decisions, directory, found, desk) }
-}
-
-fn next_supported(answers: Answers, decisions: Decisions, found: Tally) -> Name? {
-  for desk, _ in decisions {
-    if not found.has(desk) and is_supported(answers, decisions, found, desk) { return desk }
+  for desk, _ in @decisions {
+    if not found.has(desk) and @is_supported(found, desk) { return desk }
   }
 
   none
 }
 
 // A desk that's ruled out isn't skipped if its decision counts, and that may turn on other skips.
-// So those are found first. If each of these desks is waiting for another, one has to go anyway,
-// and it's the first in `choices`.
-fn next_skipped(
-  answers: Answers,
-  decisions: Decisions,
-  directory: Directory,
-  found: Tally,
-  choices: [Name],
-) -> Name? {
-  claim if result is some(desk) {
-    not found.has(desk) and has_reason(answers, decisions, directory, found, desk)
-  }
-
+// So this returns one only if it has no decision that could come to count.
+fn Grounds.next_to_skip(self, found: Tally) -> Name? {
+  claim if result is some(desk) { @can_skip(found, desk) }
   claim if result is none {
-    every desk, _ in directory {
-      found.has(desk)
-        or not has_reason(answers, decisions, directory, found, desk)
-        or (decisions.has(desk) and not choices.has(desk))
-    }
+    every desk, _ in @directory { not @can_skip(found, desk) or @decisions.has(desk) }
   }
 
   var waiting = Set<Name>(), hopeful = Set<Name>()
-  for desk, _ in directory {
-    invariant every other, _ in directory {
-      _rest.has(other)
-        or found.has(other)
-        or not has_reason(answers, decisions, directory, found, other)
-        or (waiting.has(other) and decisions.has(other))
-    }
-
-    if found.has(desk) or not has_reason(answers, decisions, directory, found, desk) { continue }
-    if not decisions.has(desk) { return desk }
-    if waiting.is_empty() { hopeful = may_count(answers, decisions, directory, found) }
+  for desk, _ in @directory {
+    if not @can_skip(found, desk) { continue }
+    if not @decisions.has(desk) { return desk }
+    if waiting.is_empty() { hopeful = @may_count(found) }
     if not hopeful.has(desk) { return desk }
     waiting.add(desk)
   }
 
   // A decision is no use if it needs its own desk's skip. This is slower to find, so it comes last.
   for desk in waiting {
-    if not may_count(answers, decisions, directory, found, unskipped: desk).has(desk) {
-      return desk
-    }
+    if not @may_count(found, unskipped: desk).has(desk) { return desk }
   }
 
-  choices.first_where(desk => waiting.has(desk))
+  none
 }
 
 // Returns the desks whose decisions more skips could make count. It hopes for the best, so it lets
 // a desk that's still open both count and be skipped.
-fn may_count(
-  answers: Answers,
-  decisions: Decisions,
-  directory: Directory,
-  found: Tally,
-  unskipped: Name? = none,
-) -> Set<Name> {
+fn Grounds.may_count(self, found: Tally, unskipped: Name? = none) -> Set<Name> {
   var hoped = copy found, has_grown = true
   while has_grown {
     has_grown = false
-    for desk, _ in directory {
+    for desk, _ in @directory {
       if found.has(desk) { continue }
-      if not hoped.counted.has(desk) and is_supported(answers, decisions, hoped, desk) {
+      if not hoped.counted.has(desk) and @is_supported(hoped, desk) {
         hoped.counted.add(desk)
         has_grown = true
       }
 
-      if desk != unskipped
-          and not hoped.skipped.has(desk)
-          and has_reason(answers, decisions, directory, hoped, desk) {
+      if desk != unskipped and not hoped.skipped.has(desk) and @has_reason(hoped, desk) {
         hoped.skipped.add(desk)
         has_grown = true
       }
@@ -218,27 +101,21 @@ fn may_count(
 }
 
 // Whether `desk` has a decision whose facts all hold.
-fn is_supported(answers: Answers, decisions: Decisions, found: Tally, desk: Name) -> Bool {
-  decisions.get(desk) is some(decision)
-    and all_hold(answers, decisions, found.counted, found.skipped, decision.basis)
+fn Grounds.is_supported(self, found: Tally, desk: Name) -> Bool {
+  @decisions.get(desk) is some(decision)
+    and all_hold(@answers, @decisions, found.counted, found.skipped, decision.basis)
 }
 
-// Whether any decision was made on NONE.
-fn uses_none(decisions: Decisions) -> Bool {
-  decisions.any((_, decision) => decision.basis.any((_, seen) => seen is :absent))
+// Whether `desk` is ruled out, and has yet to be counted or skipped.
+fn Grounds.can_skip(self, found: Tally, desk: Name) -> Bool {
+  not found.has(desk) and @has_reason(found, desk)
 }
 
 // Whether there's a reason to skip `desk`.
-fn has_reason(
-  answers: Answers,
-  decisions: Decisions,
-  directory: Directory,
-  found: Tally,
-  desk: Name,
-) -> Bool {
-  declaration = directory.get(desk) else return false
+fn Grounds.has_reason(self, found: Tally, desk: Name) -> Bool {
+  declaration = @directory.get(desk) else return false
   declaration.conditions.any(
-    (fact, values) => look_up(answers, decisions, found.counted, fact) is some(value)
+    (fact, values) => look_up(@answers, @decisions, found.counted, fact) is some(value)
       and not values.has(value)
   )
     or declaration.needs.any(
@@ -246,6 +123,62 @@ fn has_reason(
         and found.skipped.has(source)
         and declaration.requires(fact)
     )
+}
+
+// ## What the proofs say of a tally
+
+// Whether `found` has all that `start` has, and is as well supported.
+spec fn Grounds.extends(self, found: Tally, start: Tally) -> Bool {
+  (every desk in start.counted { found.counted.has(desk) })
+    and (every desk in start.skipped { found.skipped.has(desk) })
+    and (if @is_sound(start) { @is_sound(found) })
+    and if @has_reasons(start) { @has_reasons(found) }
+}
+
+spec fn Grounds.is_sound(self, found: Tally) -> Bool {
+  every desk in found.counted { @is_supported(found, desk) and not found.skipped.has(desk) }
+}
+
+spec fn Grounds.has_reasons(self, found: Tally) -> Bool {
+  every desk in found.skipped { @has_reason(found, desk) }
+}
+
+spec fn Grounds.has_none_to_count(self, found: Tally) -> Bool {
+  every desk, _ in @decisions { found.has(desk) or not @is_supported(found, desk) }
+}
+
+// Whether the only way on is to skip a desk that has a decision.
+spec fn Grounds.is_stuck(self, found: Tally) -> Bool {
+  @has_none_to_count(found)
+    and every desk, _ in @directory { not @can_skip(found, desk) or @decisions.has(desk) }
+}
+
+// Whether there's no more to add.
+spec fn Grounds.is_complete(self, found: Tally) -> Bool {
+  @has_none_to_count(found) and every desk, _ in @directory { not @can_skip(found, desk) }
+}
+
+spec fn Grounds.counts_all(self, found: Tally, except: Set<Name>) -> Bool {
+  every desk, _ in @decisions {
+    found.counted.has(desk) or except.has(desk) or not @is_supported(found, desk)
+  }
+}
+
+proof fn only_none_rests_on_a_skip(grounds: Grounds, a: Tally, b: Tally) {
+  claim if not uses_none(grounds.decisions) and every desk in a.counted { b.counted.has(desk) } {
+    every desk: Name {
+      if grounds.is_supported(a, desk) { grounds.is_supported(b, desk) }
+    }
+  }
+}
+
+// ## The tests that a Story shares with a tally
+//
+// They take its fields one by one, since a Story's own claims use them.
+
+// Whether any decision was made on NONE.
+fn uses_none(decisions: Decisions) -> Bool {
+  decisions.any((_, decision) => decision.basis.any((_, seen) => seen is :absent))
 }
 
 fn all_hold(
