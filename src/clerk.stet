@@ -13,7 +13,7 @@ pub data Visit {
   caller: LineId,
   reference: Reference,
   shown: Facts,
-  earlier: Size,  // The number of the decision that was shown as EARLIER, or 0 if there's none.
+  replaces: Size?,  // The number of the desk's last decision, whose findings the clerk was sent.
   is_last_resort: Bool,  // It began though the desk's decision was only suspended.
 }
 
@@ -102,13 +102,13 @@ pub fn Clerk.begin_visit(edit self, caller: LineId, reference: Reference, story:
 
   // They're sent the findings that their decision would replace.
   claim if result and @duty is :busy(visit) {
-    visit.earlier == story.decision_number(@desk)
+    visit.replaces == story.decision_number(@desk)
       and has_earlier_findings(@outbox[(old @outbox).size..], story, @desk)
   }
 
   // A caller who has been here before comes back only if the facts aren't those of last time.
-  claim if result and story.decisions.get(@desk) is some(earlier) {
-    @duty is :busy(visit) and visit.shown != earlier.basis
+  claim if result and story.decisions.get(@desk) is some(decision) {
+    @duty is :busy(visit) and visit.shown != decision.basis
   }
 
   // Every value that the clerk is given is a confirmed answer, a finding that counts, or NONE for a
@@ -118,22 +118,17 @@ pub fn Clerk.begin_visit(edit self, caller: LineId, reference: Reference, story:
   }
 
   shown = routes.briefing(story, @desk, @declaration.needs) else return false
-  last_time = last_decision(story, @desk)
+  replaces = story.decision_number(@desk)
   is_last_resort = story.standing(@desk) is :suspended
   @introduce(
-    Visit { caller, reference, shown, earlier: last_time.number, is_last_resort },
-    last_time,
+    Visit { caller, reference, shown, replaces, is_last_resort },
+    story.decisions.get(@desk),
   )
   true
 }
 
-// It's empty if the desk has never decided.
-fn last_decision(story: Story, desk: Name) -> Decision {
-  story.decisions.get(desk) else Decision { basis: Map(), findings: Map(), number: 0 }
-}
-
 // This and `show_changes` aren't given the story, so they can't let slip any more of it.
-fn Clerk.introduce(edit self, take visit: Visit, last_time: Decision) {
+fn Clerk.introduce(edit self, take visit: Visit, last_decision: Decision?) {
   proved require every fact, _ in visit.shown { @declaration.needs.has(fact) }
 
   claim every fact, value in (old visit).shown {
@@ -141,8 +136,8 @@ fn Clerk.introduce(edit self, take visit: Visit, last_time: Decision) {
   }
 
   @outbox.push(:visit(visit.reference))
-  @show_earlier(last_time.findings)
-  for fact, value in visit.shown { @show(fact, value, last_time.basis.get(fact)) }
+  @show_earlier_findings(last_decision)
+  for fact, value in visit.shown { @show(fact, value, last_decision?.basis.get(fact)) }
   @proceed(visit)
 }
 
@@ -157,8 +152,8 @@ pub fn Clerk.update_visit(edit self, story: Story) -> Bool {
     and visit.is_last_resort == was.is_last_resort
   claim if result { not story.is_done_with(@desk) }
   claim if result { @duty is :busy(visit) and story.holds(visit.shown) }
-  claim if result and story.decisions.get(@desk) is some(earlier) {
-    @duty is :busy(visit) and visit.shown != earlier.basis
+  claim if result and story.decisions.get(@desk) is some(decision) {
+    @duty is :busy(visit) and visit.shown != decision.basis
   }
 
   claim every notice in @outbox {
@@ -176,8 +171,8 @@ pub fn Clerk.update_visit(edit self, story: Story) -> Bool {
 
   // If the desk's own findings have been amended, the clerk is sent all of them again.
   claim if result and old @duty is :busy(was) and @duty is :busy(visit) {
-    visit.earlier == story.decision_number(@desk)
-      and (visit.earlier == was.earlier
+    visit.replaces == story.decision_number(@desk)
+      and (visit.replaces == was.replaces
         or has_earlier_findings(@outbox[(old @outbox).size..], story, @desk))
   }
 
@@ -192,7 +187,7 @@ pub fn Clerk.update_visit(edit self, story: Story) -> Bool {
 
   // Apart from that, the clerk hears nothing of a correction to a fact that they weren't shown.
   claim if old @duty is :busy(visit)
-      and story.decision_number(@desk) == visit.earlier
+      and story.decision_number(@desk) == visit.replaces
       and routes.briefing(story, @desk, @declaration.needs) == visit.shown {
     result == (visit.is_last_resort or not story.is_unchanged_for(@desk)) and @outbox == old @outbox
   }
@@ -200,27 +195,28 @@ pub fn Clerk.update_visit(edit self, story: Story) -> Bool {
   :busy(visit) = copy @duty else panic("the clerk has a caller")
   if story.standing(@desk) is :suspended and not visit.is_last_resort { return false }
   shown = routes.briefing(story, @desk, @declaration.needs) else return false
-  last_time = last_decision(story, @desk)
-  if shown != visit.shown or last_time.number != visit.earlier {
-    @show_changes(visit, shown, last_time)
+  if shown != visit.shown or story.decision_number(@desk) != visit.replaces {
+    @show_changes(visit, shown, story.decisions.get(@desk))
   }
 
   true
 }
 
-fn Clerk.show_changes(edit self, visit: Visit, take shown: Facts, last_time: Decision) {
+fn Clerk.show_changes(edit self, visit: Visit, take shown: Facts, last_decision: Decision?) {
   proved require every fact, _ in shown { @declaration.needs.has(fact) }
 
-  if last_time.number != visit.earlier { @show_earlier(last_time.findings) }
+  replaces = last_decision?.number
+  if replaces != visit.replaces { @show_earlier_findings(last_decision) }
   for fact, value in shown {
     if visit.shown.get(fact) != value { @show(fact, value, visit.shown.get(fact)) }
   }
 
-  @proceed(Visit { ..visit, shown, earlier: last_time.number })
+  @proceed(Visit { ..visit, shown, replaces })
 }
 
-fn Clerk.show_earlier(edit self, findings: Findings) {
-  for name, value in findings { @outbox.push(:earlier(name, value)) }
+fn Clerk.show_earlier_findings(edit self, last_decision: Decision?) {
+  decision = last_decision else return
+  for name, value in decision.findings { @outbox.push(:earlier(name, value)) }
 }
 
 fn Clerk.show(edit self, fact: Fact, value: FactValue, before: FactValue?) {
@@ -248,7 +244,7 @@ pub fn Clerk.report_reply(edit self, name: Name, has_agreed: Bool) {
 }
 
 // Gives this desk's own decision and whether it counts, as a clerk should ask before acting on it.
-pub fn Clerk.report_standing(edit self, reference: Reference, story: Story) {
+pub fn Clerk.answer_lookup(edit self, reference: Reference, story: Story) {
   if story.decisions.get(@desk) is some(decision) {
     @outbox.push(:decision(decision.number, decision.findings))
   }

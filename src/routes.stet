@@ -247,8 +247,8 @@ pub fn briefing(story: Story, desk: Name, needs: Set<Fact>) -> Facts? {
   claim if result is some(shown) { shown.keys() == needs.keys() }
 
   // A caller goes back only if something that the desk saw last time is no longer so.
-  claim if result is some(shown) and story.decisions.get(desk) is some(earlier) {
-    any fact, value in earlier.basis { story.value_of(fact) != value and shown.get(fact) != value }
+  claim if result is some(shown) and story.decisions.get(desk) is some(decision) {
+    any fact, value in decision.basis { story.value_of(fact) != value and shown.get(fact) != value }
   }
 
   if not can_proceed(story, desk, needs) { return none }

@@ -170,7 +170,7 @@ pub fn run(edit state: State, line: LineId, request: ClerkRequest) {
       // If its caller isn't on the line, a declaration may have changed since it was saved.
       current = story.under(state.directory())
       proof a_current_standing_is_true(state, current, clerk.desk)
-      state.edit_clerk(line, it => it.report_standing(reference, current))
+      state.edit_clerk(line, it => it.answer_lookup(reference, current))
     }
   }
 }

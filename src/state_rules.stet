@@ -42,7 +42,7 @@ fn State.allows_answers(self, reference: Reference, was: Story, now: Story) -> B
 fn State.allows_decisions(self, reference: Reference, was: Story, now: Story) -> Bool {
   every desk, decision in now.decisions {
     was.decisions.get(desk) == decision
-      or (decision.number - 1 == was.decision_number(desk)
+      or (decision.number == was.next_number(desk)
         and (@is_showing(reference, desk, decision.basis, was.decision_number(desk))
           or (was.decisions.get(desk)?.basis == decision.basis and @has_clerk_at(desk))))
   }
@@ -55,15 +55,15 @@ fn State.is_reading_back(self, reference: Reference, name: Name, value: Value) -
 }
 
 // Whether a clerk at this desk has this story's caller, and was last shown just these facts, and
-// the earlier decision that has this number.
-fn State.is_showing(self, reference: Reference, desk: Name, shown: Facts, earlier: Size) -> Bool {
+// the decision that has this number, if any.
+fn State.is_showing(self, reference: Reference, desk: Name, shown: Facts, replaces: Size?) -> Bool {
   line = @line_with_story(reference) else return false
   clerk = @clerk(@caller(line).clerk() else return false)
   clerk.desk == desk
     and clerk.duty is :busy(visit)
     and visit.reference == reference
     and visit.shown == shown
-    and visit.earlier == earlier
+    and visit.replaces == replaces
 }
 
 fn loses_nothing(was: Story, now: Story) -> Bool {

@@ -108,7 +108,7 @@ spec fn State.visits_are_current(self, except: Reference?) -> Bool {
     if @clerk_at(seat) is some(clerk) and clerk.duty is :busy(visit) and visit.reference != except {
       @story_at(visit.reference) is some(story)
         and story.holds(visit.shown)
-        and story.decision_number(clerk.desk) == visit.earlier
+        and story.decision_number(clerk.desk) == visit.replaces
         and not story.is_done_with(clerk.desk)
     }
   }

@@ -89,8 +89,12 @@ pub fn Story.holds(self, basis: Facts) -> Bool {
   all_hold(@answers, @decisions, @counted, @skipped, basis)
 }
 
-// Returns 0 if the desk has never decided.
-pub fn Story.decision_number(self, desk: Name) -> Size { @decisions.get(desk)?.number else 0 }
+pub fn Story.decision_number(self, desk: Name) -> Size? { @decisions.get(desk)?.number }
+
+// The number that the desk's next decision or amendment will have.
+pub fn Story.next_number(self, desk: Name) -> Int {
+  if @decision_number(desk) is some(number) { number + 1 } else { 1 }
+}
 
 // Whether the caller has no more to do at this desk, as things stand.
 pub fn Story.is_done_with(self, desk: Name) -> Bool { @counted.has(desk) or @skipped.has(desk) }
@@ -195,7 +199,7 @@ pub fn Story.decide(edit self, desk: Name, basis: Facts, findings: Findings, dir
   spec was = self
   var so_far = @tally()
   so_far.counted.add(desk)
-  number = Size.of(@decision_number(desk) + 1) else panic("no decision is replaced 2^56 times")
+  number = Size.of(@next_number(desk)) else panic("no decision is replaced 2^56 times")
   @decisions[desk] = Decision { basis, findings, number }
   spec grounds = Grounds { answers: @answers, decisions: @decisions, directory }
   prove every other: Name {
@@ -232,7 +236,8 @@ pub spec fn Story.is_decided(
 // Whether this differs from `was` in no answer and no other decision, and this desk's has the next
 // number.
 spec fn Story.replaces_only(self, was: Story, desk: Name) -> Bool {
-  @decision_number(desk) == was.decision_number(desk) + 1
+  @decisions.get(desk) is some(decision)
+    and decision.number == (was.decision_number(desk) else 0) + 1
     and (every other: Name {
       other == desk or identical(@decisions.get(other), was.decisions.get(other))
     })
