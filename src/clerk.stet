@@ -1,5 +1,7 @@
 // A clerk who is on the line. None of this is saved. Everything that the clerk is told passes
 // through the outbox here, which other modules can't write.
+part clerk_specs
+
 import ./desks { Declaration }
 import ./facts { Fact, FactValue, Name, Speech }
 import ./lines { LineId }
@@ -30,35 +32,6 @@ pub type Clerk {
   // A clerk is never told a fact that their desk hasn't declared a need for.
   claim every notice in @outbox { is_allowed(notice, @declaration.needs) }
 
-spec fn is_allowed(notice: ToClerk, needs: Set<Fact>) -> Bool {
-  match notice {
-    :fact(fact, _) | :was(fact, _) => needs.has(fact)
-    :agreed(name) | :declined(name) => needs.has(:answer(name))
-    :visit(_)
-      | :earlier(_, _)
-      | :said(_)
-      | :proceed(_)
-      | :end(_)
-      | :decision(_, _)
-      | :standing(_, _) => true
-  }
-}
-
-spec fn adds_no_standing(was: [ToClerk], now: [ToClerk]) -> Bool {
-  every i, notice in now {
-    notice is not :standing(_, _) or (i < was.size and identical(was[i], notice))
-  }
-}
-
-// Whether these notices give each of the findings that the desk has in this story.
-spec fn has_earlier_findings(notices: [ToClerk], story: Story, desk: Name) -> Bool {
-  if story.decisions.get(desk) is some(decision) {
-    every name, value in decision.findings { notices.has(:earlier(name, value)) }
-  } else {
-    true
-  }
-}
-
 pub fn Clerk.new(desk: Name, declaration: Declaration) -> Clerk { Clerk { desk, declaration } }
 
 pub fn Clerk.take_output(edit self) -> Output {
@@ -80,156 +53,110 @@ pub fn Clerk.begin_visit(edit self, caller: LineId, reference: Reference, story:
   claim result
     == (not story.is_done_with(@desk)
       and every fact in @declaration.needs { story.value_of(fact) is not none })
-  claim if result { @duty is :busy(visit) and story.holds(visit.shown) }
+  claim @has_heard_only_what_holds(since: old self, story)
   claim if result {
-    @briefings == old @briefings + 1 and @outbox.last() == :proceed(@briefings)
-  }
-
-  claim adds_no_standing(old @outbox, @outbox)
-  claim if result {
-    @duty is :busy(visit) and visit.caller == caller and visit.reference == reference
-  }
-
-  claim if result {
-    @duty is :busy(visit) and visit.is_last_resort == story.is_unchanged_for(@desk)
-  }
-
-  // The clerk is sent the visit's reference, and each of its facts.
-  claim if result and @duty is :busy(visit) {
-    @outbox.get((old @outbox).size) == :visit(visit.reference)
-      and every fact, value in visit.shown { @outbox[(old @outbox).size..].has(:fact(fact, value)) }
-  }
-
-  // They're sent the findings that their decision would replace.
-  claim if result and @duty is :busy(visit) {
-    visit.replaces == story.decision_number(@desk)
-      and has_earlier_findings(@outbox[(old @outbox).size..], story, @desk)
-  }
-
-  // A caller who has been here before comes back only if the facts aren't those of last time.
-  claim if result and story.decisions.get(@desk) is some(decision) {
-    @duty is :busy(visit) and visit.shown != decision.basis
-  }
-
-  // Every value that the clerk is given is a confirmed answer, a finding that counts, or NONE for a
-  // desk that's skipped.
-  claim every notice in @outbox {
-    if notice is :fact(fact, value) { (old @outbox).has(notice) or story.value_of(fact) == value }
+    @duty is :busy(visit)
+      and visit.caller == caller
+      and visit.reference == reference
+      and visit.is_last_resort == story.is_unchanged_for(@desk)
+      and visit.is_due(story, @desk)
+      and introduces(@outbox[(old @outbox).size..], visit, story.decisions.get(@desk))
+      and @has_new_proceed(since: old self)
   }
 
   shown = routes.briefing(story, @desk, @declaration.needs) else return false
   replaces = story.decision_number(@desk)
   is_last_resort = story.standing(@desk) is :suspended
-  @introduce(
-    Visit { caller, reference, shown, replaces, is_last_resort },
-    story.decisions.get(@desk),
-  )
+  visit = Visit { caller, reference, shown, replaces, is_last_resort }
+  @brief(introduction(visit, story.decisions.get(@desk)), visit)
   true
-}
-
-// This and `show_changes` aren't given the story, so they can't let slip any more of it.
-fn Clerk.introduce(edit self, take visit: Visit, last_decision: Decision?) {
-  proved require every fact, _ in visit.shown { @declaration.needs.has(fact) }
-
-  claim every fact, value in (old visit).shown {
-    @outbox[(old @outbox).size..].has(:fact(fact, value))
-  }
-
-  @outbox.push(:visit(visit.reference))
-  @show_earlier_findings(last_decision)
-  for fact, value in visit.shown { @show(fact, value, last_decision?.basis.get(fact)) }
-  @proceed(visit)
 }
 
 // Shows the clerk any of their facts that have just changed, and their desk's findings if those
 // have been amended. Returns false if the visit has to end, because the desk can't proceed now, or
 // no longer has to.
 pub fn Clerk.update_visit(edit self, story: Story) -> Bool {
+  claim @has_heard_only_what_holds(since: old self, story)
   claim old @duty is :busy(was)
     and @duty is :busy(visit)
-    and visit.caller == was.caller
-    and visit.reference == was.reference
-    and visit.is_last_resort == was.is_last_resort
-  claim if result { not story.is_done_with(@desk) }
-  claim if result { @duty is :busy(visit) and story.holds(visit.shown) }
-  claim if result and story.decisions.get(@desk) is some(decision) {
-    @duty is :busy(visit) and visit.shown != decision.basis
-  }
+    and visit.continues(was)
+    and updates(@outbox[(old @outbox).size..], was, visit, story.decisions.get(@desk))
+    and if result { visit.is_due(story, @desk) }
 
-  claim every notice in @outbox {
-    if notice is :fact(fact, value) { (old @outbox).has(notice) or story.value_of(fact) == value }
-  }
+  // If anything changes, the number that the clerk had is no longer good for a decision.
+  claim @has_new_proceed(since: old self) or (@briefings == old @briefings and @duty == old @duty)
 
-  claim adds_no_standing(old @outbox, @outbox)
-
-  // The clerk is sent each fact that has changed.
-  claim if old @duty is :busy(was) and @duty is :busy(visit) {
-    every fact, value in visit.shown {
-      was.shown.get(fact) == value or @outbox[(old @outbox).size..].has(:fact(fact, value))
-    }
-  }
-
-  // If the desk's own findings have been amended, the clerk is sent all of them again.
-  claim if result and old @duty is :busy(was) and @duty is :busy(visit) {
-    visit.replaces == story.decision_number(@desk)
-      and (visit.replaces == was.replaces
-        or has_earlier_findings(@outbox[(old @outbox).size..], story, @desk))
-  }
-
-  // If either changes, the number that the clerk had is no longer good for a decision.
-  claim @briefings == old @briefings + 1 or (@briefings == old @briefings and @duty == old @duty)
-  claim @briefings == old @briefings or @outbox.last() == :proceed(@briefings)
-
-  // A visit that was for a change doesn't go on once that change is gone.
-  claim if result and story.is_unchanged_for(@desk) {
-    @duty is :busy(visit) and visit.is_last_resort
-  }
-
-  // Apart from that, the clerk hears nothing of a correction to a fact that they weren't shown.
+  // The clerk hears nothing of a correction to a fact that they weren't shown.
   claim if old @duty is :busy(visit)
       and story.decision_number(@desk) == visit.replaces
       and routes.briefing(story, @desk, @declaration.needs) == visit.shown {
     result == (visit.is_last_resort or not story.is_unchanged_for(@desk)) and @outbox == old @outbox
   }
 
-  :busy(visit) = copy @duty else panic("the clerk has a caller")
-  if story.standing(@desk) is :suspended and not visit.is_last_resort { return false }
+  :busy(was) = copy @duty else panic("the clerk has a caller")
+  if story.standing(@desk) is :suspended and not was.is_last_resort { return false }
   shown = routes.briefing(story, @desk, @declaration.needs) else return false
-  if shown != visit.shown or story.decision_number(@desk) != visit.replaces {
-    @show_changes(visit, shown, story.decisions.get(@desk))
+  replaces = story.decision_number(@desk)
+  if shown != was.shown or replaces != was.replaces {
+    visit = Visit { ..was, shown, replaces }
+    @brief(changes(was, visit, story.decisions.get(@desk)), visit)
   }
 
   true
 }
 
-fn Clerk.show_changes(edit self, visit: Visit, take shown: Facts, last_decision: Decision?) {
-  proved require every fact, _ in shown { @declaration.needs.has(fact) }
+// Sends these notices, and then a new PROCEED.
+fn Clerk.brief(edit self, take notices: List<ToClerk>, take visit: Visit) {
+  proved require every notice in notices { is_allowed(notice, @declaration.needs) }
 
-  replaces = last_decision?.number
-  if replaces != visit.replaces { @show_earlier_findings(last_decision) }
-  for fact, value in shown {
-    if visit.shown.get(fact) != value { @show(fact, value, visit.shown.get(fact)) }
-  }
+  claim every notice in old notices { @outbox[(old @outbox).size..].has(notice) }
 
-  @proceed(Visit { ..visit, shown, replaces })
-}
-
-fn Clerk.show_earlier_findings(edit self, last_decision: Decision?) {
-  decision = last_decision else return
-  for name, value in decision.findings { @outbox.push(:earlier(name, value)) }
-}
-
-fn Clerk.show(edit self, fact: Fact, value: FactValue, before: FactValue?) {
-  proved require @declaration.needs.has(fact)
-
-  if before is some(old_value) and old_value != value { @outbox.push(:was(fact, old_value)) }
-  @outbox.push(:fact(fact, value))
-}
-
-fn Clerk.proceed(edit self, take visit: Visit) {
   @briefings += 1
+  @outbox.append(notices)
   @outbox.push(:proceed(@briefings))
   @duty = :busy(visit)
+}
+
+// This and `changes` aren't given the story, so they can't let slip any more of it.
+fn introduction(visit: Visit, last_decision: Decision?) -> List<ToClerk> {
+  claim introduces(result, visit, last_decision) and keeps_to(result, visit.shown)
+
+  var notices: List<ToClerk> = [:visit(visit.reference)]
+  notices.append(earlier_findings(last_decision))
+  for fact, value in visit.shown {
+    add_fact(edit notices, fact, value, last_decision?.basis.get(fact))
+  }
+
+  notices
+}
+
+fn changes(was: Visit, visit: Visit, last_decision: Decision?) -> List<ToClerk> {
+  claim updates(result, was, visit, last_decision) and keeps_to(result, visit.shown)
+
+  var notices: List<ToClerk> = if visit.replaces == was.replaces {
+    []
+  } else {
+    earlier_findings(last_decision)
+  }
+
+  for fact, value in visit.shown {
+    if was.shown.get(fact) != value { add_fact(edit notices, fact, value, was.shown.get(fact)) }
+  }
+
+  notices
+}
+
+fn earlier_findings(last_decision: Decision?) -> List<ToClerk> {
+  claim gives_findings(result, last_decision)
+    and every notice in result { notice is :earlier(_, _) }
+
+  decision = last_decision else return []
+  decision.findings.map((name, value) => ToClerk.earlier(name, value))
+}
+
+fn add_fact(edit notices: List<ToClerk>, fact: Fact, value: FactValue, before: FactValue?) {
+  if before is some(old_value) and old_value != value { notices.push(:was(fact, old_value)) }
+  notices.push(:fact(fact, value))
 }
 
 pub fn Clerk.hear(edit self, speech: Speech) { @outbox.push(:said(speech)) }
@@ -256,37 +183,6 @@ pub fn Clerk.end_visit(edit self, ending: Ending) {
   @duty = :away
   @outbox.push(:end(ending))
 }
-
-// Whether this is `was`, told that the visit has ended and nothing more.
-pub spec fn Clerk.has_ended_visit(self, was: Clerk, ending: Ending) -> Bool {
-  identical(self, Clerk { ..was, duty: :away, outbox: @outbox })
-    and identical(@outbox, was.outbox + [:end(ending)])
-}
-
-// Whether this is `was`, told of this decision if there is one, then its standing, and nothing
-// more.
-pub spec fn Clerk.has_looked_up(
-  self,
-  was: Clerk,
-  reference: Reference,
-  saved: Decision?,
-  standing: Standing,
-) -> Bool {
-  identical(self, Clerk { ..was, outbox: @outbox }) and match saved {
-    some(decision) => identical(
-      @outbox,
-      was.outbox + [:decision(decision.number, decision.findings), :standing(reference, standing)],
-    )
-    none => identical(@outbox, was.outbox + [:standing(reference, standing)])
-  }
-}
-
-// Whether the clerk has this story's caller, or is free to take them.
-pub spec fn Clerk.may_be_briefed_on(self, reference: Reference) -> Bool {
-  @duty is :free or (@duty is :busy(visit) and visit.reference == reference)
-}
-
-pub spec fn Clerk.is_latest(self, briefing: Size) -> Bool { briefing == @briefings }
 
 pub fn Clerk.visit_to_decide(self, briefing: Size, findings: Findings) -> Visit {
   // A decision is based on just what the clerk was last shown, and only if they've read it.
