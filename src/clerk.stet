@@ -196,6 +196,24 @@ pub fn Clerk.visit_to_decide(self, briefing: Size, findings: Findings) -> Visit 
   visit
 }
 
-pub fn Clerk.check_findings(self, findings: Findings) {
+pub type Amendment = change | repeat
+
+// `saved` is this desk's decision in the story that the AMEND names.
+pub fn Clerk.check_amendment(
+  self,
+  saved: Decision?,
+  number: Size,
+  findings: Findings,
+) -> Amendment {
+  @check_findings(findings)
+  decision = saved else fail Refusal.undecided
+
+  // A repeat is accepted under any number, so that it's safe to send twice.
+  if findings == decision.findings { return :repeat }
+  if number != decision.number { fail Refusal.stale }
+  :change
+}
+
+fn Clerk.check_findings(self, findings: Findings) {
   if Set.of(findings.keys()) != @declaration.finds { fail Refusal.wrong_findings }
 }

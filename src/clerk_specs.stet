@@ -116,4 +116,7 @@ pub spec fn Clerk.may_be_briefed_on(self, reference: Reference) -> Bool {
   @duty is :free or (@duty is :busy(visit) and visit.reference == reference)
 }
 
-pub spec fn Clerk.is_latest(self, briefing: Size) -> Bool { briefing == @briefings }
+// Whether the clerk has a caller, quotes their latest PROCEED and gives the desk's findings.
+pub spec fn Clerk.may_decide(self, briefing: Size, findings: Findings) -> Bool {
+  @duty is :busy(_) and briefing == @briefings and Set.of(findings.keys()) == @declaration.finds
+}

@@ -1,13 +1,15 @@
 // What clerks can do. Each function edits a draft of the State, which is discarded if it fails.
+part shifts_specs
+
 import ./clerk { Clerk }
 import ./desks { Declaration }
 import ./facts { Name }
 import ./lines { LineId }
-import ./notices
+import ./notices { Ending }
 import ./protocol { ClerkRequest }
 import ./refusal { Refusal }
 import ./state { a_current_standing_is_true, State }
-import ./story { Facts, Findings }
+import ./story { Facts, Findings, Story }
 import ./tickets { Reference }
 import ./transfers
 import ./updates
@@ -36,99 +38,37 @@ pub fn begin(edit state: State, line: LineId, desk: Name, declaration: Declarati
 pub fn run(edit state: State, line: LineId, request: ClerkRequest) {
   spec was = (old state).clerk_at(line)
 
-  // A DECIDE changes only the story that the clerk was shown, and an AMEND only the one that it
-  // names. No other request changes any.
   claim if succeeds and (old state).is_consistent() {
-    every reference: Reference {
-      (request is :decide(_, _)
-          and was?.duty is some(:busy(visit))
-          and reference == visit.reference)
-        or (request is :amend(named, _, _) and reference == named)
-        or identical(state.story_at(reference), (old state).story_at(reference))
-    }
+    state.safely_follows(old state) and changes_only_its_story(old state, state, line, request)
   }
 
-  // A DECIDE saves the findings that were sent, under the clerk's own desk, and nothing else.
-  claim if succeeds and request is :decide(_, findings) {
-    was is some(clerk)
-      and clerk.duty is :busy(visit)
-      and (old state).caller_at(visit.caller) is some(caller)
-      and (old state).story_at(caller.reference) is some(before)
-      and state.story_at(caller.reference) is some(after)
-      and after.is_decided(before, clerk.desk, visit.shown, findings)
+  claim if request is :decide(briefing, findings) {
+    (if was is some(clerk) { succeeds == clerk.may_decide(briefing, findings) })
+      and if succeeds { has_decided(old state, state, line, findings) }
   }
 
-  // Unless it repeats them, an AMEND replaces the findings of the clerk's own desk that have the
-  // number that it quotes. It changes no other part of any record.
-  claim if succeeds and request is :amend(reference, number, findings) {
-    was is some(clerk)
-      and (old state).story_at(reference) is some(before)
-      and before.decisions.get(clerk.desk) is some(decision)
-      and state.story_at(reference) is some(after)
-      and (findings == decision.findings
-        or (number == decision.number and after.is_amended(before, clerk.desk, findings)))
-      and state.last_used(reference) == (old state).last_used(reference)
+  claim if succeeds and (old state).is_wired() and request is :decide(_, _) | :drop {
+    hears_only_the_end(old state, state, line, if request is :drop { :hung_up } else { :decided })
   }
 
-  // It's refused for the first of these reasons, and for no other.
+  claim if request is :amend(reference, number, findings) {
+    amends_quietly(old state, state, line, reference, findings)
+      and if succeeds {
+        has_amended(old state, state, line, reference, number, findings)
+      }
+  }
+
   claim if request is :amend(reference, number, findings) and was is some(clerk) {
-    match (old state).story_at(reference) {
-      none => fails Refusal.no_such_story
-      some(_) if Set.of(findings.keys()) != clerk.declaration.finds => fails Refusal.wrong_findings
-      some(story) if not story.decisions.has(clerk.desk) => fails Refusal.undecided
-      some(story)
-        if number != story.decisions[clerk.desk].number
-          and findings != story.decisions[clerk.desk].findings => fails Refusal.stale
-      some(_) => succeeds
+    match amend_refusal((old state).story_at(reference), clerk, number, findings) {
+      some(reason) => fails Refusal(given) and given == reason
+      none => succeeds
     }
   }
 
-  claim if (old state).is_wired() and request is :amend(reference, _, _) {
-    tells_nobody_else(old state, state, reference)
-  }
-
-  // If it repeats the saved findings, nothing changes and nobody is told anything.
-  claim if request is :amend(reference, _, findings)
-      and was is some(clerk)
-      and (old state).story_at(reference) is some(story)
-      and story.decisions.get(clerk.desk)?.findings == findings {
-    identical(state, old state)
-  }
-
-  // A LOOKUP is answered if the story is on file, with the desk's saved decision and its standing
-  // under the present declarations.
   claim if request is :look_up(reference) {
     succeeds == ((old state).story_at(reference) is not none)
+      and if succeeds { has_looked_up(old state, state, line, reference) }
   }
-
-  claim if succeeds and request is :look_up(reference) {
-    was is some(before)
-      and state.clerk_at(line) is some(after)
-      and (old state).story_at(reference) is some(story)
-      and after.has_looked_up(
-        before,
-        reference,
-        story.decisions.get(before.desk),
-        story.under((old state).directory()).standing(before.desk),
-      )
-  }
-
-  // A DECIDE is accepted exactly if it quotes the latest PROCEED, and has the desk's findings.
-  claim if request is :decide(briefing, findings) and was is some(clerk) {
-    succeeds
-      == (clerk.duty is :busy(_)
-        and clerk.is_latest(briefing)
-        and Set.of(findings.keys()) == clerk.declaration.finds)
-  }
-
-  // Whatever a DECIDE or a DROP leads to, its clerk hears only that the visit is over.
-  claim if succeeds and (old state).is_wired() and request is :decide(_, _) | :drop {
-    was is some(before)
-      and state.clerk_at(line) is some(after)
-      and after.has_ended_visit(before, if request is :drop { :hung_up } else { :decided })
-  }
-
-  claim if succeeds and (old state).is_consistent() { state.safely_follows(old state) }
 
   clerk = state.clerk(line)
   match request {
@@ -143,14 +83,10 @@ pub fn run(edit state: State, line: LineId, request: ClerkRequest) {
       decide(edit state, visit.caller, clerk.desk, visit.shown, findings)
     }
     :amend(reference, number, findings) => {
-      story = state.find_story(reference) else fail Refusal.no_such_story
-      clerk.check_findings(findings)
-      decision = story.decisions.get(clerk.desk) else fail Refusal.undecided
-
-      // A repeat is accepted under any number, so that it's safe to send twice.
-      if findings == decision.findings { return }
-      if number != decision.number { fail Refusal.stale }
-      amend(edit state, reference, clerk.desk, findings)
+      story = story_on_file(state, reference)
+      if clerk.check_amendment(story.decisions.get(clerk.desk), number, findings) is :change {
+        amend(edit state, reference, clerk.desk, findings)
+      }
     }
     :say(speech) => {
       caller = clerk.visit().caller
@@ -165,25 +101,16 @@ pub fn run(edit state: State, line: LineId, request: ClerkRequest) {
     }
     :drop => transfers.cut_off(edit state, clerk.visit().caller, :dropped)
     :look_up(reference) => {
-      story = state.find_story(reference) else fail Refusal.no_such_story
-
       // If its caller isn't on the line, a declaration may have changed since it was saved.
-      current = story.under(state.directory())
+      current = story_on_file(state, reference).under(state.directory())
       proof a_current_standing_is_true(state, current, clerk.desk)
       state.edit_clerk(line, it => it.answer_lookup(reference, current))
     }
   }
 }
 
-// Whether the only lines to change are this story's caller's, and those of clerks who have them or
-// are free to take them.
-spec fn tells_nobody_else(before: State, after: State, reference: Reference) -> Bool {
-  every line: LineId {
-    (before.reference_on(line) == reference
-        or identical(after.caller_at(line), before.caller_at(line)))
-      and ((before.clerk_at(line) is some(clerk) and clerk.may_be_briefed_on(reference))
-        or identical(after.clerk_at(line), before.clerk_at(line)))
-  }
+fn story_on_file(state: State, reference: Reference) -> Story {
+  state.find_story(reference) else fail Refusal.no_such_story
 }
 
 fn decide(edit state: State, caller: LineId, desk: Name, basis: Facts, findings: Findings) {
@@ -218,6 +145,10 @@ fn decide(edit state: State, caller: LineId, desk: Name, basis: Facts, findings:
 fn amend(edit state: State, reference: Reference, desk: Name, findings: Findings) {
   claim if (old state).is_consistent() { state.safely_follows(old state) }
   claim if (old state).is_wired() { tells_nobody_else(old state, state, reference) }
+  claim (old state).story_at(reference) is some(was)
+    and state.story_at(reference) is some(story)
+    and story.is_amended(was, desk, findings)
+    and state.last_used(reference) == (old state).last_used(reference)
   claim every other: Reference {
     other == reference or identical(state.story_at(other), (old state).story_at(other))
   }
