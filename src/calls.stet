@@ -47,16 +47,6 @@ pub fn resume(edit state: State, line: LineId, ticket: Str, now: Moment) {
     }
   }
 
-  prove every seat: LineId {
-    if state.clerk_at(seat) is some(clerk) {
-      (old state).clerk_at(seat) is some(was)
-        and was.desk == clerk.desk
-        and every i, notice in clerk.outbox {
-          (i < was.outbox.size and identical(was.outbox[i], notice)) or notice is :end(_)
-        }
-    }
-  }
-
   spec freed = state
   reopen(edit state, line, reference)
   prove if (old state).is_consistent() { state.safely_follows(freed) }

@@ -32,6 +32,9 @@ pub type Clerk {
   // A clerk is never told a fact that their desk hasn't declared a need for.
   claim every notice in @outbox { is_allowed(notice, @declaration.needs) }
 
+  // A STANDING comes only from `answer_lookup`.
+  claim every pub method except [answer_lookup] { adds_no_standing(old @outbox, @outbox) }
+
 pub fn Clerk.new(desk: Name, declaration: Declaration) -> Clerk { Clerk { desk, declaration } }
 
 pub fn Clerk.take_output(edit self) -> Output {

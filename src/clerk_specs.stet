@@ -74,7 +74,7 @@ spec fn Clerk.has_new_proceed(self, since: Clerk) -> Bool {
 // Whether each new value that the clerk has been given is a confirmed answer, a finding that
 // counts, or NONE for a desk that's skipped.
 spec fn Clerk.has_heard_only_what_holds(self, since: Clerk, story: Story) -> Bool {
-  adds_no_standing(since.outbox, @outbox) and every notice in @outbox {
+  every notice in @outbox {
     if notice is :fact(fact, value) { since.outbox.has(notice) or story.value_of(fact) == value }
   }
 }

@@ -11,6 +11,7 @@ import server/listener
 import server/rules
 import server/saved_state
 import ./calls
+import ./clerk
 import ./expiry
 import ./facts { Name }
 import ./lines { Lines }
@@ -27,6 +28,9 @@ import ./talk
 claim never uses story.Story.confirm except [calls.run]
 claim never uses story.Story.decide except [shifts.run]
 claim never uses story.Story.amend except [shifts.run]
+
+// `shifts.run` also proves that it sends a STANDING only for a LOOKUP, and just what that says.
+claim never uses clerk.Clerk.answer_lookup except [shifts.run]
 
 // A changed WHEN may rewrite the story of everyone who is on the line, all in one change.
 const store_options: saved_state.Options = saved_state.Options { max_change_bytes: system.no_limit }

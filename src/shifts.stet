@@ -8,7 +8,7 @@ import ./lines { LineId }
 import ./notices { Ending }
 import ./protocol { ClerkRequest }
 import ./refusal { Refusal }
-import ./state { a_current_standing_is_true, State }
+import ./state { State }
 import ./story { Facts, Findings, Story }
 import ./tickets { Reference }
 import ./transfers
@@ -70,6 +70,8 @@ pub fn run(edit state: State, line: LineId, request: ClerkRequest) {
       and if succeeds { has_looked_up(old state, state, line, reference) }
   }
 
+  claim if request is not :look_up(_) { Clerk.answer_lookup never called }
+
   clerk = state.clerk(line)
   match request {
     :next => {
@@ -103,7 +105,6 @@ pub fn run(edit state: State, line: LineId, request: ClerkRequest) {
     :look_up(reference) => {
       // If its caller isn't on the line, a declaration may have changed since it was saved.
       current = story_on_file(state, reference).under(state.directory())
-      proof a_current_standing_is_true(state, current, clerk.desk)
       state.edit_clerk(line, it => it.answer_lookup(reference, current))
     }
   }

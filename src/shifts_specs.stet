@@ -96,7 +96,8 @@ spec fn tells_nobody_else(before: State, after: State, reference: Reference) -> 
 
 // ## LOOKUP
 
-// The clerk hears the desk's saved decision, and its standing under the present declarations.
+// The clerk hears the desk's saved decision, and its standing under the present declarations. No
+// other clerk hears anything.
 spec fn has_looked_up(before: State, after: State, line: LineId, reference: Reference) -> Bool {
   before.clerk_at(line) is some(was)
     and after.clerk_at(line) is some(clerk)
@@ -107,4 +108,7 @@ spec fn has_looked_up(before: State, after: State, line: LineId, reference: Refe
       story.decisions.get(was.desk),
       story.under(before.directory()).standing(was.desk),
     )
+    and every other: LineId {
+      other == line or identical(after.clerk_at(other), before.clerk_at(other))
+    }
 }

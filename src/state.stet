@@ -12,7 +12,7 @@ import ./facts { Name, Value }
 import ./lines { LineId }
 import ./notices { Output, ToCaller }
 import ./refusal { Refusal }
-import ./story { Decision, Facts, Standing, Story }
+import ./story { Facts, Story }
 import ./tickets { Reference }
 
 data File { story: Story, last_used: Moment }

@@ -114,12 +114,9 @@ spec fn State.visits_are_current(self, except: Reference?) -> Bool {
   }
 }
 
-// Every notice that a change has added to an outbox is true of the stories as it leaves them.
+// Every notice that a change has added to a caller's outbox is true of the stories as it leaves
+// them.
 pub spec fn State.has_told_the_truth(self, since: State) -> Bool {
-  @has_told_callers_the_truth(since) and @has_told_clerks_the_truth(since)
-}
-
-spec fn State.has_told_callers_the_truth(self, since: State) -> Bool {
   every line: LineId {
     if @caller_at(line) is some(caller) {
       every i, notice in caller.outbox {
@@ -131,52 +128,6 @@ spec fn State.has_told_callers_the_truth(self, since: State) -> Bool {
       }
     }
   }
-}
-
-spec fn State.has_told_clerks_the_truth(self, since: State) -> Bool {
-  every seat: LineId {
-    if @clerk_at(seat) is some(clerk) {
-      every i, notice in clerk.outbox {
-        if notice is :standing(reference, standing) {
-          (since.clerk_at(seat) is some(was)
-              and was.desk == clerk.desk
-              and i < was.outbox.size
-              and identical(was.outbox[i], notice))
-            or (@story_at(reference) is some(story) and @can_report(story, clerk.desk, standing))
-        }
-      }
-    }
-  }
-}
-
-// Whether a story with these answers and decisions stands so under the present declarations, which
-// may have changed since it was saved.
-spec fn is_true_standing(
-  answers: Map<Name, Value>,
-  decisions: Map<Name, Decision>,
-  declarations: store.Table<Name, Declaration>,
-  desk: Name,
-  standing: Standing,
-) -> Bool {
-  opaque
-
-  any story: Story {
-    identical(story.answers, answers)
-      and identical(story.decisions, decisions)
-      and follows_table(story, declarations)
-      and (standing is :counts) == story.counted.has(desk)
-      and (standing is :skipped) == story.skipped.has(desk)
-  }
-}
-
-pub spec fn State.can_report(self, story: Story, desk: Name, standing: Standing) -> Bool {
-  is_true_standing(story.answers, story.decisions, @declarations, desk, standing)
-}
-
-pub proof fn a_current_standing_is_true(state: State, current: Story, desk: Name) {
-  require state.is_followed_by(current)
-
-  claim state.can_report(current, desk, current.standing(desk))
 }
 
 spec fn State.is_true_for_caller(self, notice: ToCaller, reference: Reference) -> Bool {
