@@ -64,7 +64,7 @@ fn reopen(edit state: State, line: LineId, reference: Reference) {
   state.add_caller(line, Caller(reference))
   prove if is_free { state.is_wired() and state.is_current(except: none) }
   prove if is_free { state.has_told_the_truth(since: old state) }
-  prove if (old state).applies_declarations() { state.applies_declarations() }
+  prove if (old state).follows_declarations() { state.follows_declarations() }
   updates.retell(edit state, line)
   prove if is_free { state.safely_follows(old state) }
   transfers.route(edit state, line)

@@ -116,7 +116,7 @@ fn story_on_file(state: State, reference: Reference) -> Story {
 
 fn decide(edit state: State, caller: LineId, desk: Name, basis: Facts, findings: Findings) {
   claim if (old state).is_consistent() and (old state).reference_on(caller) is not none {
-    state.is_consistent() and if (old state).applies_declarations() { state.applies_declarations() }
+    state.is_consistent() and if (old state).follows_declarations() { state.follows_declarations() }
   }
 
   claim state.has_told_the_truth(since: old state)
@@ -165,7 +165,7 @@ fn amend(edit state: State, reference: Reference, desk: Name, findings: Findings
     }
 
     prove state.has_told_the_truth(since: old state)
-    prove if (old state).applies_declarations() { state.applies_declarations() }
+    prove if (old state).follows_declarations() { state.follows_declarations() }
     transfers.reconsider(edit state, caller)
   } else {
     var story = state.story(reference)

@@ -110,7 +110,7 @@ pub fn State.set_roster(edit self, names: [Name]) {
 }
 
 pub fn State.directory(self) -> Directory {
-  claim every story: Story { story.follows(result) == @is_followed_by(story) }
+  claim every story: Story { story.follows(result) == follows_table(story, @declarations) }
 
   directory = @declarations.all().to_map()
   prove every desk: Name { identical(directory.get(desk), @declarations.row(desk)) }

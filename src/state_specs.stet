@@ -7,7 +7,7 @@ pub spec fn State.is_consistent(self) -> Bool { @is_wired() and @is_current(exce
 pub spec fn State.safely_follows(self, before: State) -> Bool {
   @is_consistent()
     and @has_told_the_truth(since: before)
-    and if before.applies_declarations() { @applies_declarations() }
+    and if before.follows_declarations() { @follows_declarations() }
 }
 
 pub proof fn a_relay_with_no_lines_is_consistent(state: State) {
@@ -15,24 +15,23 @@ pub proof fn a_relay_with_no_lines_is_consistent(state: State) {
     state.caller_at(line) is none and state.clerk_at(line) is none
   }
 
-  claim state.is_consistent() and state.applies_declarations()
+  claim state.is_consistent() and state.follows_declarations()
 }
 
 // Everyone on the line skips just the desks that the present declarations rule out.
-pub spec fn State.applies_declarations(self) -> Bool {
-  every line: LineId { @applies_declarations_to(line) }
+pub spec fn State.follows_declarations(self) -> Bool {
+  every line: LineId { @line_follows_declarations(line) }
 }
 
-pub spec fn State.applies_declarations_to(self, line: LineId) -> Bool {
+pub spec fn State.line_follows_declarations(self, line: LineId) -> Bool {
   if @reference_on(line) is some(reference) and @story_at(reference) is some(story) {
-    @is_followed_by(story)
+    follows_table(story, @declarations)
   } else {
     true
   }
 }
 
-pub spec fn State.is_followed_by(self, story: Story) -> Bool { follows_table(story, @declarations) }
-
+// This is `Story.follows`, for declarations that are in their table.
 spec fn follows_table(story: Story, declarations: store.Table<Name, Declaration>) -> Bool {
   opaque
 

@@ -53,7 +53,7 @@ pub fn route(edit state: State, line: LineId) {
 // Responds to a new or changed declaration.
 pub fn reconsider_everyone(edit state: State) {
   claim if (old state).is_consistent() {
-    state.safely_follows(old state) and state.applies_declarations()
+    state.safely_follows(old state) and state.follows_declarations()
   }
 
   claim state.has_same_records(as_in: old state)
@@ -68,7 +68,7 @@ pub fn reconsider_everyone(edit state: State) {
     }
 
     invariant if (old state).is_consistent() {
-      every i in 0..done { state.applies_declarations_to(on_the_line[i]) }
+      every i in 0..done { state.line_follows_declarations(on_the_line[i]) }
     }
 
     invariant if (old state).is_consistent() {
@@ -84,17 +84,17 @@ pub fn reconsider_everyone(edit state: State) {
       }
     }
 
-    apply_declarations(edit state, line)
+    respond_to_declaration(edit state, line)
   }
 }
 
-fn apply_declarations(edit state: State, line: LineId) {
+fn respond_to_declaration(edit state: State, line: LineId) {
   spec reference = (old state).reference_on(line)
 
   claim if (old state).is_consistent() and reference is not none {
     state.is_consistent()
       and state.has_told_the_truth(since: old state)
-      and state.applies_declarations_to(line)
+      and state.line_follows_declarations(line)
       and state.reference_on(line) == reference
       and (every other: LineId {
         other == line or identical(state.caller_at(other), (old state).caller_at(other))
@@ -106,7 +106,7 @@ fn apply_declarations(edit state: State, line: LineId) {
 
   claim state.has_same_records(as_in: old state)
 
-  updates.apply_declarations(edit state, line)
+  updates.rework_story(edit state, line)
   reconsider(edit state, line)
 }
 
@@ -232,8 +232,8 @@ pub fn hang_up(edit state: State, line: LineId) {
   }
 
   prove state.has_told_the_truth(since: old state)
-  prove if (old state).is_consistent() and (old state).applies_declarations() {
-    state.applies_declarations()
+  prove if (old state).is_consistent() and (old state).follows_declarations() {
+    state.follows_declarations()
   }
 
   state.remove_line(line)

@@ -19,10 +19,10 @@ pub fn edit_story(edit state: State, line: LineId, make_edit: fn(edit Story, Dir
 
 // Brings the story into line with a declaration that has just changed. Most stories stay as they
 // were, and those aren't saved again.
-pub fn apply_declarations(edit state: State, line: LineId) {
+pub fn rework_story(edit state: State, line: LineId) {
   spec reference = (old state).caller_at(line)?.reference
 
-  claim state.applies_declarations_to(line)
+  claim state.line_follows_declarations(line)
   claim state.has_same_records(as_in: old state)
   claim state.has_told_the_truth(since: old state)
   claim state.reference_on(line) == (old state).reference_on(line)
