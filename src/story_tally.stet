@@ -125,53 +125,6 @@ fn Grounds.has_reason(self, found: Tally, desk: Name) -> Bool {
     )
 }
 
-// ## What the proofs say of a tally
-
-// Whether `found` has all that `start` has, and is as well supported.
-spec fn Grounds.extends(self, found: Tally, start: Tally) -> Bool {
-  (every desk in start.counted { found.counted.has(desk) })
-    and (every desk in start.skipped { found.skipped.has(desk) })
-    and (if @is_sound(start) { @is_sound(found) })
-    and if @has_reasons(start) { @has_reasons(found) }
-}
-
-spec fn Grounds.is_sound(self, found: Tally) -> Bool {
-  every desk in found.counted { @is_supported(found, desk) and not found.skipped.has(desk) }
-}
-
-spec fn Grounds.has_reasons(self, found: Tally) -> Bool {
-  every desk in found.skipped { @has_reason(found, desk) }
-}
-
-spec fn Grounds.has_none_to_count(self, found: Tally) -> Bool {
-  every desk, _ in @decisions { found.has(desk) or not @is_supported(found, desk) }
-}
-
-// Whether the only way on is to skip a desk that has a decision.
-spec fn Grounds.is_stuck(self, found: Tally) -> Bool {
-  @has_none_to_count(found)
-    and every desk, _ in @directory { not @can_skip(found, desk) or @decisions.has(desk) }
-}
-
-// Whether there's no more to add.
-spec fn Grounds.is_complete(self, found: Tally) -> Bool {
-  @has_none_to_count(found) and every desk, _ in @directory { not @can_skip(found, desk) }
-}
-
-spec fn Grounds.counts_all(self, found: Tally, except: Set<Name>) -> Bool {
-  every desk, _ in @decisions {
-    found.counted.has(desk) or except.has(desk) or not @is_supported(found, desk)
-  }
-}
-
-proof fn only_none_rests_on_a_skip(grounds: Grounds, a: Tally, b: Tally) {
-  claim if not uses_none(grounds.decisions) and every desk in a.counted { b.counted.has(desk) } {
-    every desk: Name {
-      if grounds.is_supported(a, desk) { grounds.is_supported(b, desk) }
-    }
-  }
-}
-
 // ## The tests that a Story shares with a tally
 //
 // They take its fields one by one, since a Story's own claims use them.
