@@ -47,6 +47,13 @@ pub fn run(edit state: State, line: LineId, request: ClerkRequest) {
       and if succeeds { has_decided(old state, state, line, findings) }
   }
 
+  claim if succeeds
+      and (old state).is_wired()
+      and (old state).follows_declarations()
+      and request is :decide(_, _) {
+    decision_counts(old state, state, line)
+  }
+
   claim if succeeds and (old state).is_wired() and request is :decide(_, _) | :drop {
     hears_only_the_end(old state, state, line, if request is :drop { :hung_up } else { :decided })
   }
@@ -102,12 +109,17 @@ pub fn run(edit state: State, line: LineId, request: ClerkRequest) {
       state.edit_caller(caller, it => it.read_back(name, value, proposed_by: line))
     }
     :drop => transfers.cut_off(edit state, clerk.visit().caller, :dropped)
-    :look_up(reference) => {
-      // If its caller isn't on the line, a declaration may have changed since it was saved.
-      current = story_on_file(state, reference).under(state.directory())
-      state.edit_clerk(line, it => it.answer_lookup(reference, current))
-    }
+    :look_up(reference) => look_up(edit state, line, reference)
   }
+}
+
+fn look_up(edit state: State, line: LineId, reference: Reference) {
+  claim succeeds == ((old state).story_at(reference) is not none)
+  claim if succeeds { has_looked_up(old state, state, line, reference) }
+
+  // If its caller isn't on the line, a declaration may have changed since it was saved.
+  current = story_on_file(state, reference).under(state.directory())
+  state.edit_clerk(line, it => it.answer_lookup(reference, current))
 }
 
 fn story_on_file(state: State, reference: Reference) -> Story {
@@ -118,6 +130,14 @@ fn decide(edit state: State, caller: LineId, desk: Name, basis: Facts, findings:
   claim if (old state).is_consistent() and (old state).reference_on(caller) is not none {
     state.is_consistent() and if (old state).follows_declarations() { state.follows_declarations() }
   }
+
+  claim (old state).caller_at(caller) is some(person)
+    and (old state).story_at(person.reference) is some(was)
+    and state.story_at(person.reference) is some(story)
+    and story.is_decided(was, desk, basis, findings)
+    and if person.place is not :cut_off and (old state).line_follows_declarations(caller) {
+      story.keeps_decisions(was, desk)
+    }
 
   claim state.has_told_the_truth(since: old state)
   claim if (old state).caller_at(caller)?.place is some(:at_desk(_, seat)) {

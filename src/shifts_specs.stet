@@ -30,6 +30,17 @@ spec fn has_decided(before: State, after: State, line: LineId, findings: Finding
     and story.is_decided(was, clerk.desk, visit.shown, findings)
 }
 
+// The decision counts, with the exceptions that `Story.keeps_decisions` gives.
+spec fn decision_counts(before: State, after: State, line: LineId) -> Bool {
+  opaque
+
+  before.clerk_at(line) is some(clerk)
+    and clerk.duty is :busy(visit)
+    and before.story_at(visit.reference) is some(was)
+    and after.story_at(visit.reference) is some(story)
+    and story.keeps_decisions(was, clerk.desk)
+}
+
 // Whatever the request leads to, its clerk hears only that the visit is over.
 spec fn hears_only_the_end(before: State, after: State, line: LineId, ending: Ending) -> Bool {
   before.clerk_at(line) is some(was)

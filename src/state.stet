@@ -12,7 +12,7 @@ import ./facts { Name, Value }
 import ./lines { LineId }
 import ./notices { Output, ToCaller }
 import ./refusal { Refusal }
-import ./story { Facts, Story }
+import ./story { Facts, only_the_entries_matter, Story }
 import ./tickets { Reference }
 
 data File { story: Story, last_used: Moment }
@@ -110,10 +110,13 @@ pub fn State.set_roster(edit self, names: [Name]) {
 }
 
 pub fn State.directory(self) -> Directory {
-  claim every story: Story { story.follows(result) == follows_table(story, @declarations) }
+  claim every story: Story {
+    (story.follows(result) and story.is_founded(result)) == follows_table(story, @declarations)
+  }
 
   directory = @declarations.all().to_map()
   prove every desk: Name { identical(directory.get(desk), @declarations.row(desk)) }
+  proof only_the_entries_matter(directory)
   directory
 }
 

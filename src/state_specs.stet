@@ -18,7 +18,8 @@ pub proof fn a_relay_with_no_lines_is_consistent(state: State) {
   claim state.is_consistent() and state.follows_declarations()
 }
 
-// Everyone on the line skips just the desks that the present declarations rule out.
+// Everyone on the line skips just the desks that the present declarations rule out, and none of
+// their skips or decisions rests on itself.
 pub spec fn State.follows_declarations(self) -> Bool {
   every line: LineId { @line_follows_declarations(line) }
 }
@@ -31,12 +32,14 @@ pub spec fn State.line_follows_declarations(self, line: LineId) -> Bool {
   }
 }
 
-// This is `Story.follows`, for declarations that are in their table.
+// This is `Story.follows` and `Story.is_founded`, for declarations that are in their table.
 spec fn follows_table(story: Story, declarations: store.Table<Name, Declaration>) -> Bool {
   opaque
 
-  every desk: Name {
-    story.skipped.has(desk) == story.should_skip(desk, declarations.row(desk))
+  every directory: Directory {
+    if every desk: Name { identical(directory.get(desk), declarations.row(desk)) } {
+      story.follows(directory) and story.is_founded(directory)
+    }
   }
 }
 

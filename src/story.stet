@@ -67,7 +67,11 @@ pub type Standing =
   | recheck    // One of its facts has changed or gone, so the desk must look again.
   | skipped    // The desk doesn't apply, whether or not it once decided.
 
-pub fn Story.new() -> Story { Story {} }
+pub fn Story.new() -> Story {
+  claim every directory: Directory { result.follows(directory) and result.is_founded(directory) }
+
+  Story {}
+}
 
 // Returns a confirmed answer, a finding that counts, or `:absent` for a skipped desk's finding.
 pub fn Story.value_of(self, fact: Fact) -> FactValue? {
@@ -108,7 +112,12 @@ pub spec fn Story.follows(self, directory: Directory) -> Bool {
   }
 }
 
-pub spec fn Story.should_skip(self, desk: Name, declared: Declaration?) -> Bool {
+// Whether no skip or decision rests on itself, by way of any others.
+pub spec fn Story.is_founded(self, directory: Directory) -> Bool {
+  @grounds(directory).is_founded(@tally())
+}
+
+spec fn Story.should_skip(self, desk: Name, declared: Declaration?) -> Bool {
   not @counted.has(desk) and declared is some(declaration) and @rules_out(declaration)
 }
 
@@ -174,7 +183,7 @@ pub fn Story.confirm(edit self, name: Name, value: Value, directory: Directory) 
   }
 
   claim identical(@decisions, old @decisions)
-  claim @follows(directory)
+  claim @follows(directory) and @is_founded(directory)
 
   @answers[name] = value
   self = work_out(@answers, @decisions, directory, was_skipped: @skipped)
@@ -194,6 +203,9 @@ pub fn Story.decide(edit self, desk: Name, basis: Facts, findings: Findings, dir
   }
 
   claim if (old self).follows(directory) { @follows(directory) }
+  claim if (old self).is_founded(directory) {
+    @is_founded(directory) and @keeps_decisions(old self, desk)
+  }
 
   proof follows_by_reasons(self, directory)
   spec was = self
@@ -206,6 +218,11 @@ pub fn Story.decide(edit self, desk: Name, basis: Facts, findings: Findings, dir
     if was.grounds(directory).has_reason(was.tally(), other) { grounds.has_reason(so_far, other) }
   }
 
+  spec decided = so_far
+  proof a_decision_keeps_it_founded(was.grounds(directory), grounds, was.tally(), desk)
+  proof a_step_keeps_it_founded(grounds, was.tally(), decided)
+  proof without_none_it_is_founded_without_skips(grounds, decided)
+
   // A tally only adds, so it can keep the skips only if no skipped desk's decision could come back,
   // and what counts only if nothing rests on those. Then it gets what it would from nothing.
   start = if not @skipped.any(other => @decisions.has(other)) {
@@ -216,7 +233,26 @@ pub fn Story.decide(edit self, desk: Name, basis: Facts, findings: Findings, dir
     Tally {}
   }
 
+  prove if was.is_founded(directory) { grounds.is_founded(decided) }
+  prove if was.is_founded(directory) { grounds.is_founded(start) }
   self = work_out(@answers, @decisions, directory, @skipped, start)
+  proof a_complete_tally_keeps_what_is_founded(grounds, decided, @tally())
+}
+
+// Whether this desk's new decision counts, and so do those that did. It allows for two exceptions:
+// a skipped desk's decision has come back, or one of those desks has been skipped though its facts
+// all hold. That takes a changed declaration (`a_desk_keeps_a_caller_whom_it_is_for`), and it's
+// only tested that it doesn't cost the new decision its place.
+pub spec fn Story.keeps_decisions(self, was: Story, desk: Name) -> Bool {
+  opaque
+
+  (@counted.has(desk) and every other in was.counted { @counted.has(other) })
+    or (any other in was.skipped { @counted.has(other) })
+    or any other in @skipped {
+      (other == desk or was.counted.has(other))
+        and @decisions.get(other) is some(decision)
+        and @holds(decision.basis)
+    }
 }
 
 // Whether this has the answers and decisions of `was`, apart from this new decision at this desk.
@@ -250,7 +286,7 @@ pub fn Story.amend(edit self, desk: Name, findings: Findings, directory: Directo
   require @decisions.has(desk)
 
   claim @is_amended(old self, desk, findings)
-  claim @follows(directory)
+  claim @follows(directory) and @is_founded(directory)
 
   @decisions[desk].findings = findings
   @decisions[desk].number += 1
@@ -270,12 +306,19 @@ pub spec fn Story.is_amended(self, was: Story, desk: Name, findings: Findings) -
 // saved.
 pub fn Story.under(self, directory: Directory) -> Story {
   claim identical(result.answers, @answers) and identical(result.decisions, @decisions)
-  claim result.follows(directory)
+  claim result.follows(directory) and result.is_founded(directory)
   claim if result.counted == @counted and result.skipped == @skipped { @follows(directory) }
+  claim if result.counted == @counted and result.skipped == @skipped { @is_founded(directory) }
 
   current = work_out(@answers, @decisions, directory, was_skipped: @skipped)
   proof follows_by_reasons(current, directory)
   proof follows_by_reasons(self, directory)
+  proof order_leaves_it_founded(
+    current.grounds(directory),
+    @grounds(directory),
+    current.tally(),
+    @tally(),
+  )
   current
 }
 
@@ -296,6 +339,8 @@ fn work_out(
   claim identical(result.answers, old answers) and identical(result.decisions, old decisions)
   claim every desk in start.counted { result.counted.has(desk) }
   claim if grounds.has_reasons(start) { result.follows(directory) }
+  claim if grounds.is_founded(start) { result.is_founded(directory) }
+  claim grounds.is_complete(result.tally())
 
   Tally { counted, skipped } = Grounds { answers, decisions, directory }.settle(start, was_skipped)
   story = Story { answers, decisions, counted, skipped }

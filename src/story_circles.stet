@@ -37,6 +37,7 @@ fn Grounds.break_circles(self, start: Tally, skip_first: Set<Name>) -> Tally {
 
     spec before = found
     found.skipped.add(desk)
+    proof a_step_keeps_it_founded(self, before, found)
     proof only_none_rests_on_a_skip(self, found, before)
     prove uses_none(@decisions) or @has_none_to_count(found)
     found = @add_certain(found)

@@ -3,12 +3,17 @@ part of story
 
 // ## Tallies
 
+spec fn Tally.includes(self, other: Tally) -> Bool {
+  (every desk in other.counted { @counted.has(desk) })
+    and every desk in other.skipped { @skipped.has(desk) }
+}
+
 // Whether `found` has all that `start` has, and is as well supported.
 spec fn Grounds.extends(self, found: Tally, start: Tally) -> Bool {
-  (every desk in start.counted { found.counted.has(desk) })
-    and (every desk in start.skipped { found.skipped.has(desk) })
+  found.includes(start)
     and (if @is_sound(start) { @is_sound(found) })
-    and if @has_reasons(start) { @has_reasons(found) }
+    and (if @has_reasons(start) { @has_reasons(found) })
+    and if @is_founded(start) { @is_founded(found) }
 }
 
 spec fn Grounds.is_sound(self, found: Tally) -> Bool {
@@ -67,6 +72,138 @@ proof fn follows_by_reasons(story: Story, directory: Directory) {
   }
 }
 
+// ## Nothing rests on itself
+
+// Whether all of `found` could be built up from nothing, a desk at a time. That is, any tally that
+// lacks some of it has the grounds for one of the desks that it lacks.
+spec fn Grounds.is_founded(self, found: Tally) -> Bool {
+  opaque
+
+  every other: Tally { other.includes(found) or @can_add_from(other, found) }
+}
+
+spec fn Grounds.can_add_from(self, other: Tally, found: Tally) -> Bool {
+  (any desk in found.counted { not other.counted.has(desk) and @is_supported(other, desk) })
+    or any desk in found.skipped { not other.skipped.has(desk) and @has_reason(other, desk) }
+}
+
+proof fn grounds_grow(grounds: Grounds, less: Tally, more: Tally) {
+  claim if more.includes(less) {
+    every desk: Name {
+      (if grounds.is_supported(less, desk) { grounds.is_supported(more, desk) })
+        and if grounds.has_reason(less, desk) { grounds.has_reason(more, desk) }
+    }
+  }
+}
+
+proof fn a_step_keeps_it_founded(grounds: Grounds, before: Tally, after: Tally) {
+  claim if grounds.is_founded(before)
+      and (every desk in after.counted {
+        before.counted.has(desk) or grounds.is_supported(before, desk)
+      })
+      and (every desk in after.skipped {
+        before.skipped.has(desk) or grounds.has_reason(before, desk)
+      })
+      and after.includes(before) {
+    grounds.is_founded(after)
+  } by {
+    prove every other: Tally { other.includes(after) or grounds.can_add_from(other, after) } by {
+      grounds_grow(grounds, before, other)
+      prove other.includes(before) or grounds.can_add_from(other, before)
+    }
+  }
+}
+
+spec fn Tally.without_counting(self, desk: Name) -> Tally {
+  var less = copy self
+  less.counted.swap_remove(desk)
+  less
+}
+
+// A new decision at a desk that didn't count takes nothing from under the rest.
+proof fn a_decision_keeps_it_founded(was: Grounds, now: Grounds, found: Tally, desk: Name) {
+  require not found.counted.has(desk)
+  require identical(now.answers, was.answers) and identical(now.directory, was.directory)
+  require every other: Name {
+    other == desk or identical(now.decisions.get(other), was.decisions.get(other))
+  }
+
+  claim if was.is_founded(found) { now.is_founded(found) } by {
+    prove every other: Tally { other.includes(found) or now.can_add_from(other, found) } by {
+      shared = other.without_counting(desk)
+      prove shared.includes(found) or was.can_add_from(shared, found)
+      prove every it in found.counted {
+        if was.is_supported(shared, it) { now.is_supported(other, it) }
+      }
+
+      prove every it in found.skipped {
+        if was.has_reason(shared, it) { now.has_reason(other, it) }
+      }
+    }
+  }
+}
+
+proof fn without_none_it_is_founded_without_skips(grounds: Grounds, found: Tally) {
+  spec unskipped = Tally { counted: found.counted }
+
+  claim if grounds.is_founded(found) and not uses_none(grounds.decisions) {
+    grounds.is_founded(unskipped)
+  } by {
+    prove every other: Tally {
+      other.includes(unskipped) or grounds.can_add_from(other, unskipped)
+    } by {
+      with_skips = Tally { ..other, skipped: found.skipped }
+      prove with_skips.includes(found) or grounds.can_add_from(with_skips, found)
+      only_none_rests_on_a_skip(grounds, with_skips, other)
+    }
+  }
+}
+
+// The order of a tally's desks makes no difference, and nor does that of the declarations.
+proof fn order_leaves_it_founded(a: Grounds, b: Grounds, in_a: Tally, in_b: Tally) {
+  claim if identical(a.answers, b.answers)
+      and identical(a.decisions, b.decisions)
+      and (every desk: Name { identical(a.directory.get(desk), b.directory.get(desk)) })
+      and in_a.includes(in_b)
+      and in_b.includes(in_a)
+      and a.is_founded(in_a) {
+    b.is_founded(in_b)
+  } by {
+    prove every other: Tally { other.includes(in_b) or b.can_add_from(other, in_b) } by {
+      prove other.includes(in_a) or a.can_add_from(other, in_a)
+      prove every desk: Name { a.is_supported(other, desk) == b.is_supported(other, desk) }
+      prove every desk: Name { a.has_reason(other, desk) == b.has_reason(other, desk) }
+    }
+  }
+}
+
+pub proof fn only_the_entries_matter(a: Directory) {
+  claim every story: Story {
+    every b: Directory {
+      if (every desk: Name { identical(a.get(desk), b.get(desk)) })
+          and story.follows(a)
+          and story.is_founded(a) {
+        story.follows(b) and story.is_founded(b)
+      }
+    }
+  } by {
+    order_leaves_it_founded(story.grounds(a), story.grounds(b), story.tally(), story.tally())
+  }
+}
+
+// A complete tally lacks part of a founded one only if it has put some desk on the other side.
+proof fn a_complete_tally_keeps_what_is_founded(grounds: Grounds, founded: Tally, complete: Tally) {
+  claim if grounds.is_founded(founded) and grounds.is_complete(complete) {
+    complete.includes(founded)
+      or (any desk in founded.skipped { complete.counted.has(desk) })
+      or any desk in founded.counted {
+        complete.skipped.has(desk) and grounds.is_supported(complete, desk)
+      }
+  } by {
+    prove complete.includes(founded) or grounds.can_add_from(complete, founded)
+  }
+}
+
 // ## What follows for a caller
 
 // If no decision was made on NONE, one counts exactly while its facts are all as its desk saw them.
@@ -78,6 +215,28 @@ pub proof fn a_decision_that_holds_counts(story: Story, desk: Name) {
 
   claim story.counted.has(desk)
     == every fact, seen in story.decisions[desk].basis { story.value_of(fact) == seen }
+}
+
+// A desk isn't skipped while its decision's facts hold, if those are facts that it's still for.
+pub proof fn a_desk_keeps_a_caller_whom_it_is_for(story: Story, directory: Directory, desk: Name) {
+  require story.follows(directory)
+
+  claim if story.decisions.get(desk) is some(decision)
+      and story.holds(decision.basis)
+      and directory.get(desk) is some(declaration)
+      and is_for(declaration, decision.basis) {
+    story.counted.has(desk)
+  }
+}
+
+// Whether these facts have a value for each need without `?`, and one that the WHEN allows.
+pub spec fn is_for(declaration: Declaration, basis: Facts) -> Bool {
+  (every fact in declaration.needs {
+    declaration.optional.has(fact) or basis.get(fact) is some(:given(_))
+  })
+    and every fact, values in declaration.conditions {
+      basis.get(fact) is some(:given(value)) and values.has(value)
+    }
 }
 
 // Whether `desk` decided on an answer that the caller has since corrected.

@@ -38,6 +38,8 @@ fn Grounds.add_certain(self, take start: Tally) -> Tally {
       found.skipped.add(@next_to_skip(found) else return found)
       proof only_none_rests_on_a_skip(self, found, before)
     }
+
+    proof a_step_keeps_it_founded(self, before, found)
   }
 }
 

@@ -7,7 +7,7 @@ import ./helpers/fuels {
 }
 import ./helpers/steps {
   crash_and_restart, declare, Desk, desks_setting, dial_in, look_up, receive, send, serve_next,
-  staff, tell, with_desks,
+  staff, standing, tell, with_desks,
 }
 
 with scenarios
@@ -199,6 +199,7 @@ test "the desk that pays looks again if a caller switches from gas to oil" {
       "OK",
     ]
     expect send("pay", "DECIDE 2 paid 300") == ["END decided", "OK"]
+    expect standing("pay", ticket) == "counts"
   })
 }
 
