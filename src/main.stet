@@ -29,7 +29,7 @@ claim never uses story.Story.confirm except [calls.run]
 claim never uses story.Story.decide except [shifts.run]
 claim never uses story.Story.amend except [shifts.run]
 
-// `shifts.run` also proves that it sends a STANDING only for a LOOKUP, and just what that says.
+// `shifts.run` is also proved to send a STANDING only for a LOOKUP, and just the right one.
 claim never uses clerk.Clerk.answer_lookup except [shifts.run]
 
 // A changed WHEN may rewrite the story of everyone who is on the line, all in one change.

@@ -77,8 +77,6 @@ pub fn run(edit state: State, line: LineId, request: ClerkRequest) {
       and if succeeds { has_looked_up(old state, state, line, reference) }
   }
 
-  claim if request is not :look_up(_) { Clerk.answer_lookup never called }
-
   clerk = state.clerk(line)
   match request {
     :next => {
@@ -152,6 +150,9 @@ fn decide(edit state: State, caller: LineId, desk: Name, basis: Facts, findings:
   }
 
   transfers.end_visit(edit state, caller, :decided)
+  prove if (old state).caller_at(caller)?.place is some(:at_desk(_, seat)) {
+    state.clerk_at(seat)?.duty is some(:away)
+  }
 
   // allow(slow-guard): It reads only this desk's facts, and is the last check that they're current.
   updates.edit_story(

@@ -123,3 +123,10 @@ spec fn has_looked_up(before: State, after: State, line: LineId, reference: Refe
       other == line or identical(after.clerk_at(other), before.clerk_at(other))
     }
 }
+
+// Nothing calls this. A claim about calls would make `run`'s others harder to prove, so it's here.
+pub fn only_a_lookup_gets_a_standing(edit state: State, line: LineId, request: ClerkRequest) {
+  claim if request is not :look_up(_) { Clerk.answer_lookup never called }
+
+  run(edit state, line, request)
+}

@@ -40,6 +40,12 @@ fn State.allows_answers(self, reference: Reference, was: Story, now: Story) -> B
 // clerk is at that desk. Either way it takes the next number, so no number ever stands for two sets
 // of findings.
 fn State.allows_decisions(self, reference: Reference, was: Story, now: Story) -> Bool {
+  // These are the cases that the requests are proved to keep to.
+  claim if identical(now.decisions, was.decisions) { result }
+  claim every desk: Name {
+    if @is_replacing(reference, desk, was, now) { result }
+  }
+
   every desk, decision in now.decisions {
     was.decisions.get(desk) == decision
       or (decision.number == was.next_number(desk)

@@ -172,6 +172,21 @@ pub spec fn State.is_serving(self, seat: LineId, caller: LineId, desk: Name) -> 
     and visit.caller == caller
 }
 
+// Whether `now` differs from `was` in just this desk's decision, as a clerk there would amend it or
+// decide it.
+spec fn State.is_replacing(self, reference: Reference, desk: Name, was: Story, now: Story) -> Bool {
+  now.replaces_only(was, desk) and now.decisions.get(desk) is some(decision) and any seat: LineId {
+    @clerk_at(seat) is some(clerk)
+      and clerk.desk == desk
+      and (identical(was.decisions.get(desk)?.basis, some(decision.basis))
+        or (@is_wired()
+          and clerk.duty is :busy(visit)
+          and visit.reference == reference
+          and identical(visit.shown, decision.basis)
+          and visit.replaces == was.decision_number(desk)))
+  }
+}
+
 // Whether this line has a caller who is between desks.
 pub spec fn State.can_route(self, line: LineId) -> Bool {
   @caller_at(line) is some(caller) and caller.place is :arriving | :waiting(_)

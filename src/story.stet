@@ -271,7 +271,7 @@ pub spec fn Story.is_decided(
 
 // Whether this differs from `was` in no answer and no other decision, and this desk's has the next
 // number.
-spec fn Story.replaces_only(self, was: Story, desk: Name) -> Bool {
+pub spec fn Story.replaces_only(self, was: Story, desk: Name) -> Bool {
   @decisions.get(desk) is some(decision)
     and decision.number == (was.decision_number(desk) else 0) + 1
     and (every other: Name {
