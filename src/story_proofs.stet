@@ -109,7 +109,6 @@ proof fn a_step_keeps_it_founded(grounds: Grounds, before: Tally, after: Tally) 
   } by {
     prove every other: Tally { other.includes(after) or grounds.can_add_from(other, after) } by {
       grounds_grow(grounds, before, other)
-      prove other.includes(before) or grounds.can_add_from(other, before)
     }
   }
 }
@@ -154,7 +153,6 @@ proof fn without_none_it_is_founded_without_skips(grounds: Grounds, found: Tally
     } by {
       with_skips = Tally { ..other, skipped: found.skipped }
       prove with_skips.includes(found) or grounds.can_add_from(with_skips, found)
-      only_none_rests_on_a_skip(grounds, with_skips, other)
     }
   }
 }
@@ -168,12 +166,6 @@ proof fn order_leaves_it_founded(a: Grounds, b: Grounds, in_a: Tally, in_b: Tall
       and in_b.includes(in_a)
       and a.is_founded(in_a) {
     b.is_founded(in_b)
-  } by {
-    prove every other: Tally { other.includes(in_b) or b.can_add_from(other, in_b) } by {
-      prove other.includes(in_a) or a.can_add_from(other, in_a)
-      prove every desk: Name { a.is_supported(other, desk) == b.is_supported(other, desk) }
-      prove every desk: Name { a.has_reason(other, desk) == b.has_reason(other, desk) }
-    }
   }
 }
 
@@ -199,8 +191,6 @@ proof fn a_complete_tally_keeps_what_is_founded(grounds: Grounds, founded: Tally
       or any desk in founded.counted {
         complete.skipped.has(desk) and grounds.is_supported(complete, desk)
       }
-  } by {
-    prove complete.includes(founded) or grounds.can_add_from(complete, founded)
   }
 }
 
