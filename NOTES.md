@@ -70,8 +70,8 @@ Decisions and amendments
   and one `PROCEED`. If it ends their visit, they get only `END withdrawn`.
 
 Limits
-- A story is removed 90 days after its last `CALL` or `RESUME`. If its caller is on the line then, it
-  gets another 90.
+- A story's 90 days run from its last `CALL` or `RESUME`. If its caller is on the line when they end,
+  it gets another 90.
 - One address may begin 1,000 stories an hour. Behind a proxy, all callers share that.
 - Callers may hold three quarters of the connections that fit on the machine, so that clerks can
   still dial in. After that, `CALL` and `RESUME` get `ERR try_later`.

@@ -33,7 +33,9 @@ fn is_name(text: Str) -> Bool {
   1 <= text.size <= max_name_size and text.bytes.all(c => c is 'a'..='z' | '0'..='9' | '-' | '_')
 }
 
-// With a control character, one person's words could pass for a line from the relay.
+// Refuses control characters, line and paragraph separators, and marks that set the direction of
+// text, such as U+200F. With those, one person's words could pass for a line from the relay, or
+// look like other words.
 fn is_printable(text: Str) -> Bool { not text.chars.any(c => c.is_unsafe_to_print()) }
 
 // Reads `income` as an answer, and `intake.band` as a finding.
